@@ -1,0 +1,88 @@
+// How much light reaches a face.
+import math { pi }
+import ./setup { Company, Setup }
+import ./space { Point }
+
+// A beam is brightest on its axis, and fades like a bell curve. As on a lamp's data sheet, its edge
+// is where it has faded to half.
+pub data Beam { half_angle: F64, peak_candela: F64 }
+
+pub fn Beam.of(company: Company) -> Beam {
+  half_angle = F64(company.beam_angle).to_radians() / 2.0
+  Beam { half_angle, peak_candela: F64(company.lumens) / lumens_per_candela(half_angle) }
+}
+
+fn fade(off_axis: F64, half_angle: F64) -> F64 { (-(off_axis / half_angle).powi(2)).exp2() }
+
+// Adds up the beam in thin rings, out to where it has all but faded away.
+fn lumens_per_candela(half_angle: F64) -> F64 {
+  rings = 64
+  ring_width = min(4.0 * half_angle, pi) / F64(rings)
+  var total = 0.0
+  for ring in 0..rings {
+    off_axis = (F64(ring) + 0.5) * ring_width
+    total += fade(off_axis, half_angle) * 2.0 * pi * off_axis.sin() * ring_width
+  }
+
+  total
+}
+
+// `stand` counts from 0 on the left, `aim` is the face that the lamp points at, and `axis` is the
+// direction to that face.
+pub data Lamp { stand: Int, at: Point, aim: Point, axis: Point }
+
+pub fn Lamp.new(stand: Int, at: Point, aim: Point) -> Lamp {
+  Lamp { stand, at, aim, axis: (aim - at).normalize_or_zero() }
+}
+
+// The angle below level, in radians. It's negative for a lamp that points up.
+pub fn Lamp.tilt(self) -> F64 { (-@axis.z).asin() }
+
+// The angle to the right of straight ahead, in radians.
+pub fn Lamp.pan(self) -> F64 { @axis.x.atan2(@axis.y) }
+
+pub fn Lamp.off_axis(self, point: Point) -> F64 {
+  @axis.dot((point - @at).normalize_or_zero()).clamp(-1.0, 1.0).acos()
+}
+
+// A lamp that's lower than the stage can't shine through the stage's front.
+fn Lamp.is_blocked(self, setup: Setup, face: Point) -> Bool {
+  height_at_edge = @at.z + (face.z - @at.z) * -@at.y / (face.y - @at.y)
+  height_at_edge < space.stage_level(setup)
+}
+
+// What a light meter shows when it's held at a face that looks out at the audience.
+pub data Reading { lux: F64 = 0.0, is_in_beam: Bool = false }
+
+pub fn Lamp.reading(self, setup: Setup, beam: Beam, face: Point) -> Reading {
+  if @is_blocked(setup, face) { return Reading {} }
+  ray = face - @at
+  off_axis = @off_axis(face)
+  candela = beam.peak_candela * fade(off_axis, beam.half_angle)
+  facing = ray.y / ray.length()
+  Reading { lux: candela * facing / ray.length_squared(), is_in_beam: off_axis <= beam.half_angle }
+}
+
+pub fn measure(setup: Setup, beam: Beam, lamps: [Lamp], face: Point) -> Reading {
+  var total = Reading {}
+  for lamp in lamps {
+    reading = lamp.reading(setup, beam, face)
+    total.lux += reading.lux
+    if reading.is_in_beam { total.is_in_beam = true }
+  }
+
+  total
+}
+
+// Spill from outside the beams adds to the lux, but some lamps have next to none, so it's never
+// enough by itself.
+pub fn Reading.is_lit(self, company: Company) -> Bool {
+  claim result == (@is_in_beam and @lux >= F64(company.lux_needed))
+
+  @is_in_beam and @lux >= F64(company.lux_needed)
+}
+
+// How much of the actors' line is inside the beam of a lamp that points straight ahead.
+pub fn patch_width(setup: Setup, beam: Beam) -> F64 {
+  2.0 * space.reach(setup) * beam.half_angle.tan()
+}
