@@ -1,0 +1,35 @@
+// Where a given number of lamps stand, and where they point.
+import ./light { Lamp }
+import ./setup { LampCount, Setup }
+import ./space
+
+// Shares `span` meters of the actors' line, centered on the stage, among `count` lamps. Each stand
+// faces the middle of its lamps' share, and lamps that share a stand fan out across it.
+pub fn arrange(setup: Setup, count: LampCount, span: F64) -> List<Lamp> {
+  claim result.size == count
+  claim every lamp in result { 0 <= lamp.stand < setup.company.stands }
+  claim every lamp in result { lamp.aim.z == space.face_level(setup) }
+
+  stands = deal(count, min(count, setup.company.stands))
+  share = span / F64(count)
+  List.filled_by(count, index => {
+    stand = stands[index]
+    first = stands.count(other => other < stand)
+    sharing = stands.count(other => other == stand)
+    x = (F64(first) + F64(sharing) / 2.0) * share - span / 2.0
+    offset = fan_offset(space.reach(setup), F64(sharing) * share, index - first, sharing)
+    Lamp(stand, space.stand_top(setup, x), space.face_at(setup, x + offset))
+  })
+}
+
+// Says which stand each lamp goes on, from left to right and as evenly as can be.
+fn deal(lamps: LampCount, stands: LampCount) -> List<Int> {
+  List.filled_by(lamps, lamp => (2 * lamp + 1) * stands / (2 * lamps))
+}
+
+// How far to the side of its stand a lamp aims. A beam covers an angle and not a distance, so the
+// lamps of a fan divide the angle equally.
+fn fan_offset(reach: F64, width: F64, index: Int, count: Int) -> F64 {
+  half_sweep = (width / 2.0).atan2(reach)
+  reach * (half_sweep * F64(2 * index + 1 - count) / F64(count)).tan()
+}

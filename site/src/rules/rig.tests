@@ -1,0 +1,36 @@
+import ./setup { Company, Hall }
+
+// The faces are 5 m from the row of stands.
+fn with_stands(stands: Int) -> Setup {
+  Setup {
+    company: Company { stands },
+    hall: Hall { distance: 300, actors_depth: 100, stand_height: 500, stage_height: 50 },
+  }
+}
+
+test "with a stand each, lamps are evenly spaced and point straight ahead" {
+  lamps = arrange(with_stands(6), 4, 8.0)
+  expect lamps.map(lamp => lamp.at.x) == [-3.0, -1.0, 1.0, 3.0]
+  expect lamps.all(lamp => lamp.aim.x == lamp.at.x and lamp.pan() == 0.0)
+}
+
+test "lamps on one stand divide its angle equally" {
+  // Ten meters take up 90°, so two lamps aim 22.5° to each side, and 5 m × tan 22.5° is 2.07 m.
+  lamps = arrange(with_stands(1), 2, 10.0)
+  expect lamps.map(lamp => lamp.at.x) == [0.0, 0.0]
+  expect lamps.map(lamp => lamp.aim.x.to_fixed(2)) == ["-2.07", "2.07"]
+}
+
+test "a stand with more lamps takes a wider share" {
+  lamps = arrange(with_stands(3), 4, 8.0)
+  expect lamps.map(lamp => lamp.stand) == [0, 1, 1, 2]
+  expect lamps.map(lamp => lamp.at.x) == [-3.0, 0.0, 0.0, 3.0]
+}
+
+test "lamps go from left to right, and no stand is skipped" (setup: Setup, count: LampCount) {
+  lamps = arrange(setup, count, 8.0)
+  for index in 1..lamps.size {
+    expect lamps[index - 1].aim.x < lamps[index].aim.x
+    expect lamps[index].stand - lamps[index - 1].stand is 0 | 1
+  }
+}
