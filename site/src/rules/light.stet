@@ -77,8 +77,6 @@ pub fn measure(setup: Setup, beam: Beam, lamps: [Lamp], face: Point) -> Reading 
 // Spill from outside the beams adds to the lux, but some lamps have next to none, so it's never
 // enough by itself.
 pub fn Reading.is_lit(self, company: Company) -> Bool {
-  claim result == (@is_in_beam and @lux >= F64(company.lux_needed))
-
   @is_in_beam and @lux >= F64(company.lux_needed)
 }
 

@@ -1,0 +1,102 @@
+// The plan for one hall: which lamps to put up, and what light the faces then get.
+import json { Json }
+import ./light { Beam, Lamp, Reading }
+import ./rig
+import ./search
+import ./setup { LampCount, Setup }
+import ./space
+import ./stretch { Stretch, stretches_where }
+
+// What to do when there are too few lamps to cover the stage.
+pub type Shortage = spread | huddle
+pub Shortage is Json
+
+pub type Plan {
+  pub readonly setup: Setup,
+  pub readonly lamps: List<Lamp>,
+  // How many lamps would cover the stage. It's none if even the most that anyone can enter
+  // wouldn't.
+  pub readonly needed: LampCount?,
+  // There's one for each centimeter of the actors' line.
+  pub readonly readings: List<Reading>,
+  pub readonly dark: List<Stretch>,
+}
+  // It never uses more lamps or stands than the company owns, or overloads the circuit.
+  claim @lamps.size <= @setup.company.lamps
+  claim @lamps.size * @setup.company.watts <= @setup.hall.amps * 230
+  claim every lamp in @lamps { 0 <= lamp.stand < @setup.company.stands }
+  // The readings are of these very lamps, at face height, from one end of the stage to the other.
+  claim @readings.size == @setup.hall.stage_width
+  claim every spot in 0..@readings.size {
+    identical(@readings[spot], reading_at_face(@setup, @lamps, spot))
+  }
+  // A spot is marked dark exactly when a face there is outside every beam, or too dim.
+  claim every spot in 0..@readings.size {
+    @dark.any(stretch => stretch.has(spot))
+      != (@readings[spot].is_in_beam and @readings[spot].lux >= F64(@setup.company.lux_needed))
+  }
+  claim every stretch in @dark { stretch.from < stretch.to <= @setup.hall.stage_width }
+
+spec fn reading_at_face(setup: Setup, lamps: [Lamp], spot: Int) -> Reading {
+  face = space.Point {
+    x: space.spot_x(setup, spot),
+    y: F64(setup.hall.actors_depth) / 100.0,
+    z: F64(setup.hall.stage_height + setup.company.face_height) / 100.0,
+  }
+
+  light.measure(setup, Beam.of(setup.company), lamps, face)
+}
+
+pub fn Plan.new(setup: Setup, shortage: Shortage = :spread) -> Plan {
+  claim result.setup == setup and result.needed == search.lamps_needed(setup)
+
+  // With enough lamps, it uses just those that are needed, and nobody is left in the dark.
+  claim if result.needed is some(count) and count <= setup.lamps_allowed() {
+    result.lamps.size == count and result.dark.is_empty()
+  }
+
+  // It never leaves someone in the dark while a lamp that could be used stays in its box.
+  claim result.dark.is_empty() or result.lamps.size == setup.lamps_allowed()
+
+  needed = search.lamps_needed(setup)
+  count = min(needed else setup.lamps_allowed(), setup.lamps_allowed())
+  lamps = rig.arrange(setup, count, choose_span(setup, count, shortage))
+  beam = Beam.of(setup.company)
+  readings =
+    List.filled_by(setup.hall.stage_width, spot => search.reading_at(setup, beam, lamps, spot))
+  dark = stretches_where(readings.map(reading => not reading.is_lit(setup.company)))
+  prove if dark.first() is some(first) { not readings[first.from].is_lit(setup.company) }
+  Plan { setup, lamps, needed, readings, dark }
+}
+
+fn choose_span(setup: Setup, count: LampCount, shortage: Shortage) -> F64 {
+  if search.covering_span(setup, count) is some(span) { return span }
+  if shortage == :huddle and search.middle_span(setup, count) is some(span) { return span }
+  space.meters(setup.hall.stage_width)
+}
+
+pub fn Plan.beam(self) -> Beam { Beam.of(@setup.company) }
+pub fn Plan.is_covered(self) -> Bool { @dark.is_empty() }
+pub fn Plan.watts(self) -> Int { @lamps.size * @setup.company.watts }
+
+// In centimeters.
+pub fn Plan.dark_length(self) -> Int { @dark.sum(stretch => stretch.length()) }
+
+pub fn Plan.lux_range(self) -> (F64, F64) {
+  var least = F64.infinity(), most = 0.0
+  for reading in @readings {
+    (least, most) = (min(least, reading.lux), max(most, reading.lux))
+  }
+
+  (least, most)
+}
+
+// The x of each stand, from left to right.
+pub fn Plan.stands(self) -> List<F64> {
+  var places = List<F64>()
+  for lamp in @lamps {
+    if lamp.stand == places.size { places.push(lamp.at.x) }
+  }
+
+  places
+}

@@ -1,0 +1,96 @@
+import ./setup { Company, Hall }
+
+// The throw is 5 m, so a 30° beam makes a patch 2.68 m wide, with 521 lux in its middle.
+const hall = Hall { distance: 300, actors_depth: 100, stand_height: 500, stage_height: 50 }
+
+fn plan_for(company: Company, width: Int = 800, shortage: Shortage = :spread) -> Plan {
+  Plan(Setup { company, hall: Hall { ..hall, stage_width: width } }, shortage: shortage)
+}
+
+fn ends(stretches: [Stretch]) -> List<(Int, Int)> {
+  stretches.map(stretch => (Int(stretch.from), Int(stretch.to)))
+}
+
+test "three patches of 2.68 m cover 8 m, but not 8.1 m" {
+  expect plan_for(Company {}).lamps.size == 3 and plan_for(Company {}).is_covered()
+  expect plan_for(Company {}, width: 810).lamps.size == 4
+}
+
+test "with too few lamps, the gaps are marked" {
+  // The lamps are 2 m and 6 m from the left edge, and reach 1.34 m to each side.
+  plan = plan_for(Company { lamps: 2 })
+  expect plan.needed == 3 and plan.stands() == [-2.0, 2.0]
+  expect ends(plan.dark) == [(0, 66), (334, 466), (734, 800)]
+  expect plan.dark_length() == 264
+}
+
+test "huddled lamps light the middle without a gap" {
+  // Two patches side by side are 5.36 m wide, which leaves 1.32 m at each end.
+  plan = plan_for(Company { lamps: 2 }, shortage: :huddle)
+  expect ends(plan.dark) == [(0, 132), (668, 800)]
+}
+
+test "huddling changes nothing when there are enough lamps" {
+  expect plan_for(Company {}, shortage: :huddle).lamps == plan_for(Company {}).lamps
+}
+
+test "the circuit holds back lamps that the company owns" {
+  plan = plan_for(Company { lamps: 10, watts: 2000 })
+  expect plan.lamps.size == 1 and plan.watts() == 2000 and plan.needed == 3
+}
+
+test "with no lamp, the whole stage is dark" {
+  plan = plan_for(Company { lamps: 0 }, shortage: each(Shortage.spread, Shortage.huddle))
+  expect plan.lamps.is_empty() and ends(plan.dark) == [(0, 800)]
+  expect plan.lux_range() == (0.0, 0.0)
+}
+
+test "a stretch inside the beams is still dark if it's too dim" {
+  plan = plan_for(Company { lamps: 3, lumens: 1000 })
+  expect plan.readings.all(reading => reading.is_in_beam) and ends(plan.dark) == [(0, 800)]
+}
+
+test "lamps move apart when that lifts the ends and saves a lamp" {
+  plan = plan_for(Company { lux_needed: 380 })
+  expect plan.lamps.size == 4 and plan.is_covered()
+  expect not search.covers(plan.setup, rig.arrange(plan.setup, 4, 8.0), 0)
+}
+
+test "no number of lamps helps if they're far too faint" {
+  plan = plan_for(Company { lumens: 100, lux_needed: 1500 })
+  expect plan.needed is none and plan.lamps.size == 4
+}
+
+// This works in the plane that holds the lamps and the faces, and shares no geometry with the code.
+fn plain_reading(setup: Setup, lamps: [Lamp], x: F64) -> (F64, F64) {
+  (place, company) = (setup.hall, setup.company)
+  run = F64(place.distance + place.actors_depth) / 100.0
+  rise = F64(place.stage_height + company.face_height - place.stand_height) / 100.0
+  half = F64(company.beam_angle) / 2.0
+  var lux = 0.0, nearest = 180.0
+  for lamp in lamps {
+    to_face = ((x - lamp.at.x) / run.hypot(rise)).atan()
+    to_aim = ((lamp.aim.x - lamp.at.x) / run.hypot(rise)).atan()
+    off = (to_face - to_aim).abs().to_degrees()
+    throw = (x - lamp.at.x).hypot(run.hypot(rise))
+    lux += Beam.of(company).peak_candela * 0.5.pow(off * off / (half * half)) * run / throw.powi(3)
+    nearest = min(nearest, off)
+  }
+
+  (lux, half - nearest)
+}
+
+test "the readings match a plain model" (setup: Setup, shortage: Shortage) {
+  plan = Plan(setup, shortage: shortage)
+  place = setup.hall
+  hidden_by = (place.stage_height - place.stand_height) * place.actors_depth
+    - setup.company.face_height * place.distance
+  if hidden_by > 0 { expect plan.lux_range() == (0.0, 0.0) }
+  if hidden_by >= 0 { return }
+  for spot in 0..place.stage_width by 7 {
+    (lux, inside_by) =
+      plain_reading(setup, plan.lamps, F64(2 * spot + 1 - place.stage_width) / 200.0)
+    expect plan.readings[spot].lux.is_near(lux, 1e-6 * lux + 1e-9)
+    if inside_by.abs() > 1e-6 { expect plan.readings[spot].is_in_beam == (inside_by > 0.0) }
+  }
+}
