@@ -45,17 +45,19 @@ pub fn Lamp.off_axis(self, point: Point) -> F64 {
   @axis.dot((point - @at).normalize_or_zero()).clamp(-1.0, 1.0).acos()
 }
 
-// A lamp that's lower than the stage can't shine through the stage's front.
-fn Lamp.is_blocked(self, setup: Setup, face: Point) -> Bool {
-  height_at_edge = @at.z + (face.z - @at.z) * -@at.y / (face.y - @at.y)
-  height_at_edge < space.stage_level(setup)
+// Lamps that are lower than the stage can't shine through its front. They're all at one height and
+// distance, so it hides the faces from all of them or from none.
+pub fn are_faces_hidden(setup: Setup) -> Bool {
+  hall = setup.hall
+  (hall.stage_height - hall.stand_height) * hall.actors_depth
+    > setup.company.face_height * hall.distance
 }
 
 // What a light meter shows when it's held at a face that looks out at the audience.
 pub data Reading { lux: F64 = 0.0, is_in_beam: Bool = false }
 
 pub fn Lamp.reading(self, setup: Setup, beam: Beam, face: Point) -> Reading {
-  if @is_blocked(setup, face) { return Reading {} }
+  if are_faces_hidden(setup) { return Reading {} }
   ray = face - @at
   off_axis = @off_axis(face)
   candela = beam.peak_candela * fade(off_axis, beam.half_angle)

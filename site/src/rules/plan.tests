@@ -83,10 +83,14 @@ fn plain_reading(setup: Setup, lamps: [Lamp], x: F64) -> (F64, F64) {
 test "the readings match a plain model" (setup: Setup, shortage: Shortage) {
   plan = Plan(setup, shortage: shortage)
   place = setup.hall
-  hidden_by = (place.stage_height - place.stand_height) * place.actors_depth
-    - setup.company.face_height * place.distance
-  if hidden_by > 0 { expect plan.lux_range() == (0.0, 0.0) }
-  if hidden_by >= 0 { return }
+  slope = F64(place.stage_height + setup.company.face_height - place.stand_height)
+    / F64(place.distance + place.actors_depth)
+  over_edge = F64(place.stand_height) + slope * F64(place.distance) - F64(place.stage_height)
+  if over_edge < -1e-9 {
+    expect plan.lux_range() == (0.0, 0.0)
+    return
+  }
+
   for spot in 0..place.stage_width by 7 {
     (lux, inside_by) =
       plain_reading(setup, plan.lamps, F64(2 * spot + 1 - place.stage_width) / 200.0)

@@ -1,0 +1,19 @@
+// Steps that the page tests share.
+import test_tabs { BrowserTab, css, open_tab }
+
+pub fn enter(tab: BrowserTab, label: Str, text: Str) {
+  tab.type(label, text)
+  tab.press("enter")
+}
+
+// The lamps are 4 m in front of the faces and 3 m above them, so the throw is 5 m and the tilt is
+// 37°. A 30° beam then makes a patch 2.68 m wide, on a stage of 8 m.
+pub fn open_steep_hall() -> BrowserTab {
+  tab = open_tab("/")
+  enter(tab, "Stand height", "5")
+  enter(tab, "Distance to the stage", "3")
+  enter(tab, "Front edge to actors", "1")
+  tab
+}
+
+pub fn verdict(tab: BrowserTab) -> List<Text> { tab.texts(css(".answer h2, .answer p")) }

@@ -1,0 +1,52 @@
+.controls { position: sticky; top: 0; max-height: 100dvh; display: flex; flex-direction: column }
+.groups { overflow-y: auto; scrollbar-width: thin; padding: 0 1rem 1.5rem 0; display: grid; gap: 1.1rem }
+.drawer { display: none }
+
+h2 {
+  margin: 0 0 0.3rem;
+  font: 600 0.72rem var(--font-sans);
+  letter-spacing: 0.12em;
+  text-transform: uppercase;
+  color: var(--light);
+}
+
+.field { display: grid; grid-template-columns: 1fr auto; align-items: center; margin-top: 0.2rem }
+.field label { font-size: 0.86rem; font-weight: 400 }
+.entry { display: flex; align-items: center; gap: 0.35rem }
+.entry input { width: 4.2rem; min-height: 0; height: 1.65rem; padding: 0 0.45rem; text-align: right }
+.unit { width: 1.2rem; font-size: 0.78rem; color: var(--muted-foreground) }
+.field p { grid-column: 1 / -1; margin: 0 0 0.4rem; font-size: 0.8rem; color: var(--gap) }
+
+[type="range"] {
+  grid-column: 1 / -1;
+  appearance: none;
+  width: 100%;
+  min-height: 0;
+  height: 1.3rem;
+  margin: 0;
+  cursor: pointer;
+  background: linear-gradient(to right, var(--light) var(--filled), var(--rule) 0) center / 100% 3px no-repeat;
+}
+
+[type="range"]::-webkit-slider-thumb { appearance: none; width: 13px; height: 13px; border-radius: 50%; background: var(--glow) }
+[type="range"]::-moz-range-thumb { width: 13px; height: 13px; border: 0; border-radius: 50%; background: var(--glow) }
+
+@media screen and (max-width: 800px) {
+  .controls {
+    position: fixed;
+    inset: auto 0 0;
+    z-index: 2;
+    max-height: 46dvh;
+    padding: 0.5rem 1rem;
+    border-top: 1px solid var(--rule);
+    background: var(--panel);
+  }
+
+  .drawer { display: flex; flex: none; width: 100% }
+  .groups { margin-top: 0.8rem; padding-right: 0.4rem }
+  .controls:not(.open) .groups { display: none }
+  .entry input { height: 2rem; width: 5rem }
+  [type="range"] { height: 2rem }
+}
+
+@media print { .controls { display: none } }

@@ -1,0 +1,87 @@
+// The form: a number to type and a slider for each setting.
+import icons { Icon }
+import ../rules/setting { Setting }
+import ../state
+
+pub view Controls() {
+  // On a phone the form is a drawer, so that the pictures can be seen while a slider moves.
+  var is_open = false
+
+  <aside class="controls" class.open={@is_open} aria-label="Measurements">
+    <button class="drawer primary" aria-expanded={@is_open} on.click={@is_open = not @is_open}>
+      <Icon name={if @is_open { icons.chevron_down } else { icons.sliders_horizontal }}/>
+      if @is_open { "Hide measurements" } else { "Change measurements" }
+    </button>
+    <div class="groups">
+      <Group title="This hall" settings={[:stage_width, :stand_height, :distance, :amps]}/>
+      <Group title="Our lamps" settings={[:beam_angle, :lumens, :lamps, :stands, :watts]}/>
+      <Group title="This stage" settings={[:stage_height, :actors_depth, :wall_gap]}/>
+      <Group title="Our cast" settings={[:face_height, :lux_needed]}/>
+    </div>
+  </aside>
+}
+
+view Group(title: Str, settings: List<Setting>) {
+  <section aria-label={title}>
+    <h2>{title}</h2>
+    for setting in settings {
+      <Field setting={setting} amount={setting.get(state.setup)}/>
+    }
+  </section>
+}
+
+// A typed number counts once it's entered, so that "25" is never taken for "2" on the way. One
+// that's refused is put back, so the field always shows what the plan uses.
+view Field(setting: Setting, amount: Int) {
+  var refused: Text? = none
+
+  task forget_refusal {
+    restart on amount
+
+    @refused = none
+  }
+
+  fn enter(typed: Str) {
+    if setting.read(typed) is some(number) {
+      @refused = none
+      state.set(setting, number)
+    } else {
+      @refused = typed.trim()
+    }
+  }
+
+  <div class="field">
+    <label for={setting.name}>{setting.label}</label>
+    <span class="entry">
+      <input
+        id={setting.name}
+        inputmode={if setting.is_length() { "decimal" } else { "numeric" }}
+        autocomplete="off"
+        maxlength="12"
+        value={setting.write(amount)}
+        on.change={enter(value)}
+      />
+      <span class="unit">{setting.unit}</span>
+    </span>
+    <input
+      type="range"
+      aria-label="{setting.label} slider"
+      aria-valuetext="{setting.write(amount)} {setting.unit}"
+      min={setting.least}
+      max={setting.most}
+      step={setting.step}
+      style.--filled="{(amount - setting.least) * 100 / (setting.most - setting.least)}%"
+      value={amount}
+      on.input={state.set(setting, value)}
+    />
+    if @refused is some(typed) {
+      <p role="alert">{complaint(setting, typed)}</p>
+    }
+  </div>
+}
+
+fn complaint(setting: Setting, typed: Str) -> Text {
+  kind = if setting.is_length() { "a length" } else { "a whole number" }
+  request = "Enter {kind} from {setting.write(setting.least)} to {setting.write(setting.most)}."
+  if typed.is_empty() { request } else { "“{typed}” wasn’t used. {request}" }
+}

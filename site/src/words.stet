@@ -1,0 +1,68 @@
+// How measurements and verdicts are put to the reader.
+import ./rules/light
+import ./rules/plan { Plan }
+import ./rules/setup { Setup, most_lamps }
+import ./rules/space
+
+pub fn length(meters: F64) -> Text { "{decimal(meters)} m" }
+
+// Adding zero turns a negative zero into a plain one.
+fn decimal(meters: F64) -> Text { (meters.round_to(2) + 0.0).to_fixed(2) }
+
+// A place across the stage is given as a tape measure would, from the audience's left.
+pub fn place(setup: Setup, x: F64) -> Text { length(x + space.half_width(setup)) }
+
+pub fn between(least: F64, most: F64) -> Text {
+  if length(least) == length(most) { length(least) } else { "{decimal(least)}–{length(most)}" }
+}
+
+// This rounds down, so that a face that's just too dim never seems to have enough.
+pub fn lux(amount: F64) -> Text { "{amount.floor().to_int_clamped().with_commas()} lux" }
+
+pub fn lamps(count: Int) -> Text { count.with_noun("lamp", "lamps") }
+
+pub fn tilt(radians: F64) -> Text { angle(radians, "down", "up", "level") }
+pub fn pan(radians: F64) -> Text { angle(radians, "right", "left", "straight ahead") }
+
+fn angle(radians: F64, positive: Str, negative: Str, zero: Str) -> Text {
+  degrees = radians.to_degrees().round().to_int_clamped(-180, 180)
+  if degrees == 0 { return zero }
+  "{degrees.abs()}° {if degrees > 0 { positive } else { negative }}"
+}
+
+pub fn headline(plan: Plan) -> Text {
+  if plan.is_covered() {
+    return "{plan.lamps.size.with_noun("lamp covers", "lamps cover")} the stage"
+  }
+
+  if plan.dark_length() == plan.setup.hall.stage_width { return "The whole stage is dark" }
+  "{length(space.meters(plan.dark_length()))} of the stage stays dark"
+}
+
+pub fn reason(plan: Plan) -> Text {
+  if plan.is_covered() {
+    return "Every face on the actors’ line gets at least {lux(plan.lux_range().0)}."
+  }
+
+  if light.are_faces_hidden(plan.setup) {
+    return "The front of the stage hides the faces from lamps this low."
+  }
+
+  needed = plan.needed else return "Even {most_lamps} lamps wouldn’t cover it from here."
+  "Covering it takes {lamps(needed)}, but {limits(plan.setup, needed).join(" and ")}."
+}
+
+// Names each limit that stands in the way, since lifting just one of two wouldn't help.
+fn limits(setup: Setup, needed: Int) -> List<Text> {
+  var found = List<Text>()
+  if setup.company.lamps < needed { found.push("you own {only(setup.company.lamps)}") }
+  if setup.circuit_lamps() < needed {
+    found.push("the {setup.hall.amps} A circuit carries {only(setup.circuit_lamps())}")
+  }
+
+  found
+}
+
+fn only(count: Int) -> Text {
+  if count == 0 { "none" } else { "only {count}" }
+}
