@@ -40,6 +40,37 @@
 .masthead h1 svg { color: var(--light) }
 main { display: grid; grid-template-columns: minmax(0, 1fr); gap: 1.1rem }
 
+/* What the pictures share. */
+.figures { display: grid; grid-template-columns: repeat(auto-fit, minmax(min(100%, max(26rem, 40%)), 1fr)); gap: 1rem }
+
+figure {
+  display: flex;
+  flex-direction: column;
+  margin: 0;
+  overflow: hidden;
+  border: 1px solid var(--rule);
+  border-radius: 10px;
+  background: var(--panel);
+  color: #e9e9f2;
+  break-inside: avoid;
+  print-color-adjust: exact;
+}
+
+figcaption { display: flex; flex-wrap: wrap; align-items: baseline; justify-content: space-between; gap: 0 1rem; margin: 0; padding: 0.5rem 0.85rem }
+figcaption h2 { margin: 0; font: 600 0.9rem var(--font-sans); color: #e9e9f2 }
+figcaption span, figure footer { font-size: 0.8rem; color: #a9a9bb }
+figure footer { padding: 0.5rem 0.85rem 0.7rem }
+
+.definitions { position: absolute; width: 0; height: 0 }
+.picture { display: block; width: 100%; user-select: none; font-size: 13px }
+.scrubbed { cursor: ew-resize; touch-action: pan-y }
+.picture text { fill: #a9a9bb; stroke: #101018; stroke-width: 3; stroke-linejoin: round; paint-order: stroke }
+.picture text.bright { fill: #f1f1f8 }
+.picture .gap { fill: url(#stripes); stroke: var(--gap); stroke-opacity: 0.6 }
+.picture .face-line { fill: none; stroke: var(--face); stroke-dasharray: 4 4 }
+
+@media screen and (max-width: 520px) { .picture { font-size: 18px } }
+
 @media screen and (max-width: 800px) {
   .page { grid-template-columns: minmax(0, 1fr); padding: 0 0.9rem 5rem }
   .page:has(.controls.open) { padding-bottom: 50dvh }

@@ -2,6 +2,8 @@
 import icons { Icon }
 import ./state
 import ./views/controls { Controls }
+import ./views/figure { Stripes }
+import ./views/graph { Graph }
 import ./views/verdict { Verdict }
 
 view Page() {
@@ -12,6 +14,10 @@ view Page() {
     <Controls/>
     <main>
       <Verdict plan={state.plan}/>
+      <div class="figures">
+        <Graph plan={state.plan} actor_spot={state.actor_spot}/>
+      </div>
     </main>
+    <Stripes/>
   </div>
 }

@@ -17,3 +17,17 @@ pub fn open_steep_hall() -> BrowserTab {
 }
 
 pub fn verdict(tab: BrowserTab) -> List<Text> { tab.texts(css(".answer h2, .answer p")) }
+
+pub fn number(tab: BrowserTab, selector: Str, attribute: Str) -> F64 {
+  text = tab.attribute(css(selector), attribute) else panic("{selector} has no {attribute}")
+  text.to_float() else panic("{text} isn't a number")
+}
+
+// The dots of a path that `drawing.line` or `drawing.shape` wrote.
+pub fn dots(tab: BrowserTab, selector: Str) -> List<(F64, F64)> {
+  path = tab.attribute(css(selector), "d") else panic("{selector} isn't a path")
+  path.replace("M", "L").replace("Z", "").split('L').list().filter_map(pair => {
+    (x, y) = pair.cut(' ')
+    (try x.to_float(), try (try y).to_float())
+  })
+}

@@ -2,6 +2,7 @@
 import ./rules/plan { Plan, Shortage }
 import ./rules/setting { Setting }
 import ./rules/setup { Setup }
+import ./rules/space
 
 pub var setup = Setup {}
 pub var shortage = Shortage.spread
@@ -10,3 +11,15 @@ pub live plan = Plan(@setup, shortage: @shortage)
 
 pub fn set(setting: Setting, value: Int) { setting.set(edit @setup, value) }
 pub fn set_shortage(choice: Shortage) { @shortage = choice }
+
+// The actor stands in the middle until moved, and steps in if the stage gets narrower.
+var chosen_spot: Int? = none
+
+pub live actor_spot =
+  (@chosen_spot else @setup.hall.stage_width / 2).clamp(0, @setup.hall.stage_width - 1)
+
+pub fn move_actor(spot: Int) { @chosen_spot = spot.clamp(0, @setup.hall.stage_width - 1) }
+
+pub fn move_actor_to(x: F64) {
+  move_actor(((x + space.half_width(@setup)) * 100.0).round().to_int_clamped())
+}

@@ -3,6 +3,7 @@ import ./rules/light
 import ./rules/plan { Plan }
 import ./rules/setup { Setup, most_lamps }
 import ./rules/space
+import ./rules/stretch { Stretch }
 
 pub fn length(meters: F64) -> Text { "{decimal(meters)} m" }
 
@@ -65,4 +66,31 @@ fn limits(setup: Setup, needed: Int) -> List<Text> {
 
 fn only(count: Int) -> Text {
   if count == 0 { "none" } else { "only {count}" }
+}
+
+pub fn dark_stretch(plan: Plan, stretch: Stretch) -> Text {
+  readings = plan.readings[stretch.from..stretch.to]
+  in_beam = readings.count(reading => reading.is_in_beam)
+  cause = if in_beam == 0 {
+    "no beam"
+  } else if in_beam == readings.size {
+    "too dim"
+  } else {
+    "no beam or too dim"
+  }
+
+  "{between(space.meters(stretch.from), space.meters(stretch.to))}, {cause}"
+}
+
+pub fn actor_light(plan: Plan, spot: Int) -> Text {
+  reading = plan.readings[spot]
+  judgment = if reading.is_lit(plan.setup.company) {
+    "well lit"
+  } else if reading.is_in_beam {
+    "too dim"
+  } else {
+    "outside every beam"
+  }
+
+  "At {length(space.meters(spot))} a face gets {lux(reading.lux)}: {judgment}."
 }

@@ -1,6 +1,6 @@
 import ./setup { Company, Hall }
 
-// The throw is 5 m, so a 30° beam makes a patch 2.68 m wide, with 521 lux in its middle.
+// The throw is 5 m, so a 30° beam makes a patch 2.68 m wide, with 524 lux in its middle.
 const hall = Hall { distance: 300, actors_depth: 100, stand_height: 500, stage_height: 50 }
 
 fn plan_for(company: Company, width: Int = 800, shortage: Shortage = :spread) -> Plan {
