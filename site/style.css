@@ -68,6 +68,24 @@ figure footer { padding: 0.5rem 0.85rem 0.7rem }
 .picture text.bright { fill: #f1f1f8 }
 .picture .gap { fill: url(#stripes); stroke: var(--gap); stroke-opacity: 0.6 }
 .picture .face-line { fill: none; stroke: var(--face); stroke-dasharray: 4 4 }
+.picture .cone { fill: var(--light); fill-opacity: 0.11 }
+.picture .axis { stroke: var(--glow); stroke-opacity: 0.55; stroke-dasharray: 1 4; stroke-linecap: round }
+.picture .hall { fill: #0d0d15 }
+.picture .stage { fill: #2b2226 }
+.picture .wall { fill: #343446 }
+.picture .lit { fill: none; stroke: var(--light); stroke-width: 6 }
+.picture .shaded { fill: none; stroke: #6f63e8; stroke-width: 6 }
+.span path { fill: none; stroke: #77778c }
+.lantern { fill: #4a4a5e; stroke: #b9b9cc; stroke-linejoin: round }
+.lantern .lens { stroke: var(--glow); stroke-width: 3; stroke-linecap: round }
+
+.legend { display: flex; flex-wrap: wrap; gap: 0.15rem 0.9rem }
+.key { display: inline-flex; align-items: center; gap: 0.35rem }
+.key i { width: 1rem; height: 0.6rem; border-radius: 50% }
+.key-pool { background: #c98f3c }
+.key-patch { border: 1.5px solid var(--face) }
+.key-shadow { background: #6f63e8 }
+.key-gap { background: var(--gap) }
 
 @media screen and (max-width: 520px) { .picture { font-size: 18px } }
 

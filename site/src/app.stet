@@ -4,6 +4,8 @@ import ./state
 import ./views/controls { Controls }
 import ./views/figure { Stripes }
 import ./views/graph { Graph }
+import ./views/overhead { Overhead }
+import ./views/side { Side }
 import ./views/verdict { Verdict }
 
 view Page() {
@@ -15,7 +17,9 @@ view Page() {
     <main>
       <Verdict plan={state.plan}/>
       <div class="figures">
+        <Overhead plan={state.plan} scene={state.scene}/>
         <Graph plan={state.plan} actor_spot={state.actor_spot}/>
+        <Side setup={state.setup} scene={state.scene}/>
       </div>
     </main>
     <Stripes/>

@@ -31,3 +31,11 @@ pub fn dots(tab: BrowserTab, selector: Str) -> List<(F64, F64)> {
     (try x.to_float(), try (try y).to_float())
   })
 }
+
+// The left, top, right and bottom of a path, to the nearest unit.
+pub fn bounds(tab: BrowserTab, selector: Str) -> List<Int> {
+  all = dots(tab, selector)
+    .map(((x, y)) => (x.round().to_int_clamped(), y.round().to_int_clamped()))
+  (xs, ys) = (all.map(dot => dot.0), all.map(dot => dot.1))
+  [xs.min(), ys.min(), xs.max(), ys.max()].filter_map(edge => edge)
+}

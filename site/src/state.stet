@@ -1,5 +1,6 @@
 // What the page knows, and the only ways to change it.
 import ./rules/plan { Plan, Shortage }
+import ./rules/scene { Scene }
 import ./rules/setting { Setting }
 import ./rules/setup { Setup }
 import ./rules/space
@@ -17,6 +18,8 @@ var chosen_spot: Int? = none
 
 pub live actor_spot =
   (@chosen_spot else @setup.hall.stage_width / 2).clamp(0, @setup.hall.stage_width - 1)
+
+pub live scene = Scene.of(@plan, @actor_spot)
 
 pub fn move_actor(spot: Int) { @chosen_spot = spot.clamp(0, @setup.hall.stage_width - 1) }
 

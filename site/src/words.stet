@@ -1,6 +1,7 @@
 // How measurements and verdicts are put to the reader.
 import ./rules/light
 import ./rules/plan { Plan }
+import ./rules/scene { Scene }
 import ./rules/setup { Setup, most_lamps }
 import ./rules/space
 import ./rules/stretch { Stretch }
@@ -93,4 +94,26 @@ pub fn actor_light(plan: Plan, spot: Int) -> Text {
   }
 
   "At {length(space.meters(spot))} a face gets {lux(reading.lux)}: {judgment}."
+}
+
+pub fn ovals(scene: Scene) -> Text {
+  missing = scene.throws.count(throw => not throw.pools.meets_floor())
+  if scene.throws.is_empty() { return "No lamps" }
+  if missing == 0 {
+    is_cut = scene.throws.all(throw => not throw.pools.wall.is_empty())
+    ending = if is_cut { ", cut off by the wall" } else { "" }
+    return "{scene.throws.size.with_noun("oval", "ovals")} on the floor{ending}"
+  }
+
+  if missing == scene.throws.size { return "No ovals: the light never meets the floor" }
+  "{missing.with_noun("beam never meets", "beams never meet")} the floor"
+}
+
+pub fn shadow(setup: Setup, scene: Scene) -> Text {
+  throw = scene.key_light() else return "No lamps"
+  if throw.shadow.lit.is_empty() { return "The actor is outside the nearest beam" }
+  height =
+    throw.shadow.wall_height(setup) else return "Lamp {throw.number}’s shadow ends on the floor"
+
+  "Lamp {throw.number}’s shadow reaches {length(height)} up the wall"
 }

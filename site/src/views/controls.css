@@ -17,19 +17,7 @@ h2 {
 .unit { width: 1.2rem; font-size: 0.78rem; color: var(--muted-foreground) }
 .field p { grid-column: 1 / -1; margin: 0 0 0.4rem; font-size: 0.8rem; color: var(--gap) }
 
-[type="range"] {
-  grid-column: 1 / -1;
-  appearance: none;
-  width: 100%;
-  min-height: 0;
-  height: 1.3rem;
-  margin: 0;
-  cursor: pointer;
-  background: linear-gradient(to right, var(--light) var(--filled), var(--rule) 0) center / 100% 3px no-repeat;
-}
-
-[type="range"]::-webkit-slider-thumb { appearance: none; width: 13px; height: 13px; border-radius: 50%; background: var(--glow) }
-[type="range"]::-moz-range-thumb { width: 13px; height: 13px; border: 0; border-radius: 50%; background: var(--glow) }
+[type="range"] { grid-column: 1 / -1; width: 100%; min-height: 0; height: 1.3rem; margin: 0 }
 
 @media screen and (max-width: 800px) {
   .controls {

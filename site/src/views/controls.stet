@@ -70,7 +70,6 @@ view Field(setting: Setting, amount: Int) {
       min={setting.least}
       max={setting.most}
       step={setting.step}
-      style.--filled="{(amount - setting.least) * 100 / (setting.most - setting.least)}%"
       value={amount}
       on.input={state.set(setting, value)}
     />

@@ -1,5 +1,8 @@
 // What the pictures share. Each is 600 units wide, with y running down.
 import vectors { Vec2, vec2 }
+import ../rules/outline
+import ../rules/scene { Throw }
+import ../rules/space { Point }
 
 pub const width = 600.0
 
@@ -14,6 +17,25 @@ pub fn line(dots: [Dot]) -> Text {
 pub fn shape(dots: [Dot]) -> Text {
   if dots.is_empty() { "" } else { "{line(dots)}Z" }
 }
+
+// The outline of a beam, as it looks from one side.
+pub fn cone(throw: Throw, project: fn(Point) -> Dot) -> Text {
+  throw.solids().map(corners => shape(outline.hull(corners.map(point => project(point))))).join("")
+}
+
+// Maps meters to a picture's units, at one scale both ways so that angles stay true.
+pub data Frame { origin: Dot, scale: F64 }
+
+// Fits the box from `low` to `high` into the middle of a picture.
+pub fn Frame.around(low: Dot, high: Dot, height: F64) -> Frame {
+  scale = min(width / (high.x - low.x), height / (high.y - low.y))
+  middle = (low + high) / 2.0
+  Frame { origin: vec2(width / 2.0 - middle.x * scale, height / 2.0 + middle.y * scale), scale }
+}
+
+pub fn Frame.dot(self, across: F64, up: F64) -> Dot { @origin + vec2(across, -up) * @scale }
+
+pub fn Frame.meters(self, dot: Dot) -> Dot { vec2(dot.x - @origin.x, @origin.y - dot.y) / @scale }
 
 // A round step that divides `range` into no more than `most` parts.
 pub fn round_step(range: F64, most: Int) -> F64 {

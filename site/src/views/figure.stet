@@ -1,5 +1,5 @@
 // The frame round each picture, and the parts that several of them use.
-import ./drawing
+import ./drawing { Dot }
 
 pub view Figure(title: Str, note: Str, children: view(), ...figure) {
   <figure ...>
@@ -44,4 +44,25 @@ pub view Stripes() {
       <rect width="2" height="7" fill="#ff8fb1" fill-opacity="0.5"/>
     </pattern>
   </svg>
+}
+
+// A level dimension line, with its label under it.
+pub view Span(from: F64, to: F64, y: F64, label: Str) {
+  <g class="span">
+    <path d="M{from} {y - 4.0}v8m0 -4H{to}m0 -4v8"/>
+    <text x={(from + to) / 2.0} y={y} dy="1.25em" text-anchor="middle">{label}</text>
+  </g>
+}
+
+// A lamp's body, which points `degrees` clockwise from the right.
+pub view Lantern(at: Dot, degrees: F64) {
+  <g class="lantern" transform="translate({at.x} {at.y}) rotate({degrees})">
+    <path d="M-15 -4.5q-3 4.5 0 9l15 2.5v-14z"/>
+    <path class="lens" d="M0 -7v14"/>
+  </g>
+}
+
+// One entry of a picture's legend.
+pub view Key(kind: Literal, label: Str) {
+  <span class="key"><i class="key-{kind}"></i>{label}</span>
 }
