@@ -3,6 +3,7 @@ import icons { Icon }
 import ./state
 import ./views/controls { Controls }
 import ./views/figure { Stripes }
+import ./views/front { Front }
 import ./views/graph { Graph }
 import ./views/overhead { Overhead }
 import ./views/side { Side }
@@ -17,6 +18,7 @@ view Page() {
     <main>
       <Verdict plan={state.plan}/>
       <div class="figures">
+        <Front plan={state.plan} scene={state.scene}/>
         <Overhead plan={state.plan} scene={state.scene}/>
         <Graph plan={state.plan} actor_spot={state.actor_spot}/>
         <Side setup={state.setup} scene={state.scene}/>
