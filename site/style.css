@@ -86,6 +86,11 @@ figure footer { padding: 0.5rem 0.85rem 0.7rem }
 .key-patch { border: 1.5px solid var(--face) }
 .key-shadow { background: #6f63e8 }
 .key-gap { background: var(--gap) }
+.key :is(.key-line, .key-spill, .key-needed, .key-face) { height: 0; border-radius: 0 }
+.key-line { border-top: 2px solid var(--glow) }
+.key-spill { border-top: 2px dotted var(--light) }
+.key-needed { border-top: 1px dashed #e9e9f2 }
+.key-face { border-top: 1px dashed var(--face) }
 
 @media screen and (max-width: 520px) { .picture { font-size: 18px } }
 

@@ -71,7 +71,7 @@ fn only(count: Int) -> Text {
 
 pub fn dark_stretch(plan: Plan, stretch: Stretch) -> Text {
   readings = plan.readings[stretch.from..stretch.to]
-  in_beam = readings.count(reading => reading.is_in_beam)
+  in_beam = readings.count(reading => reading.is_in_beam())
   cause = if in_beam == 0 {
     "no beam"
   } else if in_beam == readings.size {
@@ -85,15 +85,10 @@ pub fn dark_stretch(plan: Plan, stretch: Stretch) -> Text {
 
 pub fn actor_light(plan: Plan, spot: Int) -> Text {
   reading = plan.readings[spot]
-  judgment = if reading.is_lit(plan.setup.company) {
-    "well lit"
-  } else if reading.is_in_beam {
-    "too dim"
-  } else {
-    "outside every beam"
-  }
-
-  "At {length(space.meters(spot))} a face gets {lux(reading.lux)}: {judgment}."
+  start = "At {length(space.meters(spot))} a face"
+  if not reading.is_in_beam() { return "{start} is outside every beam." }
+  judgment = if reading.is_lit(plan.setup.company) { "well lit" } else { "too dim" }
+  "{start} gets {lux(reading.lux)}: {judgment}."
 }
 
 pub fn ovals(scene: Scene) -> Text {

@@ -53,8 +53,9 @@ pub fn are_faces_hidden(setup: Setup) -> Bool {
     > setup.company.face_height * hall.distance
 }
 
-// What a light meter shows when it's held at a face that looks out at the audience.
-pub data Reading { lux: F64 = 0.0, is_in_beam: Bool = false }
+// The light on a face that looks out at the audience. `lux` comes from inside the lamps' cones, and
+// `spill` from outside them. Some lamps have next to no spill, so a plan never counts on it.
+pub data Reading { lux: F64 = 0.0, spill: F64 = 0.0 }
 
 pub fn Lamp.reading(self, setup: Setup, beam: Beam, face: Point) -> Reading {
   if are_faces_hidden(setup) { return Reading {} }
@@ -62,7 +63,8 @@ pub fn Lamp.reading(self, setup: Setup, beam: Beam, face: Point) -> Reading {
   off_axis = @off_axis(face)
   candela = beam.peak_candela * fade(off_axis, beam.half_angle)
   facing = ray.y / ray.length()
-  Reading { lux: candela * facing / ray.length_squared(), is_in_beam: off_axis <= beam.half_angle }
+  lux = candela * facing / ray.length_squared()
+  if off_axis <= beam.half_angle { Reading { lux } } else { Reading { spill: lux } }
 }
 
 pub fn measure(setup: Setup, beam: Beam, lamps: [Lamp], face: Point) -> Reading {
@@ -70,17 +72,14 @@ pub fn measure(setup: Setup, beam: Beam, lamps: [Lamp], face: Point) -> Reading 
   for lamp in lamps {
     reading = lamp.reading(setup, beam, face)
     total.lux += reading.lux
-    if reading.is_in_beam { total.is_in_beam = true }
+    total.spill += reading.spill
   }
 
   total
 }
 
-// Spill from outside the beams adds to the lux, but some lamps have next to none, so it's never
-// enough by itself.
-pub fn Reading.is_lit(self, company: Company) -> Bool {
-  @is_in_beam and @lux >= F64(company.lux_needed)
-}
+pub fn Reading.is_in_beam(self) -> Bool { @lux > 0.0 }
+pub fn Reading.is_lit(self, company: Company) -> Bool { @lux >= F64(company.lux_needed) }
 
 // How much of the actors' line is inside the beam of a lamp that points straight ahead.
 pub fn patch_width(setup: Setup, beam: Beam) -> F64 {

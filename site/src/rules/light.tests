@@ -28,10 +28,10 @@ test "light falls with the square of the throw, and with the slant on the face" 
 test "the patch ends where the beam has faded to half" {
   // 2 × 5 m × tan 15°
   expect patch_width(steep, Beam.of(steep.company)).is_near(2.679, 0.001)
-  expect reading_at(steep, 1.339).is_in_beam and not reading_at(steep, 1.341).is_in_beam
+  expect reading_at(steep, 1.339).is_in_beam() and not reading_at(steep, 1.341).is_in_beam()
 
   // The longer, more slanted throw costs a further cos³ 15°, which is 0.9012.
-  expect (reading_at(steep, 1.3397).lux / reading_at(steep, 0.0).lux).is_near(0.4506, 0.001)
+  expect (reading_at(steep, 1.3396).lux / reading_at(steep, 0.0).lux).is_near(0.4506, 0.001)
 }
 
 test "two lamps add up" {
@@ -40,15 +40,14 @@ test "two lamps add up" {
   expect both.lux == 2.0 * reading_at(steep, 0.0).lux
 }
 
-test "bright spill doesn't count as lit, and nor does a dim beam" {
+test "a face is lit by the beams, and never by spill" {
   company = Company { lux_needed: 150 }
-  expect Reading { lux: 150.0, is_in_beam: true }.is_lit(company)
-  expect not Reading { lux: 149.9, is_in_beam: true }.is_lit(company)
-  expect not Reading { lux: 900.0, is_in_beam: false }.is_lit(company)
+  expect Reading { lux: 150.0 }.is_lit(company)
+  expect not Reading { lux: 149.9, spill: 900.0 }.is_lit(company)
 }
 
 test "the front of a high stage hides the faces from a low lamp" {
   hall = Hall { stand_height: 20, stage_height: 120, distance: 100, actors_depth: 160 }
   expect reading_at(Setup { hall }, 0.0) == Reading {}
-  expect reading_at(Setup { hall: Hall { ..hall, actors_depth: 140 } }, 0.0).is_in_beam
+  expect reading_at(Setup { hall: Hall { ..hall, actors_depth: 140 } }, 0.0).is_in_beam()
 }

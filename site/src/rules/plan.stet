@@ -30,10 +30,10 @@ pub type Plan {
   claim every spot in 0..@readings.size {
     identical(@readings[spot], reading_at_face(@setup, @lamps, spot))
   }
-  // A spot is marked dark exactly when a face there is outside every beam, or too dim.
+  // A spot is marked dark exactly when a face there doesn't get the light that it needs.
   claim every spot in 0..@readings.size {
     @dark.any(stretch => stretch.has(spot))
-      != (@readings[spot].is_in_beam and @readings[spot].lux >= F64(@setup.company.lux_needed))
+      != (@readings[spot].lux >= F64(@setup.company.lux_needed))
   }
   claim every stretch in @dark { stretch.from < stretch.to <= @setup.hall.stage_width }
 

@@ -47,7 +47,7 @@ test "with no lamp, the whole stage is dark" {
 
 test "a stretch inside the beams is still dark if it's too dim" {
   plan = plan_for(Company { lamps: 3, lumens: 1000 })
-  expect plan.readings.all(reading => reading.is_in_beam) and ends(plan.dark) == [(0, 800)]
+  expect plan.readings.all(reading => reading.is_in_beam()) and ends(plan.dark) == [(0, 800)]
 }
 
 test "lamps move apart when that lifts the ends and saves a lamp" {
@@ -62,22 +62,24 @@ test "no number of lamps helps if they're far too faint" {
 }
 
 // This works in the plane that holds the lamps and the faces, and shares no geometry with the code.
-fn plain_reading(setup: Setup, lamps: [Lamp], x: F64) -> (F64, F64) {
+// It gives none for a face that's so near a beam's edge that rounding decides.
+fn plain_reading(setup: Setup, lamps: [Lamp], x: F64) -> Reading? {
   (place, company) = (setup.hall, setup.company)
   run = F64(place.distance + place.actors_depth) / 100.0
   rise = F64(place.stage_height + company.face_height - place.stand_height) / 100.0
   half = F64(company.beam_angle) / 2.0
-  var lux = 0.0, nearest = 180.0
+  var total = Reading {}
   for lamp in lamps {
     to_face = ((x - lamp.at.x) / run.hypot(rise)).atan()
     to_aim = ((lamp.aim.x - lamp.at.x) / run.hypot(rise)).atan()
     off = (to_face - to_aim).abs().to_degrees()
     throw = (x - lamp.at.x).hypot(run.hypot(rise))
-    lux += Beam.of(company).peak_candela * 0.5.pow(off * off / (half * half)) * run / throw.powi(3)
-    nearest = min(nearest, off)
+    lux = Beam.of(company).peak_candela * 0.5.pow(off * off / (half * half)) * run / throw.powi(3)
+    if off.is_near(half, 1e-6) { return none }
+    if off < half { total.lux += lux } else { total.spill += lux }
   }
 
-  (lux, half - nearest)
+  total
 }
 
 test "the readings match a plain model" (setup: Setup, shortage: Shortage) {
@@ -92,9 +94,9 @@ test "the readings match a plain model" (setup: Setup, shortage: Shortage) {
   }
 
   for spot in 0..place.stage_width by 7 {
-    (lux, inside_by) =
-      plain_reading(setup, plan.lamps, F64(2 * spot + 1 - place.stage_width) / 200.0)
-    expect plan.readings[spot].lux.is_near(lux, 1e-6 * lux + 1e-9)
-    if inside_by.abs() > 1e-6 { expect plan.readings[spot].is_in_beam == (inside_by > 0.0) }
+    x = F64(2 * spot + 1 - place.stage_width) / 200.0
+    plain = plain_reading(setup, plan.lamps, x) else continue
+    expect plan.readings[spot].lux.is_near(plain.lux, 1e-6 * plain.lux + 1e-9)
+    expect plan.readings[spot].spill.is_near(plain.spill, 1e-6 * plain.spill + 1e-9)
   }
 }

@@ -1,12 +1,11 @@
 // The brightness on the faces, from one end of the actors' line to the other.
 import vectors { vec2 }
 import ../rules/plan { Plan }
-import ../rules/search
 import ../rules/space
 import ../state
 import ../words
 import ./drawing { Dot }
-import ./figure { Figure, Scrubbed }
+import ./figure { Figure, Key, Scrubbed }
 
 const height = 250.0
 const left = 55.0
@@ -18,7 +17,9 @@ const bottom = 220.0
 data Axes { meters: F64, lux: F64, lux_step: F64 }
 
 fn Axes.of(plan: Plan) -> Axes {
-  highest = max(plan.lux_range().1, F64(plan.setup.company.lux_needed)) * 1.05
+  var highest = F64(plan.setup.company.lux_needed)
+  for reading in plan.readings { highest = max(highest, reading.lux + reading.spill) }
+  highest *= 1.05
   lux_step = drawing.round_step(highest, 6)
   Axes {
     meters: space.meters(plan.setup.hall.stage_width),
@@ -30,13 +31,16 @@ fn Axes.of(plan: Plan) -> Axes {
 fn Axes.x(self, meters: F64) -> F64 { left + (right - left) * meters / @meters }
 fn Axes.y(self, lux: F64) -> F64 { bottom - (bottom - top) * lux / @lux }
 
-// A curve needs no more than about one dot for each unit of the picture.
+// A wide stage has more spots than the picture has units. Each dot then stands for a few of them,
+// and takes the dimmest, so that no gap is skipped.
 fn Axes.curve(self, plan: Plan, lux_at: fn(Int) -> F64) -> List<Dot> {
-  last = plan.readings.size - 1
-  steps = min(last, 400)
-  List.filled_by(steps + 1, step => {
-    spot = step * last / steps
-    vec2(@x((F64(spot) + 0.5) / 100.0), @y(lux_at(spot)))
+  spots = plan.readings.size
+  dots = min(spots, 500)
+  List.filled_by(dots, dot => {
+    (from, to) = (dot * spots / dots, (dot + 1) * spots / dots)
+    var dimmest = F64.infinity()
+    for spot in from..to { dimmest = min(dimmest, lux_at(spot)) }
+    vec2(@x(F64(from + to) / 200.0), @y(dimmest))
   })
 }
 
@@ -57,6 +61,11 @@ pub view Graph(plan: Plan, actor_spot: Int) {
       <circle class="face-dot" cx={@actor.x} cy={@actor.y} r="5"/>
     </Scrubbed>
     <footer>
+      <div class="legend">
+        <Key kind="line" label="From the beams"/>
+        <Key kind="spill" label="With spill, not counted"/>
+        <Key kind="needed" label="Needed, {plan.setup.company.lux_needed} lux"/>
+      </div>
       <label class="actor">
         <span>{words.actor_light(plan, actor_spot)}</span>
         <input
@@ -99,8 +108,8 @@ fn lux_label(lux: F64) -> Text {
 }
 
 view Curves(plan: Plan, axes: Axes) {
-  live beam = plan.beam()
   live total = axes.curve(plan, spot => plan.readings[spot].lux)
+  live with_spill = axes.curve(plan, spot => plan.readings[spot].lux + plan.readings[spot].spill)
   live needed_y = axes.y(F64(plan.setup.company.lux_needed))
 
   <path class="area" d={drawing.shape(@total + [vec2(right, bottom), vec2(left, bottom)])}/>
@@ -109,11 +118,7 @@ view Curves(plan: Plan, axes: Axes) {
     to = axes.x(space.meters(stretch.to))
     <rect class="gap" x={from} y={top} width={to - from} height={bottom - top}/>
   }
-  for index, lamp in plan.lamps key index {
-    alone = axes.curve(plan, spot => search.reading_at(plan.setup, @beam, [lamp], spot).lux)
-    <path class="single" d={drawing.line(alone)}/>
-  }
+  <path class="spill" d={drawing.line(@with_spill)}/>
   <path class="total" d={drawing.line(@total)}/>
   <path class="needed" d="M{left} {@needed_y}H{right}"/>
-  <text class="bright" x={right + 5.0} y={@needed_y + 4.0}>"need"</text>
 }

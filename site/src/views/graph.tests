@@ -29,6 +29,10 @@ test "each dark stretch is listed and striped" {
     == ["0.00–0.66 m, no beam", "3.34–4.66 m, no beam", "7.34–8.00 m, no beam"]
   expect number(tab, "#graph rect.gap:nth-of-type(2)", "x").is_near(55.0 + 490.0 * 3.34 / 8.0, 0.01)
   expect number(tab, "#graph rect.gap:nth-of-type(2)", "width").is_near(490.0 * 1.32 / 8.0, 0.01)
+  expect tab.is_visible("At 4.00 m a face is outside every beam.")
+
+  // The curve drops to nothing in the gap, though spill from both lamps reaches it.
+  expect dots(tab, "#graph .total")[250].1 == 220.0 and dots(tab, "#graph .spill")[250].1 < 180.0
   enter(tab, "Lamps owned", "3")
   enter(tab, "Brightness", "1000")
   expect tab.texts(css(".gaps li")) == ["0.00–8.00 m, too dim"]

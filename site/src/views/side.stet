@@ -61,7 +61,7 @@ pub view Side(setup: Setup, scene: Scene) {
     </svg>
     <footer class="legend">
       <Key kind="pool" label="Light on floor and wall"/>
-      <Key kind="patch" label="Face height"/>
+      <Key kind="face" label="Face height"/>
       <Key kind="shadow" label="Shadow"/>
     </footer>
   </Figure>
