@@ -87,6 +87,7 @@ figure footer { padding: 0.5rem 0.85rem 0.7rem }
 .key-shadow { background: #6f63e8 }
 .key-gap { background: var(--gap) }
 .key :is(.key-line, .key-spill, .key-needed, .key-face) { height: 0; border-radius: 0 }
+.key .key-handle { width: 0.8rem; height: 0.8rem; border: 1px dashed var(--glow) }
 .key-line { border-top: 2px solid var(--glow) }
 .key-spill { border-top: 2px dotted var(--light) }
 .key-needed { border-top: 1px dashed #e9e9f2 }

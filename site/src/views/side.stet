@@ -4,9 +4,11 @@ import ../rules/outline
 import ../rules/scene { Scene, Throw }
 import ../rules/setup { Setup }
 import ../rules/space { Point }
+import ../state
 import ../words
 import ./drawing { Dot, Frame }
 import ./figure { Figure, Key, Lantern, Span }
+import ./handle { Handle }
 
 const height = 320.0
 
@@ -33,38 +35,55 @@ fn edge(frame: Frame, points: [Point]) -> Text {
 fn slope(throw: Throw) -> F64 { (-throw.lamp.axis.z).atan2(throw.lamp.axis.y).to_degrees() }
 
 pub view Side(setup: Setup, scene: Scene) {
-  live frame = frame_for(setup)
+  // The picture keeps its frame during a drag, or it would slide about under the pointer.
+  var held_frame: Frame? = none
+  live frame = @held_frame else frame_for(setup)
 
   <Figure id="side" title="From the side" note={words.shadow(setup, scene)}>
-    <svg
-      class="picture"
-      viewBox="0 0 {drawing.width} {height}"
-      role="img"
-      aria-label="The hall from the side, with the cones of light and the actor’s shadow"
+    <Handle
+      at={seen(@frame, space.stand_top(setup, 0.0))}
+      height={height}
+      label="Move the lamps"
+      on.grab={@held_frame = @frame}
+      on.move={state.move_lamps_to(-@frame.meters(value).x, @frame.meters(value).y)}
+      on.release={@held_frame = none}
+      on.nudge={state.move_lamps_by(-value.0, value.1)}
     >
-      <Room setup={setup} frame={@frame}/>
-      for throw in scene.throws {
-        // Seen from here the cones overlap, so together they're kept to one brightness.
-        <path
-          class="cone"
-          style.fill-opacity={0.3 / F64(scene.throws.size)}
-          d={drawing.cone(throw, point => seen(@frame, point))}
-        />
-      }
-      for throw in scene.throws { <Landing throw={throw} frame={@frame}/> }
-      if scene.key_light() is some(throw) { <KeyLight throw={throw} frame={@frame}/> }
-      <Actor setup={setup} frame={@frame}/>
-      <Stand setup={setup} frame={@frame}/>
-      for throw in scene.throws {
-        <Lantern at={seen(@frame, throw.lamp.at)} degrees={slope(throw)}/>
-      }
-    </svg>
+      <Picture setup={setup} scene={scene} frame={@frame}/>
+    </Handle>
     <footer class="legend">
-      <Key kind="pool" label="Light on floor and wall"/>
+      <Key kind="pool" label="Light"/>
       <Key kind="face" label="Face height"/>
       <Key kind="shadow" label="Shadow"/>
+      <Key kind="handle" label="Drag the lamp"/>
     </footer>
   </Figure>
+}
+
+view Picture(setup: Setup, scene: Scene, frame: Frame) {
+  <svg
+    class="picture"
+    viewBox="0 0 {drawing.width} {height}"
+    role="img"
+    aria-label="The hall from the side, with the cones of light and the actor’s shadow"
+  >
+    <Room setup={setup} frame={frame}/>
+    for throw in scene.throws {
+      // Seen from here the cones overlap, so together they're kept to one brightness.
+      <path
+        class="cone"
+        style.fill-opacity={0.3 / F64(scene.throws.size)}
+        d={drawing.cone(throw, point => seen(frame, point))}
+      />
+    }
+    for throw in scene.throws { <Landing throw={throw} frame={frame}/> }
+    if scene.key_light() is some(throw) { <KeyLight throw={throw} frame={frame}/> }
+    <Actor setup={setup} frame={frame}/>
+    <Stand setup={setup} frame={frame}/>
+    for throw in scene.throws {
+      <Lantern at={seen(frame, throw.lamp.at)} degrees={slope(throw)}/>
+    }
+  </svg>
 }
 
 view Room(setup: Setup, frame: Frame) {

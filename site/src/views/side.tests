@@ -1,4 +1,4 @@
-import test_tabs { css }
+import test_tabs { BrowserTab, css }
 import ../helpers { bounds, enter, open_steep_hall }
 
 with test_tabs
@@ -47,4 +47,43 @@ test "a beam that never meets the floor gets no oval" {
   expect tab.count(css("#side .oval")) == 3
   enter(tab, "Stand height", "0.6")
   expect tab.count(css("#side .oval")) == 0
+}
+
+// The handle lies over the SVG, so this points at what holds them both, in the picture's units.
+fn point_at(tab: BrowserTab, x: F64, y: F64) {
+  pixels = tab.bounding_box(css(".holder")).width / 600.0
+  tab.point_at(css(".holder"), x * pixels, y * pixels)
+}
+
+test "dragging the lamp sets its height and distance, until it's let go" {
+  tab = open_steep_hall()
+  point_at(tab, 150.0, 45.0)
+  tab.pointer_down()
+
+  // It goes 1 m back and 2 m down, by way of another place.
+  point_at(tab, 60.0, 200.0)
+  point_at(tab, 150.0 - 48.5, 45.0 + 97.0)
+  expect tab.value("Distance to the stage") == "4.0" and tab.value("Stand height") == "3.0"
+  tab.pointer_up()
+  point_at(tab, 200.0, 200.0)
+  expect tab.value("Distance to the stage") == "4.0" and tab.value("Stand height") == "3.0"
+
+  // The picture has been fitted again, with the stand 3.75 m × 61.54 left of its middle.
+  expect bounds(tab, "#side .axis")[0] == 69
+}
+
+test "the lamp can't be dragged onto the stage or under the floor" {
+  tab = open_steep_hall()
+  point_at(tab, 142.0, 38.0)
+  tab.pointer_down()
+  point_at(tab, 500.0, 315.0)
+  tab.pointer_up()
+  expect tab.value("Distance to the stage") == "0.5" and tab.value("Stand height") == "0.2"
+}
+
+test "the arrow keys move the lamp" {
+  tab = open_steep_hall()
+  tab.press_in("Move the lamps", "left")
+  tab.press_in("Move the lamps", "down")
+  expect tab.value("Distance to the stage") == "3.1" and tab.value("Stand height") == "4.9"
 }
