@@ -6,6 +6,7 @@ import ./views/figure { Stripes }
 import ./views/front { Front }
 import ./views/graph { Graph }
 import ./views/overhead { Overhead }
+import ./views/sheet { Sheet }
 import ./views/side { Side }
 import ./views/verdict { Verdict }
 
@@ -23,6 +24,7 @@ view Page() {
         <Graph plan={state.plan} actor_spot={state.actor_spot}/>
         <Side setup={state.setup} scene={state.scene}/>
       </div>
+      <Sheet plan={state.plan}/>
     </main>
     <Stripes/>
   </div>

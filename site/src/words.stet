@@ -69,8 +69,10 @@ fn only(count: Int) -> Text {
   if count == 0 { "none" } else { "only {count}" }
 }
 
-pub fn dark_stretch(plan: Plan, stretch: Stretch) -> Text {
-  readings = plan.readings[stretch.from..stretch.to]
+pub fn stretch(spots: Stretch) -> Text { between(space.meters(spots.from), space.meters(spots.to)) }
+
+pub fn dark_stretch(plan: Plan, dark: Stretch) -> Text {
+  readings = plan.readings[dark.from..dark.to]
   in_beam = readings.count(reading => reading.is_in_beam())
   cause = if in_beam == 0 {
     "no beam"
@@ -80,7 +82,7 @@ pub fn dark_stretch(plan: Plan, stretch: Stretch) -> Text {
     "no beam or too dim"
   }
 
-  "{between(space.meters(stretch.from), space.meters(stretch.to))}, {cause}"
+  "{stretch(dark)}, {cause}"
 }
 
 pub fn actor_light(plan: Plan, spot: Int) -> Text {

@@ -100,3 +100,13 @@ pub fn Plan.stands(self) -> List<F64> {
 
   places
 }
+
+// The part of the actors' line that's inside one lamp's beam.
+pub fn Plan.lit_by(self, lamp: Lamp) -> Stretch? {
+  beam = @beam()
+  flags = List.filled_by(
+    @readings.size,
+    spot => search.reading_at(@setup, beam, [lamp], spot).is_in_beam(),
+  )
+  stretches_where(flags).first()
+}

@@ -1,0 +1,56 @@
+// The rigging sheet: where each lamp goes, and how it's aimed.
+import fields
+import icons { Icon }
+import extra/data_table
+import ../rules/plan { Plan }
+import ../rules/space
+import ../words
+
+data Row { lamp: Int, stand: Int, place: Text, aim: Text, tilt: Text, pan: Text, patch: Text }
+Row is fields.Fields
+
+fn rows(plan: Plan) -> List<Row> {
+  List.filled_by(plan.lamps.size, index => {
+    lamp = plan.lamps[index]
+    Row {
+      lamp: index + 1,
+      stand: lamp.stand + 1,
+      place: words.place(plan.setup, lamp.at.x),
+      aim: words.place(plan.setup, lamp.aim.x),
+      tilt: words.tilt(lamp.tilt()),
+      pan: words.pan(lamp.pan()),
+      patch: plan.lit_by(lamp).map(stretch => words.stretch(stretch)) else "none",
+    }
+  })
+}
+
+const headings: List<(Text, Text)> = [
+  ("lamp", "Lamp"),
+  ("stand", "Stand"),
+  ("place", "Stand at"),
+  ("aim", "Aim at a face at"),
+  ("tilt", "Tilt"),
+  ("pan", "Turn"),
+  ("patch", "Faces in its beam"),
+]
+
+pub view Sheet(plan: Plan) {
+  live columns = headings.map(((field, label)) => data_table.column(field, label, sortable: false))
+  live table = data_table.table(rows(plan), row => "{row.lamp}", @columns)
+
+  <section class="sheet" aria-label="Rigging sheet">
+    <header>
+      <div><h2>"Rigging sheet"</h2><p>{instructions(plan)}</p></div>
+      <button on.click={Window.print()}><Icon name={icons.printer}/>"Print"</button>
+    </header>
+    <data_table.Table table={@table} label="Lamps" empty="There are no lamps to put up."/>
+  </section>
+}
+
+fn instructions(plan: Plan) -> Text {
+  hall = plan.setup.hall
+  "Set the stands {words.length(space.meters(hall.distance))} from the stage, with the lamps "
+    + "{words.length(space.meters(hall.stand_height))} high. Aim at someone who stands "
+    + "{words.length(space.meters(hall.actors_depth))} behind the front edge. "
+    + "Measure across from the stage’s left end, as the audience sees it."
+}

@@ -1,0 +1,41 @@
+import test_tabs { BrowserTab, css }
+import ../helpers { enter, open_steep_hall }
+
+with test_tabs
+
+fn lines(tab: BrowserTab) -> List<Text> {
+  tab.texts(css(".sheet tbody td")).chunks(7).map(cells => cells.join(" | "))
+}
+
+test "lamps on their own stands point straight ahead" {
+  tab = open_steep_hall()
+  expect lines(tab) == [
+    "1 | 1 | 1.33 m | 1.33 m | 37° down | straight ahead | 0.00–2.67 m",
+    "2 | 2 | 4.00 m | 4.00 m | 37° down | straight ahead | 2.66–5.34 m",
+    "3 | 3 | 6.67 m | 6.67 m | 37° down | straight ahead | 5.33–8.00 m",
+  ]
+  expect tab.has_text(
+    css(".sheet p"),
+    "stands 3.00 m from the stage, with the lamps 5.00 m high. Aim at someone who stands 1.00 m behind",
+  )
+}
+
+test "lamps on one stand fan out" {
+  // The stage takes up 77.3°, so the outer lamps aim 25.8° aside, or 2.41 m. That's a turn of
+  // atan(2.41 / 4), and a tilt of asin(3 / 5.55). Their beams begin 5 m × tan 10.8° from the
+  // middle.
+  tab = open_steep_hall()
+  enter(tab, "Stands owned", "1")
+  expect lines(tab) == [
+    "1 | 1 | 4.00 m | 1.59 m | 33° down | 31° left | 0.00–3.05 m",
+    "2 | 1 | 4.00 m | 4.00 m | 37° down | straight ahead | 2.66–5.34 m",
+    "3 | 1 | 4.00 m | 6.41 m | 33° down | 31° right | 4.95–8.00 m",
+  ]
+  expect tab.texts(css(".amount")) == ["2.68 m", "Centered", "≤ 37° down", "1,500 W"]
+}
+
+test "a circuit that carries no lamp leaves the sheet empty" {
+  tab = open_steep_hall()
+  enter(tab, "Circuit limit", "2")
+  expect tab.is_visible("There are no lamps to put up.")
+}
