@@ -66,3 +66,12 @@ test "a number that can't be used is explained, and changes nothing" {
   tab.type("Stage width slider", "700")
   expect tab.count(role(:alert)) == 0
 }
+
+test "each remedy that's offered covers the stage" {
+  tab = open_steep_hall()
+  enter(tab, "Lamps owned", "2")
+  enter(tab, "Light a face needs", "90")
+  expect tab.texts(css(".remedies button")) == ["stands 6.0 m away", "45° beams"]
+  tab.click(each("stands 6.0 m away", "45° beams"))
+  expect verdict(tab)[0] == "2 lamps cover the stage" and tab.count(css(".remedies")) == 0
+}

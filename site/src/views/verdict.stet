@@ -1,6 +1,8 @@
 // The answer in words, and the figures to rig by.
 import ../rules/light
 import ../rules/plan { Plan, Shortage }
+import ../rules/remedy { Remedy, remedies }
+import ../rules/setup { Setup }
 import ../state
 import ../words
 
@@ -11,7 +13,9 @@ pub view Verdict(plan: Plan) {
         <h2>{words.headline(plan)}</h2>
         <p>{words.reason(plan)}</p>
       </div>
-      if not plan.is_covered() and not plan.lamps.is_empty() { <ShortageChoice/> }
+      if not plan.is_covered() and not plan.lamps.is_empty() {
+        <div class="ways-out"><ShortageChoice/><Remedies setup={plan.setup}/></div>
+      }
     </div>
     <dl>
       <Stat
@@ -41,6 +45,31 @@ view ShortageChoice() {
       </button>
     }
   </div>
+}
+
+view Remedies(setup: Setup) {
+  live found = remedies(setup)
+
+  if not @found.is_empty() {
+    <div class="remedies" role="group" aria-labelledby="remedies">
+      <span id="remedies">"Or cover it with"</span>
+      for remedy in @found {
+        <button class="small" on.click={state.set(remedy.setting, remedy.amount)}>
+          {describe(remedy)}
+        </button>
+      }
+    </div>
+  }
+}
+
+fn describe(remedy: Remedy) -> Text {
+  amount = remedy.setting.write(remedy.amount)
+  match remedy.setting {
+    :distance => "stands {amount} m away"
+    :stand_height => "stands {amount} m high"
+    :beam_angle => "{amount}° beams"
+    else => "{remedy.setting.label} {amount} {remedy.setting.unit}"
+  }
 }
 
 view Stat(name: Str, amount: Str, note: Str) {
