@@ -15,30 +15,23 @@
 
 @media screen { body { background: #0b0b11 } }
 
-.page {
-  display: grid;
-  grid-template-columns: 17rem minmax(0, 1fr);
-  align-items: start;
-  gap: 1.1rem 1rem;
-  max-width: 110rem;
-  margin: 0 auto;
-  padding: 0 1.5rem 2rem;
-  background: none;
-}
+.page { max-width: 110rem; margin: 0 auto; padding: 0 1.5rem 2rem; background: none }
+.desk { display: grid; grid-template-columns: 17rem minmax(0, 1fr); align-items: start; gap: 1rem; margin: 0; padding: 1rem 0 0 }
 
 .masthead {
-  grid-column: 1 / -1;
   display: flex;
   flex-wrap: wrap;
   align-items: center;
   gap: 0.6rem 1rem;
-  padding: 0.75rem 0;
+  padding: 0.5rem 0;
   border-bottom: 1px solid var(--rule);
 }
 
 .masthead h1 { display: flex; align-items: center; gap: 0.5rem; min-width: 17rem; margin: 0; font: 400 1.4rem var(--font-heading) }
 .masthead h1 svg { color: var(--light) }
 main { display: grid; grid-template-columns: minmax(0, 1fr); gap: 1.1rem }
+
+.assumptions ul { max-width: 46rem; color: var(--muted-foreground) }
 
 /* What the pictures share. */
 .figures { display: grid; grid-template-columns: repeat(auto-fit, minmax(min(100%, max(26rem, 40%)), 1fr)); gap: 1rem }
@@ -96,8 +89,15 @@ figure footer { padding: 0.5rem 0.85rem 0.7rem }
 @media screen and (max-width: 520px) { .picture { font-size: 18px } }
 
 @media screen and (max-width: 800px) {
-  .page { grid-template-columns: minmax(0, 1fr); padding: 0 0.9rem 5rem }
+  .page { padding: 0 0.9rem 5rem }
+  .desk { display: block }
+  .toasts { --toasts-inset: auto 1rem 4.5rem auto }
   .page:has(.controls.open) { padding-bottom: 50dvh }
 }
 
-@media print { .page { grid-template-columns: minmax(0, 1fr); padding: 0 } }
+@media print {
+  .page { padding: 0 }
+  .desk { display: block }
+  .figures { grid-template-columns: 1fr 1fr }
+  .assumptions { display: none }
+}

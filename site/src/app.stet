@@ -1,10 +1,15 @@
 // A calculator for lighting a stage from the front with a few lamps.
 import icons { Icon }
+import widgets/tabs
+import widgets/toasts
+import widgets/tooltips
+import ./rules/setup
 import ./state
 import ./views/controls { Controls }
 import ./views/figure { Stripes }
 import ./views/front { Front }
 import ./views/graph { Graph }
+import ./views/halls { Halls }
 import ./views/overhead { Overhead }
 import ./views/sheet { Sheet }
 import ./views/side { Side }
@@ -14,18 +19,47 @@ view Page() {
   <div class="page dark">
     <header class="masthead">
       <h1><Icon name={icons.spotlight}/>"Pools of Stage Light"</h1>
+      <Halls/>
     </header>
-    <Controls/>
-    <main>
-      <Verdict plan={state.plan}/>
-      <div class="figures">
-        <Front plan={state.plan} scene={state.scene}/>
-        <Overhead plan={state.plan} scene={state.scene}/>
-        <Graph plan={state.plan} actor_spot={state.actor_spot}/>
-        <Side setup={state.setup} scene={state.scene}/>
-      </div>
-      <Sheet plan={state.plan}/>
-    </main>
+    <tabs.Panel id="halls" class="desk">
+      <Controls/>
+      <main>
+        <Verdict plan={state.plan}/>
+        <div class="figures">
+          <Front plan={state.plan} scene={state.scene}/>
+          <Overhead plan={state.plan} scene={state.scene}/>
+          <Graph plan={state.plan} actor_spot={state.actor_spot}/>
+          <Side setup={state.setup} scene={state.scene}/>
+        </div>
+        <Sheet plan={state.plan}/>
+        <Assumptions/>
+      </main>
+    </tabs.Panel>
     <Stripes/>
+    <toasts.ToastList/>
+    <tooltips.Tooltips/>
   </div>
+}
+
+view Assumptions() {
+  <details class="assumptions">
+    <summary>"How this is worked out"</summary>
+    <ul>
+      <li>
+        "Light is judged at every centimeter of the actors’ line, on a face at face height that looks out at the audience. A stretch is dark if the beams give it less than a face needs."
+      </li>
+      <li>
+        "The beam angle is the whole width of the cone, out to where the light has faded to half. Spill beyond that is never counted, since some lamps have next to none."
+      </li>
+      <li>
+        "Brightness is the lumens that come out of one lamp, which can be far fewer than its bulb makes. Gels and dirt cost more again."
+      </li>
+      <li>
+        "The stands are in one row. The plan takes the fewest lamps that cover the stage when it’s shared out evenly, and fans them out if there are more lamps than stands."
+      </li>
+      <li>
+        "The load assumes {setup.volts} V, and nothing else on the circuit. If the urn or the sound desk shares it, enter a lower limit."
+      </li>
+    </ul>
+  </details>
 }

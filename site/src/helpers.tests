@@ -10,6 +10,7 @@ pub fn enter(tab: BrowserTab, label: Str, text: Str) {
 // 37°. A 30° beam then makes a patch 2.68 m wide, on a stage of 8 m.
 pub fn open_steep_hall() -> BrowserTab {
   tab = open_tab("/")
+  enter(tab, "Stage width", "8")
   enter(tab, "Stand height", "5")
   enter(tab, "Distance to the stage", "3")
   enter(tab, "Front edge to actors", "1")

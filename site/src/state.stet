@@ -1,16 +1,33 @@
 // What the page knows, and the only ways to change it.
+import storage
 import ./rules/plan { Plan, Shortage }
 import ./rules/scene { Scene }
 import ./rules/setting { Setting }
-import ./rules/setup { Setup }
 import ./rules/space
+import ./rules/tour { Tour, Venue }
 
-pub var setup = Setup {}
-pub var shortage = Shortage.spread
+live saved = storage.slot("tour", Tour.sample())
 
+pub live tour = @saved.value
+pub live setup = @tour.setup()
+pub live shortage = @tour.venue().shortage
 pub live plan = Plan(@setup, shortage: @shortage)
 
-pub fn set(setting: Setting, value: Int) { setting.set(edit @setup, value) }
+pub fn set(setting: Setting, value: Int) { @saved.change(it => it.set(setting, value)) }
+pub fn set_shortage(choice: Shortage) { @saved.change(it => it.set_shortage(choice)) }
+
+pub fn choose_hall(index: Size) {
+  @saved.change(it => it.choose(index))
+  @chosen_spot = none
+}
+
+pub fn add_hall(name: Str) {
+  @saved.change(it => it.insert(it.venues.size, Venue { name, hall: it.venue().hall }))
+}
+
+pub fn rename_hall(name: Str) { @saved.change(it => it.rename(name)) }
+pub fn remove_hall() -> Venue? { @saved.change(it => it.remove()) }
+pub fn restore_hall(index: Size, venue: Venue) { @saved.change(it => it.insert(index, venue)) }
 
 // A drag moves the lamps in whole steps, which are easy to measure out in the hall.
 pub fn move_lamps_to(distance: F64, height: F64) {
@@ -26,8 +43,6 @@ pub fn move_lamps_by(steps_back: Int, steps_up: Int) {
   set(:distance, @setup.hall.distance + steps_back * Setting.distance.step)
   set(:stand_height, @setup.hall.stand_height + steps_up * Setting.stand_height.step)
 }
-
-pub fn set_shortage(choice: Shortage) { @shortage = choice }
 
 // The actor stands in the middle until moved, and steps in if the stage gets narrower.
 var chosen_spot: Int? = none

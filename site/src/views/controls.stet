@@ -12,7 +12,7 @@ pub view Controls() {
       <Icon name={if @is_open { icons.chevron_down } else { icons.sliders_horizontal }}/>
       if @is_open { "Hide measurements" } else { "Change measurements" }
     </button>
-    <div class="groups">
+    <div class="groups" key={state.tour.current}>
       <Group title="This hall" settings={[:stage_width, :stand_height, :distance, :amps]}/>
       <Group title="Our lamps" settings={[:beam_angle, :lumens, :lamps, :stands, :watts]}/>
       <Group title="This stage" settings={[:stage_height, :actors_depth, :wall_gap]}/>

@@ -1,0 +1,103 @@
+// The halls that the company plays in. This is what the browser saves.
+import json { Json }
+import ./plan { Shortage }
+import ./setting { Setting }
+import ./setup { Company, Hall, Setup }
+
+pub data Venue { name: Text, hall: Hall, shortage: Shortage = :spread }
+pub Venue is Json
+
+pub type Tour {
+  pub readonly company: Company,
+  pub readonly venues: List<Venue>,
+  pub readonly current: Size,
+}
+  // There's always a hall to show.
+  claim @current < @venues.size
+
+pub Tour is Json
+
+// The measurements are made up, to give a first visitor something to look at.
+pub fn Tour.sample() -> Tour {
+  school = Hall { stage_width: 900, stand_height: 330, distance: 400, actors_depth: 120 }
+  center = Hall {
+    stage_width: 1200,
+    stand_height: 400,
+    distance: 250,
+    stage_height: 80,
+    wall_gap: 300,
+  }
+
+  church = Hall {
+    stage_width: 650,
+    stand_height: 450,
+    distance: 200,
+    amps: 10,
+    stage_height: 0,
+    actors_depth: 100,
+    wall_gap: 550,
+  }
+
+  Tour {
+    company: Company {},
+    venues: [
+      Venue { name: "Yeoville school", hall: school },
+      Venue { name: "Orlando community center", hall: center },
+      Venue { name: "Melville church", hall: church },
+    ],
+    current: 0,
+  }
+}
+
+pub fn Tour.venue(self) -> Venue { @venues[@current] }
+pub fn Tour.setup(self) -> Setup { Setup { company: @company, hall: @venues[@current].hall } }
+
+pub fn Tour.set(edit self, setting: Setting, value: Int) {
+  claim setting.get(@setup()) == value.clamp(setting.least, setting.most)
+
+  // Measuring one hall never changes another.
+  claim @current == old @current and @venues.size == old @venues.size
+  claim every index in 0..@venues.size {
+    index == @current or @venues[index] == (old @venues)[index]
+  }
+
+  var changed = @setup()
+  setting.set(edit changed, value)
+  @company = changed.company
+  @venues[@current].hall = changed.hall
+}
+
+pub fn Tour.set_shortage(edit self, shortage: Shortage) { @venues[@current].shortage = shortage }
+pub fn Tour.rename(edit self, name: Str) { @venues[@current].name = name }
+
+pub fn Tour.choose(edit self, index: Size) {
+  if index < @venues.size { @current = index }
+}
+
+// Puts a hall at `index`, or else at the end, and shows it.
+pub fn Tour.insert(edit self, index: Size, take venue: Venue) {
+  claim @venue() == venue and @venues.size == old @venues.size + 1
+
+  @current = min(index, @venues.size)
+  @venues.insert(@current, venue)
+}
+
+// Removes the hall that's shown, unless it's the only one.
+pub fn Tour.remove(edit self) -> Venue? {
+  claim (result is none) == (old @venues.size == 1)
+
+  if @venues.size == 1 { return none }
+  removed = @venues.remove(@current)
+  @current = min(@current, @venues.size - 1)
+  removed
+}
+
+test "putting a removed hall back restores the tour" (tour: Tour) {
+  var changed = tour
+  if changed.remove() is some(venue) { changed.insert(tour.current, venue) }
+  expect changed == tour
+}
+
+test "a tour reads back as it was saved" (tour: Tour) {
+  expect json.try_decode<Tour>(json.encode(tour)) == tour
+}

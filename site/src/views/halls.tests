@@ -1,0 +1,105 @@
+import test_tabs { BrowserTab, css, open_blank_tab, open_tab, role }
+import ../helpers { enter, verdict }
+
+with test_tabs
+
+const samples: List<Text> = ["Yeoville school", "Orlando community center", "Melville church"]
+
+fn names(tab: BrowserTab) -> List<Text> { tab.texts(css(".hall .name")) }
+fn choose(tab: BrowserTab, name: Str) { tab.click(css(".hall .name", text: name)) }
+
+test "the lamps travel, but each hall keeps its own measurements" {
+  tab = open_tab("/")
+  enter(tab, "Stage width", "7")
+  enter(tab, "Beam angle", "36")
+  choose(tab, "Melville church")
+  expect tab.value("Stage width") == "6.5" and tab.value("Beam angle") == "36"
+  tab.reload()
+  expect tab.value("Stage width") == "6.5"
+  choose(tab, "Yeoville school")
+  expect tab.value("Stage width") == "7.0"
+}
+
+test "the tabs say which halls the lamps can cover" {
+  tab = open_tab("/")
+  expect tab.texts(css(".hall.short .name")) == ["Orlando community center"]
+  enter(tab, "Lamps owned", "3")
+  expect tab.texts(css(".hall.short .name")) == ["Yeoville school", "Orlando community center"]
+  enter(tab, "Lamps owned", "6")
+  expect tab.count(css(".hall.short")) == 0
+}
+
+test "a number that's still being typed goes to the hall that it was typed for" {
+  tab = open_tab("/")
+  tab.type("Stage width", "11")
+  choose(tab, "Melville church")
+  expect tab.value("Stage width") == "6.5"
+  enter(tab, "Circuit limit", "lots")
+  choose(tab, "Yeoville school")
+  expect tab.value("Stage width") == "11.0" and tab.count(role(:alert)) == 0
+}
+
+test "a new hall needs a name, and starts as a copy" {
+  tab = open_tab("/")
+  tab.click("Add a hall")
+  enter(tab, "Name", "   ")
+  expect tab.is_disabled("Save") and names(tab) == samples
+  enter(tab, "Name", " Alex library ")
+  expect names(tab) == samples + ["Alex library"] and tab.value("Stage width") == "9.0"
+  enter(tab, "Stage width", "4")
+  choose(tab, "Yeoville school")
+  expect tab.value("Stage width") == "9.0"
+}
+
+test "a renaming that's canceled is forgotten" {
+  tab = open_tab("/")
+  tab.click("Rename this hall")
+  tab.type("Name", "Never mind")
+  tab.click("Cancel")
+  tab.click("Rename this hall")
+  expect tab.value("Name") == "Yeoville school"
+  enter(tab, "Name", "Our school")
+  expect names(tab) == ["Our school", "Orlando community center", "Melville church"]
+}
+
+test "a removed hall comes back with Undo, and the last one can't be removed" {
+  tab = open_tab("/")
+  choose(tab, "Orlando community center")
+  tab.click("Remove this hall")
+  expect names(tab) == ["Yeoville school", "Melville church"]
+  tab.click("Undo")
+  expect names(tab) == samples and tab.value("Stage width") == "12.0"
+  tab.click("Remove this hall")
+  tab.click("Remove this hall")
+  expect names(tab) == ["Yeoville school"] and tab.is_disabled("Remove this hall")
+}
+
+test "two tabs that take turns keep each other's changes" {
+  (first, second) = (open_tab("/"), open_tab("/"))
+  first.type("Stage width", "5")
+  enter(second, "Circuit limit", "20")
+  first.press("enter")
+  expect second.value("Stage width") == "5.0" and first.value("Circuit limit") == "20"
+}
+
+test "saved data that can't be right gives way to the samples" {
+  tab = open_blank_tab()
+  tab.store(
+    :local,
+    "tour",
+    each(
+      "not JSON",
+      `{"company":{},"venues":[],"current":0}`,
+      `{"company":{"watts":0},"venues":[{"name":"Odd","hall":{}}],"current":0}`,
+    ),
+  )
+  tab.visit("/")
+  expect names(tab) == samples and verdict(tab)[0] == "4 lamps cover the stage"
+}
+
+test "the calculator still works when the browser can't save" {
+  tab = open_tab("/")
+  tab.set_storage_full(true)
+  enter(tab, "Stage width", "2")
+  expect verdict(tab)[0] == "1 lamp covers the stage"
+}
