@@ -28,6 +28,7 @@
 }
 
 .masthead h1 { display: flex; align-items: center; gap: 0.5rem; min-width: 17rem; margin: 0; font: 400 1.4rem var(--font-heading) }
+.masthead > p { margin: 0; font-size: 0.85rem; color: var(--muted-foreground) }
 .masthead h1 svg { color: var(--light) }
 main { display: grid; grid-template-columns: minmax(0, 1fr); gap: 1.1rem }
 
@@ -52,14 +53,14 @@ figure {
 figcaption { display: flex; flex-wrap: wrap; align-items: baseline; justify-content: space-between; gap: 0 1rem; margin: 0; padding: 0.5rem 0.85rem }
 figcaption h2 { margin: 0; font: 600 0.9rem var(--font-sans); color: #e9e9f2 }
 figcaption span, figure footer { font-size: 0.8rem; color: #a9a9bb }
-figure footer { padding: 0.5rem 0.85rem 0.7rem }
+figure footer { margin-top: auto; padding: 0.5rem 0.85rem 0.7rem }
 
 .definitions { position: absolute; width: 0; height: 0 }
 .picture { display: block; width: 100%; user-select: none; font-size: 13px }
 .scrubbed { cursor: ew-resize; touch-action: pan-y }
 .picture text { fill: #a9a9bb; stroke: #101018; stroke-width: 3; stroke-linejoin: round; paint-order: stroke }
 .picture text.bright { fill: #f1f1f8 }
-.picture .gap { fill: url(#stripes); stroke: var(--gap); stroke-opacity: 0.6 }
+.picture .gap { fill: url(#stripes); stroke: var(--gap) }
 .picture .face-line { fill: none; stroke: var(--face); stroke-dasharray: 4 4 }
 .picture .cone { fill: var(--light); fill-opacity: 0.11 }
 .picture .axis { stroke: var(--glow); stroke-opacity: 0.55; stroke-dasharray: 1 4; stroke-linecap: round }
@@ -86,6 +87,7 @@ figure footer { padding: 0.5rem 0.85rem 0.7rem }
 .key-needed { border-top: 1px dashed #e9e9f2 }
 .key-face { border-top: 1px dashed var(--face) }
 
+@media print, (max-width: 1270px) { .masthead > p { display: none } }
 @media screen and (max-width: 520px) { .picture { font-size: 18px } }
 
 @media screen and (max-width: 800px) {

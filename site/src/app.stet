@@ -20,6 +20,7 @@ view Page() {
     <header class="masthead">
       <h1><Icon name={icons.spotlight}/>"Pools of Stage Light"</h1>
       <Halls/>
+      <p>"Measure the hall, and see where the lamps go."</p>
     </header>
     <tabs.Panel id="halls" class="desk">
       <Controls/>

@@ -75,3 +75,12 @@ test "each remedy that's offered covers the stage" {
   tab.click(each("stands 6.0 m away", "45° beams"))
   expect verdict(tab)[0] == "2 lamps cover the stage" and tab.count(css(".remedies")) == 0
 }
+
+test "the page fits a phone, where the form is a drawer" {
+  tab = open_tab("/")
+  tab.resize(360, 740)
+  expect not tab.is_visible("Stage width")
+  tab.click("Change measurements")
+  enter(tab, "Stage width", "24")
+  expect tab.is_visible("Stage width") and not tab.overflows_horizontally(css("html"))
+}

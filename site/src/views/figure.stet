@@ -40,8 +40,8 @@ pub view Stripes() {
       patternUnits="userSpaceOnUse"
       patternTransform="rotate(45)"
     >
-      <rect width="7" height="7" fill="#ff8fb1" fill-opacity="0.12"/>
-      <rect width="2" height="7" fill="#ff8fb1" fill-opacity="0.5"/>
+      <rect width="7" height="7" fill="#2a1020" fill-opacity="0.85"/>
+      <rect width="2" height="7" fill="#ff8fb1" fill-opacity="0.6"/>
     </pattern>
   </svg>
 }

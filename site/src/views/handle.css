@@ -1,4 +1,4 @@
-.holder { position: relative; overflow: clip }
+.holder { position: relative; margin-top: auto; overflow: clip }
 
 .handle {
   position: absolute;

@@ -83,6 +83,7 @@ view Room(setup: Setup, frame: Frame) {
   />
   <rect class="wall" y={@back.y - 6.0} width={drawing.width} height="6"/>
   <text x="8" y={@back.y - 11.0}>"Back wall"</text>
+  <text x="8" y={@front.y} dy="1.2em">"Front edge"</text>
 }
 
 view Light(throw: Throw, frame: Frame) {
@@ -100,11 +101,16 @@ view Light(throw: Throw, frame: Frame) {
 
 // These go over every lamp's light, so that a neighbor's doesn't wash them out.
 view Marks(throw: Throw, frame: Frame) {
+  live lamp = seen(frame, throw.lamp.at)
+  live aim = seen(frame, throw.lamp.aim)
+  live tag = @lamp.mix(@aim, 0.3)
+
   <g data-lamp={throw.number}>
     <path class="shadow" d={shape(frame, throw.shadow.on_floor)}/>
     <path class="shaded" d={along_wall(frame, throw.shadow.on_wall)}/>
     <path class="patch" d={shape(frame, throw.pools.face_level)}/>
-    <path class="axis" d={drawing.line([seen(frame, throw.lamp.at), seen(frame, throw.lamp.aim)])}/>
+    <path class="axis" d={drawing.line([@lamp, @aim])}/>
+    <text class="bright tag" x={@tag.x} y={@tag.y} text-anchor="middle">"{throw.number}"</text>
   </g>
 }
 

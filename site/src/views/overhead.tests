@@ -10,6 +10,7 @@ test "each lamp's cone, oval and patch are where its edges land" {
   tab = open_steep_hall()
   expect tab.count(css("#overhead .oval")) == 3
   expect tab.is_visible("3 ovals on the floor, cut off by the wall")
+  expect tab.texts(css("#overhead .tag")) == ["1", "2", "3"]
   expect tab.texts(css("#overhead .span")) == ["2.67 m", "2.67 m"]
 
   // The edges go down at 51.87° and 21.87°. The lower one drops the 3 m to the faces in 2.355 m,

@@ -6,15 +6,15 @@ import ../rules/plan { Plan }
 import ../rules/space
 import ../words
 
-data Row { lamp: Int, stand: Int, place: Text, aim: Text, tilt: Text, pan: Text, patch: Text }
+data Row { lamp: Text, stand: Text, place: Text, aim: Text, tilt: Text, pan: Text, patch: Text }
 Row is fields.Fields
 
 fn rows(plan: Plan) -> List<Row> {
   List.filled_by(plan.lamps.size, index => {
     lamp = plan.lamps[index]
     Row {
-      lamp: index + 1,
-      stand: lamp.stand + 1,
+      lamp: "Lamp {index + 1}",
+      stand: "{lamp.stand + 1}",
       place: words.place(plan.setup, lamp.at.x),
       aim: words.place(plan.setup, lamp.aim.x),
       tilt: words.tilt(lamp.tilt()),
@@ -36,7 +36,7 @@ const headings: List<(Text, Text)> = [
 
 pub view Sheet(plan: Plan) {
   live columns = headings.map(((field, label)) => data_table.column(field, label, sortable: false))
-  live table = data_table.table(rows(plan), row => "{row.lamp}", @columns)
+  live table = data_table.table(rows(plan), row => row.lamp, @columns)
 
   <section class="sheet" aria-label="Rigging sheet">
     <header>

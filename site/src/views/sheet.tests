@@ -10,9 +10,9 @@ fn lines(tab: BrowserTab) -> List<Text> {
 test "lamps on their own stands point straight ahead" {
   tab = open_steep_hall()
   expect lines(tab) == [
-    "1 | 1 | 1.33 m | 1.33 m | 37° down | straight ahead | 0.00–2.67 m",
-    "2 | 2 | 4.00 m | 4.00 m | 37° down | straight ahead | 2.66–5.34 m",
-    "3 | 3 | 6.67 m | 6.67 m | 37° down | straight ahead | 5.33–8.00 m",
+    "Lamp 1 | 1 | 1.33 m | 1.33 m | 37° down | straight ahead | 0.00–2.67 m",
+    "Lamp 2 | 2 | 4.00 m | 4.00 m | 37° down | straight ahead | 2.66–5.34 m",
+    "Lamp 3 | 3 | 6.67 m | 6.67 m | 37° down | straight ahead | 5.33–8.00 m",
   ]
   expect tab.has_text(
     css(".sheet p"),
@@ -27,9 +27,9 @@ test "lamps on one stand fan out" {
   tab = open_steep_hall()
   enter(tab, "Stands owned", "1")
   expect lines(tab) == [
-    "1 | 1 | 4.00 m | 1.59 m | 33° down | 31° left | 0.00–3.05 m",
-    "2 | 1 | 4.00 m | 4.00 m | 37° down | straight ahead | 2.66–5.34 m",
-    "3 | 1 | 4.00 m | 6.41 m | 33° down | 31° right | 4.95–8.00 m",
+    "Lamp 1 | 1 | 4.00 m | 1.59 m | 33° down | 31° left | 0.00–3.05 m",
+    "Lamp 2 | 1 | 4.00 m | 4.00 m | 37° down | straight ahead | 2.66–5.34 m",
+    "Lamp 3 | 1 | 4.00 m | 6.41 m | 33° down | 31° right | 4.95–8.00 m",
   ]
   expect tab.texts(css(".amount")) == ["2.68 m", "Centered", "≤ 37° down", "1,500 W"]
 }
