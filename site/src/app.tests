@@ -1,5 +1,7 @@
-import test_tabs { css, open_tab, role }
+import json
+import test_tabs { css, open_blank_tab, open_tab, role }
 import ./helpers { enter, open_steep_hall, verdict }
+import ./rules/setup { Setup }
 
 with test_tabs
 
@@ -83,4 +85,31 @@ test "the page fits a phone, where the form is a drawer" {
   tab.click("Change measurements")
   enter(tab, "Stage width", "24")
   expect tab.is_visible("Stage width") and not tab.overflows_horizontally(css("html"))
+}
+
+test "any measurements give four pictures, and a sheet within the limits" (entered: Setup) {
+  set_time_limit(5m)
+  tab = open_blank_tab()
+  tab.store(
+    :local,
+    "tour",
+    json.fill(
+      `{"company": ?, "venues": [{"name": "Any", "hall": ?}], "current": 0}`,
+      entered.company,
+      entered.hall,
+    ),
+  )
+  tab.visit("/")
+  expect tab.texts(css(".hall .name")) == ["Any"] and tab.count(css(".picture")) == 4
+  expect tab.count(css("path[d*='NaN'], path[d*='nan'], path[d*='inf'], path[d*='Inf']")) == 0
+
+  lamps = tab.count(css("#overhead .lantern"))
+  expect lamps <= entered.company.lamps and lamps * entered.company.watts <= entered.hall.amps * 230
+  expect tab.count(css("#graph .gap")) == tab.count(css(".gaps li"))
+  expect verdict(tab)[0].ends_with("dark") == (tab.count(css("#graph .gap")) > 0)
+}
+
+test "nothing that's clicked or typed breaks the page" {
+  set_time_limit(2m)
+  open_tab("/").run_random_steps(150)
 }

@@ -23,6 +23,12 @@ pub fn lux(amount: F64) -> Text { "{amount.floor().to_int_clamped().with_commas(
 
 pub fn lamps(count: Int) -> Text { count.with_noun("lamp", "lamps") }
 
+pub fn lamp_numbers(plan: Plan, stand: Int) -> Text {
+  first = plan.lamps.count(lamp => lamp.stand < stand) + 1
+  last = plan.lamps.count(lamp => lamp.stand <= stand)
+  if first == last { "{first}" } else { "{first}–{last}" }
+}
+
 pub fn tilt(radians: F64) -> Text { angle(radians, "down", "up", "level") }
 pub fn pan(radians: F64) -> Text { angle(radians, "right", "left", "straight ahead") }
 

@@ -1,5 +1,5 @@
 .controls { position: sticky; top: 0; max-height: 100dvh; display: flex; flex-direction: column }
-.groups { overflow-y: auto; scrollbar-width: thin; padding: 0 1rem 1.5rem 0; display: grid; gap: 1.1rem }
+.groups { overflow-y: auto; scrollbar-width: thin; margin-left: -0.4rem; padding: 0 1rem 1.5rem 0.4rem; display: grid; gap: 1.1rem }
 .drawer { display: none }
 
 h2 {

@@ -1,4 +1,5 @@
-.wings { fill: #1a161c }
+.wings { fill: #17141a }
+.stage { stroke: #6a5560 }
 .light { mix-blend-mode: screen }
 .oval { fill: var(--light); fill-opacity: 0.45; stroke: var(--light); stroke-opacity: 0.7 }
 .patch { fill: none; stroke: var(--face); stroke-opacity: 0.75; stroke-width: 1.3 }

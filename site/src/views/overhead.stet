@@ -103,14 +103,12 @@ view Light(throw: Throw, frame: Frame) {
 view Marks(throw: Throw, frame: Frame) {
   live lamp = seen(frame, throw.lamp.at)
   live aim = seen(frame, throw.lamp.aim)
-  live tag = @lamp.mix(@aim, 0.3)
 
   <g data-lamp={throw.number}>
     <path class="shadow" d={shape(frame, throw.shadow.on_floor)}/>
     <path class="shaded" d={along_wall(frame, throw.shadow.on_wall)}/>
     <path class="patch" d={shape(frame, throw.pools.face_level)}/>
     <path class="axis" d={drawing.line([@lamp, @aim])}/>
-    <text class="bright tag" x={@tag.x} y={@tag.y} text-anchor="middle">"{throw.number}"</text>
   </g>
 }
 
@@ -138,6 +136,11 @@ view Stands(plan: Plan, frame: Frame) {
 
   for index, lamp in plan.lamps key index {
     <Lantern at={seen(frame, lamp.at)} degrees={lamp.pan().to_degrees() - 90.0}/>
+  }
+  for stand, x in @places key stand {
+    <text class="bright tag" x={frame.dot(x, 0.0).x} y={@row - 10.0} text-anchor="middle">
+      {words.lamp_numbers(plan, stand)}
+    </text>
   }
   for index in 1..@places.size {
     (left, right) = (@places[index - 1], @places[index])

@@ -61,3 +61,9 @@ test "a press moves the actor to that place" {
   tab.pointer_up()
   expect tab.value("Where the actor stands") == "200"
 }
+
+test "lamps that share a stand share a label" {
+  tab = open_steep_hall()
+  enter(tab, "Stands owned", "2")
+  expect tab.texts(css("#overhead .tag")) == ["1", "2–3"]
+}

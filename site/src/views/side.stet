@@ -169,8 +169,8 @@ view Stand(setup: Setup, frame: Frame) {
   />
   <text
     class="stand-height"
-    x={@top.x - 8.0}
-    y={max(@top.y + 22.0, (@top.y + @floor) / 2.0)}
+    x={@top.x - if @floor - @top.y < 70.0 { 28.0 } else { 8.0 }}
+    y={(@top.y + @floor) / 2.0}
     text-anchor="end"
   >
     {words.length(space.meters(setup.hall.stand_height))}
