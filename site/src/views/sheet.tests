@@ -39,3 +39,12 @@ test "a circuit that carries no lamp leaves the sheet empty" {
   enter(tab, "Circuit limit", "2")
   expect tab.is_visible("There are no lamps to put up.")
 }
+
+test "the printout has the plan and its dark stretches, but not the form" {
+  tab = open_steep_hall()
+  enter(tab, "Lamps owned", "2")
+  expect tab.is_visible("Stage width") and tab.is_visible("From the audience")
+  tab.set_printing(true)
+  expect tab.is_visible("Rigging sheet") and tab.is_visible("3.34–4.66 m, no beam")
+  expect not tab.is_visible("Stage width") and not tab.is_visible("From the audience")
+}

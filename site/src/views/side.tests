@@ -1,4 +1,4 @@
-import test_tabs { BrowserTab, css }
+import test_tabs { BrowserTab, css, open_blank_tab }
 import ../helpers { bounds, enter, open_steep_hall }
 
 with test_tabs
@@ -86,4 +86,21 @@ test "the arrow keys move the lamp" {
   tab.press_in("Move the lamps", "left")
   tab.press_in("Move the lamps", "down")
   expect tab.value("Distance to the stage") == "3.1" and tab.value("Stand height") == "4.9"
+}
+
+test "a touch that's interrupted lets go of the lamp" {
+  tab = open_blank_tab()
+  tab.add_touch_screen()
+  tab.resize(1440, 1200)
+  tab.visit("/")
+  tab.finger_down("Move the lamps", 20.0, 20.0)
+  tab.finger_move("Move the lamps", 20.0, 80.0)
+  tab.cancel_touch()
+  lowered = tab.value("Stand height")
+  expect lowered != "3.3"
+
+  // If the first finger still held it, a second one couldn't.
+  tab.finger_down("Move the lamps", 20.0, 20.0, finger: 2)
+  tab.finger_move("Move the lamps", 20.0, 80.0, finger: 2)
+  expect tab.value("Stand height") != lowered
 }

@@ -13,9 +13,7 @@ dt, .note { font-size: 0.78rem; color: var(--muted-foreground) }
 dd { margin: 0 }
 .amount { font-size: 1.3rem; font-weight: 600; line-height: 1.3; font-variant-numeric: tabular-nums }
 
-@media screen and (max-width: 1000px) {
-  dl { grid-template-columns: 1fr 1fr }
-  .ways-out { justify-items: start; margin-block: 0 }
-}
+@media screen and (max-width: 1250px) { .ways-out { justify-items: start; margin-block: 0 } }
+@media screen and (max-width: 1000px) { dl { grid-template-columns: 1fr 1fr } }
 
 @media print { h2, .short h2 { color: inherit } .ways-out { display: none } }
