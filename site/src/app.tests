@@ -113,3 +113,12 @@ test "nothing that's clicked or typed breaks the page" {
   set_time_limit(2m)
   open_tab("/").run_random_steps(150)
 }
+
+test "stands that are unevenly spaced give a range" {
+  // Five lamps share 12.5 m, and go on four stands as 1, 1, 2 and 1. The stands are then at 1.25 m,
+  // 3.75 m, 7.5 m and 11.25 m.
+  tab = open_steep_hall()
+  enter(tab, "Lamps owned", "5")
+  enter(tab, "Stage width", "12.5")
+  expect tab.texts(css(".amount"))[1] == "2.50–3.75 m" and tab.is_visible("5 lamps on 4 stands")
+}

@@ -39,3 +39,10 @@ test "the actor is drawn under the pointer" {
   actor = bounds(tab, "#front .unlit")
   expect (actor[0], actor[2]) == (466, 502)
 }
+
+test "a patch reaches as high as its beam does over the actors" {
+  // The upper edge goes down at 21.87°, so it crosses the actors' line 0.706 m below the eye.
+  tab = open_steep_hall()
+  enter(tab, "Lamps owned", "1")
+  expect bounds(tab, "#front .patch")[1] == 148
+}

@@ -67,3 +67,11 @@ test "lamps that share a stand share a label" {
   enter(tab, "Stands owned", "2")
   expect tab.texts(css("#overhead .tag")) == ["1", "2–3"]
 }
+
+test "lamps on one stand are drawn turned toward their marks" {
+  tab = open_steep_hall()
+  enter(tab, "Stands owned", "1")
+
+  // Straight up the picture is −90°, and the first lamp turns 31° to the left of that.
+  expect tab.count(css("#overhead .aim + .lantern[transform*='rotate(-121.']")) == 1
+}

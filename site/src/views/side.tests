@@ -12,6 +12,7 @@ test "the cone runs from the lamp to where its edges land" {
   expect tab.texts(css("#side .stand-height, #side .face-height, #side .tilt"))
     == ["37° down", "1.50 m", "5.00 m"]
   expect bounds(tab, "#side .axis") == [142, 38, 336, 183]
+  expect tab.count(css("#side .lantern[transform*='rotate(36.8']")) == 3
 
   // The lower edge meets the stage 3.532 m from the stand, and the upper one meets the wall 2.391 m
   // above the hall floor.
