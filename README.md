@@ -49,9 +49,9 @@ These are proved for every input, in site/src/rules:
 - **A beam that never meets the floor gets no oval.** That's proved for a beam whose lower edge
   doesn't dip below level, given its tilt. The tilt, the ovals' shapes and the case of a beam that
   meets the wall first are only tested.
-- Each change that's offered does cover the stage, and none changes the circuit limit. That one is
-  found when it exists is only tested.
-- Entering a measurement changes just that one, and no other hall's.
+- Each change that's offered does cover the stage, and none changes the circuit limit. Finding those
+  changes is only tested.
+- Setting a number changes no other number, and never touches another hall's own measurements.
 
 Everything that's drawn or written on the page is only tested, as are the shadows, lighting the
 middle, dragging and saving. The tests compare figures and drawings with answers worked out by hand,

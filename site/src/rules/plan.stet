@@ -65,6 +65,8 @@ pub fn Plan.new(setup: Setup, shortage: Shortage = :spread) -> Plan {
   readings =
     List.filled_by(setup.hall.stage_width, spot => search.reading_at(setup, beam, lamps, spot))
   dark = stretches_where(readings.map(reading => not reading.is_lit(setup.company)))
+
+  // A stretch begins at a spot that isn't lit, so a covered stage can't have one.
   prove if dark.first() is some(first) { not readings[first.from].is_lit(setup.company) }
   Plan { setup, lamps, needed, readings, dark }
 }

@@ -55,6 +55,10 @@ pub fn Tour.setup(self) -> Setup { Setup { company: @company, hall: @venues[@cur
 pub fn Tour.set(edit self, setting: Setting, value: Int) {
   claim setting.get(@setup()) == value.clamp(setting.least, setting.most)
 
+  claim every other: Setting {
+    other == setting or other.get(@setup()) == other.get(old @setup())
+  }
+
   // Measuring one hall never changes another.
   claim @current == old @current and @venues.size == old @venues.size
   claim every index in 0..@venues.size {
