@@ -122,3 +122,44 @@ test "stands that are unevenly spaced give a range" {
   enter(tab, "Stage width", "12.5")
   expect tab.texts(css(".amount"))[1] == "2.50–3.75 m" and tab.is_visible("5 lamps on 4 stands")
 }
+
+test "stands stay in the van if that lets the lamps allowed cover the stage" {
+  tab = open_tab("/")
+  expect verdict(tab)
+    == ["4 lamps cover the stage", "Every face on the actors’ line gets at least 337 lux."]
+  expect tab.texts(css(".amount"))[1] == "2.25 m" and tab.is_visible("4 lamps on 4 stands")
+
+  (label, amount) = each(("Lamps owned", "3"), ("Circuit limit", "7"))
+  enter(tab, label, amount)
+  expect verdict(tab)[0] == "3 lamps cover the stage" and tab.is_visible("3 lamps on 1 stand")
+  expect tab.texts(css(".sheet tbody td:nth-child(3)")) == ["4.50 m", "4.50 m", "4.50 m"]
+  expect tab.texts(css("#overhead .tag")) == ["1–3"] and tab.texts(css(".amount"))[3] == "1,500 W"
+  expect tab.texts(css(".hall.short .name")) == ["Orlando community center"]
+}
+
+test "too few lamps go on the stands that leave the least dark" {
+  tab = open_tab("/")
+  enter(tab, "Lamps owned", "2")
+  expect verdict(tab)
+    == ["2.44 m of the stage stays dark", "Covering it takes 3 lamps, but you own only 2."]
+}
+
+test "a wide hall is judged on every number of stands" {
+  tab = open_tab("/")
+  tab.click(css(".hall .name", text: "Orlando community center"))
+  expect verdict(tab)
+    == ["1.42 m of the stage stays dark", "Covering it takes 5 lamps, but you own only 4."]
+  tab.click("Light the middle")
+  expect verdict(tab)[0] == "0.64 m of the stage stays dark"
+  tab.click("Spread evenly")
+  enter(tab, "Lamps owned", "5")
+  expect verdict(tab)[0] == "5 lamps cover the stage" and tab.is_visible("5 lamps on 3 stands")
+}
+
+test "if it's all dark on any number of stands, they all go up" {
+  tab = open_tab("/")
+  enter(tab, "Brightness", "100")
+  tab.click(each("Spread evenly", "Light the middle"))
+  expect verdict(tab) == ["The whole stage is dark", "Even 24 lamps wouldn’t cover it from here."]
+  expect tab.is_visible("4 lamps on 4 stands")
+}
