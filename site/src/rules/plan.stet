@@ -3,7 +3,7 @@ import json { Json }
 import ./light { Beam, Lamp, Reading }
 import ./rig
 import ./search
-import ./setup { LampCount, Setup }
+import ./setup { LampCount, Setup, StandCount }
 import ./space
 import ./stretch { Stretch, stretches_where }
 
@@ -69,6 +69,16 @@ pub fn Plan.new(setup: Setup, shortage: Shortage = :spread) -> Plan {
   // A stretch begins at a spot that isn't lit, so a covered stage can't have one.
   prove if dark.first() is some(first) { not readings[first.from].is_lit(setup.company) }
   Plan { setup, lamps, needed, readings, dark }
+}
+
+// Owning more stands never leaves more of the stage dark, or raises the lamps that covering takes.
+pub proof fn more_stands_never_hurt(setup: Setup, more: StandCount, shortage: Shortage) {
+  require more >= setup.company.stands
+
+  spec before = Plan(setup, shortage: shortage)
+  spec after = Plan(setup.on_stands(more), shortage: shortage)
+  claim after.dark_length() <= before.dark_length()
+  claim if before.needed is some(count) { after.needed is some(fewer) and fewer <= count }
 }
 
 fn choose_span(setup: Setup, count: LampCount, shortage: Shortage) -> F64 {

@@ -6,6 +6,7 @@ pub const volts = 230
 pub const most_lamps = 24
 
 pub type LampCount = Int where 0 <= it <= most_lamps
+pub type StandCount = Int where 1 <= it <= most_lamps
 
 // What travels from hall to hall: the lamps, the stands and the cast.
 pub data Company {
@@ -38,6 +39,11 @@ pub Company is Json
 pub Hall is Json
 
 pub data Setup { company: Company = Company {}, hall: Hall = Hall {} }
+
+// The same lamps in the same hall, with this many stands at hand.
+pub fn Setup.on_stands(self, stands: StandCount) -> Setup {
+  Setup { ..self, company: Company { ..@company, stands } }
+}
 
 // The most that the circuit can carry.
 pub fn Setup.circuit_watts(self) -> Int { @hall.amps * volts }
