@@ -10,6 +10,12 @@ the result from the audience, from above and from the side, and graphs the light
 It has no server. It's written in Stet, whose pages are experimental, and it has only been tried in
 Chromium. Stet needs Node 22.15 or later.
 
+## Open question
+
+Should a lamp go up just to fill a stand? Of the plans that cover, the page takes the one on the
+most stands. It counts only plans with no lamp to spare, so Melville gets 3 lamps on 3 stands,
+though 4 on 4 would cover it too. Otherwise even the smallest stage would get a lamp on every stand.
+
 ## Using it
 
 - Type or slide the measurements. The lamps and the cast are the same in every hall, and the rest
@@ -20,6 +26,17 @@ Chromium. Stet needs Node 22.15 or later.
 - If some of the stage stays dark, either spread the lamps evenly or light the middle without a gap.
   The page also offers a distance, a height or a beam angle that would cover it, if it finds one.
 - Print the rigging sheet, and take it to the hall.
+
+## Which plan it shows
+
+- For each number of the company's stands, the page looks for the fewest lamps that cover the stage.
+  Of those plans that the lamps and the circuit allow, it shows the one on the most stands, since
+  its light is more even.
+- So **"fewest" means the fewest on that many stands.** Fewer lamps on fewer stands may cover too:
+  Yeoville gets 4 lamps on 4 stands, and 3 on 1 stand if only 3 are allowed.
+- "Covering it takes N lamps" is the fewest on any number of the company's stands.
+- If no plan covers, every lamp allowed goes up, on the number of stands that leaves the least dark
+  under the chosen way. A tie goes to more stands.
 
 ## What it assumes
 
@@ -43,9 +60,11 @@ These are proved for every input, in site/src/rules:
   for the light, and each reading's place across the stage, are only tested.
 - **Every dark stretch is marked, and nothing else is.** A centimeter is in a dark stretch exactly
   when its reading is less than a face needs.
-- **When there are enough lamps, nothing is dark,** and no smaller number would do in any arrangement
-  that the page tries. It tries equal shares of the stage and four wider spreads, so a cleverer rig
-  might need fewer.
+- **When there are enough lamps, nothing is dark,** and no smaller number would do on those stands,
+  in any arrangement that the page tries. It tries equal shares of the stage and four wider spreads,
+  so a cleverer rig might need fewer.
+- **Owning another stand never leaves more of the stage dark,** and never raises the number of lamps
+  that covering it is said to take.
 - **A beam that never meets the floor gets no oval.** That's proved for a beam whose lower edge
   doesn't dip below level, given its tilt. The tilt, the ovals' shapes and the case of a beam that
   meets the wall first are only tested.

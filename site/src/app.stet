@@ -56,7 +56,7 @@ view Assumptions() {
         "Brightness is the lumens that come out of one lamp, which can be far fewer than its bulb makes. Gels and dirt cost more again."
       </li>
       <li>
-        "The stands are in one row. The plan takes the fewest lamps that cover the stage when it’s shared out evenly, and fans them out if there are more lamps than stands."
+        "The stands are in one row. The plan takes the fewest lamps that cover the stage with as many stands as will work, each lamp on its own stand if it can be. Lamps that share a stand fan out."
       </li>
       <li>
         "The load assumes {setup.volts} V, and nothing else on the circuit. If the urn or the sound desk shares it, enter a lower limit."

@@ -20,7 +20,7 @@ test "the verdict names each limit that's in the way" {
   tab = open_steep_hall()
   enter(tab, "Circuit limit", "5")
   expect verdict(tab) == [
-    "2.64 m of the stage stays dark",
+    "1.96 m of the stage stays dark",
     "Covering it takes 3 lamps, but the 5 A circuit carries only 2.",
   ]
   enter(tab, "Lamps owned", "0")
@@ -44,6 +44,7 @@ test "the verdict says when no number of lamps would help" {
 test "too few lamps can close ranks" {
   tab = open_steep_hall()
   expect not tab.is_visible("Light the middle")
+  enter(tab, "Light a face needs", "230")
   enter(tab, "Lamps owned", "2")
   expect tab.texts(css(".amount"))[1] == "4.00 m"
   tab.click("Light the middle")
@@ -73,8 +74,8 @@ test "each remedy that's offered covers the stage" {
   tab = open_steep_hall()
   enter(tab, "Lamps owned", "2")
   enter(tab, "Light a face needs", "90")
-  expect tab.texts(css(".remedies button")) == ["stands 6.0 m away", "45° beams"]
-  tab.click(each("stands 6.0 m away", "45° beams"))
+  expect tab.texts(css(".remedies button")) == ["stands 5.5 m away", "45° beams"]
+  tab.click(each("stands 5.5 m away", "45° beams"))
   expect verdict(tab)[0] == "2 lamps cover the stage" and tab.count(css(".remedies")) == 0
 }
 

@@ -17,6 +17,15 @@ pub fn open_steep_hall() -> BrowserTab {
   tab
 }
 
+// Two lamps reach further from one stand, but the ends of their fan are dim. The edge of a patch
+// straight ahead gets 236 lux, so if a face needs 230, a stand each leaves the least dark.
+pub fn open_steep_hall_with_two_lamps() -> BrowserTab {
+  tab = open_steep_hall()
+  enter(tab, "Light a face needs", "230")
+  enter(tab, "Lamps owned", "2")
+  tab
+}
+
 pub fn verdict(tab: BrowserTab) -> List<Text> { tab.texts(css(".answer h2, .answer p")) }
 
 pub fn number(tab: BrowserTab, selector: Str, attribute: Str) -> F64 {

@@ -57,8 +57,7 @@ pub fn are_faces_hidden(setup: Setup) -> Bool {
 // `spill` from outside them. Some lamps have next to no spill, so a plan never counts on it.
 pub data Reading { lux: F64 = 0.0, spill: F64 = 0.0 }
 
-pub fn Lamp.reading(self, setup: Setup, beam: Beam, face: Point) -> Reading {
-  if are_faces_hidden(setup) { return Reading {} }
+fn Lamp.reading(self, beam: Beam, face: Point) -> Reading {
   ray = face - @at
   off_axis = @off_axis(face)
   candela = beam.peak_candela * fade(off_axis, beam.half_angle)
@@ -68,9 +67,13 @@ pub fn Lamp.reading(self, setup: Setup, beam: Beam, face: Point) -> Reading {
 }
 
 pub fn measure(setup: Setup, beam: Beam, lamps: [Lamp], face: Point) -> Reading {
+  if are_faces_hidden(setup) { Reading {} } else { add_up(beam, lamps, face) }
+}
+
+fn add_up(beam: Beam, lamps: [Lamp], face: Point) -> Reading {
   var total = Reading {}
   for lamp in lamps {
-    reading = lamp.reading(setup, beam, face)
+    reading = lamp.reading(beam, face)
     total.lux += reading.lux
     total.spill += reading.spill
   }

@@ -1,7 +1,7 @@
 // The plan for one hall: which lamps to put up, and what light the faces then get.
 import json { Json }
 import ./light { Beam, Lamp, Reading }
-import ./rig
+import ./rig { Layout }
 import ./search
 import ./setup { LampCount, Setup, StandCount }
 import ./space
@@ -14,8 +14,8 @@ pub Shortage is Json
 pub type Plan {
   pub readonly setup: Setup,
   pub readonly lamps: List<Lamp>,
-  // How many lamps would cover the stage. It's none if even the most that anyone can enter
-  // wouldn't.
+  // The fewest lamps that would cover the stage, though a plan may use more to be on more stands.
+  // It's none if even the most that anyone can enter wouldn't.
   pub readonly needed: LampCount?,
   // There's one for each centimeter of the actors' line.
   pub readonly readings: List<Reading>,
@@ -49,22 +49,27 @@ spec fn reading_at_face(setup: Setup, lamps: [Lamp], spot: Int) -> Reading {
 
 pub fn Plan.new(setup: Setup, shortage: Shortage = :spread) -> Plan {
   claim result.setup == setup and result.needed == search.lamps_needed(setup)
+  claim result.is_covered() == (result.dark_length() == 0)
 
-  // With enough lamps, it uses just those that are needed, and nobody is left in the dark.
-  claim if result.needed is some(count) and count <= setup.lamps_allowed() {
-    result.lamps.size == count and result.dark.is_empty()
+  // With enough lamps, nobody is left in the dark.
+  claim if result.needed is some(count) and count <= setup.lamps_allowed() { result.is_covered() }
+  claim if search.covering_layout(setup) is some(layout) {
+    identical(result.lamps, layout.lamps(setup))
   }
 
-  // It never leaves someone in the dark while a lamp that could be used stays in its box.
+  // It never leaves someone in the dark while a lamp that could be used stays in its box, or while
+  // another number of stands would leave less dark.
   claim result.dark.is_empty() or result.lamps.size == setup.lamps_allowed()
+  claim if search.covering_layout(setup) is none {
+    result.dark_length() == left_dark(setup.on_stands(least_dark_stands(setup, shortage)), shortage)
+  }
 
   needed = search.lamps_needed(setup)
-  count = min(needed else setup.lamps_allowed(), setup.lamps_allowed())
-  lamps = rig.arrange(setup, count, choose_span(setup, count, shortage))
-  beam = Beam.of(setup.company)
-  readings =
-    List.filled_by(setup.hall.stage_width, spot => search.reading_at(setup, beam, lamps, spot))
+  layout = choose_layout(setup, shortage, needed)
+  lamps = layout.lamps(setup)
+  readings = readings_of(setup, lamps)
   dark = stretches_where(readings.map(reading => not reading.is_lit(setup.company)))
+  prove identical(readings, readings_of(setup.on_stands(layout.stands), lamps))
 
   // A stretch begins at a spot that isn't lit, so a covered stage can't have one.
   prove if dark.first() is some(first) { not readings[first.from].is_lit(setup.company) }
@@ -81,10 +86,51 @@ pub proof fn more_stands_never_hurt(setup: Setup, more: StandCount, shortage: Sh
   claim if before.needed is some(count) { after.needed is some(fewer) and fewer <= count }
 }
 
-fn choose_span(setup: Setup, count: LampCount, shortage: Shortage) -> F64 {
-  if search.covering_span(setup, count) is some(span) { return span }
-  if shortage == :huddle and search.middle_span(setup, count) is some(span) { return span }
-  space.meters(setup.hall.stage_width)
+fn choose_layout(setup: Setup, shortage: Shortage, needed: LampCount?) -> Layout {
+  has_enough = needed is some(count) and count <= setup.lamps_allowed()
+  if has_enough and search.covering_layout(setup) is some(layout) { return layout }
+  short_layout(setup.on_stands(least_dark_stands(setup, shortage)), shortage)
+}
+
+// With too few lamps, they all go up.
+fn short_layout(setup: Setup, shortage: Shortage) -> Layout {
+  count = setup.lamps_allowed()
+  middle = if shortage == :huddle { search.middle_span(setup, count) } else { none }
+  span = middle else space.meters(setup.hall.stage_width)
+  Layout { count, stands: setup.company.stands, span }
+}
+
+fn least_dark_stands(setup: Setup, shortage: Shortage) -> StandCount {
+  claim result <= setup.stands_allowed()
+  claim every stands in 1..=setup.stands_allowed() {
+    left_dark(setup.on_stands(result), shortage) <= left_dark(setup.on_stands(stands), shortage)
+  }
+
+  // A tie goes to more stands.
+  claim every stands in result + 1..=setup.stands_allowed() {
+    left_dark(setup.on_stands(result), shortage) < left_dark(setup.on_stands(stands), shortage)
+  }
+
+  var best: StandCount = 1, least = Int.max_value()
+  for stands in 1..=setup.stands_allowed() {
+    dark = left_dark(setup.on_stands(stands), shortage)
+    if dark <= least { (best, least) = (stands, dark) }
+  }
+
+  best
+}
+
+fn left_dark(setup: Setup, shortage: Shortage) -> Int {
+  count_dark(setup, readings_of(setup, short_layout(setup, shortage).lamps(setup)))
+}
+
+fn readings_of(setup: Setup, lamps: [Lamp]) -> List<Reading> {
+  beam = Beam.of(setup.company)
+  List.filled_by(setup.hall.stage_width, spot => search.reading_at(setup, beam, lamps, spot))
+}
+
+fn count_dark(setup: Setup, readings: [Reading]) -> Int {
+  readings.count(reading => not reading.is_lit(setup.company))
 }
 
 pub fn Plan.beam(self) -> Beam { Beam.of(@setup.company) }
@@ -92,7 +138,7 @@ pub fn Plan.is_covered(self) -> Bool { @dark.is_empty() }
 pub fn Plan.watts(self) -> Int { @lamps.size * @setup.company.watts }
 
 // In centimeters.
-pub fn Plan.dark_length(self) -> Int { @dark.sum(stretch => stretch.length()) }
+pub fn Plan.dark_length(self) -> Int { count_dark(@setup, @readings) }
 
 pub fn Plan.lux_range(self) -> (F64, F64) {
   var least = F64.infinity(), most = 0.0

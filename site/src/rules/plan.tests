@@ -17,8 +17,8 @@ test "three patches of 2.68 m cover 8 m, but not 8.1 m" {
 }
 
 test "with too few lamps, the gaps are marked" {
-  // The lamps are 2 m and 6 m from the left edge, and reach 1.34 m to each side.
-  plan = plan_for(Company { lamps: 2 })
+  // The lamps are 2 m and 6 m from the left edge, and give 236 lux out to 1.34 m on each side.
+  plan = plan_for(Company { lamps: 2, lux_needed: 230 })
   expect plan.needed == 3 and plan.stands() == [-2.0, 2.0]
   expect ends(plan.dark) == [(0, 66), (334, 466), (734, 800)]
   expect plan.dark_length() == 264
@@ -26,8 +26,24 @@ test "with too few lamps, the gaps are marked" {
 
 test "huddled lamps light the middle without a gap" {
   // Two patches side by side are 5.36 m wide, which leaves 1.32 m at each end.
-  plan = plan_for(Company { lamps: 2 }, shortage: :huddle)
+  plan = plan_for(Company { lamps: 2, lux_needed: 230 }, shortage: :huddle)
   expect ends(plan.dark) == [(0, 132), (668, 800)]
+}
+
+test "too few lamps share a stand if that leaves less dark" {
+  // The stage takes up 77.3°, so the beams run from 4.3° to 34.3° on each side, or from 0.38 m to
+  // 3.41 m. The last of that is just under 150 lux.
+  spread = plan_for(Company { lamps: 2 })
+  expect spread.stands() == [0.0] and ends(spread.dark) == [(0, 60), (362, 438), (740, 800)]
+
+  // With no gap between them, they reach 5 m × tan 30°, which is 2.89 m.
+  huddled = plan_for(Company { lamps: 2 }, shortage: :huddle)
+  expect huddled.stands() == [0.0] and ends(huddled.dark) == [(0, 111), (689, 800)]
+}
+
+test "no lamp goes up just to fill a stand" {
+  plan = plan_for(Company { lamps: 8, stands: 8, watts: 100 })
+  expect plan.lamps.size == 3 and plan.stands().size == 3
 }
 
 test "huddling changes nothing when there are enough lamps" {

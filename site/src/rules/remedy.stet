@@ -39,5 +39,5 @@ fn smallest_change(setup: Setup, setting: Setting, step: Int) -> Remedy? {
 fn is_enough(setup: Setup) -> Bool {
   claim if result { Plan(setup).is_covered() }
 
-  setup.lamps_allowed() > 0 and search.covering_span(setup, setup.lamps_allowed()) is not none
+  search.lamps_needed(setup, most: setup.lamps_allowed()) is not none
 }

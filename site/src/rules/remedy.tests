@@ -3,11 +3,12 @@ import ./setup { Company, Hall }
 const hall = Hall { distance: 300, actors_depth: 100, stand_height: 500, stage_height: 50 }
 
 test "each remedy is the smallest round change that closes the gaps" {
-  // Two lamps need patches of 4 m. At 30° that's a throw of 7.46 m, or 5.83 m to the stage. At the
-  // throw of 5 m it's an angle of 43.6°. No stand is tall enough.
+  // On one stand, two lamps fan out over 60°. That takes in 8 m at a throw of 6.93 m, or 5.24 m to
+  // the stage. At the throw of 5 m a wider fan is too dim at its ends, and a stand each needs
+  // patches of 4 m, or an angle of 43.6°. A stand that's tall enough leaves the faces too dim.
   setup = Setup { company: Company { lamps: 2, lux_needed: 90 }, hall }
   expect remedies(setup)
-    == [Remedy { setting: :distance, amount: 600 }, Remedy { setting: :beam_angle, amount: 45 }]
+    == [Remedy { setting: :distance, amount: 550 }, Remedy { setting: :beam_angle, amount: 45 }]
 }
 
 test "a change that would leave the faces too dim isn't offered" {

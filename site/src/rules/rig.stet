@@ -1,7 +1,14 @@
 // Where a given number of lamps stand, and where they point.
 import ./light { Lamp }
-import ./setup { LampCount, Setup }
+import ./setup { LampCount, Setup, StandCount }
 import ./space
+
+// How many lamps go up, on how many stands, and how many meters of the actors' line they share.
+pub data Layout { count: LampCount, stands: StandCount, span: F64 }
+
+pub fn Layout.lamps(self, setup: Setup) -> List<Lamp> {
+  arrange(setup.on_stands(@stands), @count, @span)
+}
 
 // Shares `span` meters of the actors' line, centered on the stage, among `count` lamps. Each stand
 // faces the middle of its lamps' share, and lamps that share a stand fan out across it.

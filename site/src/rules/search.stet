@@ -1,7 +1,7 @@
 // Looks for arrangements that leave no dark gap.
 import ./light { Beam, Lamp, Reading }
-import ./rig
-import ./setup { LampCount, Setup, most_lamps }
+import ./rig { Layout }
+import ./setup { LampCount, Setup, StandCount, most_lamps }
 import ./space
 
 const spread_steps = 4
@@ -40,13 +40,64 @@ pub fn covering_span(setup: Setup, count: LampCount, margin: Size = 0) -> F64? {
   none
 }
 
-// The fewest lamps that cover the whole stage, whether or not the company may use that many.
-pub fn lamps_needed(setup: Setup) -> LampCount? {
-  claim if result is some(count) { covering_span(setup, count) is not none }
-  claim every fewer in 1..(result else most_lamps + 1) { covering_span(setup, fewer) is none }
+pub fn can_cover(setup: Setup, count: LampCount, stands: StandCount) -> Bool {
+  covering_span(setup.on_stands(stands), count) is not none
+}
 
-  for count in 1..=most_lamps {
-    if covering_span(setup, count) is not none { return count }
+// The fewest lamps, up to `most`, that cover the stage on any number of the company's stands,
+// whether or not the company may use that many.
+pub fn lamps_needed(setup: Setup, most: LampCount = most_lamps) -> LampCount? {
+  claim if result is some(count) {
+    1 <= count <= most
+      and any stands in 1..=min(count, setup.company.stands) { can_cover(setup, count, stands) }
+  }
+
+  claim every fewer in 1..(result else most + 1) {
+    every stands in 1..=min(fewer, setup.company.stands) { not can_cover(setup, fewer, stands) }
+  }
+
+  for count in 1..=most {
+    for stands in 1..=min(count, setup.company.stands) {
+      if can_cover(setup, count, stands) { return count }
+    }
+  }
+
+  none
+}
+
+// Covers the stage with the lamps allowed. More stands give more even light, so one stays in the
+// van only if no layout covers with it at hand. But no lamp goes up just to fill a stand.
+pub fn covering_layout(setup: Setup) -> Layout? {
+  claim (result is none) == every count in 1..=setup.lamps_allowed() {
+    every stands in 1..=min(count, setup.company.stands) { not can_cover(setup, count, stands) }
+  }
+
+  claim if result is some(found) {
+    1 <= found.stands <= found.count <= setup.lamps_allowed()
+      and found.stands <= setup.company.stands
+      and covering_span(setup.on_stands(found.stands), found.count) is some(span)
+      and identical(span, found.span)
+  }
+
+  // No fewer lamps would do on those stands.
+  claim if result is some(found) {
+    every fewer in 1..found.count { not can_cover(setup, fewer, min(fewer, found.stands)) }
+  }
+
+  // Lamps only share a stand if no plan on more stands covers.
+  claim if result is some(found) and found.stands < found.count {
+    every more in found.stands + 1..=setup.company.stands {
+      every count in more..=setup.lamps_allowed() { not can_cover(setup, count, more) }
+    }
+  }
+
+  for at_hand in reverse 1..=setup.stands_allowed() {
+    for count in 1..=setup.lamps_allowed() {
+      stands = min(count, at_hand)
+      if covering_span(setup.on_stands(stands), count) is some(span) {
+        return Layout { count, stands, span }
+      }
+    }
   }
 
   none

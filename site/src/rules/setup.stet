@@ -60,6 +60,9 @@ pub fn Setup.lamps_allowed(self) -> LampCount {
   min(@company.lamps, @circuit_lamps())
 }
 
+// The most stands that a plan may use. One without a lamp is of no use.
+pub fn Setup.stands_allowed(self) -> StandCount { @lamps_allowed().clamp(1, @company.stands) }
+
 test "the circuit allows a lamp only if all of its power fits" {
   company = Company { lamps: 10, watts: 575 }
   expect Setup { company, hall: Hall { amps: 10 } }.lamps_allowed() == 4

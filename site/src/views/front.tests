@@ -1,5 +1,5 @@
 import test_tabs { css }
-import ../helpers { bounds, enter, number, open_steep_hall }
+import ../helpers { bounds, enter, number, open_steep_hall, open_steep_hall_with_two_lamps }
 
 with test_tabs
 
@@ -7,8 +7,7 @@ with test_tabs
 // level is y = 104.5, and the wall is at 14 / 16.5 of the actors' scale.
 
 test "the patches cross the faces where the graph says" {
-  tab = open_steep_hall()
-  enter(tab, "Lamps owned", "2")
+  tab = open_steep_hall_with_two_lamps()
   expect tab.count(css("#front .patch")) == 2 and tab.count(css("#front .gap")) == 3
   expect number(tab, "#front .gap + .gap:not(:last-of-type)", "x")
     .is_near(55.0 + 61.25 * 3.34, 0.01)

@@ -1,5 +1,5 @@
 import test_tabs { css }
-import ../helpers { dots, enter, number, open_steep_hall }
+import ../helpers { dots, enter, number, open_steep_hall, open_steep_hall_with_two_lamps }
 
 with test_tabs
 
@@ -22,9 +22,7 @@ test "the curve and the axes show one lamp's light" {
 }
 
 test "each dark stretch is listed and striped" {
-  tab = open_steep_hall()
-  expect tab.count(css("#graph .gap, .gaps li")) == 0
-  enter(tab, "Lamps owned", "2")
+  tab = open_steep_hall_with_two_lamps()
   expect tab.texts(css(".gaps li"))
     == ["0.00–0.66 m, no beam", "3.34–4.66 m, no beam", "7.34–8.00 m, no beam"]
   expect number(tab, "#graph rect.gap:nth-of-type(2)", "x").is_near(55.0 + 490.0 * 3.34 / 8.0, 0.01)
@@ -34,6 +32,7 @@ test "each dark stretch is listed and striped" {
   // The curve drops to nothing in the gap, though spill from both lamps reaches it.
   expect dots(tab, "#graph .total")[250].1 == 220.0 and dots(tab, "#graph .spill")[250].1 < 180.0
   enter(tab, "Lamps owned", "3")
+  expect tab.count(css("#graph .gap, .gaps li")) == 0
   enter(tab, "Brightness", "1000")
   expect tab.texts(css(".gaps li")) == ["0.00–8.00 m, too dim"]
 }

@@ -23,8 +23,10 @@ test "the lamps travel, but each hall keeps its own measurements" {
 test "the tabs say which halls the lamps can cover" {
   tab = open_tab("/")
   expect tab.texts(css(".hall.short .name")) == ["Orlando community center"]
+  enter(tab, "Lamps owned", "2")
+  expect tab.texts(css(".hall.short .name")) == samples
   enter(tab, "Lamps owned", "3")
-  expect tab.texts(css(".hall.short .name")) == ["Yeoville school", "Orlando community center"]
+  expect tab.texts(css(".hall.short .name")) == ["Orlando community center"]
   enter(tab, "Lamps owned", "6")
   expect tab.count(css(".hall.short")) == 0
 }

@@ -1,5 +1,5 @@
 import test_tabs { BrowserTab, css }
-import ../helpers { enter, open_steep_hall }
+import ../helpers { enter, open_steep_hall, open_steep_hall_with_two_lamps }
 
 with test_tabs
 
@@ -41,8 +41,7 @@ test "a circuit that carries no lamp leaves the sheet empty" {
 }
 
 test "the printout has the plan and its dark stretches, but not the form" {
-  tab = open_steep_hall()
-  enter(tab, "Lamps owned", "2")
+  tab = open_steep_hall_with_two_lamps()
   expect tab.is_visible("Stage width") and tab.is_visible("From the audience")
   tab.set_printing(true)
   expect tab.is_visible("Rigging sheet") and tab.is_visible("3.34–4.66 m, no beam")
