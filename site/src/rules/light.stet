@@ -81,6 +81,33 @@ fn add_up(beam: Beam, lamps: [Lamp], face: Point) -> Reading {
   total
 }
 
+// No face on the line from `left` to `right` gets less than this. Along the line, each lamp's light
+// rises to one peak and falls away, so it's least at one of the two ends.
+pub fn least_between(
+  setup: Setup,
+  beam: Beam,
+  lamps: [Lamp],
+  left: Point,
+  right: Point,
+) -> Reading {
+  if are_faces_hidden(setup) { return Reading {} }
+  edge_cosine = beam.half_angle.cos()
+  var least = Reading {}
+  for lamp in lamps {
+    // Most lamps point elsewhere, and this skips them without working out an angle.
+    if lamp.points_near(left, edge_cosine) and lamp.points_near(right, edge_cosine) {
+      least.lux += min(lamp.reading(beam, left).lux, lamp.reading(beam, right).lux)
+    }
+  }
+
+  least
+}
+
+fn Lamp.points_near(self, point: Point, cosine: F64) -> Bool {
+  ray = point - @at
+  @axis.dot(ray) >= cosine * ray.length()
+}
+
 pub fn Reading.is_in_beam(self) -> Bool { @lux > 0.0 }
 pub fn Reading.is_lit(self, company: Company) -> Bool { @lux >= F64(company.lux_needed) }
 

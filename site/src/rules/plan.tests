@@ -69,7 +69,7 @@ test "a stretch inside the beams is still dark if it's too dim" {
 test "lamps move apart when that lifts the ends and saves a lamp" {
   plan = plan_for(Company { lux_needed: 380 })
   expect plan.lamps.size == 4 and plan.is_covered()
-  expect not search.covers(plan.setup, rig.arrange(plan.setup, 4, 8.0), 0)
+  expect not search.covers(plan.setup, rig.arrange(plan.setup, 4, 8.0))
 }
 
 test "no number of lamps helps if they're far too faint" {

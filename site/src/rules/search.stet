@@ -10,34 +10,86 @@ pub fn reading_at(setup: Setup, beam: Beam, lamps: [Lamp], spot: Int) -> Reading
   light.measure(setup, beam, lamps, space.face_at(setup, space.spot_x(setup, spot)))
 }
 
-// Whether every face is lit, apart from `margin` centimeters at each end of the line.
-pub fn covers(setup: Setup, lamps: [Lamp], margin: Size) -> Bool {
-  claim result == every spot in margin..setup.hall.stage_width - margin {
+// Whether every face is lit.
+pub fn covers(setup: Setup, lamps: [Lamp]) -> Bool {
+  claim result == every spot in 0..setup.hall.stage_width {
     reading_at(setup, Beam.of(setup.company), lamps, spot).is_lit(setup.company)
   }
 
   beam = Beam.of(setup.company)
-  for spot in margin..setup.hall.stage_width - margin {
+  for spot in 0..setup.hall.stage_width {
     if not reading_at(setup, beam, lamps, spot).is_lit(setup.company) { return false }
   }
 
   true
 }
 
-// Finds a span for `rig.arrange` at which `count` lamps cover the line, apart from the margins.
+// Whether the spots from `first` to `last` are all lit. It passes a whole run of spots at once
+// where it can, and so is far quicker than `covers`, which has the last word.
+fn are_lit(setup: Setup, beam: Beam, lamps: [Lamp], first: Size, last: Size) -> Bool {
+  require first <= last < setup.hall.stage_width
+  decreases last - first
+
+  if first == last {
+    return reading_at(setup, beam, lamps, first).is_lit(setup.company)
+  }
+
+  left = space.face_at(setup, space.spot_x(setup, first))
+  right = space.face_at(setup, space.spot_x(setup, last))
+  if light.least_between(setup, beam, lamps, left, right).is_lit(setup.company) { return true }
+  middle = (first + last) / 2
+  are_lit(setup, beam, lamps, first, middle) and are_lit(setup, beam, lamps, middle + 1, last)
+}
+
+// Finds a span for `rig.arrange` at which `count` lamps light the line, apart from the margins.
 // Equal shares come first. But the ends of the line have no neighbor to help light them, so it then
 // tries moving the lamps apart, until the outer ones are at the very ends.
-pub fn covering_span(setup: Setup, count: LampCount, margin: Size = 0) -> F64? {
-  claim if result is some(span) { covers(setup, rig.arrange(setup, count, span), margin) }
+pub fn spread_span(setup: Setup, beam: Beam, count: LampCount, margin: Size) -> F64? {
+  require 2 * margin < setup.hall.stage_width
 
   width = space.meters(setup.hall.stage_width - 2 * margin)
   slack = if count > 1 { width / F64(count - 1) } else { 0.0 }
+  last = setup.hall.stage_width - 1 - margin
   for step in 0..=spread_steps {
     span = width + slack * F64(step) / F64(spread_steps)
-    if covers(setup, rig.arrange(setup, count, span), margin) { return span }
+    lamps = rig.arrange(setup, count, span)
+
+    // Most tries leave an end dark, and one reading shows that.
+    if are_lit(setup, beam, lamps, margin, margin) and are_lit(setup, beam, lamps, margin, last) {
+      return span
+    }
   }
 
   none
+}
+
+// Finds the span that lights a wide stretch in the middle without a gap. It narrows down the dark
+// margin by halves.
+pub fn middle_span(setup: Setup, count: LampCount) -> F64? {
+  beam = Beam.of(setup.company)
+  var too_small: Size = 0, enough: Size = setup.hall.stage_width / 2
+  var best: F64? = none
+  while enough - too_small > 1 {
+    margin = (too_small + enough) / 2
+    if spread_span(setup, beam, count, margin) is some(span) {
+      (enough, best) = (margin, span)
+    } else {
+      too_small = margin
+    }
+  }
+
+  best
+}
+
+// Finds a span at which `count` lamps cover the whole stage.
+pub fn covering_span(setup: Setup, count: LampCount) -> F64? {
+  claim if result is some(span) { covers(setup, rig.arrange(setup, count, span)) }
+
+  if_covering(setup, count, spread_span(setup, Beam.of(setup.company), count, 0))
+}
+
+fn if_covering(setup: Setup, count: LampCount, span: F64?) -> F64? {
+  if covers(setup, rig.arrange(setup, count, try span)) { span } else { none }
 }
 
 pub fn can_cover(setup: Setup, count: LampCount, stands: StandCount) -> Bool {
@@ -101,21 +153,4 @@ pub fn covering_layout(setup: Setup) -> Layout? {
   }
 
   none
-}
-
-// For too few lamps, finds the span that lights a wide stretch in the middle without a gap. It
-// narrows down the dark margin by halves.
-pub fn middle_span(setup: Setup, count: LampCount) -> F64? {
-  var too_small: Size = 0, enough: Size = setup.hall.stage_width / 2
-  var best: F64? = none
-  while enough - too_small > 1 {
-    margin = (too_small + enough) / 2
-    if covering_span(setup, count, margin: margin) is some(span) {
-      (enough, best) = (margin, span)
-    } else {
-      too_small = margin
-    }
-  }
-
-  best
 }
