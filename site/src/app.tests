@@ -164,3 +164,15 @@ test "if it's all dark on any number of stands, they all go up" {
   expect verdict(tab) == ["The whole stage is dark", "Even 24 lamps wouldn’t cover it from here."]
   expect tab.is_visible("4 lamps on 4 stands")
 }
+
+test "a stage that lighting the middle would cover is covered under either choice" {
+  tab = open_tab("/")
+  enter(tab, "Brightness", "2000")
+  enter(tab, "Lamps owned", "2")
+  tab.click(each("Spread evenly", "Light the middle"))
+  expect verdict(tab)[1] == "Covering it takes 4 lamps, but you own only 2."
+  enter(tab, "Lamps owned", "4")
+  expect verdict(tab)[0] == "4 lamps cover the stage" and tab.is_visible("4 lamps on 4 stands")
+  expect tab.count(css(".picture .gap, .gaps li")) == 0
+  expect not tab.texts(css(".hall.short .name")).has("Yeoville school")
+}
