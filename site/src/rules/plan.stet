@@ -51,8 +51,10 @@ pub fn Plan.new(setup: Setup, shortage: Shortage = :spread) -> Plan {
   claim result.setup == setup and result.needed == search.lamps_needed(setup)
   claim result.is_covered() == (result.dark_length() == 0)
 
-  // With enough lamps, nobody is left in the dark.
-  claim if result.needed is some(count) and count <= setup.lamps_allowed() { result.is_covered() }
+  // Whichever choice is set, it covers the stage just when it may use the lamps that it says that
+  // takes, and never covers it with fewer.
+  claim result.is_covered() == (result.needed is some(count) and count <= setup.lamps_allowed())
+  claim if result.is_covered() { result.needed is some(count) and count <= result.lamps.size }
   claim if search.covering_layout(setup) is some(layout) {
     identical(result.lamps, layout.lamps(setup))
   }
