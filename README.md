@@ -29,9 +29,10 @@ though 4 on 4 would cover it too. Otherwise even the smallest stage would get a 
 
 ## Which plan it shows
 
-- For each number of the company's stands, the page looks for the fewest lamps that cover the stage.
-  Of those plans that the lamps and the circuit allow, it shows the one on the most stands, since
-  its light is more even.
+- For each number of the company's stands, the page looks for the fewest lamps that cover the stage,
+  spread evenly or lighting the middle. Of those plans that the lamps and the circuit allow, it
+  shows the one on the most stands, since its light is more even. The choice that's set only
+  matters if there's none.
 - So **"fewest" means the fewest on that many stands.** Fewer lamps on fewer stands may cover too:
   Yeoville gets 4 lamps on 4 stands, and 3 on 1 stand if only 3 are allowed.
 - "Covering it takes N lamps" is the fewest on any number of the company's stands.
@@ -60,9 +61,14 @@ These are proved for every input, in site/src/rules:
   for the light, and each reading's place across the stage, are only tested.
 - **Every dark stretch is marked, and nothing else is.** A centimeter is in a dark stretch exactly
   when its reading is less than a face needs.
-- **When there are enough lamps, nothing is dark,** and no smaller number would do on those stands,
-  in any arrangement that the page tries. It tries equal shares of the stage and four wider spreads,
-  so a cleverer rig might need fewer.
+- **The stage is covered just when the lamps that it's said to take are allowed,** whichever choice
+  is set, and it's never covered with fewer. That the number said doesn't depend on the lamps owned
+  or the circuit is only tested.
+- **A covered plan has no lamp to spare on its stands,** and its lamps only share a stand if no plan
+  on more stands covers. That's among the arrangements that the page tries: equal shares of the
+  stage, four wider spreads and lighting the middle. A cleverer rig might need fewer, and finding
+  the spreads and the middle is only tested.
+- If no plan covers, no other number of stands would leave less dark under the chosen way.
 - **Owning another stand never leaves more of the stage dark,** and never raises the number of lamps
   that covering it is said to take.
 - **A beam that never meets the floor gets no oval.** That's proved for a beam whose lower edge

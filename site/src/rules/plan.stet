@@ -89,6 +89,11 @@ pub proof fn more_stands_never_hurt(setup: Setup, more: StandCount, shortage: Sh
 }
 
 fn choose_layout(setup: Setup, shortage: Shortage, needed: LampCount?) -> Layout {
+  proved require needed == search.lamps_needed(setup)
+  claim result.count <= setup.lamps_allowed() and result.stands <= setup.company.stands
+  claim search.covers(setup.on_stands(result.stands), result.lamps(setup))
+    == (needed is some(count) and count <= setup.lamps_allowed())
+
   has_enough = needed is some(count) and count <= setup.lamps_allowed()
   if has_enough and search.covering_layout(setup) is some(layout) { return layout }
   short_layout(setup.on_stands(least_dark_stands(setup, shortage)), shortage)
@@ -96,6 +101,13 @@ fn choose_layout(setup: Setup, shortage: Shortage, needed: LampCount?) -> Layout
 
 // With too few lamps, they all go up.
 fn short_layout(setup: Setup, shortage: Shortage) -> Layout {
+  claim result.count == setup.lamps_allowed() and result.stands == setup.company.stands
+
+  // If this happens to cover the stage, the search for a covering span knows that too.
+  claim if search.covers(setup, result.lamps(setup)) {
+    search.covering_span(setup, result.count) is not none
+  }
+
   count = setup.lamps_allowed()
   middle = if shortage == :huddle { search.middle_span(setup, count) } else { none }
   span = middle else space.meters(setup.hall.stage_width)

@@ -41,6 +41,14 @@ test "too few lamps share a stand if that leaves less dark" {
   expect huddled.stands() == [0.0] and ends(huddled.dark) == [(0, 111), (689, 800)]
 }
 
+test "a lamp stays in its box if the stage is only covered without it" {
+  // Five lamps are lopsided on two stands.
+  company = Company { lamps: 5, stands: 2, beam_angle: 45, lumens: 7500 }
+  plan = Plan(Setup { company, hall: Hall { stage_width: 1500, distance: 550 } })
+  expect plan.is_covered() and plan.lamps.size == 4
+  expect not search.can_cover(plan.setup, 5, each(1, 2))
+}
+
 test "no lamp goes up just to fill a stand" {
   plan = plan_for(Company { lamps: 8, stands: 8, watts: 100 })
   expect plan.lamps.size == 3 and plan.stands().size == 3
@@ -75,6 +83,124 @@ test "lamps move apart when that lifts the ends and saves a lamp" {
 test "no number of lamps helps if they're far too faint" {
   plan = plan_for(Company { lumens: 100, lux_needed: 1500 })
   expect plan.needed is none and plan.lamps.size == 4
+}
+
+// A hall of the size that the company plays in, with about enough lamps.
+data Likely {
+  width: Int where 200 <= it <= 700,
+  height: Int where 250 <= it <= 500,
+  distance: Int where 100 <= it <= 400,
+  beam_angle: Int where 20 <= it <= 45,
+  lumens: Int where 500 <= it <= 3000,
+  lamps: Int where 1 <= it <= 5,
+  stands: Int where 1 <= it <= 4,
+  amps: Int where 5 <= it <= 16,
+}
+
+fn Likely.setup(self) -> Setup {
+  Setup {
+    company: Company { lamps: @lamps, stands: @stands, beam_angle: @beam_angle, lumens: @lumens },
+    hall: Hall { stage_width: @width, stand_height: @height, distance: @distance, amps: @amps },
+  }
+}
+
+fn plain_dark(setup: Setup, count: LampCount, span: F64, margin: Int) -> Int {
+  (beam, lamps) = (Beam.of(setup.company), rig.arrange(setup, count, span))
+  var dark = 0
+  for spot in margin..setup.hall.stage_width - margin {
+    if not search.reading_at(setup, beam, lamps, spot).is_lit(setup.company) { dark += 1 }
+  }
+
+  dark
+}
+
+fn plain_spread(setup: Setup, count: LampCount, margin: Int) -> F64? {
+  width = F64(setup.hall.stage_width - 2 * margin) / 100.0
+  slack = if count == 1 { 0.0 } else { width / F64(count - 1) }
+  for part in [0.0, 0.25, 0.5, 0.75, 1.0] {
+    if plain_dark(setup, count, width + slack * part, margin) == 0 { return width + slack * part }
+  }
+
+  none
+}
+
+// What stays dark with just these lamps and stands, and just this choice, reading every spot.
+fn plain_try(setup: Setup, count: LampCount, stands: StandCount, shortage: Shortage) -> Int {
+  var trial = setup
+  trial.company.stands = stands
+  if plain_spread(trial, count, 0) is not none { return 0 }
+  var span = F64(setup.hall.stage_width) / 100.0, low = 0, high = setup.hall.stage_width / 2
+  while shortage == :huddle and high - low > 1 {
+    margin = (low + high) / 2
+    if plain_spread(trial, count, margin) is some(found) {
+      (span, high) = (found, margin)
+    } else {
+      low = margin
+    }
+  }
+
+  plain_dark(trial, count, span, 0)
+}
+
+// The lamps and stands of each plan that covers, with no lamp to spare, on some number of stands.
+fn plain_covering(setup: Setup, most: LampCount) -> List<(Int, Int)> {
+  var found = List<(Int, Int)>()
+  for stands in 1..=setup.company.stands {
+    for count in 1..=most {
+      if Shortage.all.any(shortage => plain_try(setup, count, stands, shortage) == 0) {
+        found.push((count, min(count, stands)))
+        break
+      }
+    }
+  }
+
+  found
+}
+
+fn expect_plain_choice(setup: Setup, shortage: Shortage) {
+  plan = Plan(setup, shortage: shortage)
+  allowed = setup.lamps_allowed()
+  covering = plain_covering(setup, allowed)
+  if covering.min_by(((count, stands)) => (-stands, count)) is some(best) {
+    expect plan.is_covered() and (Int(plan.lamps.size), Int(plan.stands().size)) == best
+    expect plan.needed == covering.map(((count, _)) => count).min()
+    return
+  }
+
+  tries = List.filled_by(
+    setup.company.stands,
+    index => (plain_try(setup, allowed, index + 1, shortage), min(allowed, index + 1)),
+  )
+  expect (plan.dark_length(), Int(plan.stands().size))
+    == tries.min_by(((dark, stands)) => (dark, -stands))
+  expect plan.lamps.size == allowed and (plan.needed else 25) > allowed
+}
+
+test "the lamps and stands are those that a plain model chooses" (
+  likely: Likely,
+  shortage: Shortage,
+) {
+  set_time_limit(5m)
+  expect_plain_choice(likely.setup(), shortage)
+}
+
+test "the plain model agrees around the brightness at which only lighting the middle covers" {
+  school = Hall { stage_width: 900, stand_height: 330, distance: 400, actors_depth: 120 }
+  company = Company { lumens: each(1700, 1800, 1900, 2000, 2100, 2200) }
+  expect_plain_choice(Setup { company, hall: school }, each(Shortage.spread, Shortage.huddle))
+}
+
+test "owning the lamps said to be needed covers, but not one fewer" (
+  likely: Likely,
+  shortage: Shortage,
+) {
+  var setup = likely.setup()
+  needed = Plan(setup).needed
+  (setup.hall.amps, setup.company.watts) = (63, 10)
+  setup.company.lamps = needed else 24
+  expect Plan(setup, shortage: shortage).is_covered() == (needed is not none)
+  setup.company.lamps -= 1
+  expect not Plan(setup, shortage: shortage).is_covered()
 }
 
 // This works in the plane that holds the lamps and the faces, and shares no geometry with the code.

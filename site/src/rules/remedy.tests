@@ -11,6 +11,13 @@ test "each remedy is the smallest round change that closes the gaps" {
     == [Remedy { setting: :distance, amount: 550 }, Remedy { setting: :beam_angle, amount: 45 }]
 }
 
+test "a change is offered even if only lighting the middle then covers" {
+  school = Hall { stage_width: 900, stand_height: 330, distance: 400, actors_depth: 120 }
+  setup = Setup { company: Company { lumens: 2000, beam_angle: 32 }, hall: school }
+  expect not Plan(setup).is_covered()
+  expect remedies(setup).has(Remedy { setting: :beam_angle, amount: 30 })
+}
+
 test "a change that would leave the faces too dim isn't offered" {
   expect remedies(Setup { company: Company { lamps: 2, lux_needed: 300 }, hall }).is_empty()
 }

@@ -81,11 +81,14 @@ pub fn middle_span(setup: Setup, count: LampCount) -> F64? {
   best
 }
 
-// Finds a span at which `count` lamps cover the whole stage.
+// Finds a span at which `count` lamps cover the whole stage. It tries every span that a plan falls
+// back on with too few lamps, since lighting the middle sometimes lights the ends too.
 pub fn covering_span(setup: Setup, count: LampCount) -> F64? {
   claim if result is some(span) { covers(setup, rig.arrange(setup, count, span)) }
 
-  if_covering(setup, count, spread_span(setup, Beam.of(setup.company), count, 0))
+  if_covering(setup, count, space.meters(setup.hall.stage_width))
+    else if_covering(setup, count, spread_span(setup, Beam.of(setup.company), count, 0))
+    else if_covering(setup, count, middle_span(setup, count))
 }
 
 fn if_covering(setup: Setup, count: LampCount, span: F64?) -> F64? {
