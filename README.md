@@ -48,6 +48,9 @@ though 4 on 4 would cover it too. Otherwise even the smallest stage would get a 
 - The circuit limit is in amps at 230 V, with nothing else plugged in.
 - An oval stops at the back wall, so a beam that meets the wall before the floor has none.
 
+The search grows with lamps times stands. A slider step takes 20 to 40 ms with 4 of each, and up to
+about a second if 24 of each can't cover the stage.
+
 This is a model, and it hasn't been compared with a light meter.
 
 ## The rules that it keeps
@@ -76,11 +79,12 @@ These are proved for every input, in site/src/rules:
   meets the wall first are only tested.
 - Each change that's offered does cover the stage, and none changes the circuit limit. Finding those
   changes is only tested.
+- A hall's tab is marked by a shorter search, which always agrees with the hall's plan.
 - Setting a number changes no other number, and never touches another hall's own measurements.
 
 Everything that's drawn or written on the page is only tested, as are the shadows, lighting the
 middle, dragging and saving. The tests compare figures and drawings with answers worked out by hand,
-and the light with a separate, plain model on generated halls.
+and the light and the choice of lamps and stands with separate, plain models on generated halls.
 
     stet prove --thorough
     stet test --thorough --scripts

@@ -88,6 +88,13 @@ pub proof fn more_stands_never_hurt(setup: Setup, more: StandCount, shortage: Sh
   claim if before.needed is some(count) { after.needed is some(fewer) and fewer <= count }
 }
 
+// Whether the plan would cover the stage, without working it all out.
+pub fn has_enough_lamps(setup: Setup) -> Bool {
+  claim every shortage: Shortage { result == Plan(setup, shortage: shortage).is_covered() }
+
+  search.lamps_needed(setup, most: setup.lamps_allowed()) is not none
+}
+
 fn choose_layout(setup: Setup, shortage: Shortage, needed: LampCount?) -> Layout {
   proved require needed == search.lamps_needed(setup)
   claim result.count <= setup.lamps_allowed() and result.stands <= setup.company.stands

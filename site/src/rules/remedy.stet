@@ -1,4 +1,5 @@
 // Looks for one change, with the lamps at hand, that would cover a stage.
+import ./light { Beam }
 import ./plan { Plan }
 import ./search
 import ./setting { Setting }
@@ -39,5 +40,16 @@ fn smallest_change(setup: Setup, setting: Setting, step: Int) -> Remedy? {
 fn is_enough(setup: Setup) -> Bool {
   claim if result { Plan(setup).is_covered() }
 
-  search.lamps_needed(setup, most: setup.lamps_allowed()) is not none
+  beam = Beam.of(setup.company)
+  margin = setup.hall.stage_width / 16
+  for count in 1..=setup.lamps_allowed() {
+    for stands in 1..=min(count, setup.company.stands) {
+      // Most changes are far from enough, and the full search takes ten times as long as this. So
+      // it's skipped if the lamps can't even light the stage without its ends.
+      if search.spread_span(setup.on_stands(stands), beam, count, margin) is none { continue }
+      if search.can_cover(setup, count, stands) { return true }
+    }
+  }
+
+  false
 }

@@ -25,3 +25,14 @@ test "a change that would leave the faces too dim isn't offered" {
 test "nothing helps without a lamp" {
   expect remedies(Setup { company: Company { lamps: 0 }, hall }).is_empty()
 }
+
+type FewLamps = Int where 0 <= it <= 6
+
+test "skipping hopeless changes loses none that would cover" (entered: Setup, lamps: FewLamps) {
+  var setup = entered
+  setup.company.lamps = lamps
+  for angle in 5..=120 by 5 {
+    setup.company.beam_angle = angle
+    expect is_enough(setup) == plan.has_enough_lamps(setup)
+  }
+}

@@ -4,7 +4,7 @@ import unicode
 import widgets/dialog
 import widgets/tabs
 import widgets/toasts
-import ../rules/plan { Plan }
+import ../rules/plan { has_enough_lamps }
 import ../rules/setup { Company, Setup }
 import ../rules/tour { Venue }
 import ../state
@@ -54,7 +54,7 @@ pub view Halls() {
 }
 
 view HallLabel(company: Company, venue: Venue) {
-  live is_covered = Plan(Setup { company, hall: venue.hall }, shortage: venue.shortage).is_covered()
+  live is_covered = has_enough_lamps(Setup { company, hall: venue.hall })
 
   <span class="hall" class.short={not @is_covered}>
     <Icon name={if @is_covered { icons.circle_check } else { icons.triangle_alert }}/>
