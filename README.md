@@ -71,7 +71,8 @@ These are proved for every input, in site/src/rules:
   on more stands covers. That's among the arrangements that the page tries: equal shares of the
   stage, four wider spreads and lighting the middle. A cleverer rig might need fewer, and finding
   the spreads and the middle is only tested.
-- If no plan covers, no other number of stands would leave less dark under the chosen way.
+- If no plan covers, no other number of the company's stands would leave less dark under the chosen
+  way.
 - **Owning another stand never leaves more of the stage dark,** and never raises the number of lamps
   that covering it is said to take.
 - **A beam that never meets the floor gets no oval.** That's proved for a beam whose lower edge
@@ -79,7 +80,7 @@ These are proved for every input, in site/src/rules:
   meets the wall first are only tested.
 - Each change that's offered does cover the stage, and none changes the circuit limit. Finding those
   changes is only tested.
-- A hall's tab is marked by a shorter search, which always agrees with the hall's plan.
+- The shorter search that marks a hall's tab always agrees with the hall's plan.
 - Setting a number changes no other number, and never touches another hall's own measurements.
 
 Everything that's drawn or written on the page is only tested, as are the shadows, lighting the

@@ -84,6 +84,7 @@ pub proof fn more_stands_never_hurt(setup: Setup, more: StandCount, shortage: Sh
 
   spec before = Plan(setup, shortage: shortage)
   spec after = Plan(setup.on_stands(more), shortage: shortage)
+  claim after.setup.company.stands == more and after.setup.hall == setup.hall
   claim after.dark_length() <= before.dark_length()
   claim if before.needed is some(count) { after.needed is some(fewer) and fewer <= count }
 }
@@ -132,8 +133,14 @@ fn least_dark_stands(setup: Setup, shortage: Shortage) -> StandCount {
     left_dark(setup.on_stands(result), shortage) < left_dark(setup.on_stands(stands), shortage)
   }
 
-  var best: StandCount = 1, least = Int.max_value()
-  for stands in 1..=setup.stands_allowed() {
+  var best: StandCount = 1, least = left_dark(setup.on_stands(1), shortage)
+  for stands in 2..setup.stands_allowed() + 1 {
+    invariant best < stands and least == left_dark(setup.on_stands(best), shortage)
+    invariant every tried in 1..stands { least <= left_dark(setup.on_stands(tried), shortage) }
+    invariant every tried in best + 1..stands {
+      least < left_dark(setup.on_stands(tried), shortage)
+    }
+
     dark = left_dark(setup.on_stands(stands), shortage)
     if dark <= least { (best, least) = (stands, dark) }
   }

@@ -61,7 +61,11 @@ pub fn Setup.lamps_allowed(self) -> LampCount {
 }
 
 // The most stands that a plan may use. One without a lamp is of no use.
-pub fn Setup.stands_allowed(self) -> StandCount { @lamps_allowed().clamp(1, @company.stands) }
+pub fn Setup.stands_allowed(self) -> StandCount {
+  claim @lamps_allowed() == 0 or result == min(@lamps_allowed(), @company.stands)
+
+  @lamps_allowed().clamp(1, @company.stands)
+}
 
 test "the circuit allows a lamp only if all of its power fits" {
   company = Company { lamps: 10, watts: 575 }
