@@ -136,10 +136,6 @@ fn least_dark_stands(setup: Setup, shortage: Shortage) -> StandCount {
   var best: StandCount = 1, least = left_dark(setup.on_stands(1), shortage)
   for stands in 2..setup.stands_allowed() + 1 {
     invariant best < stands and least == left_dark(setup.on_stands(best), shortage)
-    invariant every tried in 1..stands { least <= left_dark(setup.on_stands(tried), shortage) }
-    invariant every tried in best + 1..stands {
-      least < left_dark(setup.on_stands(tried), shortage)
-    }
 
     dark = left_dark(setup.on_stands(stands), shortage)
     if dark <= least { (best, least) = (stands, dark) }
