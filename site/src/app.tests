@@ -1,7 +1,8 @@
 import json
 import test_tabs { css, open_blank_tab, open_tab, role }
 import ./helpers { enter, open_steep_hall, verdict }
-import ./rules/setup { Setup }
+import ./rules/setup { Company, Hall, Setup }
+import ./rules/tour { Tour }
 
 with test_tabs
 
@@ -57,6 +58,43 @@ test "a slider and its number move together" {
   expect tab.value("Stage width") == "2.5" and verdict(tab)[0] == "1 lamp covers the stage"
   enter(tab, "Stage width", "5,2")
   expect tab.value("Stage width slider") == "520" and verdict(tab)[0] == "2 lamps cover the stage"
+}
+
+test "each field saves the measurement that its label names, and shows it again" {
+  // No two are stored as the same number, so a swap would show.
+  typed: List<(Str, Str)> = [
+    ("Stage width", "7.1"), ("Stand height", "3.2"), ("Distance to the stage", "4.3"),
+    ("Circuit limit", "20"), ("Stage height", "0.65"), ("Front edge to actors", "1.4"),
+    ("Actors to back wall", "2.7"), ("Lamps owned", "5"), ("Stands owned", "3"),
+    ("Beam angle", "36"), ("Brightness", "6100"), ("Power per lamp", "650"),
+    ("Face height", "1.35"), ("Light a face needs", "180"),
+  ]
+
+  tab = open_tab("/")
+  for (label, text) in typed { enter(tab, label, text) }
+  saved = json.decode<Tour>(tab.stored(:local, "tour") else "")
+  expect saved.venues[0].hall == Hall {
+    stage_width: 710,
+    stand_height: 320,
+    distance: 430,
+    amps: 20,
+    stage_height: 65,
+    actors_depth: 140,
+    wall_gap: 270,
+  }
+
+  expect saved.company == Company {
+    lamps: 5,
+    stands: 3,
+    beam_angle: 36,
+    lumens: 6100,
+    watts: 650,
+    face_height: 135,
+    lux_needed: 180,
+  }
+
+  tab.reload()
+  for (label, text) in typed { expect tab.value(label) == text }
 }
 
 test "a number that can't be used is explained, and changes nothing" {

@@ -20,10 +20,25 @@ pub fn remedies(setup: Setup) -> List<Remedy> {
   claim every remedy in result { Plan(remedy.applied_to(setup)).is_covered() }
   claim every remedy in result { remedy.applied_to(setup).hall.amps == setup.hall.amps }
 
+  // It's a change that the student can make with the lamps at hand, and to the amount that's shown.
+  claim every remedy in result {
+    remedy.setting is :distance | :stand_height | :beam_angle
+      and remedy.setting.get(remedy.applied_to(setup)) == remedy.amount
+      and every other: Setting {
+        other == remedy.setting or other.get(remedy.applied_to(setup)) == other.get(setup)
+      }
+  }
+
   adjustable.filter_map(((setting, step)) => smallest_change(setup, setting, step))
 }
 
 fn smallest_change(setup: Setup, setting: Setting, step: Int) -> Remedy? {
+  claim if result is some(remedy) {
+    remedy.setting == setting and setting.least <= remedy.amount <= setting.most
+  }
+
+  claim if result is some(remedy) { is_enough(remedy.applied_to(setup)) }
+
   now = setting.get(setup)
   amounts = List
     .filled_by(setting.most / step + 1, index => index * step)

@@ -1,5 +1,5 @@
 // Each number in a Setup, as a field of the form reads and writes it.
-import ./setup { Setup }
+import ./setup { Company, Hall, Setup }
 
 // `least`, `most` and `step` are in the stored unit, which is centimeters for a length.
 pub table Setting | label: Str              | unit: Str | least: Int | most: Int | step: Int {
@@ -19,7 +19,33 @@ pub table Setting | label: Str              | unit: Str | least: Int | most: Int
   lux_needed      | "Light a face needs"    | "lux"     | 10         | 1500      | 10
 }
 
+// Each setting reads the measurement that it's named for, and no measurement is without one.
+pub proof fn settings_read_their_own_measurements(setup: Setup) {
+  claim setup.hall == Hall {
+    stage_width: Setting.stage_width.get(setup),
+    stand_height: Setting.stand_height.get(setup),
+    distance: Setting.distance.get(setup),
+    amps: Setting.amps.get(setup),
+    stage_height: Setting.stage_height.get(setup),
+    actors_depth: Setting.actors_depth.get(setup),
+    wall_gap: Setting.wall_gap.get(setup),
+  }
+
+  claim setup.company == Company {
+    lamps: Setting.lamps.get(setup),
+    stands: Setting.stands.get(setup),
+    beam_angle: Setting.beam_angle.get(setup),
+    lumens: Setting.lumens.get(setup),
+    watts: Setting.watts.get(setup),
+    face_height: Setting.face_height.get(setup),
+    lux_needed: Setting.lux_needed.get(setup),
+  }
+}
+
 pub fn Setting.get(self, setup: Setup) -> Int {
+  // A slider reaches whatever a Setup can hold.
+  claim @least <= result <= @most
+
   match self {
     :stage_width => setup.hall.stage_width
     :stand_height => setup.hall.stand_height
@@ -42,6 +68,9 @@ pub fn Setting.get(self, setup: Setup) -> Int {
 pub fn Setting.set(self, edit setup: Setup, wanted: Int) {
   claim @get(setup) == wanted.clamp(@least, @most)
   claim every other: Setting { other == self or other.get(setup) == other.get(old setup) }
+
+  // A Setup can hold whatever a slider reaches.
+  claim never panics
 
   value = wanted.clamp(@least, @most)
   match self {

@@ -18,3 +18,11 @@ test "whatever a field shows reads back" (setting: Setting, setup: Setup) {
   value = setting.get(setup)
   expect setting.read(setting.write(value)) == value
 }
+
+test "every value in range reads back, and the next one at each end is refused" {
+  for setting in Setting.all {
+    for value in setting.least..=setting.most { expect setting.read(setting.write(value)) == value }
+    expect setting.read(setting.write(setting.least - 1)) is none
+    expect setting.read(setting.write(setting.most + 1)) is none
+  }
+}

@@ -50,7 +50,12 @@ pub fn Tour.sample() -> Tour {
 }
 
 pub fn Tour.venue(self) -> Venue { @venues[@current] }
-pub fn Tour.setup(self) -> Setup { Setup { company: @company, hall: @venues[@current].hall } }
+
+pub fn Tour.setup(self) -> Setup {
+  claim result.company == @company and result.hall == @venues[@current].hall
+
+  Setup { company: @company, hall: @venues[@current].hall }
+}
 
 pub fn Tour.set(edit self, setting: Setting, value: Int) {
   claim setting.get(@setup()) == value.clamp(setting.least, setting.most)
@@ -64,6 +69,8 @@ pub fn Tour.set(edit self, setting: Setting, value: Int) {
   claim every index in 0..@venues.size {
     index == @current or @venues[index] == (old @venues)[index]
   }
+
+  claim @venue() == Venue { ..old @venue(), hall: @venue().hall }
 
   var changed = @setup()
   setting.set(edit changed, value)
@@ -82,6 +89,9 @@ pub fn Tour.choose(edit self, index: Size) {
 pub fn Tour.insert(edit self, index: Size, take venue: Venue) {
   claim @venue() == venue and @venues.size == old @venues.size + 1
 
+  // The other halls keep their measurements and their order.
+  claim @venues[..@current] + @venues[@current + 1..] == old @venues and @company == old @company
+
   @current = min(index, @venues.size)
   @venues.insert(@current, venue)
 }
@@ -89,6 +99,11 @@ pub fn Tour.insert(edit self, index: Size, take venue: Venue) {
 // Removes the hall that's shown, unless it's the only one.
 pub fn Tour.remove(edit self) -> Venue? {
   claim (result is none) == (old @venues.size == 1)
+
+  // No other hall is lost with it.
+  spec at = old @current
+  claim if result is some(venue) { old @venues == @venues[..at] + [venue] + @venues[at..] }
+  claim if result is none { self == old self } else { @company == old @company }
 
   if @venues.size == 1 { return none }
   removed = @venues.remove(@current)
