@@ -30,12 +30,20 @@ pub type Plan {
   claim every spot in 0..@readings.size {
     identical(@readings[spot], reading_at_face(@setup, @lamps, spot))
   }
+  claim every spot in 0..@readings.size { is_middle_of(@setup, spot, space.spot_x(@setup, spot)) }
   // A spot is marked dark exactly when a face there doesn't get the light that it needs.
   claim every spot in 0..@readings.size {
     @dark.any(stretch => stretch.has(spot))
       != (@readings[spot].lux >= F64(@setup.company.lux_needed))
   }
   claim every stretch in @dark { stretch.from < stretch.to <= @setup.hall.stage_width }
+  claim every index in 1..@dark.size { @dark[index - 1].to < @dark[index].from }
+
+// Whether a tape from the stage's left end reads `spot` and a half centimeters at x.
+spec fn is_middle_of(setup: Setup, spot: Int, x: F64) -> Bool {
+  on_tape = x * 100.0 + F64(setup.hall.stage_width) / 2.0
+  (on_tape - F64(spot) - 0.5).abs() <= 1e-9
+}
 
 spec fn reading_at_face(setup: Setup, lamps: [Lamp], spot: Int) -> Reading {
   face = space.Point {
@@ -165,6 +173,10 @@ pub fn Plan.watts(self) -> Int { @lamps.size * @setup.company.watts }
 pub fn Plan.dark_length(self) -> Int { count_dark(@setup, @readings) }
 
 pub fn Plan.lux_range(self) -> (F64, F64) {
+  // The page promises that every face gets at least the first of these.
+  claim every reading in @readings { not (reading.lux < result.0 or reading.lux > result.1) }
+  claim if @is_covered() { result.0 >= F64(@setup.company.lux_needed) }
+
   var least = F64.infinity(), most = 0.0
   for reading in @readings {
     (least, most) = (min(least, reading.lux), max(most, reading.lux))
