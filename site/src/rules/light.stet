@@ -29,7 +29,13 @@ fn lumens_per_candela(half_angle: F64) -> F64 {
 
 // `stand` counts from 0 on the left, `aim` is the face that the lamp points at, and `axis` is the
 // direction to that face.
-pub data Lamp { stand: Int, at: Point, aim: Point, axis: Point }
+pub type Lamp {
+  pub readonly stand: Int,
+  pub readonly at: Point,
+  pub readonly aim: Point,
+  pub readonly axis: Point,
+}
+  claim identical(@axis, (@aim - @at).normalize_or_zero())
 
 pub fn Lamp.new(stand: Int, at: Point, aim: Point) -> Lamp {
   Lamp { stand, at, aim, axis: (aim - at).normalize_or_zero() }

@@ -25,6 +25,9 @@ pub type Plan {
   claim @lamps.size <= @setup.company.lamps
   claim @lamps.size * @setup.company.watts <= @setup.hall.amps * 230
   claim every lamp in @lamps { 0 <= lamp.stand < @setup.company.stands }
+  // The lamps are where the student said that they'd be, and each stand is in just one place.
+  claim rig.are_set_as_entered(@setup, @lamps)
+  claim rig.share_their_stands(@lamps) and rig.skip_no_stand(@lamps)
   // The readings are of these very lamps, at face height, from one end of the stage to the other.
   claim @readings.size == @setup.hall.stage_width
   claim every spot in 0..@readings.size {
@@ -187,6 +190,16 @@ pub fn Plan.lux_range(self) -> (F64, F64) {
 
 // The x of each stand, from left to right.
 pub fn Plan.stands(self) -> List<F64> {
+  // These few places hold every lamp, and none of them is empty.
+  claim result.size <= @setup.company.stands
+  claim every lamp in @lamps {
+    lamp.stand < result.size and identical(result[lamp.stand], lamp.at.x)
+  }
+
+  claim every stand in 0..result.size {
+    any lamp in @lamps { lamp.stand == stand }
+  }
+
   var places = List<F64>()
   for lamp in @lamps {
     if lamp.stand == places.size { places.push(lamp.at.x) }

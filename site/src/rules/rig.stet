@@ -10,12 +10,37 @@ pub fn Layout.lamps(self, setup: Setup) -> List<Lamp> {
   arrange(setup.on_stands(@stands), @count, @span)
 }
 
+// Whether each lamp is at the height and distance that were entered, and aims at a face on the
+// actors' line.
+pub spec fn are_set_as_entered(setup: Setup, lamps: [Lamp]) -> Bool {
+  every lamp in lamps {
+    lamp.at.z == F64(setup.hall.stand_height) / 100.0
+      and lamp.at.y == -(F64(setup.hall.distance) / 100.0)
+      and lamp.aim.z == F64(setup.hall.stage_height + setup.company.face_height) / 100.0
+      and lamp.aim.y == F64(setup.hall.actors_depth) / 100.0
+  }
+}
+
+// Whether lamps with one stand number are in one place, so that one stand can hold them.
+pub spec fn share_their_stands(lamps: [Lamp]) -> Bool {
+  every lamp in lamps {
+    every other in lamps { lamp.stand != other.stand or identical(lamp.at, other.at) }
+  }
+}
+
+// Whether the stands are numbered from 0, in the lamps' order and with none skipped.
+pub spec fn skip_no_stand(lamps: [Lamp]) -> Bool {
+  (lamps.is_empty() or lamps[0].stand == 0)
+    and every index in 1..lamps.size { 0 <= lamps[index].stand - lamps[index - 1].stand <= 1 }
+}
+
 // Shares `span` meters of the actors' line, centered on the stage, among `count` lamps. Each stand
 // faces the middle of its lamps' share, and lamps that share a stand fan out across it.
 pub fn arrange(setup: Setup, count: LampCount, span: F64) -> List<Lamp> {
   claim result.size == count
   claim every lamp in result { 0 <= lamp.stand < setup.company.stands }
   claim every lamp in result { lamp.aim.z == space.face_level(setup) }
+  claim are_set_as_entered(setup, result) and share_their_stands(result) and skip_no_stand(result)
 
   stands = deal(count, min(count, setup.company.stands))
   share = span / F64(count)

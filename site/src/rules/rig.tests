@@ -34,3 +34,16 @@ test "lamps go from left to right, and no stand is skipped" (setup: Setup, count
     expect lamps[index].stand - lamps[index - 1].stand is 0 | 1
   }
 }
+
+test "each stand faces the middle of its lamps' share" (setup: Setup, count: LampCount) {
+  lamps = arrange(setup, count, 12.0)
+  var share_start = -6.0
+  for stand in 0..min(count, setup.company.stands) {
+    on_it = lamps.filter(lamp => lamp.stand == stand)
+    expect count / setup.company.stands <= on_it.size <= count.ceil_div(setup.company.stands)
+    share = 12.0 * F64(on_it.size) / F64(count)
+    expect on_it[0].at.x.is_near(share_start + share / 2.0, 1e-9)
+    expect on_it.all(lamp => share_start < lamp.aim.x < share_start + share)
+    share_start += share
+  }
+}
