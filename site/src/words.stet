@@ -62,6 +62,8 @@ pub fn reason(plan: Plan) -> Text {
 
 // Names each limit that stands in the way, since lifting just one of two wouldn't help.
 fn limits(setup: Setup, needed: Int) -> List<Text> {
+  claim result.is_empty() == (needed <= setup.lamps_allowed())
+
   var found = List<Text>()
   if setup.company.lamps < needed { found.push("you own {only(setup.company.lamps)}") }
   if setup.circuit_lamps() < needed {

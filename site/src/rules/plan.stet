@@ -33,7 +33,9 @@ pub type Plan {
   claim every spot in 0..@readings.size {
     identical(@readings[spot], reading_at_face(@setup, @lamps, spot))
   }
-  claim every spot in 0..@readings.size { is_middle_of(@setup, spot, space.spot_x(@setup, spot)) }
+  claim every spot in 0..@readings.size {
+    space.is_middle_of(@setup, spot, space.spot_x(@setup, spot))
+  }
   // A spot is marked dark exactly when a face there doesn't get the light that it needs.
   claim every spot in 0..@readings.size {
     @dark.any(stretch => stretch.has(spot))
@@ -41,12 +43,6 @@ pub type Plan {
   }
   claim every stretch in @dark { stretch.from < stretch.to <= @setup.hall.stage_width }
   claim every index in 1..@dark.size { @dark[index - 1].to < @dark[index].from }
-
-// Whether a tape from the stage's left end reads `spot` and a half centimeters at x.
-spec fn is_middle_of(setup: Setup, spot: Int, x: F64) -> Bool {
-  on_tape = x * 100.0 + F64(setup.hall.stage_width) / 2.0
-  (on_tape - F64(spot) - 0.5).abs() <= 1e-9
-}
 
 spec fn reading_at_face(setup: Setup, lamps: [Lamp], spot: Int) -> Reading {
   face = space.Point {
@@ -98,6 +94,27 @@ pub proof fn more_stands_never_hurt(setup: Setup, more: StandCount, shortage: Sh
   claim after.setup.company.stands == more and after.setup.hall == setup.hall
   claim after.dark_length() <= before.dark_length()
   claim if before.needed is some(count) { after.needed is some(fewer) and fewer <= count }
+}
+
+// "Covering it takes N lamps" stays true when lamps are borrowed or the circuit is changed. The
+// number said is the same, and the stage is covered just when N lamps are owned and can be powered.
+pub proof fn the_lamps_needed_are_enough(
+  setup: Setup,
+  changed: Setup,
+  shortage: Shortage,
+  then: Shortage,
+) {
+  require setup.differs_only_in_limits(changed)
+
+  spec said = Plan(setup, shortage: shortage).needed
+  spec after = Plan(changed, shortage: then)
+  claim after.needed == said
+  claim after.is_covered()
+    == (said is some(count)
+      and count <= changed.company.lamps
+      and count * changed.company.watts <= changed.hall.amps * 230)
+
+  search.lamps_needed_ignores_limits(setup, changed)
 }
 
 // Whether the plan would cover the stage, without working it all out.

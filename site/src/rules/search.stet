@@ -4,6 +4,8 @@ import ./rig { Layout }
 import ./setup { LampCount, Setup, StandCount, most_lamps }
 import ./space
 
+part search_proofs
+
 const spread_steps = 4
 
 pub fn reading_at(setup: Setup, beam: Beam, lamps: [Lamp], spot: Int) -> Reading {
@@ -66,19 +68,25 @@ pub fn spread_span(setup: Setup, beam: Beam, count: LampCount, margin: Size) -> 
 // Finds the span that lights a wide stretch in the middle without a gap. It narrows down the dark
 // margin by halves.
 pub fn middle_span(setup: Setup, count: LampCount) -> F64? {
-  beam = Beam.of(setup.company)
-  var too_small: Size = 0, enough: Size = setup.hall.stage_width / 2
-  var best: F64? = none
-  while enough - too_small > 1 {
-    margin = (too_small + enough) / 2
-    if spread_span(setup, beam, count, margin) is some(span) {
-      (enough, best) = (margin, span)
-    } else {
-      too_small = margin
-    }
-  }
+  narrow_margin(setup, Beam.of(setup.company), count, 0, setup.hall.stage_width / 2)
+}
 
-  best
+// Looks for a margin that's over `too_small` and under `enough`.
+fn narrow_margin(
+  setup: Setup,
+  beam: Beam,
+  count: LampCount,
+  too_small: Size,
+  enough: Size,
+) -> F64? {
+  require too_small < enough <= setup.hall.stage_width / 2
+  decreases enough - too_small
+
+  if enough - too_small == 1 { return none }
+  margin = (too_small + enough) / 2
+  span = spread_span(setup, beam, count, margin)
+    else return narrow_margin(setup, beam, count, margin, enough)
+  narrow_margin(setup, beam, count, too_small, margin) else span
 }
 
 // Finds a span at which `count` lamps cover the whole stage. It tries every span that a plan falls

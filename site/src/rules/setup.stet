@@ -45,6 +45,14 @@ pub fn Setup.on_stands(self, stands: StandCount) -> Setup {
   Setup { ..self, company: Company { ..@company, stands } }
 }
 
+// Whether the two differ in nothing but what limits the lamps: how many the company owns, the power
+// that each draws, and the circuit.
+pub spec fn Setup.differs_only_in_limits(self, other: Setup) -> Bool {
+  other.hall == Hall { ..@hall, amps: other.hall.amps }
+    and other.company
+      == Company { ..@company, lamps: other.company.lamps, watts: other.company.watts }
+}
+
 // The most that the circuit can carry.
 pub fn Setup.circuit_watts(self) -> Int { @hall.amps * volts }
 

@@ -32,7 +32,17 @@ pub fn face_at(setup: Setup, x: F64) -> Point {
 
 // A *spot* is one centimeter of the actors' line, counted from the stage's left edge. This gives
 // the x of its middle.
-pub fn spot_x(setup: Setup, spot: Int) -> F64 { (F64(spot) + 0.5) / 100.0 - half_width(setup) }
+pub fn spot_x(setup: Setup, spot: Int) -> F64 {
+  claim if 0 <= spot < setup.hall.stage_width { is_middle_of(setup, spot, result) }
+
+  (F64(spot) + 0.5) / 100.0 - half_width(setup)
+}
+
+// Whether a tape from the stage's left end reads `spot` and a half centimeters at x.
+pub spec fn is_middle_of(setup: Setup, spot: Int, x: F64) -> Bool {
+  on_tape = x * 100.0 + F64(setup.hall.stage_width) / 2.0
+  (on_tape - F64(spot) - 0.5).abs() <= 1e-9
+}
 
 // The straight distance from a lamp to the nearest face.
 pub fn reach(setup: Setup) -> F64 { (face_at(setup, 0.0) - stand_top(setup, 0.0)).length() }

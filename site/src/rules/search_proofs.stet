@@ -1,0 +1,100 @@
+// Shows that the search never looks at the lamps owned, their power or the circuit. There's a lemma
+// for each level of it, from the top down.
+part of search
+
+// The number of lamps that covering takes doesn't depend on how many may be used.
+pub proof fn lamps_needed_ignores_limits(setup: Setup, other: Setup) {
+  require setup.differs_only_in_limits(other)
+  claim lamps_needed(setup) == lamps_needed(other)
+
+  prove every count: LampCount {
+    every stands: StandCount {
+      can_cover(setup, count, stands) == can_cover(other, count, stands)
+    }
+  } by {
+    covering_ignores_limits(setup.on_stands(stands), other.on_stands(stands), count)
+  }
+}
+
+proof fn covering_ignores_limits(setup: Setup, other: Setup, count: LampCount) {
+  require setup.differs_only_in_limits(other)
+  claim identical(covering_span(setup, count), covering_span(other, count))
+
+  halving_ignores_limits(setup, other, Beam.of(setup.company), count, 0, setup.hall.stage_width / 2)
+  spread_ignores_limits(setup, other, Beam.of(setup.company), count, 0)
+  prove every span: F64 {
+    identical(rig.arrange(setup, count, span), rig.arrange(other, count, span))
+  } by {
+    arrange_ignores_limits(setup, other, count, span)
+  }
+}
+
+proof fn halving_ignores_limits(
+  setup: Setup,
+  other: Setup,
+  beam: Beam,
+  count: LampCount,
+  too_small: Size,
+  enough: Size,
+) {
+  require setup.differs_only_in_limits(other), too_small < enough <= setup.hall.stage_width / 2
+  decreases enough - too_small
+  claim identical(
+    narrow_margin(setup, beam, count, too_small, enough),
+    narrow_margin(other, beam, count, too_small, enough),
+  )
+
+  if enough - too_small > 1 {
+    margin = (too_small + enough) / 2
+    spread_ignores_limits(setup, other, beam, count, margin)
+    halving_ignores_limits(setup, other, beam, count, too_small, margin)
+    halving_ignores_limits(setup, other, beam, count, margin, enough)
+  }
+}
+
+proof fn spread_ignores_limits(
+  setup: Setup,
+  other: Setup,
+  beam: Beam,
+  count: LampCount,
+  margin: Size,
+) {
+  require setup.differs_only_in_limits(other), 2 * margin < setup.hall.stage_width
+  claim identical(spread_span(setup, beam, count, margin), spread_span(other, beam, count, margin))
+
+  prove every span: F64 {
+    identical(rig.arrange(setup, count, span), rig.arrange(other, count, span))
+  }
+
+  prove every span: F64 {
+    every last in margin..setup.hall.stage_width {
+      are_lit(setup, beam, rig.arrange(setup, count, span), margin, last)
+        == are_lit(other, beam, rig.arrange(setup, count, span), margin, last)
+    }
+  } by {
+    runs_ignore_limits(setup, other, beam, rig.arrange(setup, count, span), margin, last)
+  }
+}
+
+proof fn arrange_ignores_limits(setup: Setup, other: Setup, count: LampCount, span: F64) {
+  require setup.differs_only_in_limits(other)
+  claim identical(rig.arrange(setup, count, span), rig.arrange(other, count, span))
+}
+
+proof fn runs_ignore_limits(
+  setup: Setup,
+  other: Setup,
+  beam: Beam,
+  lamps: [Lamp],
+  first: Size,
+  last: Size,
+) {
+  require setup.differs_only_in_limits(other), first <= last < setup.hall.stage_width
+  decreases last - first
+  claim are_lit(setup, beam, lamps, first, last) == are_lit(other, beam, lamps, first, last)
+
+  if first < last {
+    runs_ignore_limits(setup, other, beam, lamps, first, (first + last) / 2)
+    runs_ignore_limits(setup, other, beam, lamps, (first + last) / 2 + 1, last)
+  }
+}
