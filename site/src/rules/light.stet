@@ -109,7 +109,8 @@ pub fn least_between(
   least
 }
 
-fn Lamp.points_near(self, point: Point, cosine: F64) -> Bool {
+// Whether the angle between the lamp's axis and the point is at most the one with this cosine.
+pub fn Lamp.points_near(self, point: Point, cosine: F64) -> Bool {
   ray = point - @at
   @axis.dot(ray) >= cosine * ray.length()
 }

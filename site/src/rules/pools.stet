@@ -54,7 +54,10 @@ pub data Pools {
 }
 
 pub fn Cone.pools(self, setup: Setup) -> Pools {
-  // A beam that never meets the floor gets no oval.
+  // A beam that never meets the floor gets no oval, whether it points up or meets the wall first.
+  claim if not result.hall_floor.is_empty() { meets_hall_floor(@lamp, @half_angle) }
+  claim if not result.stage_floor.is_empty() { meets_stage_floor(setup, @lamp, @half_angle) }
+
   claim if @lamp.tilt() + @half_angle <= 0.0 {
     result.hall_floor.is_empty() and result.stage_floor.is_empty()
   }
@@ -64,12 +67,51 @@ pub fn Cone.pools(self, setup: Setup) -> Pools {
   (stage, wall) = (space.stage_level(setup), space.wall_y(setup))
   dips = @lamp.tilt() + @half_angle > 0.0
   Pools {
-    hall_floor: if dips { @cut(level(0.0, -far, 0.0)) } else { [] },
-    stage_floor: if dips and @lamp.at.z > stage { @cut(level(stage, 0.0, wall)) } else { [] },
+    hall_floor: if dips { @oval(0.0, -far, 0.0) } else { [] },
+    stage_floor: if dips and @lamp.at.z > stage { @oval(stage, 0.0, wall) } else { [] },
     stage_front: @cut(upright(0.0, 0.0, stage)),
     wall: @lit_part(setup, upright(wall, stage, far)),
     face_level: @lit_part(setup, level(space.face_level(setup), -far, wall)),
     upright: @lit_part(setup, upright(space.actors_y(setup), stage, far)),
+  }
+}
+
+// The cone's planes touch the round beam from outside, so they can cut a sliver from a floor that
+// the beam just misses. A cut only counts if its middle is in the beam itself.
+fn Cone.oval(self, z: F64, near_y: F64, far_y: F64) -> List<Point> {
+  claim result.is_empty() or any point: Point {
+    point.z == z and near_y <= point.y <= far_y and is_in_beam(@lamp, @half_angle, point)
+  }
+
+  corners = @cut(level(z, near_y, far_y))
+  if corners.is_empty() { return [] }
+  var total = vec3(0.0, 0.0, 0.0)
+  for corner in corners { total += corner }
+  middle = Point { ..total / F64(corners.size), z }
+  is_lit = near_y <= middle.y <= far_y and @lamp.points_near(middle, @half_angle.cos())
+  if is_lit { corners } else { [] }
+}
+
+spec fn is_in_beam(lamp: Lamp, half_angle: F64, point: Point) -> Bool {
+  direction = (lamp.aim - lamp.at).normalize_or_zero()
+  direction.dot(point - lamp.at) >= half_angle.cos() * (point - lamp.at).length()
+}
+
+// Whether the beam lights some point of the hall's floor, in front of the stage.
+pub spec fn meets_hall_floor(lamp: Lamp, half_angle: F64) -> Bool {
+  any point: Point {
+    point.z == 0.0 and point.y <= 0.0 and is_in_beam(lamp, half_angle, point)
+  }
+}
+
+// Whether the beam lights some point of the stage's floor, from above and in front of the back
+// wall.
+pub spec fn meets_stage_floor(setup: Setup, lamp: Lamp, half_angle: F64) -> Bool {
+  any point: Point {
+    point.z == F64(setup.hall.stage_height) / 100.0
+      and point.z < lamp.at.z
+      and 0.0 <= point.y <= F64(setup.hall.actors_depth + setup.hall.wall_gap) / 100.0
+      and is_in_beam(lamp, half_angle, point)
   }
 }
 

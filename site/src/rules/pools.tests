@@ -60,3 +60,41 @@ test "a point of the floor is in a pool only if the beam reaches it" (setup: Set
     expect not pools.stage_floor.is_empty()
   }
 }
+
+// Seen from the side, a beam is a wedge. This says whether its lower edge comes down to the level z
+// before y, using neither the lamp's axis nor the cone's planes.
+fn comes_down_before(lamp: Lamp, half_angle: F64, y: F64, z: F64) -> Bool {
+  ray = lamp.aim - lamp.at
+  half_wedge = min(1.0, half_angle.sin() * ray.length() / ray.y.hypot(ray.z)).asin()
+  lower_edge = (-ray.z).atan2(ray.y) + half_wedge
+  lamp.at.z > z and (half_wedge >= pi / 2.0 or lower_edge > (lamp.at.z - z).atan2(y - lamp.at.y))
+}
+
+fn expect_plain_ovals(setup: Setup, aim_x: F64) {
+  cone = cone_in(setup, aim_x: aim_x)
+  pools = cone.pools(setup)
+  half_angle = F64(setup.company.beam_angle).to_radians() / 2.0
+  wall = F64(setup.hall.actors_depth + setup.hall.wall_gap) / 100.0
+  stage = F64(setup.hall.stage_height) / 100.0
+
+  // A beam that runs almost along the stage may only come down past the end of the surfaces.
+  lands_nearby = cone.lamp.axis.x.abs() < 0.9 * half_angle.cos()
+  for (oval, y, z) in [(pools.hall_floor, 0.0, 0.0), (pools.stage_floor, wall, stage)] {
+    if not comes_down_before(cone.lamp, half_angle + 1e-12, y, z) { expect oval.is_empty() }
+    if lands_nearby and comes_down_before(cone.lamp, half_angle * 0.999, y, z) {
+      expect not oval.is_empty()
+    }
+  }
+}
+
+test "a floor has an oval just when the beam comes down on it" (setup: Setup, aim: i8) {
+  expect_plain_ovals(setup, F64(aim) / 10.0)
+}
+
+test "a turned beam that only just meets the wall first gets no sliver of an oval" {
+  aim_x = each(0.0, 1.0, 2.0, 3.0, 4.0)
+  for wall_gap in 50..=1000 {
+    hall = Hall { stand_height: 130, distance: 400, actors_depth: 100, wall_gap }
+    expect_plain_ovals(Setup { hall }, aim_x)
+  }
+}

@@ -12,6 +12,21 @@ pub data Throw { key number: Int, lamp: Lamp, pools: Pools, shadow: Shadow }
 pub data Scene { throws: List<Throw>, actor: List<Point>, face: Point }
 
 pub fn Scene.of(plan: Plan, actor_spot: Int) -> Scene {
+  // The pictures show the plan's own lamps, and only give an oval to a beam of the angle that was
+  // entered if it meets the floor.
+  spec half_entered = F64(plan.setup.company.beam_angle).to_radians() / 2.0
+  claim result.throws.size == plan.lamps.size
+  claim every index, throw in result.throws {
+    throw.number == index + 1 and identical(throw.lamp, plan.lamps[index])
+  }
+
+  claim every throw in result.throws {
+    if throw.pools.meets_floor() {
+      pools.meets_hall_floor(throw.lamp, half_entered)
+        or pools.meets_stage_floor(plan.setup, throw.lamp, half_entered)
+    }
+  }
+
   setup = plan.setup
   face = space.face_at(setup, space.spot_x(setup, actor_spot))
   actor = shadow.cutout(setup, face.x)
