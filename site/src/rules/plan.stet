@@ -73,11 +73,17 @@ pub fn Plan.new(setup: Setup, shortage: Shortage = :spread) -> Plan {
     result.dark_length() == left_dark(setup.on_stands(least_dark_stands(setup, shortage)), shortage)
   }
 
+  // Lighting the middle leaves no gap inside. That a middle is found is only tested.
+  claim if shortage == :huddle
+      and middle_trial(setup.on_stands(least_dark_stands(setup, shortage))) is not none {
+    every stretch in result.dark { stretch.from == 0 or stretch.to == setup.hall.stage_width }
+  }
+
   needed = search.lamps_needed(setup)
   layout = choose_layout(setup, shortage, needed)
   lamps = layout.lamps(setup)
   readings = readings_of(setup, lamps)
-  dark = stretches_where(readings.map(reading => not reading.is_lit(setup.company)))
+  dark = dark_in(setup, readings)
   prove identical(readings, readings_of(setup.on_stands(layout.stands), lamps))
 
   // A stretch begins at a spot that isn't lit, so a covered stage can't have one.
@@ -132,22 +138,42 @@ fn choose_layout(setup: Setup, shortage: Shortage, needed: LampCount?) -> Layout
 
   has_enough = needed is some(count) and count <= setup.lamps_allowed()
   if has_enough and search.covering_layout(setup) is some(layout) { return layout }
-  short_layout(setup.on_stands(least_dark_stands(setup, shortage)), shortage)
+  short_trial(setup.on_stands(least_dark_stands(setup, shortage)), shortage).layout
 }
 
+// A layout, and the light that it puts on each spot.
+data Trial { layout: Layout, readings: List<Reading> }
+
 // With too few lamps, they all go up.
-fn short_layout(setup: Setup, shortage: Shortage) -> Layout {
-  claim result.count == setup.lamps_allowed() and result.stands == setup.company.stands
+fn short_trial(setup: Setup, shortage: Shortage) -> Trial {
+  claim result.layout.count == setup.lamps_allowed()
+    and result.layout.stands == setup.company.stands
+  claim identical(result.readings, readings_of(setup, result.layout.lamps(setup)))
 
   // If this happens to cover the stage, the search for a covering span knows that too.
-  claim if search.covers(setup, result.lamps(setup)) {
-    search.covering_span(setup, result.count) is not none
+  claim if search.covers(setup, result.layout.lamps(setup)) {
+    search.covering_span(setup, result.layout.count) is not none
   }
 
-  count = setup.lamps_allowed()
-  middle = if shortage == :huddle { search.middle_span(setup, count) } else { none }
-  span = middle else space.meters(setup.hall.stage_width)
-  Layout { count, stands: setup.company.stands, span }
+  claim if shortage == :huddle and middle_trial(setup) is some(middle) { identical(result, middle) }
+
+  if shortage == :huddle and middle_trial(setup) is some(middle) { return middle }
+  try_span(setup, space.meters(setup.hall.stage_width))
+}
+
+// The search passes runs of spots without reading them, so the readings have the last word.
+fn middle_trial(setup: Setup) -> Trial? {
+  trial = try_span(setup, try search.middle_span(setup, setup.lamps_allowed()))
+  if is_only_at_ends(dark_in(setup, trial.readings), setup.hall.stage_width) { trial } else { none }
+}
+
+fn try_span(setup: Setup, span: F64) -> Trial {
+  layout = Layout { count: setup.lamps_allowed(), stands: setup.company.stands, span }
+  Trial { layout, readings: readings_of(setup, layout.lamps(setup)) }
+}
+
+fn is_only_at_ends(dark: [Stretch], width: Int) -> Bool {
+  dark.all(stretch => stretch.from == 0 or stretch.to == width)
 }
 
 fn least_dark_stands(setup: Setup, shortage: Shortage) -> StandCount {
@@ -173,12 +199,16 @@ fn least_dark_stands(setup: Setup, shortage: Shortage) -> StandCount {
 }
 
 fn left_dark(setup: Setup, shortage: Shortage) -> Int {
-  count_dark(setup, readings_of(setup, short_layout(setup, shortage).lamps(setup)))
+  count_dark(setup, short_trial(setup, shortage).readings)
 }
 
 fn readings_of(setup: Setup, lamps: [Lamp]) -> List<Reading> {
   beam = Beam.of(setup.company)
   List.filled_by(setup.hall.stage_width, spot => search.reading_at(setup, beam, lamps, spot))
+}
+
+fn dark_in(setup: Setup, readings: [Reading]) -> List<Stretch> {
+  stretches_where(readings.map(reading => not reading.is_lit(setup.company)))
 }
 
 fn count_dark(setup: Setup, readings: [Reading]) -> Int {

@@ -190,6 +190,73 @@ test "the plain model agrees around the brightness at which only lighting the mi
   expect_plain_choice(Setup { company, hall: school }, each(Shortage.spread, Shortage.huddle))
 }
 
+fn expect_no_gap_inside(setup: Setup) {
+  plan = Plan(setup, shortage: :huddle)
+  is_lit = plan.readings.map(reading => reading.lux >= F64(setup.company.lux_needed))
+  if is_lit.find(true) is some(first) {
+    expect is_lit[first..first + is_lit.count(lit => lit)].all(lit => lit)
+  } else {
+    expect Plan(setup, shortage: :spread).dark_length() == setup.hall.stage_width
+  }
+}
+
+test "lighting the middle leaves no gap inside, and lights someone if spreading would" (
+  setup: Setup,
+  likely: Likely,
+) {
+  set_time_limit(5m)
+  expect_no_gap_inside(setup)
+  expect_no_gap_inside(likely.setup())
+}
+
+// Two beams can leave a seam that's too thin to fall on a reading, so each lamp may gain or lose a
+// centimeter by luck. The margins are whole centimeters too.
+fn luck(lamps: Int) -> Int { lamps + 2 }
+
+type FewLamps = Int where 1 <= it <= 5
+type NarrowAngle = Int where 5 <= it <= 20
+
+test "bright lamps light a middle as wide as their beams side by side" (
+  lamps: FewLamps,
+  beam_angle: NarrowAngle,
+) {
+  // At a throw of 5 m, that's a patch from each stand, or all the angles in one fan.
+  half = F64(beam_angle).to_radians() / 2.0
+  (stands, expected) =
+    each((lamps, F64(lamps) * 1000.0 * half.tan()), (1, 1000.0 * (F64(lamps) * half).tan()))
+  company = Company { lamps, stands, beam_angle, lumens: 30_000, lux_needed: 10 }
+  setup = Setup { company, hall: Hall { ..hall, stage_width: 1500 } }
+  middle = middle_trial(setup) else panic("these lamps can light a middle")
+  [left, right] = dark_in(setup, middle.readings) else panic("just the two ends are dark")
+  expect left.length() == right.length()
+  expect F64(Int(right.from) - left.to).is_near(expected, F64(luck(lamps)))
+}
+
+// This tries each margin in turn, where the page goes by halves.
+test "no wider middle can be lit without a gap" (likely: Likely) {
+  set_time_limit(5m)
+  var setup = likely.setup()
+  setup.hall.stage_width += 400
+  (count, width) = (setup.lamps_allowed(), setup.hall.stage_width)
+  dark = Plan(setup, shortage: :huddle).dark_length()
+  beam = Beam.of(setup.company)
+  for stands in 1..=min(count, setup.company.stands) {
+    for margin in 0..(dark - luck(count)) / 2 {
+      middle = F64(width - 2 * margin) / 100.0
+      for part in [0.0, 0.25, 0.5, 0.75, 1.0] {
+        span = middle + middle * part / F64(max(count - 1, 1))
+        lamps = rig.arrange(setup.on_stands(stands), count, span)
+        var spot = margin
+        while spot < width - margin and search.reading_at(setup, beam, lamps, spot).lux >= 150.0 {
+          spot += 1
+        }
+
+        expect spot < width - margin
+      }
+    }
+  }
+}
+
 test "owning the lamps said to be needed covers, but not one fewer" (
   likely: Likely,
   shortage: Shortage,
