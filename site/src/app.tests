@@ -1,6 +1,8 @@
 import json
-import test_tabs { css, open_blank_tab, open_tab, role }
-import ./helpers { enter, open_steep_hall, verdict }
+import test_tabs { css, open_tab, role }
+import ./helpers { Likely, enter, open_hall, open_steep_hall, verdict }
+import ./read_back { expect_shown }
+import ./rules/plan { Plan, Shortage }
 import ./rules/setup { Company, Hall, Setup }
 import ./rules/tour { Tour }
 
@@ -126,19 +128,12 @@ test "the page fits a phone, where the form is a drawer" {
   expect tab.is_visible("Stage width") and not tab.overflows_horizontally(css("html"))
 }
 
-test "any measurements give four pictures, and a sheet within the limits" (entered: Setup) {
+test "any measurements give four pictures, and a sheet within the limits" (
+  entered: Setup,
+  shortage: Shortage,
+) {
   set_time_limit(5m)
-  tab = open_blank_tab()
-  tab.store(
-    :local,
-    "tour",
-    json.fill(
-      `{"company": ?, "venues": [{"name": "Any", "hall": ?}], "current": 0}`,
-      entered.company,
-      entered.hall,
-    ),
-  )
-  tab.visit("/")
+  tab = open_hall(entered, shortage)
   expect tab.texts(css(".hall .name")) == ["Any"] and tab.count(css(".picture")) == 4
   expect tab.count(css("path[d*='NaN'], path[d*='nan'], path[d*='inf'], path[d*='Inf']")) == 0
 
@@ -146,6 +141,32 @@ test "any measurements give four pictures, and a sheet within the limits" (enter
   expect lamps <= entered.company.lamps and lamps * entered.company.watts <= entered.hall.amps * 230
   expect tab.count(css("#graph .gap")) == tab.count(css(".gaps li"))
   expect verdict(tab)[0].ends_with("dark") == (tab.count(css("#graph .gap")) > 0)
+  expect_shown(tab, Plan(entered, shortage: shortage))
+}
+
+// Most measurements leave a stage all dark. These often give fans, and gaps between the beams.
+test "a likely hall's figures and marks are those of its plan" (
+  likely: Likely,
+  shortage: Shortage,
+) {
+  set_time_limit(5m)
+  var entered = likely.setup()
+  entered.hall.stage_width += 300
+  expect_shown(open_hall(entered, shortage), Plan(entered, shortage: shortage))
+}
+
+test "so are those of low lamps, narrow gaps and hidden faces" {
+  entered = each(
+    Setup { company: Company { stands: 2 }, hall: Hall { stage_width: 1501, stand_height: 60 } },
+    Setup {
+      company: Company { lamps: 7, stands: 3, beam_angle: 18 },
+      hall: Hall { stage_width: 1400 },
+    },
+    Setup { hall: Hall { stand_height: 20, stage_height: 150, distance: 100, actors_depth: 400 } },
+  )
+
+  shortage = each(Shortage.spread, Shortage.huddle)
+  expect_shown(open_hall(entered, shortage), Plan(entered, shortage: shortage))
 }
 
 test "nothing that's clicked or typed breaks the page" {

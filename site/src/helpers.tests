@@ -1,5 +1,41 @@
-// Steps that the page tests share.
-import test_tabs { BrowserTab, css, open_tab }
+// Halls and steps that the tests share.
+import json
+import test_tabs { BrowserTab, css, open_blank_tab, open_tab }
+import ./rules/plan { Shortage }
+import ./rules/setup { Company, Hall, Setup }
+
+// A hall of the size that the company plays in, with about enough lamps.
+pub data Likely {
+  width: Int where 200 <= it <= 700,
+  height: Int where 250 <= it <= 500,
+  distance: Int where 100 <= it <= 400,
+  beam_angle: Int where 20 <= it <= 45,
+  lumens: Int where 500 <= it <= 3000,
+  lamps: Int where 1 <= it <= 5,
+  stands: Int where 1 <= it <= 4,
+  amps: Int where 5 <= it <= 16,
+}
+
+pub fn Likely.setup(self) -> Setup {
+  Setup {
+    company: Company { lamps: @lamps, stands: @stands, beam_angle: @beam_angle, lumens: @lumens },
+    hall: Hall { stage_width: @width, stand_height: @height, distance: @distance, amps: @amps },
+  }
+}
+
+pub fn open_hall(entered: Setup, shortage: Shortage) -> BrowserTab {
+  tab = open_blank_tab()
+  saved = json.fill(
+    `{"company": ?, "venues": [{"name": "Any", "hall": ?, "shortage": ?}], "current": 0}`,
+    entered.company,
+    entered.hall,
+    shortage,
+  )
+
+  tab.store(:local, "tour", saved)
+  tab.visit("/")
+  tab
+}
 
 pub fn enter(tab: BrowserTab, label: Str, text: Str) {
   tab.type(label, text)

@@ -1,3 +1,4 @@
+import ../helpers { Likely }
 import ./setup { Company, Hall }
 
 // The throw is 5 m, so a 30° beam makes a patch 2.68 m wide, with 524 lux in its middle.
@@ -83,25 +84,6 @@ test "lamps move apart when that lifts the ends and saves a lamp" {
 test "no number of lamps helps if they're far too faint" {
   plan = plan_for(Company { lumens: 100, lux_needed: 1500 })
   expect plan.needed is none and plan.lamps.size == 4
-}
-
-// A hall of the size that the company plays in, with about enough lamps.
-data Likely {
-  width: Int where 200 <= it <= 700,
-  height: Int where 250 <= it <= 500,
-  distance: Int where 100 <= it <= 400,
-  beam_angle: Int where 20 <= it <= 45,
-  lumens: Int where 500 <= it <= 3000,
-  lamps: Int where 1 <= it <= 5,
-  stands: Int where 1 <= it <= 4,
-  amps: Int where 5 <= it <= 16,
-}
-
-fn Likely.setup(self) -> Setup {
-  Setup {
-    company: Company { lamps: @lamps, stands: @stands, beam_angle: @beam_angle, lumens: @lumens },
-    hall: Hall { stage_width: @width, stand_height: @height, distance: @distance, amps: @amps },
-  }
 }
 
 fn plain_dark(setup: Setup, count: LampCount, span: F64, margin: Int) -> Int {

@@ -1,0 +1,185 @@
+// Reads a page back, and compares it with its plan. It takes the lamps' places and the readings
+// from the plan, and works out the rest without the code that writes or draws them.
+import test_tabs { BrowserTab, css }
+import ./helpers { bounds, dots, number, verdict }
+import ./rules/light
+import ./rules/plan { Plan }
+import ./rules/scene { Scene }
+
+pub fn expect_shown(tab: BrowserTab, plan: Plan) {
+  expect_verdict(tab, plan)
+  expect_sheet(tab, plan)
+  expect_graph(tab, plan)
+  expect_front(tab, plan)
+  expect_overhead(tab, plan)
+}
+
+fn in_meters(centimeters: Int) -> Text { "{centimeters / 100}.{(centimeters % 100).zero_pad(2)}" }
+
+// How many centimeters x is from the stage's left end.
+fn on_tape(plan: Plan, x: F64) -> F64 { x * 100.0 + F64(plan.setup.hall.stage_width) / 2.0 }
+
+fn parse(text: Str) -> F64 { text.to_float() else panic("{text} isn't a number") }
+fn centimeters(length: Str) -> F64 { parse(length.replace(" m", "")) * 100.0 }
+
+fn degrees(angle: Str, positive: Str, negative: Str, zero: Str) -> F64 {
+  if angle == zero { return 0.0 }
+  (size, way) = angle.cut_text("° ")
+  expect way == positive or way == negative
+  if way == positive { parse(size) } else { -parse(size) }
+}
+
+// A figure is given to the nearest centimeter or degree.
+fn rounds_to(exact: F64, shown: F64) -> Bool { exact.is_near(shown, 0.5 + 1e-6) }
+
+fn expect_verdict(tab: BrowserTab, plan: Plan) {
+  dark = plan.dark.sum(stretch => Int(stretch.to) - stretch.from)
+  [headline, reason] = verdict(tab) else panic("a verdict has two lines")
+  if dark == 0 {
+    dimmest = plan.readings.map(reading => reading.lux.floor().to_int_clamped()).min() else 0
+    expect headline.starts_with("{plan.lamps.size} lamp") and headline.ends_with(" the stage")
+    expect reason.ends_with(" at least {dimmest.with_commas()} lux.")
+  } else if dark == plan.setup.hall.stage_width {
+    expect headline == "The whole stage is dark"
+  } else {
+    expect headline == "{in_meters(dark)} m of the stage stays dark"
+  }
+
+  if dark > 0 and plan.needed is some(count) {
+    expect reason.starts_with("Covering it takes {count} lamp")
+  }
+
+  watts = plan.lamps.size * plan.setup.company.watts
+  expect tab.texts(css(".amount"))[3] == "{watts.with_commas()} W"
+}
+
+fn expect_sheet(tab: BrowserTab, plan: Plan) {
+  (hall, company) = (plan.setup.hall, plan.setup.company)
+  expect tab.texts(css(".sheet header p"))[0].starts_with(
+    "Set the stands {in_meters(hall.distance)} m from the stage, with the lamps "
+      + "{in_meters(hall.stand_height)} m high. Aim at someone who stands "
+      + "{in_meters(hall.actors_depth)} m behind"
+  )
+
+  if plan.lamps.is_empty() { return }
+  cells = tab.texts(css(".sheet tbody td"))
+  expect cells.size == 7 * plan.lamps.size
+  run = F64(hall.distance + hall.actors_depth)
+  drop = F64(hall.stand_height - hall.stage_height - company.face_height)
+  for index, lamp in plan.lamps {
+    [name, stand, place, aim, tilt, turn, patch] = cells[7 * index..7 * index + 7] else never
+    (at, target) = (on_tape(plan, lamp.at.x), on_tape(plan, lamp.aim.x))
+    expect name == "Lamp {index + 1}" and stand == "{lamp.stand + 1}"
+    expect rounds_to(at, centimeters(place)) and rounds_to(target, centimeters(aim))
+    expect 0.0 <= centimeters(place) <= F64(hall.stage_width) + 1e-6
+
+    aside = target - at
+    expect rounds_to(
+      drop.atan2(run.hypot(aside)).to_degrees(),
+      degrees(tilt, "down", "up", "level"),
+    )
+    expect rounds_to(
+      aside.atan2(run).to_degrees(),
+      degrees(turn, "right", "left", "straight ahead"),
+    )
+
+    if light.are_faces_hidden(plan.setup) {
+      expect patch == "none"
+      continue
+    }
+
+    // The beam's edges are half its angle to each side, in the plane of the lamps and the faces.
+    (from, some(to)) = patch.cut_text("–") else panic("{patch} isn't a stretch")
+    for (side, shown) in [(-0.5, from), (0.5, to)] {
+      angle = aside.atan2(run.hypot(drop)).to_degrees() + side * F64(company.beam_angle)
+      edge = at + run.hypot(drop) * angle.clamp(-89.999, 89.999).to_radians().tan()
+      expect rounds_to(edge.clamp(0.0, F64(hall.stage_width)), centimeters(shown))
+    }
+  }
+}
+
+// The marks come just after `line`, in a picture where the stage runs from `left` to `right`.
+// Returns the y of each mark's middle.
+fn expect_marks(
+  tab: BrowserTab,
+  plan: Plan,
+  picture: Str,
+  line: Str,
+  left: F64,
+  right: F64,
+) -> List<F64> {
+  expect tab.count(css("{picture} .gap")) == plan.dark.size
+  scale = (right - left) / F64(plan.setup.hall.stage_width)
+  var levels = List<F64>()
+  for index, stretch in plan.dark {
+    mark = "{picture} {line}{" + .gap".repeat(index + 1)}"
+    (x, width) = (number(tab, mark, "x"), number(tab, mark, "width"))
+    expect x.is_near(left + F64(stretch.from) * scale, 1e-6)
+    expect (x + width).is_near(left + F64(stretch.to) * scale, 1e-6)
+    expect number(tab, mark, "height") >= 10.0
+    levels.push(number(tab, mark, "y") + number(tab, mark, "height") / 2.0)
+  }
+
+  levels
+}
+
+// The left end, the y and the right end of a level line.
+fn level_line(tab: BrowserTab, selector: Str) -> (F64, F64, F64) {
+  path = tab.attribute(css(selector), "d") else panic("{selector} isn't a path")
+  [left, y, right] = path.replace("M", "").replace("H", " ").split(' ').list().map(parse)
+    else panic("{path} isn't a level line")
+  (left, y, right)
+}
+
+fn expect_graph(tab: BrowserTab, plan: Plan) {
+  listed = tab.texts(css(".gaps li")).map(item => Text(item.cut(',').0))
+  expect listed == plan.dark.map(stretch => "{in_meters(stretch.from)}–{in_meters(stretch.to)} m")
+
+  (left, needed_y, right) = level_line(tab, "#graph .needed")
+  _ = expect_marks(tab, plan, "#graph", ".area", left, right)
+
+  // The line for what a face needs gives the scale, and no light is at y = 220. Each dot stands for
+  // up to five spots, and is written to a tenth of a unit.
+  units_a_lux = (220.0 - needed_y) / F64(plan.setup.company.lux_needed)
+  spots = plan.readings.size
+  curve = dots(tab, "#graph .total")
+  expect curve.size == min(spots, 500)
+  for (x, y) in curve {
+    spot = ((x - left) / (right - left) * F64(spots)).floor().to_int_clamped(0, spots - 1)
+    nearby = plan.readings[max(spot - 3, 0)..min(spot + 4, spots)]
+    expect nearby.any(reading => (220.0 - reading.lux * units_a_lux).is_near(y, 0.06))
+    expect y >= 220.0 - plan.readings[spot].lux * units_a_lux - 0.06
+  }
+}
+
+fn expect_front(tab: BrowserTab, plan: Plan) {
+  (left, y, right) = level_line(tab, "#front .face-line")
+  expect expect_marks(tab, plan, "#front", ".face-line", left, right).all(at => at.is_near(y, 1e-6))
+
+  // The line is as far above the actor's feet as the faces are.
+  scale = (right - left) / F64(plan.setup.hall.stage_width)
+  feet = F64(bounds(tab, "#front .unlit")[3])
+  expect (feet - y).is_near(F64(plan.setup.company.face_height) * scale, 0.56)
+}
+
+fn expect_overhead(tab: BrowserTab, plan: Plan) {
+  hall = plan.setup.hall
+  (left, wall) = (number(tab, "#overhead .stage", "x"), number(tab, "#overhead .stage", "y"))
+  width = number(tab, "#overhead .stage", "width")
+  scale = width / F64(hall.stage_width)
+  actors = wall + F64(hall.wall_gap) * scale
+  expect expect_marks(tab, plan, "#overhead", ".actors-line", left, left + width)
+    .all(y => y.is_near(actors, 1e-6))
+
+  stands = actors + F64(hall.actors_depth + hall.distance) * scale
+  for index, throw in Scene.of(plan, 0).throws {
+    its = "[data-lamp='{index + 1}']"
+    [at, aim] = dots(tab, "#overhead {its} .axis") else panic("an axis has two ends")
+    expect at.0.is_near(left + on_tape(plan, throw.lamp.at.x) * scale, 0.06)
+    expect aim.0.is_near(left + on_tape(plan, throw.lamp.aim.x) * scale, 0.06)
+    expect at.1.is_near(stands, 0.06) and aim.1.is_near(actors, 0.06)
+
+    ovals = tab.count(css("#overhead {its} .oval, #side {its} .oval"))
+    expect ovals == if throw.pools.meets_floor() { 2 } else { 0 }
+  }
+}
