@@ -55,18 +55,22 @@ This is a model, and it hasn't been compared with a light meter.
 
 ## The rules that it keeps
 
-These are proved for every input, in site/src/rules:
+These are proved for every input, in site/src/rules. Each says where its proof stops.
 
 - **A plan never uses more lamps or stands than the company owns, or more power than the circuit
   allows.** Nor does it leave part of the stage dark while it could use another lamp.
-- **Coverage is judged at face height.** A plan has a reading for each centimeter of the stage's
-  width, taken from its own lamps, on the actors' line and at the height of the faces. The formula
-  for the light, and each reading's place across the stage, are only tested.
+- **Each lamp is at the height and distance that were entered,** and points at face height on the
+  actors' line. Lamps with one stand number are in one place, and no number is skipped. The places
+  across the stage, of the stands and of the aims, are only tested.
+- **Coverage is judged at face height.** A plan has a reading in the middle of each centimeter from
+  one end of the stage to the other, taken from its own lamps, on the actors' line and at the height
+  of the faces. The formula for the light, and when the stage's front hides a lamp, are only tested.
 - **Every dark stretch is marked, and nothing else is.** A centimeter is in a dark stretch exactly
-  when its reading is less than a face needs.
+  when its reading is less than a face needs. The stretches are in order, and none is split in two.
+  No reading is under the least light that the page reports.
 - **The stage is covered just when the lamps that it's said to take are allowed,** whichever choice
-  is set, and it's never covered with fewer. That the number said doesn't depend on the lamps owned
-  or the circuit is only tested.
+  is set, and it's never covered with fewer. The number said doesn't depend on the lamps owned,
+  their watts or the circuit. So borrowing up to that many, on a circuit that carries them, covers it.
 - **A covered plan has no lamp to spare on its stands,** and its lamps only share a stand if no plan
   on more stands covers. That's among the arrangements that the page tries: equal shares of the
   stage, four wider spreads and lighting the middle. A cleverer rig might need fewer, and finding
@@ -75,17 +79,29 @@ These are proved for every input, in site/src/rules:
   way.
 - **Owning another stand never leaves more of the stage dark,** and never raises the number of lamps
   that covering it is said to take.
-- **A beam that never meets the floor gets no oval.** That's proved for a beam whose lower edge
-  doesn't dip below level, given its tilt. The tilt, the ovals' shapes and the case of a beam that
-  meets the wall first are only tested.
-- Each change that's offered does cover the stage, and none changes the circuit limit. Finding those
-  changes is only tested.
+- Each change that's offered does cover the stage. It sets just the distance, the stands' height or
+  the beam angle, to the amount offered. Finding those changes is only tested.
 - The shorter search that marks a hall's tab always agrees with the hall's plan.
-- Setting a number changes no other number, and never touches another hall's own measurements.
+- Each setting reads and sets the measurement that it's named for, and changes no other. Setting one
+  never touches another hall's own measurements, and nor does adding or removing a hall. Which label
+  a field has, and turning typed text into a number, are only tested.
 
-Everything that's drawn or written on the page is only tested, as are the shadows, lighting the
-middle, dragging and saving. The tests compare figures and drawings with answers worked out by hand,
-and the light and the choice of lamps and stands with separate, plain models on generated halls.
+These two are checked on every call. The code tests its own answer, and it's proved that nothing gets
+past that check.
+
+- **A beam that never meets the floor gets no oval,** whether it points up or meets the wall first.
+  A lamp only gets one if some point of the floor is inside a beam of the angle that was entered.
+  The ovals' shapes are only tested, and so is that a beam which does meet the floor gets one. It
+  may not if it only grazes the floor, by under a thousandth of its angle, or lands 100 m aside.
+- **Lighting the middle leaves no gap inside.** A middle is only used if it's dark just at the ends
+  of the stage, and otherwise the lamps are spread evenly. That one is found, and how wide it is,
+  are only tested. It can be a few centimeters short of the widest.
+
+Everything that's drawn or written on the page is only tested, as are the tilts and turns, the
+shadows, dragging and saving. The tests compare figures and drawings with answers worked out by hand,
+and the light, the ovals, the middle and the choice of lamps and stands with separate, plain models
+on generated halls. On generated halls they also read back each figure of the rigging sheet, the
+graph's curve, and where each dark mark is drawn.
 
     stet prove --thorough
     stet test --thorough --scripts
@@ -95,6 +111,7 @@ and the light and the choice of lamps and stands with separate, plain models on 
 - site/src/rules has the arithmetic, with no state or views. Start at plan.stet.
 - site/src/state.stet has what the page knows, and words.stet has how it's put to the reader.
 - site/src/views has a file for each picture and panel.
+- site/src/read_back.tests compares a whole page with its plan.
 
 The page uses Stet's look, icons, tabs, dialog, toasts, tooltips and data table. It leaves out
 extra/zoomable, since a drag in a picture moves the actor or the lamp, and each picture already fits
