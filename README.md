@@ -92,7 +92,8 @@ past that check.
 - **A beam that never meets the floor gets no oval,** whether it points up or meets the wall first.
   A lamp only gets one if some point of the floor is inside a beam of the angle that was entered.
   The ovals' shapes are only tested, and so is that a beam which does meet the floor gets one. It
-  may not if it only grazes the floor, by under a thousandth of its angle, or lands 100 m aside.
+  may not if it only grazes the floor, by under a thousandth of its angle, or runs almost along
+  the stage and lands far to one side.
 - **Lighting the middle leaves no gap inside.** A middle is only used if it's dark just at the ends
   of the stage, and otherwise the lamps are spread evenly. That one is found, and how wide it is,
   are only tested. It can be a few centimeters short of the widest.

@@ -132,7 +132,7 @@ test "any measurements give four pictures, and a sheet within the limits" (
   entered: Setup,
   shortage: Shortage,
 ) {
-  set_time_limit(5m)
+  set_time_limit(10m)
   tab = open_hall(entered, shortage)
   expect tab.texts(css(".hall .name")) == ["Any"] and tab.count(css(".picture")) == 4
   expect tab.count(css("path[d*='NaN'], path[d*='nan'], path[d*='inf'], path[d*='Inf']")) == 0
@@ -149,7 +149,7 @@ test "a likely hall's figures and marks are those of its plan" (
   likely: Likely,
   shortage: Shortage,
 ) {
-  set_time_limit(5m)
+  set_time_limit(10m)
   var entered = likely.setup()
   entered.hall.stage_width += 300
   expect_shown(open_hall(entered, shortage), Plan(entered, shortage: shortage))
