@@ -84,6 +84,25 @@ test "two tabs that take turns keep each other's changes" {
   expect second.value("Stage width") == "5.0" and first.value("Circuit limit") == "20"
 }
 
+test "a new name goes to the hall that it was typed for, after Undo has opened another" {
+  tab = open_tab("/")
+  tab.click("Remove this hall")
+  tab.click("Rename this hall")
+  tab.type("Name", "Orlando East")
+  tab.click("Undo")
+  tab.click("Save")
+  expect names(tab) == ["Yeoville school", "Orlando East", "Melville church"]
+}
+
+test "a new name goes to the hall that it was typed for, after a second tab has opened another" {
+  (first, second) = (open_tab("/"), open_tab("/"))
+  first.click("Rename this hall")
+  first.type("Name", "Our school")
+  choose(second, "Melville church")
+  first.click("Save")
+  expect names(first) == ["Our school", "Orlando community center", "Melville church"]
+}
+
 test "saved data that can't be right gives way to the samples" {
   tab = open_blank_tab()
   tab.store(
