@@ -1,5 +1,7 @@
+import json
 import test_tabs { BrowserTab, css, open_blank_tab, open_tab, role }
 import ../helpers { enter, verdict }
+import ../rules/tour { Tour }
 
 with test_tabs
 
@@ -101,6 +103,47 @@ test "a new name goes to the hall that it was typed for, after a second tab has 
   choose(second, "Melville church")
   first.click("Save")
   expect names(first) == ["Our school", "Orlando community center", "Melville church"]
+}
+
+type Step = open_first | open_last | add | remove | rename | measure
+type Steps = List<Step> where it.size <= 4
+
+// A hall that's added or renamed here gets a name that no other has.
+fn take_steps(tab: BrowserTab, steps: [Step]) {
+  for index, step in steps {
+    match step {
+      :open_first => choose(tab, names(tab)[0])
+      :open_last => choose(tab, names(tab).reversed()[0])
+      :add | :rename => {
+        tab.click(if step == :add { "Add a hall" } else { "Rename this hall" })
+        enter(tab, "Name", "Hall {index}")
+      }
+      :remove => if names(tab).size > 1 { tab.click("Remove this hall") }
+      :measure => enter(tab, "Stage width", "2")
+    }
+  }
+}
+
+fn saved_tour(tab: BrowserTab) -> Tour { json.decode<Tour>(tab.stored(:local, "tour") else "") }
+
+test "whatever a second tab does meanwhile, renaming a hall changes no other" (steps: Steps) {
+  set_time_limit(5m)
+  (first, second) = (open_tab("/"), open_tab("/"))
+  choose(first, "Orlando community center")
+  meant = saved_tour(first).venue()
+  first.click("Rename this hall")
+  first.type("Name", "Orlando East")
+  take_steps(second, steps)
+
+  var expected = saved_tour(first).venues
+  first.click("Save")
+  if expected.find(meant) is some(index) {
+    expected[index].name = "Orlando East"
+  } else {
+    expect first.has_text(css(".toasts"), "wasn’t renamed")
+  }
+
+  expect saved_tour(first).venues == expected
 }
 
 test "saved data that can't be right gives way to the samples" {
