@@ -25,7 +25,7 @@ pub fn add_hall(name: Str) {
   @saved.change(it => it.insert(it.venues.size, Venue { name, hall: it.venue().hall }))
 }
 
-pub fn rename_hall(name: Str) { @saved.change(it => it.rename(name)) }
+pub fn rename_hall(meant: Venue, name: Str) -> Bool { @saved.change(it => it.rename(meant, name)) }
 pub fn remove_hall() -> Venue? { @saved.change(it => it.remove()) }
 pub fn restore_hall(index: Size, venue: Venue) { @saved.change(it => it.insert(index, venue)) }
 

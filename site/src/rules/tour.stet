@@ -79,7 +79,22 @@ pub fn Tour.set(edit self, setting: Setting, value: Int) {
 }
 
 pub fn Tour.set_shortage(edit self, shortage: Shortage) { @venues[@current].shortage = shortage }
-pub fn Tour.rename(edit self, name: Str) { @venues[@current].name = name }
+
+// Another hall may have been opened while the name was typed, so this is told which one is meant.
+// Returns false if that hall has since been changed or removed.
+pub fn Tour.rename(edit self, meant: Venue, name: Str) -> Bool {
+  claim result == old @venues.has(meant)
+  claim if result { @venues.has(Venue { ..meant, name }) } else { self == old self }
+
+  // No other hall changes, and the same one stays open.
+  claim @venues.size == old @venues.size and @current == old @current and @company == old @company
+  claim every index, venue in old @venues { venue == meant or @venues[index] == venue }
+
+  // Of two halls that are just alike, it's the one that's open.
+  index = if @venue() == meant { @current } else { @venues.find(meant) else return false }
+  @venues[index].name = name
+  true
+}
 
 pub fn Tour.choose(edit self, index: Size) {
   if index < @venues.size { @current = index }

@@ -70,7 +70,8 @@ view Tool(label: Str, children: view(), ...button) {
 }
 
 view NameDialog(naming: Naming, on.close) {
-  var name = if naming == :renaming { state.tour.venue().name } else { "" }
+  var opened_for = state.tour.venue()
+  var name = if naming == :renaming { @opened_for.name } else { "" }
   live trimmed = unicode.trim(@name)
   live title = if naming == :adding { "Add a hall" } else { "Rename this hall" }
 
@@ -78,7 +79,12 @@ view NameDialog(naming: Naming, on.close) {
     if @trimmed.is_empty() { return }
     match naming {
       :adding => state.add_hall(@trimmed)
-      :renaming => state.rename_hall(@trimmed)
+      :renaming => if not state.rename_hall(@opened_for, @trimmed) {
+        toasts.show(
+          "{@opened_for.name} wasn’t renamed, since it was changed or removed in another tab.",
+          kind: :warning,
+        )
+      }
     }
 
     on.close()

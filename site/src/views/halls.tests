@@ -1,7 +1,8 @@
 import json
 import test_tabs { BrowserTab, css, open_blank_tab, open_tab, role }
 import ../helpers { enter, verdict }
-import ../rules/tour { Tour }
+import ../rules/setup { Hall }
+import ../rules/tour { Tour, Venue }
 
 with test_tabs
 
@@ -9,6 +10,16 @@ const samples: List<Text> = ["Yeoville school", "Orlando community center", "Mel
 
 fn names(tab: BrowserTab) -> List<Text> { tab.texts(css(".hall .name")) }
 fn choose(tab: BrowserTab, name: Str) { tab.click(css(".hall .name", text: name)) }
+
+// With no lamps and tiny stages, these are quick to draw.
+fn open_small_halls(halls: [Text], current: Int = 0) -> BrowserTab {
+  tab = open_blank_tab()
+  venues = halls.map(name => Venue { name, hall: Hall { stage_width: 100 } })
+  saved = json.fill(`{"company": {"lamps": 0}, "venues": ?, "current": ?}`, venues, current)
+  tab.store(:local, "tour", saved)
+  tab.visit("/")
+  tab
+}
 
 test "the lamps travel, but each hall keeps its own measurements" {
   tab = open_tab("/")
@@ -119,7 +130,7 @@ fn take_steps(tab: BrowserTab, steps: [Step]) {
         enter(tab, "Name", "Hall {index}")
       }
       :remove => if names(tab).size > 1 { tab.click("Remove this hall") }
-      :measure => enter(tab, "Stage width", "2")
+      :measure => enter(tab, "Stage width", "1.1")
     }
   }
 }
@@ -128,8 +139,7 @@ fn saved_tour(tab: BrowserTab) -> Tour { json.decode<Tour>(tab.stored(:local, "t
 
 test "whatever a second tab does meanwhile, renaming a hall changes no other" (steps: Steps) {
   set_time_limit(5m)
-  (first, second) = (open_tab("/"), open_tab("/"))
-  choose(first, "Orlando community center")
+  (first, second) = (open_small_halls(samples, current: 1), open_tab("/"))
   meant = saved_tour(first).venue()
   first.click("Rename this hall")
   first.type("Name", "Orlando East")
