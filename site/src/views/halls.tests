@@ -177,3 +177,17 @@ test "the calculator still works when the browser can't save" {
   enter(tab, "Stage width", "2")
   expect verdict(tab)[0] == "1 lamp covers the stage"
 }
+
+fn shows_open_hall(tab: BrowserTab) -> Bool {
+  row = tab.bounding_box(css(".hall-tabs"))
+  label = tab.bounding_box(css("[aria-selected='true'] .hall"))
+  row.x - 1.0 <= label.x and label.x + label.width <= row.x + row.width + 1.0
+}
+
+test "a phone shows which hall is open after a reload" {
+  tab = open_tab("/")
+  tab.resize(390, 800)
+  choose(tab, "Melville church")
+  tab.reload()
+  expect tab.is_visible("3 lamps cover the stage") and shows_open_hall(tab)
+}
