@@ -191,3 +191,34 @@ test "a phone shows which hall is open after a reload" {
   tab.reload()
   expect tab.is_visible("3 lamps cover the stage") and shows_open_hall(tab)
 }
+
+test "the open hall's tab is in sight, however that hall came to be open" {
+  set_time_limit(5m)
+  halls = List.filled_by(12, week => "Hall for week {week}")
+  tab = open_small_halls(halls, current: each(0, 7, 11))
+  tab.resize(each(390, 1400), 800)
+  tab.reload()
+  expect shows_open_hall(tab)
+  other = open_tab("/")
+  for step in [Step.open_first, :open_last, :add, :remove, :rename] {
+    for acting in [other, tab] {
+      take_steps(acting, [step])
+      expect shows_open_hall(tab)
+    }
+  }
+
+  tab.click("Remove this hall")
+  choose(tab, names(tab)[0])
+  tab.press("f8")
+  tab.press("enter")
+  expect tab.texts(css("[aria-selected='true'] .name")) == ["Hall 0"] and shows_open_hall(tab)
+}
+
+test "changing a measurement doesn't scroll the page back to the tabs" {
+  tab = open_tab("/")
+  tab.resize(1400, 500)
+  tab.focus("Move the lamps")
+  before = tab.bounding_box(css(".hall-tabs")).y
+  tab.press("up")
+  expect before < 0.0 and tab.bounding_box(css(".hall-tabs")).y < 0.0
+}
