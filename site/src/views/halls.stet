@@ -25,6 +25,14 @@ pub view Halls() {
   var naming: Naming? = none
   live venues = state.tour.venues
 
+  // Only its tab names the open hall, and the tabs scroll when they don't all fit.
+  task keep_open_hall_in_sight {
+    restart on state.tour.current, state.tour.venue().name
+
+    await next_draw()
+    Window.scroll_into_view("hall-{state.tour.current}")
+  }
+
   <div class="halls">
     <tabs.Tabs
       id="halls"
@@ -36,7 +44,7 @@ pub view Halls() {
     >
       view label(index) {
         if @venues.get(index) is some(venue) {
-          <HallLabel company={state.tour.company} venue={venue}/>
+          <HallLabel index={index} company={state.tour.company} venue={venue}/>
         }
       }
     </tabs.Tabs>
@@ -53,10 +61,10 @@ pub view Halls() {
   if @naming is some(naming) { <NameDialog naming={naming} on.close={@naming = none}/> }
 }
 
-view HallLabel(company: Company, venue: Venue) {
+view HallLabel(index: Int, company: Company, venue: Venue) {
   live is_covered = has_enough_lamps(Setup { company, hall: venue.hall })
 
-  <span class="hall" class.short={not @is_covered}>
+  <span id="hall-{index}" class="hall" class.short={not @is_covered}>
     <Icon name={if @is_covered { icons.circle_check } else { icons.triangle_alert }}/>
     <span class="name">{venue.name}</span>
     <span class="sr-only">
