@@ -235,3 +235,22 @@ test "a stage that lighting the middle would cover is covered under either choic
   expect tab.count(css(".picture .gap, .gaps li")) == 0
   expect not tab.texts(css(".hall.short .name")).has("Yeoville school")
 }
+
+test "a lamp stays in its box if putting it up would leave more dark" {
+  // Seven lamps are lopsided on two stands, and leave 1.50 m dark.
+  company = Company { lamps: 6, stands: 2, beam_angle: 35, lumens: 4000, lux_needed: 200 }
+  hall = Hall { stage_width: 1300, stand_height: 450, distance: 350, amps: 20 }
+  tab = open_hall(Setup { company, hall }, :huddle)
+  expect verdict(tab)[0] == "0.66 m of the stage stays dark"
+  enter(tab, "Lamps owned", "7")
+  expect verdict(tab)[0] == "0.66 m of the stage stays dark"
+}
+
+test "a second lamp doesn't make the whole stage dark" {
+  company = Company { lamps: 1, stands: 1, beam_angle: 45, lumens: 4500 }
+  hall = Hall { stage_width: 1250, stand_height: 300, distance: 450 }
+  tab = open_hall(Setup { company, hall }, :spread)
+  expect verdict(tab)[0] == "10.42 m of the stage stays dark"
+  enter(tab, "Lamps owned", "2")
+  expect verdict(tab)[0] == "10.42 m of the stage stays dark"
+}
