@@ -102,6 +102,16 @@ pub proof fn more_stands_never_hurt(setup: Setup, more: StandCount, shortage: Sh
   claim if before.needed is some(count) { after.needed is some(fewer) and fewer <= count }
 }
 
+// Being allowed more lamps never leaves more of the stage dark, whether that's from owning more,
+// from lamps that draw less or from a stronger circuit.
+pub proof fn more_lamps_never_hurt(setup: Setup, changed: Setup, shortage: Shortage) {
+  require setup.differs_only_in_limits(changed), changed.lamps_allowed() >= setup.lamps_allowed()
+
+  spec before = Plan(setup, shortage: shortage)
+  spec after = Plan(changed, shortage: shortage)
+  claim after.dark_length() <= before.dark_length()
+}
+
 // "Covering it takes N lamps" stays true when lamps are borrowed or the circuit is changed. The
 // number said is the same, and the stage is covered just when N lamps are owned and can be powered.
 pub proof fn the_lamps_needed_are_enough(
