@@ -243,7 +243,11 @@ test "a lamp stays in its box if putting it up would leave more dark" {
   tab = open_hall(Setup { company, hall }, :huddle)
   expect verdict(tab)[0] == "0.66 m of the stage stays dark"
   enter(tab, "Lamps owned", "7")
-  expect verdict(tab)[0] == "0.66 m of the stage stays dark"
+  expect verdict(tab) == [
+    "0.66 m of the stage stays dark",
+    "Covering it takes 9 lamps, but you own only 7. Leaving out 1 lamp lights more of it.",
+  ]
+  expect tab.is_visible("6 lamps on 2 stands")
 }
 
 test "a second lamp doesn't make the whole stage dark" {

@@ -56,6 +56,12 @@ pub fn reason(plan: Plan) -> Text {
     return "The front of the stage hides the faces from lamps this low."
   }
 
+  spare = plan.setup.lamps_allowed() - plan.lamps.size
+  if spare == 0 { return shortfall(plan) }
+  "{shortfall(plan)} Leaving out {lamps(spare)} lights more of it."
+}
+
+fn shortfall(plan: Plan) -> Text {
   needed = plan.needed else return "Even {most_lamps} lamps wouldn’t cover it from here."
   "Covering it takes {lamps(needed)}, but {limits(plan.setup, needed).join(" and ")}."
 }

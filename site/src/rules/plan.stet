@@ -66,16 +66,15 @@ pub fn Plan.new(setup: Setup, shortage: Shortage = :spread) -> Plan {
     identical(result.lamps, layout.lamps(setup))
   }
 
-  // It never leaves someone in the dark while a lamp that could be used stays in its box, or while
-  // another number of stands would leave less dark.
-  claim result.dark.is_empty() or result.lamps.size == setup.lamps_allowed()
+  // Otherwise it leaves as little dark as any number of lamps and stands would.
+  spec best = least_dark_outfit(setup, shortage)
   claim if search.covering_layout(setup) is none {
-    result.dark_length() == left_dark(setup.on_stands(least_dark_stands(setup, shortage)), shortage)
+    result.lamps.size == best.count and result.dark_length() == left_dark(setup, best, shortage)
   }
 
   // Lighting the middle leaves no gap inside. That a middle is found is only tested.
   claim if shortage == :huddle
-      and middle_trial(setup.on_stands(least_dark_stands(setup, shortage))) is not none {
+      and middle_trial(setup.on_stands(best.stands), best.count) is not none {
     every stretch in result.dark { stretch.from == 0 or stretch.to == setup.hall.stage_width }
   }
 
@@ -110,6 +109,20 @@ pub proof fn more_lamps_never_hurt(setup: Setup, changed: Setup, shortage: Short
   spec before = Plan(setup, shortage: shortage)
   spec after = Plan(changed, shortage: shortage)
   claim after.dark_length() <= before.dark_length()
+
+  search.lamps_needed_ignores_limits(setup, changed)
+  left_dark_ignores_limits(setup, changed, least_dark_outfit(setup, shortage), shortage)
+}
+
+proof fn left_dark_ignores_limits(setup: Setup, other: Setup, outfit: Outfit, shortage: Shortage) {
+  require setup.differs_only_in_limits(other)
+  claim left_dark(setup, outfit, shortage) == left_dark(other, outfit, shortage)
+
+  search.rigs_ignore_limits(
+    setup.on_stands(outfit.stands),
+    other.on_stands(outfit.stands),
+    outfit.count,
+  )
 }
 
 // "Covering it takes N lamps" stays true when lamps are borrowed or the circuit is changed. The
@@ -148,37 +161,39 @@ fn choose_layout(setup: Setup, shortage: Shortage, needed: LampCount?) -> Layout
 
   has_enough = needed is some(count) and count <= setup.lamps_allowed()
   if has_enough and search.covering_layout(setup) is some(layout) { return layout }
-  short_trial(setup.on_stands(least_dark_stands(setup, shortage)), shortage).layout
+  best = least_dark_outfit(setup, shortage)
+  short_trial(setup.on_stands(best.stands), best.count, shortage).layout
 }
 
 // A layout, and the light that it puts on each spot.
 data Trial { layout: Layout, readings: List<Reading> }
 
-// With too few lamps, they all go up.
-fn short_trial(setup: Setup, shortage: Shortage) -> Trial {
-  claim result.layout.count == setup.lamps_allowed()
-    and result.layout.stands == setup.company.stands
+// Puts up `count` lamps, which are too few, in the way that was chosen.
+fn short_trial(setup: Setup, count: LampCount, shortage: Shortage) -> Trial {
+  claim result.layout.count == count and result.layout.stands == setup.company.stands
   claim identical(result.readings, readings_of(setup, result.layout.lamps(setup)))
 
   // If this happens to cover the stage, the search for a covering span knows that too.
   claim if search.covers(setup, result.layout.lamps(setup)) {
-    search.covering_span(setup, result.layout.count) is not none
+    search.covering_span(setup, count) is not none
   }
 
-  claim if shortage == :huddle and middle_trial(setup) is some(middle) { identical(result, middle) }
+  claim if shortage == :huddle and middle_trial(setup, count) is some(middle) {
+    identical(result, middle)
+  }
 
-  if shortage == :huddle and middle_trial(setup) is some(middle) { return middle }
-  try_span(setup, space.meters(setup.hall.stage_width))
+  if shortage == :huddle and middle_trial(setup, count) is some(middle) { return middle }
+  try_span(setup, count, space.meters(setup.hall.stage_width))
 }
 
 // The search passes runs of spots without reading them, so the readings have the last word.
-fn middle_trial(setup: Setup) -> Trial? {
-  trial = try_span(setup, try search.middle_span(setup, setup.lamps_allowed()))
+fn middle_trial(setup: Setup, count: LampCount) -> Trial? {
+  trial = try_span(setup, count, try search.middle_span(setup, count))
   if is_only_at_ends(dark_in(setup, trial.readings), setup.hall.stage_width) { trial } else { none }
 }
 
-fn try_span(setup: Setup, span: F64) -> Trial {
-  layout = Layout { count: setup.lamps_allowed(), stands: setup.company.stands, span }
+fn try_span(setup: Setup, count: LampCount, span: F64) -> Trial {
+  layout = Layout { count, stands: setup.company.stands, span }
   Trial { layout, readings: readings_of(setup, layout.lamps(setup)) }
 }
 
@@ -186,30 +201,65 @@ fn is_only_at_ends(dark: [Stretch], width: Int) -> Bool {
   dark.all(stretch => stretch.from == 0 or stretch.to == width)
 }
 
-fn least_dark_stands(setup: Setup, shortage: Shortage) -> StandCount {
-  claim result <= setup.stands_allowed()
-  claim every stands in 1..=setup.stands_allowed() {
-    left_dark(setup.on_stands(result), shortage) <= left_dark(setup.on_stands(stands), shortage)
+// How many lamps go up, and on how many stands.
+data Outfit { count: LampCount, stands: StandCount }
+
+// One more lamp moves all the others, and so can leave more dark than it lights.
+fn least_dark_outfit(setup: Setup, shortage: Shortage) -> Outfit {
+  claim result.count <= setup.lamps_allowed() and result.stands <= setup.stands_for(result.count)
+  claim every count in 0..=setup.lamps_allowed() {
+    every stands in 1..=setup.stands_for(count) {
+      is_no_worse(setup, shortage, result, Outfit { count, stands })
+    }
   }
 
-  // A tie goes to more stands.
-  claim every stands in result + 1..=setup.stands_allowed() {
-    left_dark(setup.on_stands(result), shortage) < left_dark(setup.on_stands(stands), shortage)
-  }
+  var best = Outfit { count: 0, stands: 1 }, least = left_dark(setup, best, shortage)
+  for count in 1..setup.lamps_allowed() + 1 {
+    invariant best.count < count and least == left_dark(setup, best, shortage)
+    invariant every fewer in 0..count {
+      every stands in 1..=setup.stands_for(fewer) {
+        is_no_worse(setup, shortage, best, Outfit { count: fewer, stands })
+      }
+    }
 
-  var best: StandCount = 1, least = left_dark(setup.on_stands(1), shortage)
-  for stands in 2..setup.stands_allowed() + 1 {
-    invariant best < stands and least == left_dark(setup.on_stands(best), shortage)
-
-    dark = left_dark(setup.on_stands(stands), shortage)
-    if dark <= least { (best, least) = (stands, dark) }
+    outfit = least_dark_with(setup, count, shortage)
+    dark = left_dark(setup, outfit, shortage)
+    if dark <= least { (best, least) = (outfit, dark) }
   }
 
   best
 }
 
-fn left_dark(setup: Setup, shortage: Shortage) -> Int {
-  count_dark(setup, short_trial(setup, shortage).readings)
+fn least_dark_with(setup: Setup, count: LampCount, shortage: Shortage) -> Outfit {
+  claim result.count == count and result.stands <= setup.stands_for(count)
+  claim every stands in 1..=setup.stands_for(count) {
+    is_no_worse(setup, shortage, result, Outfit { count, stands })
+  }
+
+  var best = Outfit { count, stands: 1 }, least = left_dark(setup, best, shortage)
+  for stands in 2..setup.stands_for(count) + 1 {
+    invariant best.count == count
+      and best.stands < stands
+      and least == left_dark(setup, best, shortage)
+
+    outfit = Outfit { count, stands }
+    dark = left_dark(setup, outfit, shortage)
+    if dark <= least { (best, least) = (outfit, dark) }
+  }
+
+  best
+}
+
+// Less dark is better. A tie goes to more lamps, and then to more stands.
+spec fn is_no_worse(setup: Setup, shortage: Shortage, one: Outfit, other: Outfit) -> Bool {
+  (dark, other_dark) = (left_dark(setup, one, shortage), left_dark(setup, other, shortage))
+  dark < other_dark
+    or (dark == other_dark
+      and (one.count > other.count or (one.count == other.count and one.stands >= other.stands)))
+}
+
+fn left_dark(setup: Setup, outfit: Outfit, shortage: Shortage) -> Int {
+  count_dark(setup, short_trial(setup.on_stands(outfit.stands), outfit.count, shortage).readings)
 }
 
 fn readings_of(setup: Setup, lamps: [Lamp]) -> List<Reading> {

@@ -149,13 +149,16 @@ fn expect_plain_choice(setup: Setup, shortage: Shortage) {
     return
   }
 
-  tries = List.filled_by(
-    setup.company.stands,
-    index => (plain_try(setup, allowed, index + 1, shortage), min(allowed, index + 1)),
-  )
-  expect (plan.dark_length(), Int(plan.stands().size))
-    == tries.min_by(((dark, stands)) => (dark, -stands))
-  expect plan.lamps.size == allowed and (plan.needed else 25) > allowed
+  var tries = List<(Int, Int, Int)>()
+  for count in 1..=allowed {
+    for stands in 1..=setup.company.stands {
+      tries.push((plain_try(setup, count, stands, shortage), count, min(count, stands)))
+    }
+  }
+
+  expect (plan.dark_length(), Int(plan.lamps.size), Int(plan.stands().size))
+    == tries.min_by(((dark, count, stands)) => (dark, -count, -stands))
+  expect (plan.needed else 25) > allowed
 }
 
 test "the lamps and stands are those that a plain model chooses" (
@@ -164,6 +167,25 @@ test "the lamps and stands are those that a plain model chooses" (
 ) {
   set_time_limit(5m)
   expect_plain_choice(likely.setup(), shortage)
+}
+
+// Likely halls seldom call for this.
+test "the plain model agrees on leaving a lamp in its box" {
+  (company, wide, shortage) = each(
+    (
+      Company { lamps: 5, stands: 2, beam_angle: 50, lumens: 3000, lux_needed: 100 },
+      Hall { stage_width: 1150, distance: 350 },
+      Shortage.huddle,
+    ),
+    (
+      Company { lamps: 3, stands: 2, beam_angle: 25, lumens: 1000, lux_needed: 100 },
+      Hall { stage_width: 1100, stand_height: 300, distance: 500 },
+      Shortage.spread,
+    ),
+  )
+
+  expect Plan(Setup { company, hall: wide }, shortage: shortage).lamps.size == company.lamps - 1
+  expect_plain_choice(Setup { company, hall: wide }, shortage)
 }
 
 test "the plain model agrees around the brightness at which only lighting the middle covers" {
@@ -208,7 +230,7 @@ test "bright lamps light a middle as wide as their beams side by side" (
     each((lamps, F64(lamps) * 1000.0 * half.tan()), (1, 1000.0 * (F64(lamps) * half).tan()))
   company = Company { lamps, stands, beam_angle, lumens: 30_000, lux_needed: 10 }
   setup = Setup { company, hall: Hall { ..hall, stage_width: 1500 } }
-  middle = middle_trial(setup) else panic("these lamps can light a middle")
+  middle = middle_trial(setup, lamps) else panic("these lamps can light a middle")
   [left, right] = dark_in(setup, middle.readings) else panic("just the two ends are dark")
   expect left.length() == right.length()
   expect F64(Int(right.from) - left.to).is_near(expected, F64(luck(lamps)))

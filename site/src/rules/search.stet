@@ -154,7 +154,7 @@ pub fn covering_layout(setup: Setup) -> Layout? {
     }
   }
 
-  for at_hand in reverse 1..=setup.stands_allowed() {
+  for at_hand in reverse 1..=setup.stands_for(setup.lamps_allowed()) {
     for count in 1..=setup.lamps_allowed() {
       stands = min(count, at_hand)
       if covering_span(setup.on_stands(stands), count) is some(span) {

@@ -20,8 +20,19 @@ proof fn covering_ignores_limits(setup: Setup, other: Setup, count: LampCount) {
   require setup.differs_only_in_limits(other)
   claim identical(covering_span(setup, count), covering_span(other, count))
 
-  halving_ignores_limits(setup, other, Beam.of(setup.company), count, 0, setup.hall.stage_width / 2)
+  rigs_ignore_limits(setup, other, count)
   spread_ignores_limits(setup, other, Beam.of(setup.company), count, 0)
+}
+
+// Nor does the middle that's found, or where the lamps go for a span.
+pub proof fn rigs_ignore_limits(setup: Setup, other: Setup, count: LampCount) {
+  require setup.differs_only_in_limits(other)
+  claim identical(middle_span(setup, count), middle_span(other, count))
+  claim every span: F64 {
+    identical(rig.arrange(setup, count, span), rig.arrange(other, count, span))
+  }
+
+  halving_ignores_limits(setup, other, Beam.of(setup.company), count, 0, setup.hall.stage_width / 2)
   prove every span: F64 {
     identical(rig.arrange(setup, count, span), rig.arrange(other, count, span))
   } by {

@@ -68,11 +68,11 @@ pub fn Setup.lamps_allowed(self) -> LampCount {
   min(@company.lamps, @circuit_lamps())
 }
 
-// The most stands that a plan may use. One without a lamp is of no use.
-pub fn Setup.stands_allowed(self) -> StandCount {
-  claim @lamps_allowed() == 0 or result == min(@lamps_allowed(), @company.stands)
+// The most stands that this many lamps may go on. One without a lamp is of no use.
+pub fn Setup.stands_for(self, count: LampCount) -> StandCount {
+  claim count == 0 or result == min(count, @company.stands)
 
-  @lamps_allowed().clamp(1, @company.stands)
+  count.clamp(1, @company.stands)
 }
 
 test "the circuit allows a lamp only if all of its power fits" {
