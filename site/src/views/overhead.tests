@@ -33,6 +33,16 @@ test "beams that never meet the floor get no ovals" {
   expect tab.is_visible("No ovals: the light never meets the floor")
 }
 
+test "ovals that end at the stage's front aren't said to reach the wall" {
+  // The lamps are lower than the stage, so they light the hall's floor and the wall, but not the
+  // stage's floor.
+  tab = open_steep_hall()
+  enter(tab, "Stage height", "1.2")
+  enter(tab, "Stand height", "1")
+  enter(tab, "Beam angle", "100")
+  expect tab.texts(css("#overhead figcaption span")) == ["4 ovals on the floor"]
+}
+
 test "the shadow is drawn on the wall behind the actor" {
   tab = open_steep_hall()
   expect bounds(tab, "#overhead [data-lamp='2'] .shaded").is_empty()
