@@ -1,0 +1,25 @@
+import ./rules/outline
+import ./rules/setup { Company, Hall }
+
+// Low stands and wide beams often light the hall's floor, and pass over the stage's.
+data LowRig {
+  stand_height: Int where 20 <= it <= 250,
+  stage_height: Int where 0 <= it <= 150,
+  distance: Int where 100 <= it <= 600,
+  wall_gap: Int where 50 <= it <= 1000,
+  beam_angle: Int where 20 <= it <= 120,
+}
+
+test "ovals are said to be cut off by the wall just when each one runs up to it" (rig: LowRig) {
+  LowRig { stand_height, stage_height, distance, wall_gap, beam_angle } = rig
+  hall = Hall { stage_width: 400, stand_height, stage_height, distance, wall_gap }
+  scene = Scene.of(Plan(Setup { company: Company { beam_angle }, hall }), 0)
+  wall = F64(hall.actors_depth + wall_gap) / 100.0
+  reach_wall = scene.throws.all(throw => {
+    (_, far) = outline.extent(throw.pools.hall_floor + throw.pools.stage_floor, point => point.y)
+      else return false
+    far.is_near(wall, 1e-6)
+  })
+
+  expect ovals(scene).ends_with("cut off by the wall") == reach_wall
+}
