@@ -111,7 +111,7 @@ pub fn ovals(scene: Scene) -> Text {
   missing = scene.throws.count(throw => not throw.pools.meets_floor())
   if scene.throws.is_empty() { return "No lamps" }
   if missing == 0 {
-    is_cut = scene.throws.all(throw => not throw.pools.wall.is_empty())
+    is_cut = scene.throws.all(throw => throw.pools.is_cut_by_wall())
     ending = if is_cut { ", cut off by the wall" } else { "" }
     return "{scene.throws.size.with_noun("oval", "ovals")} on the floor{ending}"
   }

@@ -117,6 +117,9 @@ pub spec fn meets_stage_floor(setup: Setup, lamp: Lamp, half_angle: F64) -> Bool
 
 pub fn Pools.meets_floor(self) -> Bool { not (@hall_floor.is_empty() and @stage_floor.is_empty()) }
 
+// A low lamp can light the hall's floor and the wall, and yet none of the stage between them.
+pub fn Pools.is_cut_by_wall(self) -> Bool { not (@stage_floor.is_empty() or @wall.is_empty()) }
+
 fn level(z: F64, near_y: F64, far_y: F64) -> List<Point> {
   [vec3(-far, near_y, z), vec3(far, near_y, z), vec3(far, far_y, z), vec3(-far, far_y, z)]
 }
