@@ -10,17 +10,40 @@ the result from the audience, from above and from the side, and graphs the light
 It has no server. It's written in Stet, whose pages are experimental, and it has only been tried in
 Chromium. Stet needs Node 22.15 or later.
 
-## Open question
+## Open questions
 
-Should a lamp go up just to fill a stand? Of the plans that cover, the page takes the one on the
-most stands. It counts only plans with no lamp to spare, so Melville gets 3 lamps on 3 stands,
-though 4 on 4 would cover it too. Otherwise even the smallest stage would get a lamp on every stand.
+In the examples the stage is 0.5 m high, and the actors are 1.5 m from its front edge. The figures
+come from random halls of ordinary sizes.
+
+1. **Should the page try more spacings, at the cost of slower sliders?** It tries only a few, and
+   what it misses can look like a contradiction. It errs toward more lamps and more dark.
+   - Brighter lamps can do worse. Take a stage 8.2 m wide, 3 stands 4.3 m high and 4.3 m away, and
+     2 lamps of 49°, with 90 lux needed. At 4,700 lm they cover it, but at 4,800 lm it "takes 3
+     lamps". That happens in about 1 in 1,000 of the halls that it can't cover.
+   - In about 1 in 70 of those halls, the same lamps at another spacing would cover the stage.
+   - In about 1 in 8, another spacing would light a middle that's over 0.5 m wider, and at worst
+     about 2 m wider.
+2. **How close can two stands be, and how many lamps can one hold?** There's no limit now, so
+   "Light the middle" can ask for stands 3 cm apart, and a plan can put all 24 lamps on one. Trying
+   more spacings would give more such plans, so this needs an answer first.
+3. **Should a covered plan leave room for error?** Beams may only just touch, and a face may get
+   only just enough. Rigged to the sheet's whole centimeters, about 1 covered plan in 90 has a dark
+   stretch after all.
+4. **Should the page say when more stands would help?** It only counts the stands that are owned. On
+   a stage 13.5 m wide, with one stand 3 m high and 2 m away and lamps of 60° and 4,500 lm, it says
+   "Even 24 lamps wouldn’t cover it from here". Four lamps on four stands do.
+5. **Should the beam angle belong to each hall?** An offered change such as "45° beams" sets it for
+   every hall, with no Undo, and the printout doesn't say which angle its plan needs.
+6. **Should a lamp go up just to fill a stand?** Of the plans that cover, the page takes the one on
+   the most stands. It counts only plans with no lamp to spare, so Melville gets 3 lamps on 3
+   stands, though 4 on 4 would cover it too. Otherwise even the smallest stage would get a lamp on
+   every stand.
 
 ## Using it
 
 - Type or slide the measurements. The lamps and the cast are the same in every hall, and the rest
-  belongs to the hall whose tab is open. It's all saved in the browser. The first three halls are
-  made up.
+  belongs to the hall whose tab is open. It's all saved in the browser, and every window shows the
+  same hall. The first three halls are made up.
 - Drag the actor across the stage to see the shadows and the light on the face. Drag the lamp in the
   side view to change the stands' height and distance.
 - If some of the stage stays dark, either spread the lamps evenly or light the middle without a gap.
@@ -36,8 +59,9 @@ though 4 on 4 would cover it too. Otherwise even the smallest stage would get a 
 - So **"fewest" means the fewest on that many stands.** Fewer lamps on fewer stands may cover too:
   Yeoville gets 4 lamps on 4 stands, and 3 on 1 stand if only 3 are allowed.
 - "Covering it takes N lamps" is the fewest on any number of the company's stands.
-- If no plan covers, every lamp allowed goes up, on the number of stands that leaves the least dark
-  under the chosen way. A tie goes to more stands.
+- If no plan covers, it uses the number of lamps and stands that leaves the least dark under the
+  chosen way. A tie goes to more lamps, and then to more stands. One more lamp moves all the others,
+  so now and then a lamp is left out, and the page says so.
 
 ## What it assumes
 
@@ -48,8 +72,8 @@ though 4 on 4 would cover it too. Otherwise even the smallest stage would get a 
 - The circuit limit is in amps at 230 V, with nothing else plugged in.
 - An oval stops at the back wall, so a beam that meets the wall before the floor has none.
 
-The search grows with lamps times stands. A slider step takes 20 to 40 ms with 4 of each, and up to
-about a second if 24 of each can't cover the stage.
+The search grows with lamps times stands. A slider step takes 15 to 45 ms with 4 of each, and about
+a second and a half if 24 of each can't cover the stage.
 
 This is a model, and it hasn't been compared with a light meter.
 
@@ -58,7 +82,7 @@ This is a model, and it hasn't been compared with a light meter.
 These are proved for every input, in site/src/rules. Each says where its proof stops.
 
 - **A plan never uses more lamps or stands than the company owns, or more power than the circuit
-  allows.** Nor does it leave part of the stage dark while it could use another lamp.
+  allows.**
 - **Each lamp is at the height and distance that were entered,** and points at face height on the
   actors' line. Lamps with one stand number are in one place, and no number is skipped. The places
   across the stage, of the stands and of the aims, are only tested.
@@ -75,8 +99,10 @@ These are proved for every input, in site/src/rules. Each says where its proof s
   on more stands covers. That's among the arrangements that the page tries: equal shares of the
   stage, four wider spreads and lighting the middle. A cleverer rig might need fewer, and finding
   the spreads and the middle is only tested.
-- If no plan covers, no other number of the company's stands would leave less dark under the chosen
-  way.
+- If no plan covers, no other number of the lamps allowed or of the company's stands would leave
+  less dark under the chosen way. A lamp is only left out if putting it up would leave more dark.
+- **Being allowed another lamp never leaves more of the stage dark,** whether it's borrowed or the
+  circuit is stronger. That isn't so for brighter lamps, as the first open question shows.
 - **Owning another stand never leaves more of the stage dark,** and never raises the number of lamps
   that covering it is said to take.
 - Each change that's offered does cover the stage. It sets just the distance, the stands' height or
@@ -85,6 +111,8 @@ These are proved for every input, in site/src/rules. Each says where its proof s
 - Each setting reads and sets the measurement that it's named for, and changes no other. Setting one
   never touches another hall's own measurements, and nor does adding or removing a hall. Which label
   a field has, and turning typed text into a number, are only tested.
+- Renaming a hall changes no hall with another name or other measurements. That the dialog asks for
+  the hall that it was opened for is only tested.
 
 These two are checked on every call. The code tests its own answer, and it's proved that nothing gets
 past that check.
@@ -96,7 +124,7 @@ past that check.
   the stage and lands far to one side.
 - **Lighting the middle leaves no gap inside.** A middle is only used if it's dark just at the ends
   of the stage, and otherwise the lamps are spread evenly. That one is found, and how wide it is,
-  are only tested. It can be a few centimeters short of the widest.
+  are only tested. It's often not the widest that the lamps could light.
 
 Everything that's drawn or written on the page is only tested, as are the tilts and turns, the
 shadows, dragging and saving. The tests compare figures and drawings with answers worked out by hand,

@@ -236,8 +236,8 @@ test "bright lamps light a middle as wide as their beams side by side" (
   expect F64(Int(right.from) - left.to).is_near(expected, F64(luck(lamps)))
 }
 
-// This tries each margin in turn, where the page goes by halves.
-test "no wider middle can be lit without a gap" (likely: Likely) {
+// This tries each margin in turn, where the page goes by halves. Other spacings can do better.
+test "the page's spreads light no wider middle without a gap" (likely: Likely) {
   set_time_limit(5m)
   var setup = likely.setup()
   setup.hall.stage_width += 400
