@@ -33,11 +33,6 @@ pub proof fn rigs_ignore_limits(setup: Setup, other: Setup, count: LampCount) {
   }
 
   halving_ignores_limits(setup, other, Beam.of(setup.company), count, 0, setup.hall.stage_width / 2)
-  prove every span: F64 {
-    identical(rig.arrange(setup, count, span), rig.arrange(other, count, span))
-  } by {
-    arrange_ignores_limits(setup, other, count, span)
-  }
 }
 
 proof fn halving_ignores_limits(
@@ -85,11 +80,6 @@ proof fn spread_ignores_limits(
   } by {
     runs_ignore_limits(setup, other, beam, rig.arrange(setup, count, span), margin, last)
   }
-}
-
-proof fn arrange_ignores_limits(setup: Setup, other: Setup, count: LampCount, span: F64) {
-  require setup.differs_only_in_limits(other)
-  claim identical(rig.arrange(setup, count, span), rig.arrange(other, count, span))
 }
 
 proof fn runs_ignore_limits(
