@@ -1,8 +1,10 @@
 // Halls and steps that the tests share.
 import json
 import test_tabs { BrowserTab, css, open_blank_tab, open_tab }
+import ./rules/light { Beam, Lamp, Reading }
 import ./rules/plan { Shortage }
 import ./rules/setup { Company, Hall, Setup }
+import ./rules/tour { Tour }
 
 // A hall of the size that the company plays in, with about enough lamps.
 pub data Likely {
@@ -36,6 +38,10 @@ pub fn open_hall(entered: Setup, shortage: Shortage) -> BrowserTab {
   tab.visit("/")
   tab
 }
+
+pub fn choose(tab: BrowserTab, name: Str) { tab.click(css(".hall .name", text: name)) }
+
+pub fn saved_tour(tab: BrowserTab) -> Tour { json.decode<Tour>(tab.stored(:local, "tour") else "") }
 
 pub fn enter(tab: BrowserTab, label: Str, text: Str) {
   tab.type(label, text)
@@ -84,4 +90,25 @@ pub fn bounds(tab: BrowserTab, selector: Str) -> List<Int> {
     .map(((x, y)) => (x.round().to_int_clamped(), y.round().to_int_clamped()))
   (xs, ys) = (all.map(dot => dot.0), all.map(dot => dot.1))
   [xs.min(), ys.min(), xs.max(), ys.max()].filter_map(edge => edge)
+}
+
+// This works in the plane that holds the lamps and the faces, and shares no geometry with the code.
+// It gives none for a face that's so near a beam's edge that rounding decides.
+pub fn plain_reading(setup: Setup, lamps: [Lamp], x: F64) -> Reading? {
+  (place, company) = (setup.hall, setup.company)
+  run = F64(place.distance + place.actors_depth) / 100.0
+  rise = F64(place.stage_height + company.face_height - place.stand_height) / 100.0
+  half = F64(company.beam_angle) / 2.0
+  var total = Reading {}
+  for lamp in lamps {
+    to_face = ((x - lamp.at.x) / run.hypot(rise)).atan()
+    to_aim = ((lamp.aim.x - lamp.at.x) / run.hypot(rise)).atan()
+    off = (to_face - to_aim).abs().to_degrees()
+    throw = (x - lamp.at.x).hypot(run.hypot(rise))
+    lux = Beam.of(company).peak_candela * 0.5.pow(off * off / (half * half)) * run / throw.powi(3)
+    if off.is_near(half, 1e-6) { return none }
+    if off < half { total.lux += lux } else { total.spill += lux }
+  }
+
+  total
 }

@@ -1,10 +1,12 @@
 // Reads a page back, and compares it with its plan. It takes the lamps' places and the readings
 // from the plan, and works out the rest without the code that writes or draws them.
 import test_tabs { BrowserTab, css }
-import ./helpers { bounds, dots, number, verdict }
-import ./rules/light
+import ./helpers { bounds, dots, number, plain_reading, verdict }
+import ./rules/light { Lamp }
 import ./rules/plan { Plan }
 import ./rules/scene { Scene }
+import ./rules/setup { Setup }
+import ./rules/space
 
 pub fn expect_shown(tab: BrowserTab, plan: Plan) {
   expect_verdict(tab, plan)
@@ -95,6 +97,33 @@ fn expect_sheet(tab: BrowserTab, plan: Plan) {
       edge = at + run.hypot(drop) * angle.clamp(-89.999, 89.999).to_radians().tan()
       expect rounds_to(edge.clamp(0.0, F64(hall.stage_width)), centimeters(shown))
     }
+  }
+}
+
+// Puts up lamps by the sheet's figures alone, and expects the dark stretches that the page lists.
+pub fn expect_dark_as_rigged(tab: BrowserTab, setup: Setup) {
+  center = F64(setup.hall.stage_width) / 2.0
+  [places, aims] = [3, 4].map(column => {
+    tab
+      .texts(css(".sheet tbody td:nth-child({column})"))
+      .map(figure => (centimeters(figure) - center) / 100.0)
+  }) else never
+
+  lamps = List.filled_by(
+    places.size,
+    row => Lamp(row, space.stand_top(setup, places[row]), space.face_at(setup, aims[row])),
+  )
+
+  listed = tab.texts(css(".gaps li")).map(item => {
+    (from, some(to)) = item.cut(',').0.cut_text("–") else panic("{item} isn't a stretch")
+    (centimeters(from), centimeters(to))
+  })
+
+  for spot in 0..setup.hall.stage_width {
+    middle = F64(spot) + 0.5
+    reading = plain_reading(setup, lamps, (middle - center) / 100.0) else continue
+    is_dark = reading.lux < F64(setup.company.lux_needed)
+    expect (spot, is_dark) == (spot, listed.any(((from, to)) => from < middle < to))
   }
 }
 

@@ -1,4 +1,4 @@
-import ../helpers { Likely }
+import ../helpers { Likely, plain_reading }
 import ./setup { Company, Hall }
 
 // The throw is 5 m, so a 30° beam makes a patch 2.68 m wide, with 524 lux in its middle.
@@ -272,27 +272,6 @@ test "owning the lamps said to be needed covers, but not one fewer" (
   expect Plan(setup, shortage: shortage).is_covered() == (needed is not none)
   setup.company.lamps -= 1
   expect not Plan(setup, shortage: shortage).is_covered()
-}
-
-// This works in the plane that holds the lamps and the faces, and shares no geometry with the code.
-// It gives none for a face that's so near a beam's edge that rounding decides.
-fn plain_reading(setup: Setup, lamps: [Lamp], x: F64) -> Reading? {
-  (place, company) = (setup.hall, setup.company)
-  run = F64(place.distance + place.actors_depth) / 100.0
-  rise = F64(place.stage_height + company.face_height - place.stand_height) / 100.0
-  half = F64(company.beam_angle) / 2.0
-  var total = Reading {}
-  for lamp in lamps {
-    to_face = ((x - lamp.at.x) / run.hypot(rise)).atan()
-    to_aim = ((lamp.aim.x - lamp.at.x) / run.hypot(rise)).atan()
-    off = (to_face - to_aim).abs().to_degrees()
-    throw = (x - lamp.at.x).hypot(run.hypot(rise))
-    lux = Beam.of(company).peak_candela * 0.5.pow(off * off / (half * half)) * run / throw.powi(3)
-    if off.is_near(half, 1e-6) { return none }
-    if off < half { total.lux += lux } else { total.spill += lux }
-  }
-
-  total
 }
 
 test "the readings match a plain model" (setup: Setup, shortage: Shortage) {

@@ -1,15 +1,14 @@
 import json
 import test_tabs { BrowserTab, css, open_blank_tab, open_tab, role }
-import ../helpers { enter, verdict }
+import ../helpers { choose, enter, saved_tour, verdict }
 import ../rules/setup { Hall }
-import ../rules/tour { Tour, Venue }
+import ../rules/tour { Venue }
 
 with test_tabs
 
 const samples: List<Text> = ["Yeoville school", "Orlando community center", "Melville church"]
 
 fn names(tab: BrowserTab) -> List<Text> { tab.texts(css(".hall .name")) }
-fn choose(tab: BrowserTab, name: Str) { tab.click(css(".hall .name", text: name)) }
 
 // With no lamps and tiny stages, these are quick to draw.
 fn open_small_halls(halls: [Text], current: Int = 0) -> BrowserTab {
@@ -134,8 +133,6 @@ fn take_steps(tab: BrowserTab, steps: [Step]) {
     }
   }
 }
-
-fn saved_tour(tab: BrowserTab) -> Tour { json.decode<Tour>(tab.stored(:local, "tour") else "") }
 
 test "whatever a second tab does meanwhile, renaming a hall changes no other" (steps: Steps) {
   set_time_limit(5m)

@@ -1,5 +1,8 @@
-import test_tabs { BrowserTab, css }
-import ../helpers { enter, open_steep_hall, open_steep_hall_with_two_lamps }
+import test_tabs { BrowserTab, css, open_tab }
+import ../helpers {
+  choose, enter, open_steep_hall, open_steep_hall_with_two_lamps, saved_tour, verdict,
+}
+import ../read_back { expect_dark_as_rigged }
 
 with test_tabs
 
@@ -46,4 +49,13 @@ test "the printout has the plan and its dark stretches, but not the form" {
   tab.set_printing(true)
   expect tab.is_visible("Rigging sheet") and tab.is_visible("3.34–4.66 m, no beam")
   expect not tab.is_visible("Stage width") and not tab.is_visible("From the audience")
+}
+
+test "a covered stage has no gap when it's rigged to the sheet's figures" {
+  // Equal shares are 2.325 m, and the patches 2.329 m, but whole centimeters leave seams.
+  tab = open_tab("/")
+  choose(tab, "Orlando community center")
+  enter(tab, "Stage width", "9.3")
+  expect verdict(tab)[0] == "4 lamps cover the stage" and tab.count(css(".gaps li")) == 0
+  expect_dark_as_rigged(tab, saved_tour(tab).setup())
 }
