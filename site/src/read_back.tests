@@ -11,6 +11,7 @@ import ./rules/space
 pub fn expect_shown(tab: BrowserTab, plan: Plan) {
   expect_verdict(tab, plan)
   expect_sheet(tab, plan)
+  if not light.are_faces_hidden(plan.setup) { expect_dark_as_rigged(tab, plan.setup) }
   expect_graph(tab, plan)
   expect_front(tab, plan)
   expect_overhead(tab, plan)
@@ -104,8 +105,7 @@ fn expect_sheet(tab: BrowserTab, plan: Plan) {
 pub fn expect_dark_as_rigged(tab: BrowserTab, setup: Setup) {
   center = F64(setup.hall.stage_width) / 2.0
   [places, aims] = [3, 4].map(column => {
-    tab
-      .texts(css(".sheet tbody td:nth-child({column})"))
+    tab.texts(css(".sheet tbody td:nth-child({column})"))
       .map(figure => (centimeters(figure) - center) / 100.0)
   }) else never
 

@@ -21,6 +21,13 @@ pub spec fn are_set_as_entered(setup: Setup, lamps: [Lamp]) -> Bool {
   }
 }
 
+// Whether the sheet, which gives whole centimeters, can say just where each stand and aim is.
+pub spec fn are_at_whole_centimeters(setup: Setup, lamps: [Lamp]) -> Bool {
+  every lamp in lamps {
+    space.is_whole_centimeter(setup, lamp.at.x) and space.is_whole_centimeter(setup, lamp.aim.x)
+  }
+}
+
 // Whether lamps with one stand number are in one place, so that one stand can hold them.
 pub spec fn share_their_stands(lamps: [Lamp]) -> Bool {
   every lamp in lamps {

@@ -44,5 +44,11 @@ pub spec fn is_middle_of(setup: Setup, spot: Int, x: F64) -> Bool {
   (on_tape - F64(spot) - 0.5).abs() <= 1e-9
 }
 
+// Whether a tape from the stage's left end reads a whole number of centimeters at x.
+pub spec fn is_whole_centimeter(setup: Setup, x: F64) -> Bool {
+  on_tape = x * 100.0 + F64(setup.hall.stage_width) / 2.0
+  (on_tape - on_tape.round()).abs() <= 1e-9
+}
+
 // The straight distance from a lamp to the nearest face.
 pub fn reach(setup: Setup) -> F64 { (face_at(setup, 0.0) - stand_top(setup, 0.0)).length() }
