@@ -23,7 +23,7 @@ test "the verdict names each limit that's in the way" {
   tab = open_steep_hall()
   enter(tab, "Circuit limit", "5")
   expect verdict(tab) == [
-    "1.96 m of the stage stays dark",
+    "1.98 m of the stage stays dark",
     "Covering it takes 3 lamps, but the 5 A circuit carries only 2.",
   ]
   enter(tab, "Lamps owned", "0")
@@ -186,7 +186,7 @@ test "stands that are unevenly spaced give a range" {
 test "stands stay in the van if that lets the lamps allowed cover the stage" {
   tab = open_tab("/")
   expect verdict(tab)
-    == ["4 lamps cover the stage", "Every face on the actors’ line gets at least 337 lux."]
+    == ["4 lamps cover the stage", "Every face on the actors’ line gets at least 335 lux."]
   expect tab.texts(css(".amount"))[1] == "2.25 m" and tab.is_visible("4 lamps on 4 stands")
 
   (label, amount) = each(("Lamps owned", "3"), ("Circuit limit", "7"))
@@ -210,7 +210,7 @@ test "a wide hall is judged on every number of stands" {
   expect verdict(tab)
     == ["1.42 m of the stage stays dark", "Covering it takes 5 lamps, but you own only 4."]
   tab.click("Light the middle")
-  expect verdict(tab)[0] == "0.64 m of the stage stays dark"
+  expect verdict(tab)[0] == "0.66 m of the stage stays dark"
   tab.click("Spread evenly")
   enter(tab, "Lamps owned", "5")
   expect verdict(tab)[0] == "5 lamps cover the stage" and tab.is_visible("5 lamps on 3 stands")
@@ -241,10 +241,10 @@ test "a lamp stays in its box if putting it up would leave more dark" {
   company = Company { lamps: 6, stands: 2, beam_angle: 35, lumens: 4000, lux_needed: 200 }
   hall = Hall { stage_width: 1300, stand_height: 450, distance: 350, amps: 20 }
   tab = open_hall(Setup { company, hall }, :huddle)
-  expect verdict(tab)[0] == "0.66 m of the stage stays dark"
+  expect verdict(tab)[0] == "0.68 m of the stage stays dark"
   enter(tab, "Lamps owned", "7")
   expect verdict(tab) == [
-    "0.66 m of the stage stays dark",
+    "0.68 m of the stage stays dark",
     "Covering it takes 9 lamps, but you own only 7. Leaving out 1 lamp lights more of it.",
   ]
   expect tab.is_visible("6 lamps on 2 stands")

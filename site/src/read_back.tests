@@ -73,7 +73,7 @@ fn expect_sheet(tab: BrowserTab, plan: Plan) {
     [name, stand, place, aim, tilt, turn, patch] = cells[7 * index..7 * index + 7] else never
     (at, target) = (on_tape(plan, lamp.at.x), on_tape(plan, lamp.aim.x))
     expect name == "Lamp {index + 1}" and stand == "{lamp.stand + 1}"
-    expect rounds_to(at, centimeters(place)) and rounds_to(target, centimeters(aim))
+    expect at.is_near(centimeters(place), 1e-6) and target.is_near(centimeters(aim), 1e-6)
     expect 0.0 <= centimeters(place) <= F64(hall.stage_width) + 1e-6
 
     aside = target - at

@@ -12,7 +12,7 @@ pub fn length(meters: F64) -> Text { "{decimal(meters)} m" }
 fn decimal(meters: F64) -> Text { (meters.round_to(2) + 0.0).to_fixed(2) }
 
 // A place across the stage is given as a tape measure would, from the audience's left.
-pub fn place(setup: Setup, x: F64) -> Text { length(x + space.half_width(setup)) }
+pub fn place(setup: Setup, x: F64) -> Text { length(space.meters(space.on_tape(setup, x))) }
 
 pub fn between(least: F64, most: F64) -> Text {
   if length(least) == length(most) { length(least) } else { "{decimal(least)}–{length(most)}" }

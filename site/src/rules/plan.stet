@@ -185,7 +185,7 @@ fn short_trial(setup: Setup, count: LampCount, shortage: Shortage) -> Trial {
   }
 
   if shortage == :huddle and middle_trial(setup, count) is some(middle) { return middle }
-  try_span(setup, count, space.meters(setup.hall.stage_width))
+  try_span(setup, count, setup.hall.stage_width)
 }
 
 // The search passes runs of spots without reading them, so the readings have the last word.
@@ -194,7 +194,7 @@ fn middle_trial(setup: Setup, count: LampCount) -> Trial? {
   if is_only_at_ends(dark_in(setup, trial.readings), setup.hall.stage_width) { trial } else { none }
 }
 
-fn try_span(setup: Setup, count: LampCount, span: F64) -> Trial {
+fn try_span(setup: Setup, count: LampCount, span: Int) -> Trial {
   layout = Layout { count, stands: setup.company.stands, span }
   Trial { layout, readings: readings_of(setup, layout.lamps(setup)) }
 }

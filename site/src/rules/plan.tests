@@ -35,7 +35,7 @@ test "too few lamps share a stand if that leaves less dark" {
   // The stage takes up 77.3°, so the beams run from 4.3° to 34.3° on each side, or from 0.38 m to
   // 3.41 m. The last of that is just under 150 lux.
   spread = plan_for(Company { lamps: 2 })
-  expect spread.stands() == [0.0] and ends(spread.dark) == [(0, 60), (362, 438), (740, 800)]
+  expect spread.stands() == [0.0] and ends(spread.dark) == [(0, 61), (362, 438), (739, 800)]
 
   // With no gap between them, they reach 5 m × tan 30°, which is 2.89 m.
   huddled = plan_for(Company { lamps: 2 }, shortage: :huddle)
@@ -78,7 +78,7 @@ test "a stretch inside the beams is still dark if it's too dim" {
 test "lamps move apart when that lifts the ends and saves a lamp" {
   plan = plan_for(Company { lux_needed: 380 })
   expect plan.lamps.size == 4 and plan.is_covered()
-  expect not search.covers(plan.setup, rig.arrange(plan.setup, 4, 8.0))
+  expect not search.covers(plan.setup, rig.arrange(plan.setup, 4, 800))
 }
 
 test "no number of lamps helps if they're far too faint" {
@@ -86,7 +86,7 @@ test "no number of lamps helps if they're far too faint" {
   expect plan.needed is none and plan.lamps.size == 4
 }
 
-fn plain_dark(setup: Setup, count: LampCount, span: F64, margin: Int) -> Int {
+fn plain_dark(setup: Setup, count: LampCount, span: Int, margin: Int) -> Int {
   (beam, lamps) = (Beam.of(setup.company), rig.arrange(setup, count, span))
   var dark = 0
   for spot in margin..setup.hall.stage_width - margin {
@@ -96,11 +96,12 @@ fn plain_dark(setup: Setup, count: LampCount, span: F64, margin: Int) -> Int {
   dark
 }
 
-fn plain_spread(setup: Setup, count: LampCount, margin: Int) -> F64? {
-  width = F64(setup.hall.stage_width - 2 * margin) / 100.0
-  slack = if count == 1 { 0.0 } else { width / F64(count - 1) }
-  for part in [0.0, 0.25, 0.5, 0.75, 1.0] {
-    if plain_dark(setup, count, width + slack * part, margin) == 0 { return width + slack * part }
+fn plain_spread(setup: Setup, count: LampCount, margin: Int) -> Int? {
+  width = setup.hall.stage_width - 2 * margin
+  slack = if count == 1 { 0 } else { width / (count - 1) }
+  for quarters in 0..=4 {
+    span = width + slack * quarters / 4
+    if plain_dark(setup, count, span, margin) == 0 { return span }
   }
 
   none
@@ -111,7 +112,7 @@ fn plain_try(setup: Setup, count: LampCount, stands: StandCount, shortage: Short
   var trial = setup
   trial.company.stands = stands
   if plain_spread(trial, count, 0) is not none { return 0 }
-  var span = F64(setup.hall.stage_width) / 100.0, low = 0, high = setup.hall.stage_width / 2
+  var span: Int = setup.hall.stage_width, low = 0, high = setup.hall.stage_width / 2
   while shortage == :huddle and high - low > 1 {
     margin = (low + high) / 2
     if plain_spread(trial, count, margin) is some(found) {
@@ -246,9 +247,9 @@ test "the page's spreads light no wider middle without a gap" (likely: Likely) {
   beam = Beam.of(setup.company)
   for stands in 1..=min(count, setup.company.stands) {
     for margin in 0..(dark - luck(count)) / 2 {
-      middle = F64(width - 2 * margin) / 100.0
-      for part in [0.0, 0.25, 0.5, 0.75, 1.0] {
-        span = middle + middle * part / F64(max(count - 1, 1))
+      middle = width - 2 * margin
+      for quarters in 0..=4 {
+        span = middle + middle / max(count - 1, 1) * quarters / 4
         lamps = rig.arrange(setup.on_stands(stands), count, span)
         var spot = margin
         while spot < width - margin and search.reading_at(setup, beam, lamps, spot).lux >= 150.0 {

@@ -3,8 +3,9 @@ import ./light { Lamp }
 import ./setup { LampCount, Setup, StandCount }
 import ./space
 
-// How many lamps go up, on how many stands, and how many meters of the actors' line they share.
-pub data Layout { count: LampCount, stands: StandCount, span: F64 }
+// How many lamps go up, on how many stands, and how many centimeters of the actors' line they
+// share.
+pub data Layout { count: LampCount, stands: StandCount, span: Int }
 
 pub fn Layout.lamps(self, setup: Setup) -> List<Lamp> {
   arrange(setup.on_stands(@stands), @count, @span)
@@ -41,24 +42,37 @@ pub spec fn skip_no_stand(lamps: [Lamp]) -> Bool {
     and every index in 1..lamps.size { 0 <= lamps[index].stand - lamps[index - 1].stand <= 1 }
 }
 
-// Shares `span` meters of the actors' line, centered on the stage, among `count` lamps. Each stand
-// faces the middle of its lamps' share, and lamps that share a stand fan out across it.
-pub fn arrange(setup: Setup, count: LampCount, span: F64) -> List<Lamp> {
+// Shares `span` centimeters of the actors' line, centered on the stage, among `count` lamps. Each
+// stand faces the middle of its lamps' share, and lamps that share a stand fan out across it.
+pub fn arrange(setup: Setup, count: LampCount, span: Int) -> List<Lamp> {
   claim result.size == count
   claim every lamp in result { 0 <= lamp.stand < setup.company.stands }
   claim every lamp in result { lamp.aim.z == space.face_level(setup) }
   claim are_set_as_entered(setup, result) and share_their_stands(result) and skip_no_stand(result)
+  claim are_at_whole_centimeters(setup, result)
 
   stands = deal(count, min(count, setup.company.stands))
-  share = span / F64(count)
+  share = space.meters(span) / F64(count)
   List.filled_by(count, index => {
     stand = stands[index]
     first = stands.count(other => other < stand)
     sharing = stands.count(other => other == stand)
-    x = (F64(first) + F64(sharing) / 2.0) * share - span / 2.0
+    from_center = F64(2 * first + sharing - count) * F64(span) / F64(2 * count)
+    place = F64(setup.hall.stage_width) / 2.0 + from_center
     offset = fan_offset(space.reach(setup), F64(sharing) * share, index - first, sharing)
-    Lamp(stand, space.stand_top(setup, x), space.face_at(setup, x + offset))
+    Lamp(
+      stand,
+      space.stand_top(setup, rounded_x(setup, place)),
+      space.face_at(setup, rounded_x(setup, place + offset * 100.0)),
+    )
   })
+}
+
+// The sheet gives whole centimeters, so that's where a lamp is put, and where it's judged.
+fn rounded_x(setup: Setup, centimeters: F64) -> F64 {
+  claim space.is_whole_centimeter(setup, result)
+
+  space.tape_x(setup, centimeters.round().to_int_clamped())
 }
 
 // Says which stand each lamp goes on, from left to right and as evenly as can be.

@@ -46,14 +46,14 @@ fn are_lit(setup: Setup, beam: Beam, lamps: [Lamp], first: Size, last: Size) -> 
 // Finds a span for `rig.arrange` at which `count` lamps light the line, apart from the margins.
 // Equal shares come first. But the ends of the line have no neighbor to help light them, so it then
 // tries moving the lamps apart, until the outer ones are at the very ends.
-pub fn spread_span(setup: Setup, beam: Beam, count: LampCount, margin: Size) -> F64? {
+pub fn spread_span(setup: Setup, beam: Beam, count: LampCount, margin: Size) -> Int? {
   require 2 * margin < setup.hall.stage_width
 
-  width = space.meters(setup.hall.stage_width - 2 * margin)
-  slack = if count > 1 { width / F64(count - 1) } else { 0.0 }
+  width = setup.hall.stage_width - 2 * margin
+  slack = if count > 1 { width / (count - 1) } else { 0 }
   last = setup.hall.stage_width - 1 - margin
   for step in 0..=spread_steps {
-    span = width + slack * F64(step) / F64(spread_steps)
+    span = width + slack * step / spread_steps
     lamps = rig.arrange(setup, count, span)
 
     // Most tries leave an end dark, and one reading shows that.
@@ -67,7 +67,7 @@ pub fn spread_span(setup: Setup, beam: Beam, count: LampCount, margin: Size) -> 
 
 // Finds the span that lights a wide stretch in the middle without a gap. It narrows down the dark
 // margin by halves.
-pub fn middle_span(setup: Setup, count: LampCount) -> F64? {
+pub fn middle_span(setup: Setup, count: LampCount) -> Int? {
   narrow_margin(setup, Beam.of(setup.company), count, 0, setup.hall.stage_width / 2)
 }
 
@@ -78,7 +78,7 @@ fn narrow_margin(
   count: LampCount,
   too_small: Size,
   enough: Size,
-) -> F64? {
+) -> Int? {
   require too_small < enough <= setup.hall.stage_width / 2
   decreases enough - too_small
 
@@ -91,15 +91,15 @@ fn narrow_margin(
 
 // Finds a span at which `count` lamps cover the whole stage. It tries every span that a plan falls
 // back on with too few lamps, since lighting the middle sometimes lights the ends too.
-pub fn covering_span(setup: Setup, count: LampCount) -> F64? {
+pub fn covering_span(setup: Setup, count: LampCount) -> Int? {
   claim if result is some(span) { covers(setup, rig.arrange(setup, count, span)) }
 
-  if_covering(setup, count, space.meters(setup.hall.stage_width))
+  if_covering(setup, count, setup.hall.stage_width)
     else if_covering(setup, count, spread_span(setup, Beam.of(setup.company), count, 0))
     else if_covering(setup, count, middle_span(setup, count))
 }
 
-fn if_covering(setup: Setup, count: LampCount, span: F64?) -> F64? {
+fn if_covering(setup: Setup, count: LampCount, span: Int?) -> Int? {
   if covers(setup, rig.arrange(setup, count, try span)) { span } else { none }
 }
 

@@ -1,7 +1,7 @@
 import ./setup { Hall }
 
 test "passing runs of spots at once agrees with reading each one" (setup: Setup, count: LampCount) {
-  lamps = rig.arrange(setup, count, space.meters(setup.hall.stage_width))
+  lamps = rig.arrange(setup, count, setup.hall.stage_width)
   beam = Beam.of(setup.company)
   width = setup.hall.stage_width
   (first, last) = each((0, width - 1), (width / 4, width / 2), (width / 2 - 9, width / 2 + 9))
@@ -17,13 +17,13 @@ test "passing runs of spots at once agrees with reading each one" (setup: Setup,
 }
 
 test "a gap of one centimeter between two beams is found" {
-  // The throw is 5 m, so the patches are 2.679 m wide. The lamps are 2.68 m apart, and the middle
+  // The throw is 5 m, so the patches are 2.679 m wide. The lamps are 2.69 m apart, and the middle
   // of an odd number of spots is on the center line.
   setup = Setup {
     hall: Hall { stage_width: 501, distance: 300, actors_depth: 100, stand_height: 500 },
   }
 
-  lamps = rig.arrange(setup, 2, 5.36)
+  lamps = rig.arrange(setup, 2, 538)
   beam = Beam.of(setup.company)
   expect are_lit(setup, beam, lamps, 0, 249) and are_lit(setup, beam, lamps, 251, 500)
   expect not are_lit(setup, beam, lamps, each(0..=250), 500)

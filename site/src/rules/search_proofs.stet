@@ -28,7 +28,7 @@ proof fn covering_ignores_limits(setup: Setup, other: Setup, count: LampCount) {
 pub proof fn rigs_ignore_limits(setup: Setup, other: Setup, count: LampCount) {
   require setup.differs_only_in_limits(other)
   claim identical(middle_span(setup, count), middle_span(other, count))
-  claim every span: F64 {
+  claim every span: Int {
     identical(rig.arrange(setup, count, span), rig.arrange(other, count, span))
   }
 
@@ -68,11 +68,11 @@ proof fn spread_ignores_limits(
   require setup.differs_only_in_limits(other), 2 * margin < setup.hall.stage_width
   claim identical(spread_span(setup, beam, count, margin), spread_span(other, beam, count, margin))
 
-  prove every span: F64 {
+  prove every span: Int {
     identical(rig.arrange(setup, count, span), rig.arrange(other, count, span))
   }
 
-  prove every span: F64 {
+  prove every span: Int {
     every last in margin..setup.hall.stage_width {
       are_lit(setup, beam, rig.arrange(setup, count, span), margin, last)
         == are_lit(other, beam, rig.arrange(setup, count, span), margin, last)

@@ -44,10 +44,20 @@ pub spec fn is_middle_of(setup: Setup, spot: Int, x: F64) -> Bool {
   (on_tape - F64(spot) - 0.5).abs() <= 1e-9
 }
 
-// Whether a tape from the stage's left end reads a whole number of centimeters at x.
+// The x at which a tape from the stage's left end reads this many centimeters.
+pub fn tape_x(setup: Setup, centimeters: Int) -> F64 {
+  claim if 0 <= centimeters <= setup.hall.stage_width { on_tape(setup, result) == centimeters }
+
+  meters(centimeters) - half_width(setup)
+}
+
+// What that tape reads at x, to the nearest centimeter.
+pub fn on_tape(setup: Setup, x: F64) -> Int {
+  ((x + half_width(setup)) * 100.0).round().to_int_clamped()
+}
+
 pub spec fn is_whole_centimeter(setup: Setup, x: F64) -> Bool {
-  on_tape = x * 100.0 + F64(setup.hall.stage_width) / 2.0
-  (on_tape - on_tape.round()).abs() <= 1e-9
+  any centimeters: Int { identical(x, tape_x(setup, centimeters)) }
 }
 
 // The straight distance from a lamp to the nearest face.

@@ -80,6 +80,7 @@ test "lamps that share a stand share a label" {
 
 test "lamps on one stand are drawn turned toward their marks" {
   tab = open_steep_hall()
+  enter(tab, "Light a face needs", "149")
   enter(tab, "Stands owned", "1")
 
   // Straight up the picture is −90°, and the first lamp turns 31° to the left of that.

@@ -26,8 +26,9 @@ test "lamps on their own stands point straight ahead" {
 test "lamps on one stand fan out" {
   // The stage takes up 77.3°, so the outer lamps aim 25.8° aside, or 2.41 m. That's a turn of
   // atan(2.41 / 4), and a tilt of asin(3 / 5.55). Their beams begin 5 m × tan 10.8° from the
-  // middle.
+  // middle. The ends get 149.6 lux.
   tab = open_steep_hall()
+  enter(tab, "Light a face needs", "149")
   enter(tab, "Stands owned", "1")
   expect lines(tab) == [
     "Lamp 1 | 1 | 4.00 m | 1.59 m | 33° down | 31° left | 0.00–3.05 m",
