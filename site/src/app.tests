@@ -1,7 +1,7 @@
 import json
 import test_tabs { css, open_tab, role }
 import ./helpers { Likely, enter, open_hall, open_steep_hall, verdict }
-import ./read_back { expect_shown }
+import ./read_back { expect_shown, expect_stands_apart, listed_dark }
 import ./rules/plan { Plan, Shortage }
 import ./rules/setup { Company, Hall, Setup }
 import ./rules/tour { Tour }
@@ -257,4 +257,13 @@ test "a second lamp doesn't make the whole stage dark" {
   expect verdict(tab)[0] == "10.42 m of the stage stays dark"
   enter(tab, "Lamps owned", "2")
   expect verdict(tab)[0] == "10.42 m of the stage stays dark"
+}
+
+test "faint lamps light the middle without their stands colliding" {
+  tab = open_tab("/")
+  enter(tab, "Brightness", "400")
+  tab.click("Light the middle")
+  expect_stands_apart(tab)
+  [left, right] = listed_dark(tab) else panic("just the two ends are dark")
+  expect left.0 == 0.0 and right.1 == 900.0 and right.0 - left.1 >= 110.0
 }

@@ -101,24 +101,34 @@ fn expect_sheet(tab: BrowserTab, plan: Plan) {
   }
 }
 
+fn sheet_column(tab: BrowserTab, column: Int) -> List<F64> {
+  tab.texts(css(".sheet tbody td:nth-child({column})")).map(figure => centimeters(figure).round())
+}
+
+pub fn listed_dark(tab: BrowserTab) -> List<(F64, F64)> {
+  tab.texts(css(".gaps li")).map(item => {
+    (from, some(to)) = item.cut(',').0.cut_text("–") else panic("{item} isn't a stretch")
+    (centimeters(from).round(), centimeters(to).round())
+  })
+}
+
+pub fn expect_stands_apart(tab: BrowserTab) {
+  (stands, places) = (tab.texts(css(".sheet tbody td:nth-child(2)")), sheet_column(tab, 3))
+  for row in 1..stands.size {
+    expect stands[row] == stands[row - 1] or places[row] - places[row - 1] >= 100.0
+  }
+}
+
 // Puts up lamps by the sheet's figures alone, and expects the dark stretches that the page lists.
 pub fn expect_dark_as_rigged(tab: BrowserTab, setup: Setup) {
   center = F64(setup.hall.stage_width) / 2.0
-  [places, aims] = [3, 4].map(column => {
-    tab.texts(css(".sheet tbody td:nth-child({column})"))
-      .map(figure => (centimeters(figure) - center) / 100.0)
-  }) else never
-
-  lamps = List.filled_by(
-    places.size,
-    row => Lamp(row, space.stand_top(setup, places[row]), space.face_at(setup, aims[row])),
-  )
-
-  listed = tab.texts(css(".gaps li")).map(item => {
-    (from, some(to)) = item.cut(',').0.cut_text("–") else panic("{item} isn't a stretch")
-    (centimeters(from), centimeters(to))
+  (places, aims) = (sheet_column(tab, 3), sheet_column(tab, 4))
+  lamps = List.filled_by(places.size, row => {
+    (place, aim) = ((places[row] - center) / 100.0, (aims[row] - center) / 100.0)
+    Lamp(row, space.stand_top(setup, place), space.face_at(setup, aim))
   })
 
+  listed = listed_dark(tab)
   for spot in 0..setup.hall.stage_width {
     middle = F64(spot) + 0.5
     reading = plain_reading(setup, lamps, (middle - center) / 100.0) else continue
