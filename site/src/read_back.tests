@@ -11,6 +11,7 @@ import ./rules/space
 pub fn expect_shown(tab: BrowserTab, plan: Plan) {
   expect_verdict(tab, plan)
   expect_sheet(tab, plan)
+  expect_stands_apart(tab)
   if not light.are_faces_hidden(plan.setup) { expect_dark_as_rigged(tab, plan.setup) }
   expect_graph(tab, plan)
   expect_front(tab, plan)

@@ -28,8 +28,10 @@ pub type Plan {
   // The lamps are where the student said that they'd be, and each stand is in just one place.
   claim rig.are_set_as_entered(@setup, @lamps)
   claim rig.share_their_stands(@lamps) and rig.skip_no_stand(@lamps)
-  // The lamps that are judged are the ones that will be rigged.
+  // The lamps that are judged are the ones that will be rigged, and their stands' legs don't
+  // collide.
   claim rig.are_at_whole_centimeters(@setup, @lamps)
+  claim rig.stand_a_meter_apart(@setup, @lamps)
   // The readings are of these very lamps, at face height, from one end of the stage to the other.
   claim @readings.size == @setup.hall.stage_width
   claim every spot in 0..@readings.size {

@@ -36,6 +36,16 @@ pub spec fn share_their_stands(lamps: [Lamp]) -> Bool {
   }
 }
 
+// Whether the sheet's places for any two stands are at least a meter apart.
+pub spec fn stand_a_meter_apart(setup: Setup, lamps: [Lamp]) -> Bool {
+  every lamp in lamps {
+    every other in lamps {
+      lamp.stand >= other.stand
+        or space.on_tape(setup, other.at.x) - space.on_tape(setup, lamp.at.x) >= 100
+    }
+  }
+}
+
 // Whether the stands are numbered from 0, in the lamps' order and with none skipped.
 pub spec fn skip_no_stand(lamps: [Lamp]) -> Bool {
   (lamps.is_empty() or lamps[0].stand == 0)
