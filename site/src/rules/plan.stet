@@ -77,8 +77,7 @@ pub fn Plan.new(setup: Setup, shortage: Shortage = :spread) -> Plan {
   }
 
   // Lighting the middle leaves no gap inside. That a middle is found is only tested.
-  claim if shortage == :huddle
-      and middle_trial(setup.on_stands(best.stands), best.count) is not none {
+  claim if shortage == :huddle and not result.lamps.is_empty() {
     every stretch in result.dark { stretch.from == 0 or stretch.to == setup.hall.stage_width }
   }
 
@@ -160,45 +159,62 @@ pub fn has_enough_lamps(setup: Setup) -> Bool {
 fn choose_layout(setup: Setup, shortage: Shortage, needed: LampCount?) -> Layout {
   proved require needed == search.lamps_needed(setup)
   claim result.count <= setup.lamps_allowed() and result.stands <= setup.company.stands
+  claim rig.stand_a_meter_apart(setup, result.lamps(setup))
   claim search.covers(setup.on_stands(result.stands), result.lamps(setup))
     == (needed is some(count) and count <= setup.lamps_allowed())
 
   has_enough = needed is some(count) and count <= setup.lamps_allowed()
   if has_enough and search.covering_layout(setup) is some(layout) { return layout }
   best = least_dark_outfit(setup, shortage)
-  short_trial(setup.on_stands(best.stands), best.count, shortage).layout
+  trial = short_trial(setup.on_stands(best.stands), best.count, shortage) else never
+  trial.layout
 }
 
 // A layout, and the light that it puts on each spot.
 data Trial { layout: Layout, readings: List<Reading> }
 
-// Puts up `count` lamps, which are too few, in the way that was chosen.
-fn short_trial(setup: Setup, count: LampCount, shortage: Shortage) -> Trial {
-  claim result.layout.count == count and result.layout.stands == setup.company.stands
-  claim identical(result.readings, readings_of(setup, result.layout.lamps(setup)))
+// Puts up `count` lamps, which are too few, in the way that was chosen, if that can be done.
+fn short_trial(setup: Setup, count: LampCount, shortage: Shortage) -> Trial? {
+  claim if count == 0 { result is not none }
+  claim if result is some(trial) {
+    trial.layout.count == count
+      and trial.layout.stands == setup.company.stands
+      and rig.stand_a_meter_apart(setup, trial.layout.lamps(setup))
+      and identical(trial.readings, readings_of(setup, trial.layout.lamps(setup)))
+  }
 
   // If this happens to cover the stage, the search for a covering span knows that too.
-  claim if search.covers(setup, result.layout.lamps(setup)) {
+  claim if result is some(trial) and search.covers(setup, trial.layout.lamps(setup)) {
     search.covering_span(setup, count) is not none
   }
 
-  claim if shortage == :huddle and middle_trial(setup, count) is some(middle) {
-    identical(result, middle)
+  claim if shortage == :huddle and count > 0 and middle_trial(setup, count) is not none {
+    identical(result, middle_trial(setup, count))
   }
 
-  if shortage == :huddle and middle_trial(setup, count) is some(middle) { return middle }
-  try_span(setup, count, setup.hall.stage_width)
+  claim if shortage == :huddle and count > 0 and result is some(trial) {
+    is_only_at_ends(dark_in(setup, trial.readings), setup.hall.stage_width)
+  }
+
+  if shortage == :spread or count == 0 { return try_span(setup, count, setup.hall.stage_width) }
+  middle_trial(setup, count) else try_gapless(setup, count, setup.hall.stage_width)
 }
 
 // The search passes runs of spots without reading them, so the readings have the last word.
 fn middle_trial(setup: Setup, count: LampCount) -> Trial? {
-  trial = try_span(setup, count, try search.middle_span(setup, count))
+  try_gapless(setup, count, try search.middle_span(setup, count))
+}
+
+fn try_gapless(setup: Setup, count: LampCount, span: Int) -> Trial? {
+  trial = try try_span(setup, count, span)
   if is_only_at_ends(dark_in(setup, trial.readings), setup.hall.stage_width) { trial } else { none }
 }
 
-fn try_span(setup: Setup, count: LampCount, span: Int) -> Trial {
+fn try_span(setup: Setup, count: LampCount, span: Int) -> Trial? {
   layout = Layout { count, stands: setup.company.stands, span }
-  Trial { layout, readings: readings_of(setup, layout.lamps(setup)) }
+  lamps = layout.lamps(setup)
+  if not rig.has_room(setup, lamps) { return none }
+  Trial { layout, readings: readings_of(setup, lamps) }
 }
 
 fn is_only_at_ends(dark: [Stretch], width: Int) -> Bool {
@@ -262,8 +278,11 @@ spec fn is_no_worse(setup: Setup, shortage: Shortage, one: Outfit, other: Outfit
       and (one.count > other.count or (one.count == other.count and one.stands >= other.stands)))
 }
 
+// An outfit that can't be put up in the chosen way loses even to no lamps at all.
 fn left_dark(setup: Setup, outfit: Outfit, shortage: Shortage) -> Int {
-  count_dark(setup, short_trial(setup.on_stands(outfit.stands), outfit.count, shortage).readings)
+  trial =
+    short_trial(setup.on_stands(outfit.stands), outfit.count, shortage) else return Int.max_value()
+  count_dark(setup, trial.readings)
 }
 
 fn readings_of(setup: Setup, lamps: [Lamp]) -> List<Reading> {

@@ -81,34 +81,65 @@ test "lamps move apart when that lifts the ends and saves a lamp" {
   expect not search.covers(plan.setup, rig.arrange(plan.setup, 4, 800))
 }
 
+test "stands may be just a meter apart, but no closer" {
+  // At a throw of 5 m a 12° beam makes a patch 1.05 m wide, and an 11° beam one of 0.96 m.
+  expect plan_for(Company { beam_angle: 12 }, width: 200).stands() == [-0.5, 0.5]
+  fanned = plan_for(Company { lamps: 2, beam_angle: 11 }, width: 180)
+  expect fanned.is_covered() and fanned.lamps.size == 2 and fanned.stands() == [0.0]
+}
+
+test "lamps that are spread evenly share stands rather than crowd them" {
+  faint = Company { lumens: 100, lux_needed: 1500 }
+  expect [400, 396, 200, 150].map(width => plan_for(faint, width: width).stands().size)
+    == [4, 3, 2, 1]
+}
+
+test "patches that can't meet from stands a meter apart light the middle from one" {
+  plan = plan_for(Company { lamps: 2, beam_angle: 8, lumens: 200 }, shortage: :huddle)
+  expect plan.stands() == [0.0] and plan.dark.size == 2
+}
+
 test "no number of lamps helps if they're far too faint" {
   plan = plan_for(Company { lumens: 100, lux_needed: 1500 })
   expect plan.needed is none and plan.lamps.size == 4
 }
 
-fn plain_dark(setup: Setup, count: LampCount, span: Int, margin: Int) -> Int {
-  (beam, lamps) = (Beam.of(setup.company), rig.arrange(setup, count, span))
-  var dark = 0
-  for spot in margin..setup.hall.stage_width - margin {
-    if not search.reading_at(setup, beam, lamps, spot).is_lit(setup.company) { dark += 1 }
-  }
+fn plain_has_room(setup: Setup, count: LampCount, span: Int) -> Bool {
+  lamps = rig.arrange(setup, count, span)
+  lamps.all(a => lamps.all(b => a.stand == b.stand or (a.at.x - b.at.x).abs() > 0.995))
+}
 
-  dark
+fn plain_lit(setup: Setup, count: LampCount, span: Int) -> List<Bool> {
+  (beam, lamps) = (Beam.of(setup.company), rig.arrange(setup, count, span))
+  List.filled_by(
+    setup.hall.stage_width,
+    spot => search.reading_at(setup, beam, lamps, spot).is_lit(setup.company),
+  )
+}
+
+fn has_gap_inside(is_lit: [Bool]) -> Bool {
+  first = is_lit.find(true) else return false
+  is_lit[first..first + is_lit.count(lit => lit)].has(false)
 }
 
 fn plain_spread(setup: Setup, count: LampCount, margin: Int) -> Int? {
-  width = setup.hall.stage_width - 2 * margin
+  stands = min(count, setup.company.stands)
+  width = max(setup.hall.stage_width - 2 * margin, if stands > 1 { 100 * stands } else { 0 })
   slack = if count == 1 { 0 } else { width / (count - 1) }
   for quarters in 0..=4 {
     span = width + slack * quarters / 4
-    if plain_dark(setup, count, span, margin) == 0 { return span }
+    if not plain_has_room(setup, count, span) { continue }
+    if not plain_lit(setup, count, span)[margin..setup.hall.stage_width - margin].has(false) {
+      return span
+    }
   }
 
   none
 }
 
-// What stays dark with just these lamps and stands, and just this choice, reading every spot.
-fn plain_try(setup: Setup, count: LampCount, stands: StandCount, shortage: Shortage) -> Int {
+// What stays dark with just these lamps and stands, and just this choice, reading every spot. It's
+// none if they don't count.
+fn plain_try(setup: Setup, count: LampCount, stands: StandCount, shortage: Shortage) -> Int? {
   var trial = setup
   trial.company.stands = stands
   if plain_spread(trial, count, 0) is not none { return 0 }
@@ -122,7 +153,10 @@ fn plain_try(setup: Setup, count: LampCount, stands: StandCount, shortage: Short
     }
   }
 
-  plain_dark(trial, count, span, 0)
+  is_lit = plain_lit(trial, count, span)
+  if not plain_has_room(trial, count, span) { return none }
+  if shortage == :huddle and has_gap_inside(is_lit) { return none }
+  is_lit.count(lit => not lit)
 }
 
 // The lamps and stands of each plan that covers, with no lamp to spare, on some number of stands.
@@ -153,7 +187,8 @@ fn expect_plain_choice(setup: Setup, shortage: Shortage) {
   var tries = List<(Int, Int, Int)>()
   for count in 1..=allowed {
     for stands in 1..=setup.company.stands {
-      tries.push((plain_try(setup, count, stands, shortage), count, min(count, stands)))
+      dark = plain_try(setup, count, stands, shortage) else continue
+      tries.push((dark, count, min(count, stands)))
     }
   }
 
@@ -198,9 +233,8 @@ test "the plain model agrees around the brightness at which only lighting the mi
 fn expect_no_gap_inside(setup: Setup) {
   plan = Plan(setup, shortage: :huddle)
   is_lit = plan.readings.map(reading => reading.lux >= F64(setup.company.lux_needed))
-  if is_lit.find(true) is some(first) {
-    expect is_lit[first..first + is_lit.count(lit => lit)].all(lit => lit)
-  } else {
+  expect not has_gap_inside(is_lit)
+  if not is_lit.has(true) {
     expect Plan(setup, shortage: :spread).dark_length() == setup.hall.stage_width
   }
 }
@@ -231,6 +265,12 @@ test "bright lamps light a middle as wide as their beams side by side" (
     each((lamps, F64(lamps) * 1000.0 * half.tan()), (1, 1000.0 * (F64(lamps) * half).tan()))
   company = Company { lamps, stands, beam_angle, lumens: 30_000, lux_needed: 10 }
   setup = Setup { company, hall: Hall { ..hall, stage_width: 1500 } }
+  if stands > 1 and 1000.0 * half.tan() < 99.0 {
+    // These patches would only meet if their stands were under a meter apart.
+    expect middle_trial(setup, lamps) is none
+    return
+  }
+
   middle = middle_trial(setup, lamps) else panic("these lamps can light a middle")
   [left, right] = dark_in(setup, middle.readings) else panic("just the two ends are dark")
   expect left.length() == right.length()
@@ -250,6 +290,7 @@ test "the page's spreads light no wider middle without a gap" (likely: Likely) {
       middle = width - 2 * margin
       for quarters in 0..=4 {
         span = middle + middle / max(count - 1, 1) * quarters / 4
+        if not plain_has_room(setup.on_stands(stands), count, span) { continue }
         lamps = rig.arrange(setup.on_stands(stands), count, span)
         var spot = margin
         while spot < width - margin and search.reading_at(setup, beam, lamps, spot).lux >= 150.0 {

@@ -3,6 +3,9 @@ import ./light { Lamp }
 import ./setup { LampCount, Setup, StandCount }
 import ./space
 
+// In centimeters. Any closer, and the stands' legs collide.
+pub const least_gap = 100
+
 // How many lamps go up, on how many stands, and how many centimeters of the actors' line they
 // share.
 pub data Layout { count: LampCount, stands: StandCount, span: Int }
@@ -50,6 +53,21 @@ pub spec fn stand_a_meter_apart(setup: Setup, lamps: [Lamp]) -> Bool {
 pub spec fn skip_no_stand(lamps: [Lamp]) -> Bool {
   (lamps.is_empty() or lamps[0].stand == 0)
     and every index in 1..lamps.size { 0 <= lamps[index].stand - lamps[index - 1].stand <= 1 }
+}
+
+// Whether each stand is far enough from the one before it.
+pub fn has_room(setup: Setup, lamps: [Lamp]) -> Bool {
+  claim if share_their_stands(lamps) and skip_no_stand(lamps) {
+    result == stand_a_meter_apart(setup, lamps)
+  }
+
+  for index in 1..lamps.size {
+    (left, right) = (lamps[index - 1], lamps[index])
+    gap = space.on_tape(setup, right.at.x).saturating_sub(space.on_tape(setup, left.at.x))
+    if left.stand != right.stand and gap < least_gap { return false }
+  }
+
+  true
 }
 
 // Shares `span` centimeters of the actors' line, centered on the stage, among `count` lamps. Each

@@ -49,12 +49,15 @@ fn are_lit(setup: Setup, beam: Beam, lamps: [Lamp], first: Size, last: Size) -> 
 pub fn spread_span(setup: Setup, beam: Beam, count: LampCount, margin: Size) -> Int? {
   require 2 * margin < setup.hall.stage_width
 
-  width = setup.hall.stage_width - 2 * margin
+  stands = setup.stands_for(count)
+  narrowest = if stands > 1 { rig.least_gap * stands } else { 0 }
+  width = max(setup.hall.stage_width - 2 * margin, narrowest)
   slack = if count > 1 { width / (count - 1) } else { 0 }
   last = setup.hall.stage_width - 1 - margin
   for step in 0..=spread_steps {
     span = width + slack * step / spread_steps
     lamps = rig.arrange(setup, count, span)
+    if not rig.has_room(setup, lamps) { continue }
 
     // Most tries leave an end dark, and one reading shows that.
     if are_lit(setup, beam, lamps, margin, margin) and are_lit(setup, beam, lamps, margin, last) {
@@ -93,6 +96,7 @@ fn narrow_margin(
 // back on with too few lamps, since lighting the middle sometimes lights the ends too.
 pub fn covering_span(setup: Setup, count: LampCount) -> Int? {
   claim if result is some(span) { covers(setup, rig.arrange(setup, count, span)) }
+  claim if result is some(span) { rig.has_room(setup, rig.arrange(setup, count, span)) }
 
   if_covering(setup, count, setup.hall.stage_width)
     else if_covering(setup, count, spread_span(setup, Beam.of(setup.company), count, 0))
@@ -100,7 +104,8 @@ pub fn covering_span(setup: Setup, count: LampCount) -> Int? {
 }
 
 fn if_covering(setup: Setup, count: LampCount, span: Int?) -> Int? {
-  if covers(setup, rig.arrange(setup, count, try span)) { span } else { none }
+  lamps = rig.arrange(setup, count, try span)
+  if rig.has_room(setup, lamps) and covers(setup, lamps) { span } else { none }
 }
 
 pub fn can_cover(setup: Setup, count: LampCount, stands: StandCount) -> Bool {
