@@ -1,6 +1,6 @@
 import json
 import test_tabs { css, open_tab, role }
-import ./helpers { Likely, enter, open_hall, open_steep_hall, verdict }
+import ./helpers { Likely, enter, open_hall, open_steep_hall, open_yeoville, verdict }
 import ./read_back { expect_shown, expect_stands_apart, listed_dark }
 import ./rules/plan { Plan, Shortage }
 import ./rules/setup { Company, Hall, Setup }
@@ -266,4 +266,29 @@ test "faint lamps light the middle without their stands colliding" {
   expect_stands_apart(tab)
   [left, right] = listed_dark(tab) else panic("just the two ends are dark")
   expect left.0 == 0.0 and right.1 == 900.0 and right.0 - left.1 >= 110.0
+}
+
+test "brighter lamps don't lose a spacing that covers" {
+  tab = open_yeoville([
+    ("Stage width", "8.2"), ("Stand height", "4.3"), ("Distance to the stage", "4.3"),
+    ("Front edge to actors", "1.5"), ("Beam angle", "49"), ("Lamps owned", "2"),
+    ("Stands owned", "3"), ("Light a face needs", "90"),
+  ])
+
+  for lumens in ["4700", "4800", "5000", "6000"] {
+    enter(tab, "Brightness", lumens)
+    expect verdict(tab)[0] == "2 lamps cover the stage"
+  }
+}
+
+test "a spacing just over equal shares saves a lamp" {
+  tab = open_yeoville([("Stage width", "12"), ("Beam angle", "35"), ("Brightness", "3500")])
+  expect verdict(tab)[0] == "4 lamps cover the stage" and tab.is_visible("4 lamps on 4 stands")
+}
+
+test "the middle is lit at the spacing that reaches furthest" {
+  tab = open_yeoville([("Stage width", "12"), ("Brightness", "2500")])
+  tab.click("Light the middle")
+  [left, right] = listed_dark(tab) else panic("just the two ends are dark")
+  expect left.0 == 0.0 and right.1 == 1200.0 and right.0 - left.1 >= 1040.0
 }

@@ -48,6 +48,13 @@ pub fn enter(tab: BrowserTab, label: Str, text: Str) {
   tab.press("enter")
 }
 
+// The first of the sample halls, with these fields changed.
+pub fn open_yeoville(typed: [(Str, Str)]) -> BrowserTab {
+  tab = open_tab("/")
+  for (label, text) in typed { enter(tab, label, text) }
+  tab
+}
+
 // The lamps are 4 m in front of the faces and 3 m above them, so the throw is 5 m and the tilt is
 // 37°. A 30° beam then makes a patch 2.68 m wide, on a stage of 8 m.
 pub fn open_steep_hall() -> BrowserTab {
