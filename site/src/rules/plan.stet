@@ -104,6 +104,17 @@ pub proof fn more_stands_never_hurt(setup: Setup, more: StandCount, shortage: Sh
   claim if before.needed is some(count) { after.needed is some(fewer) and fewer <= count }
 }
 
+// Brighter lamps, or faces that need less light, never turn a covered stage dark, or raise the
+// lamps that covering takes.
+pub proof fn more_light_never_hurts(setup: Setup, changed: Setup, shortage: Shortage) {
+  require setup.is_outshone_by(changed)
+
+  spec before = Plan(setup, shortage: shortage)
+  spec after = Plan(changed, shortage: shortage)
+  claim if before.is_covered() { after.is_covered() }
+  claim if before.needed is some(count) { after.needed is some(fewer) and fewer <= count }
+}
+
 // Being allowed more lamps never leaves more of the stage dark, whether that's from owning more,
 // from lamps that draw less or from a stronger circuit.
 pub proof fn more_lamps_never_hurt(setup: Setup, changed: Setup, shortage: Shortage) {

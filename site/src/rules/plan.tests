@@ -122,41 +122,34 @@ fn has_gap_inside(is_lit: [Bool]) -> Bool {
   is_lit[first..first + is_lit.count(lit => lit)].has(false)
 }
 
-fn plain_spread(setup: Setup, count: LampCount, margin: Int) -> Int? {
-  stands = min(count, setup.company.stands)
-  width = max(setup.hall.stage_width - 2 * margin, if stands > 1 { 100 * stands } else { 0 })
-  slack = if count == 1 { 0 } else { width / (count - 1) }
-  for quarters in 0..=4 {
-    span = width + slack * quarters / 4
-    if not plain_has_room(setup, count, span) { continue }
-    if not plain_lit(setup, count, span)[margin..setup.hall.stage_width - margin].has(false) {
-      return span
-    }
+// Equal shares, and each whole centimeter of spacing until the outer lamps are at the stage's ends.
+fn plain_spans(setup: Setup, count: LampCount) -> List<Int> {
+  width = setup.hall.stage_width
+  var spans: List<Int> = [width]
+  for spacing in 0..=width {
+    if count > 1 and spacing * (count - 1) <= width { spans.push(spacing * count) }
   }
 
-  none
+  spans.filter(span => plain_has_room(setup, count, span))
 }
 
-// What stays dark with just these lamps and stands, and just this choice, reading every spot. It's
-// none if they don't count.
+// What stays dark with just these lamps and stands, reading every spot of every span. It's none if
+// they can't be put up in the chosen way.
 fn plain_try(setup: Setup, count: LampCount, stands: StandCount, shortage: Shortage) -> Int? {
   var trial = setup
   trial.company.stands = stands
-  if plain_spread(trial, count, 0) is not none { return 0 }
-  var span: Int = setup.hall.stage_width, low = 0, high = setup.hall.stage_width / 2
-  while shortage == :huddle and high - low > 1 {
-    margin = (low + high) / 2
-    if plain_spread(trial, count, margin) is some(found) {
-      (span, high) = (found, margin)
-    } else {
-      low = margin
-    }
-  }
+  plain_spans(trial, count)
+    .filter_map(span => {
+      is_lit = plain_lit(trial, count, span)
+      dark = Int(is_lit.count(lit => not lit))
+      is_as_chosen = match shortage {
+        :spread => span == setup.hall.stage_width
+        :huddle => not has_gap_inside(is_lit)
+      }
 
-  is_lit = plain_lit(trial, count, span)
-  if not plain_has_room(trial, count, span) { return none }
-  if shortage == :huddle and has_gap_inside(is_lit) { return none }
-  is_lit.count(lit => not lit)
+      if dark == 0 or is_as_chosen { dark } else { none }
+    })
+    .min()
 }
 
 // The lamps and stands of each plan that covers, with no lamp to spare, on some number of stands.
@@ -164,7 +157,7 @@ fn plain_covering(setup: Setup, most: LampCount) -> List<(Int, Int)> {
   var found = List<(Int, Int)>()
   for stands in 1..=setup.company.stands {
     for count in 1..=most {
-      if Shortage.all.any(shortage => plain_try(setup, count, stands, shortage) == 0) {
+      if plain_try(setup, count, stands, :spread) == 0 {
         found.push((count, min(count, stands)))
         break
       }

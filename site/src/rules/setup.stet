@@ -53,6 +53,15 @@ pub spec fn Setup.differs_only_in_limits(self, other: Setup) -> Bool {
       == Company { ..@company, lamps: other.company.lamps, watts: other.company.watts }
 }
 
+// Whether `other` is the same, but for lamps that are at least as bright, and faces that need at
+// most as much.
+pub spec fn Setup.is_outshone_by(self, other: Setup) -> Bool {
+  (lumens, lux_needed) = (other.company.lumens, other.company.lux_needed)
+  other == Setup { ..self, company: Company { ..@company, lumens, lux_needed } }
+    and lumens >= @company.lumens
+    and lux_needed <= @company.lux_needed
+}
+
 // The most that the circuit can carry.
 pub fn Setup.circuit_watts(self) -> Int { @hall.amps * volts }
 
