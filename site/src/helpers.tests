@@ -106,13 +106,14 @@ pub fn plain_reading(setup: Setup, lamps: [Lamp], x: F64) -> Reading? {
   run = F64(place.distance + place.actors_depth) / 100.0
   rise = F64(place.stage_height + company.face_height - place.stand_height) / 100.0
   half = F64(company.beam_angle) / 2.0
+  peak = Beam.of(company).peak * F64(company.lumens)
   var total = Reading {}
   for lamp in lamps {
     to_face = ((x - lamp.at.x) / run.hypot(rise)).atan()
     to_aim = ((lamp.aim.x - lamp.at.x) / run.hypot(rise)).atan()
     off = (to_face - to_aim).abs().to_degrees()
     throw = (x - lamp.at.x).hypot(run.hypot(rise))
-    lux = Beam.of(company).peak_candela * 0.5.pow(off * off / (half * half)) * run / throw.powi(3)
+    lux = peak * 0.5.pow(off * off / (half * half)) * run / throw.powi(3)
     if off.is_near(half, 1e-6) { return none }
     if off < half { total.lux += lux } else { total.spill += lux }
   }

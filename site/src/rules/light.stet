@@ -4,12 +4,12 @@ import ./setup { Company, Setup }
 import ./space { Point }
 
 // A beam is brightest on its axis, and fades like a bell curve. As on a lamp's data sheet, its edge
-// is where it has faded to half.
-pub data Beam { half_angle: F64, peak_candela: F64 }
+// is where it has faded to half. `peak` is the candela on its axis for each of the lamp's lumens.
+pub data Beam { half_angle: F64, peak: F64 }
 
 pub fn Beam.of(company: Company) -> Beam {
   half_angle = F64(company.beam_angle).to_radians() / 2.0
-  Beam { half_angle, peak_candela: F64(company.lumens) / lumens_per_candela(half_angle) }
+  Beam { half_angle, peak: 1.0 / lumens_per_candela(half_angle) }
 }
 
 fn fade(off_axis: F64, half_angle: F64) -> F64 { (-(off_axis / half_angle).powi(2)).exp2() }
@@ -63,17 +63,28 @@ pub fn are_faces_hidden(setup: Setup) -> Bool {
 // `spill` from outside them. Some lamps have next to no spill, so a plan never counts on it.
 pub data Reading { lux: F64 = 0.0, spill: F64 = 0.0 }
 
-fn Lamp.reading(self, beam: Beam, face: Point) -> Reading {
-  ray = face - @at
-  off_axis = @off_axis(face)
-  candela = beam.peak_candela * fade(off_axis, beam.half_angle)
+// The light is added up for lamps of one lumen, and this comes last. So not even rounding can give
+// a face less from brighter lamps.
+fn Reading.at_brightness(self, company: Company) -> Reading {
+  Reading { lux: F64(company.lumens) * @lux, spill: F64(company.lumens) * @spill }
+}
+
+// What one lumen gives a face at the end of `ray`.
+fn Beam.lux(self, ray: Point, off_axis: F64) -> F64 {
+  candela = @peak * fade(off_axis, @half_angle)
   facing = ray.y / ray.length()
-  lux = candela * facing / ray.length_squared()
+  candela * facing / ray.length_squared()
+}
+
+fn Lamp.reading(self, beam: Beam, face: Point) -> Reading {
+  off_axis = @off_axis(face)
+  lux = beam.lux(face - @at, off_axis)
   if off_axis <= beam.half_angle { Reading { lux } } else { Reading { spill: lux } }
 }
 
 pub fn measure(setup: Setup, beam: Beam, lamps: [Lamp], face: Point) -> Reading {
-  if are_faces_hidden(setup) { Reading {} } else { add_up(beam, lamps, face) }
+  if are_faces_hidden(setup) { return Reading {} }
+  add_up(beam, lamps, face).at_brightness(setup.company)
 }
 
 fn add_up(beam: Beam, lamps: [Lamp], face: Point) -> Reading {
@@ -97,6 +108,10 @@ pub fn least_between(
   right: Point,
 ) -> Reading {
   if are_faces_hidden(setup) { return Reading {} }
+  add_up_least(beam, lamps, left, right).at_brightness(setup.company)
+}
+
+fn add_up_least(beam: Beam, lamps: [Lamp], left: Point, right: Point) -> Reading {
   edge_cosine = beam.half_angle.cos()
   var least = Reading {}
   for lamp in lamps {

@@ -15,12 +15,12 @@ fn reading_at(setup: Setup, x: F64) -> Reading {
 
 test "a narrow beam's peak matches the closed formula for a bell curve" {
   // 5000 lm × ln 2 / (π × (5° in radians)²)
-  peak = Beam.of(Company { beam_angle: 10, lumens: 5000 }).peak_candela
+  peak = Beam.of(Company { beam_angle: 10 }).peak * 5000.0
   expect peak.is_near(144_862.0, 400.0)
 }
 
 test "light falls with the square of the throw, and with the slant on the face" {
-  peak = Beam.of(steep.company).peak_candela
+  peak = Beam.of(steep.company).peak * 5000.0
   expect reading_at(steep, 0.0).lux.is_near(peak / 25.0 * 0.8, 0.001)
   expect straight_lamp(steep).tilt().to_degrees().is_near(36.87, 0.01)
 }

@@ -92,7 +92,8 @@ view Stage(setup: Setup, camera: Camera) {
 
 // How bright to draw a lamp, from 0 to 1. An eye adapts, so this grows more slowly than the lux.
 fn strength(plan: Plan, throw: Throw) -> F64 {
-  lux = plan.beam().peak_candela / (throw.lamp.aim - throw.lamp.at).length_squared()
+  candela = plan.beam().peak * F64(plan.setup.company.lumens)
+  lux = candela / (throw.lamp.aim - throw.lamp.at).length_squared()
   lux / (lux + 90.0)
 }
 
