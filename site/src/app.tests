@@ -241,10 +241,10 @@ test "a lamp stays in its box if putting it up would leave more dark" {
   company = Company { lamps: 6, stands: 2, beam_angle: 35, lumens: 4000, lux_needed: 200 }
   hall = Hall { stage_width: 1300, stand_height: 450, distance: 350, amps: 20 }
   tab = open_hall(Setup { company, hall }, :huddle)
-  expect verdict(tab)[0] == "0.68 m of the stage stays dark"
+  expect verdict(tab)[0] == "0.50 m of the stage stays dark"
   enter(tab, "Lamps owned", "7")
   expect verdict(tab) == [
-    "0.68 m of the stage stays dark",
+    "0.50 m of the stage stays dark",
     "Covering it takes 9 lamps, but you own only 7. Leaving out 1 lamp lights more of it.",
   ]
   expect tab.is_visible("6 lamps on 2 stands")

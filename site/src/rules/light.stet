@@ -51,6 +51,12 @@ pub fn Lamp.off_axis(self, point: Point) -> F64 {
   @axis.dot((point - @at).normalize_or_zero()).clamp(-1.0, 1.0).acos()
 }
 
+// The x at which a ray meets the actors' line, if it's this many radians to the right of the axis.
+pub fn Lamp.lands_at(self, setup: Setup, angle: F64) -> F64 {
+  reach = space.reach(setup)
+  @at.x + reach * ((@aim.x - @at.x).atan2(reach) + angle).tan()
+}
+
 // Lamps that are lower than the stage can't shine through its front. They're all at one height and
 // distance, so it hides the faces from all of them or from none.
 pub fn are_faces_hidden(setup: Setup) -> Bool {
@@ -122,6 +128,30 @@ fn add_up_least(beam: Beam, lamps: [Lamp], left: Point, right: Point) -> Reading
   }
 
   least
+}
+
+// A lamp that may stand anywhere from `left` to `right`, and be turned as far as either.
+pub data Sweep { left: Lamp, right: Lamp }
+
+// Wherever the lamps are in their sweeps, this face gets no more than this.
+pub fn most_from(setup: Setup, beam: Beam, sweeps: [Sweep], face: Point) -> Reading {
+  if are_faces_hidden(setup) { return Reading {} }
+  add_up_most(beam, sweeps, face).at_brightness(setup.company)
+}
+
+fn add_up_most(beam: Beam, sweeps: [Sweep], face: Point) -> Reading {
+  edge_cosine = beam.half_angle.cos()
+  var most = Reading {}
+  for Sweep { left, right } in sweeps {
+    can_aim_at_it = left.aim.x <= face.x <= right.aim.x
+    nearer = if face.x < left.aim.x { left } else { right }
+    if can_aim_at_it or nearer.points_near(face, edge_cosine) {
+      closest = Point { ..left.at, x: min(max(face.x, left.at.x), right.at.x) }
+      most.lux += beam.lux(face - closest, if can_aim_at_it { 0.0 } else { nearer.off_axis(face) })
+    }
+  }
+
+  most
 }
 
 // Whether the angle between the lamp's axis and the point is at most the one with this cosine.

@@ -213,7 +213,11 @@ fn short_trial(setup: Setup, count: LampCount, shortage: Shortage) -> Trial? {
 
 // The search passes runs of spots without reading them, so the readings have the last word.
 fn middle_trial(setup: Setup, count: LampCount) -> Trial? {
-  try_gapless(setup, count, try search.middle_span(setup, count))
+  trial = try try_gapless(setup, count, try search.middle_span(setup, count))
+
+  // If a middle lit the ends too, the search for a covering span would have found it. That's only
+  // tested, so it's checked here, and the plan can't disagree with the lamps that it says it takes.
+  if search.covers(setup, trial.layout.lamps(setup)) { none } else { trial }
 }
 
 fn try_gapless(setup: Setup, count: LampCount, span: Int) -> Trial? {

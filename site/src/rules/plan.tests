@@ -122,34 +122,55 @@ fn has_gap_inside(is_lit: [Bool]) -> Bool {
   is_lit[first..first + is_lit.count(lit => lit)].has(false)
 }
 
-// Equal shares, and each whole centimeter of spacing until the outer lamps are at the stage's ends.
+// The span for each whole centimeter of spacing, until the outer lamps are at the stage's ends.
 fn plain_spans(setup: Setup, count: LampCount) -> List<Int> {
   width = setup.hall.stage_width
-  var spans: List<Int> = [width]
-  for spacing in 0..=width {
-    if count > 1 and spacing * (count - 1) <= width { spans.push(spacing * count) }
-  }
-
-  spans.filter(span => plain_has_room(setup, count, span))
+  List
+    .filled_by(if count > 1 { width + 1 } else { 1 }, spacing => Int(spacing))
+    .filter(spacing => spacing * (count - 1) <= width)
+    .map(spacing => spacing * count)
 }
 
-// What stays dark with just these lamps and stands, reading every spot of every span. It's none if
-// they can't be put up in the chosen way.
-fn plain_try(setup: Setup, count: LampCount, stands: StandCount, shortage: Shortage) -> Int? {
-  var trial = setup
-  trial.company.stands = stands
-  plain_spans(trial, count)
-    .filter_map(span => {
-      is_lit = plain_lit(trial, count, span)
-      dark = Int(is_lit.count(lit => not lit))
-      is_as_chosen = match shortage {
-        :spread => span == setup.hall.stage_width
-        :huddle => not has_gap_inside(is_lit)
-      }
+// Whether the stands have room, and each spot but for the margins is lit.
+fn plain_lights(setup: Setup, count: LampCount, span: Int, margin: Int) -> Bool {
+  (beam, lamps) = (Beam.of(setup.company), rig.arrange(setup, count, span))
+  for spot in margin..setup.hall.stage_width - margin {
+    if not search.reading_at(setup, beam, lamps, spot).is_lit(setup.company) { return false }
+  }
 
-      if dark == 0 or is_as_chosen { dark } else { none }
-    })
-    .min()
+  plain_has_room(setup, count, span)
+}
+
+fn plain_covers(setup: Setup, count: LampCount) -> Bool {
+  plain_lights(setup, count, setup.hall.stage_width, 0)
+    or plain_spans(setup, count).any(span => plain_lights(setup, count, span, 0))
+}
+
+// The widest of the spans that light furthest to both sides of the center.
+fn plain_middle(setup: Setup, count: LampCount) -> Int? {
+  var best: Int? = none, margin: Int = setup.hall.stage_width / 2
+  for span in plain_spans(setup, count).reversed() {
+    while margin > 0 and plain_lights(setup, count, span, margin - 1) {
+      best = span
+      margin -= 1
+    }
+  }
+
+  best
+}
+
+// What stays dark with just these lamps and stands, and just this choice. It's none if they can't
+// be put up that way.
+fn plain_try(setup: Setup, count: LampCount, shortage: Shortage) -> Int? {
+  var spans: List<Int> = [setup.hall.stage_width]
+  if shortage == :huddle and plain_middle(setup, count) is some(span) { spans.insert(0, span) }
+  for span in spans {
+    is_lit = plain_lit(setup, count, span)
+    if shortage == :huddle and has_gap_inside(is_lit) { continue }
+    if plain_has_room(setup, count, span) { return is_lit.count(lit => not lit) }
+  }
+
+  none
 }
 
 // The lamps and stands of each plan that covers, with no lamp to spare, on some number of stands.
@@ -157,7 +178,7 @@ fn plain_covering(setup: Setup, most: LampCount) -> List<(Int, Int)> {
   var found = List<(Int, Int)>()
   for stands in 1..=setup.company.stands {
     for count in 1..=most {
-      if plain_try(setup, count, stands, :spread) == 0 {
+      if plain_covers(setup.on_stands(stands), count) {
         found.push((count, min(count, stands)))
         break
       }
@@ -180,7 +201,7 @@ fn expect_plain_choice(setup: Setup, shortage: Shortage) {
   var tries = List<(Int, Int, Int)>()
   for count in 1..=allowed {
     for stands in 1..=setup.company.stands {
-      dark = plain_try(setup, count, stands, shortage) else continue
+      dark = plain_try(setup.on_stands(stands), count, shortage) else continue
       tries.push((dark, count, min(count, stands)))
     }
   }
@@ -202,7 +223,7 @@ test "the lamps and stands are those that a plain model chooses" (
 test "the plain model agrees on leaving a lamp in its box" {
   (company, wide, shortage) = each(
     (
-      Company { lamps: 5, stands: 2, beam_angle: 50, lumens: 3000, lux_needed: 100 },
+      Company { lamps: 5, stands: 2, beam_angle: 50, lumens: 3200, lux_needed: 100 },
       Hall { stage_width: 1150, distance: 350 },
       Shortage.huddle,
     ),
@@ -217,7 +238,7 @@ test "the plain model agrees on leaving a lamp in its box" {
   expect_plain_choice(Setup { company, hall: wide }, shortage)
 }
 
-test "the plain model agrees around the brightness at which only lighting the middle covers" {
+test "the plain model agrees around the brightness at which only a few spacings cover" {
   school = Hall { stage_width: 900, stand_height: 330, distance: 400, actors_depth: 120 }
   company = Company { lumens: each(1700, 1800, 1900, 2000, 2100, 2200) }
   expect_plain_choice(Setup { company, hall: school }, each(Shortage.spread, Shortage.huddle))
@@ -270,30 +291,26 @@ test "bright lamps light a middle as wide as their beams side by side" (
   expect F64(Int(right.from) - left.to).is_near(expected, F64(luck(lamps)))
 }
 
-// This tries each margin in turn, where the page goes by halves. Other spacings can do better.
-test "the page's spreads light no wider middle without a gap" (likely: Likely) {
+test "no spacing lights a wider stretch around the center without a gap" (likely: Likely) {
   set_time_limit(5m)
   var setup = likely.setup()
   setup.hall.stage_width += 400
-  (count, width) = (setup.lamps_allowed(), setup.hall.stage_width)
+  count = setup.lamps_allowed()
   dark = Plan(setup, shortage: :huddle).dark_length()
-  beam = Beam.of(setup.company)
+  if dark == 0 { return }
   for stands in 1..=min(count, setup.company.stands) {
-    for margin in 0..(dark - luck(count)) / 2 {
-      middle = width - 2 * margin
-      for quarters in 0..=4 {
-        span = middle + middle / max(count - 1, 1) * quarters / 4
-        if not plain_has_room(setup.on_stands(stands), count, span) { continue }
-        lamps = rig.arrange(setup.on_stands(stands), count, span)
-        var spot = margin
-        while spot < width - margin and search.reading_at(setup, beam, lamps, spot).lux >= 150.0 {
-          spot += 1
-        }
-
-        expect spot < width - margin
-      }
+    trial = setup.on_stands(stands)
+    for span in plain_spans(trial, count) {
+      expect not plain_lights(trial, count, span, (dark - 1) / 2)
+        or has_gap_inside(plain_lit(trial, count, span))
     }
   }
+}
+
+test "equal shares are kept where they cover, though other spacings would too" {
+  plan = plan_for(Company {}, width: 700)
+  expect plan.stands().map(x => space.on_tape(plan.setup, x)) == [117, 350, 583]
+  expect plain_lights(plan.setup, 3, 750, 0)
 }
 
 test "owning the lamps said to be needed covers, but not one fewer" (

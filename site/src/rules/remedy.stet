@@ -1,7 +1,5 @@
 // Looks for one change, with the lamps at hand, that would cover a stage.
-import ./light { Beam }
-import ./plan { Plan }
-import ./search
+import ./plan { Plan, has_enough_lamps }
 import ./setting { Setting }
 import ./setup { Setup }
 
@@ -37,7 +35,7 @@ fn smallest_change(setup: Setup, setting: Setting, step: Int) -> Remedy? {
     remedy.setting == setting and setting.least <= remedy.amount <= setting.most
   }
 
-  claim if result is some(remedy) { is_enough(remedy.applied_to(setup)) }
+  claim if result is some(remedy) { has_enough_lamps(remedy.applied_to(setup)) }
 
   now = setting.get(setup)
   amounts = List
@@ -46,25 +44,8 @@ fn smallest_change(setup: Setup, setting: Setting, step: Int) -> Remedy? {
     .sorted_by(amount => (amount - now).abs())
   for amount in amounts {
     remedy = Remedy { setting, amount }
-    if is_enough(remedy.applied_to(setup)) { return remedy }
+    if has_enough_lamps(remedy.applied_to(setup)) { return remedy }
   }
 
   none
-}
-
-fn is_enough(setup: Setup) -> Bool {
-  claim if result { Plan(setup).is_covered() }
-
-  beam = Beam.of(setup.company)
-  margin = setup.hall.stage_width / 16
-  for count in 1..=setup.lamps_allowed() {
-    for stands in 1..=min(count, setup.company.stands) {
-      // Most changes are far from enough, and the full search takes ten times as long as this. So
-      // it's skipped if the lamps can't even light the stage without its ends.
-      if search.spread_span(setup.on_stands(stands), beam, count, margin) is none { continue }
-      if search.can_cover(setup, count, stands) { return true }
-    }
-  }
-
-  false
 }

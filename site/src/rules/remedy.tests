@@ -11,7 +11,7 @@ test "each remedy is the smallest round change that closes the gaps" {
     == [Remedy { setting: :distance, amount: 550 }, Remedy { setting: :beam_angle, amount: 45 }]
 }
 
-test "a change is offered even if only lighting the middle then covers" {
+test "a change is offered even if only a few spacings then cover" {
   school = Hall { stage_width: 900, stand_height: 330, distance: 400, actors_depth: 120 }
   setup = Setup { company: Company { lumens: 2000, beam_angle: 32 }, hall: school }
   expect not Plan(setup).is_covered()
@@ -28,11 +28,12 @@ test "nothing helps without a lamp" {
 
 type FewLamps = Int where 0 <= it <= 6
 
-test "skipping hopeless changes loses none that would cover" (entered: Setup, lamps: FewLamps) {
+test "a beam angle is offered whenever a round one would cover" (entered: Setup, lamps: FewLamps) {
   var setup = entered
   setup.company.lamps = lamps
-  for angle in 5..=120 by 5 {
-    setup.company.beam_angle = angle
-    expect is_enough(setup) == plan.has_enough_lamps(setup)
-  }
+  others =
+    List.filled_by(24, index => 5 * index + 5).filter(angle => angle != setup.company.beam_angle)
+  expect remedies(setup).any(remedy => remedy.setting == :beam_angle) == others.any(
+    amount => has_enough_lamps(Remedy { setting: :beam_angle, amount }.applied_to(setup))
+  )
 }

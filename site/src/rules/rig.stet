@@ -1,5 +1,5 @@
 // Where a given number of lamps stand, and where they point.
-import ./light { Lamp }
+import ./light { Lamp, Sweep }
 import ./setup { LampCount, Setup, StandCount }
 import ./space
 
@@ -94,6 +94,25 @@ pub fn arrange(setup: Setup, count: LampCount, span: Int) -> List<Lamp> {
       space.face_at(setup, rounded_x(setup, place + offset * 100.0)),
     )
   })
+}
+
+// Where each lamp can be at the spans from `narrow` to `wide`. As the span grows, a stand only
+// moves one way and a lamp only turns one way, but for the centimeter that rounding can add to a
+// turn.
+pub fn sweeps(setup: Setup, count: LampCount, narrow: Int, wide: Int) -> List<Sweep> {
+  (starts, ends) = (arrange(setup, count, narrow), arrange(setup, count, wide))
+  List.filled_by(count, index => {
+    (start, end) = (starts[index], ends[index])
+    (start_offset, end_offset) = (start.aim.x - start.at.x, end.aim.x - end.at.x)
+    Sweep {
+      left: moved(setup, start, min(start.at.x, end.at.x), min(start_offset, end_offset) - 0.01),
+      right: moved(setup, start, max(start.at.x, end.at.x), max(start_offset, end_offset) + 0.01),
+    }
+  })
+}
+
+fn moved(setup: Setup, lamp: Lamp, x: F64, offset: F64) -> Lamp {
+  Lamp(lamp.stand, space.stand_top(setup, x), space.face_at(setup, x + offset))
 }
 
 // The sheet gives whole centimeters, so that's where a lamp is put, and where it's judged.

@@ -1,12 +1,13 @@
 // Looks for arrangements that leave no dark gap.
-import ./light { Beam, Lamp, Reading }
+import ./light { Beam, Lamp, Reading, Sweep }
 import ./rig { Layout }
 import ./setup { LampCount, Setup, StandCount, most_lamps }
 import ./space
 
 part search_proofs
 
-const spread_steps = 4
+// Each lamp's share of a span, in centimeters. It's never wider than the widest stage.
+type Spacing = Int where 0 <= it <= 2400
 
 pub fn reading_at(setup: Setup, beam: Beam, lamps: [Lamp], spot: Int) -> Reading {
   light.measure(setup, beam, lamps, space.face_at(setup, space.spot_x(setup, spot)))
@@ -31,6 +32,9 @@ pub fn covers(setup: Setup, lamps: [Lamp]) -> Bool {
 fn are_lit(setup: Setup, beam: Beam, lamps: [Lamp], first: Size, last: Size) -> Bool {
   require first <= last < setup.hall.stage_width
   decreases last - first
+  claim result or any spot in first..=last {
+    not reading_at(setup, beam, lamps, spot).is_lit(setup.company)
+  }
 
   if first == last {
     return reading_at(setup, beam, lamps, first).is_lit(setup.company)
@@ -43,29 +47,86 @@ fn are_lit(setup: Setup, beam: Beam, lamps: [Lamp], first: Size, last: Size) -> 
   are_lit(setup, beam, lamps, first, middle) and are_lit(setup, beam, lamps, middle + 1, last)
 }
 
-// Finds a span for `rig.arrange` at which `count` lamps light the line, apart from the margins.
-// Equal shares come first. But the ends of the line have no neighbor to help light them, so it then
-// tries moving the lamps apart, until the outer ones are at the very ends.
-pub fn spread_span(setup: Setup, beam: Beam, count: LampCount, margin: Size) -> Int? {
+// Whether `count` lamps can be rigged at this span, and light the line apart from the margins.
+fn lights(setup: Setup, beam: Beam, count: LampCount, margin: Size, span: Int) -> Bool {
   require 2 * margin < setup.hall.stage_width
 
-  stands = setup.stands_for(count)
-  narrowest = if stands > 1 { rig.least_gap * stands } else { 0 }
-  width = max(setup.hall.stage_width - 2 * margin, narrowest)
-  slack = if count > 1 { width / (count - 1) } else { 0 }
-  last = setup.hall.stage_width - 1 - margin
-  for step in 0..=spread_steps {
-    span = width + slack * step / spread_steps
-    lamps = rig.arrange(setup, count, span)
-    if not rig.has_room(setup, lamps) { continue }
+  lamps = rig.arrange(setup, count, span)
+  rig.has_room(setup, lamps)
+    and are_lit(setup, beam, lamps, margin, setup.hall.stage_width - 1 - margin)
+    and (margin > 0 or covers(setup, lamps))
+}
 
-    // Most tries leave an end dark, and one reading shows that.
-    if are_lit(setup, beam, lamps, margin, margin) and are_lit(setup, beam, lamps, margin, last) {
-      return span
-    }
+// This is only false if `lights` is, at every span from `narrow` to `wide`.
+fn may_light(
+  setup: Setup,
+  beam: Beam,
+  count: LampCount,
+  margin: Size,
+  narrow: Int,
+  wide: Int,
+) -> Bool {
+  if not rig.has_room(setup, rig.arrange(setup, count, wide)) { return false }
+  sweeps = rig.sweeps(setup, count, narrow, wide)
+  weak_spots(setup, beam, sweeps, margin).all(spot => {
+    face = space.face_at(setup, space.spot_x(setup, spot))
+    light.most_from(setup, beam, sweeps, face).is_lit(setup.company)
+  })
+}
+
+// The spots that are likeliest to be dark: the two ends, those that a beam just fails to reach, and
+// those halfway from one aim to the next.
+fn weak_spots(setup: Setup, beam: Beam, sweeps: [Sweep], margin: Size) -> List<Int> {
+  last = setup.hall.stage_width - 1 - margin
+  var spots: List<Int> = [margin, last]
+  for Sweep { left, right } in sweeps {
+    from = space.on_tape(setup, left.lands_at(setup, -beam.half_angle))
+    to = space.on_tape(setup, right.lands_at(setup, beam.half_angle))
+    if margin < from <= last { spots.push(from - 1) }
+    if margin < to <= last { spots.push(to) }
   }
 
-  none
+  for index in 1..sweeps.size {
+    halfway = space.on_tape(setup, (sweeps[index - 1].right.aim.x + sweeps[index].left.aim.x) / 2.0)
+    if margin < halfway < last { spots.push(halfway) }
+  }
+
+  spots
+}
+
+// Finds a spacing from `least` to `most` that lights the line apart from the margins. It goes by
+// halves, so as to rule out many at a time, and first tries the half that's nearer to `wanted`.
+fn find_spacing(
+  setup: Setup,
+  beam: Beam,
+  count: LampCount,
+  margin: Size,
+  wanted: Spacing,
+  least: Spacing,
+  most: Spacing,
+) -> Spacing? {
+  require 2 * margin < setup.hall.stage_width, least <= most
+  decreases most - least
+  claim if result is some(spacing) { lights(setup, beam, count, margin, spacing * count) }
+
+  if least == most {
+    return if lights(setup, beam, count, margin, least * count) { least } else { none }
+  }
+
+  if not may_light(setup, beam, count, margin, least * count, most * count) { return none }
+  middle = (least + most) / 2
+  if wanted <= middle {
+    find_spacing(setup, beam, count, margin, wanted, least, middle)
+      else find_spacing(setup, beam, count, margin, wanted, middle + 1, most)
+  } else {
+    find_spacing(setup, beam, count, margin, wanted, middle + 1, most)
+      else find_spacing(setup, beam, count, margin, wanted, least, middle)
+  }
+}
+
+// At this spacing, the outer lamps' shares are centered on the very ends of the stage.
+fn widest_spacing(setup: Setup, count: LampCount) -> Spacing {
+  if count > 1 { setup.hall.stage_width / (count - 1) } else { 0 }
 }
 
 // Finds the span that lights a wide stretch in the middle without a gap. It narrows down the dark
@@ -87,25 +148,27 @@ fn narrow_margin(
 
   if enough - too_small == 1 { return none }
   margin = (too_small + enough) / 2
-  span = spread_span(setup, beam, count, margin)
+  widest = widest_spacing(setup, count)
+  spacing = find_spacing(setup, beam, count, margin, widest, 0, widest)
     else return narrow_margin(setup, beam, count, margin, enough)
-  narrow_margin(setup, beam, count, too_small, margin) else span
+  narrow_margin(setup, beam, count, too_small, margin) else (spacing * count)
 }
 
-// Finds a span at which `count` lamps cover the whole stage. It tries every span that a plan falls
-// back on with too few lamps, since lighting the middle sometimes lights the ends too.
+// Finds a span at which `count` lamps cover the whole stage. Equal shares come first.
 pub fn covering_span(setup: Setup, count: LampCount) -> Int? {
   claim if result is some(span) { covers(setup, rig.arrange(setup, count, span)) }
   claim if result is some(span) { rig.has_room(setup, rig.arrange(setup, count, span)) }
 
-  if_covering(setup, count, setup.hall.stage_width)
-    else if_covering(setup, count, spread_span(setup, Beam.of(setup.company), count, 0))
-    else if_covering(setup, count, middle_span(setup, count))
-}
+  spec equal_shares = rig.arrange(setup, count, setup.hall.stage_width)
+  claim if rig.has_room(setup, equal_shares) and covers(setup, equal_shares) {
+    result == setup.hall.stage_width
+  }
 
-fn if_covering(setup: Setup, count: LampCount, span: Int?) -> Int? {
-  lamps = rig.arrange(setup, count, try span)
-  if rig.has_room(setup, lamps) and covers(setup, lamps) { span } else { none }
+  (beam, width) = (Beam.of(setup.company), setup.hall.stage_width)
+  if lights(setup, beam, count, 0, width) { return width }
+  (equal, widest) = (width / max(count, 1), widest_spacing(setup, count))
+  spacing = try find_spacing(setup, beam, count, 0, equal, 0, widest)
+  spacing * count
 }
 
 pub fn can_cover(setup: Setup, count: LampCount, stands: StandCount) -> Bool {

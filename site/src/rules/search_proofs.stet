@@ -21,7 +21,8 @@ proof fn covering_ignores_limits(setup: Setup, other: Setup, count: LampCount) {
   claim identical(covering_span(setup, count), covering_span(other, count))
 
   rigs_ignore_limits(setup, other, count)
-  spread_ignores_limits(setup, other, Beam.of(setup.company), count, 0)
+  (equal, widest) = (setup.hall.stage_width / max(count, 1), widest_spacing(setup, count))
+  spacing_ignores_limits(setup, other, Beam.of(setup.company), count, 0, equal, 0, widest)
 }
 
 // Nor does the middle that's found, or where the lamps go for a span.
@@ -52,34 +53,67 @@ proof fn halving_ignores_limits(
 
   if enough - too_small > 1 {
     margin = (too_small + enough) / 2
-    spread_ignores_limits(setup, other, beam, count, margin)
+    widest = widest_spacing(setup, count)
+    spacing_ignores_limits(setup, other, beam, count, margin, widest, 0, widest)
     halving_ignores_limits(setup, other, beam, count, too_small, margin)
     halving_ignores_limits(setup, other, beam, count, margin, enough)
   }
 }
 
-proof fn spread_ignores_limits(
+proof fn spacing_ignores_limits(
   setup: Setup,
   other: Setup,
   beam: Beam,
   count: LampCount,
   margin: Size,
+  wanted: Spacing,
+  least: Spacing,
+  most: Spacing,
+) {
+  require setup.differs_only_in_limits(other), 2 * margin < setup.hall.stage_width, least <= most
+  decreases most - least
+  claim find_spacing(setup, beam, count, margin, wanted, least, most)
+    == find_spacing(other, beam, count, margin, wanted, least, most)
+
+  if least == most {
+    lights_ignores_limits(setup, other, beam, count, margin, least * count)
+  } else {
+    middle = (least + most) / 2
+    sweeping_ignores_limits(setup, other, beam, count, margin, least * count, most * count)
+    spacing_ignores_limits(setup, other, beam, count, margin, wanted, least, middle)
+    spacing_ignores_limits(setup, other, beam, count, margin, wanted, middle + 1, most)
+  }
+}
+
+proof fn sweeping_ignores_limits(
+  setup: Setup,
+  other: Setup,
+  beam: Beam,
+  count: LampCount,
+  margin: Size,
+  narrow: Int,
+  wide: Int,
+) {
+  require setup.differs_only_in_limits(other)
+  claim may_light(setup, beam, count, margin, narrow, wide)
+    == may_light(other, beam, count, margin, narrow, wide)
+}
+
+proof fn lights_ignores_limits(
+  setup: Setup,
+  other: Setup,
+  beam: Beam,
+  count: LampCount,
+  margin: Size,
+  span: Int,
 ) {
   require setup.differs_only_in_limits(other), 2 * margin < setup.hall.stage_width
-  claim identical(spread_span(setup, beam, count, margin), spread_span(other, beam, count, margin))
+  claim lights(setup, beam, count, margin, span) == lights(other, beam, count, margin, span)
 
-  prove every span: Int {
-    identical(rig.arrange(setup, count, span), rig.arrange(other, count, span))
-  }
+  prove identical(rig.arrange(setup, count, span), rig.arrange(other, count, span))
 
-  prove every span: Int {
-    every last in margin..setup.hall.stage_width {
-      are_lit(setup, beam, rig.arrange(setup, count, span), margin, last)
-        == are_lit(other, beam, rig.arrange(setup, count, span), margin, last)
-    }
-  } by {
-    runs_ignore_limits(setup, other, beam, rig.arrange(setup, count, span), margin, last)
-  }
+  last = setup.hall.stage_width - 1 - margin
+  runs_ignore_limits(setup, other, beam, rig.arrange(setup, count, span), margin, last)
 }
 
 proof fn runs_ignore_limits(
