@@ -1,6 +1,6 @@
 import json
 import test_tabs { css, open_tab, role }
-import ./helpers { Likely, enter, open_hall, open_steep_hall, open_yeoville, verdict }
+import ./helpers { Likely, choose, enter, open_hall, open_steep_hall, open_yeoville, verdict }
 import ./read_back { expect_shown, expect_stands_apart, listed_dark }
 import ./rules/plan { Plan, Shortage }
 import ./rules/setup { Company, Hall, Setup }
@@ -37,7 +37,7 @@ test "the verdict names each limit that's in the way" {
 test "the verdict says when no number of lamps would help" {
   tab = open_steep_hall()
   enter(tab, "Brightness", "100")
-  expect verdict(tab)[1] == "Even 24 lamps wouldn’t cover it from here."
+  expect verdict(tab)[1] == "On 4 stands, even 24 lamps wouldn’t cover it from here."
   enter(tab, "Stand height", "0.2")
   enter(tab, "Stage height", "1.5")
   enter(tab, "Front edge to actors", "4")
@@ -220,7 +220,8 @@ test "if it's all dark on any number of stands, they all go up" {
   tab = open_tab("/")
   enter(tab, "Brightness", "100")
   tab.click(each("Spread evenly", "Light the middle"))
-  expect verdict(tab) == ["The whole stage is dark", "Even 24 lamps wouldn’t cover it from here."]
+  expect verdict(tab)
+    == ["The whole stage is dark", "On 4 stands, even 24 lamps wouldn’t cover it from here."]
   expect tab.is_visible("4 lamps on 4 stands")
 }
 
@@ -291,4 +292,33 @@ test "the middle is lit at the spacing that reaches furthest" {
   tab.click("Light the middle")
   [left, right] = listed_dark(tab) else panic("just the two ends are dark")
   expect left.0 == 0.0 and right.1 == 1200.0 and right.0 - left.1 >= 1040.0
+}
+
+test "a company that's short of stands is told so, and not that its lamps are at fault" {
+  tab = open_yeoville([
+    ("Stage width", "13.5"), ("Stand height", "3"), ("Distance to the stage", "2"),
+    ("Front edge to actors", "1.5"), ("Beam angle", "60"), ("Brightness", "4500"),
+    ("Stands owned", "1"),
+  ])
+
+  expect verdict(tab)[1]
+    == "On 1 stand, even 24 lamps wouldn’t cover it from here. Your lamps would cover it on 4 stands."
+  enter(tab, "Stands owned", "4")
+  expect verdict(tab)[0] == "4 lamps cover the stage"
+}
+
+test "if it's short of stands, the fewest that would do are given, but not used" {
+  tab = open_yeoville([("Brightness", "2500"), ("Stands owned", "1")])
+  expect verdict(tab)[1].ends_with(". Your lamps would cover it on 2 stands.")
+  expect tab.is_visible("4 lamps on 1 stand")
+  enter(tab, "Brightness", "100")
+  expect verdict(tab)[1] == "On 1 stand, even 24 lamps wouldn’t cover it from here."
+}
+
+test "the sample halls' stands are at equal shares" {
+  tab = open_tab("/")
+  places = css(".sheet tbody td:nth-child(3)")
+  expect tab.texts(places) == ["1.13 m", "3.38 m", "5.63 m", "7.88 m"]
+  choose(tab, "Melville church")
+  expect tab.texts(places) == ["1.08 m", "3.25 m", "5.42 m"]
 }
