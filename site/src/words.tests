@@ -1,4 +1,6 @@
+import ./helpers { Likely }
 import ./rules/outline
+import ./rules/plan { Shortage }
 import ./rules/setup { Company, Hall }
 
 // Low stands and wide beams often light the hall's floor, and pass over the stage's.
@@ -22,4 +24,23 @@ test "ovals are said to be cut off by the wall just when each one runs up to it"
   })
 
   expect ovals(scene).ends_with("cut off by the wall") == reach_wall
+}
+
+test "more stands are named just when they'd cover the stage, and it's the fewest" (
+  likely: Likely,
+  shortage: Shortage,
+) {
+  set_time_limit(5m)
+  var setup = likely.setup()
+  setup.hall.stage_width += 200
+
+  // No likely company has lamps for a sixth stand.
+  plans = List.filled_by(6, index => Plan(setup.on_stands(index + 1), shortage: shortage))
+  for plan in plans {
+    if not plan.is_covered() and plans.find_where(other => other.is_covered()) is some(index) {
+      expect reason(plan).ends_with(". Your lamps would cover it on {index + 1} stands.")
+    } else {
+      expect not reason(plan).contains("Your lamps")
+    }
+  }
 }
