@@ -2,6 +2,7 @@
 import ./rules/light
 import ./rules/plan { Plan }
 import ./rules/scene { Scene }
+import ./rules/search
 import ./rules/setup { Setup, most_lamps }
 import ./rules/space
 import ./rules/stretch { Stretch }
@@ -22,6 +23,7 @@ pub fn between(least: F64, most: F64) -> Text {
 pub fn lux(amount: F64) -> Text { "{amount.floor().to_int_clamped().with_commas()} lux" }
 
 pub fn lamps(count: Int) -> Text { count.with_noun("lamp", "lamps") }
+pub fn stands(count: Int) -> Text { count.with_noun("stand", "stands") }
 
 pub fn lamp_numbers(plan: Plan, stand: Int) -> Text {
   first = plan.lamps.count(lamp => lamp.stand < stand) + 1
@@ -56,13 +58,23 @@ pub fn reason(plan: Plan) -> Text {
     return "The front of the stage hides the faces from lamps this low."
   }
 
+  var sentences: List<Text> = [shortfall(plan)]
   spare = plan.setup.lamps_allowed() - plan.lamps.size
-  if spare == 0 { return shortfall(plan) }
-  "{shortfall(plan)} Leaving out {lamps(spare)} lights more of it."
+  if spare > 0 {
+    sentences.push("Leaving out {lamps(spare)} lights more of it.")
+  }
+
+  if search.stands_needed(plan.setup) is some(fewest) {
+    sentences.push("Your lamps would cover it on {stands(fewest)}.")
+  }
+
+  sentences.join(" ")
 }
 
 fn shortfall(plan: Plan) -> Text {
-  needed = plan.needed else return "Even {most_lamps} lamps wouldn’t cover it from here."
+  owned = stands(plan.setup.company.stands)
+  needed =
+    plan.needed else return "On {owned}, even {most_lamps} lamps wouldn’t cover it from here."
   "Covering it takes {lamps(needed)}, but {limits(plan.setup, needed).join(" and ")}."
 }
 

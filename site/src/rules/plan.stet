@@ -160,6 +160,14 @@ pub proof fn the_lamps_needed_are_enough(
   search.lamps_needed_ignores_limits(setup, changed)
 }
 
+// "Your lamps would cover it on N stands" is true, and no fewer would do. If it isn't said, no
+// number of stands would.
+pub proof fn the_stands_needed_are_enough(setup: Setup, owned: StandCount, shortage: Shortage) {
+  require not Plan(setup, shortage: shortage).is_covered()
+  claim Plan(setup.on_stands(owned), shortage: shortage).is_covered()
+    == (search.stands_needed(setup) is some(fewest) and fewest <= owned)
+}
+
 // Whether the plan would cover the stage, without working it all out.
 pub fn has_enough_lamps(setup: Setup) -> Bool {
   claim every shortage: Shortage { result == Plan(setup, shortage: shortage).is_covered() }

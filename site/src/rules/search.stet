@@ -196,6 +196,24 @@ pub fn lamps_needed(setup: Setup, most: LampCount = most_lamps) -> LampCount? {
   none
 }
 
+// For a stage that the lamps allowed can't cover, the fewest stands that would let them.
+pub fn stands_needed(setup: Setup) -> StandCount? {
+  claim if covering_layout(setup) is none {
+    every owned: StandCount {
+      (covering_layout(setup.on_stands(owned)) is not none)
+        == (result is some(fewest) and fewest <= owned)
+    }
+  }
+
+  for stands in setup.company.stands + 1..=setup.lamps_allowed() {
+    for count in stands..=setup.lamps_allowed() {
+      if can_cover(setup, count, stands) { return stands }
+    }
+  }
+
+  none
+}
+
 // Covers the stage with the lamps allowed. More stands give more even light, so one stays in the
 // van only if no layout covers with it at hand. But no lamp goes up just to fill a stand.
 pub fn covering_layout(setup: Setup) -> Layout? {

@@ -97,7 +97,7 @@ fn spacing(plan: Plan) -> Text {
 }
 
 fn stands(plan: Plan) -> Text {
-  "{words.lamps(plan.lamps.size)} on {plan.stands().size.with_noun("stand", "stands")}"
+  "{words.lamps(plan.lamps.size)} on {words.stands(plan.stands().size)}"
 }
 
 // A lamp that's turned to the side has further to throw, and so tilts less than the steepest.
