@@ -153,6 +153,28 @@ test "whatever a second tab does meanwhile, renaming a hall changes no other" (s
   expect saved_tour(first).venues == expected
 }
 
+test "an offered beam angle says that it's for every hall, and Undo puts it back" {
+  tab = open_tab("/")
+  choose(tab, "Orlando community center")
+  tab.click("35° beams")
+  expect verdict(tab)[0] == "4 lamps cover the stage"
+  expect tab.has_text(css(".toasts"), "The beams are now 35° in every hall.")
+  tab.click("Undo")
+  expect tab.value("Beam angle") == "30"
+}
+
+test "Undo puts an offered distance back in its own hall, after another has been opened" {
+  tab = open_tab("/")
+  choose(tab, "Orlando community center")
+  tab.click("stands 3.5 m away")
+  expect tab.has_text(css(".toasts"), "The stands are now 3.5 m away in Orlando community center.")
+  choose(tab, "Yeoville school")
+  tab.click("Undo")
+  expect tab.value("Distance to the stage") == "4.0"
+  choose(tab, "Orlando community center")
+  expect tab.value("Distance to the stage") == "2.5"
+}
+
 test "saved data that can't be right gives way to the samples" {
   tab = open_blank_tab()
   tab.store(

@@ -60,3 +60,14 @@ test "a covered stage has no gap when it's rigged to the sheet's figures" {
   expect verdict(tab)[0] == "4 lamps cover the stage" and tab.count(css(".gaps li")) == 0
   expect_dark_as_rigged(tab, saved_tour(tab).setup())
 }
+
+test "the sheet gives an offered beam angle with what else the plan rests on, on screen and on paper" {
+  tab = open_tab("/")
+  choose(tab, "Orlando community center")
+  tab.click("35° beams")
+  basis =
+    "This plan is for a stage 12.00 m wide, faces 1.50 m above it, and lamps of 35° and 5,000 lm."
+  expect tab.is_visible(basis) and tab.is_visible("Undo")
+  tab.set_printing(true)
+  expect tab.is_visible(basis) and not tab.is_visible("Undo")
+}
