@@ -65,6 +65,11 @@ fn expect_sheet(tab: BrowserTab, plan: Plan) {
       + "{in_meters(hall.actors_depth)} m behind"
   )
 
+  expect tab.texts(css(".sheet header p")).get(1)
+    == "This plan is for a stage {in_meters(hall.stage_width)} m wide, faces "
+      + "{in_meters(company.face_height)} m above it, and lamps of {company.beam_angle}° and "
+      + "{company.lumens.with_commas()} lm."
+
   if plan.lamps.is_empty() { return }
   cells = tab.texts(css(".sheet tbody td"))
   expect cells.size == 7 * plan.lamps.size

@@ -1,5 +1,5 @@
 import json
-import test_tabs { BrowserTab, css, open_blank_tab, open_tab, role }
+import test_tabs { BrowserTab, css, in_row, open_blank_tab, open_tab, role }
 import ../helpers { choose, enter, saved_tour, verdict }
 import ../rules/setup { Hall }
 import ../rules/tour { Venue }
@@ -173,6 +173,49 @@ test "Undo puts an offered distance back in its own hall, after another has been
   expect tab.value("Distance to the stage") == "4.0"
   choose(tab, "Orlando community center")
   expect tab.value("Distance to the stage") == "2.5"
+}
+
+// These can't be told apart by name or measurements. Each is offered "stands 2.0 m away".
+fn open_three_alike() -> BrowserTab {
+  tab = open_blank_tab()
+  alike = `{"name": "Alike", "hall": {"stage_width": 200, "distance": 150}}`
+  tab.store(
+    :local,
+    "tour",
+    `{"company": {"lamps": 1}, "current": 1, "venues": [` + [alike, alike, alike].join(",") + "]}",
+  )
+  tab.visit("/")
+  tab
+}
+
+test "whatever is done meanwhile, Undo puts back one measurement in one hall" (
+  steps: Steps,
+  is_elsewhere: Bool,
+) {
+  set_time_limit(10m)
+  tab = open_three_alike()
+  acting = if is_elsewhere { open_tab("/") } else { tab }
+  tab.click("stands 2.0 m away")
+
+  // This follows the hall along the row of tabs.
+  var place: Int? = 1
+  for step in steps {
+    before = saved_tour(tab)
+    take_steps(acting, [step])
+    if names(tab).size < before.venues.size and place is some(at) and at >= before.current {
+      place = if at == before.current { none } else { at - 1 }
+    }
+  }
+
+  before = saved_tour(tab)
+  var expected = before.venues
+  if place is some(at) { expected[at].hall.distance = 150 }
+  tab.click(in_row("The stands are now 2.0 m away in Alike.", "Undo"))
+  after = saved_tour(tab)
+  expect after.venues == expected
+    and after.company == before.company
+    and after.current == before.current
+  expect tab.has_text(css(".toasts"), "nothing was undone") == (place is none)
 }
 
 test "saved data that can't be right gives way to the samples" {
