@@ -101,5 +101,5 @@ figure footer { margin-top: auto; padding: 0.5rem 0.85rem 0.7rem }
   .page { padding: 0 }
   .desk { display: block }
   .figures { grid-template-columns: 1fr 1fr }
-  .assumptions, #front, #side { display: none }
+  .assumptions, .toasts, #front, #side { display: none }
 }

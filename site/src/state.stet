@@ -1,10 +1,11 @@
 // What the page knows, and the only ways to change it.
 import storage
+import uuid
 import ./rules/plan { Plan, Shortage }
 import ./rules/scene { Scene }
 import ./rules/setting { Setting }
 import ./rules/space
-import ./rules/tour { Tour, Venue }
+import ./rules/tour { Tour, Undo, Venue }
 
 live saved = storage.slot("tour", Tour.sample())
 
@@ -16,13 +17,20 @@ pub live plan = Plan(@setup, shortage: @shortage)
 pub fn set(setting: Setting, value: Int) { @saved.change(it => it.set(setting, value)) }
 pub fn set_shortage(choice: Shortage) { @saved.change(it => it.set_shortage(choice)) }
 
+pub fn set_with_undo(setting: Setting, value: Int) -> Undo {
+  new_id = "{uuid.v4(Random.bytes(16))}"
+  @saved.change(it => it.set_with_undo(setting, value, new_id))
+}
+
+pub fn undo(change: Undo) -> Bool { @saved.change(it => it.undo(change)) }
+
 pub fn choose_hall(index: Size) {
   @saved.change(it => it.choose(index))
   @chosen_spot = none
 }
 
 pub fn add_hall(name: Str) {
-  @saved.change(it => it.insert(it.venues.size, Venue { name, hall: it.venue().hall }))
+  @saved.change(it => it.insert(it.venues.size, Venue { name, hall: it.venue().hall, id: none }))
 }
 
 pub fn rename_hall(meant: Venue, name: Str) -> Bool { @saved.change(it => it.rename(meant, name)) }

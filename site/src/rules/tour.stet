@@ -4,8 +4,13 @@ import ./plan { Shortage }
 import ./setting { Setting }
 import ./setup { Company, Hall, Setup }
 
-pub data Venue { name: Text, hall: Hall, shortage: Shortage = :spread }
+// A hall gets an id when an Undo first needs to find it, since its name, its measurements and its
+// place among the others may all change meanwhile.
+pub data Venue { name: Text, hall: Hall, shortage: Shortage = :spread, id: Text? = none }
 pub Venue is Json
+
+// What a measurement was before a change. `hall` is an id, or none if it's the same in every hall.
+pub data Undo { setting: Setting, amount: Int, hall: Text? }
 
 pub type Tour {
   pub readonly company: Company,
@@ -76,6 +81,47 @@ pub fn Tour.set(edit self, setting: Setting, value: Int) {
   setting.set(edit changed, value)
   @company = changed.company
   @venues[@current].hall = changed.hall
+}
+
+// Sets a measurement, and returns what puts it back. No hall may have `new_id` yet.
+pub fn Tour.set_with_undo(edit self, setting: Setting, value: Int, new_id: Str) -> Undo {
+  claim setting.get(@setup()) == value.clamp(setting.least, setting.most)
+  claim result.setting == setting and result.amount == setting.get(old @setup())
+  claim if @company == old @company {
+    result.hall is not none and result.hall == @venue().id
+  } else {
+    result.hall is none
+  }
+
+  before = @setup()
+  @set(setting, value)
+  if @company != before.company {
+    return Undo { setting, amount: setting.get(before), hall: none }
+  }
+
+  if @venue().id is none { @venues[@current].id = new_id }
+  Undo { setting, amount: setting.get(before), hall: @venue().id }
+}
+
+// Returns false if the hall has since been removed.
+pub fn Tour.undo(edit self, undo: Undo) -> Bool {
+  claim result == (undo.hall is none or (old @venues).any(venue => venue.id == undo.hall))
+  claim result or self == old self
+
+  // No other hall's own measurements change, and the same hall stays open.
+  claim @current == old @current and @venues.size == old @venues.size
+  claim if undo.hall is not none {
+    every index, venue in old @venues { venue.id == undo.hall or @venues[index] == venue }
+  }
+
+  open = @current
+  if undo.hall is not none {
+    @current = @venues.find_where(venue => venue.id == undo.hall) else return false
+  }
+
+  @set(undo.setting, undo.amount)
+  @current = open
+  true
 }
 
 pub fn Tour.set_shortage(edit self, shortage: Shortage) { @venues[@current].shortage = shortage }

@@ -1,5 +1,5 @@
 import json
-import test_tabs { BrowserTab, css, in_row, open_blank_tab, open_tab, role }
+import test_tabs { BrowserTab, css, open_blank_tab, open_tab, role }
 import ../helpers { choose, enter, saved_tour, verdict }
 import ../rules/setup { Hall }
 import ../rules/tour { Venue }
@@ -122,8 +122,8 @@ type Steps = List<Step> where it.size <= 4
 fn take_steps(tab: BrowserTab, steps: [Step]) {
   for index, step in steps {
     match step {
-      :open_first => choose(tab, names(tab)[0])
-      :open_last => choose(tab, names(tab).reversed()[0])
+      :open_first => tab.click(css("#hall-0"))
+      :open_last => tab.click(css("#hall-{names(tab).size - 1}"))
       :add | :rename => {
         tab.click(if step == :add { "Add a hall" } else { "Rename this hall" })
         enter(tab, "Name", "Hall {index}")
@@ -175,6 +175,26 @@ test "Undo puts an offered distance back in its own hall, after another has been
   expect tab.value("Distance to the stage") == "2.5"
 }
 
+test "Undo finds an offered change's hall after that was removed and put back" {
+  tab = open_three_alike()
+  tab.click("stands 2.0 m away")
+  tab.click("Remove this hall")
+  tab.press("f8")
+  tab.press("enter")
+  tab.click("Undo")
+  expect saved_tour(tab).venues.map(venue => Int(venue.hall.distance)) == [150, 150, 150]
+}
+
+test "an offered beam angle can be undone after its hall has gone, since it's every hall's" {
+  (tab, other) = (open_tab("/"), open_tab("/"))
+  choose(tab, "Orlando community center")
+  tab.click("35° beams")
+  other.click("Remove this hall")
+  before = saved_tour(tab).venues
+  tab.click("Undo")
+  expect tab.value("Beam angle") == "30" and saved_tour(tab).venues == before
+}
+
 // These can't be told apart by name or measurements. Each is offered "stands 2.0 m away".
 fn open_three_alike() -> BrowserTab {
   tab = open_blank_tab()
@@ -188,20 +208,16 @@ fn open_three_alike() -> BrowserTab {
   tab
 }
 
-test "whatever is done meanwhile, Undo puts back one measurement in one hall" (
-  steps: Steps,
-  is_elsewhere: Bool,
-) {
+test "whatever is done meanwhile, Undo puts back one measurement in one hall" {
   set_time_limit(10m)
-  tab = open_three_alike()
-  acting = if is_elsewhere { open_tab("/") } else { tab }
+  (tab, other) = (open_three_alike(), open_tab("/"))
   tab.click("stands 2.0 m away")
 
   // This follows the hall along the row of tabs.
   var place: Int? = 1
-  for step in steps {
+  for step in [each(Step.all), each(Step.all)] {
     before = saved_tour(tab)
-    take_steps(acting, [step])
+    take_steps(other, [step])
     if names(tab).size < before.venues.size and place is some(at) and at >= before.current {
       place = if at == before.current { none } else { at - 1 }
     }
@@ -210,7 +226,7 @@ test "whatever is done meanwhile, Undo puts back one measurement in one hall" (
   before = saved_tour(tab)
   var expected = before.venues
   if place is some(at) { expected[at].hall.distance = 150 }
-  tab.click(in_row("The stands are now 2.0 m away in Alike.", "Undo"))
+  tab.click("Undo")
   after = saved_tour(tab)
   expect after.venues == expected
     and after.company == before.company

@@ -40,7 +40,7 @@ pub view Sheet(plan: Plan) {
 
   <section class="sheet" aria-label="Rigging sheet">
     <header>
-      <div><h2>"Rigging sheet"</h2><p>{instructions(plan)}</p></div>
+      <div><h2>"Rigging sheet"</h2><p>{instructions(plan)}</p><p>{basis(plan)}</p></div>
       <button on.click={Window.print()}><Icon name={icons.printer}/>"Print"</button>
     </header>
     <data_table.Table table={@table} label="Lamps" empty="There are no lamps to put up."/>
@@ -53,4 +53,11 @@ fn instructions(plan: Plan) -> Text {
     + "{words.length(space.meters(hall.stand_height))} high. Aim at someone who stands "
     + "{words.length(space.meters(hall.actors_depth))} behind the front edge. "
     + "Measure across from the stage’s left end, as the audience sees it."
+}
+
+fn basis(plan: Plan) -> Text {
+  (hall, company) = (plan.setup.hall, plan.setup.company)
+  "This plan is for a stage {words.length(space.meters(hall.stage_width))} wide, faces "
+    + "{words.length(space.meters(company.face_height))} above it, and lamps of "
+    + "{company.beam_angle}° and {company.lumens.with_commas()} lm."
 }

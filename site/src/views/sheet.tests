@@ -18,7 +18,7 @@ test "lamps on their own stands point straight ahead" {
     "Lamp 3 | 3 | 6.67 m | 6.67 m | 37° down | straight ahead | 5.33–8.00 m",
   ]
   expect tab.has_text(
-    css(".sheet p"),
+    css(".sheet header"),
     "stands 3.00 m from the stage, with the lamps 5.00 m high. Aim at someone who stands 1.00 m behind",
   )
 }

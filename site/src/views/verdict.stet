@@ -1,4 +1,5 @@
 // The answer in words, and the figures to rig by.
+import widgets/toasts
 import ../rules/light
 import ../rules/plan { Plan, Shortage }
 import ../rules/remedy { Remedy, remedies }
@@ -54,11 +55,30 @@ view Remedies(setup: Setup) {
     <div class="remedies" role="group" aria-labelledby="remedies">
       <span id="remedies">"Or cover it with"</span>
       for remedy in @found {
-        <button class="small" on.click={state.set(remedy.setting, remedy.amount)}>
-          {describe(remedy)}
-        </button>
+        <button class="small" on.click={apply(remedy)}>{describe(remedy)}</button>
       }
     </div>
+  }
+}
+
+action apply(remedy: Remedy) {
+  overlap if running
+
+  hall = state.tour.venue().name
+  undo = state.set_with_undo(remedy.setting, remedy.amount)
+  if not await toasts.show_with_button(notice(remedy, hall), "Undo") { return }
+  if not state.undo(undo) {
+    toasts.show("{hall} has been removed, so nothing was undone.", kind: :warning)
+  }
+}
+
+fn notice(remedy: Remedy, hall: Str) -> Text {
+  amount = remedy.setting.write(remedy.amount)
+  match remedy.setting {
+    :distance => "The stands are now {amount} m away in {hall}."
+    :stand_height => "The stands are now {amount} m high in {hall}."
+    :beam_angle => "The beams are now {amount}° in every hall."
+    else => "{remedy.setting.label} is now {amount} {remedy.setting.unit}."
   }
 }
 
