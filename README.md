@@ -12,32 +12,9 @@ Chromium. Stet needs Node 22.15 or later.
 
 ## Open questions
 
-In the examples the stage is 0.5 m high, and the actors are 1.5 m from its front edge. The figures
-come from random halls of ordinary sizes.
-
-1. **Should the page try more spacings, at the cost of slower sliders?** It tries only a few, and
-   what it misses can look like a contradiction. It errs toward more lamps and more dark.
-   - Brighter lamps can do worse. Take a stage 8.2 m wide, 3 stands 4.3 m high and 4.3 m away, and
-     2 lamps of 49°, with 90 lux needed. At 4,700 lm they cover it, but at 4,800 lm it "takes 3
-     lamps". That happens in about 1 in 1,000 of the halls that it can't cover.
-   - In about 1 in 70 of those halls, the same lamps at another spacing would cover the stage.
-   - In about 1 in 8, another spacing would light a middle that's over 0.5 m wider, and at worst
-     about 2 m wider.
-2. **How close can two stands be, and how many lamps can one hold?** There's no limit now, so
-   "Light the middle" can ask for stands 3 cm apart, and a plan can put all 24 lamps on one. Trying
-   more spacings would give more such plans, so this needs an answer first.
-3. **Should a covered plan leave room for error?** Beams may only just touch, and a face may get
-   only just enough. Rigged to the sheet's whole centimeters, about 1 covered plan in 90 has a dark
-   stretch after all.
-4. **Should the page say when more stands would help?** It only counts the stands that are owned. On
-   a stage 13.5 m wide, with one stand 3 m high and 2 m away and lamps of 60° and 4,500 lm, it says
-   "Even 24 lamps wouldn’t cover it from here". Four lamps on four stands do.
-5. **Should the beam angle belong to each hall?** An offered change such as "45° beams" sets it for
-   every hall, with no Undo, and the printout doesn't say which angle its plan needs.
-6. **Should a lamp go up just to fill a stand?** Of the plans that cover, the page takes the one on
-   the most stands. It counts only plans with no lamp to spare, so Melville gets 3 lamps on 3
-   stands, though 4 on 4 would cover it too. Otherwise even the smallest stage would get a lamp on
-   every stand.
+1. **Should Undo put a beam angle back after the hall that it was offered for has been removed?** It
+   does, since the notice says that the angle was changed for every hall. A distance or a height
+   belongs to one hall, so then its Undo changes nothing, and says why.
 
 ## Using it
 
@@ -48,17 +25,30 @@ come from random halls of ordinary sizes.
   side view to change the stands' height and distance.
 - If some of the stage stays dark, either spread the lamps evenly or light the middle without a gap.
   The page also offers a distance, a height or a beam angle that would cover it, if it finds one.
-- Print the rigging sheet, and take it to the hall.
+- After an offered change, a notice says for ten seconds what changed, and for a beam angle that it's
+  for every hall. Its Undo puts back that one measurement where it was changed, whichever hall is
+  open, and even if it has been changed again since.
+- Print the rigging sheet, and take it to the hall. Rig to its places, since its angles are rounded.
+  It also gives the stage width, face height, beam angle and brightness that the plan is for.
 
 ## Which plan it shows
 
-- For each number of the company's stands, the page looks for the fewest lamps that cover the stage,
-  spread evenly or lighting the middle. Of those plans that the lamps and the circuit allow, it
-  shows the one on the most stands, since its light is more even. The choice that's set only
-  matters if there's none.
+- The lamps take equal shares of a stretch that's centered on the stage, and each stand faces the
+  middle of its lamps' shares. Equal shares of the stage itself are kept if they cover it. Otherwise
+  the page tries **every whole centimeter of spacing** (one lamp's share), from nothing until the
+  outer shares are centered on the stage's ends, and takes one near equal shares. That's the limit:
+  it tries no wider spacing, no unequal shares and nothing off center.
+- **Stands are at least 1.00 m apart.** An arrangement with closer ones counts for nothing. For now
+  **a stand may hold any number of lamps.**
+- For each number of the company's stands, the page looks for the fewest lamps that cover the stage.
+  Of those plans that the lamps and the circuit allow, it shows the one on the most stands, since
+  its light is more even. The choice that's set only matters if there's none.
 - So **"fewest" means the fewest on that many stands.** Fewer lamps on fewer stands may cover too:
   Yeoville gets 4 lamps on 4 stands, and 3 on 1 stand if only 3 are allowed.
-- "Covering it takes N lamps" is the fewest on any number of the company's stands.
+- "Covering it takes N lamps" is the fewest on any number of the company's stands. If more stands
+  would let the lamps allowed cover the stage, the page gives the fewest, but doesn't use them.
+- "Spread evenly" is equal shares of the stage. "Light the middle" takes the spacing that lights
+  furthest to both sides of the center.
 - If no plan covers, it uses the number of lamps and stands that leaves the least dark under the
   chosen way. A tie goes to more lamps, and then to more stands. One more lamp moves all the others,
   so now and then a lamp is left out, and the page says so.
@@ -72,8 +62,8 @@ come from random halls of ordinary sizes.
 - The circuit limit is in amps at 230 V, with nothing else plugged in.
 - An oval stops at the back wall, so a beam that meets the wall before the floor has none.
 
-The search grows with lamps times stands. A slider step takes 15 to 45 ms with 4 of each, and about
-a second and a half if 24 of each can't cover the stage.
+The search grows with lamps times stands. A slider step takes 15 to 80 ms with 4 lamps, and up to
+about three seconds if 24 lamps on 24 stands can't cover the stage.
 
 This is a model, and it hasn't been compared with a light meter.
 
@@ -86,6 +76,9 @@ These are proved for every input, in site/src/rules. Each says where its proof s
 - **Each lamp is at the height and distance that were entered,** and points at face height on the
   actors' line. Lamps with one stand number are in one place, and no number is skipped. The places
   across the stage, of the stands and of the aims, are only tested.
+- **The plan that's judged is the one on the sheet.** Each stand and each aim is at a whole
+  centimeter from the stage's left end, and **no two stands are under 1.00 m apart.** That the sheet
+  prints those figures is only tested.
 - **Coverage is judged at face height.** A plan has a reading in the middle of each centimeter from
   one end of the stage to the other, taken from its own lamps, on the actors' line and at the height
   of the faces. The formula for the light, and when the stage's front hides a lamp, are only tested.
@@ -96,17 +89,24 @@ These are proved for every input, in site/src/rules. Each says where its proof s
   is set, and it's never covered with fewer. The number said doesn't depend on the lamps owned,
   their watts or the circuit. So borrowing up to that many, on a circuit that carries them, covers it.
 - **A covered plan has no lamp to spare on its stands,** and its lamps only share a stand if no plan
-  on more stands covers. That's among the arrangements that the page tries: equal shares of the
-  stage, four wider spreads and lighting the middle. A cleverer rig might need fewer, and finding
-  the spreads and the middle is only tested.
+  on more stands covers. That's among the arrangements that the page finds, and a cleverer rig might
+  need fewer. Equal shares are kept wherever they cover. That the search misses no other spacing
+  within its limit is only tested.
 - If no plan covers, no other number of the lamps allowed or of the company's stands would leave
   less dark under the chosen way. A lamp is only left out if putting it up would leave more dark.
 - **Being allowed another lamp never leaves more of the stage dark,** whether it's borrowed or the
-  circuit is stronger. That isn't so for brighter lamps, as the first open question shows.
+  circuit is stronger.
+- **Brighter lamps, or faces that need less light, never turn a covered stage dark,** and never raise
+  the number of lamps that covering it is said to take.
 - **Owning another stand never leaves more of the stage dark,** and never raises the number of lamps
   that covering it is said to take.
+- A stage that isn't covered would be covered on the number of stands that's worked out for it, and
+  not on fewer. If there's no such number, no number of stands would do.
 - Each change that's offered does cover the stage. It sets just the distance, the stands' height or
   the beam angle, to the amount offered. Finding those changes is only tested.
+- Undoing one hall's change touches the measurements of no hall with another id, leaves the same hall
+  open, and does nothing if that hall is gone. The ids are random. That the old amount comes back is
+  only tested.
 - The shorter search that marks a hall's tab always agrees with the hall's plan.
 - Each setting reads and sets the measurement that it's named for, and changes no other. Setting one
   never touches another hall's own measurements, and nor does adding or removing a hall. Which label
@@ -122,15 +122,16 @@ past that check.
   The ovals' shapes are only tested, and so is that a beam which does meet the floor gets one. It
   may not if it only grazes the floor, by under a thousandth of its angle, or runs almost along
   the stage and lands far to one side.
-- **Lighting the middle leaves no gap inside.** A middle is only used if it's dark just at the ends
-  of the stage, and otherwise the lamps are spread evenly. That one is found, and how wide it is,
-  are only tested. It's often not the widest that the lamps could light.
+- **Lighting the middle leaves no gap inside.** Under that choice, lamps only go up if it's then
+  dark just at the ends of the stage, or all over. That a middle is found, and how wide it is, are
+  only tested. A stretch that's off center may be a little longer.
 
 Everything that's drawn or written on the page is only tested, as are the tilts and turns, the
 shadows, dragging and saving. The tests compare figures and drawings with answers worked out by hand,
 and the light, the ovals, the middle and the choice of lamps and stands with separate, plain models
 on generated halls. On generated halls they also read back each figure of the rigging sheet, the
-graph's curve, and where each dark mark is drawn.
+graph's curve, and where each dark mark is drawn, and they rig the hall from its sheet alone to see
+that it's dark just where it's marked.
 
     stet prove --thorough
     stet test --thorough --scripts
@@ -144,6 +145,6 @@ graph's curve, and where each dark mark is drawn.
 
 The page uses Stet's look, icons, tabs, dialog, toasts, tooltips and data table. It leaves out
 extra/zoomable, since a drag in a picture moves the actor or the lamp, and each picture already fits
-the whole hall. It leaves out extra/undo, since removing a hall is the only step that loses much, and
-its toast has Undo. The form on a phone isn't a dialog's sheet, since that's modal and the pictures
-have to scroll behind it.
+the whole hall. It leaves out extra/undo, since only removing a hall and taking an offered change lose
+much, and their toasts have Undo. The form on a phone isn't a dialog's sheet, since that's modal and
+the pictures have to scroll behind it.
