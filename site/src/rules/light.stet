@@ -3,6 +3,8 @@ import math { pi }
 import ./setup { Company, Setup }
 import ./space { Point }
 
+part light_proofs
+
 // A beam is brightest on its axis, and fades like a bell curve. As on a lamp's data sheet, its edge
 // is where it has faded to half. `peak` is the candela on its axis for each of the lamp's lumens.
 pub data Beam { half_angle: F64, peak: F64 }

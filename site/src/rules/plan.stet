@@ -66,6 +66,7 @@ pub fn Plan.new(setup: Setup, shortage: Shortage = :spread) -> Plan {
   // takes, and never covers it with fewer.
   claim result.is_covered() == (result.needed is some(count) and count <= setup.lamps_allowed())
   claim if result.is_covered() { result.needed is some(count) and count <= result.lamps.size }
+  claim result.is_covered() == (search.covering_layout(setup) is not none)
   claim if search.covering_layout(setup) is some(layout) {
     identical(result.lamps, layout.lamps(setup))
   }
@@ -102,6 +103,29 @@ pub proof fn more_stands_never_hurt(setup: Setup, more: StandCount, shortage: Sh
   claim after.setup.company.stands == more and after.setup.hall == setup.hall
   claim after.dark_length() <= before.dark_length()
   claim if before.needed is some(count) { after.needed is some(fewer) and fewer <= count }
+
+  can_cover_ignores_stands_owned(setup, more)
+  prove if search.lamps_needed(setup) is some(count) {
+    search.lamps_needed(setup.on_stands(more)) is some(fewer) and fewer <= count
+  }
+
+  more_stands_leave_no_more_dark(setup, more, shortage)
+}
+
+proof fn more_stands_leave_no_more_dark(setup: Setup, more: StandCount, shortage: Shortage) {
+  require more >= setup.company.stands
+
+  spec other = setup.on_stands(more)
+  claim left_dark(other, least_dark_outfit(other, shortage), shortage)
+    <= left_dark(setup, least_dark_outfit(setup, shortage), shortage)
+
+  best = least_dark_outfit(setup, shortage)
+  prove other.on_stands(best.stands) == setup.on_stands(best.stands)
+  prove left_dark(other, best, shortage) == left_dark(setup, best, shortage)
+  prove is_no_worse(other, shortage, least_dark_outfit(other, shortage), Outfit {
+    count: best.count,
+    stands: best.stands,
+  })
 }
 
 // Brighter lamps, or faces that need less light, never turn a covered stage dark, or raise the
@@ -113,6 +137,8 @@ pub proof fn more_light_never_hurts(setup: Setup, changed: Setup, shortage: Shor
   spec after = Plan(changed, shortage: shortage)
   claim if before.is_covered() { after.is_covered() }
   claim if before.needed is some(count) { after.needed is some(fewer) and fewer <= count }
+
+  search.more_light_needs_no_more_lamps(setup, changed)
 }
 
 // Being allowed more lamps never leaves more of the stage dark, whether that's from owning more,
@@ -132,10 +158,48 @@ proof fn left_dark_ignores_limits(setup: Setup, other: Setup, outfit: Outfit, sh
   require setup.differs_only_in_limits(other)
   claim left_dark(setup, outfit, shortage) == left_dark(other, outfit, shortage)
 
-  search.rigs_ignore_limits(
-    setup.on_stands(outfit.stands),
-    other.on_stands(outfit.stands),
-    outfit.count,
+  (one, another) = (setup.on_stands(outfit.stands), other.on_stands(outfit.stands))
+  short_trial_ignores_limits(one, another, outfit.count, shortage)
+}
+
+proof fn short_trial_ignores_limits(
+  setup: Setup,
+  other: Setup,
+  count: LampCount,
+  shortage: Shortage,
+) {
+  require setup.differs_only_in_limits(other)
+  claim identical(short_trial(setup, count, shortage), short_trial(other, count, shortage))
+
+  middle_ignores_limits(setup, other, count)
+  trials_ignore_limits(setup, other, count, setup.hall.stage_width)
+}
+
+proof fn middle_ignores_limits(setup: Setup, other: Setup, count: LampCount) {
+  require setup.differs_only_in_limits(other)
+  claim identical(middle_trial(setup, count), middle_trial(other, count))
+
+  search.rigs_ignore_limits(setup, other, count)
+  if search.middle_span(setup, count) is some(span) {
+    trials_ignore_limits(setup, other, count, span)
+  }
+}
+
+proof fn trials_ignore_limits(setup: Setup, other: Setup, count: LampCount, span: Int) {
+  require setup.differs_only_in_limits(other)
+
+  spec layout = Layout { count, stands: setup.company.stands, span }
+  claim identical(try_span(setup, count, span), try_span(other, count, span))
+  claim identical(try_gapless(setup, count, span), try_gapless(other, count, span))
+  claim search.covers(setup, layout.lamps(setup)) == search.covers(other, layout.lamps(other))
+
+  search.same_rig(setup, other, count, span)
+  lamps = rig.arrange(setup, count, span)
+  prove identical(layout.lamps(setup), lamps) and identical(layout.lamps(other), lamps)
+  prove identical(readings_of(setup, lamps), readings_of(other, lamps))
+  prove identical(
+    dark_in(setup, readings_of(setup, lamps)),
+    dark_in(other, readings_of(setup, lamps)),
   )
 }
 
@@ -166,6 +230,17 @@ pub proof fn the_stands_needed_are_enough(setup: Setup, owned: StandCount, short
   require not Plan(setup, shortage: shortage).is_covered()
   claim Plan(setup.on_stands(owned), shortage: shortage).is_covered()
     == (search.stands_needed(setup) is some(fewest) and fewest <= owned)
+
+  can_cover_ignores_stands_owned(setup, owned)
+}
+
+proof fn can_cover_ignores_stands_owned(setup: Setup, owned: StandCount) {
+  claim every count: LampCount {
+    every stands: StandCount {
+      search.can_cover(setup.on_stands(owned), count, stands)
+        == search.can_cover(setup, count, stands)
+    }
+  }
 }
 
 // Whether the plan would cover the stage, without working it all out.
@@ -181,11 +256,46 @@ fn choose_layout(setup: Setup, shortage: Shortage, needed: LampCount?) -> Layout
   claim rig.stand_a_meter_apart(setup, result.lamps(setup))
   claim search.covers(setup.on_stands(result.stands), result.lamps(setup))
     == (needed is some(count) and count <= setup.lamps_allowed())
+  claim if search.covering_layout(setup) is some(layout) { result == layout }
+
+  spec outfit = least_dark_outfit(setup, shortage)
+  spec readings = readings_of(setup, result.lamps(setup))
+  claim if search.covering_layout(setup) is none {
+    result.count == outfit.count
+      and count_dark(setup, readings) == left_dark(setup, outfit, shortage)
+  }
+
+  claim if search.covering_layout(setup) is none and shortage == :huddle and result.count > 0 {
+    is_only_at_ends(dark_in(setup, readings), setup.hall.stage_width)
+  }
 
   has_enough = needed is some(count) and count <= setup.lamps_allowed()
   if has_enough and search.covering_layout(setup) is some(layout) { return layout }
+  short_layout(setup, shortage)
+}
+
+fn short_layout(setup: Setup, shortage: Shortage) -> Layout {
+  spec outfit = least_dark_outfit(setup, shortage)
+  spec lamps = result.lamps(setup)
+  claim result.count == outfit.count and result.stands == outfit.stands
+  claim rig.stand_a_meter_apart(setup, lamps)
+  claim count_dark(setup, readings_of(setup, lamps)) == left_dark(setup, outfit, shortage)
+  claim if shortage == :huddle and result.count > 0 {
+    is_only_at_ends(dark_in(setup, readings_of(setup, lamps)), setup.hall.stage_width)
+  }
+
+  claim if search.covers(setup.on_stands(result.stands), lamps) {
+    result.count > 0 and search.can_cover(setup, result.count, result.stands)
+  }
+
+  claim never panics except ["deep recursion"]
+
   best = least_dark_outfit(setup, shortage)
+
+  // It's no worse than putting up no lamps, which can always be done.
+  prove is_no_worse(setup, shortage, best, Outfit { count: 0, stands: 1 })
   trial = short_trial(setup.on_stands(best.stands), best.count, shortage) else never
+  prove identical(trial.readings, readings_of(setup, trial.layout.lamps(setup)))
   trial.layout
 }
 

@@ -11,6 +11,9 @@ pub const least_gap = 100
 pub data Layout { count: LampCount, stands: StandCount, span: Int }
 
 pub fn Layout.lamps(self, setup: Setup) -> List<Lamp> {
+  claim identical(result, arrange(setup.on_stands(@stands), @count, @span))
+  claim are_at_whole_centimeters(setup, result)
+
   arrange(setup.on_stands(@stands), @count, @span)
 }
 
@@ -28,7 +31,8 @@ pub spec fn are_set_as_entered(setup: Setup, lamps: [Lamp]) -> Bool {
 // Whether the sheet, which gives whole centimeters, can say just where each stand and aim is.
 pub spec fn are_at_whole_centimeters(setup: Setup, lamps: [Lamp]) -> Bool {
   every lamp in lamps {
-    space.is_whole_centimeter(setup, lamp.at.x) and space.is_whole_centimeter(setup, lamp.aim.x)
+    space.is_whole_centimeter(setup.hall.stage_width, lamp.at.x)
+      and space.is_whole_centimeter(setup.hall.stage_width, lamp.aim.x)
   }
 }
 
@@ -117,7 +121,7 @@ fn moved(setup: Setup, lamp: Lamp, x: F64, offset: F64) -> Lamp {
 
 // The sheet gives whole centimeters, so that's where a lamp is put, and where it's judged.
 fn rounded_x(setup: Setup, centimeters: F64) -> F64 {
-  claim space.is_whole_centimeter(setup, result)
+  claim space.is_whole_centimeter(setup.hall.stage_width, result)
 
   space.tape_x(setup, centimeters.round().to_int_clamped())
 }

@@ -1,9 +1,10 @@
 // Looks for arrangements that leave no dark gap.
 import ./light { Beam, Lamp, Reading, Sweep }
 import ./rig { Layout }
-import ./setup { LampCount, Setup, StandCount, most_lamps }
+import ./setup { Hall, LampCount, Setup, StandCount, most_lamps }
 import ./space
 
+part brightness_proofs
 part search_proofs
 
 // Each lamp's share of a span, in centimeters. It's never wider than the widest stage.
@@ -198,11 +199,12 @@ pub fn lamps_needed(setup: Setup, most: LampCount = most_lamps) -> LampCount? {
 
 // For a stage that the lamps allowed can't cover, the fewest stands that would let them.
 pub fn stands_needed(setup: Setup) -> StandCount? {
-  claim if covering_layout(setup) is none {
-    every owned: StandCount {
-      (covering_layout(setup.on_stands(owned)) is not none)
-        == (result is some(fewest) and fewest <= owned)
-    }
+  claim if result is some(fewest) {
+    any count in fewest..=setup.lamps_allowed() { can_cover(setup, count, fewest) }
+  }
+
+  claim every fewer in setup.company.stands + 1..(result else setup.lamps_allowed() + 1) {
+    every count in fewer..=setup.lamps_allowed() { not can_cover(setup, count, fewer) }
   }
 
   for stands in setup.company.stands + 1..=setup.lamps_allowed() {

@@ -21,6 +21,7 @@ proof fn covering_ignores_limits(setup: Setup, other: Setup, count: LampCount) {
   claim identical(covering_span(setup, count), covering_span(other, count))
 
   rigs_ignore_limits(setup, other, count)
+  lights_ignores_limits(setup, other, Beam.of(setup.company), count, 0, setup.hall.stage_width)
   (equal, widest) = (setup.hall.stage_width / max(count, 1), widest_spacing(setup, count))
   spacing_ignores_limits(setup, other, Beam.of(setup.company), count, 0, equal, 0, widest)
 }
@@ -97,6 +98,9 @@ proof fn sweeping_ignores_limits(
   require setup.differs_only_in_limits(other)
   claim may_light(setup, beam, count, margin, narrow, wide)
     == may_light(other, beam, count, margin, narrow, wide)
+
+  same_rig(setup, other, count, wide)
+  same_weak_spots(setup, other, beam, count, margin, narrow, wide)
 }
 
 proof fn lights_ignores_limits(
@@ -110,7 +114,7 @@ proof fn lights_ignores_limits(
   require setup.differs_only_in_limits(other), 2 * margin < setup.hall.stage_width
   claim lights(setup, beam, count, margin, span) == lights(other, beam, count, margin, span)
 
-  prove identical(rig.arrange(setup, count, span), rig.arrange(other, count, span))
+  same_rig(setup, other, count, span)
 
   last = setup.hall.stage_width - 1 - margin
   runs_ignore_limits(setup, other, beam, rig.arrange(setup, count, span), margin, last)
@@ -132,4 +136,38 @@ proof fn runs_ignore_limits(
     runs_ignore_limits(setup, other, beam, lamps, first, (first + last) / 2)
     runs_ignore_limits(setup, other, beam, lamps, (first + last) / 2 + 1, last)
   }
+}
+
+// Where the lamps go depends on nothing but the lengths and the number of stands.
+pub spec fn have_same_lengths(setup: Setup, other: Setup) -> Bool {
+  other.hall == Hall { ..setup.hall, amps: other.hall.amps }
+    and other.company.face_height == setup.company.face_height
+    and other.company.stands == setup.company.stands
+}
+
+pub proof fn same_rig(setup: Setup, other: Setup, count: LampCount, span: Int) {
+  require have_same_lengths(setup, other)
+
+  spec lamps = rig.arrange(setup, count, span)
+  claim identical(lamps, rig.arrange(other, count, span))
+  claim rig.has_room(setup, lamps) == rig.has_room(other, lamps)
+}
+
+proof fn same_weak_spots(
+  setup: Setup,
+  other: Setup,
+  beam: Beam,
+  count: LampCount,
+  margin: Size,
+  narrow: Int,
+  wide: Int,
+) {
+  require have_same_lengths(setup, other)
+
+  spec sweeps = rig.sweeps(setup, count, narrow, wide)
+  claim identical(sweeps, rig.sweeps(other, count, narrow, wide))
+  claim weak_spots(setup, beam, sweeps, margin) == weak_spots(other, beam, sweeps, margin)
+
+  same_rig(setup, other, count, narrow)
+  same_rig(setup, other, count, wide)
 }

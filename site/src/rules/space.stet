@@ -56,8 +56,10 @@ pub fn on_tape(setup: Setup, x: F64) -> Int {
   ((x + half_width(setup)) * 100.0).round().to_int_clamped()
 }
 
-pub spec fn is_whole_centimeter(setup: Setup, x: F64) -> Bool {
-  any centimeters: Int { identical(x, tape_x(setup, centimeters)) }
+pub spec fn is_whole_centimeter(stage_width: Int, x: F64) -> Bool {
+  any centimeters: Int {
+    identical(x, meters(centimeters) - meters(stage_width) / 2.0)
+  }
 }
 
 // The straight distance from a lamp to the nearest face.
