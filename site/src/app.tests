@@ -246,7 +246,8 @@ test "a lamp stays in its box if putting it up would leave more dark" {
   enter(tab, "Lamps owned", "7")
   expect verdict(tab) == [
     "0.50 m of the stage stays dark",
-    "Covering it takes 9 lamps, but you own only 7. Leaving out 1 lamp lights more of it.",
+    "Covering it takes 9 lamps, but you own only 7. Leaving out 1 lamp lights more of it. "
+      + "Your lamps would cover it on 3 stands.",
   ]
   expect tab.is_visible("6 lamps on 2 stands")
 }
