@@ -169,6 +169,12 @@ test "so are those of low lamps, narrow gaps and hidden faces" {
   expect_shown(open_hall(entered, shortage), Plan(entered, shortage: shortage))
 }
 
+test "so are those of one stand on a stage whose center isn't at a whole centimeter" {
+  company = Company { lamps: 1, stands: 1, beam_angle: 20, lumens: 635 }
+  entered = Setup { company, hall: Hall { stage_width: 553, stand_height: 250, distance: 100 } }
+  expect_shown(open_hall(entered, :huddle), Plan(entered, shortage: :huddle))
+}
+
 test "nothing that's clicked or typed breaks the page" {
   set_time_limit(2m)
   open_tab("/").run_random_steps(150)
