@@ -62,8 +62,8 @@ Chromium. Stet needs Node 22.15 or later.
 - The circuit limit is in amps at 230 V, with nothing else plugged in.
 - An oval stops at the back wall, so a beam that meets the wall before the floor has none.
 
-The search grows with lamps times stands. A slider step takes 15 to 80 ms with 4 lamps, and up to
-about three seconds if 24 lamps on 24 stands can't cover the stage.
+The search grows with lamps times stands. A slider step takes 15 to 90 ms with 4 lamps, and up to
+about 3.5 s if 24 lamps on 24 stands can't cover the stage.
 
 This is a model, and it hasn't been compared with a light meter.
 
