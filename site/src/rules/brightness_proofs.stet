@@ -22,7 +22,6 @@ proof fn still_covers(setup: Setup, other: Setup, count: LampCount) {
   claim if covering_span(setup, count) is not none { covering_span(other, count) is not none }
 
   (beam, width) = (Beam.of(setup.company), setup.hall.stage_width)
-  prove identical(beam, Beam.of(other.company))
   still_lights(setup, other, beam, count, width)
   still_finds(setup, other, beam, count, width / max(count, 1), 0, widest_spacing(setup, count))
 }

@@ -104,7 +104,6 @@ pub proof fn more_stands_never_hurt(setup: Setup, more: StandCount, shortage: Sh
   claim after.dark_length() <= before.dark_length()
   claim if before.needed is some(count) { after.needed is some(fewer) and fewer <= count }
 
-  can_cover_ignores_stands_owned(setup, more)
   prove if search.lamps_needed(setup) is some(count) {
     search.lamps_needed(setup.on_stands(more)) is some(fewer) and fewer <= count
   }
@@ -121,7 +120,6 @@ proof fn more_stands_leave_no_more_dark(setup: Setup, more: StandCount, shortage
 
   best = least_dark_outfit(setup, shortage)
   prove other.on_stands(best.stands) == setup.on_stands(best.stands)
-  prove left_dark(other, best, shortage) == left_dark(setup, best, shortage)
   prove is_no_worse(other, shortage, least_dark_outfit(other, shortage), Outfit {
     count: best.count,
     stands: best.stands,
@@ -194,13 +192,6 @@ proof fn trials_ignore_limits(setup: Setup, other: Setup, count: LampCount, span
   claim search.covers(setup, layout.lamps(setup)) == search.covers(other, layout.lamps(other))
 
   search.same_rig(setup, other, count, span)
-  lamps = rig.arrange(setup, count, span)
-  prove identical(layout.lamps(setup), lamps) and identical(layout.lamps(other), lamps)
-  prove identical(readings_of(setup, lamps), readings_of(other, lamps))
-  prove identical(
-    dark_in(setup, readings_of(setup, lamps)),
-    dark_in(other, readings_of(setup, lamps)),
-  )
 }
 
 // "Covering it takes N lamps" stays true when lamps are borrowed or the circuit is changed. The

@@ -114,8 +114,6 @@ proof fn lights_ignores_limits(
   require setup.differs_only_in_limits(other), 2 * margin < setup.hall.stage_width
   claim lights(setup, beam, count, margin, span) == lights(other, beam, count, margin, span)
 
-  same_rig(setup, other, count, span)
-
   last = setup.hall.stage_width - 1 - margin
   runs_ignore_limits(setup, other, beam, rig.arrange(setup, count, span), margin, last)
 }
