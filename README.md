@@ -10,36 +10,34 @@ the result from the audience, from above and from the side, and graphs the light
 It has no server. It's written in Stet, whose pages are experimental, and it has only been tried in
 Chromium. Stet needs Node 22.15 or later.
 
-## Open questions
-
-1. **Should Undo put a beam angle back after the hall that it was offered for has been removed?** It
-   does, since the notice says that the angle was changed for every hall. A distance or a height
-   belongs to one hall, so then its Undo changes nothing, and says why.
-
 ## Using it
 
 - Type or slide the measurements. The lamps and the cast are the same in every hall, and the rest
   belongs to the hall whose tab is open. It's all saved in the browser, and every window shows the
   same hall. The first three halls are made up.
+- If stands may only go in the aisles or along the walls, list up to six "Places for stands". A place
+  is a whole centimeter on the sheet's tape, from −5.00 m to 29.00 m, where minus is left of the
+  stage's left end. A repeat, a seventh, one out of range or one that isn't a number is refused with
+  a reason. Places stay put when the hall's measurements change, and a new hall starts with none.
+- "Lamps per stand" is a safety limit for all halls, so the page never suggests raising it. It starts
+  at 4, also in tours that were saved before there was one.
 - Drag the actor across the stage to see the shadows and the light on the face. Drag the lamp in the
   side view to change the stands' height and distance.
 - If some of the stage stays dark, either spread the lamps evenly or light the middle without a gap.
   The page also offers a distance, a height or a beam angle that would cover it, if it finds one.
 - After an offered change, a notice says for ten seconds what changed, and for a beam angle that it's
   for every hall. Its Undo puts back that one measurement where it was changed, whichever hall is
-  open, and even if it has been changed again since.
+  open, and even if it has been changed again since. If that hall has been removed, a beam angle is
+  still put back, but for a distance or a height Undo changes nothing, and says why.
 - Print the rigging sheet, and take it to the hall. Rig to its places, since its angles are rounded.
-  It also gives the stage width, face height, beam angle and brightness that the plan is for.
+  It also gives the stage width, face height, beam angle and brightness that the plan is for, and
+  the limit per stand. It explains a minus if it has one.
 
 ## Which plan it shows
 
-- The lamps take equal shares of a stretch that's centered on the stage, and each stand faces the
-  middle of its lamps' shares. Equal shares of the stage itself are kept if they cover it. Otherwise
-  the page tries **every whole centimeter of spacing** (one lamp's share), from nothing until the
-  outer shares are centered on the stage's ends, and takes one near equal shares. That's the limit:
-  it tries no wider spacing, no unequal shares and nothing off center.
-- **Stands are at least 1.00 m apart.** An arrangement with closer ones counts for nothing. For now
-  **a stand may hold any number of lamps.**
+- **Stands are at least 1.00 m apart, and none carries more than "Lamps per stand".** In a hall with
+  places, **each stand is at one of them,** and not all need be used. Any other arrangement counts
+  for nothing, whether in a plan, a tab, an offered change or the lamps and stands said to be needed.
 - For each number of the company's stands, the page looks for the fewest lamps that cover the stage.
   Of those plans that the lamps and the circuit allow, it shows the one on the most stands, since
   its light is more even. The choice that's set only matters if there's none.
@@ -47,11 +45,29 @@ Chromium. Stet needs Node 22.15 or later.
   Yeoville gets 4 lamps on 4 stands, and 3 on 1 stand if only 3 are allowed.
 - "Covering it takes N lamps" is the fewest on any number of the company's stands. If more stands
   would let the lamps allowed cover the stage, the page gives the fewest, but doesn't use them.
-- "Spread evenly" is equal shares of the stage. "Light the middle" takes the spacing that lights
-  furthest to both sides of the center.
+- "On 2 stands, even 8 lamps wouldn’t cover it" gives the stands owned, or fewer if the places take
+  fewer, and the most lamps that those carry, up to 24.
+- If the stage isn't covered, but would be with the hall's places cleared, the page says so last.
 - If no plan covers, it uses the number of lamps and stands that leaves the least dark under the
   chosen way. A tie goes to more lamps, and then to more stands. One more lamp moves all the others,
-  so now and then a lamp is left out, and the page says so.
+  so now and then a lamp is left out, and the page says so. That never counts a lamp that the stands
+  have no room for.
+
+### In a hall without places
+
+- The lamps take equal shares of a stretch that's centered on the stage, and each stand faces the
+  middle of its lamps' shares. Equal shares of the stage itself are kept if they cover it. Otherwise
+  the page tries **every whole centimeter of spacing** (one lamp's share), from nothing until the
+  outer shares are centered on the stage's ends, and takes one near equal shares. That's the limit:
+  it tries no wider spacing, no unequal shares and nothing off center.
+- "Spread evenly" is equal shares of the stage. "Light the middle" takes the spacing that lights
+  furthest to both sides of the center.
+
+### In a hall with places
+
+- The plan needn't be symmetrical. Both choices for a dark stage work from the places too.
+- Adding a place to a hall that has some never leaves more of the stage dark, and never raises the
+  lamps that covering is said to take. Nor does raising "Lamps per stand", in any hall.
 
 ## What it assumes
 
