@@ -1,7 +1,7 @@
 // The plan for one hall: which lamps to put up, and what light the faces then get.
 import json { Json }
 import ./light { Beam, Lamp, Reading }
-import ./rig { Layout }
+import ./rig
 import ./search
 import ./setup { LampCount, Setup, StandCount }
 import ./space
@@ -67,9 +67,7 @@ pub fn Plan.new(setup: Setup, shortage: Shortage = :spread) -> Plan {
   claim result.is_covered() == (result.needed is some(count) and count <= setup.lamps_allowed())
   claim if result.is_covered() { result.needed is some(count) and count <= result.lamps.size }
   claim result.is_covered() == (search.covering_layout(setup) is not none)
-  claim if search.covering_layout(setup) is some(layout) {
-    identical(result.lamps, layout.lamps(setup))
-  }
+  claim if search.covering_layout(setup) is some(layout) { identical(result.lamps, layout.lamps) }
 
   // Otherwise it leaves as little dark as any number of lamps and stands would.
   spec best = least_dark_outfit(setup, shortage)
@@ -83,11 +81,9 @@ pub fn Plan.new(setup: Setup, shortage: Shortage = :spread) -> Plan {
   }
 
   needed = search.lamps_needed(setup)
-  layout = choose_layout(setup, shortage, needed)
-  lamps = layout.lamps(setup)
+  lamps = choose_lamps(setup, shortage, needed)
   readings = readings_of(setup, lamps)
   dark = dark_in(setup, readings)
-  prove identical(readings, readings_of(setup.on_stands(layout.stands), lamps))
 
   // A stretch begins at a spot that isn't lit, so a covered stage can't have one.
   prove if dark.first() is some(first) { not readings[first.from].is_lit(setup.company) }
@@ -186,10 +182,10 @@ proof fn middle_ignores_limits(setup: Setup, other: Setup, count: LampCount) {
 proof fn trials_ignore_limits(setup: Setup, other: Setup, count: LampCount, span: Int) {
   require setup.differs_only_in_limits(other)
 
-  spec layout = Layout { count, stands: setup.company.stands, span }
+  spec lamps = rig.arrange(setup, count, span)
   claim identical(try_span(setup, count, span), try_span(other, count, span))
   claim identical(try_gapless(setup, count, span), try_gapless(other, count, span))
-  claim search.covers(setup, layout.lamps(setup)) == search.covers(other, layout.lamps(other))
+  claim search.covers(setup, lamps) == search.covers(other, lamps)
 
   search.same_rig(setup, other, count, span)
 }
@@ -241,42 +237,38 @@ pub fn has_enough_lamps(setup: Setup) -> Bool {
   search.lamps_needed(setup, most: setup.lamps_allowed()) is not none
 }
 
-fn choose_layout(setup: Setup, shortage: Shortage, needed: LampCount?) -> Layout {
+fn choose_lamps(setup: Setup, shortage: Shortage, needed: LampCount?) -> List<Lamp> {
   proved require needed == search.lamps_needed(setup)
-  claim result.count <= setup.lamps_allowed() and result.stands <= setup.company.stands
-  claim rig.stand_a_meter_apart(setup, result.lamps(setup))
-  claim search.covers(setup.on_stands(result.stands), result.lamps(setup))
-    == (needed is some(count) and count <= setup.lamps_allowed())
-  claim if search.covering_layout(setup) is some(layout) { result == layout }
+  claim result.size <= setup.lamps_allowed() and rig.can_be_rigged(setup, result)
+  claim search.covers(setup, result) == (needed is some(count) and count <= setup.lamps_allowed())
+  claim if search.covering_layout(setup) is some(layout) { identical(result, layout.lamps) }
 
   spec outfit = least_dark_outfit(setup, shortage)
-  spec readings = readings_of(setup, result.lamps(setup))
+  spec readings = readings_of(setup, result)
   claim if search.covering_layout(setup) is none {
-    result.count == outfit.count
+    result.size == outfit.count
       and count_dark(setup, readings) == left_dark(setup, outfit, shortage)
   }
 
-  claim if search.covering_layout(setup) is none and shortage == :huddle and result.count > 0 {
+  claim if search.covering_layout(setup) is none and shortage == :huddle and result.size > 0 {
     is_only_at_ends(dark_in(setup, readings), setup.hall.stage_width)
   }
 
   has_enough = needed is some(count) and count <= setup.lamps_allowed()
-  if has_enough and search.covering_layout(setup) is some(layout) { return layout }
-  short_layout(setup, shortage)
+  if has_enough and search.covering_layout(setup) is some(layout) { return layout.lamps }
+  short_lamps(setup, shortage)
 }
 
-fn short_layout(setup: Setup, shortage: Shortage) -> Layout {
+fn short_lamps(setup: Setup, shortage: Shortage) -> List<Lamp> {
   spec outfit = least_dark_outfit(setup, shortage)
-  spec lamps = result.lamps(setup)
-  claim result.count == outfit.count and result.stands == outfit.stands
-  claim rig.stand_a_meter_apart(setup, lamps)
-  claim count_dark(setup, readings_of(setup, lamps)) == left_dark(setup, outfit, shortage)
-  claim if shortage == :huddle and result.count > 0 {
-    is_only_at_ends(dark_in(setup, readings_of(setup, lamps)), setup.hall.stage_width)
+  claim result.size == outfit.count and rig.can_be_rigged(setup, result)
+  claim count_dark(setup, readings_of(setup, result)) == left_dark(setup, outfit, shortage)
+  claim if shortage == :huddle and result.size > 0 {
+    is_only_at_ends(dark_in(setup, readings_of(setup, result)), setup.hall.stage_width)
   }
 
-  claim if search.covers(setup.on_stands(result.stands), lamps) {
-    result.count > 0 and search.can_cover(setup, result.count, result.stands)
+  claim if search.covers(setup, result) {
+    result.size > 0 and search.can_cover(setup, outfit.count, outfit.stands)
   }
 
   claim never panics except ["deep recursion"]
@@ -286,26 +278,25 @@ fn short_layout(setup: Setup, shortage: Shortage) -> Layout {
   // It's no worse than putting up no lamps, which can always be done.
   prove is_no_worse(setup, shortage, best, Outfit { count: 0, stands: 1 })
   trial = short_trial(setup.on_stands(best.stands), best.count, shortage) else never
-  prove identical(trial.readings, readings_of(setup, trial.layout.lamps(setup)))
-  trial.layout
+  prove identical(trial.readings, readings_of(setup, trial.lamps))
+  trial.lamps
 }
 
-// A layout, and the light that it puts on each spot.
-data Trial { layout: Layout, readings: List<Reading> }
+// Some lamps, and the light that they put on each spot.
+data Trial { lamps: List<Lamp>, readings: List<Reading> }
 
 // Puts up `count` lamps, which are too few, in the way that was chosen, if that can be done.
 fn short_trial(setup: Setup, count: LampCount, shortage: Shortage) -> Trial? {
   claim if count == 0 { result is not none }
   claim if result is some(trial) {
-    trial.layout.count == count
-      and trial.layout.stands == setup.company.stands
-      and rig.stand_a_meter_apart(setup, trial.layout.lamps(setup))
-      and identical(trial.readings, readings_of(setup, trial.layout.lamps(setup)))
+    trial.lamps.size == count
+      and rig.can_be_rigged(setup, trial.lamps)
+      and identical(trial.readings, readings_of(setup, trial.lamps))
   }
 
-  // If this happens to cover the stage, the search for a covering span knows that too.
-  claim if result is some(trial) and search.covers(setup, trial.layout.lamps(setup)) {
-    search.covering_span(setup, count) is not none
+  // If this happens to cover the stage, the search for covering lamps knows that too.
+  claim if result is some(trial) and search.covers(setup, trial.lamps) {
+    search.covering_lamps(setup, count) is not none
   }
 
   claim if shortage == :huddle and count > 0 and middle_trial(setup, count) is not none {
@@ -326,7 +317,7 @@ fn middle_trial(setup: Setup, count: LampCount) -> Trial? {
 
   // If a middle lit the ends too, the search for a covering span would have found it. That's only
   // tested, so it's checked here, and the plan can't disagree with the lamps that it says it takes.
-  if search.covers(setup, trial.layout.lamps(setup)) { none } else { trial }
+  if search.covers(setup, trial.lamps) { none } else { trial }
 }
 
 fn try_gapless(setup: Setup, count: LampCount, span: Int) -> Trial? {
@@ -335,10 +326,9 @@ fn try_gapless(setup: Setup, count: LampCount, span: Int) -> Trial? {
 }
 
 fn try_span(setup: Setup, count: LampCount, span: Int) -> Trial? {
-  layout = Layout { count, stands: setup.company.stands, span }
-  lamps = layout.lamps(setup)
+  lamps = rig.arrange(setup, count, span)
   if not rig.has_room(setup, lamps) { return none }
-  Trial { layout, readings: readings_of(setup, lamps) }
+  Trial { lamps, readings: readings_of(setup, lamps) }
 }
 
 fn is_only_at_ends(dark: [Stretch], width: Int) -> Bool {

@@ -6,15 +6,14 @@ import ./space
 // In centimeters. Any closer, and the stands' legs collide.
 pub const least_gap = 100
 
-// How many lamps go up, on how many stands, and how many centimeters of the actors' line they
-// share.
-pub data Layout { count: LampCount, stands: StandCount, span: Int }
-
-pub fn Layout.lamps(self, setup: Setup) -> List<Lamp> {
-  claim identical(result, arrange(setup.on_stands(@stands), @count, @span))
-  claim are_at_whole_centimeters(setup, result)
-
-  arrange(setup.on_stands(@stands), @count, @span)
+// Whether these lamps keep to all that's asked of a rig, on the stands at hand.
+pub spec fn can_be_rigged(setup: Setup, lamps: [Lamp]) -> Bool {
+  lamps.all(lamp => 0 <= lamp.stand < setup.company.stands)
+    and are_set_as_entered(setup, lamps)
+    and are_at_whole_centimeters(setup, lamps)
+    and share_their_stands(lamps)
+    and skip_no_stand(lamps)
+    and stand_a_meter_apart(setup, lamps)
 }
 
 // Whether each lamp is at the height and distance that were entered, and aims at a face on the

@@ -1,6 +1,6 @@
 // Looks for arrangements that leave no dark gap.
 import ./light { Beam, Lamp, Reading, Sweep }
-import ./rig { Layout }
+import ./rig
 import ./setup { Hall, LampCount, Setup, StandCount, most_lamps }
 import ./space
 
@@ -9,6 +9,9 @@ part search_proofs
 
 // Each lamp's share of a span, in centimeters. It's never wider than the widest stage.
 type Spacing = Int where 0 <= it <= 2400
+
+// The lamps that go up, and how many stands they're on.
+pub data Layout { stands: StandCount, lamps: List<Lamp> }
 
 pub fn reading_at(setup: Setup, beam: Beam, lamps: [Lamp], spot: Int) -> Reading {
   light.measure(setup, beam, lamps, space.face_at(setup, space.spot_x(setup, spot)))
@@ -172,8 +175,17 @@ pub fn covering_span(setup: Setup, count: LampCount) -> Int? {
   spacing * count
 }
 
+// Finds how `count` lamps cover the whole stage from the stands at hand.
+pub fn covering_lamps(setup: Setup, count: LampCount) -> List<Lamp>? {
+  claim if result is some(lamps) {
+    lamps.size == count and rig.can_be_rigged(setup, lamps) and covers(setup, lamps)
+  }
+
+  rig.arrange(setup, count, try covering_span(setup, count))
+}
+
 pub fn can_cover(setup: Setup, count: LampCount, stands: StandCount) -> Bool {
-  covering_span(setup.on_stands(stands), count) is not none
+  covering_lamps(setup.on_stands(stands), count) is not none
 }
 
 // The fewest lamps, up to `most`, that cover the stage on any number of the company's stands,
@@ -224,19 +236,19 @@ pub fn covering_layout(setup: Setup) -> Layout? {
   }
 
   claim if result is some(found) {
-    1 <= found.stands <= found.count <= setup.lamps_allowed()
+    1 <= found.stands <= found.lamps.size <= setup.lamps_allowed()
       and found.stands <= setup.company.stands
-      and covering_span(setup.on_stands(found.stands), found.count) is some(span)
-      and identical(span, found.span)
+      and covering_lamps(setup.on_stands(found.stands), found.lamps.size) is some(lamps)
+      and identical(lamps, found.lamps)
   }
 
   // No fewer lamps would do on those stands.
   claim if result is some(found) {
-    every fewer in 1..found.count { not can_cover(setup, fewer, min(fewer, found.stands)) }
+    every fewer in 1..found.lamps.size { not can_cover(setup, fewer, min(fewer, found.stands)) }
   }
 
   // Lamps only share a stand if no plan on more stands covers.
-  claim if result is some(found) and found.stands < found.count {
+  claim if result is some(found) and found.stands < found.lamps.size {
     every more in found.stands + 1..=setup.company.stands {
       every count in more..=setup.lamps_allowed() { not can_cover(setup, count, more) }
     }
@@ -245,8 +257,8 @@ pub fn covering_layout(setup: Setup) -> Layout? {
   for at_hand in reverse 1..=setup.stands_for(setup.lamps_allowed()) {
     for count in 1..=setup.lamps_allowed() {
       stands = min(count, at_hand)
-      if covering_span(setup.on_stands(stands), count) is some(span) {
-        return Layout { count, stands, span }
+      if covering_lamps(setup.on_stands(stands), count) is some(lamps) {
+        return Layout { stands, lamps }
       }
     }
   }
