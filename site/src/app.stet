@@ -59,7 +59,7 @@ view Assumptions() {
         "Brightness is the lumens that come out of one lamp, which can be far fewer than its bulb makes. Gels and dirt cost more again."
       </li>
       <li>
-        "The stands are in one row, at least {words.length(space.meters(rig.least_gap))} apart, and each may hold any number of lamps. For each number of your stands, the page finds the fewest lamps that cover the stage. It takes the plan on the most stands, since its light is more even, or if none covers, the lamps and stands that leave the least dark. Lamps that share a stand fan out."
+        "The stands are in one row, at least {words.length(space.meters(rig.least_gap))} apart, and none carries more than your limit of lamps per stand. For each number of your stands, the page finds the fewest lamps that cover the stage. It takes the plan on the most stands, since its light is more even, or if none covers, the lamps and stands that leave the least dark. Lamps that share a stand fan out."
       </li>
       <li>
         "The load assumes {setup.volts} V, and nothing else on the circuit. If the urn or the sound desk shares it, enter a lower limit."

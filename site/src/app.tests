@@ -37,7 +37,7 @@ test "the verdict names each limit that's in the way" {
 test "the verdict says when no number of lamps would help" {
   tab = open_steep_hall()
   enter(tab, "Brightness", "100")
-  expect verdict(tab)[1] == "On 4 stands, even 24 lamps wouldn’t cover it from here."
+  expect verdict(tab)[1] == "On 4 stands, even 16 lamps wouldn’t cover it from here."
   enter(tab, "Stand height", "0.2")
   enter(tab, "Stage height", "1.5")
   enter(tab, "Front edge to actors", "4")
@@ -69,7 +69,7 @@ test "each field saves the measurement that its label names, and shows it again"
     ("Circuit limit", "20"), ("Stage height", "0.65"), ("Front edge to actors", "1.4"),
     ("Actors to back wall", "2.7"), ("Lamps owned", "5"), ("Stands owned", "3"),
     ("Beam angle", "36"), ("Brightness", "6100"), ("Power per lamp", "650"),
-    ("Face height", "1.35"), ("Light a face needs", "180"),
+    ("Face height", "1.35"), ("Light a face needs", "180"), ("Lamps per stand", "2"),
   ]
 
   tab = open_tab("/")
@@ -88,6 +88,7 @@ test "each field saves the measurement that its label names, and shows it again"
   expect saved.company == Company {
     lamps: 5,
     stands: 3,
+    lamps_per_stand: 2,
     beam_angle: 36,
     lumens: 6100,
     watts: 650,
@@ -227,7 +228,7 @@ test "if it's all dark on any number of stands, they all go up" {
   enter(tab, "Brightness", "100")
   tab.click(each("Spread evenly", "Light the middle"))
   expect verdict(tab)
-    == ["The whole stage is dark", "On 4 stands, even 24 lamps wouldn’t cover it from here."]
+    == ["The whole stage is dark", "On 4 stands, even 16 lamps wouldn’t cover it from here."]
   expect tab.is_visible("4 lamps on 4 stands")
 }
 
@@ -245,7 +246,15 @@ test "a stage that lighting the middle would cover is covered under either choic
 
 test "a lamp stays in its box if putting it up would leave more dark" {
   // Seven lamps are lopsided on two stands, and leave 1.50 m dark.
-  company = Company { lamps: 6, stands: 2, beam_angle: 35, lumens: 4000, lux_needed: 200 }
+  company = Company {
+    lamps: 6,
+    stands: 2,
+    lamps_per_stand: 24,
+    beam_angle: 35,
+    lumens: 4000,
+    lux_needed: 200,
+  }
+
   hall = Hall { stage_width: 1300, stand_height: 450, distance: 350, amps: 20 }
   tab = open_hall(Setup { company, hall }, :huddle)
   expect verdict(tab)[0] == "0.50 m of the stage stays dark"
@@ -309,7 +318,7 @@ test "a company that's short of stands is told so, and not that its lamps are at
   ])
 
   expect verdict(tab)[1]
-    == "On 1 stand, even 24 lamps wouldn’t cover it from here. Your lamps would cover it on 4 stands."
+    == "On 1 stand, even 4 lamps wouldn’t cover it from here. Your lamps would cover it on 4 stands."
   enter(tab, "Stands owned", "4")
   expect verdict(tab)[0] == "4 lamps cover the stage"
 }
@@ -319,7 +328,7 @@ test "if it's short of stands, the fewest that would do are given, but not used"
   expect verdict(tab)[1].ends_with(". Your lamps would cover it on 2 stands.")
   expect tab.is_visible("4 lamps on 1 stand")
   enter(tab, "Brightness", "100")
-  expect verdict(tab)[1] == "On 1 stand, even 24 lamps wouldn’t cover it from here."
+  expect verdict(tab)[1] == "On 1 stand, even 4 lamps wouldn’t cover it from here."
 }
 
 test "the sample halls' stands are at equal shares" {
@@ -328,4 +337,35 @@ test "the sample halls' stands are at equal shares" {
   expect tab.texts(places) == ["1.13 m", "3.38 m", "5.63 m", "7.88 m"]
   choose(tab, "Melville church")
   expect tab.texts(places) == ["1.08 m", "3.25 m", "5.42 m"]
+}
+
+test "with two lamps per stand, Orlando's four go on two stands" {
+  tab = open_yeoville([("Lamps per stand", "2")])
+  choose(tab, "Orlando community center")
+  expect verdict(tab)
+    == ["1.72 m of the stage stays dark", "Covering it takes 5 lamps, but you own only 4."]
+  expect tab.texts(css(".sheet tbody td:nth-child(3)")) == ["3.00 m", "3.00 m", "9.00 m", "9.00 m"]
+  tab.set_printing(true)
+  expect tab.is_visible("Hang no more than 2 lamps on a stand.")
+}
+
+test "one stand takes only the lamps that it carries, and the rest aren't said to be left out" {
+  tab = open_yeoville([("Lamps per stand", "2"), ("Stands owned", "1")])
+  expect tab.is_visible("2 lamps on 1 stand")
+  expect verdict(tab)[1]
+    == "On 1 stand, even 2 lamps wouldn’t cover it from here. Your lamps would cover it on 2 stands."
+  expect tab.texts(css(".hall.short .name")).has("Yeoville school")
+  enter(tab, "Lamps per stand", "3")
+  expect verdict(tab)[0] == "3 lamps cover the stage"
+}
+
+test "the lamps that wouldn't do are those that the stands carry, up to 24" {
+  (stands, limit, said) = each(
+    ("1", "1", "On 1 stand, even 1 lamp"),
+    ("3", "7", "On 3 stands, even 21 lamps"),
+    ("5", "5", "On 5 stands, even 24 lamps"),
+  )
+
+  tab = open_yeoville([("Brightness", "100"), ("Stands owned", stands), ("Lamps per stand", limit)])
+  expect verdict(tab)[1] == "{said} wouldn’t cover it from here."
 }

@@ -15,12 +15,19 @@ pub data Likely {
   lumens: Int where 500 <= it <= 3000,
   lamps: Int where 1 <= it <= 5,
   stands: Int where 1 <= it <= 4,
+  lamps_per_stand: Int where 1 <= it <= 6,
   amps: Int where 5 <= it <= 16,
 }
 
 pub fn Likely.setup(self) -> Setup {
   Setup {
-    company: Company { lamps: @lamps, stands: @stands, beam_angle: @beam_angle, lumens: @lumens },
+    company: Company {
+      lamps: @lamps,
+      stands: @stands,
+      lamps_per_stand: @lamps_per_stand,
+      beam_angle: @beam_angle,
+      lumens: @lumens,
+    },
     hall: Hall { stage_width: @width, stand_height: @height, distance: @distance, amps: @amps },
   }
 }

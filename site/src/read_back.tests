@@ -70,7 +70,13 @@ fn expect_sheet(tab: BrowserTab, plan: Plan) {
       + "{in_meters(company.face_height)} m above it, and lamps of {company.beam_angle}° and "
       + "{company.lumens.with_commas()} lm."
 
+  limit = company.lamps_per_stand
+  expect tab.texts(css(".sheet header p")).get(2)
+    == "Hang no more than {limit} {if limit == 1 { "lamp" } else { "lamps" }} on a stand."
+
   if plan.lamps.is_empty() { return }
+  stands = tab.texts(css(".sheet tbody td:nth-child(2)"))
+  expect stands.all(stand => stands.count(other => other == stand) <= limit)
   cells = tab.texts(css(".sheet tbody td"))
   expect cells.size == 7 * plan.lamps.size
   run = F64(hall.distance + hall.actors_depth)

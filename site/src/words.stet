@@ -3,7 +3,7 @@ import ./rules/light
 import ./rules/plan { Plan }
 import ./rules/scene { Scene }
 import ./rules/search
-import ./rules/setup { Setup, most_lamps }
+import ./rules/setup { Setup }
 import ./rules/space
 import ./rules/stretch { Stretch }
 
@@ -59,7 +59,7 @@ pub fn reason(plan: Plan) -> Text {
   }
 
   var sentences: List<Text> = [shortfall(plan)]
-  spare = plan.setup.lamps_allowed() - plan.lamps.size
+  spare = plan.lamps_left_out()
   if spare > 0 {
     sentences.push("Leaving out {lamps(spare)} lights more of it.")
   }
@@ -72,10 +72,13 @@ pub fn reason(plan: Plan) -> Text {
 }
 
 fn shortfall(plan: Plan) -> Text {
-  owned = stands(plan.setup.company.stands)
-  needed =
-    plan.needed else return "On {owned}, even {most_lamps} lamps wouldn’t cover it from here."
+  needed = plan.needed else return out_of_reach(plan.setup)
   "Covering it takes {lamps(needed)}, but {limits(plan.setup, needed).join(" and ")}."
+}
+
+fn out_of_reach(setup: Setup) -> Text {
+  usable = setup.company.stands
+  "On {stands(usable)}, even {lamps(setup.lamps_carried(usable))} wouldn’t cover it from here."
 }
 
 // Names each limit that stands in the way, since lifting just one of two wouldn't help.

@@ -15,7 +15,7 @@ pub type Plan {
   pub readonly setup: Setup,
   pub readonly lamps: List<Lamp>,
   // The fewest lamps that would cover the stage, though a plan may use more to be on more stands.
-  // It's none if even the most that anyone can enter wouldn't.
+  // It's none if even the most that the stands carry wouldn't.
   pub readonly needed: LampCount?,
   // There's one for each centimeter of the actors' line.
   pub readonly readings: List<Reading>,
@@ -32,6 +32,8 @@ pub type Plan {
   // collide.
   claim rig.are_at_whole_centimeters(@setup, @lamps)
   claim rig.stand_a_meter_apart(@setup, @lamps)
+  // No stand carries more than is safe.
+  claim rig.overload_no_stand(@setup, @lamps)
   // The readings are of these very lamps, at face height, from one end of the stage to the other.
   claim @readings.size == @setup.hall.stage_width
   claim every spot in 0..@readings.size {
@@ -300,13 +302,14 @@ fn short_trial(setup: Setup, count: LampCount, shortage: Shortage) -> Trial? {
   }
 
   claim if shortage == :huddle and count > 0 and middle_trial(setup, count) is not none {
-    identical(result, middle_trial(setup, count))
+    not rig.can_carry(setup, count) or identical(result, middle_trial(setup, count))
   }
 
   claim if shortage == :huddle and count > 0 and result is some(trial) {
     is_only_at_ends(dark_in(setup, trial.readings), setup.hall.stage_width)
   }
 
+  if not rig.can_carry(setup, count) { return none }
   if shortage == :spread or count == 0 { return try_span(setup, count, setup.hall.stage_width) }
   middle_trial(setup, count) else try_gapless(setup, count, setup.hall.stage_width)
 }
@@ -410,6 +413,23 @@ fn dark_in(setup: Setup, readings: [Reading]) -> List<Stretch> {
 
 fn count_dark(setup: Setup, readings: [Reading]) -> Int {
   readings.count(reading => not reading.is_lit(setup.company))
+}
+
+// The lamps allowed that stay in their boxes, though the stands have room for them. A narrow stage
+// may take too few stands to carry them all.
+pub fn Plan.lamps_left_out(self) -> Int {
+  for count in reverse @lamps.size + 1..=@setup.lamps_allowed() {
+    for stands in 1..=@setup.stands_for(count) {
+      if can_spread(@setup.on_stands(stands), count) { return count - @lamps.size }
+    }
+  }
+
+  0
+}
+
+fn can_spread(setup: Setup, count: LampCount) -> Bool {
+  rig.can_carry(setup, count)
+    and rig.has_room(setup, rig.arrange(setup, count, setup.hall.stage_width))
 }
 
 pub fn Plan.beam(self) -> Beam { Beam.of(@setup.company) }

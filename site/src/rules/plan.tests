@@ -104,9 +104,18 @@ test "no number of lamps helps if they're far too faint" {
   expect plan.needed is none and plan.lamps.size == 4
 }
 
+test "lamps that the stands can't carry stay in their boxes, and aren't counted as left out" {
+  // A stage of 1.5 m takes one stand, and one of 8 m takes both.
+  faint = Company { lamps: 7, stands: 2, lamps_per_stand: 3, lumens: 100, lux_needed: 1500 }
+  (width, lamps) = each((150, 3), (800, 6))
+  plan = plan_for(faint, width: width, shortage: each(Shortage.spread, Shortage.huddle))
+  expect plan.lamps.size == lamps and plan.lamps_left_out() == 0
+}
+
 fn plain_has_room(setup: Setup, count: LampCount, span: Int) -> Bool {
   lamps = rig.arrange(setup, count, span)
   lamps.all(a => lamps.all(b => a.stand == b.stand or (a.at.x - b.at.x).abs() > 0.995))
+    and lamps.all(a => lamps.count(b => a.stand == b.stand) <= setup.company.lamps_per_stand)
 }
 
 fn plain_lit(setup: Setup, count: LampCount, span: Int) -> List<Bool> {

@@ -5,7 +5,8 @@ import ./setup { Setup }
 
 pub data Remedy { key setting: Setting, amount: Int }
 
-// Each is tried in round steps. The circuit limit isn't among them, since that's not a choice.
+// Each is tried in round steps. The circuit limit and the lamps per stand aren't among them, since
+// safety isn't a choice.
 const adjustable: List<(Setting, Int)> = [(:distance, 50), (:stand_height, 50), (:beam_angle, 5)]
 
 pub fn Remedy.applied_to(self, setup: Setup) -> Setup {

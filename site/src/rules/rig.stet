@@ -14,6 +14,13 @@ pub spec fn can_be_rigged(setup: Setup, lamps: [Lamp]) -> Bool {
     and share_their_stands(lamps)
     and skip_no_stand(lamps)
     and stand_a_meter_apart(setup, lamps)
+    and overload_no_stand(setup, lamps)
+}
+
+pub spec fn overload_no_stand(setup: Setup, lamps: [Lamp]) -> Bool {
+  every stand: Int {
+    lamps.count(lamp => lamp.stand == stand) <= setup.company.lamps_per_stand
+  }
 }
 
 // Whether each lamp is at the height and distance that were entered, and aims at a face on the
@@ -73,6 +80,11 @@ pub fn has_room(setup: Setup, lamps: [Lamp]) -> Bool {
   true
 }
 
+// Whether the stands at hand can carry this many lamps, if they share them evenly.
+pub fn can_carry(setup: Setup, count: LampCount) -> Bool {
+  count <= setup.lamps_carried(setup.company.stands)
+}
+
 // Shares `span` centimeters of the actors' line, centered on the stage, among `count` lamps. Each
 // stand faces the middle of its lamps' share, and lamps that share a stand fan out across it.
 pub fn arrange(setup: Setup, count: LampCount, span: Int) -> List<Lamp> {
@@ -81,6 +93,7 @@ pub fn arrange(setup: Setup, count: LampCount, span: Int) -> List<Lamp> {
   claim every lamp in result { lamp.aim.z == space.face_level(setup) }
   claim are_set_as_entered(setup, result) and share_their_stands(result) and skip_no_stand(result)
   claim are_at_whole_centimeters(setup, result)
+  claim if can_carry(setup, count) { overload_no_stand(setup, result) }
 
   stands = deal(count, min(count, setup.company.stands))
   share = space.meters(span) / F64(count)

@@ -181,6 +181,7 @@ pub fn covering_lamps(setup: Setup, count: LampCount) -> List<Lamp>? {
     lamps.size == count and rig.can_be_rigged(setup, lamps) and covers(setup, lamps)
   }
 
+  if not rig.can_carry(setup, count) { return none }
   rig.arrange(setup, count, try covering_span(setup, count))
 }
 

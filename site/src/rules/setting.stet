@@ -12,6 +12,7 @@ pub table Setting | label: Str              | unit: Str | least: Int | most: Int
   wall_gap        | "Actors to back wall"   | "m"       | 50         | 1000      | 10
   lamps           | "Lamps owned"           | ""        | 0          | 24        | 1
   stands          | "Stands owned"          | ""        | 1          | 24        | 1
+  lamps_per_stand | "Lamps per stand"       | ""        | 1          | 24        | 1
   beam_angle      | "Beam angle"            | "°"       | 5          | 120       | 1
   lumens          | "Brightness"            | "lm"      | 100        | 30_000    | 100
   watts           | "Power per lamp"        | "W"       | 10         | 2500      | 10
@@ -34,6 +35,7 @@ pub proof fn settings_read_their_own_measurements(setup: Setup) {
   claim setup.company == Company {
     lamps: Setting.lamps.get(setup),
     stands: Setting.stands.get(setup),
+    lamps_per_stand: Setting.lamps_per_stand.get(setup),
     beam_angle: Setting.beam_angle.get(setup),
     lumens: Setting.lumens.get(setup),
     watts: Setting.watts.get(setup),
@@ -56,6 +58,7 @@ pub fn Setting.get(self, setup: Setup) -> Int {
     :wall_gap => setup.hall.wall_gap
     :lamps => setup.company.lamps
     :stands => setup.company.stands
+    :lamps_per_stand => setup.company.lamps_per_stand
     :beam_angle => setup.company.beam_angle
     :lumens => setup.company.lumens
     :watts => setup.company.watts
@@ -83,6 +86,7 @@ pub fn Setting.set(self, edit setup: Setup, wanted: Int) {
     :wall_gap => setup.hall.wall_gap = value
     :lamps => setup.company.lamps = value
     :stands => setup.company.stands = value
+    :lamps_per_stand => setup.company.lamps_per_stand = value
     :beam_angle => setup.company.beam_angle = value
     :lumens => setup.company.lumens = value
     :watts => setup.company.watts = value

@@ -12,6 +12,8 @@ pub type StandCount = Int where 1 <= it <= most_lamps
 pub data Company {
   lamps: LampCount = 4,
   stands: Int where 1 <= it <= most_lamps = 4,
+  // The most that one stand can safely carry.
+  lamps_per_stand: Int where 1 <= it <= most_lamps = 4,
   // The whole angle of the cone, in degrees.
   beam_angle: Int where 5 <= it <= 120 = 30,
   lumens: Int where 100 <= it <= 30_000 = 5000,
@@ -82,6 +84,11 @@ pub fn Setup.stands_for(self, count: LampCount) -> StandCount {
   claim count == 0 or result == min(count, @company.stands)
 
   count.clamp(1, @company.stands)
+}
+
+// The most lamps that this many stands may carry between them.
+pub fn Setup.lamps_carried(self, stands: StandCount) -> LampCount {
+  min(stands * @company.lamps_per_stand, most_lamps)
 }
 
 test "the circuit allows a lamp only if all of its power fits" {

@@ -14,7 +14,10 @@ pub view Controls() {
     </button>
     <div class="groups" key={state.tour.current}>
       <Group title="This hall" settings={[:stage_width, :stand_height, :distance, :amps]}/>
-      <Group title="Our lamps" settings={[:beam_angle, :lumens, :lamps, :stands, :watts]}/>
+      <Group
+        title="Our lamps"
+        settings={[:beam_angle, :lumens, :lamps, :stands, :lamps_per_stand, :watts]}
+      />
       <Group title="This stage" settings={[:stage_height, :actors_depth, :wall_gap]}/>
       <Group title="Our cast" settings={[:face_height, :lux_needed]}/>
     </div>

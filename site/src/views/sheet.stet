@@ -40,7 +40,9 @@ pub view Sheet(plan: Plan) {
 
   <section class="sheet" aria-label="Rigging sheet">
     <header>
-      <div><h2>"Rigging sheet"</h2><p>{instructions(plan)}</p><p>{basis(plan)}</p></div>
+      <div>
+        <h2>"Rigging sheet"</h2><p>{instructions(plan)}</p><p>{basis(plan)}</p><p>{limit(plan)}</p>
+      </div>
       <button on.click={Window.print()}><Icon name={icons.printer}/>"Print"</button>
     </header>
     <data_table.Table table={@table} label="Lamps" empty="There are no lamps to put up."/>
@@ -60,4 +62,8 @@ fn basis(plan: Plan) -> Text {
   "This plan is for a stage {words.length(space.meters(hall.stage_width))} wide, faces "
     + "{words.length(space.meters(company.face_height))} above it, and lamps of "
     + "{company.beam_angle}° and {company.lumens.with_commas()} lm."
+}
+
+fn limit(plan: Plan) -> Text {
+  "Hang no more than {words.lamps(plan.setup.company.lamps_per_stand)} on a stand."
 }
