@@ -4,9 +4,14 @@ import json { Json }
 // South African mains.
 pub const volts = 230
 pub const most_lamps = 24
+pub const leftmost_place = -500
+pub const rightmost_place = 2900
 
 pub type LampCount = Int where 0 <= it <= most_lamps
 pub type StandCount = Int where 1 <= it <= most_lamps
+
+// Where a stand may go, on a tape that runs to the right from the stage's left end.
+pub type Place = Int where leftmost_place <= it <= rightmost_place
 
 // What travels from hall to hall: the lamps, the stands and the cast.
 pub data Company {

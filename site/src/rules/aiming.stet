@@ -1,0 +1,235 @@
+// Aims lamps that stand at given places. A search tries many thousands of rigs, so this has its own
+// quick sums for the light. It only proposes, and light.stet judges whatever goes in a plan.
+//
+// Lengths are centimeters on the sheet's tape, and a *level* is the lux for each lumen of a lamp.
+import math { pi }
+import ./light { Beam }
+import ./setup { Setup }
+import ./space
+import ./stretch { Stretch }
+
+// The plane that holds the row of lamps and the faces, which are `reach` apart. It knows nothing of
+// the lamps' brightness. A face on a beam's axis gets `strength` over the cube of the throw.
+pub data Plane { width: Int, reach: F64, half_angle: F64, strength: F64 }
+
+pub fn Plane.of(setup: Setup) -> Plane {
+  beam = Beam.of(setup.company)
+  run = F64(setup.hall.distance + setup.hall.actors_depth)
+  Plane {
+    width: setup.hall.stage_width,
+    reach: space.reach(setup) * 100.0,
+    half_angle: beam.half_angle,
+    strength: if light.are_faces_hidden(setup) { 0.0 } else { beam.peak * run * 10_000.0 },
+  }
+}
+
+// A lamp at `place` that points at `aim`, which is `angle` to the right. Its beam holds the spots
+// from `first` to `last`.
+pub data Aimed { place: Int, aim: Int, angle: F64, first: Int, last: Int }
+
+pub fn Plane.point(self, place: Int, aim: Int) -> Aimed {
+  angle = @angle_to(place, F64(aim))
+  Aimed {
+    place,
+    aim,
+    angle,
+    first: (@lands_at(place, angle - @half_angle) - 0.5).ceil().to_int_clamped(0, @width),
+    last: (@lands_at(place, angle + @half_angle) - 0.5).floor().to_int_clamped(-1, @width - 1),
+  }
+}
+
+fn Plane.angle_to(self, place: Int, x: F64) -> F64 { ((x - F64(place)) / @reach).atan() }
+
+// A ray that's turned a right angle or more never meets the line.
+fn Plane.lands_at(self, place: Int, angle: F64) -> F64 {
+  if angle.abs() >= pi / 2.0 { return angle * F64.infinity() }
+  F64(place) + @reach * angle.tan()
+}
+
+fn middle_of(spot: Int) -> F64 { F64(spot) + 0.5 }
+
+// The level at x from a lamp that points straight at it.
+fn Plane.on_axis(self, place: Int, x: F64) -> F64 {
+  aside = x - F64(place)
+  squared = aside * aside + @reach * @reach
+  @strength / (squared * squared.sqrt())
+}
+
+const ln_2 = 2.0.ln()
+
+fn Plane.fade(self, lamp: Aimed, x: F64) -> F64 {
+  off_axis = (@angle_to(lamp.place, x) - lamp.angle) / @half_angle
+  (-ln_2 * off_axis * off_axis).exp()
+}
+
+fn Plane.level_from(self, lamp: Aimed, spot: Int) -> F64 {
+  @on_axis(lamp.place, middle_of(spot)) * @fade(lamp, middle_of(spot))
+}
+
+fn Plane.level_at(self, lamps: [Aimed], spot: Int) -> F64 {
+  var total = 0.0
+  for lamp in lamps {
+    if lamp.first <= spot <= lamp.last { total += @level_from(lamp, spot) }
+  }
+
+  total
+}
+
+// The first spot from `from` that's under the level, or else `to`. It looks only where a beam
+// begins or ends, and so can miss a dip between two beams that overlap.
+pub fn Plane.next_dark(self, lamps: [Aimed], level: F64, from: Int, to: Int) -> Int {
+  var lit = from
+  while lit < to and @level_at(lamps, lit) >= level {
+    var end = to - 1
+    for lamp in lamps {
+      edge = if lamp.first > lit { lamp.first - 1 } else { lamp.last }
+      if lit <= edge < end { end = edge }
+    }
+
+    if @level_at(lamps, end) < level { return @fades_at(lamps, level, lit, end) }
+    lit = end + 1
+  }
+
+  lit
+}
+
+fn Plane.fades_at(self, lamps: [Aimed], level: F64, lit: Int, dark: Int) -> Int {
+  if dark - lit <= 1 { return dark }
+  middle = (lit + dark) / 2
+  if @level_at(lamps, middle) >= level {
+    @fades_at(lamps, level, middle, dark)
+  } else {
+    @fades_at(lamps, level, lit, middle)
+  }
+}
+
+// Tries to light the stage to the level, but for a margin at each end, with a lamp at each of the
+// places in turn. Each is turned as far right as still lights the first dark spot, and where one is
+// too faint, several do that together.
+pub fn Plane.walk_right(self, places: [Int], level: F64, margin: Int) -> List<Aimed>? {
+  end = @width - margin
+  var lamps = List<Aimed>(), spot = margin
+  while spot < end {
+    x = middle_of(spot)
+    lacking = level - @level_at(lamps, spot)
+    var taken: Int = lamps.size, at_best = 0.0
+    while at_best < lacking {
+      at_best += @on_axis(try places.get(taken), x)
+      taken += 1
+    }
+
+    off_axis = @half_angle * min((at_best / lacking).log2(), 1.0).sqrt()
+    for place in places[lamps.size..taken] {
+      aim = @lands_at(place, @angle_to(place, x) + off_axis).floor().to_int_clamped(spot, end)
+      lamps.push(@point(place, aim))
+    }
+
+    spot = @next_dark(lamps, level, spot, end)
+  }
+
+  for place in places[lamps.size..] { lamps.push(@point(place, end)) }
+  lamps
+}
+
+// The same from the other end, so the last of the places comes first.
+pub fn Plane.walk_left(self, places: [Int], level: F64, margin: Int) -> List<Aimed>? {
+  mirrored = try @walk_right(places.reversed().map(place => @width - place), level, margin)
+  mirrored.map(lamp => @point(@width - lamp.place, @width - lamp.aim))
+}
+
+// Gives each lamp an equal share of the stage. Lamps at one place divide their shares' angle
+// equally, as they do in a hall without places.
+pub fn Plane.equal_shares(self, places: [Int]) -> List<Aimed> {
+  share = F64(@width) / F64(places.size)
+  List.filled_by(places.size, index => {
+    place = places[index]
+    (first, sharing) = (places.count(other => other < place), places.count(other => other == place))
+    left = @angle_to(place, F64(first) * share)
+    right = @angle_to(place, F64(first + sharing) * share)
+    angle = left + (right - left) * (F64(index - first) + 0.5) / F64(sharing)
+    @point(place, @lands_at(place, angle).round().to_int_clamped(0, @width))
+  })
+}
+
+// The stretches that are at the level or over it.
+pub fn Plane.lit_stretches(self, lamps: [Aimed], level: F64) -> List<Stretch> {
+  var found = List<Stretch>()
+  @find_lit(lamps, level, 0, @width - 1, edit found)
+  found
+}
+
+fn Plane.find_lit(
+  self,
+  lamps: [Aimed],
+  level: F64,
+  first: Int,
+  last: Int,
+  edit found: List<Stretch>,
+) {
+  if @least_between(lamps, first, last) >= level {
+    if found.last() is some(before) and before.to == first {
+      found[found.size - 1].to = last + 1
+    } else {
+      found.push(Stretch { from: first, to: last + 1 })
+    }
+  } else if first < last and @most_between(lamps, first, last) >= level {
+    @find_lit(lamps, level, first, (first + last) / 2, edit found)
+    @find_lit(lamps, level, (first + last) / 2 + 1, last, edit found)
+  }
+}
+
+// Each lamp's light rises to one peak and falls away, so it's least at one of the two ends.
+fn Plane.least_between(self, lamps: [Aimed], first: Int, last: Int) -> F64 {
+  var total = 0.0
+  for lamp in lamps {
+    if lamp.first <= first and last <= lamp.last {
+      total += min(@level_from(lamp, first), @level_from(lamp, last))
+    }
+  }
+
+  total
+}
+
+fn Plane.most_between(self, lamps: [Aimed], first: Int, last: Int) -> F64 {
+  var total = 0.0
+  for lamp in lamps {
+    (left, right) = (middle_of(max(first, lamp.first)), middle_of(min(last, lamp.last)))
+    if left > right { continue }
+    total += @on_axis(lamp.place, F64(lamp.place).clamp(left, right))
+      * @fade(lamp, F64(lamp.aim).clamp(left, right))
+  }
+
+  total
+}
+
+// Inside its edges, a beam averages this much of its peak.
+const mean_fade = 0.81
+const samples = 8
+
+// However `count` lamps share these places and are aimed, some face gets no more than this level.
+// A beam has only so much light to spread along the line, and more of it is lost on a longer throw.
+// The sum of the throws is only sampled, so that's given some slack.
+pub fn Plane.ceiling(self, places: [Int], count: Int) -> F64 {
+  var throws = 0.0
+  for sample in 0..samples {
+    x = (F64(sample) + 0.5) * F64(@width) / F64(samples)
+    aside = x - F64(nearest(places, x))
+    throws += (aside * aside + @reach * @reach).sqrt() * F64(@width) / F64(samples)
+  }
+
+  var level = 1.05 * mean_fade * 2.0 * @half_angle * @strength / (@reach * throws)
+  for x in [0.5, F64(@width) / 2.0, F64(@width) - 0.5] {
+    level = min(level, 1.05 * @on_axis(nearest(places, x), x))
+  }
+
+  level * F64(count)
+}
+
+pub fn nearest(places: [Int], x: F64) -> Int {
+  var best = places[0]
+  for place in places {
+    if (F64(place) - x).abs() < (F64(best) - x).abs() { best = place }
+  }
+
+  best
+}
