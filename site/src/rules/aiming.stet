@@ -2,15 +2,15 @@
 // quick sums for the light. It only proposes, and light.stet judges whatever goes in a plan.
 //
 // Lengths are centimeters on the sheet's tape, and a *level* is the lux for each lumen of a lamp.
-import math { pi }
 import ./light { Beam }
 import ./setup { Setup }
 import ./space
 import ./stretch { Stretch }
 
 // The plane that holds the row of lamps and the faces, which are `reach` apart. It knows nothing of
-// the lamps' brightness. A face on a beam's axis gets `strength` over the cube of the throw.
-pub data Plane { width: Int, reach: F64, half_angle: F64, strength: F64 }
+// the lamps' brightness. A face on a beam's axis gets `strength` over the cube of the throw, and
+// `edge` is the tangent of `half_angle`.
+pub data Plane { width: Int, reach: F64, half_angle: F64, edge: F64, strength: F64 }
 
 pub fn Plane.of(setup: Setup) -> Plane {
   beam = Beam.of(setup.company)
@@ -19,31 +19,33 @@ pub fn Plane.of(setup: Setup) -> Plane {
     width: setup.hall.stage_width,
     reach: space.reach(setup) * 100.0,
     half_angle: beam.half_angle,
+    edge: beam.half_angle.tan(),
     strength: if light.are_faces_hidden(setup) { 0.0 } else { beam.peak * run * 10_000.0 },
   }
 }
 
-// A lamp at `place` that points at `aim`, which is `angle` to the right. Its beam holds the spots
-// from `first` to `last`.
-pub data Aimed { place: Int, aim: Int, angle: F64, first: Int, last: Int }
+// A lamp at `place` that points at `aim`. Its beam holds the spots from `first` to `last`.
+pub data Aimed { place: Int, aim: Int, first: Int, last: Int }
+
+// A spot that's right on a beam's edge counts as inside, however the sums round.
+const edge_slack = 1e-6
 
 pub fn Plane.point(self, place: Int, aim: Int) -> Aimed {
-  angle = @angle_to(place, F64(aim))
-  Aimed {
-    place,
-    aim,
-    angle,
-    first: (@lands_at(place, angle - @half_angle) - 0.5).ceil().to_int_clamped(0, @width),
-    last: (@lands_at(place, angle + @half_angle) - 0.5).floor().to_int_clamped(-1, @width - 1),
-  }
+  left = @turned(place, F64(aim), -@edge) - 0.5 - edge_slack
+  right = @turned(place, F64(aim), @edge) - 0.5 + edge_slack
+  first = left.ceil().to_int_clamped(0, @width)
+  Aimed { place, aim, first, last: right.floor().to_int_clamped(-1, @width - 1) }
 }
 
-fn Plane.angle_to(self, place: Int, x: F64) -> F64 { ((x - F64(place)) / @reach).atan() }
+// The tangent of the angle from straight ahead to x.
+fn Plane.slope(self, place: Int, x: F64) -> F64 { (x - F64(place)) / @reach }
 
-// A ray that's turned a right angle or more never meets the line.
-fn Plane.lands_at(self, place: Int, angle: F64) -> F64 {
-  if angle.abs() >= pi / 2.0 { return angle * F64.infinity() }
-  F64(place) + @reach * angle.tan()
+// Where the ray to x lands if it's turned right by the angle with this tangent. One that ends up a
+// right angle or more from straight ahead never meets the line.
+fn Plane.turned(self, place: Int, x: F64, tangent: F64) -> F64 {
+  slope = @slope(place, x)
+  if slope * tangent >= 1.0 { return tangent * F64.infinity() }
+  F64(place) + @reach * (slope + tangent) / (1.0 - slope * tangent)
 }
 
 fn middle_of(spot: Int) -> F64 { F64(spot) + 0.5 }
@@ -57,8 +59,10 @@ fn Plane.on_axis(self, place: Int, x: F64) -> F64 {
 
 const ln_2 = 2.0.ln()
 
+// How much of that an x inside the beam gets.
 fn Plane.fade(self, lamp: Aimed, x: F64) -> F64 {
-  off_axis = (@angle_to(lamp.place, x) - lamp.angle) / @half_angle
+  (to_x, to_aim) = (@slope(lamp.place, x), @slope(lamp.place, F64(lamp.aim)))
+  off_axis = ((to_x - to_aim) / (1.0 + to_x * to_aim)).atan() / @half_angle
   (-ln_2 * off_axis * off_axis).exp()
 }
 
@@ -75,18 +79,28 @@ fn Plane.level_at(self, lamps: [Aimed], spot: Int) -> F64 {
   total
 }
 
+// A beam fades to no less than half, which often settles this without working out an angle.
+fn Plane.is_lit(self, lamps: [Aimed], level: F64, spot: Int) -> Bool {
+  var at_best = 0.0
+  for lamp in lamps {
+    if lamp.first <= spot <= lamp.last { at_best += @on_axis(lamp.place, middle_of(spot)) }
+  }
+
+  at_best >= level and (at_best / 2.0 >= level or @level_at(lamps, spot) >= level)
+}
+
 // The first spot from `from` that's under the level, or else `to`. It looks only where a beam
 // begins or ends, and so can miss a dip between two beams that overlap.
 pub fn Plane.next_dark(self, lamps: [Aimed], level: F64, from: Int, to: Int) -> Int {
   var lit = from
-  while lit < to and @level_at(lamps, lit) >= level {
+  while lit < to and @is_lit(lamps, level, lit) {
     var end = to - 1
     for lamp in lamps {
       edge = if lamp.first > lit { lamp.first - 1 } else { lamp.last }
       if lit <= edge < end { end = edge }
     }
 
-    if @level_at(lamps, end) < level { return @fades_at(lamps, level, lit, end) }
+    if not @is_lit(lamps, level, end) { return @fades_at(lamps, level, lit, end) }
     lit = end + 1
   }
 
@@ -96,7 +110,7 @@ pub fn Plane.next_dark(self, lamps: [Aimed], level: F64, from: Int, to: Int) -> 
 fn Plane.fades_at(self, lamps: [Aimed], level: F64, lit: Int, dark: Int) -> Int {
   if dark - lit <= 1 { return dark }
   middle = (lit + dark) / 2
-  if @level_at(lamps, middle) >= level {
+  if @is_lit(lamps, level, middle) {
     @fades_at(lamps, level, middle, dark)
   } else {
     @fades_at(lamps, level, lit, middle)
@@ -118,9 +132,10 @@ pub fn Plane.walk_right(self, places: [Int], level: F64, margin: Int) -> List<Ai
       taken += 1
     }
 
-    off_axis = @half_angle * min((at_best / lacking).log2(), 1.0).sqrt()
+    spare = at_best / lacking
+    turn = if spare >= 2.0 { @edge } else { (@half_angle * spare.log2().sqrt()).tan() }
     for place in places[lamps.size..taken] {
-      aim = @lands_at(place, @angle_to(place, x) + off_axis).floor().to_int_clamped(spot, end)
+      aim = @turned(place, x, turn).floor().to_int_clamped(spot, end)
       lamps.push(@point(place, aim))
     }
 
@@ -144,10 +159,10 @@ pub fn Plane.equal_shares(self, places: [Int]) -> List<Aimed> {
   List.filled_by(places.size, index => {
     place = places[index]
     (first, sharing) = (places.count(other => other < place), places.count(other => other == place))
-    left = @angle_to(place, F64(first) * share)
-    right = @angle_to(place, F64(first + sharing) * share)
+    left = @slope(place, F64(first) * share).atan()
+    right = @slope(place, F64(first + sharing) * share).atan()
     angle = left + (right - left) * (F64(index - first) + 0.5) / F64(sharing)
-    @point(place, @lands_at(place, angle).round().to_int_clamped(0, @width))
+    @point(place, (F64(place) + @reach * angle.tan()).round().to_int_clamped(0, @width))
   })
 }
 
