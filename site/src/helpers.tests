@@ -3,7 +3,7 @@ import json
 import test_tabs { BrowserTab, css, open_blank_tab, open_tab }
 import ./rules/light { Beam, Lamp, Reading }
 import ./rules/plan { Shortage }
-import ./rules/setup { Company, Hall, Setup }
+import ./rules/setup { Company, Hall, Place, Setup }
 import ./rules/tour { Tour }
 
 // A hall of the size that the company plays in, with about enough lamps.
@@ -30,6 +30,15 @@ pub fn Likely.setup(self) -> Setup {
     },
     hall: Hall { stage_width: @width, stand_height: @height, distance: @distance, amps: @amps },
   }
+}
+
+type NearTheStage = Int where -200 <= it <= 900
+
+// A likely hall with places, of which some are often under a meter apart.
+pub data Aisled { likely: Likely, first: NearTheStage, others: List<NearTheStage> where it.size <= 5 }
+
+pub fn Aisled.setup(self) -> Setup {
+  @likely.setup().at_places(Set.of([@first] + @others).map(place => Place(place)))
 }
 
 pub fn open_hall(entered: Setup, shortage: Shortage) -> BrowserTab {

@@ -86,7 +86,11 @@ fn expect_sheet(tab: BrowserTab, plan: Plan) {
     (at, target) = (on_tape(plan, lamp.at.x), on_tape(plan, lamp.aim.x))
     expect name == "Lamp {index + 1}" and stand == "{lamp.stand + 1}"
     expect at.is_near(centimeters(place), 1e-6) and target.is_near(centimeters(aim), 1e-6)
-    expect 0.0 <= centimeters(place) <= F64(hall.stage_width) + 1e-6
+    if hall.places.is_empty() {
+      expect 0.0 <= centimeters(place) <= F64(hall.stage_width) + 1e-6
+    } else {
+      expect hall.places.any(listed => F64(listed).is_near(centimeters(place), 1e-6))
+    }
 
     aside = target - at
     expect rounds_to(

@@ -1,7 +1,7 @@
 // Which of a hall's places get a stand, and how many lamps each stand gets.
 import ./aiming { nearest }
 import ./rig { least_gap }
-import ./setup { LampCount, Place }
+import ./setup { LampCount, Place, most_places }
 
 // Up to this many lamps, there are few enough ways to deal them that all can be tried.
 pub const few_lamps = 5
@@ -19,6 +19,7 @@ pub fn rows(places: [Place], stands: Size) -> List<List<Place>> {
   claim every row in result { row.size == stands and is_row(places, row) }
 
   if stands == 0 { return [[]] }
+  if stands > most_places { return [] }
   rows(places, stands - 1).flat_map(row => extended(places, row))
 }
 

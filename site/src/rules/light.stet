@@ -165,6 +165,11 @@ pub fn Lamp.points_near(self, point: Point, cosine: F64) -> Bool {
 pub fn Reading.is_in_beam(self) -> Bool { @lux > 0.0 }
 pub fn Reading.is_lit(self, company: Company) -> Bool { @lux >= F64(company.lux_needed) }
 
+// Whether a face is lit if it gets this many lux for each lumen of a lamp.
+pub fn is_enough(company: Company, level: F64) -> Bool {
+  Reading { lux: level }.at_brightness(company).is_lit(company)
+}
+
 // How much of the actors' line is inside the beam of a lamp that points straight ahead.
 pub fn patch_width(setup: Setup, beam: Beam) -> F64 {
   2.0 * space.reach(setup) * beam.half_angle.tan()

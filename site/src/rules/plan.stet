@@ -1,6 +1,7 @@
 // The plan for one hall: which lamps to put up, and what light the faces then get.
 import json { Json }
 import ./light { Beam, Lamp, Reading }
+import ./placed { Guess }
 import ./rig
 import ./search
 import ./setup { LampCount, Setup, StandCount }
@@ -34,6 +35,8 @@ pub type Plan {
   claim rig.stand_a_meter_apart(@setup, @lamps)
   // No stand carries more than is safe.
   claim rig.overload_no_stand(@setup, @lamps)
+  // If the hall has places, every stand is at one of them.
+  claim rig.keep_to_places(@setup, @lamps)
   // The readings are of these very lamps, at face height, from one end of the stage to the other.
   claim @readings.size == @setup.hall.stage_width
   claim every spot in 0..@readings.size {
@@ -302,7 +305,9 @@ fn short_trial(setup: Setup, count: LampCount, shortage: Shortage) -> Trial? {
   }
 
   claim if shortage == :huddle and count > 0 and middle_trial(setup, count) is not none {
-    not rig.can_carry(setup, count) or identical(result, middle_trial(setup, count))
+    setup.has_places()
+      or not rig.can_carry(setup, count)
+      or identical(result, middle_trial(setup, count))
   }
 
   claim if shortage == :huddle and count > 0 and result is some(trial) {
@@ -310,8 +315,38 @@ fn short_trial(setup: Setup, count: LampCount, shortage: Shortage) -> Trial? {
   }
 
   if not rig.can_carry(setup, count) { return none }
+  if count > 0 and setup.has_places() { return placed_trial(setup, count, shortage) }
   if shortage == :spread or count == 0 { return try_span(setup, count, setup.hall.stage_width) }
   middle_trial(setup, count) else try_gapless(setup, count, setup.hall.stage_width)
+}
+
+// The guess that leaves the least dark. Taking a guess's readings is slow, so it's skipped if it
+// doesn't even promise to beat the best so far.
+fn placed_trial(setup: Setup, count: LampCount, shortage: Shortage) -> Trial? {
+  require count > 0
+
+  var best: Trial? = none, least = Int.max_value()
+  for guess in placed.guesses(setup, count, shortage).sorted_by(guess => guess.dark) {
+    if guess.dark < least and try_guess(setup, guess, shortage) is some(trial) {
+      dark = count_dark(setup, trial.readings)
+      if dark < least { (best, least) = (trial, dark) }
+    }
+  }
+
+  best
+}
+
+// The readings have the last word. A guess that leaves less dark than it promised doesn't count,
+// so skipping one never misses the best. Nor does one that covers, as in `middle_trial`.
+fn try_guess(setup: Setup, guess: Guess, shortage: Shortage) -> Trial? {
+  lamps = guess.deal.hang(setup, guess.aims)
+  readings = readings_of(setup, lamps)
+  if count_dark(setup, readings) < max(guess.dark, 1) { return none }
+  if shortage == :huddle and not is_only_at_ends(dark_in(setup, readings), setup.hall.stage_width) {
+    return none
+  }
+
+  Trial { lamps, readings }
 }
 
 // The search passes runs of spots without reading them, so the readings have the last word.
@@ -428,8 +463,9 @@ pub fn Plan.lamps_left_out(self) -> Int {
 }
 
 fn can_spread(setup: Setup, count: LampCount) -> Bool {
-  rig.can_carry(setup, count)
-    and rig.has_room(setup, rig.arrange(setup, count, setup.hall.stage_width))
+  if not rig.can_carry(setup, count) { return false }
+  if setup.has_places() { return not placed.rows_for(setup, count).is_empty() }
+  rig.has_room(setup, rig.arrange(setup, count, setup.hall.stage_width))
 }
 
 pub fn Plan.beam(self) -> Beam { Beam.of(@setup.company) }

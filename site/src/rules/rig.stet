@@ -1,6 +1,6 @@
 // Where a given number of lamps stand, and where they point.
 import ./light { Lamp, Sweep }
-import ./setup { LampCount, Setup, StandCount }
+import ./setup { LampCount, Place, Setup }
 import ./space
 
 // In centimeters. Any closer, and the stands' legs collide.
@@ -15,6 +15,14 @@ pub spec fn can_be_rigged(setup: Setup, lamps: [Lamp]) -> Bool {
     and skip_no_stand(lamps)
     and stand_a_meter_apart(setup, lamps)
     and overload_no_stand(setup, lamps)
+    and keep_to_places(setup, lamps)
+}
+
+// Whether the sheet gives one of the hall's places for each stand, if the hall has any.
+pub spec fn keep_to_places(setup: Setup, lamps: [Lamp]) -> Bool {
+  setup.hall.places.is_empty() or every lamp in lamps {
+    any place in setup.hall.places { space.on_tape(setup, lamp.at.x) == place }
+  }
 }
 
 pub spec fn overload_no_stand(setup: Setup, lamps: [Lamp]) -> Bool {
@@ -148,4 +156,33 @@ fn deal(lamps: LampCount, stands: LampCount) -> List<Int> {
 fn fan_offset(reach: F64, width: F64, index: Int, count: Int) -> F64 {
   half_sweep = (width / 2.0).atan2(reach)
   reach * (half_sweep * F64(2 * index + 1 - count) / F64(count)).tan()
+}
+
+// A place for each stand, from left to right, and the number of lamps on each.
+pub data Deal { row: List<Place>, loads: List<Int> }
+
+pub fn Deal.is_sound(self, count: LampCount, most: Int) -> Bool {
+  @loads.size == @row.size and @loads.sum() == count and @loads.all(load => 1 <= load <= most)
+}
+
+// The stand that each lamp is on.
+fn Deal.stands(self) -> List<Int> {
+  var stands = List<Int>()
+  for stand, load in @loads {
+    for _ in 0..load { stands.push(stand) }
+  }
+
+  stands
+}
+
+// The place that each lamp is at.
+pub fn Deal.places(self) -> List<Int> { @stands().map(stand => Int(@row[stand])) }
+
+// Puts the lamps up, with an aim on the tape for each.
+pub fn Deal.hang(self, setup: Setup, aims: [Int]) -> List<Lamp> {
+  stands = @stands()
+  List.filled_by(stands.size, index => {
+    at = space.stand_top(setup, space.tape_x(setup, @row[stands[index]]))
+    Lamp(stands[index], at, space.face_at(setup, space.tape_x(setup, aims[index])))
+  })
 }

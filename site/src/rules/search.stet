@@ -1,5 +1,6 @@
 // Looks for arrangements that leave no dark gap.
 import ./light { Beam, Lamp, Reading, Sweep }
+import ./placed
 import ./rig
 import ./setup { Hall, LampCount, Setup, StandCount, most_lamps }
 import ./space
@@ -49,6 +50,14 @@ fn are_lit(setup: Setup, beam: Beam, lamps: [Lamp], first: Size, last: Size) -> 
   if light.least_between(setup, beam, lamps, left, right).is_lit(setup.company) { return true }
   middle = (first + last) / 2
   are_lit(setup, beam, lamps, first, middle) and are_lit(setup, beam, lamps, middle + 1, last)
+}
+
+// The same as `covers`, but quicker to say no.
+pub fn lights_all(setup: Setup, lamps: [Lamp]) -> Bool {
+  claim result == covers(setup, lamps)
+
+  are_lit(setup, Beam.of(setup.company), lamps, 0, setup.hall.stage_width - 1)
+    and covers(setup, lamps)
 }
 
 // Whether `count` lamps can be rigged at this span, and light the line apart from the margins.
@@ -182,6 +191,7 @@ pub fn covering_lamps(setup: Setup, count: LampCount) -> List<Lamp>? {
   }
 
   if not rig.can_carry(setup, count) { return none }
+  if count > 0 and setup.has_places() { return placed.covering_lamps(setup, count) }
   rig.arrange(setup, count, try covering_span(setup, count))
 }
 

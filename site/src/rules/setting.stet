@@ -30,6 +30,7 @@ pub proof fn settings_read_their_own_measurements(setup: Setup) {
     stage_height: Setting.stage_height.get(setup),
     actors_depth: Setting.actors_depth.get(setup),
     wall_gap: Setting.wall_gap.get(setup),
+    places: setup.hall.places,
   }
 
   claim setup.company == Company {
@@ -71,6 +72,7 @@ pub fn Setting.get(self, setup: Setup) -> Int {
 pub fn Setting.set(self, edit setup: Setup, wanted: Int) {
   claim @get(setup) == wanted.clamp(@least, @most)
   claim every other: Setting { other == self or other.get(setup) == other.get(old setup) }
+  claim setup.hall.places == old setup.hall.places
 
   // A Setup can hold whatever a slider reaches.
   claim never panics

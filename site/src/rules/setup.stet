@@ -4,6 +4,7 @@ import json { Json }
 // South African mains.
 pub const volts = 230
 pub const most_lamps = 24
+pub const most_places = 6
 pub const leftmost_place = -500
 pub const rightmost_place = 2900
 
@@ -12,6 +13,9 @@ pub type StandCount = Int where 1 <= it <= most_lamps
 
 // Where a stand may go, on a tape that runs to the right from the stage's left end.
 pub type Place = Int where leftmost_place <= it <= rightmost_place
+
+pub type Places = List<Place>
+  where it.size <= most_places and it.all(place => it.count(other => other == place) == 1)
 
 // What travels from hall to hall: the lamps, the stands and the cast.
 pub data Company {
@@ -40,6 +44,8 @@ pub data Hall {
   actors_depth: Int where 0 <= it <= 600 = 150,
   // From the actors to the back wall.
   wall_gap: Int where 50 <= it <= 1000 = 250,
+  // If there are none, the stands may go anywhere.
+  places: Places = [],
 }
 
 pub Company is Json
@@ -51,6 +57,13 @@ pub data Setup { company: Company = Company {}, hall: Hall = Hall {} }
 pub fn Setup.on_stands(self, stands: StandCount) -> Setup {
   Setup { ..self, company: Company { ..@company, stands } }
 }
+
+// The same lamps in the same hall, with these places for the stands.
+pub fn Setup.at_places(self, take places: Places) -> Setup {
+  Setup { ..self, hall: Hall { ..@hall, places } }
+}
+
+pub fn Setup.has_places(self) -> Bool { not @hall.places.is_empty() }
 
 // Whether the two differ in nothing but what limits the lamps: how many the company owns, the power
 // that each draws, and the circuit.

@@ -77,6 +77,9 @@ pub fn Tour.set(edit self, setting: Setting, value: Int) {
 
   claim @venue() == Venue { ..old @venue(), hall: @venue().hall }
 
+  // Its places stay put.
+  claim @venue().hall.places == old @venue().hall.places
+
   var changed = @setup()
   setting.set(edit changed, value)
   @company = changed.company
