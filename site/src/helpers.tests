@@ -64,6 +64,13 @@ pub fn enter(tab: BrowserTab, label: Str, text: Str) {
   tab.press("enter")
 }
 
+pub fn add_places(tab: BrowserTab, typed: [Str]) {
+  for text in typed {
+    tab.type("New place", text)
+    tab.click("Add place")
+  }
+}
+
 // The first of the sample halls, with these fields changed.
 pub fn open_yeoville(typed: [(Str, Str)]) -> BrowserTab {
   tab = open_tab("/")

@@ -23,7 +23,7 @@ fn in_meters(centimeters: Int) -> Text { "{centimeters / 100}.{(centimeters % 10
 // How many centimeters x is from the stage's left end.
 fn on_tape(plan: Plan, x: F64) -> F64 { x * 100.0 + F64(plan.setup.hall.stage_width) / 2.0 }
 
-fn parse(text: Str) -> F64 { text.to_float() else panic("{text} isn't a number") }
+fn parse(text: Str) -> F64 { text.replace("−", "-").to_float() else panic("{text} isn't a number") }
 fn centimeters(length: Str) -> F64 { parse(length.replace(" m", "")) * 100.0 }
 
 fn degrees(angle: Str, positive: Str, negative: Str, zero: Str) -> F64 {

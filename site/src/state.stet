@@ -1,9 +1,11 @@
 // What the page knows, and the only ways to change it.
 import storage
 import uuid
+import ./rules/places
 import ./rules/plan { Plan, Shortage }
 import ./rules/scene { Scene }
 import ./rules/setting { Setting }
+import ./rules/setup { Place }
 import ./rules/space
 import ./rules/tour { Tour, Undo, Venue }
 
@@ -24,15 +26,24 @@ pub fn set_with_undo(setting: Setting, value: Int) -> Undo {
 
 pub fn undo(change: Undo) -> Bool { @saved.change(it => it.undo(change)) }
 
+pub fn add_place(place: Place) {
+  @saved.change(it => it.set_places(places.adding(it.venue().hall.places, place)))
+}
+
+pub fn change_place(from: Place, to: Place) {
+  @saved.change(it => it.set_places(places.changing(it.venue().hall.places, from, to)))
+}
+
+pub fn remove_place(place: Place) {
+  @saved.change(it => it.set_places(places.removing(it.venue().hall.places, place)))
+}
+
 pub fn choose_hall(index: Size) {
   @saved.change(it => it.choose(index))
   @chosen_spot = none
 }
 
-pub fn add_hall(name: Str) {
-  @saved.change(it => it.insert(it.venues.size, Venue { name, hall: it.venue().hall, id: none }))
-}
-
+pub fn add_hall(name: Str) { @saved.change(it => it.add(name)) }
 pub fn rename_hall(meant: Venue, name: Str) -> Bool { @saved.change(it => it.rename(meant, name)) }
 pub fn remove_hall() -> Venue? { @saved.change(it => it.remove()) }
 pub fn restore_hall(index: Size, venue: Venue) { @saved.change(it => it.insert(index, venue)) }

@@ -10,10 +10,12 @@ import ./rules/stretch { Stretch }
 pub fn length(meters: F64) -> Text { "{decimal(meters)} m" }
 
 // Adding zero turns a negative zero into a plain one.
-fn decimal(meters: F64) -> Text { (meters.round_to(2) + 0.0).to_fixed(2) }
+pub fn decimal(meters: F64) -> Text { (meters.round_to(2) + 0.0).to_fixed(2).replace("-", "−") }
+
+pub fn tape(centimeters: Int) -> Text { length(space.meters(centimeters)) }
 
 // A place across the stage is given as a tape measure would, from the audience's left.
-pub fn place(setup: Setup, x: F64) -> Text { length(space.meters(space.on_tape(setup, x))) }
+pub fn place(setup: Setup, x: F64) -> Text { tape(space.on_tape(setup, x)) }
 
 pub fn between(least: F64, most: F64) -> Text {
   if length(least) == length(most) { length(least) } else { "{decimal(least)}–{length(most)}" }

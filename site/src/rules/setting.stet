@@ -105,18 +105,17 @@ pub fn Setting.write(self, value: Int) -> Text {
   (F64(value) / 100.0).to_fixed(if value % 10 == 0 { 1 } else { 2 })
 }
 
-// Reads what a person typed. Lengths are rounded to the centimeter, and may have the decimal comma
-// that South African schools teach. Anything else has to be a whole number, since rounding a
+// Lengths are rounded to the centimeter, and may have the decimal comma that South African schools
+// teach.
+pub fn read_length(typed: Str) -> Int? {
+  ((try typed.replace(" ", "").replace(",", ".").to_float()) * 100.0).round().to_int()
+}
+
+// Reads what a person typed. Anything but a length has to be a whole number, since rounding a
 // circuit limit up would overload it.
 pub fn Setting.read(self, typed: Str) -> Int? {
   claim if result is some(value) { @least <= value <= @most }
 
-  digits = typed.replace(" ", "")
-  number = if @is_length() {
-    try ((try digits.replace(",", ".").to_float()) * 100.0).round().to_int()
-  } else {
-    try digits.to_int()
-  }
-
+  number = try if @is_length() { read_length(typed) } else { typed.replace(" ", "").to_int() }
   if @least <= number <= @most { number } else { none }
 }

@@ -2,7 +2,7 @@
 import json { Json }
 import ./plan { Shortage }
 import ./setting { Setting }
-import ./setup { Company, Hall, Setup }
+import ./setup { Company, Hall, Places, Setup }
 
 // A hall gets an id when an Undo first needs to find it, since its name, its measurements and its
 // place among the others may all change meanwhile.
@@ -127,6 +127,15 @@ pub fn Tour.undo(edit self, undo: Undo) -> Bool {
   true
 }
 
+pub fn Tour.set_places(edit self, take places: Places) {
+  // Nothing else changes, in this hall or any other.
+  claim @venue() == Venue { ..old @venue(), hall: Hall { ..old @venue().hall, places: old places } }
+  claim @current == old @current and @venues.size == old @venues.size and @company == old @company
+  claim every index, venue in old @venues { index == @current or @venues[index] == venue }
+
+  @venues[@current].hall.places = places
+}
+
 pub fn Tour.set_shortage(edit self, shortage: Shortage) { @venues[@current].shortage = shortage }
 
 // Another hall may have been opened while the name was typed, so this is told which one is meant.
@@ -158,6 +167,14 @@ pub fn Tour.insert(edit self, index: Size, take venue: Venue) {
 
   @current = min(index, @venues.size)
   @venues.insert(@current, venue)
+}
+
+// A new hall starts with the measurements of the one that's shown, but not with its places.
+pub fn Tour.add(edit self, name: Str) {
+  claim @venues == old @venues + [@venue()] and @company == old @company
+  claim @venue().name == name and @venue().hall == Hall { ..old @venue().hall, places: [] }
+
+  @insert(@venues.size, Venue { name, hall: Hall { ..@venue().hall, places: [] }, id: none })
 }
 
 // Removes the hall that's shown, unless it's the only one.

@@ -2,6 +2,7 @@
 import icons { Icon }
 import ../rules/setting { Setting }
 import ../state
+import ./places { PlaceList }
 
 pub view Controls() {
   // On a phone the form is a drawer, so that the pictures can be seen while a slider moves.
@@ -14,6 +15,10 @@ pub view Controls() {
     </button>
     <div class="groups" key={state.tour.current}>
       <Group title="This hall" settings={[:stage_width, :stand_height, :distance, :amps]}/>
+      <section aria-label="Places for stands">
+        <h2>"Places for stands"</h2>
+        <PlaceList listed={state.setup.hall.places}/>
+      </section>
       <Group
         title="Our lamps"
         settings={[:beam_angle, :lumens, :lamps, :stands, :lamps_per_stand, :watts]}

@@ -103,7 +103,9 @@ view NameDialog(naming: Naming, on.close) {
       <h2>{@title}</h2>
       <label>"Name" <input autofocus maxlength="40" value={edit @name}/></label>
       if naming == :adding {
-        <p class="muted">"It starts with the measurements of {state.tour.venue().name}."</p>
+        <p class="muted">
+          "It starts with the measurements of {state.tour.venue().name}, and no places for stands."
+        </p>
       }
       <footer>
         <button type="button" on.click={on.close()}>"Cancel"</button>
