@@ -62,6 +62,9 @@ view Assumptions() {
         "The stands are in one row, at least {words.length(space.meters(rig.least_gap))} apart, and none carries more than your limit of lamps per stand. For each number of your stands, the page finds the fewest lamps that cover the stage. It takes the plan on the most stands, since its light is more even, or if none covers, the lamps and stands that leave the least dark. Lamps that share a stand fan out."
       </li>
       <li>
+        "If a hall has places for stands, the stands go only there. The page tries each choice of places, but not every way to deal and aim the lamps, so a cleverer rig might just cover where it finds none."
+      </li>
+      <li>
         "The load assumes {setup.volts} V, and nothing else on the circuit. If the urn or the sound desk shares it, enter a lower limit."
       </li>
     </ul>

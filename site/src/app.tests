@@ -1,6 +1,8 @@
 import json
 import test_tabs { css, open_tab, role }
-import ./helpers { Likely, choose, enter, open_hall, open_steep_hall, open_yeoville, verdict }
+import ./helpers {
+  Aisled, Likely, choose, enter, open_hall, open_steep_hall, open_yeoville, verdict,
+}
 import ./read_back { expect_shown, expect_stands_apart, listed_dark }
 import ./rules/plan { Plan, Shortage }
 import ./rules/setup { Company, Hall, Setup }
@@ -153,6 +155,13 @@ test "a likely hall's figures and marks are those of its plan" (
   set_time_limit(10m)
   var entered = likely.setup()
   entered.hall.stage_width += 300
+  expect_shown(open_hall(entered, shortage), Plan(entered, shortage: shortage))
+}
+
+test "so are those of a likely hall with places" (aisled: Aisled, shortage: Shortage) {
+  set_time_limit(10m)
+  var entered = aisled.setup()
+  entered.hall.stage_width += 100
   expect_shown(open_hall(entered, shortage), Plan(entered, shortage: shortage))
 }
 

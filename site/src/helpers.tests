@@ -78,6 +78,12 @@ pub fn open_yeoville(typed: [(Str, Str)]) -> BrowserTab {
   tab
 }
 
+pub fn open_yeoville_at(places: [Str]) -> BrowserTab {
+  tab = open_tab("/")
+  add_places(tab, places)
+  tab
+}
+
 // The lamps are 4 m in front of the faces and 3 m above them, so the throw is 5 m and the tilt is
 // 37°. A 30° beam then makes a patch 2.68 m wide, on a stage of 8 m.
 pub fn open_steep_hall() -> BrowserTab {

@@ -79,6 +79,7 @@ fn expect_sheet(tab: BrowserTab, plan: Plan) {
   expect stands.all(stand => stands.count(other => other == stand) <= limit)
   cells = tab.texts(css(".sheet tbody td"))
   expect cells.size == 7 * plan.lamps.size
+  expect tab.has_text(css(".sheet header"), "A minus means") == cells.any(cell => cell.contains("−"))
   run = F64(hall.distance + hall.actors_depth)
   drop = F64(hall.stand_height - hall.stage_height - company.face_height)
   for index, lamp in plan.lamps {

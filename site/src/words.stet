@@ -1,5 +1,6 @@
 // How measurements and verdicts are put to the reader.
 import ./rules/light
+import ./rules/placed
 import ./rules/plan { Plan }
 import ./rules/scene { Scene }
 import ./rules/search
@@ -70,6 +71,10 @@ pub fn reason(plan: Plan) -> Text {
     sentences.push("Your lamps would cover it on {stands(fewest)}.")
   }
 
+  if plan.is_held_back_by_places() {
+    sentences.push("Your lamps would cover it if the stands could go anywhere.")
+  }
+
   sentences.join(" ")
 }
 
@@ -79,7 +84,7 @@ fn shortfall(plan: Plan) -> Text {
 }
 
 fn out_of_reach(setup: Setup) -> Text {
-  usable = setup.company.stands
+  usable = placed.usable_stands(setup)
   "On {stands(usable)}, even {lamps(setup.lamps_carried(usable))} wouldn’t cover it from here."
 }
 

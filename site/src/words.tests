@@ -1,4 +1,4 @@
-import ./helpers { Likely }
+import ./helpers { Aisled, Likely }
 import ./rules/outline
 import ./rules/plan { Shortage }
 import ./rules/setup { Company, Hall }
@@ -43,4 +43,38 @@ test "more stands are named just when they'd cover the stage, and it's the fewes
       expect not reason(plan).contains("Your lamps")
     }
   }
+}
+
+const anywhere = " Your lamps would cover it if the stands could go anywhere."
+
+test "with places, the advice on stands, on places and on spare lamps is true" (
+  aisled: Aisled,
+  shortage: Shortage,
+) {
+  set_time_limit(5m)
+  setup = aisled.setup()
+  plan = Plan(setup, shortage: shortage)
+  if plan.is_covered() { return }
+  said = reason(plan)
+  expect said.ends_with(anywhere) == Plan(setup.at_places([])).is_covered()
+
+  plans = List.filled_by(6, index => Plan(setup.on_stands(index + 1)))
+  if plans.find_where(other => other.is_covered()) is some(index) {
+    expect said.contains(". Your lamps would cover it on {index + 1} stands.")
+  } else {
+    expect not said.contains("would cover it on")
+  }
+
+  // Taking each place that's a meter past the last one taken fits in the most stands.
+  var taken = List<Int>()
+  for place in setup.hall.places.sorted() {
+    if taken.all(left => place - left >= 100) { taken.push(place) }
+  }
+
+  usable = min(taken.size, setup.company.stands)
+  carried = min(usable * setup.company.lamps_per_stand, 24)
+  expect (plan.needed is none) == said.starts_with("On {stands(usable)}, even {lamps(carried)} w")
+  spare = min(carried, setup.lamps_allowed()) - plan.lamps.size
+  expect said.contains(if spare > 0 { "Leaving out {lamps(spare)} " } else { "Leaving" })
+    == (spare > 0)
 }

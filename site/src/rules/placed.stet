@@ -6,8 +6,14 @@ import ./light { Lamp }
 import ./plan { Shortage }
 import ./rig { Deal }
 import ./search
-import ./setup { LampCount, Place, Setup }
+import ./setup { LampCount, Place, Setup, StandCount }
 import ./stretch { Stretch }
+
+// The stands owned, or fewer if the hall's places take fewer.
+pub fn usable_stands(setup: Setup) -> StandCount {
+  if not setup.has_places() { return setup.company.stands }
+  min(setup.company.stands, dealing.room(setup.hall.places))
+}
 
 // The places that could take `count` lamps on the stands at hand.
 pub fn rows_for(setup: Setup, count: LampCount) -> List<List<Place>> {

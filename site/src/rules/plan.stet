@@ -462,6 +462,18 @@ pub fn Plan.lamps_left_out(self) -> Int {
   0
 }
 
+// Whether it's only the hall's places that keep the stage from being covered.
+pub fn Plan.is_held_back_by_places(self) -> Bool {
+  claim every shortage: Shortage {
+    result
+      == (not @is_covered()
+        and @setup.has_places()
+        and Plan(@setup.at_places([]), shortage: shortage).is_covered())
+  }
+
+  not @is_covered() and @setup.has_places() and has_enough_lamps(@setup.at_places([]))
+}
+
 fn can_spread(setup: Setup, count: LampCount) -> Bool {
   if not rig.can_carry(setup, count) { return false }
   if setup.has_places() { return not placed.rows_for(setup, count).is_empty() }

@@ -1,5 +1,6 @@
 import test_tabs { BrowserTab, css, open_blank_tab, open_tab, role }
-import ../helpers { add_places, choose, enter, saved_tour, verdict }
+import ../helpers { add_places, choose, enter, open_yeoville_at, saved_tour, verdict }
+import ../read_back { expect_dark_as_rigged }
 
 with test_tabs
 
@@ -118,4 +119,88 @@ test "a place that's still being typed doesn't go to the next hall" {
   choose(tab, "Melville church")
   expect shown(tab).is_empty() and tab.value("New place") == ""
   expect saved_tour(tab).venues[0].hall.places == [400]
+}
+
+const anywhere = "Your lamps would cover it if the stands could go anywhere."
+
+fn column(tab: BrowserTab, number: Int) -> List<Text> {
+  tab.texts(css(".sheet tbody td:nth-child({number})"))
+}
+
+fn expect_covered(tab: BrowserTab) {
+  expect verdict(tab)[0].ends_with("cover the stage") and tab.count(css(".gaps li")) == 0
+  expect_dark_as_rigged(tab, saved_tour(tab).setup())
+}
+
+test "stands at the side walls and in the aisle are turned, and the sheet explains the minus" {
+  tab = open_yeoville_at(["−1", "4.5", "10"])
+  expect_covered(tab)
+  expect verdict(tab)[0] == "3 lamps cover the stage"
+  expect column(tab, 3) == ["−1.00 m", "4.50 m", "10.00 m"]
+  expect column(tab, 6)[0].ends_with("° right") and column(tab, 6)[2].ends_with("° left")
+  expect tab.texts(css(".verdict .note"))[2] == "turned as on the sheet, at the faces"
+  tab.set_printing(true)
+  expect tab.is_visible(
+    "Set the stands 4.00 m from the stage, with the lamps 3.30 m high. Aim at someone who stands "
+      + "1.20 m behind the front edge. Measure across from the stage’s left end, as the audience "
+      + "sees it. A minus means left of that end."
+  )
+}
+
+test "the side walls alone cover Yeoville, but not with one lamp per stand" {
+  tab = open_yeoville_at(["−1", "10"])
+  expect_covered(tab)
+  expect tab.texts(css(".verdict .note"))[1].ends_with(" on 2 stands")
+  enter(tab, "Lamps per stand", "1")
+  tab.click(each("Spread evenly", "Light the middle"))
+  expect verdict(tab)[1] == "On 2 stands, even 2 lamps wouldn’t cover it from here. {anywhere}"
+  expect tab.texts(css(".hall.short .name")).has("Yeoville school")
+}
+
+test "an offered change keeps to the places and the limit" {
+  tab = open_yeoville_at(["2", "7"])
+  enter(tab, "Lamps per stand", "1")
+  enter(tab, "Brightness", "8000")
+  offered = tab.texts(css(".remedies button"))
+  expect offered.size == 2
+  tab.click(offered[each(0, 1)])
+  expect_covered(tab)
+  expect column(tab, 3) == ["2.00 m", "7.00 m"] and tab.value("Lamps per stand") == "1"
+}
+
+test "the side walls cover Orlando, where equal shares don't" {
+  tab = open_tab("/")
+  choose(tab, "Orlando community center")
+  add_places(tab, ["−1", "13"])
+  expect_covered(tab)
+  expect verdict(tab)[0] == "4 lamps cover the stage" and tab.count(css(".hall.short")) == 0
+  tab.click("Remove place 2")
+  tab.click("Remove place 1")
+  expect verdict(tab)[0] == "1.42 m of the stage stays dark"
+}
+
+test "one place off center covers Yeoville, but not from far to one side" {
+  tab = open_yeoville_at(["3"])
+  expect_covered(tab)
+  expect tab.is_visible("3 lamps on 1 stand") and tab.texts(css(".amount"))[1] == "At 3.00 m"
+  enter(tab, "Place 1", "−5")
+  tab.click(each("Spread evenly", "Light the middle"))
+  said = verdict(tab)[1]
+  expect said.starts_with("On 1 stand, even 4 lamps wouldn’t cover it from here.")
+  expect said.ends_with(anywhere) and not said.contains("cover it on")
+  expect_dark_as_rigged(tab, saved_tour(tab).setup())
+}
+
+test "two places that are under a meter apart take one stand" {
+  tab = open_yeoville_at(["4.5", "5.2"])
+  expect_covered(tab)
+  expect tab.is_visible("3 lamps on 1 stand") and tab.texts(css(".amount"))[1] == "Centered"
+  enter(tab, "Brightness", "100")
+  expect verdict(tab)[1] == "On 1 stand, even 4 lamps wouldn’t cover it from here."
+}
+
+test "more stands are named if the places take them, and the places are blamed last" {
+  tab = open_yeoville_at(["−2.5", "11.5"])
+  enter(tab, "Stands owned", "1")
+  expect verdict(tab)[1].ends_with(". Your lamps would cover it on 2 stands. {anywhere}")
 }

@@ -55,6 +55,11 @@ fn instructions(plan: Plan) -> Text {
     + "{words.length(space.meters(hall.stand_height))} high. Aim at someone who stands "
     + "{words.length(space.meters(hall.actors_depth))} behind the front edge. "
     + "Measure across from the stage’s left end, as the audience sees it."
+    + if has_minus(plan) { " A minus means left of that end." } else { "" }
+}
+
+fn has_minus(plan: Plan) -> Bool {
+  plan.lamps.any(lamp => space.on_tape(plan.setup, min(lamp.at.x, lamp.aim.x)) < 0)
 }
 
 fn basis(plan: Plan) -> Text {

@@ -4,6 +4,7 @@ import ../rules/light
 import ../rules/plan { Plan, Shortage }
 import ../rules/remedy { Remedy, remedies }
 import ../rules/setup { Setup }
+import ../rules/space
 import ../state
 import ../words
 
@@ -103,8 +104,11 @@ fn patch(plan: Plan) -> Text {
 
 fn spacing(plan: Plan) -> Text {
   places = plan.stands()
-  if places.size < 2 {
-    return if places.is_empty() { "None" } else { "Centered" }
+  if places.is_empty() { return "None" }
+  if places is [only] {
+    // A stage's center may fall between two centimeters.
+    off_center = 2 * space.on_tape(plan.setup, only) - plan.setup.hall.stage_width
+    return if off_center.abs() <= 1 { "Centered" } else { "At {words.place(plan.setup, only)}" }
   }
 
   var least = F64.infinity(), most = 0.0
@@ -129,9 +133,11 @@ fn tilt(plan: Plan) -> Text {
 
 fn pan(plan: Plan) -> Text {
   if plan.lamps.is_empty() { return "no lamp to aim" }
-  if plan.stands().size == plan.lamps.size {
+  is_shared = plan.stands().size < plan.lamps.size
+  if is_shared and not plan.setup.has_places() { return "fanned out, at the faces" }
+  if plan.lamps.all(lamp => words.pan(lamp.pan()) == words.pan(0.0)) {
     "straight ahead, at the faces"
   } else {
-    "fanned out, at the faces"
+    "turned as on the sheet, at the faces"
   }
 }
