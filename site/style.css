@@ -9,6 +9,7 @@
   --glow: #ffe6b3;
   --gap: #ff8fb1;
   --face: #7fdcf0;
+  --place: #8fdca4;
   --panel: #14141d;
   --rule: #31313f;
 }
@@ -82,6 +83,9 @@ figure footer { margin-top: auto; padding: 0.5rem 0.85rem 0.7rem }
 .key-gap { background: var(--gap) }
 .key :is(.key-line, .key-spill, .key-needed, .key-face) { height: 0; border-radius: 0 }
 .key .key-handle { width: 0.8rem; height: 0.8rem; border: 1px dashed var(--glow) }
+.key :is(.key-place, .key-unused) { flex: none; width: 0.8rem; height: 0.8rem }
+.key-place { border: 1.5px solid var(--place); background: color-mix(in srgb, var(--place) 35%, transparent) }
+.key-unused { border: 1.5px dashed #c9c9d8 }
 .key-line { border-top: 2px solid var(--glow) }
 .key-spill { border-top: 2px dotted var(--light) }
 .key-needed { border-top: 1px dashed #e9e9f2 }

@@ -218,6 +218,21 @@ fn expect_front(tab: BrowserTab, plan: Plan) {
   expect (feet - y).is_near(F64(plan.setup.company.face_height) * scale, 0.56)
 }
 
+// Each place is marked in the row of stands, inside the picture, and is unused unless it's on the
+// sheet.
+fn expect_places(tab: BrowserTab, plan: Plan, left: F64, row: F64, scale: F64) {
+  places = plan.setup.hall.places
+  expect tab.count(css("#overhead .place")) == places.size
+  on_sheet = if plan.lamps.is_empty() { [] } else { sheet_column(tab, 3) }
+  for index, place in places {
+    mark = "#overhead .place:nth-child({index + 1} of .place)"
+    x = number(tab, mark, "cx")
+    expect x.is_near(left + F64(place) * scale, 1e-6) and 10.0 < x < 590.0
+    expect number(tab, mark, "cy").is_near(row, 1e-6)
+    expect (tab.count(css("{mark}.unused")) == 0) == on_sheet.has(F64(place))
+  }
+}
+
 fn expect_overhead(tab: BrowserTab, plan: Plan) {
   hall = plan.setup.hall
   (left, wall) = (number(tab, "#overhead .stage", "x"), number(tab, "#overhead .stage", "y"))
@@ -227,7 +242,11 @@ fn expect_overhead(tab: BrowserTab, plan: Plan) {
   expect expect_marks(tab, plan, "#overhead", ".actors-line", left, left + width)
     .all(y => y.is_near(actors, 1e-6))
 
+  (from, _, to) = level_line(tab, "#overhead .actors-line")
+  expect from.is_near(left, 1e-6) and to.is_near(left + width, 1e-6) and 0.0 < from < to < 600.0
+
   stands = actors + F64(hall.actors_depth + hall.distance) * scale
+  expect_places(tab, plan, left, stands, scale)
   for index, throw in Scene.of(plan, 0).throws {
     its = "[data-lamp='{index + 1}']"
     [at, aim] = dots(tab, "#overhead {its} .axis") else panic("an axis has two ends")

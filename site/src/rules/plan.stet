@@ -4,7 +4,7 @@ import ./light { Beam, Lamp, Reading }
 import ./placed { Guess }
 import ./rig
 import ./search
-import ./setup { LampCount, Setup, StandCount }
+import ./setup { LampCount, Place, Setup, StandCount }
 import ./space
 import ./stretch { Stretch, stretches_where }
 
@@ -518,6 +518,10 @@ pub fn Plan.stands(self) -> List<F64> {
   }
 
   places
+}
+
+pub fn Plan.has_stand_at(self, place: Place) -> Bool {
+  @lamps.any(lamp => space.on_tape(@setup, lamp.at.x) == place)
 }
 
 // The part of the actors' line that's inside one lamp's beam.

@@ -8,3 +8,5 @@
 .aim { fill: var(--glow) }
 .shoulders { fill: #1d7f96; stroke: #0d0d15 }
 .head { fill: var(--face); stroke: #0d0d15 }
+.place { fill: var(--place); fill-opacity: 0.35; stroke: var(--place); stroke-width: 1.5 }
+.place.unused { fill: none; stroke: #c9c9d8; stroke-dasharray: 3 2.65 }

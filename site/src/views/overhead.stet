@@ -12,13 +12,16 @@ import ./figure { Figure, Key, Lantern, Scrubbed, Span }
 
 const height = 400.0
 
-// It leaves room above for the wall, and below for the stands and their spacing.
+// It leaves room above for the wall, below for the stands and their spacing, and to the sides for
+// every place.
 fn frame_for(setup: Setup) -> Frame {
   (near, far) = (space.stand_top(setup, 0.0).y, space.wall_y(setup))
-  side = space.half_width(setup) * 1.2
+  left = space.tape_x(setup, min(setup.hall.places.min() else 0, 0))
+  right = max(space.tape_x(setup, setup.hall.places.max() else 0), space.half_width(setup))
+  side = (right - left) * 0.1
   Frame.around(
-    vec2(-side, near - (far - near) * 0.2),
-    vec2(side, far + (far - near) * 0.07),
+    vec2(left - side, near - (far - near) * 0.2),
+    vec2(right + side, far + (far - near) * 0.07),
     height,
   )
 }
@@ -38,6 +41,7 @@ fn along_wall(frame: Frame, points: [Point]) -> Text {
 pub view Overhead(plan: Plan, scene: Scene) {
   live frame = frame_for(plan.setup)
   live face = seen(@frame, scene.face)
+  live unused = plan.setup.hall.places.filter(place => not plan.has_stand_at(place)).sorted()
 
   <Figure id="overhead" title="From above" note={words.ovals(scene)}>
     <Scrubbed
@@ -49,6 +53,7 @@ pub view Overhead(plan: Plan, scene: Scene) {
       for throw in scene.throws { <Light throw={throw} frame={@frame}/> }
       for throw in scene.throws { <Marks throw={throw} frame={@frame}/> }
       <ActorsLine plan={plan} frame={@frame}/>
+      <Places plan={plan} frame={@frame}/>
       <Stands plan={plan} frame={@frame}/>
       <ellipse
         class="shoulders"
@@ -64,6 +69,12 @@ pub view Overhead(plan: Plan, scene: Scene) {
       <Key kind="patch" label="Patch at face height"/>
       <Key kind="shadow" label="Shadow"/>
       <Key kind="gap" label="Dark"/>
+      if @unused.size < plan.setup.hall.places.size {
+        <Key kind="place" label="Place with a stand"/>
+      }
+      if not @unused.is_empty() {
+        <Key kind="unused" label="Unused: {@unused.map(place => words.tape(place)).join(", ")}"/>
+      }
     </footer>
   </Figure>
 }
@@ -114,8 +125,9 @@ view Marks(throw: Throw, frame: Frame) {
 
 view ActorsLine(plan: Plan, frame: Frame) {
   live start = frame.dot(-space.half_width(plan.setup), space.actors_y(plan.setup))
+  live end = frame.dot(space.half_width(plan.setup), 0.0)
 
-  <path class="actors-line" d="M{@start.x} {@start.y}H{drawing.width - @start.x}"/>
+  <path class="actors-line" d="M{@start.x} {@start.y}H{@end.x}"/>
   for stretch in plan.dark key stretch.from {
     <rect
       class="gap"
@@ -127,6 +139,13 @@ view ActorsLine(plan: Plan, frame: Frame) {
   }
   for index, lamp in plan.lamps key index {
     <circle class="aim" cx={seen(frame, lamp.aim).x} cy={@start.y} r="3"/>
+  }
+}
+
+view Places(plan: Plan, frame: Frame) {
+  for place in plan.setup.hall.places {
+    at = seen(frame, space.stand_top(plan.setup, space.tape_x(plan.setup, place)))
+    <circle class="place" class.unused={not plan.has_stand_at(place)} cx={at.x} cy={at.y} r="9"/>
   }
 }
 

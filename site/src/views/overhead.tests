@@ -1,5 +1,5 @@
 import test_tabs { css }
-import ../helpers { bounds, enter, number, open_steep_hall }
+import ../helpers { add_places, bounds, enter, number, open_steep_hall, open_yeoville_at }
 
 with test_tabs
 
@@ -85,4 +85,32 @@ test "lamps on one stand are drawn turned toward their marks" {
 
   // Straight up the picture is −90°, and the first lamp turns 31° to the left of that.
   expect tab.count(css("#overhead .aim + .lantern[transform*='rotate(-121.']")) == 1
+}
+
+test "every place is marked, and those without a stand are named" {
+  tab = open_yeoville_at(["5.2", "4.5"])
+  expect tab.count(css("#overhead .place")) == 2 and tab.count(css("#overhead .unused")) == 1
+  expect tab.is_visible("Unused: 5.20 m") and tab.is_visible("Place with a stand")
+  enter(tab, "Lamps owned", "0")
+  expect tab.is_visible("Unused: 4.50 m, 5.20 m") and not tab.is_visible("Place with a stand")
+}
+
+test "a stand far to one side is in the picture with the whole stage" {
+  // The 14 m from the stand to the stage's right end take up 500 units.
+  tab = open_yeoville_at(["−5"])
+  expect number(tab, "#overhead .place", "cx").is_near(50.0, 1e-6)
+  expect bounds(tab, "#overhead [data-lamp='1'] .axis")[0] == 50
+  expect number(tab, "#overhead .stage", "x").is_near(50.0 + 2500.0 / 14.0, 1e-6)
+  expect number(tab, "#overhead .stage", "width").is_near(4500.0 / 14.0, 1e-6)
+}
+
+test "a press moves the actor to that place when the stage is off center" {
+  tab = open_steep_hall()
+  add_places(tab, ["20"])
+
+  // The 20 m take up the units from 50 to 550.
+  tab.point_at(css("#overhead svg"), 100.0, 200.0)
+  tab.pointer_down()
+  tab.pointer_up()
+  expect tab.value("Where the actor stands") == "200"
 }
