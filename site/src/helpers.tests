@@ -35,7 +35,11 @@ pub fn Likely.setup(self) -> Setup {
 type NearTheStage = Int where -200 <= it <= 900
 
 // A likely hall with places, of which some are often under a meter apart.
-pub data Aisled { likely: Likely, first: NearTheStage, others: List<NearTheStage> where it.size <= 5 }
+pub data Aisled {
+  likely: Likely,
+  first: NearTheStage,
+  others: List<NearTheStage> where it.size <= 5,
+}
 
 pub fn Aisled.setup(self) -> Setup {
   @likely.setup().at_places(Set.of([@first] + @others).map(place => Place(place)))

@@ -23,7 +23,10 @@ fn in_meters(centimeters: Int) -> Text { "{centimeters / 100}.{(centimeters % 10
 // How many centimeters x is from the stage's left end.
 fn on_tape(plan: Plan, x: F64) -> F64 { x * 100.0 + F64(plan.setup.hall.stage_width) / 2.0 }
 
-fn parse(text: Str) -> F64 { text.replace("−", "-").to_float() else panic("{text} isn't a number") }
+fn parse(text: Str) -> F64 {
+  text.replace("−", "-").to_float() else panic("{text} isn't a number")
+}
+
 fn centimeters(length: Str) -> F64 { parse(length.replace(" m", "")) * 100.0 }
 
 fn degrees(angle: Str, positive: Str, negative: Str, zero: Str) -> F64 {
@@ -79,7 +82,8 @@ fn expect_sheet(tab: BrowserTab, plan: Plan) {
   expect stands.all(stand => stands.count(other => other == stand) <= limit)
   cells = tab.texts(css(".sheet tbody td"))
   expect cells.size == 7 * plan.lamps.size
-  expect tab.has_text(css(".sheet header"), "A minus means") == cells.any(cell => cell.contains("−"))
+  expect tab.has_text(css(".sheet header"), "A minus means")
+    == cells.any(cell => cell.contains("−"))
   run = F64(hall.distance + hall.actors_depth)
   drop = F64(hall.stand_height - hall.stage_height - company.face_height)
   for index, lamp in plan.lamps {

@@ -3,14 +3,21 @@
 //
 // Lengths are centimeters on the sheet's tape, and a *level* is the lux for each lumen of a lamp.
 import ./light { Beam }
-import ./setup { Setup }
+import ./setup { Place, Setup }
 import ./space
-import ./stretch { Stretch }
+
+pub type Spot = Int where 0 <= it <= 2400
 
 // The plane that holds the row of lamps and the faces, which are `reach` apart. It knows nothing of
 // the lamps' brightness. A face on a beam's axis gets `strength` over the cube of the throw, and
 // `edge` is the tangent of `half_angle`.
-pub data Plane { width: Int, reach: F64, half_angle: F64, edge: F64, strength: F64 }
+pub data Plane {
+  width: Spot where it >= 100,
+  reach: F64,
+  half_angle: F64,
+  edge: F64,
+  strength: F64,
+}
 
 pub fn Plane.of(setup: Setup) -> Plane {
   beam = Beam.of(setup.company)
@@ -25,34 +32,34 @@ pub fn Plane.of(setup: Setup) -> Plane {
 }
 
 // A lamp at `place` that points at `aim`. Its beam holds the spots from `first` to `last`.
-pub data Aimed { place: Int, aim: Int, first: Int, last: Int }
+pub data Aimed { place: F64, aim: F64, first: Spot, last: Int where -1 <= it < 2400 }
 
 // A spot that's right on a beam's edge counts as inside, however the sums round.
 const edge_slack = 1e-6
 
-pub fn Plane.point(self, place: Int, aim: Int) -> Aimed {
-  left = @turned(place, F64(aim), -@edge) - 0.5 - edge_slack
-  right = @turned(place, F64(aim), @edge) - 0.5 + edge_slack
+pub fn Plane.point(self, place: F64, aim: F64) -> Aimed {
+  left = @turned(place, aim, -@edge) - 0.5 - edge_slack
+  right = @turned(place, aim, @edge) - 0.5 + edge_slack
   first = left.ceil().to_int_clamped(0, @width)
   Aimed { place, aim, first, last: right.floor().to_int_clamped(-1, @width - 1) }
 }
 
 // The tangent of the angle from straight ahead to x.
-fn Plane.slope(self, place: Int, x: F64) -> F64 { (x - F64(place)) / @reach }
+fn Plane.slope(self, place: F64, x: F64) -> F64 { (x - place) / @reach }
 
 // Where the ray to x lands if it's turned right by the angle with this tangent. One that ends up a
 // right angle or more from straight ahead never meets the line.
-fn Plane.turned(self, place: Int, x: F64, tangent: F64) -> F64 {
+fn Plane.turned(self, place: F64, x: F64, tangent: F64) -> F64 {
   slope = @slope(place, x)
   if slope * tangent >= 1.0 { return tangent * F64.infinity() }
-  F64(place) + @reach * (slope + tangent) / (1.0 - slope * tangent)
+  place + @reach * (slope + tangent) / (1.0 - slope * tangent)
 }
 
 fn middle_of(spot: Int) -> F64 { F64(spot) + 0.5 }
 
 // The level at x from a lamp that points straight at it.
-fn Plane.on_axis(self, place: Int, x: F64) -> F64 {
-  aside = x - F64(place)
+fn Plane.on_axis(self, place: F64, x: F64) -> F64 {
+  aside = x - place
   squared = aside * aside + @reach * @reach
   @strength / (squared * squared.sqrt())
 }
@@ -61,7 +68,7 @@ const ln_2 = 2.0.ln()
 
 // How much of that an x inside the beam gets.
 fn Plane.fade(self, lamp: Aimed, x: F64) -> F64 {
-  (to_x, to_aim) = (@slope(lamp.place, x), @slope(lamp.place, F64(lamp.aim)))
+  (to_x, to_aim) = (@slope(lamp.place, x), @slope(lamp.place, lamp.aim))
   off_axis = ((to_x - to_aim) / (1.0 + to_x * to_aim)).atan() / @half_angle
   (-ln_2 * off_axis * off_axis).exp()
 }
@@ -91,7 +98,7 @@ fn Plane.is_lit(self, lamps: [Aimed], level: F64, spot: Int) -> Bool {
 
 // The first spot from `from` that's under the level, or else `to`. It looks only where a beam
 // begins or ends, and so can miss a dip between two beams that overlap.
-pub fn Plane.next_dark(self, lamps: [Aimed], level: F64, from: Int, to: Int) -> Int {
+pub fn Plane.next_dark(self, lamps: [Aimed], level: F64, from: Spot, to: Spot) -> Spot {
   var lit = from
   while lit < to and @is_lit(lamps, level, lit) {
     var end = to - 1
@@ -107,7 +114,7 @@ pub fn Plane.next_dark(self, lamps: [Aimed], level: F64, from: Int, to: Int) -> 
   lit
 }
 
-fn Plane.fades_at(self, lamps: [Aimed], level: F64, lit: Int, dark: Int) -> Int {
+fn Plane.fades_at(self, lamps: [Aimed], level: F64, lit: Spot, dark: Spot) -> Spot {
   if dark - lit <= 1 { return dark }
   middle = (lit + dark) / 2
   if @is_lit(lamps, level, middle) {
@@ -120,7 +127,10 @@ fn Plane.fades_at(self, lamps: [Aimed], level: F64, lit: Int, dark: Int) -> Int 
 // Tries to light the stage to the level, but for a margin at each end, with a lamp at each of the
 // places in turn. Each is turned as far right as still lights the first dark spot, and where one is
 // too faint, several do that together.
-pub fn Plane.walk_right(self, places: [Int], level: F64, margin: Int) -> List<Aimed>? {
+pub fn Plane.walk_right(self, places: [F64], level: F64, margin: Spot) -> List<Aimed>? {
+  require margin <= @width
+  claim if result is some(lamps) { lamps.size == places.size }
+
   end = @width - margin
   var lamps = List<Aimed>(), spot = margin
   while spot < end {
@@ -135,26 +145,27 @@ pub fn Plane.walk_right(self, places: [Int], level: F64, margin: Int) -> List<Ai
     spare = at_best / lacking
     turn = if spare >= 2.0 { @edge } else { (@half_angle * spare.log2().sqrt()).tan() }
     for place in places[lamps.size..taken] {
-      aim = @turned(place, x, turn).floor().to_int_clamped(spot, end)
+      aim = min(max(@turned(place, x, turn).floor(), F64(spot)), F64(end))
       lamps.push(@point(place, aim))
     }
 
     spot = @next_dark(lamps, level, spot, end)
   }
 
-  for place in places[lamps.size..] { lamps.push(@point(place, end)) }
+  for place in places[lamps.size..] { lamps.push(@point(place, F64(end))) }
   lamps
 }
 
 // The same from the other end, so the last of the places comes first.
-pub fn Plane.walk_left(self, places: [Int], level: F64, margin: Int) -> List<Aimed>? {
-  mirrored = try @walk_right(places.reversed().map(place => @width - place), level, margin)
-  mirrored.map(lamp => @point(@width - lamp.place, @width - lamp.aim))
+pub fn Plane.walk_left(self, places: [F64], level: F64, margin: Spot) -> List<Aimed>? {
+  width = F64(@width)
+  mirrored = try @walk_right(places.reversed().map(place => width - place), level, margin)
+  mirrored.map(lamp => @point(width - lamp.place, width - lamp.aim))
 }
 
 // Gives each lamp an equal share of the stage. Lamps at one place divide their shares' angle
 // equally, as they do in a hall without places.
-pub fn Plane.equal_shares(self, places: [Int]) -> List<Aimed> {
+pub fn Plane.equal_shares(self, places: [F64]) -> List<Aimed> {
   share = F64(@width) / F64(places.size)
   List.filled_by(places.size, index => {
     place = places[index]
@@ -162,35 +173,27 @@ pub fn Plane.equal_shares(self, places: [Int]) -> List<Aimed> {
     left = @slope(place, F64(first) * share).atan()
     right = @slope(place, F64(first + sharing) * share).atan()
     angle = left + (right - left) * (F64(index - first) + 0.5) / F64(sharing)
-    @point(place, (F64(place) + @reach * angle.tan()).round().to_int_clamped(0, @width))
+    @point(place, (place + @reach * angle.tan()).round())
   })
 }
 
-// The stretches that are at the level or over it.
-pub fn Plane.lit_stretches(self, lamps: [Aimed], level: F64) -> List<Stretch> {
-  var found = List<Stretch>()
-  @find_lit(lamps, level, 0, @width - 1, edit found)
-  found
-}
+// How many spots are lit. They're all from `from` up to `to`.
+pub data Lit { count: Spot = 0, from: Spot = 0, to: Spot = 0 }
 
-fn Plane.find_lit(
-  self,
-  lamps: [Aimed],
-  level: F64,
-  first: Int,
-  last: Int,
-  edit found: List<Stretch>,
-) {
-  if @least_between(lamps, first, last) >= level {
-    if found.last() is some(before) and before.to == first {
-      found[found.size - 1].to = last + 1
-    } else {
-      found.push(Stretch { from: first, to: last + 1 })
-    }
-  } else if first < last and @most_between(lamps, first, last) >= level {
-    @find_lit(lamps, level, first, (first + last) / 2, edit found)
-    @find_lit(lamps, level, (first + last) / 2 + 1, last, edit found)
-  }
+pub fn Lit.has_gap(self) -> Bool { @count < @to - @from }
+
+// Counts the spots from `from` up to `to` that are at the level or over it.
+pub fn Plane.lit(self, lamps: [Aimed], level: F64, from: Spot, to: Spot) -> Lit {
+  require from < to
+  claim result.count <= to - from
+
+  if @least_between(lamps, from, to - 1) >= level { return Lit { count: to - from, from, to } }
+  if to - from == 1 or @most_between(lamps, from, to - 1) < level { return Lit {} }
+  middle = (from + to) / 2
+  (left, right) = (@lit(lamps, level, from, middle), @lit(lamps, level, middle, to))
+  if left.count == 0 { return right }
+  if right.count == 0 { return left }
+  Lit { count: left.count + right.count, from: left.from, to: right.to }
 }
 
 // Each lamp's light rises to one peak and falls away, so it's least at one of the two ends.
@@ -210,8 +213,8 @@ fn Plane.most_between(self, lamps: [Aimed], first: Int, last: Int) -> F64 {
   for lamp in lamps {
     (left, right) = (middle_of(max(first, lamp.first)), middle_of(min(last, lamp.last)))
     if left > right { continue }
-    total += @on_axis(lamp.place, F64(lamp.place).clamp(left, right))
-      * @fade(lamp, F64(lamp.aim).clamp(left, right))
+    total += @on_axis(lamp.place, min(max(lamp.place, left), right))
+      * @fade(lamp, min(max(lamp.aim, left), right))
   }
 
   total
@@ -221,26 +224,32 @@ fn Plane.most_between(self, lamps: [Aimed], first: Int, last: Int) -> F64 {
 const mean_fade = 0.81
 const samples = 8
 
-// However `count` lamps share these places and are aimed, some face gets no more than this level.
-// A beam has only so much light to spread along the line, and more of it is lost on a longer throw.
-// The sum of the throws is only sampled, so that's given some slack.
-pub fn Plane.ceiling(self, places: [Int], count: Int) -> F64 {
-  var throws = 0.0
+// How far a face is from the nearest of the places, on average.
+pub fn Plane.mean_throw(self, places: [Place]) -> F64 {
+  var total = 0.0
   for sample in 0..samples {
     x = (F64(sample) + 0.5) * F64(@width) / F64(samples)
     aside = x - F64(nearest(places, x))
-    throws += (aside * aside + @reach * @reach).sqrt() * F64(@width) / F64(samples)
+    total += (aside * aside + @reach * @reach).sqrt()
   }
 
-  var level = 1.05 * mean_fade * 2.0 * @half_angle * @strength / (@reach * throws)
+  total / F64(samples)
+}
+
+// However `count` lamps share these places and are aimed, some face gets no more than this level.
+// A beam has only so much light to spread along the line, and more of it is lost on a longer throw.
+// The throws are only sampled, so it's given some slack.
+pub fn Plane.ceiling(self, places: [Place], count: Int) -> F64 {
+  along_line = mean_fade * 2.0 * @half_angle * @strength / (@reach * @mean_throw(places))
+  var level = 1.05 * along_line / F64(@width)
   for x in [0.5, F64(@width) / 2.0, F64(@width) - 0.5] {
-    level = min(level, 1.05 * @on_axis(nearest(places, x), x))
+    level = min(level, 1.05 * @on_axis(F64(nearest(places, x)), x))
   }
 
   level * F64(count)
 }
 
-pub fn nearest(places: [Int], x: F64) -> Int {
+pub fn nearest(places: [Place], x: F64) -> Place {
   var best = places[0]
   for place in places {
     if (F64(place) - x).abs() < (F64(best) - x).abs() { best = place }

@@ -1,6 +1,7 @@
 import ./light { Lamp }
 import ./search
 import ./setup { Company, Hall, Place }
+import ./stretch
 
 // The throw is 5 m, so a 30° beam makes a patch 2.68 m wide, with 524 lux in its middle and 236 at
 // its edges.
@@ -13,43 +14,45 @@ fn level_of(lux: Int) -> F64 { F64(lux) / 5000.0 }
 // The lux on each spot, by the sums that judge a plan.
 fn judged(setup: Setup, aimed: [Aimed]) -> List<F64> {
   lamps = aimed.map(lamp => {
-    at = space.stand_top(setup, space.tape_x(setup, lamp.place))
-    Lamp(0, at, space.face_at(setup, space.tape_x(setup, lamp.aim)))
+    at = space.stand_top(setup, space.tape_x(setup, lamp.place.to_int_clamped()))
+    Lamp(0, at, space.face_at(setup, space.tape_x(setup, lamp.aim.to_int_clamped())))
   })
 
   beam = Beam.of(setup.company)
   List.filled_by(setup.hall.stage_width, spot => search.reading_at(setup, beam, lamps, spot).lux)
 }
 
-fn aims(lamps: List<Aimed>?) -> List<Int>? { lamps.map(all => all.map(lamp => lamp.aim)) }
+fn aims(lamps: List<Aimed>?) -> List<Int>? {
+  lamps.map(all => all.map(lamp => lamp.aim.to_int_clamped()))
+}
 
 test "each beam begins where the one before it ends" {
   // From 4 m the first spot is 38.6° to the left, so the first lamp turns 23.6°, which is 2.19 m.
   // Its beam ends at 3.24 m, so the next turns 6.4° right, or 0.56 m, and the last 36.4°, or 3.69
   // m.
   plane = Plane.of(steep)
-  expect aims(plane.walk_right([400, 400, 400], level_of(100), 0)) == [181, 456, 769]
-  expect aims(plane.walk_left([400, 400, 400], level_of(100), 0)) == [619, 344, 31]
-  expect plane.walk_right([400, 400], level_of(100), 0) is none
-  expect plane.walk_right([400, 400], level_of(100), 115) is not none
+  expect aims(plane.walk_right([400.0, 400.0, 400.0], level_of(100), 0)) == [181, 456, 769]
+  expect aims(plane.walk_left([400.0, 400.0, 400.0], level_of(100), 0)) == [619, 344, 31]
+  expect plane.walk_right([400.0, 400.0], level_of(100), 0) is none
+  expect plane.walk_right([400.0, 400.0], level_of(100), 115) is not none
 }
 
 test "lamps that are too faint alone light a spot together" {
   plane = Plane { ..Plane.of(steep), width: 100 }
-  expect plane.walk_right([50], level_of(600), 0) is none
-  lamps = plane.walk_right([50, 50], level_of(600), 0) else panic("two lamps give 1,048 lux")
-  expect plane.lit_stretches(lamps, level_of(600)) == [Stretch { from: 0, to: 100 }]
+  expect plane.walk_right([50.0], level_of(600), 0) is none
+  lamps = plane.walk_right([50.0, 50.0], level_of(600), 0) else panic("two lamps give 1,048 lux")
+  expect plane.lit(lamps, level_of(600), 0, 100) == Lit { count: 100, from: 0, to: 100 }
 }
 
 test "equal shares are those of a hall without places, where the stands are the same" {
-  expect aims(Plane.of(steep).equal_shares([400, 400, 400])) == [159, 400, 641]
-  expect aims(Plane.of(steep).equal_shares([200, 600])) == [200, 600]
+  expect aims(Plane.of(steep).equal_shares([400.0, 400.0, 400.0])) == [159, 400, 641]
+  expect aims(Plane.of(steep).equal_shares([200.0, 600.0])) == [200, 600]
 }
 
 type Few = List<(Place, Place)> where 1 <= it.size <= 8
 
 fn pointed(plane: Plane, picks: Few) -> List<Aimed> {
-  picks.map(((place, aim)) => plane.point(place, Int(aim).floor_mod(plane.width + 1)))
+  picks.map(((place, aim)) => plane.point(F64(place), F64(Int(aim).floor_mod(plane.width + 1))))
 }
 
 test "the quick sums agree with those that judge a plan" (setup: Setup, picks: Few) {
@@ -63,14 +66,15 @@ test "the quick sums agree with those that judge a plan" (setup: Setup, picks: F
 
   // The level is that of the middle of the stage, so that some of it's lit and some isn't.
   needed = max(lux[lux.size / 2] * 0.9999, 1e-9)
-  expect plane.lit_stretches(lamps, needed / lumens)
-    == stretch.stretches_where(lux.map(exact => exact >= needed))
+  stretches = stretch.stretches_where(lux.map(exact => exact >= needed))
+  lit = plane.lit(lamps, needed / lumens, 0, plane.width)
+  expect lit.count == stretches.sum(one => one.length()) and lit.has_gap() == (stretches.size > 1)
 }
 
 test "no rig lights the whole stage to more than the ceiling" (setup: Setup, picks: Few) {
   plane = Plane.of(setup)
-  places = picks.map(pick => Int(pick.0)).sorted()
-  ceiling = plane.ceiling(places, places.size)
+  row = picks.map(pick => pick.0).sorted()
+  (places, ceiling) = (row.map(place => F64(place)), plane.ceiling(row, row.size))
   var rigs: List<List<Aimed>> = [pointed(plane, picks), plane.equal_shares(places)]
   for part in 1..=20 {
     if ceiling > 0.0 and plane.walk_right(places, ceiling * F64(part) / 19.0, 0) is some(lamps) {

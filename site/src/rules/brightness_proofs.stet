@@ -1,16 +1,16 @@
-// Shows that the search never finds less when there's more light. There's a lemma for each level of
-// it, from the top down.
+// Shows that the search never finds less when there's more light, or the stands are freer. There's
+// a lemma for each level of it, from the top down.
 part of search
 
-pub proof fn more_light_needs_no_more_lamps(setup: Setup, other: Setup) {
-  require setup.is_outshone_by(other)
-  claim if lamps_needed(setup) is some(count) {
-    lamps_needed(other) is some(fewer) and fewer <= count
+pub proof fn needs_no_more_lamps(setup: Setup, other: Setup) {
+  require setup.is_no_brighter_than(other), setup.is_no_freer_than(other)
+  claim if lamps_needed(setup) is some(count) and lamps_needed(other) returns needed {
+    needed is some(fewer) and fewer <= count
   }
 
   prove every count: LampCount {
     every stands: StandCount {
-      if can_cover(setup, count, stands) { can_cover(other, count, stands) }
+      if can_cover(other, count, stands) returns false { not can_cover(setup, count, stands) }
     }
   } by {
     still_covers(setup.on_stands(stands), other.on_stands(stands), count)
@@ -18,7 +18,18 @@ pub proof fn more_light_needs_no_more_lamps(setup: Setup, other: Setup) {
 }
 
 proof fn still_covers(setup: Setup, other: Setup, count: LampCount) {
-  require setup.is_outshone_by(other)
+  require setup.is_no_brighter_than(other), setup.is_no_freer_than(other)
+  claim if covering_lamps(other, count) returns none { covering_lamps(setup, count) is none }
+
+  if count > 0 and setup.has_places() {
+    placed.still_covers(setup, other, count)
+  } else {
+    still_has_span(setup, other, count)
+  }
+}
+
+proof fn still_has_span(setup: Setup, other: Setup, count: LampCount) {
+  require setup.is_no_brighter_than(other)
   claim if covering_span(setup, count) is not none { covering_span(other, count) is not none }
 
   (beam, width) = (Beam.of(setup.company), setup.hall.stage_width)
@@ -35,7 +46,7 @@ proof fn still_finds(
   least: Spacing,
   most: Spacing,
 ) {
-  require setup.is_outshone_by(other), least <= most
+  require setup.is_no_brighter_than(other), least <= most
   decreases most - least
   claim if find_spacing(setup, beam, count, 0, wanted, least, most) is not none {
     find_spacing(other, beam, count, 0, wanted, least, most) is not none
@@ -59,7 +70,7 @@ proof fn still_may_light(
   narrow: Int,
   wide: Int,
 ) {
-  require setup.is_outshone_by(other)
+  require setup.is_no_brighter_than(other)
   claim if may_light(setup, beam, count, 0, narrow, wide) {
     may_light(other, beam, count, 0, narrow, wide)
   }
@@ -77,12 +88,19 @@ proof fn still_may_light(
 }
 
 proof fn still_lights(setup: Setup, other: Setup, beam: Beam, count: LampCount, span: Int) {
-  require setup.is_outshone_by(other)
+  require setup.is_no_brighter_than(other)
   claim if lights(setup, beam, count, 0, span) { lights(other, beam, count, 0, span) }
 
   lamps = rig.arrange(setup, count, span)
   same_rig(setup, other, count, span)
   run_is_still_lit(setup, other, beam, lamps, 0, setup.hall.stage_width - 1)
+  stays_covered(setup, other, lamps)
+}
+
+pub proof fn stays_covered(setup: Setup, other: Setup, lamps: [Lamp]) {
+  require setup.is_no_brighter_than(other)
+  claim if covers(setup, lamps) { covers(other, lamps) }
+
   prove identical(Beam.of(setup.company), Beam.of(other.company))
   prove every spot in 0..setup.hall.stage_width {
     if reading_at(setup, Beam.of(setup.company), lamps, spot).is_lit(setup.company) {
@@ -101,7 +119,7 @@ proof fn run_is_still_lit(
   first: Size,
   last: Size,
 ) {
-  require setup.is_outshone_by(other), first <= last < setup.hall.stage_width
+  require setup.is_no_brighter_than(other), first <= last < setup.hall.stage_width
   decreases last - first
   claim if are_lit(setup, beam, lamps, first, last) { are_lit(other, beam, lamps, first, last) }
 

@@ -23,6 +23,33 @@ pub fn rows(places: [Place], stands: Size) -> List<List<Place>> {
   rows(places, stands - 1).flat_map(row => extended(places, row))
 }
 
+// A hall with more places has every row that it had with fewer.
+pub proof fn keeps_its_rows(places: [Place], more: [Place], stands: Size) {
+  require every place in places { more.has(place) }
+  decreases stands
+  claim every row in rows(places, stands) {
+    any kept in rows(more, stands) { identical(kept, row) }
+  }
+
+  if stands > 0 {
+    keeps_its_rows(places, more, stands - 1)
+    prove every row in rows(places, stands - 1) {
+      every longer in extended(places, row) {
+        any kept in extended(more, row) { identical(kept, longer) }
+      }
+    } by {
+      still_extends(places, more, row)
+    }
+  }
+}
+
+proof fn still_extends(places: [Place], more: [Place], row: [Place]) {
+  require every place in places { more.has(place) }
+  claim every longer in extended(places, row) {
+    any kept in extended(more, row) { identical(kept, longer) }
+  }
+}
+
 fn extended(places: [Place], row: [Place]) -> List<List<Place>> {
   places.filter(place => row.all(left => place - left >= least_gap)).map(place => row + [place])
 }
@@ -36,7 +63,7 @@ pub fn room(places: [Place]) -> Size {
 
 // Ways to share `count` lamps among the stands of a row, as the load on each. The evenest come
 // first. They don't depend on what a stand may carry, so that raising that can only add to them.
-pub fn loads(row: [Place], count: LampCount, width: Int) -> List<List<Int>> {
+pub fn loads(row: [Place], count: LampCount, width: Int) -> List<List<LampCount>> {
   require 1 <= row.size <= count
 
   if count <= few_lamps {
@@ -44,7 +71,7 @@ pub fn loads(row: [Place], count: LampCount, width: Int) -> List<List<Int>> {
   }
 
   (shares, even) = (nearest_shares(row, width), Int(count).ceil_div(row.size))
-  var found = List<List<Int>>()
+  var found = List<List<LampCount>>()
   for most in [even, even + 1, count] {
     split = in_proportion(shares, count, most)
     if not found.has(split) { found.push(split) }
@@ -54,11 +81,13 @@ pub fn loads(row: [Place], count: LampCount, width: Int) -> List<List<Int>> {
 }
 
 // Every way to give each stand at least one lamp.
-fn splits(count: Int, stands: Int) -> List<List<Int>> {
+fn splits(count: LampCount, stands: LampCount) -> List<List<LampCount>> {
+  require 1 <= stands <= count
+
   if stands == 1 { return [[count]] }
-  var found = List<List<Int>>()
+  var found = List<List<LampCount>>()
   for first in 1..=count - stands + 1 {
-    for rest in splits(count - first, stands - 1) { found.push([first] + rest) }
+    for rest in splits(count - first, stands - 1) { found.push([LampCount(first)] + rest) }
   }
 
   found
@@ -67,19 +96,23 @@ fn splits(count: Int, stands: Int) -> List<List<Int>> {
 const parts = 24
 
 // How many parts of the stage are nearest to each stand.
-fn nearest_shares(row: [Place], width: Int) -> List<Int> {
+fn nearest_shares(row: [Place], width: Int) -> List<Size> {
   closest = List.filled_by(parts, part => nearest(row, (F64(part) + 0.5) * F64(width) / F64(parts)))
   row.map(place => closest.count(other => other == place))
 }
 
 // Gives each stand a lamp, and then each next lamp to the stand that has the fewest for its share.
-fn in_proportion(shares: [Int], count: Int, most: Int) -> List<Int> {
-  var split = List.filled(shares.size, 1)
-  for _ in shares.size..count {
-    var neediest = split.find_where(load => load < most) else panic("the stands carry them all")
+fn in_proportion(shares: [Size], count: LampCount, most: Int) -> List<LampCount> {
+  require shares.size > 0
+
+  var split = List.filled(shares.size, LampCount(1))
+  for dealt in shares.size..count {
+    invariant split.size == shares.size and split.all(load => load <= dealt)
+
+    var neediest = 0
     for stand, load in split {
       is_needier = shares[stand] * (2 * split[neediest] + 1) > shares[neediest] * (2 * load + 1)
-      if load < most and is_needier { neediest = stand }
+      if load < most and (is_needier or split[neediest] >= most) { neediest = stand }
     }
 
     split[neediest] += 1

@@ -1,13 +1,14 @@
 // Looks for arrangements in a hall whose stands may only go at its places. What's tried on some
 // stands never depends on the hall's other places, so adding one can only add to it.
-import ./aiming { Aimed, Plane }
+import ./aiming { Aimed, Lit, Plane, Spot }
 import ./dealing
 import ./light { Lamp }
 import ./plan { Shortage }
 import ./rig { Deal }
 import ./search
 import ./setup { LampCount, Place, Setup, StandCount }
-import ./stretch { Stretch }
+
+part placed_proofs
 
 // The stands owned, or fewer if the hall's places take fewer.
 pub fn usable_stands(setup: Setup) -> StandCount {
@@ -22,14 +23,28 @@ pub fn rows_for(setup: Setup, count: LampCount) -> List<List<Place>> {
 
 // The ways to deal the lamps to a row that overload no stand.
 fn deals(setup: Setup, row: [Place], count: LampCount) -> List<Deal> {
+  claim every deal in result {
+    deal.row == row and deal.is_sound(count, setup.company.lamps_per_stand)
+  }
+
   dealing.loads(row, count, setup.hall.stage_width)
     .map(loads => Deal { row, loads })
     .filter(deal => deal.is_sound(count, setup.company.lamps_per_stand))
 }
 
 // Rows that are near the whole stage come first, since they give the most light.
-fn best_first(plane: Plane, count: LampCount, rows: [List<Place>]) -> List<List<Place>> {
-  rows.sorted_by(row => (-plane.ceiling(row, count)).ordered_bits())
+fn best_first(plane: Plane, rows: [List<Place>]) -> List<List<Place>> {
+  require rows.all(row => row.size > 0)
+  claim never panics
+  claim every row in rows {
+    any kept in result { identical(kept, row) }
+  }
+
+  claim every kept in result {
+    any row in rows { identical(kept, row) }
+  }
+
+  rows.sorted_by(row => plane.mean_throw(row).ordered_bits())
 }
 
 // Finds how `count` lamps cover the whole stage.
@@ -40,10 +55,44 @@ pub fn covering_lamps(setup: Setup, count: LampCount) -> List<Lamp>? {
   }
 
   plane = Plane.of(setup)
-  hopeful = rows_for(setup, count)
-    .filter(row => { light.is_enough(setup.company, plane.ceiling(row, count)) })
+  cover_from_any(setup, plane, hopeful_rows(setup, plane, count), count)
+}
 
-  for row in best_first(plane, count, hopeful) {
+fn hopeful_rows(setup: Setup, plane: Plane, count: LampCount) -> List<List<Place>> {
+  claim every kept in result {
+    light.is_enough(setup.company, plane.ceiling(kept, count))
+      and any row in rows_for(setup, count) { identical(kept, row) }
+  }
+
+  claim every row in rows_for(setup, count) {
+    not light.is_enough(setup.company, plane.ceiling(row, count))
+      or any kept in result { identical(kept, row) }
+  }
+
+  rows = rows_for(setup, count)
+  best_first(plane, rows.filter(row => light.is_enough(setup.company, plane.ceiling(row, count))))
+}
+
+fn cover_from_any(
+  setup: Setup,
+  plane: Plane,
+  rows: [List<Place>],
+  count: LampCount,
+) -> List<Lamp>? {
+  claim if result is some(lamps) {
+    any row in rows {
+      cover_from(setup, plane, row, count) is some(found) and identical(found, lamps)
+    }
+  }
+
+  claim if result is none {
+    every row in rows {
+      cover_from(setup, plane, row, count) returns _
+        and cover_from(setup, plane, row, count) is none
+    }
+  }
+
+  for row in rows {
     if cover_from(setup, plane, row, count) is some(lamps) { return lamps }
   }
 
@@ -54,6 +103,30 @@ pub fn covering_lamps(setup: Setup, count: LampCount) -> List<Lamp>? {
 const halvings = 12
 
 fn cover_from(setup: Setup, plane: Plane, row: [Place], count: LampCount) -> List<Lamp>? {
+  claim if result is some(lamps)
+      and dealing.is_row(setup.hall.places, row)
+      and row.size <= setup.company.stands {
+    lamps.size == count and rig.can_be_rigged(setup, lamps) and search.covers(setup, lamps)
+  }
+
+  spec top = plane.ceiling(row, count)
+  claim if result is some(lamps) {
+    any deal in deals(setup, row, count) {
+      may_cover(setup, plane, deal, top) returns _
+        and may_cover(setup, plane, deal, top)
+        and brightest(setup, plane, deal, 0.0, top, halvings) is some(found)
+        and identical(found, lamps)
+    }
+  }
+
+  claim if result is none {
+    every deal in deals(setup, row, count) {
+      (may_cover(setup, plane, deal, top) returns _ and not may_cover(setup, plane, deal, top))
+        or (brightest(setup, plane, deal, 0.0, top, halvings) returns _
+          and brightest(setup, plane, deal, 0.0, top, halvings) is none)
+    }
+  }
+
   ceiling = plane.ceiling(row, count)
   for deal in deals(setup, row, count) {
     if not may_cover(setup, plane, deal, ceiling) { continue }
@@ -68,10 +141,17 @@ const rungs = [0.7, 0.6, 0.5, 0.4, 0.3, 0.2, 0.1, 0.03, 0.001]
 
 // A deal that can't even reach a level that's too low is hopeless. Most fail at the first try.
 fn may_cover(setup: Setup, plane: Plane, deal: Deal, ceiling: F64) -> Bool {
-  rungs.all(rung => {
+  claim result == every rung in rungs {
     light.is_enough(setup.company, rung * ceiling)
       or aims_to_cover(plane, deal, rung * ceiling) is not none
-  })
+  }
+
+  for rung in rungs {
+    if light.is_enough(setup.company, rung * ceiling) { continue }
+    if aims_to_cover(plane, deal, rung * ceiling) is none { return false }
+  }
+
+  true
 }
 
 // Finds the aims that cover the stage at the highest level between `low` and `high`. The levels
@@ -86,6 +166,11 @@ fn brightest(
   steps: Size,
 ) -> List<Lamp>? {
   decreases steps
+  claim if result is some(lamps) and deal.suits(setup) {
+    lamps.size == deal.loads.sum()
+      and rig.can_be_rigged(setup, lamps)
+      and search.covers(setup, lamps)
+  }
 
   if steps == 0 or not light.is_enough(setup.company, high) { return none }
   level = (low + high) / 2.0
@@ -109,36 +194,77 @@ fn aims_to_cover(plane: Plane, deal: Deal, level: F64) -> List<Int>? {
 
 // Lamps light the part of the stage on their own side if they can. A beam that crosses to the far
 // side is fainter but takes in more, so a few lamps try that too.
-fn walk(plane: Plane, places: [Int], level: F64, margin: Int) -> List<Aimed>? {
+fn walk(plane: Plane, places: [F64], level: F64, margin: Spot) -> List<Aimed>? {
   if walk_either_way(plane, places, level, margin) is some(lamps) { return lamps }
   if places.size > dealing.few_lamps or places.first() == places.last() { return none }
   walk_either_way(plane, places.reversed(), level, margin)
 }
 
-fn walk_either_way(plane: Plane, places: [Int], level: F64, margin: Int) -> List<Aimed>? {
+fn walk_either_way(plane: Plane, places: [F64], level: F64, margin: Spot) -> List<Aimed>? {
   plane.walk_right(places, level, margin) else plane.walk_left(places, level, margin)
 }
 
 // The lamps go stand by stand, and each stand's from left to right.
 fn aims_of(lamps: [Aimed]) -> List<Int> {
-  lamps.sorted_by(lamp => (lamp.place, lamp.aim)).map(lamp => lamp.aim)
+  lamps
+    .map(lamp => (lamp.place.to_int_clamped(), lamp.aim.to_int_clamped()))
+    .sorted()
+    .map(pair => pair.1)
 }
 
 // A way to put up too few lamps, and the centimeters that the quick sums say it leaves dark.
 pub data Guess { deal: Deal, aims: List<Int>, dark: Int }
 
-// There's a guess for each deal that can be aimed in the way that was chosen.
+// There's a guess for each deal that can be aimed in the way that was chosen. The least dark come
+// first.
 pub fn guesses(setup: Setup, count: LampCount, shortage: Shortage) -> List<Guess> {
   require count > 0
+  claim every guess in result { guess.deal.suits(setup) and guess.deal.loads.sum() == count }
+  claim every guess in result { guess.aims.size == count }
+  claim never panics except ["deep recursion"]
 
   plane = Plane.of(setup)
   level = F64(setup.company.lux_needed) / F64(setup.company.lumens)
-  best_first(plane, count, rows_for(setup, count)).flat_map(
-    row => deals(setup, row, count).filter_map(deal => guess_for(plane, deal, level, shortage))
-  )
+  guesses_for(plane, all_deals(setup, plane, count), level, shortage)
 }
 
-data Aiming { lamps: List<Aimed>, lit: List<Stretch> }
+fn guesses_for(plane: Plane, dealt: [Deal], level: F64, shortage: Shortage) -> List<Guess> {
+  require dealt.all(deal => deal.loads.size == deal.row.size)
+  claim never panics except ["deep recursion"]
+  claim every kept in result {
+    any deal in dealt {
+      guess_for(plane, deal, level, shortage) is some(guess) and identical(kept, guess)
+    }
+  }
+
+  claim every deal in dealt {
+    if guess_for(plane, deal, level, shortage) is some(guess) {
+      any kept in result { identical(kept, guess) }
+    }
+  }
+
+  dealt.filter_map(deal => guess_for(plane, deal, level, shortage)).sorted_by(guess => guess.dark)
+}
+
+fn all_deals(setup: Setup, plane: Plane, count: LampCount) -> List<Deal> {
+  require count > 0
+  claim never panics except ["deep recursion"]
+  claim every kept in result {
+    any row in rows_for(setup, count) {
+      any deal in deals(setup, row, count) { identical(kept, deal) }
+    }
+  }
+
+  claim every row in rows_for(setup, count) {
+    every deal in deals(setup, row, count) {
+      any kept in result { identical(kept, deal) }
+    }
+  }
+
+  best_first(plane, rows_for(setup, count)).flat_map(row => deals(setup, row, count))
+}
+
+data Aiming { lamps: List<Aimed>, lit: Lit }
 
 fn guess_for(plane: Plane, deal: Deal, level: F64, shortage: Shortage) -> Guess? {
   Aiming { lamps, lit } = match shortage {
@@ -146,25 +272,34 @@ fn guess_for(plane: Plane, deal: Deal, level: F64, shortage: Shortage) -> Guess?
     :huddle => try huddle(plane, deal.places(), level)
   }
 
-  Guess { deal, aims: aims_of(lamps), dark: plane.width - lit.sum(stretch => stretch.length()) }
+  Guess { deal, aims: aims_of(lamps), dark: plane.width - lit.count }
 }
 
 fn measured(plane: Plane, take lamps: List<Aimed>, level: F64) -> Aiming {
-  lit = plane.lit_stretches(lamps, level)
+  lit = plane.lit(lamps, level, 0, plane.width)
   Aiming { lamps, lit }
 }
 
 // Lamps that can't light the center still light what they can of the way there.
-fn huddle(plane: Plane, places: [Int], level: F64) -> Aiming? {
+fn huddle(plane: Plane, places: [F64], level: F64) -> Aiming? {
   if narrow_margin(plane, places, level, 0, (plane.width + 1) / 2) is some(middle) { return middle }
-  centered = measured(plane, places.map(place => plane.point(place, plane.width / 2)), level)
-  if centered.lit.size == 1 { return centered }
+  centered = measured(plane, places.map(place => plane.point(place, F64(plane.width / 2))), level)
+  if centered.lit.count > 0 and not centered.lit.has_gap() { return centered }
   spread = measured(plane, plane.equal_shares(places), level)
-  if spread.lit.size <= 1 { spread } else if centered.lit.is_empty() { centered } else { none }
+  if not spread.lit.has_gap() { spread } else if centered.lit.count == 0 { centered } else { none }
 }
 
 // Lights the middle with a margin that's over `too_small` and under `enough`.
-fn narrow_margin(plane: Plane, places: [Int], level: F64, too_small: Int, enough: Int) -> Aiming? {
+fn narrow_margin(
+  plane: Plane,
+  places: [F64],
+  level: F64,
+  too_small: Spot,
+  enough: Spot,
+) -> Aiming? {
+  require enough <= plane.width
+  claim if result is some(middle) { middle.lamps.size == places.size }
+
   if enough - too_small <= 1 { return none }
   margin = (too_small + enough) / 2
   lamps = walk(plane, places, level, margin)
@@ -173,6 +308,5 @@ fn narrow_margin(plane: Plane, places: [Int], level: F64, too_small: Int, enough
 
   // Whether the stage is covered is for `covering_lamps` to say.
   middle = measured(plane, lamps, level)
-  [stretch] = middle.lit else return none
-  if stretch.length() < plane.width { middle } else { none }
+  if middle.lit.has_gap() or middle.lit.count == plane.width { none } else { middle }
 }

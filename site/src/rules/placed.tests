@@ -3,6 +3,7 @@ import ../helpers { Aisled, plain_reading }
 import ./plan { Plan }
 import ./setup { Company, Hall, Places }
 import ./space
+import ./stretch { Stretch }
 
 const yeoville = Hall { stage_width: 900, stand_height: 330, distance: 400, actors_depth: 120 }
 const orlando = Hall { stage_width: 1200, stand_height: 400, distance: 250, stage_height: 80 }
@@ -24,6 +25,7 @@ fn lamp_places(plan: Plan) -> List<Int> {
 test "it takes the most stands, and of those the places that are nearest to the whole stage" {
   expect lamp_places(plan_at(yeoville, [-100, 450, 1000])) == [-100, 450, 1000]
   expect lamp_places(plan_at(yeoville, [2900, -500, 900, 450, 0, -100])) == [0, 450, 900]
+  expect lamp_places(plan_at(yeoville, [700, -100, 450, 1000])) == [-100, 450, 700]
 }
 
 test "lamps are dealt unevenly if that's what covers" {

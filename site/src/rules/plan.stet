@@ -4,7 +4,7 @@ import ./light { Beam, Lamp, Reading }
 import ./placed { Guess }
 import ./rig
 import ./search
-import ./setup { LampCount, Place, Setup, StandCount }
+import ./setup { Company, LampCount, Place, Places, Setup, StandCount }
 import ./space
 import ./stretch { Stretch, stretches_where }
 
@@ -65,6 +65,7 @@ spec fn reading_at_face(setup: Setup, lamps: [Lamp], spot: Int) -> Reading {
 
 pub fn Plan.new(setup: Setup, shortage: Shortage = :spread) -> Plan {
   claim result.setup == setup and result.needed == search.lamps_needed(setup)
+  claim search.lamps_needed(setup) returns _
   claim result.is_covered() == (result.dark_length() == 0)
 
   // Whichever choice is set, it covers the stage just when it may use the lamps that it says that
@@ -95,20 +96,24 @@ pub fn Plan.new(setup: Setup, shortage: Shortage = :spread) -> Plan {
   Plan { setup, lamps, needed, readings, dark }
 }
 
+// Whether it leaves no more dark, and covering is said to take no more lamps.
+spec fn Plan.is_no_worse_than(self, other: Plan) -> Bool {
+  @dark_length() <= other.dark_length()
+    and if other.needed is some(count) { @needed is some(fewer) and fewer <= count }
+}
+
 // Owning more stands never leaves more of the stage dark, or raises the lamps that covering takes.
 pub proof fn more_stands_never_hurt(setup: Setup, more: StandCount, shortage: Shortage) {
   require more >= setup.company.stands
 
-  spec before = Plan(setup, shortage: shortage)
-  spec after = Plan(setup.on_stands(more), shortage: shortage)
-  claim after.setup.company.stands == more and after.setup.hall == setup.hall
-  claim after.dark_length() <= before.dark_length()
-  claim if before.needed is some(count) { after.needed is some(fewer) and fewer <= count }
-
-  prove if search.lamps_needed(setup) is some(count) {
-    search.lamps_needed(setup.on_stands(more)) is some(fewer) and fewer <= count
+  claim if Plan(setup, shortage: shortage) returns before
+      and Plan(setup.on_stands(more), shortage: shortage) returns after {
+    after.setup.company.stands == more
+      and after.setup.hall == setup.hall
+      and after.is_no_worse_than(before)
   }
 
+  can_cover_ignores_stands_owned(setup, more)
   more_stands_leave_no_more_dark(setup, more, shortage)
 }
 
@@ -132,12 +137,13 @@ proof fn more_stands_leave_no_more_dark(setup: Setup, more: StandCount, shortage
 pub proof fn more_light_never_hurts(setup: Setup, changed: Setup, shortage: Shortage) {
   require setup.is_outshone_by(changed)
 
-  spec before = Plan(setup, shortage: shortage)
-  spec after = Plan(changed, shortage: shortage)
-  claim if before.is_covered() { after.is_covered() }
-  claim if before.needed is some(count) { after.needed is some(fewer) and fewer <= count }
+  claim if Plan(setup, shortage: shortage) returns before
+      and Plan(changed, shortage: shortage) returns after {
+    (if before.is_covered() { after.is_covered() })
+      and if before.needed is some(count) { after.needed is some(fewer) and fewer <= count }
+  }
 
-  search.more_light_needs_no_more_lamps(setup, changed)
+  search.needs_no_more_lamps(setup, changed)
 }
 
 // Being allowed more lamps never leaves more of the stage dark, whether that's from owning more,
@@ -145,37 +151,102 @@ pub proof fn more_light_never_hurts(setup: Setup, changed: Setup, shortage: Shor
 pub proof fn more_lamps_never_hurt(setup: Setup, changed: Setup, shortage: Shortage) {
   require setup.differs_only_in_limits(changed), changed.lamps_allowed() >= setup.lamps_allowed()
 
-  spec before = Plan(setup, shortage: shortage)
-  spec after = Plan(changed, shortage: shortage)
-  claim after.dark_length() <= before.dark_length()
+  claim if Plan(setup, shortage: shortage) returns before
+      and Plan(changed, shortage: shortage) returns after {
+    after.dark_length() <= before.dark_length()
+  }
 
-  search.lamps_needed_ignores_limits(setup, changed)
-  left_dark_ignores_limits(setup, changed, least_dark_outfit(setup, shortage), shortage)
+  freer_never_hurts(setup, changed, shortage)
 }
 
-proof fn left_dark_ignores_limits(setup: Setup, other: Setup, outfit: Outfit, shortage: Shortage) {
-  require setup.differs_only_in_limits(other)
-  claim left_dark(setup, outfit, shortage) == left_dark(other, outfit, shortage)
+// Adding a place to a hall that has some never leaves more of the stage dark, or raises the lamps
+// that covering takes.
+pub proof fn more_places_never_hurt(setup: Setup, more: Places, shortage: Shortage) {
+  require setup.hall.places.size > 0, every place in setup.hall.places { more.has(place) }
+
+  claim setup.at_places(more).hall.places == more
+  claim if Plan(setup, shortage: shortage) returns before
+      and Plan(setup.at_places(more), shortage: shortage) returns after {
+    after.is_no_worse_than(before)
+  }
+
+  prove more.has(setup.hall.places[0])
+
+  freer_never_hurts(setup, setup.at_places(more), shortage)
+}
+
+// Nor does raising the lamps per stand, with places or without.
+pub proof fn a_higher_limit_never_hurts(setup: Setup, raised: Setup, shortage: Shortage) {
+  require raised.company.lamps_per_stand >= setup.company.lamps_per_stand
+  require raised.hall == setup.hall
+  require raised.company
+    == Company { ..setup.company, lamps_per_stand: raised.company.lamps_per_stand }
+
+  claim if Plan(setup, shortage: shortage) returns before
+      and Plan(raised, shortage: shortage) returns after {
+    after.is_no_worse_than(before)
+  }
+
+  freer_never_hurts(setup, raised, shortage)
+}
+
+proof fn freer_never_hurts(setup: Setup, other: Setup, shortage: Shortage) {
+  require setup.is_lit_like(other), setup.is_no_freer_than(other)
+  require other.lamps_allowed() >= setup.lamps_allowed()
+
+  claim if Plan(setup, shortage: shortage) returns before
+      and Plan(other, shortage: shortage) returns after {
+    after.is_no_worse_than(before)
+  }
+
+  search.needs_no_more_lamps(setup, other)
+  freer_leaves_no_more_dark(setup, other, least_dark_outfit(setup, shortage), shortage)
+}
+
+proof fn freer_leaves_no_more_dark(setup: Setup, other: Setup, outfit: Outfit, shortage: Shortage) {
+  require setup.is_lit_like(other), setup.is_no_freer_than(other)
+  claim if left_dark(setup, outfit, shortage) returns before
+      and left_dark(other, outfit, shortage) returns after {
+    after <= before
+  }
 
   (one, another) = (setup.on_stands(outfit.stands), other.on_stands(outfit.stands))
-  short_trial_ignores_limits(one, another, outfit.count, shortage)
+  freer_trial_is_no_darker(one, another, outfit.count, shortage)
 }
 
-proof fn short_trial_ignores_limits(
+proof fn freer_trial_is_no_darker(
   setup: Setup,
   other: Setup,
   count: LampCount,
   shortage: Shortage,
 ) {
-  require setup.differs_only_in_limits(other)
-  claim identical(short_trial(setup, count, shortage), short_trial(other, count, shortage))
+  require setup.is_lit_like(other), setup.is_no_freer_than(other)
+  claim if short_trial(other, count, shortage) returns freer {
+    is_as_good(setup, freer, short_trial(setup, count, shortage))
+  }
 
-  middle_ignores_limits(setup, other, count)
-  trials_ignore_limits(setup, other, count, setup.hall.stage_width)
+  if count > 0 and setup.has_places() {
+    placed.keeps_its_guesses(setup, other, count, shortage)
+    prove every guess: Guess {
+      identical(try_guess(setup, guess, shortage), try_guess(other, guess, shortage))
+    } by {
+      guesses_ignore_limits(setup, other, guess, shortage)
+    }
+  } else {
+    middle_ignores_limits(setup, other, count)
+    trials_ignore_limits(setup, other, count, setup.hall.stage_width)
+  }
+}
+
+proof fn guesses_ignore_limits(setup: Setup, other: Setup, guess: Guess, shortage: Shortage) {
+  require setup.is_lit_like(other)
+  claim identical(try_guess(setup, guess, shortage), try_guess(other, guess, shortage))
+
+  placed.same_lamps(setup, other, guess.deal, guess.aims)
 }
 
 proof fn middle_ignores_limits(setup: Setup, other: Setup, count: LampCount) {
-  require setup.differs_only_in_limits(other)
+  require setup.is_lit_like(other)
   claim identical(middle_trial(setup, count), middle_trial(other, count))
 
   search.rigs_ignore_limits(setup, other, count)
@@ -185,7 +256,7 @@ proof fn middle_ignores_limits(setup: Setup, other: Setup, count: LampCount) {
 }
 
 proof fn trials_ignore_limits(setup: Setup, other: Setup, count: LampCount, span: Int) {
-  require setup.differs_only_in_limits(other)
+  require setup.is_lit_like(other)
 
   spec lamps = rig.arrange(setup, count, span)
   claim identical(try_span(setup, count, span), try_span(other, count, span))
@@ -205,13 +276,14 @@ pub proof fn the_lamps_needed_are_enough(
 ) {
   require setup.differs_only_in_limits(changed)
 
-  spec said = Plan(setup, shortage: shortage).needed
-  spec after = Plan(changed, shortage: then)
-  claim after.needed == said
-  claim after.is_covered()
-    == (said is some(count)
-      and count <= changed.company.lamps
-      and count * changed.company.watts <= changed.hall.amps * 230)
+  claim if Plan(setup, shortage: shortage) returns said
+      and Plan(changed, shortage: then) returns after {
+    after.needed == said.needed
+      and after.is_covered()
+        == (said.needed is some(count)
+          and count <= changed.company.lamps
+          and count * changed.company.watts <= changed.hall.amps * 230)
+  }
 
   search.lamps_needed_ignores_limits(setup, changed)
 }
@@ -219,9 +291,11 @@ pub proof fn the_lamps_needed_are_enough(
 // "Your lamps would cover it on N stands" is true, and no fewer would do. If it isn't said, no
 // number of stands would.
 pub proof fn the_stands_needed_are_enough(setup: Setup, owned: StandCount, shortage: Shortage) {
-  require not Plan(setup, shortage: shortage).is_covered()
-  claim Plan(setup.on_stands(owned), shortage: shortage).is_covered()
-    == (search.stands_needed(setup) is some(fewest) and fewest <= owned)
+  claim if Plan(setup, shortage: shortage) returns before
+      and search.stands_needed(setup) returns said
+      and Plan(setup.on_stands(owned), shortage: shortage) returns after {
+    before.is_covered() or after.is_covered() == (said is some(fewest) and fewest <= owned)
+  }
 
   can_cover_ignores_stands_owned(setup, owned)
 }
@@ -237,13 +311,15 @@ proof fn can_cover_ignores_stands_owned(setup: Setup, owned: StandCount) {
 
 // Whether the plan would cover the stage, without working it all out.
 pub fn has_enough_lamps(setup: Setup) -> Bool {
-  claim every shortage: Shortage { result == Plan(setup, shortage: shortage).is_covered() }
+  claim every shortage: Shortage {
+    if Plan(setup, shortage: shortage) returns plan { result == plan.is_covered() }
+  }
 
   search.lamps_needed(setup, most: setup.lamps_allowed()) is not none
 }
 
 fn choose_lamps(setup: Setup, shortage: Shortage, needed: LampCount?) -> List<Lamp> {
-  proved require needed == search.lamps_needed(setup)
+  proved require search.lamps_needed(setup) returns _ and needed == search.lamps_needed(setup)
   claim result.size <= setup.lamps_allowed() and rig.can_be_rigged(setup, result)
   claim search.covers(setup, result) == (needed is some(count) and count <= setup.lamps_allowed())
   claim if search.covering_layout(setup) is some(layout) { identical(result, layout.lamps) }
@@ -320,13 +396,45 @@ fn short_trial(setup: Setup, count: LampCount, shortage: Shortage) -> Trial? {
   middle_trial(setup, count) else try_gapless(setup, count, setup.hall.stage_width)
 }
 
-// The guess that leaves the least dark. Taking a guess's readings is slow, so it's skipped if it
-// doesn't even promise to beat the best so far.
 fn placed_trial(setup: Setup, count: LampCount, shortage: Shortage) -> Trial? {
   require count > 0
+  claim if result is some(trial) {
+    trial.lamps.size == count and rig.can_be_rigged(setup, trial.lamps)
+  }
+
+  claim never panics except ["deep recursion"]
+
+  best_guess(setup, placed.guesses(setup, count, shortage), shortage)
+}
+
+// Taking a guess's readings is slow, so it's skipped if it doesn't even promise to leave less dark
+// than the best so far.
+fn best_guess(setup: Setup, guesses: [Guess], shortage: Shortage) -> Trial? {
+  proved require every guess in guesses {
+    guess.deal.suits(setup) and guess.aims.size == guess.deal.loads.sum()
+  }
+
+  claim never panics
+  claim if result is some(found) {
+    any guess in guesses {
+      try_guess(setup, guess, shortage) is some(trial) and identical(trial, found)
+    }
+  }
+
+  claim every guess in guesses { is_as_good(setup, result, try_guess(setup, guess, shortage)) }
 
   var best: Trial? = none, least = Int.max_value()
-  for guess in placed.guesses(setup, count, shortage).sorted_by(guess => guess.dark) {
+  for index, guess in guesses {
+    invariant if best is some(found) {
+      least == count_dark(setup, found.readings)
+    } else {
+      least == Int.max_value()
+    }
+
+    invariant every earlier in guesses[..index] {
+      is_as_good(setup, best, try_guess(setup, earlier, shortage))
+    }
+
     if guess.dark < least and try_guess(setup, guess, shortage) is some(trial) {
       dark = count_dark(setup, trial.readings)
       if dark < least { (best, least) = (trial, dark) }
@@ -336,9 +444,28 @@ fn placed_trial(setup: Setup, count: LampCount, shortage: Shortage) -> Trial? {
   best
 }
 
+spec fn is_as_good(setup: Setup, one: Trial?, other: Trial?) -> Bool {
+  rival = other else return true
+  one is some(trial) and count_dark(setup, trial.readings) <= count_dark(setup, rival.readings)
+}
+
 // The readings have the last word. A guess that leaves less dark than it promised doesn't count,
 // so skipping one never misses the best. Nor does one that covers, as in `middle_trial`.
 fn try_guess(setup: Setup, guess: Guess, shortage: Shortage) -> Trial? {
+  claim if result is some(trial) {
+    identical(trial.readings, readings_of(setup, trial.lamps))
+      and count_dark(setup, trial.readings) >= guess.dark
+      and not search.covers(setup, trial.lamps)
+  }
+
+  claim if result is some(trial) and guess.deal.suits(setup) {
+    trial.lamps.size == guess.deal.loads.sum() and rig.can_be_rigged(setup, trial.lamps)
+  }
+
+  claim if result is some(trial) and shortage == :huddle {
+    is_only_at_ends(dark_in(setup, trial.readings), setup.hall.stage_width)
+  }
+
   lamps = guess.deal.hang(setup, guess.aims)
   readings = readings_of(setup, lamps)
   if count_dark(setup, readings) < max(guess.dark, 1) { return none }
@@ -364,6 +491,18 @@ fn try_gapless(setup: Setup, count: LampCount, span: Int) -> Trial? {
 }
 
 fn try_span(setup: Setup, count: LampCount, span: Int) -> Trial? {
+  claim if rig.can_carry(setup, count)
+      and (count == 0 or not setup.has_places())
+      and result is some(trial) {
+    trial.lamps.size == count and rig.can_be_rigged(setup, trial.lamps)
+  }
+
+  prove if rig.can_carry(setup, count) {
+    rig.overload_no_stand(setup, rig.arrange(setup, count, span))
+  } by {
+    rig.even_shares_are_safe(setup, count, span)
+  }
+
   lamps = rig.arrange(setup, count, span)
   if not rig.has_room(setup, lamps) { return none }
   Trial { lamps, readings: readings_of(setup, lamps) }
@@ -465,10 +604,9 @@ pub fn Plan.lamps_left_out(self) -> Int {
 // Whether it's only the hall's places that keep the stage from being covered.
 pub fn Plan.is_held_back_by_places(self) -> Bool {
   claim every shortage: Shortage {
-    result
-      == (not @is_covered()
-        and @setup.has_places()
-        and Plan(@setup.at_places([]), shortage: shortage).is_covered())
+    if Plan(@setup.at_places([]), shortage: shortage) returns cleared {
+      result == (not @is_covered() and @setup.has_places() and cleared.is_covered())
+    }
   }
 
   not @is_covered() and @setup.has_places() and has_enough_lamps(@setup.at_places([]))

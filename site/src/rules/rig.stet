@@ -1,7 +1,10 @@
 // Where a given number of lamps stand, and where they point.
+import ./dealing
 import ./light { Lamp, Sweep }
 import ./setup { LampCount, Place, Setup }
 import ./space
+
+part rig_proofs
 
 // In centimeters. Any closer, and the stands' legs collide.
 pub const least_gap = 100
@@ -101,7 +104,6 @@ pub fn arrange(setup: Setup, count: LampCount, span: Int) -> List<Lamp> {
   claim every lamp in result { lamp.aim.z == space.face_level(setup) }
   claim are_set_as_entered(setup, result) and share_their_stands(result) and skip_no_stand(result)
   claim are_at_whole_centimeters(setup, result)
-  claim if can_carry(setup, count) { overload_no_stand(setup, result) }
 
   stands = deal(count, min(count, setup.company.stands))
   share = space.meters(span) / F64(count)
@@ -159,7 +161,7 @@ fn fan_offset(reach: F64, width: F64, index: Int, count: Int) -> F64 {
 }
 
 // A place for each stand, from left to right, and the number of lamps on each.
-pub data Deal { row: List<Place>, loads: List<Int> }
+pub data Deal { row: List<Place>, loads: List<LampCount> }
 
 pub fn Deal.is_sound(self, count: LampCount, most: Int) -> Bool {
   @loads.size == @row.size and @loads.sum() == count and @loads.all(load => 1 <= load <= most)
@@ -167,6 +169,20 @@ pub fn Deal.is_sound(self, count: LampCount, most: Int) -> Bool {
 
 // The stand that each lamp is on.
 fn Deal.stands(self) -> List<Int> {
+  spec is_used = @loads.all(load => load >= 1)
+  claim every stand in result { 0 <= stand < @loads.size }
+  claim if is_used {
+    result.size == @loads.sum() and result.first() is none | some(0)
+  }
+
+  claim if is_used {
+    every index in 1..result.size { 0 <= result[index] - result[index - 1] <= 1 }
+  }
+
+  claim if is_used {
+    every stand, load in @loads { result.count(other => other == stand) == load }
+  }
+
   var stands = List<Int>()
   for stand, load in @loads {
     for _ in 0..load { stands.push(stand) }
@@ -176,13 +192,26 @@ fn Deal.stands(self) -> List<Int> {
 }
 
 // The place that each lamp is at.
-pub fn Deal.places(self) -> List<Int> { @stands().map(stand => Int(@row[stand])) }
+pub fn Deal.places(self) -> List<F64> { @stands().map(stand => F64(@row[stand])) }
+
+// Whether it keeps to the hall's places, the stands owned and their limit, and leaves no stand
+// bare.
+pub spec fn Deal.suits(self, setup: Setup) -> Bool {
+  dealing.is_row(setup.hall.places, @row)
+    and @loads.size == @row.size <= setup.company.stands
+    and @loads.all(load => 1 <= load <= setup.company.lamps_per_stand)
+}
 
 // Puts the lamps up, with an aim on the tape for each.
 pub fn Deal.hang(self, setup: Setup, aims: [Int]) -> List<Lamp> {
+  claim if @suits(setup) { result.size == @loads.sum() and can_be_rigged(setup, result) }
+
   stands = @stands()
-  List.filled_by(stands.size, index => {
+  lamps = List.filled_by(stands.size, index => {
     at = space.stand_top(setup, space.tape_x(setup, @row[stands[index]]))
     Lamp(stands[index], at, space.face_at(setup, space.tape_x(setup, aims[index])))
   })
+
+  proof counts_by_stand(lamps, stands)
+  lamps
 }

@@ -192,7 +192,9 @@ pub fn covering_lamps(setup: Setup, count: LampCount) -> List<Lamp>? {
 
   if not rig.can_carry(setup, count) { return none }
   if count > 0 and setup.has_places() { return placed.covering_lamps(setup, count) }
-  rig.arrange(setup, count, try covering_span(setup, count))
+  span = try covering_span(setup, count)
+  proof rig.even_shares_are_safe(setup, count, span)
+  rig.arrange(setup, count, span)
 }
 
 pub fn can_cover(setup: Setup, count: LampCount, stands: StandCount) -> Bool {
@@ -208,7 +210,9 @@ pub fn lamps_needed(setup: Setup, most: LampCount = most_lamps) -> LampCount? {
   }
 
   claim every fewer in 1..(result else most + 1) {
-    every stands in 1..=min(fewer, setup.company.stands) { not can_cover(setup, fewer, stands) }
+    every stands in 1..=min(fewer, setup.company.stands) {
+      can_cover(setup, fewer, stands) returns _ and not can_cover(setup, fewer, stands)
+    }
   }
 
   for count in 1..=most {
@@ -251,6 +255,10 @@ pub fn covering_layout(setup: Setup) -> Layout? {
       and found.stands <= setup.company.stands
       and covering_lamps(setup.on_stands(found.stands), found.lamps.size) is some(lamps)
       and identical(lamps, found.lamps)
+  }
+
+  claim if result is some(found) {
+    rig.can_be_rigged(setup, found.lamps) and covers(setup, found.lamps)
   }
 
   // No fewer lamps would do on those stands.

@@ -1,34 +1,22 @@
-// Shows that the search never looks at the lamps owned, their power or the circuit. There's a lemma
-// for each level of it, from the top down.
+// Shows that the search never looks at the lamps owned, their power or the circuit, and that the
+// search for a spacing doesn't look at what a stand may carry either. There's a lemma for each
+// level of it, from the top down.
 part of search
 
 // The number of lamps that covering takes doesn't depend on how many may be used.
 pub proof fn lamps_needed_ignores_limits(setup: Setup, other: Setup) {
   require setup.differs_only_in_limits(other)
-  claim lamps_needed(setup) == lamps_needed(other)
-
-  prove every count: LampCount {
-    every stands: StandCount {
-      can_cover(setup, count, stands) == can_cover(other, count, stands)
-    }
-  } by {
-    covering_ignores_limits(setup.on_stands(stands), other.on_stands(stands), count)
+  claim if lamps_needed(setup) returns one and lamps_needed(other) returns another {
+    one == another
   }
-}
 
-proof fn covering_ignores_limits(setup: Setup, other: Setup, count: LampCount) {
-  require setup.differs_only_in_limits(other)
-  claim identical(covering_span(setup, count), covering_span(other, count))
-
-  rigs_ignore_limits(setup, other, count)
-  lights_ignores_limits(setup, other, Beam.of(setup.company), count, 0, setup.hall.stage_width)
-  (equal, widest) = (setup.hall.stage_width / max(count, 1), widest_spacing(setup, count))
-  spacing_ignores_limits(setup, other, Beam.of(setup.company), count, 0, equal, 0, widest)
+  needs_no_more_lamps(setup, other)
+  needs_no_more_lamps(other, setup)
 }
 
 // Nor does the middle that's found, or where the lamps go for a span.
 pub proof fn rigs_ignore_limits(setup: Setup, other: Setup, count: LampCount) {
-  require setup.differs_only_in_limits(other)
+  require setup.is_lit_like(other)
   claim identical(middle_span(setup, count), middle_span(other, count))
   claim every span: Int {
     identical(rig.arrange(setup, count, span), rig.arrange(other, count, span))
@@ -45,7 +33,7 @@ proof fn halving_ignores_limits(
   too_small: Size,
   enough: Size,
 ) {
-  require setup.differs_only_in_limits(other), too_small < enough <= setup.hall.stage_width / 2
+  require setup.is_lit_like(other), too_small < enough <= setup.hall.stage_width / 2
   decreases enough - too_small
   claim identical(
     narrow_margin(setup, beam, count, too_small, enough),
@@ -71,7 +59,7 @@ proof fn spacing_ignores_limits(
   least: Spacing,
   most: Spacing,
 ) {
-  require setup.differs_only_in_limits(other), 2 * margin < setup.hall.stage_width, least <= most
+  require setup.is_lit_like(other), 2 * margin < setup.hall.stage_width, least <= most
   decreases most - least
   claim find_spacing(setup, beam, count, margin, wanted, least, most)
     == find_spacing(other, beam, count, margin, wanted, least, most)
@@ -95,7 +83,7 @@ proof fn sweeping_ignores_limits(
   narrow: Int,
   wide: Int,
 ) {
-  require setup.differs_only_in_limits(other)
+  require setup.is_lit_like(other)
   claim may_light(setup, beam, count, margin, narrow, wide)
     == may_light(other, beam, count, margin, narrow, wide)
 
@@ -111,7 +99,7 @@ proof fn lights_ignores_limits(
   margin: Size,
   span: Int,
 ) {
-  require setup.differs_only_in_limits(other), 2 * margin < setup.hall.stage_width
+  require setup.is_lit_like(other), 2 * margin < setup.hall.stage_width
   claim lights(setup, beam, count, margin, span) == lights(other, beam, count, margin, span)
 
   last = setup.hall.stage_width - 1 - margin
@@ -126,7 +114,7 @@ proof fn runs_ignore_limits(
   first: Size,
   last: Size,
 ) {
-  require setup.differs_only_in_limits(other), first <= last < setup.hall.stage_width
+  require setup.is_lit_like(other), first <= last < setup.hall.stage_width
   decreases last - first
   claim are_lit(setup, beam, lamps, first, last) == are_lit(other, beam, lamps, first, last)
 
@@ -138,7 +126,7 @@ proof fn runs_ignore_limits(
 
 // Where the lamps go depends on nothing but the lengths and the number of stands.
 pub spec fn have_same_lengths(setup: Setup, other: Setup) -> Bool {
-  other.hall == Hall { ..setup.hall, amps: other.hall.amps }
+  other.hall == Hall { ..setup.hall, amps: other.hall.amps, places: other.hall.places }
     and other.company.face_height == setup.company.face_height
     and other.company.stands == setup.company.stands
 }

@@ -82,6 +82,28 @@ pub spec fn Setup.is_outshone_by(self, other: Setup) -> Bool {
     and lux_needed <= @company.lux_needed
 }
 
+// Whether lamps that are put up alike give each face at least as much of its need in `other`.
+pub spec fn Setup.is_no_brighter_than(self, other: Setup) -> Bool {
+  other.hall == Hall { ..@hall, amps: other.hall.amps, places: other.hall.places }
+    and other.company.stands == @company.stands
+    and other.company.face_height == @company.face_height
+    and other.company.beam_angle == @company.beam_angle
+    and other.company.lumens >= @company.lumens
+    and other.company.lux_needed <= @company.lux_needed
+}
+
+pub spec fn Setup.is_lit_like(self, other: Setup) -> Bool {
+  @is_no_brighter_than(other) and other.is_no_brighter_than(self)
+}
+
+// Whether a stand may carry as much in `other`, and go at all the same places. A hall with places
+// isn't compared with one without.
+pub spec fn Setup.is_no_freer_than(self, other: Setup) -> Bool {
+  other.company.lamps_per_stand >= @company.lamps_per_stand
+    and other.has_places() == @has_places()
+    and every place in @hall.places { other.hall.places.has(place) }
+}
+
 // The most that the circuit can carry.
 pub fn Setup.circuit_watts(self) -> Int { @hall.amps * volts }
 

@@ -46,7 +46,7 @@ pub spec fn is_middle_of(setup: Setup, spot: Int, x: F64) -> Bool {
 
 // The x at which a tape from the stage's left end reads this many centimeters.
 pub fn tape_x(setup: Setup, centimeters: Int) -> F64 {
-  claim if 0 <= centimeters <= setup.hall.stage_width { on_tape(setup, result) == centimeters }
+  claim if -500 <= centimeters <= 2900 { on_tape(setup, result) == centimeters }
 
   meters(centimeters) - half_width(setup)
 }

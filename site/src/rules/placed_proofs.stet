@@ -1,0 +1,162 @@
+// Shows that the search at places never finds less when there's more light, another place or a
+// higher limit per stand.
+part of placed
+
+pub proof fn still_covers(setup: Setup, other: Setup, count: LampCount) {
+  require setup.is_no_brighter_than(other), setup.is_no_freer_than(other), count > 0
+  claim if covering_lamps(other, count) returns none { covering_lamps(setup, count) is none }
+
+  plane = Plane.of(setup)
+  same_plane(setup, other)
+  keeps_hopeful_rows(setup, other, plane, count)
+  prove every row in hopeful_rows(setup, plane, count) {
+    if cover_from(other, plane, row, count) returns none {
+      cover_from(setup, plane, row, count) is none
+    }
+  } by {
+    still_covers_from(setup, other, plane, row, count)
+  }
+}
+
+proof fn keeps_hopeful_rows(setup: Setup, other: Setup, plane: Plane, count: LampCount) {
+  require setup.is_no_brighter_than(other), setup.is_no_freer_than(other)
+  claim if hopeful_rows(setup, plane, count) returns fewer
+      and hopeful_rows(other, plane, count) returns more {
+    every row in fewer {
+      any kept in more { identical(kept, row) }
+    }
+  }
+
+  dealing.keeps_its_rows(setup.hall.places, other.hall.places, setup.stands_for(count))
+  prove every level: F64 {
+    if light.is_enough(setup.company, level) { light.is_enough(other.company, level) }
+  } by {
+    light.level_stays_enough(setup, other, level)
+  }
+}
+
+proof fn same_plane(setup: Setup, other: Setup) {
+  require setup.is_no_brighter_than(other)
+  claim identical(Plane.of(setup), Plane.of(other))
+}
+
+proof fn still_covers_from(
+  setup: Setup,
+  other: Setup,
+  plane: Plane,
+  row: [Place],
+  count: LampCount,
+) {
+  require setup.is_no_brighter_than(other), setup.is_no_freer_than(other), 1 <= row.size <= count
+  claim if cover_from(other, plane, row, count) returns none {
+    cover_from(setup, plane, row, count) is none
+  }
+
+  ceiling = plane.ceiling(row, count)
+  keeps_its_deals(setup, other, row, count)
+  prove every deal in deals(setup, row, count) {
+    (if may_cover(other, plane, deal, ceiling) returns false {
+      if may_cover(setup, plane, deal, ceiling) returns true { false }
+    })
+      and (if brightest(other, plane, deal, 0.0, ceiling, halvings) returns none {
+        brightest(setup, plane, deal, 0.0, ceiling, halvings) is none
+      })
+  } by {
+    still_may_cover(setup, other, plane, deal, ceiling)
+    still_finds_aims(setup, other, plane, deal, 0.0, ceiling, halvings)
+  }
+}
+
+proof fn keeps_its_deals(setup: Setup, other: Setup, row: [Place], count: LampCount) {
+  require setup.is_no_brighter_than(other), setup.is_no_freer_than(other), 1 <= row.size <= count
+  claim every deal in deals(setup, row, count) {
+    any kept in deals(other, row, count) { identical(kept, deal) }
+  }
+}
+
+proof fn still_may_cover(setup: Setup, other: Setup, plane: Plane, deal: Deal, ceiling: F64) {
+  require setup.is_no_brighter_than(other)
+  claim if may_cover(other, plane, deal, ceiling) returns false {
+    if may_cover(setup, plane, deal, ceiling) returns true { false }
+  }
+
+  prove every level: F64 {
+    if light.is_enough(setup.company, level) { light.is_enough(other.company, level) }
+  } by {
+    light.level_stays_enough(setup, other, level)
+  }
+}
+
+proof fn still_finds_aims(
+  setup: Setup,
+  other: Setup,
+  plane: Plane,
+  deal: Deal,
+  low: F64,
+  high: F64,
+  steps: Size,
+) {
+  require setup.is_no_brighter_than(other)
+  decreases steps
+  claim if brightest(other, plane, deal, low, high, steps) returns none {
+    brightest(setup, plane, deal, low, high, steps) is none
+  }
+
+  if steps > 0 {
+    level = (low + high) / 2.0
+    light.level_stays_enough(setup, other, high)
+    still_finds_aims(setup, other, plane, deal, low, level, steps - 1)
+    still_finds_aims(setup, other, plane, deal, level, high, steps - 1)
+    if aims_to_cover(plane, deal, level) is some(aims) {
+      still_accepts(setup, other, deal, aims, level)
+    }
+  }
+}
+
+proof fn still_accepts(setup: Setup, other: Setup, deal: Deal, aims: [Int], level: F64) {
+  require setup.is_no_brighter_than(other)
+  claim if if_covering(setup, deal, aims, level) is not none {
+    if_covering(other, deal, aims, level) is not none
+  }
+
+  light.level_stays_enough(setup, other, level)
+  same_lamps(setup, other, deal, aims)
+  search.stays_covered(setup, other, deal.hang(setup, aims))
+}
+
+pub proof fn same_lamps(setup: Setup, other: Setup, deal: Deal, aims: [Int]) {
+  require setup.is_no_brighter_than(other)
+  claim identical(deal.hang(setup, aims), deal.hang(other, aims))
+}
+
+pub proof fn keeps_its_guesses(setup: Setup, other: Setup, count: LampCount, shortage: Shortage) {
+  require setup.is_lit_like(other), setup.is_no_freer_than(other), count > 0
+  claim if guesses(setup, count, shortage) returns fewer
+      and guesses(other, count, shortage) returns more {
+    every guess in fewer {
+      any kept in more { identical(kept, guess) }
+    }
+  }
+
+  same_plane(setup, other)
+  keeps_all_deals(setup, other, Plane.of(setup), count)
+}
+
+proof fn keeps_all_deals(setup: Setup, other: Setup, plane: Plane, count: LampCount) {
+  require setup.is_lit_like(other), setup.is_no_freer_than(other), count > 0
+  claim if all_deals(setup, plane, count) returns fewer
+      and all_deals(other, plane, count) returns more {
+    every deal in fewer {
+      any kept in more { identical(kept, deal) }
+    }
+  }
+
+  dealing.keeps_its_rows(setup.hall.places, other.hall.places, setup.stands_for(count))
+  prove every row in rows_for(setup, count) {
+    every deal in deals(setup, row, count) {
+      any kept in deals(other, row, count) { identical(kept, deal) }
+    }
+  } by {
+    keeps_its_deals(setup, other, row, count)
+  }
+}

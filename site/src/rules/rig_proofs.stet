@@ -1,0 +1,66 @@
+// Shows that lamps which are shared evenly overload no stand.
+part of rig
+
+pub proof fn even_shares_are_safe(setup: Setup, count: LampCount, span: Int) {
+  require can_carry(setup, count)
+  claim overload_no_stand(setup, arrange(setup, count, span))
+
+  stands = min(count, setup.company.stands)
+  counts_by_stand(arrange(setup, count, span), deal(count, stands))
+  prove every stand: Int {
+    deal(count, stands).count(other => other == stand) <= setup.company.lamps_per_stand
+  } by {
+    deals_evenly(count, stands, setup.company.lamps_per_stand, stand)
+  }
+}
+
+proof fn deals_evenly(lamps: LampCount, stands: LampCount, most: LampCount, stand: Int) {
+  require lamps <= stands * most, most >= 1
+  claim deal(lamps, stands).count(other => other == stand) <= most
+
+  dealt = deal(lamps, stands)
+  prove every last in 0..lamps {
+    every first in 0..last { dealt[first] != dealt[last] or last - first < most }
+  } by {
+    sharers_are_close(lamps, stands, most, first, last)
+  }
+
+  few_if_close(dealt, stand, most)
+}
+
+proof fn sharers_are_close(
+  lamps: LampCount,
+  stands: LampCount,
+  most: LampCount,
+  first: Int,
+  last: Int,
+) {
+  require lamps <= stands * most, 0 <= first < last < lamps
+  claim (2 * first + 1) * stands / (2 * lamps) != (2 * last + 1) * stands / (2 * lamps)
+    or last - first < most
+}
+
+proof fn few_if_close(dealt: [Int], stand: Int, most: Size) {
+  require most >= 1
+  require every last in 0..dealt.size {
+    every first in 0..last { dealt[first] != dealt[last] or last - first < most }
+  }
+
+  decreases dealt.size
+  claim dealt.count(other => other == stand) <= most
+
+  if dealt.size <= most { return }
+  if dealt[0] == stand {
+    prove dealt[most..].count(other => other == stand) == 0
+    prove dealt[..most].count(other => other == stand) <= most
+  } else {
+    few_if_close(dealt[1..], stand, most)
+  }
+}
+
+proof fn counts_by_stand(lamps: [Lamp], stands: [Int]) {
+  require lamps.size == stands.size, every index, lamp in lamps { lamp.stand == stands[index] }
+  claim every stand: Int {
+    lamps.count(lamp => lamp.stand == stand) == stands.count(other => other == stand)
+  }
+}
