@@ -92,7 +92,6 @@ proof fn still_lights(setup: Setup, other: Setup, beam: Beam, count: LampCount, 
   claim if lights(setup, beam, count, 0, span) { lights(other, beam, count, 0, span) }
 
   lamps = rig.arrange(setup, count, span)
-  same_rig(setup, other, count, span)
   run_is_still_lit(setup, other, beam, lamps, 0, setup.hall.stage_width - 1)
   stays_covered(setup, other, lamps)
 }
@@ -101,7 +100,6 @@ pub proof fn stays_covered(setup: Setup, other: Setup, lamps: [Lamp]) {
   require setup.is_no_brighter_than(other)
   claim if covers(setup, lamps) { covers(other, lamps) }
 
-  prove identical(Beam.of(setup.company), Beam.of(other.company))
   prove every spot in 0..setup.hall.stage_width {
     if reading_at(setup, Beam.of(setup.company), lamps, spot).is_lit(setup.company) {
       reading_at(other, Beam.of(other.company), lamps, spot).is_lit(other.company)

@@ -120,7 +120,6 @@ proof fn still_accepts(setup: Setup, other: Setup, deal: Deal, aims: [Int], leve
   }
 
   light.level_stays_enough(setup, other, level)
-  same_lamps(setup, other, deal, aims)
   search.stays_covered(setup, other, deal.hang(setup, aims))
 }
 
@@ -156,7 +155,5 @@ proof fn keeps_all_deals(setup: Setup, other: Setup, plane: Plane, count: LampCo
     every deal in deals(setup, row, count) {
       any kept in deals(other, row, count) { identical(kept, deal) }
     }
-  } by {
-    keeps_its_deals(setup, other, row, count)
   }
 }

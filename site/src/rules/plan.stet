@@ -170,8 +170,6 @@ pub proof fn more_places_never_hurt(setup: Setup, more: Places, shortage: Shorta
     after.is_no_worse_than(before)
   }
 
-  prove more.has(setup.hall.places[0])
-
   freer_never_hurts(setup, setup.at_places(more), shortage)
 }
 

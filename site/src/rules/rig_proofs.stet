@@ -19,25 +19,8 @@ proof fn deals_evenly(lamps: LampCount, stands: LampCount, most: LampCount, stan
   claim deal(lamps, stands).count(other => other == stand) <= most
 
   dealt = deal(lamps, stands)
-  prove every last in 0..lamps {
-    every first in 0..last { dealt[first] != dealt[last] or last - first < most }
-  } by {
-    sharers_are_close(lamps, stands, most, first, last)
-  }
 
   few_if_close(dealt, stand, most)
-}
-
-proof fn sharers_are_close(
-  lamps: LampCount,
-  stands: LampCount,
-  most: LampCount,
-  first: Int,
-  last: Int,
-) {
-  require lamps <= stands * most, 0 <= first < last < lamps
-  claim (2 * first + 1) * stands / (2 * lamps) != (2 * last + 1) * stands / (2 * lamps)
-    or last - first < most
 }
 
 proof fn few_if_close(dealt: [Int], stand: Int, most: Size) {
@@ -52,7 +35,6 @@ proof fn few_if_close(dealt: [Int], stand: Int, most: Size) {
   if dealt.size <= most { return }
   if dealt[0] == stand {
     prove dealt[most..].count(other => other == stand) == 0
-    prove dealt[..most].count(other => other == stand) <= most
   } else {
     few_if_close(dealt[1..], stand, most)
   }
