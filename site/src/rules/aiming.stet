@@ -149,6 +149,7 @@ pub fn Plane.walk_right(self, places: [F64], level: F64, margin: Spot) -> List<A
       lamps.push(@point(place, aim))
     }
 
+    if taken == places.size and not @is_lit(lamps, level, end - 1) { return none }
     spot = @next_dark(lamps, level, spot, end)
   }
 
@@ -180,6 +181,7 @@ pub fn Plane.equal_shares(self, places: [F64]) -> List<Aimed> {
 // How many spots are lit. They're all from `from` up to `to`.
 pub data Lit { count: Spot = 0, from: Spot = 0, to: Spot = 0 }
 
+pub fn Lit.is_one_stretch(self) -> Bool { @count > 0 and not @has_gap() }
 pub fn Lit.has_gap(self) -> Bool { @count < @to - @from }
 
 // Counts the spots from `from` up to `to` that are at the level or over it.

@@ -5,6 +5,7 @@ import ./setup { LampCount, Place, most_places }
 
 // Up to this many lamps, there are few enough ways to deal them that all can be tried.
 pub const few_lamps = 5
+const few_for_two_stands = 10
 
 // Whether these are some of the places, from left to right, with room for a stand at each.
 pub spec fn is_row(places: [Place], row: [Place]) -> Bool {
@@ -66,7 +67,7 @@ pub fn room(places: [Place]) -> Size {
 pub fn loads(row: [Place], count: LampCount, width: Int) -> List<List<LampCount>> {
   require 1 <= row.size <= count
 
-  if count <= few_lamps {
+  if count <= few_lamps or (row.size == 2 and count <= few_for_two_stands) {
     return splits(count, row.size).sorted_by(split => split.sum(load => load * load))
   }
 

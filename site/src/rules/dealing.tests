@@ -40,7 +40,7 @@ test "the rows are just those that a plain model finds" (crowd: Crowd) {
 
 test "a few lamps are dealt in every way, the evenest first" {
   expect loads([0, 900], 4, 900) == [[2, 2], [1, 3], [3, 1]]
-  expect loads([0, 450, 900], 5, 900).size == 6
+  expect loads([0, 450, 900], 5, 900).size == 6 and loads([0, 900], 10, 900).size == 9
 }
 
 test "many lamps are dealt evenly, nearly so, and by the share of the stage that's nearest" {

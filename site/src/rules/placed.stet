@@ -280,13 +280,27 @@ fn measured(plane: Plane, take lamps: List<Aimed>, level: F64) -> Aiming {
   Aiming { lamps, lit }
 }
 
-// Lamps that can't light the center still light what they can of the way there.
+// Lights the widest stretch around the center. From places that are off to one side, equal shares
+// may light a longer one, which then reaches further on that side.
 fn huddle(plane: Plane, places: [F64], level: F64) -> Aiming? {
-  if narrow_margin(plane, places, level, 0, (plane.width + 1) / 2) is some(middle) { return middle }
-  centered = measured(plane, places.map(place => plane.point(place, F64(plane.width / 2))), level)
-  if centered.lit.count > 0 and not centered.lit.has_gap() { return centered }
+  center = plane.width / 2
   spread = measured(plane, plane.equal_shares(places), level)
-  if not spread.lit.has_gap() { spread } else if centered.lit.count == 0 { centered } else { none }
+  if narrow_margin(plane, places, level, 0, (plane.width + 1) / 2) is some(middle) {
+    is_longer = middle.lit.count < spread.lit.count < plane.width
+    has_center = spread.lit.is_one_stretch() and spread.lit.from <= center < spread.lit.to
+    return if is_longer and has_center { spread } else { middle }
+  }
+
+  // Lamps that can't light the center point as near to it as they can and still light someone.
+  first = try places.first()
+  ahead = min(max(first, 0.0), F64(plane.width))
+  for part in [0.0, 0.25, 0.5, 0.75, 1.0] {
+    aim = (F64(center) + (ahead - F64(center)) * part).round()
+    together = measured(plane, places.map(place => plane.point(place, aim)), level)
+    if together.lit.is_one_stretch() { return together }
+  }
+
+  if spread.lit.has_gap() { none } else { spread }
 }
 
 // Lights the middle with a margin that's over `too_small` and under `enough`.

@@ -64,6 +64,25 @@ test "lamps that can't reach the center still light what they can without a gap"
   expect plan.lamps.size == 1 and 0 < plan.dark_length() < 1200
 }
 
+test "lighting the middle is never darker than a spread that lights the center without a gap" (
+  aisled: Aisled,
+) {
+  set_time_limit(5m)
+  var setup = aisled.setup()
+  setup.hall.stage_width += 200
+  (spread, middle) = (Plan(setup), Plan(setup, shortage: :huddle))
+  width = setup.hall.stage_width
+  if spread.dark.all(gap => (gap.from == 0 or gap.to == width) and not gap.has(width / 2)) {
+    expect middle.dark_length() <= spread.dark_length()
+  }
+}
+
+test "a lamp that lights no one at the center or on its share is turned until it does" {
+  // From 3 m beside Orlando's stage, it gives the left end 449 lux, but the center only 65.
+  plan = plan_at(orlando, [-300], company: Company { lamps: 1, lux_needed: 400 }, shortage: :huddle)
+  expect plan.dark.size == 1 and plan.dark[0].from > 0
+}
+
 test "every stand is at a place, apart from the next, and within the limit" (
   aisled: Aisled,
   shortage: Shortage,
