@@ -531,18 +531,19 @@ fn least_dark_outfit(setup: Setup, shortage: Shortage) -> Outfit {
       }
     }
 
-    outfit = least_dark_with(setup, count, shortage)
-    dark = left_dark(setup, outfit, shortage)
+    (outfit, dark) = least_dark_with(setup, count, shortage)
     if dark <= least { (best, least) = (outfit, dark) }
   }
 
   best
 }
 
-fn least_dark_with(setup: Setup, count: LampCount, shortage: Shortage) -> Outfit {
-  claim result.count == count and result.stands <= setup.stands_for(count)
+// The best outfit with this many lamps, and what it leaves dark.
+fn least_dark_with(setup: Setup, count: LampCount, shortage: Shortage) -> (Outfit, Int) {
+  claim result.0.count == count and result.0.stands <= setup.stands_for(count)
+  claim result.1 == left_dark(setup, result.0, shortage)
   claim every stands in 1..=setup.stands_for(count) {
-    is_no_worse(setup, shortage, result, Outfit { count, stands })
+    is_no_worse(setup, shortage, result.0, Outfit { count, stands })
   }
 
   var best = Outfit { count, stands: 1 }, least = left_dark(setup, best, shortage)
@@ -556,7 +557,7 @@ fn least_dark_with(setup: Setup, count: LampCount, shortage: Shortage) -> Outfit
     if dark <= least { (best, least) = (outfit, dark) }
   }
 
-  best
+  (best, least)
 }
 
 // Less dark is better. A tie goes to more lamps, and then to more stands.
