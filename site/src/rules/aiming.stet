@@ -31,8 +31,9 @@ pub fn Plane.of(setup: Setup) -> Plane {
   }
 }
 
-// A lamp at `place` that points at `aim`. Its beam holds the spots from `first` to `last`.
-pub data Aimed { place: F64, aim: F64, first: Spot, last: Int where -1 <= it < 2400 }
+// A lamp at `place` that points at `aim`, which is `angle` to the right. Its beam holds the spots
+// from `first` to `last`.
+pub data Aimed { place: F64, aim: F64, angle: F64, first: Spot, last: Int where -1 <= it < 2400 }
 
 // A spot that's right on a beam's edge counts as inside, however the sums round.
 const edge_slack = 1e-6
@@ -40,8 +41,13 @@ const edge_slack = 1e-6
 pub fn Plane.point(self, place: F64, aim: F64) -> Aimed {
   left = @turned(place, aim, -@edge) - 0.5 - edge_slack
   right = @turned(place, aim, @edge) - 0.5 + edge_slack
-  first = left.ceil().to_int_clamped(0, @width)
-  Aimed { place, aim, first, last: right.floor().to_int_clamped(-1, @width - 1) }
+  Aimed {
+    place,
+    aim,
+    angle: @slope(place, aim).atan(),
+    first: left.ceil().to_int_clamped(0, @width),
+    last: right.floor().to_int_clamped(-1, @width - 1),
+  }
 }
 
 // The tangent of the angle from straight ahead to x.
@@ -66,21 +72,32 @@ fn Plane.on_axis(self, place: F64, x: F64) -> F64 {
 
 const ln_2 = 2.0.ln()
 
-// How much of that an x inside the beam gets.
-fn Plane.fade(self, lamp: Aimed, x: F64) -> F64 {
-  (to_x, to_aim) = (@slope(lamp.place, x), @slope(lamp.place, lamp.aim))
-  off_axis = ((to_x - to_aim) / (1.0 + to_x * to_aim)).atan() / @half_angle
+// How much of that a ray inside the beam gets, if it's `angle` to the right.
+fn Plane.fade(self, lamp: Aimed, angle: F64) -> F64 {
+  off_axis = (angle - lamp.angle) / @half_angle
   (-ln_2 * off_axis * off_axis).exp()
 }
 
 fn Plane.level_from(self, lamp: Aimed, spot: Int) -> F64 {
-  @on_axis(lamp.place, middle_of(spot)) * @fade(lamp, middle_of(spot))
+  x = middle_of(spot)
+  @on_axis(lamp.place, x) * @fade(lamp, @slope(lamp.place, x).atan())
 }
 
+// Faint lamps are often piled up with one place or even one aim, so each reuses what it can from
+// the one before.
 fn Plane.level_at(self, lamps: [Aimed], spot: Int) -> F64 {
-  var total = 0.0
+  x = middle_of(spot)
+  var total = 0.0, place = F64.infinity(), aim = F64.infinity()
+  var angle = 0.0, at_best = 0.0, level = 0.0
   for lamp in lamps {
-    if lamp.first <= spot <= lamp.last { total += @level_from(lamp, spot) }
+    if not lamp.first <= spot <= lamp.last { continue }
+    if lamp.place != place {
+      (angle, at_best) = (@slope(lamp.place, x).atan(), @on_axis(lamp.place, x))
+    }
+
+    if lamp.place != place or lamp.aim != aim { level = at_best * @fade(lamp, angle) }
+    (place, aim) = (lamp.place, lamp.aim)
+    total += level
   }
 
   total
@@ -88,9 +105,14 @@ fn Plane.level_at(self, lamps: [Aimed], spot: Int) -> F64 {
 
 // A beam fades to no less than half, which often settles this without working out an angle.
 fn Plane.is_lit(self, lamps: [Aimed], level: F64, spot: Int) -> Bool {
-  var at_best = 0.0
+  var at_best = 0.0, place = F64.infinity(), one = 0.0
   for lamp in lamps {
-    if lamp.first <= spot <= lamp.last { at_best += @on_axis(lamp.place, middle_of(spot)) }
+    if not lamp.first <= spot <= lamp.last { continue }
+    if lamp.place != place {
+      (place, one) = (lamp.place, @on_axis(lamp.place, middle_of(spot)))
+    }
+
+    at_best += one
   }
 
   at_best >= level and (at_best / 2.0 >= level or @level_at(lamps, spot) >= level)
@@ -216,7 +238,7 @@ fn Plane.most_between(self, lamps: [Aimed], first: Int, last: Int) -> F64 {
     (left, right) = (middle_of(max(first, lamp.first)), middle_of(min(last, lamp.last)))
     if left > right { continue }
     total += @on_axis(lamp.place, min(max(lamp.place, left), right))
-      * @fade(lamp, min(max(lamp.aim, left), right))
+      * @fade(lamp, @slope(lamp.place, min(max(lamp.aim, left), right)).atan())
   }
 
   total
