@@ -10,6 +10,15 @@ the result from the audience, from above and from the side, and graphs the light
 It has no server. It's written in Stet, whose pages are experimental, and it has only been tried in
 Chromium. Stet needs Node 22.15 or later.
 
+## Open questions
+
+1. **Should a stand go up if its lamp adds next to nothing?** It does, since a covering plan on the
+   most stands is preferred. With places at 4.50 m and 29.00 m, Yeoville gets a fourth lamp at
+   29.00 m, though three at 4.50 m cover it. Removing that place gives the smaller plan.
+2. **May "Light the middle" light a stretch that misses the center?** With places it may, if that
+   leaves less dark. Insisting on the center would let one more place or lamp leave more dark. In
+   about 1 of 150 generated dark halls, it missed a center that could have been lit.
+
 ## Using it
 
 - Type or slide the measurements. The lamps and the cast are the same in every hall, and the rest
@@ -65,9 +74,21 @@ Chromium. Stet needs Node 22.15 or later.
 
 ### In a hall with places
 
-- The plan needn't be symmetrical. Both choices for a dark stage work from the places too.
-- Adding a place to a hall that has some never leaves more of the stage dark, and never raises the
-  lamps that covering is said to take. Nor does raising "Lamps per stand", in any hall.
+- The page tries **every choice of places** that are a meter apart, and takes those nearest to the
+  faces that cover. The plan needn't be symmetrical.
+- It tries **every way to deal up to 5 lamps** among those stands, or up to 10 between two. It deals
+  more in at most three ways: as evenly as can be, nearly so, and by how much of the stage is nearest
+  to each stand.
+- For each deal it tries equal shares, and a walk from each end of the stage, in which each lamp in
+  turn is aimed as far along as still lights the first dark spot. Up to 5 lamps also try crossing to
+  the far side. It keeps the aims that light the dimmest face best.
+- **That's the limit, so a cleverer rig may cover where the page finds none.** Against a scan of two
+  lamps' places and of 41 aims for each, it covers at least 9 halls in 10 with 2% more light, and
+  all 100 that are tested with a quarter more. In about 1 of 1,000 generated covered plans, a lamp
+  that shares a stand could come down.
+- "Spread evenly" is equal shares of the stage, from the deal that leaves the least dark. "Light the
+  middle" takes the longest unbroken stretch that it finds around the center. Lamps that can't light
+  the center point as near to it as they can and still light someone.
 
 ## What it assumes
 
@@ -79,19 +100,25 @@ Chromium. Stet needs Node 22.15 or later.
 - An oval stops at the back wall, so a beam that meets the wall before the floor has none.
 
 The search grows with lamps times stands. A slider step takes 15 to 90 ms with 4 lamps, and up to
-about 3.5 s if 24 lamps on 24 stands can't cover the stage.
+about 3.5 s if 24 lamps on 24 stands can't cover the stage. With six places it takes about 55 ms
+with 4 lamps, and 0.2 s at worst. With 24 it takes under a second in most halls, and 5 to 7 s at
+worst, when they're very faint, 20 m away and allowed 24 to a stand.
 
 This is a model, and it hasn't been compared with a light meter.
 
 ## The rules that it keeps
 
-These are proved for every input, in site/src/rules. Each says where its proof stops.
+These are proved for every input, with places or without, in site/src/rules. Each says where its
+proof stops. That the search for a covering plan at places always ends without a fault is only
+tested.
 
 - **A plan never uses more lamps or stands than the company owns, or more power than the circuit
   allows.**
+- **No stand carries more lamps than the limit, and in a hall with places every stand is at one of
+  them.**
 - **Each lamp is at the height and distance that were entered,** and points at face height on the
-  actors' line. Lamps with one stand number are in one place, and no number is skipped. The places
-  across the stage, of the stands and of the aims, are only tested.
+  actors' line. Lamps with one stand number are in one place, and no number is skipped. Where
+  across the stage the lamps aim, and where they stand in a hall without places, are only tested.
 - **The plan that's judged is the one on the sheet.** Each stand and each aim is at a whole
   centimeter from the stage's left end, and **no two stands are under 1.00 m apart.** That the sheet
   prints those figures is only tested.
@@ -106,16 +133,21 @@ These are proved for every input, in site/src/rules. Each says where its proof s
   their watts or the circuit. So borrowing up to that many, on a circuit that carries them, covers it.
 - **A covered plan has no lamp to spare on its stands,** and its lamps only share a stand if no plan
   on more stands covers. That's among the arrangements that the page finds, and a cleverer rig might
-  need fewer. Equal shares are kept wherever they cover. That the search misses no other spacing
-  within its limit is only tested.
+  need fewer. In a hall without places, equal shares are kept wherever they cover and the stands
+  carry them. That the search misses nothing else within its limit is only tested.
 - If no plan covers, no other number of the lamps allowed or of the company's stands would leave
-  less dark under the chosen way. A lamp is only left out if putting it up would leave more dark.
+  less dark under the chosen way. A lamp is only left out if putting it up would leave more dark, or
+  can't be done in that way. The count of lamps that are said to be left out is only tested.
 - **Being allowed another lamp never leaves more of the stage dark,** whether it's borrowed or the
   circuit is stronger.
 - **Brighter lamps, or faces that need less light, never turn a covered stage dark,** and never raise
   the number of lamps that covering it is said to take.
 - **Owning another stand never leaves more of the stage dark,** and never raises the number of lamps
   that covering it is said to take.
+- **Adding a place to a hall that has some, or raising the lamps per stand, never leaves more of the
+  stage dark,** and never raises the number of lamps that covering it is said to take.
+- The places are held to blame just when the stage isn't covered and would be with them cleared. The
+  sentence is only tested, as are the stands and lamps in "even 8 lamps wouldn’t cover it".
 - A stage that isn't covered would be covered on the number of stands that's worked out for it, and
   not on fewer. If there's no such number, no number of stands would do.
 - Each change that's offered does cover the stage. It sets just the distance, the stands' height or
@@ -127,6 +159,9 @@ These are proved for every input, in site/src/rules. Each says where its proof s
 - Each setting reads and sets the measurement that it's named for, and changes no other. Setting one
   never touches another hall's own measurements, and nor does adding or removing a hall. Which label
   a field has, and turning typed text into a number, are only tested.
+- A place is added just when it's new and the hall has fewer than six, and changed just when it's
+  listed and wouldn't repeat another. Either keeps the other places, as does removing one. No setting
+  moves a place, and a new hall has none. Reading a typed place is only tested.
 - Renaming a hall changes no hall with another name or other measurements. That the dialog asks for
   the hall that it was opened for is only tested.
 
@@ -140,27 +175,29 @@ past that check.
   the stage and lands far to one side.
 - **Lighting the middle leaves no gap inside.** Under that choice, lamps only go up if it's then
   dark just at the ends of the stage, or all over. That a middle is found, and how wide it is, are
-  only tested. A stretch that's off center may be a little longer.
+  only tested. A stretch that's off center may be longer.
 
 Everything that's drawn or written on the page is only tested, as are the tilts and turns, the
-shadows, dragging and saving. The tests compare figures and drawings with answers worked out by hand,
-and the light, the ovals, the middle and the choice of lamps and stands with separate, plain models
-on generated halls. On generated halls they also read back each figure of the rigging sheet, the
-graph's curve, and where each dark mark is drawn, and they rig the hall from its sheet alone to see
-that it's dark just where it's marked.
+shadows, dragging and saving. The tests compare figures and drawings with answers worked out by
+hand, and the light, the ovals, the choices of places and, in halls without places, the middle and
+the choice of lamps and stands with separate, plain models on generated halls. On generated halls
+they also read back each figure of the rigging sheet, the graph's curve, and where each dark mark is
+drawn, and they rig the hall from its sheet alone to see that it's dark just where it's marked.
 
     stet prove --thorough
     stet test --thorough --scripts
 
 ## The code
 
-- site/src/rules has the arithmetic, with no state or views. Start at plan.stet.
+- site/src/rules has the arithmetic, with no state or views. Start at plan.stet. In a hall with
+  places, placed.stet searches, with dealing.stet to share the lamps out and aiming.stet to aim them.
 - site/src/state.stet has what the page knows, and words.stet has how it's put to the reader.
 - site/src/views has a file for each picture and panel.
 - site/src/read_back.tests compares a whole page with its plan.
 
 The page uses Stet's look, icons, tabs, dialog, toasts, tooltips and data table. It leaves out
 extra/zoomable, since a drag in a picture moves the actor or the lamp, and each picture already fits
-the whole hall. It leaves out extra/undo, since only removing a hall and taking an offered change lose
-much, and their toasts have Undo. The form on a phone isn't a dialog's sheet, since that's modal and
-the pictures have to scroll behind it.
+the whole hall. It leaves out extra/undo, since only removing a hall and taking an offered change
+lose much, and their toasts have Undo. The places are a few rows of the form, and not
+extra/data_table or the combobox's chips, since each is a number to edit in place. The form on a
+phone isn't a dialog's sheet, since that's modal and the pictures have to scroll behind it.
