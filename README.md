@@ -12,12 +12,11 @@ Chromium. Stet needs Node 22.15 or later.
 
 ## Open questions
 
-1. **Should a stand go up if its lamp adds next to nothing?** It does, since a covering plan on the
-   most stands is preferred. With places at 4.50 m and 29.00 m, Yeoville gets a fourth lamp at
-   29.00 m, though three at 4.50 m cover it. Removing that place gives the smaller plan.
-2. **May "Light the middle" light a stretch that misses the center?** With places it may, if that
-   leaves less dark. Insisting on the center would let one more place or lamp leave more dark. In
-   about 1 of 150 generated dark halls, it missed a center that could have been lit.
+1. **Should the covering plan keep a lamp back for the solo?** It doesn't, since the switch may move
+   no other lamp, and no plan may use more lamps than are owned or the circuit carries. So Yeoville,
+   as a first visitor sees it, gets no solo lamp: it uses all 4, though 3 on one stand would cover it.
+2. **If the stand nearest the center is full, should the solo lamp go on another?** It doesn't, even
+   if one with room is just as near on the right. "Lamps per stand" is kept, and none goes up.
 
 ## Using it
 
@@ -30,6 +29,8 @@ Chromium. Stet needs Node 22.15 or later.
   a reason. Places stay put when the hall's measurements change, and a new hall starts with none.
 - "Lamps per stand" is a safety limit for all halls, so the page never suggests raising it. It starts
   at 4, also in tours that were saved before there was one.
+- "Solo lamp" makes the center brighter, for songs and speeches. It's saved with its hall, and is off
+  in the samples, in a new hall and in halls that were saved before there was one.
 - Drag the actor across the stage to see the shadows and the light on the face. Drag the lamp in the
   side view to change the stands' height and distance.
 - If some of the stage stays dark, either spread the lamps evenly or light the middle without a gap.
@@ -76,6 +77,9 @@ Chromium. Stet needs Node 22.15 or later.
 
 - The page tries **every choice of places** that are a meter apart, and takes those nearest to the
   faces that cover. The plan needn't be symmetrical.
+- **A stand goes up even if its lamp adds next to nothing,** since the most stands are preferred.
+  With places at 4.50 m and 29.00 m, Yeoville gets a fourth lamp at 29.00 m, though three at 4.50 m
+  cover it. Removing that place gives the smaller plan.
 - It tries **every way to deal up to 5 lamps** among those stands, or up to 10 between two. It deals
   more in at most three ways: as evenly as can be, nearly so, and by how much of the stage is nearest
   to each stand.
@@ -89,6 +93,25 @@ Chromium. Stet needs Node 22.15 or later.
 - "Spread evenly" is equal shares of the stage, from the deal that leaves the least dark. "Light the
   middle" takes the longest unbroken stretch that it finds around the center. Lamps that can't light
   the center point as near to it as they can and still light someone.
+- **"Light the middle" may light a stretch that misses the center,** if that leaves less dark.
+  Insisting on the center would let one more place or lamp leave more dark. In about 1 of 150
+  generated dark halls, it missed a center that could have been lit.
+
+### The solo lamp
+
+- With the switch on and the stage covered, one more lamp hangs on the plan's stand that's nearest
+  the center, or on the left of two that are equally near. It's aimed at a face at the center, which
+  is half the stage's width, rounded up to a whole centimeter.
+- **Switching it on never moves a stand, never moves or turns another lamp, and never gives a face
+  less light.** With it off, the plan is just the covering one.
+- **It keeps to the lamps owned, the circuit and "Lamps per stand".** If it would break one of those,
+  or the stage isn't covered, the switch stays on, no solo lamp goes up, and a line by the switch
+  says why. That line names each limit that's in the way.
+- The sheet lists it last, as "Solo". The pictures, the graph, every lux figure, Aim, Load and "4
+  lamps on 3 stands" include it. From above, its stand is marked as in "2 + Solo". The side view's
+  caption calls it the solo lamp, if no other points more nearly at the actor.
+- It's no part of covering the stage. The headline, the tabs and the offered changes are as with the
+  switch off, and it isn't a lamp to spare.
 
 ## What it assumes
 
