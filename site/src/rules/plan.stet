@@ -5,6 +5,7 @@ import ./placed { Guess }
 import ./rig
 import ./search
 import ./setup { Company, LampCount, Place, Places, Setup, StandCount }
+import ./solo
 import ./space
 import ./stretch { Stretch, stretches_where }
 
@@ -14,7 +15,9 @@ pub Shortage is Json
 
 pub type Plan {
   pub readonly setup: Setup,
+  // They go from left to right, but for the solo lamp, which is last if it's up.
   pub readonly lamps: List<Lamp>,
+  pub readonly has_solo: Bool = false,
   // The fewest lamps that would cover the stage, though a plan may use more to be on more stands.
   // It's none if even the most that the stands carry wouldn't.
   pub readonly needed: LampCount?,
@@ -28,7 +31,8 @@ pub type Plan {
   claim every lamp in @lamps { 0 <= lamp.stand < @setup.company.stands }
   // The lamps are where the student said that they'd be, and each stand is in just one place.
   claim rig.are_set_as_entered(@setup, @lamps)
-  claim rig.share_their_stands(@lamps) and rig.skip_no_stand(@lamps)
+  claim rig.share_their_stands(@lamps)
+  claim if @has_solo { ends_with_solo(@setup, @lamps) } else { rig.skip_no_stand(@lamps) }
   // The lamps that are judged are the ones that will be rigged, and their stands' legs don't
   // collide.
   claim rig.are_at_whole_centimeters(@setup, @lamps)
@@ -53,6 +57,12 @@ pub type Plan {
   claim every stretch in @dark { stretch.from < stretch.to <= @setup.hall.stage_width }
   claim every index in 1..@dark.size { @dark[index - 1].to < @dark[index].from }
 
+spec fn ends_with_solo(setup: Setup, lamps: [Lamp]) -> Bool {
+  last = lamps.last() else return false
+  others = lamps[..lamps.size - 1]
+  rig.skip_no_stand(others) and solo.is_placed(setup, others, last)
+}
+
 spec fn reading_at_face(setup: Setup, lamps: [Lamp], spot: Int) -> Reading {
   face = space.Point {
     x: space.spot_x(setup, spot),
@@ -66,6 +76,7 @@ spec fn reading_at_face(setup: Setup, lamps: [Lamp], spot: Int) -> Reading {
 pub fn Plan.new(setup: Setup, shortage: Shortage = :spread) -> Plan {
   claim result.setup == setup and result.needed == search.lamps_needed(setup)
   claim search.lamps_needed(setup) returns _
+  claim not result.has_solo
   claim result.is_covered() == (result.dark_length() == 0)
 
   // Whichever choice is set, it covers the stage just when it may use the lamps that it says that
@@ -95,6 +106,49 @@ pub fn Plan.new(setup: Setup, shortage: Shortage = :spread) -> Plan {
   prove if dark.first() is some(first) { not readings[first.from].is_lit(setup.company) }
   Plan { setup, lamps, needed, readings, dark }
 }
+
+// Adds the solo lamp to a covered stage, unless that would break a limit.
+pub fn Plan.with_solo(self) -> Plan {
+  spec count = @lamps.size + 1
+  claim result.has_solo
+    == (@has_solo
+      or (@is_covered()
+        and count <= @setup.company.lamps
+        and count * @setup.company.watts <= @setup.hall.amps * 230
+        and solo.lamp_for(@setup, @lamps) is some(lamp)
+        and @lamps.count(other => other.stand == lamp.stand) < @setup.company.lamps_per_stand))
+
+  // It adds that one lamp or changes nothing, so no stand moves, and no other lamp moves or turns.
+  claim if result.has_solo == @has_solo {
+    identical(result, self)
+  } else {
+    result.lamps.size == count and identical(result.lamps[..@lamps.size], @lamps[..])
+  }
+
+  // No face gets less light, and it's no part of covering the stage.
+  claim every spot, reading in @readings { not (result.readings[spot].lux < reading.lux) }
+  claim result.setup == @setup and result.needed == @needed and result.dark == @dark
+
+  if @has_solo or not @is_covered() or @lamps.size >= @setup.lamps_allowed() { return self }
+  lamp = solo.lamp_for(@setup, @lamps) else return self
+  if solo.is_full(@setup, @lamps, lamp.stand) { return self }
+  lamps = @lamps + [lamp]
+  readings = readings_of(@setup, lamps)
+
+  // The prover can't follow the formula for a lamp's light, to see that it's never negative.
+  for spot, before in @readings {
+    if not (readings[spot].lux >= before.lux) { panic("a lamp can't take light away") }
+  }
+
+  Plan { ..self, lamps, has_solo: true, readings }
+}
+
+// All but the solo lamp.
+pub fn Plan.covering_lamps(self) -> [Lamp] {
+  if @has_solo { @lamps[..@lamps.size - 1] } else { @lamps }
+}
+
+pub fn Plan.is_solo(self, index: Int) -> Bool { @has_solo and index == @lamps.size - 1 }
 
 // Whether it leaves no more dark, and covering is said to take no more lamps.
 spec fn Plan.is_no_worse_than(self, other: Plan) -> Bool {
