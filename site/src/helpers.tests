@@ -110,6 +110,11 @@ pub fn open_steep_hall_with_two_lamps() -> BrowserTab {
 
 pub fn verdict(tab: BrowserTab) -> List<Text> { tab.texts(css(".answer h2, .answer p")) }
 
+// The rows of the rigging sheet.
+pub fn lines(tab: BrowserTab) -> List<Text> {
+  tab.texts(css(".sheet tbody td")).chunks(7).map(cells => cells.join(" | "))
+}
+
 pub fn number(tab: BrowserTab, selector: Str, attribute: Str) -> F64 {
   text = tab.attribute(css(selector), attribute) else panic("{selector} has no {attribute}")
   text.to_float() else panic("{text} isn't a number")

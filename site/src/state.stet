@@ -14,10 +14,14 @@ live saved = storage.slot("tour", Tour.sample())
 pub live tour = @saved.value
 pub live setup = @tour.setup()
 pub live shortage = @tour.venue().shortage
-pub live plan = Plan(@setup, shortage: @shortage)
+pub live wants_solo = @tour.venue().wants_solo
+
+live without_solo = Plan(@setup, shortage: @shortage)
+pub live plan = if @wants_solo { @without_solo.with_solo() } else { @without_solo }
 
 pub fn set(setting: Setting, value: Int) { @saved.change(it => it.set(setting, value)) }
 pub fn set_shortage(choice: Shortage) { @saved.change(it => it.set_shortage(choice)) }
+pub fn set_solo(is_on: Bool) { @saved.change(it => it.set_solo(is_on)) }
 
 pub fn set_with_undo(setting: Setting, value: Int) -> Undo {
   new_id = "{uuid.v4(Random.bytes(16))}"

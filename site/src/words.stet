@@ -5,6 +5,7 @@ import ./rules/plan { Plan }
 import ./rules/scene { Scene }
 import ./rules/search
 import ./rules/setup { Setup }
+import ./rules/solo
 import ./rules/space
 import ./rules/stretch { Stretch }
 
@@ -45,7 +46,7 @@ fn angle(radians: F64, positive: Str, negative: Str, zero: Str) -> Text {
 
 pub fn headline(plan: Plan) -> Text {
   if plan.is_covered() {
-    return "{plan.lamps.size.with_noun("lamp covers", "lamps cover")} the stage"
+    return "{plan.covering_lamps().size.with_noun("lamp covers", "lamps cover")} the stage"
   }
 
   if plan.dark_length() == plan.setup.hall.stage_width { return "The whole stage is dark" }
@@ -103,6 +104,27 @@ fn limits(setup: Setup, needed: Int) -> List<Text> {
 
 fn only(count: Int) -> Text {
   if count == 0 { "none" } else { "only {count}" }
+}
+
+// Why a plan has no solo lamp, for a hall that wants one.
+pub fn why_no_solo(plan: Plan) -> Text {
+  if not plan.is_covered() { return "No solo lamp goes up. The stage has to be covered first." }
+  var sentences: List<Text> = ["No solo lamp goes up."]
+  count = plan.lamps.size + 1
+  in_the_way = limits(plan.setup, count)
+  if not in_the_way.is_empty() {
+    sentences.push("It would make {lamps(count)}, but {in_the_way.join(" and ")}.")
+  }
+
+  lamp = solo.lamp_for(plan.setup, plan.lamps) else panic("a covered stage has a lamp")
+  if solo.is_full(plan.setup, plan.lamps, lamp.stand) {
+    sentences.push(
+      "Stand {lamp.stand + 1}, the nearest to the center, is at its limit of "
+        + "{lamps(plan.setup.company.lamps_per_stand)}."
+    )
+  }
+
+  sentences.join(" ")
 }
 
 pub fn stretch(spots: Stretch) -> Text { between(space.meters(spots.from), space.meters(spots.to)) }

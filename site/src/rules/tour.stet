@@ -6,7 +6,15 @@ import ./setup { Company, Hall, Places, Setup }
 
 // A hall gets an id when an Undo first needs to find it, since its name, its measurements and its
 // place among the others may all change meanwhile.
-pub data Venue { name: Text, hall: Hall, shortage: Shortage = :spread, id: Text? = none }
+pub data Venue {
+  name: Text,
+  hall: Hall,
+  shortage: Shortage = :spread,
+  // This isn't part of a Hall, so that nothing which covers the stage can depend on it.
+  wants_solo: Bool = false,
+  id: Text? = none,
+}
+
 pub Venue is Json
 
 // What a measurement was before a change. `hall` is an id, or none if it's the same in every hall.
@@ -138,6 +146,15 @@ pub fn Tour.set_places(edit self, take places: Places) {
 
 pub fn Tour.set_shortage(edit self, shortage: Shortage) { @venues[@current].shortage = shortage }
 
+pub fn Tour.set_solo(edit self, wants_solo: Bool) {
+  // Nothing else changes, in this hall or any other.
+  claim @venue() == Venue { ..old @venue(), wants_solo }
+  claim @current == old @current and @venues.size == old @venues.size and @company == old @company
+  claim every index, venue in old @venues { index == @current or @venues[index] == venue }
+
+  @venues[@current].wants_solo = wants_solo
+}
+
 // Another hall may have been opened while the name was typed, so this is told which one is meant.
 // Returns false if that hall has since been changed or removed.
 pub fn Tour.rename(edit self, meant: Venue, name: Str) -> Bool {
@@ -169,10 +186,11 @@ pub fn Tour.insert(edit self, index: Size, take venue: Venue) {
   @venues.insert(@current, venue)
 }
 
-// A new hall starts with the measurements of the one that's shown, but not with its places.
+// A new hall starts with the measurements of the one that's shown, but not with its places or its solo lamp.
 pub fn Tour.add(edit self, name: Str) {
   claim @venues == old @venues + [@venue()] and @company == old @company
   claim @venue().name == name and @venue().hall == Hall { ..old @venue().hall, places: [] }
+  claim not @venue().wants_solo
 
   @insert(@venues.size, Venue { name, hall: Hall { ..@venue().hall, places: [] }, id: none })
 }

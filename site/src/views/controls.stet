@@ -2,6 +2,7 @@
 import icons { Icon }
 import ../rules/setting { Setting }
 import ../state
+import ../words
 import ./places { PlaceList }
 
 pub view Controls() {
@@ -15,6 +16,7 @@ pub view Controls() {
     </button>
     <div class="groups" key={state.tour.current}>
       <Group title="This hall" settings={[:stage_width, :stand_height, :distance, :amps]}/>
+      <SoloSwitch/>
       <section aria-label="Places for stands">
         <h2>"Places for stands"</h2>
         <PlaceList listed={state.setup.hall.places}/>
@@ -27,6 +29,24 @@ pub view Controls() {
       <Group title="Our cast" settings={[:face_height, :lux_needed]}/>
     </div>
   </aside>
+}
+
+view SoloSwitch() {
+  <div class="solo">
+    <label>
+      "Solo lamp"
+      <input
+        type="checkbox"
+        role="switch"
+        aria-describedby="why-no-solo"
+        checked={state.wants_solo}
+        on.change={state.set_solo(checked)}
+      />
+    </label>
+    <p id="why-no-solo" aria-live="polite">
+      if state.wants_solo and not state.plan.has_solo { {words.why_no_solo(state.plan)} }
+    </p>
+  </div>
 }
 
 view Group(title: Str, settings: List<Setting>) {

@@ -13,7 +13,7 @@ fn rows(plan: Plan) -> List<Row> {
   List.filled_by(plan.lamps.size, index => {
     lamp = plan.lamps[index]
     Row {
-      lamp: "Lamp {index + 1}",
+      lamp: if plan.is_solo(index) { "Solo" } else { "Lamp {index + 1}" },
       stand: "{lamp.stand + 1}",
       place: words.place(plan.setup, lamp.at.x),
       aim: words.place(plan.setup, lamp.aim.x),

@@ -1,14 +1,10 @@
-import test_tabs { BrowserTab, css, open_tab }
+import test_tabs { css, open_tab }
 import ../helpers {
-  choose, enter, open_steep_hall, open_steep_hall_with_two_lamps, saved_tour, verdict,
+  choose, enter, lines, open_steep_hall, open_steep_hall_with_two_lamps, saved_tour, verdict,
 }
 import ../read_back { expect_dark_as_rigged }
 
 with test_tabs
-
-fn lines(tab: BrowserTab) -> List<Text> {
-  tab.texts(css(".sheet tbody td")).chunks(7).map(cells => cells.join(" | "))
-}
 
 test "lamps on their own stands point straight ahead" {
   tab = open_steep_hall()
