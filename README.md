@@ -108,7 +108,7 @@ Chromium. Stet needs Node 22.15 or later.
   or the stage isn't covered, the switch stays on, no solo lamp goes up, and a line by the switch
   says why. That line names each limit that's in the way.
 - The sheet lists it last, as "Solo". The pictures, the graph, every lux figure, Aim, Load and "4
-  lamps on 3 stands" include it. From above, its stand is marked as in "2 + Solo". The side view's
+  lamps on 3 stands" include it. From above, "Solo +" is over its stand's numbers. The side view's
   caption calls it the solo lamp, if no other points more nearly at the actor.
 - It's no part of covering the stage. The headline, the tabs and the offered changes are as with the
   switch off, and it isn't a lamp to spare.

@@ -65,6 +65,9 @@ view Assumptions() {
         "If a hall has places for stands, the stands go only there. The page tries each choice of places, but not every way to deal and aim the lamps, so a cleverer rig might just cover where it finds none."
       </li>
       <li>
+        "A solo lamp is one more lamp on a covered stage, aimed at the center from the stand that’s nearest to it. It goes up only if you have a lamp left, and the circuit and that stand can carry it."
+      </li>
+      <li>
         "The load assumes {setup.volts} V, and nothing else on the circuit. If the urn or the sound desk shares it, enter a lower limit."
       </li>
     </ul>

@@ -165,6 +165,23 @@ test "so are those of a likely hall with places" (aisled: Aisled, shortage: Shor
   expect_shown(open_hall(entered, shortage), Plan(entered, shortage: shortage))
 }
 
+test "so are those of a likely hall with the solo lamp on" (aisled: Aisled, has_places: Bool) {
+  set_time_limit(10m)
+  var entered = if has_places { aisled.setup() } else { aisled.likely.setup() }
+
+  // With these, many stages are covered with a lamp left over.
+  entered.company.lamps += 2
+  entered.company.lumens += 4000
+  tab = open_hall(entered, :spread)
+  untouched = css(".answer h2, .hall, .remedies")
+  before = tab.texts(untouched)
+  tab.click("Solo lamp")
+  plan = Plan(entered).with_solo()
+  expect_shown(tab, plan)
+  expect tab.texts(untouched) == before
+  expect tab.has_text(css(".solo"), "No solo lamp goes up. ") != plan.has_solo
+}
+
 test "so are those of low lamps, narrow gaps and hidden faces" {
   entered = each(
     Setup { company: Company { stands: 2 }, hall: Hall { stage_width: 1501, stand_height: 60 } },

@@ -44,7 +44,8 @@ fn expect_verdict(tab: BrowserTab, plan: Plan) {
   [headline, reason] = verdict(tab) else panic("a verdict has two lines")
   if dark == 0 {
     dimmest = plan.readings.map(reading => reading.lux.floor().to_int_clamped()).min() else 0
-    expect headline.starts_with("{plan.lamps.size} lamp") and headline.ends_with(" the stage")
+    covering = if plan.has_solo { plan.lamps.size - 1 } else { plan.lamps.size }
+    expect headline.starts_with("{covering} lamp") and headline.ends_with(" the stage")
     expect reason.ends_with(" at least {dimmest.with_commas()} lux.")
   } else if dark == plan.setup.hall.stage_width {
     expect headline == "The whole stage is dark"
@@ -89,7 +90,9 @@ fn expect_sheet(tab: BrowserTab, plan: Plan) {
   for index, lamp in plan.lamps {
     [name, stand, place, aim, tilt, turn, patch] = cells[7 * index..7 * index + 7] else never
     (at, target) = (on_tape(plan, lamp.at.x), on_tape(plan, lamp.aim.x))
-    expect name == "Lamp {index + 1}" and stand == "{lamp.stand + 1}"
+    is_solo = plan.has_solo and index + 1 == plan.lamps.size
+    expect name == if is_solo { "Solo" } else { "Lamp {index + 1}" }
+    expect stand == "{lamp.stand + 1}"
     expect at.is_near(centimeters(place), 1e-6) and target.is_near(centimeters(aim), 1e-6)
     if hall.places.is_empty() {
       expect 0.0 <= centimeters(place) <= F64(hall.stage_width) + 1e-6
@@ -135,7 +138,13 @@ pub fn listed_dark(tab: BrowserTab) -> List<(F64, F64)> {
 
 pub fn expect_stands_apart(tab: BrowserTab) {
   (stands, places) = (tab.texts(css(".sheet tbody td:nth-child(2)")), sheet_column(tab, 3))
+  names = tab.texts(css(".sheet tbody td:nth-child(1)"))
   for row in 1..stands.size {
+    if names[row] == "Solo" {
+      expect stands[..row].find(stands[row]) is some(other) and places[other] == places[row]
+      continue
+    }
+
     expect stands[row] == stands[row - 1] or places[row] - places[row - 1] >= 100.0
   }
 }
@@ -251,6 +260,7 @@ fn expect_overhead(tab: BrowserTab, plan: Plan) {
 
   stands = actors + F64(hall.actors_depth + hall.distance) * scale
   expect_places(tab, plan, left, stands, scale)
+  expect tab.count(css("#overhead .solo-tag")) == if plan.has_solo { 1 } else { 0 }
   for index, throw in Scene.of(plan, 0).throws {
     its = "[data-lamp='{index + 1}']"
     [at, aim] = dots(tab, "#overhead {its} .axis") else panic("an axis has two ends")

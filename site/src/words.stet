@@ -30,8 +30,8 @@ pub fn lamps(count: Int) -> Text { count.with_noun("lamp", "lamps") }
 pub fn stands(count: Int) -> Text { count.with_noun("stand", "stands") }
 
 pub fn lamp_numbers(plan: Plan, stand: Int) -> Text {
-  first = plan.lamps.count(lamp => lamp.stand < stand) + 1
-  last = plan.lamps.count(lamp => lamp.stand <= stand)
+  first = plan.covering_lamps().count(lamp => lamp.stand < stand) + 1
+  last = plan.covering_lamps().count(lamp => lamp.stand <= stand)
   if first == last { "{first}" } else { "{first}–{last}" }
 }
 
@@ -108,7 +108,10 @@ fn only(count: Int) -> Text {
 
 // Why a plan has no solo lamp, for a hall that wants one.
 pub fn why_no_solo(plan: Plan) -> Text {
-  if not plan.is_covered() { return "No solo lamp goes up. The stage has to be covered first." }
+  if not plan.is_covered() {
+    return "No solo lamp goes up. The stage has to be covered first."
+  }
+
   var sentences: List<Text> = ["No solo lamp goes up."]
   count = plan.lamps.size + 1
   in_the_way = limits(plan.setup, count)
@@ -167,8 +170,7 @@ pub fn ovals(scene: Scene) -> Text {
 pub fn shadow(setup: Setup, scene: Scene) -> Text {
   throw = scene.key_light() else return "No lamps"
   if throw.shadow.lit.is_empty() { return "The actor is outside the nearest beam" }
-  height =
-    throw.shadow.wall_height(setup) else return "Lamp {throw.number}’s shadow ends on the floor"
-
-  "Lamp {throw.number}’s shadow reaches {length(height)} up the wall"
+  name = if throw.is_solo { "The solo lamp" } else { "Lamp {throw.number}" }
+  height = throw.shadow.wall_height(setup) else return "{name}’s shadow ends on the floor"
+  "{name}’s shadow reaches {length(height)} up the wall"
 }

@@ -6,8 +6,8 @@ import ./setup { Setup }
 import ./shadow { Shadow }
 import ./space { Point }
 
-// All that one lamp does. Lamps are numbered from 1 on the left.
-pub data Throw { key number: Int, lamp: Lamp, pools: Pools, shadow: Shadow }
+// All that one lamp does. Lamps are numbered from 1 on the left, and the solo lamp is last.
+pub data Throw { key number: Int, is_solo: Bool, lamp: Lamp, pools: Pools, shadow: Shadow }
 
 pub data Scene { throws: List<Throw>, actor: List<Point>, face: Point }
 
@@ -35,6 +35,7 @@ pub fn Scene.of(plan: Plan, actor_spot: Int) -> Scene {
     cone = Cone(plan.lamps[index], half_angle)
     Throw {
       number: index + 1,
+      is_solo: plan.is_solo(index),
       lamp: cone.lamp,
       pools: cone.pools(setup),
       shadow: shadow.cast(setup, cone, actor),
@@ -44,9 +45,10 @@ pub fn Scene.of(plan: Plan, actor_spot: Int) -> Scene {
   Scene { throws, actor, face }
 }
 
-// The lamp that points most nearly at the actor.
+// The lamp that points most nearly at the actor. The solo lamp often points just as another does,
+// and then it's the one.
 pub fn Scene.key_light(self) -> Throw? {
-  @throws.min_by(throw => throw.lamp.off_axis(@face).ordered_bits())
+  @throws.min_by(throw => (throw.lamp.off_axis(@face).ordered_bits(), not throw.is_solo))
 }
 
 // The air that a beam passes through, as the corners of two convex solids. One holds the light that

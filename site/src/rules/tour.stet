@@ -186,13 +186,15 @@ pub fn Tour.insert(edit self, index: Size, take venue: Venue) {
   @venues.insert(@current, venue)
 }
 
-// A new hall starts with the measurements of the one that's shown, but not with its places or its solo lamp.
+// A new hall starts with the measurements of the one that's shown, but not with its places or its
+// solo lamp.
 pub fn Tour.add(edit self, name: Str) {
   claim @venues == old @venues + [@venue()] and @company == old @company
   claim @venue().name == name and @venue().hall == Hall { ..old @venue().hall, places: [] }
   claim not @venue().wants_solo
 
-  @insert(@venues.size, Venue { name, hall: Hall { ..@venue().hall, places: [] }, id: none })
+  hall = Hall { ..@venue().hall, places: [] }
+  @insert(@venues.size, Venue { name, hall, wants_solo: false, id: none })
 }
 
 // Removes the hall that's shown, unless it's the only one.

@@ -1,5 +1,7 @@
 import test_tabs { BrowserTab, css, open_blank_tab, open_tab }
-import ../helpers { choose, enter, lines, open_yeoville, open_yeoville_at, saved_tour, verdict }
+import ../helpers {
+  choose, enter, lines, number, open_yeoville, open_yeoville_at, saved_tour, verdict,
+}
 
 with test_tabs
 
@@ -10,6 +12,8 @@ fn open_sample(name: Str) -> BrowserTab {
 }
 
 fn why_no_solo(tab: BrowserTab) -> Text { tab.texts(css(".solo p")).join("") }
+fn aim_note(tab: BrowserTab) -> Text { tab.texts(css(".verdict .note"))[2] }
+fn side_caption(tab: BrowserTab) -> Text { tab.texts(css("#side figcaption span"))[0] }
 fn load(tab: BrowserTab) -> Text { tab.texts(css(".amount"))[3] }
 
 test "Melville's solo lamp is last on the sheet, and counts in all but the headline" {
@@ -43,6 +47,7 @@ test "the solo lamp is turned to the center from the left of two stands" {
   expect tab.texts(css(".sheet tbody td:nth-child(3)")) == ["1.25 m", "3.75 m", "1.25 m"]
   expect lines(tab)[2] == "Solo | 1 | 1.25 m | 2.50 m | 14° down | 14° right | 1.07–4.12 m"
   expect tab.is_visible("At 2.50 m a face gets 1,110 lux: well lit.")
+  expect aim_note(tab) == "turned as on the sheet, at the faces"
 }
 
 test "the solo lamp joins a fan at a place, and turns none of it" {
@@ -63,7 +68,30 @@ test "the least light that's promised includes the solo lamp's" {
   tab.click("Solo lamp")
   expect verdict(tab)
     == ["1 lamp covers the stage", "Every face on the actors’ line gets at least 746 lux."]
-  expect tab.is_visible("2 lamps on 1 stand")
+  expect tab.is_visible("2 lamps on 1 stand") and aim_note(tab) == "straight ahead, at the faces"
+}
+
+test "a fan is still a fan with the solo lamp" {
+  tab = open_yeoville([("Stands owned", "1")])
+  tab.click("Solo lamp")
+  expect tab.is_visible("4 lamps on 1 stand") and aim_note(tab) == "fanned out, at the faces"
+}
+
+test "the pictures mark the solo lamp's stand, and a caption names it" {
+  tab = open_sample("Melville church")
+  tab.click("Solo lamp")
+  expect tab.texts(css("#overhead .tag")) == ["1", "2", "3"]
+  expect number(tab, ".solo-tag", "x") == number(tab, ".tag:nth-child(2 of .tag)", "x")
+  expect side_caption(tab) == "The solo lamp’s shadow ends on the floor"
+  tab.type("Where the actor stands", "540")
+  expect side_caption(tab) == "Lamp 3’s shadow ends on the floor"
+
+  choose(tab, "Yeoville school")
+  enter(tab, "Stage width", "5")
+  tab.click("Solo lamp")
+  expect tab.texts(css("#overhead .tag")) == ["1", "2"]
+  expect number(tab, ".solo-tag", "x") == number(tab, ".tag:nth-child(1 of .tag)", "x")
+  expect side_caption(tab).starts_with("The solo lamp’s shadow reaches ")
 }
 
 test "the switch stays on in a dark hall, and its lamp goes up once that's covered" {

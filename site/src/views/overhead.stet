@@ -161,6 +161,18 @@ view Stands(plan: Plan, frame: Frame) {
       {words.lamp_numbers(plan, stand)}
     </text>
   }
+  if plan.has_solo and plan.lamps.last() is some(lamp) {
+    // This goes over its stand's numbers, since beside them it could run into the next stand's.
+    <text
+      class="bright solo-tag"
+      x={seen(frame, lamp.at).x}
+      y={@row - 10.0}
+      dy="-1.1em"
+      text-anchor="middle"
+    >
+      "Solo +"
+    </text>
+  }
   for index in 1..@places.size {
     (left, right) = (@places[index - 1], @places[index])
 

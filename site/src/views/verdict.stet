@@ -133,7 +133,7 @@ fn tilt(plan: Plan) -> Text {
 
 fn pan(plan: Plan) -> Text {
   if plan.lamps.is_empty() { return "no lamp to aim" }
-  is_shared = plan.stands().size < plan.lamps.size
+  is_shared = plan.stands().size < plan.covering_lamps().size
   if is_shared and not plan.setup.has_places() { return "fanned out, at the faces" }
   if plan.lamps.all(lamp => words.pan(lamp.pan()) == words.pan(0.0)) {
     "straight ahead, at the faces"
