@@ -137,6 +137,8 @@ pub fn Plane.next_dark(self, lamps: [Aimed], level: F64, from: Spot, to: Spot) -
 }
 
 fn Plane.fades_at(self, lamps: [Aimed], level: F64, lit: Spot, dark: Spot) -> Spot {
+  decreases max(dark - lit, 0)
+
   if dark - lit <= 1 { return dark }
   middle = (lit + dark) / 2
   if @is_lit(lamps, level, middle) {
@@ -156,9 +158,12 @@ pub fn Plane.walk_right(self, places: [F64], level: F64, margin: Spot) -> List<A
   end = @width - margin
   var lamps = List<Aimed>(), spot = margin
   while spot < end {
+    // The spot is dark, so it takes at least one more lamp.
+    decreases places.size - lamps.size
+
     x = middle_of(spot)
     lacking = level - @level_at(lamps, spot)
-    var taken: Int = lamps.size, at_best = 0.0
+    var at_best = @on_axis(try places.get(lamps.size), x), taken: Int = lamps.size + 1
     while at_best < lacking {
       at_best += @on_axis(try places.get(taken), x)
       taken += 1
@@ -181,6 +186,8 @@ pub fn Plane.walk_right(self, places: [F64], level: F64, margin: Spot) -> List<A
 
 // The same from the other end, so the last of the places comes first.
 pub fn Plane.walk_left(self, places: [F64], level: F64, margin: Spot) -> List<Aimed>? {
+  require margin <= @width
+
   width = F64(@width)
   mirrored = try @walk_right(places.reversed().map(place => width - place), level, margin)
   mirrored.map(lamp => @point(width - lamp.place, width - lamp.aim))
@@ -209,6 +216,7 @@ pub fn Lit.has_gap(self) -> Bool { @count < @to - @from }
 // Counts the spots from `from` up to `to` that are at the level or over it.
 pub fn Plane.lit(self, lamps: [Aimed], level: F64, from: Spot, to: Spot) -> Lit {
   require from < to
+  decreases to - from
   claim result.count <= to - from
 
   if @least_between(lamps, from, to - 1) >= level { return Lit { count: to - from, from, to } }

@@ -23,6 +23,7 @@ pub fn rows_for(setup: Setup, count: LampCount) -> List<List<Place>> {
 
 // The ways to deal the lamps to a row that overload no stand.
 fn deals(setup: Setup, row: [Place], count: LampCount) -> List<Deal> {
+  require 1 <= row.size <= count
   claim every deal in result {
     deal.row == row and deal.is_sound(count, setup.company.lamps_per_stand)
   }
@@ -59,6 +60,7 @@ pub fn covering_lamps(setup: Setup, count: LampCount) -> List<Lamp>? {
 }
 
 fn hopeful_rows(setup: Setup, plane: Plane, count: LampCount) -> List<List<Place>> {
+  require count > 0
   claim every kept in result {
     light.is_enough(setup.company, plane.ceiling(kept, count))
       and any row in rows_for(setup, count) { identical(kept, row) }
@@ -79,6 +81,7 @@ fn cover_from_any(
   rows: [List<Place>],
   count: LampCount,
 ) -> List<Lamp>? {
+  require rows.all(row => 1 <= row.size <= count)
   claim if result is some(lamps) {
     any row in rows {
       cover_from(setup, plane, row, count) is some(found) and identical(found, lamps)
@@ -103,6 +106,7 @@ fn cover_from_any(
 const halvings = 12
 
 fn cover_from(setup: Setup, plane: Plane, row: [Place], count: LampCount) -> List<Lamp>? {
+  require 1 <= row.size <= count
   claim if result is some(lamps)
       and dealing.is_row(setup.hall.places, row)
       and row.size <= setup.company.stands {
@@ -141,6 +145,7 @@ const rungs = [0.7, 0.6, 0.5, 0.4, 0.3, 0.2, 0.1, 0.03, 0.001]
 
 // A deal that can't even reach a level that's too low is hopeless. Most fail at the first try.
 fn may_cover(setup: Setup, plane: Plane, deal: Deal, ceiling: F64) -> Bool {
+  require deal.loads.size == deal.row.size
   claim result == every rung in rungs {
     light.is_enough(setup.company, rung * ceiling)
       or aims_to_cover(plane, deal, rung * ceiling) is not none
@@ -165,6 +170,7 @@ fn brightest(
   high: F64,
   steps: Size,
 ) -> List<Lamp>? {
+  require deal.loads.size == deal.row.size
   decreases steps
   claim if result is some(lamps) and deal.suits(setup) {
     lamps.size == deal.loads.sum()
@@ -186,6 +192,8 @@ fn if_covering(setup: Setup, deal: Deal, aims: [Int], level: F64) -> List<Lamp>?
 }
 
 fn aims_to_cover(plane: Plane, deal: Deal, level: F64) -> List<Int>? {
+  claim if result is some(aims) { aims.size == deal.places().size }
+
   places = deal.places()
   equal = plane.equal_shares(places)
   if plane.next_dark(equal, level, 0, plane.width) == plane.width { return aims_of(equal) }
@@ -312,6 +320,7 @@ fn narrow_margin(
   enough: Spot,
 ) -> Aiming? {
   require enough <= plane.width
+  decreases max(enough - too_small, 0)
   claim if result is some(middle) { middle.lamps.size == places.size }
 
   if enough - too_small <= 1 { return none }

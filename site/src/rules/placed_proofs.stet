@@ -19,7 +19,7 @@ pub proof fn still_covers(setup: Setup, other: Setup, count: LampCount) {
 }
 
 proof fn keeps_hopeful_rows(setup: Setup, other: Setup, plane: Plane, count: LampCount) {
-  require setup.is_no_brighter_than(other), setup.is_no_freer_than(other)
+  require setup.is_no_brighter_than(other), setup.is_no_freer_than(other), count > 0
   claim if hopeful_rows(setup, plane, count) returns fewer
       and hopeful_rows(other, plane, count) returns more {
     every row in fewer {
@@ -75,7 +75,7 @@ proof fn keeps_its_deals(setup: Setup, other: Setup, row: [Place], count: LampCo
 }
 
 proof fn still_may_cover(setup: Setup, other: Setup, plane: Plane, deal: Deal, ceiling: F64) {
-  require setup.is_no_brighter_than(other)
+  require setup.is_no_brighter_than(other), deal.loads.size == deal.row.size
   claim if may_cover(other, plane, deal, ceiling) returns false {
     if may_cover(setup, plane, deal, ceiling) returns true { false }
   }
@@ -96,7 +96,7 @@ proof fn still_finds_aims(
   high: F64,
   steps: Size,
 ) {
-  require setup.is_no_brighter_than(other)
+  require setup.is_no_brighter_than(other), deal.loads.size == deal.row.size
   decreases steps
   claim if brightest(other, plane, deal, low, high, steps) returns none {
     brightest(setup, plane, deal, low, high, steps) is none

@@ -97,6 +97,10 @@ pub fn Plan.new(setup: Setup, shortage: Shortage = :spread) -> Plan {
     every stretch in result.dark { stretch.from == 0 or stretch.to == setup.hall.stage_width }
   }
 
+  // There's always a plan: the search ends, and without a fault.
+  claim terminates
+  claim never panics except ["deep recursion"]
+
   needed = search.lamps_needed(setup)
   lamps = choose_lamps(setup, shortage, needed)
   readings = readings_of(setup, lamps)

@@ -215,6 +215,9 @@ pub fn lamps_needed(setup: Setup, most: LampCount = most_lamps) -> LampCount? {
     }
   }
 
+  claim terminates
+  claim never panics except ["deep recursion"]
+
   for count in 1..=most {
     for stands in 1..=min(count, setup.company.stands) {
       if can_cover(setup, count, stands) { return count }
@@ -233,6 +236,9 @@ pub fn stands_needed(setup: Setup) -> StandCount? {
   claim every fewer in setup.company.stands + 1..(result else setup.lamps_allowed() + 1) {
     every count in fewer..=setup.lamps_allowed() { not can_cover(setup, count, fewer) }
   }
+
+  claim terminates
+  claim never panics except ["deep recursion"]
 
   for stands in setup.company.stands + 1..=setup.lamps_allowed() {
     for count in stands..=setup.lamps_allowed() {
@@ -272,6 +278,9 @@ pub fn covering_layout(setup: Setup) -> Layout? {
       every count in more..=setup.lamps_allowed() { not can_cover(setup, count, more) }
     }
   }
+
+  claim terminates
+  claim never panics except ["deep recursion"]
 
   for at_hand in reverse 1..=setup.stands_for(setup.lamps_allowed()) {
     for count in 1..=setup.lamps_allowed() {
