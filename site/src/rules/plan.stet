@@ -164,12 +164,9 @@ spec fn Plan.is_no_worse_than(self, other: Plan) -> Bool {
 pub proof fn more_stands_never_hurt(setup: Setup, more: StandCount, shortage: Shortage) {
   require more >= setup.company.stands
 
-  claim if Plan(setup, shortage: shortage) returns before
-      and Plan(setup.on_stands(more), shortage: shortage) returns after {
-    after.setup.company.stands == more
-      and after.setup.hall == setup.hall
-      and after.is_no_worse_than(before)
-  }
+  spec after = Plan(setup.on_stands(more), shortage: shortage)
+  claim after.setup.company.stands == more and after.setup.hall == setup.hall
+  claim after.is_no_worse_than(Plan(setup, shortage: shortage))
 
   can_cover_ignores_stands_owned(setup, more)
   more_stands_leave_no_more_dark(setup, more, shortage)
@@ -195,11 +192,10 @@ proof fn more_stands_leave_no_more_dark(setup: Setup, more: StandCount, shortage
 pub proof fn more_light_never_hurts(setup: Setup, changed: Setup, shortage: Shortage) {
   require setup.is_outshone_by(changed)
 
-  claim if Plan(setup, shortage: shortage) returns before
-      and Plan(changed, shortage: shortage) returns after {
-    (if before.is_covered() { after.is_covered() })
-      and if before.needed is some(count) { after.needed is some(fewer) and fewer <= count }
-  }
+  spec before = Plan(setup, shortage: shortage)
+  spec after = Plan(changed, shortage: shortage)
+  claim if before.is_covered() { after.is_covered() }
+  claim if before.needed is some(count) { after.needed is some(fewer) and fewer <= count }
 
   search.needs_no_more_lamps(setup, changed)
 }
@@ -209,10 +205,9 @@ pub proof fn more_light_never_hurts(setup: Setup, changed: Setup, shortage: Shor
 pub proof fn more_lamps_never_hurt(setup: Setup, changed: Setup, shortage: Shortage) {
   require setup.differs_only_in_limits(changed), changed.lamps_allowed() >= setup.lamps_allowed()
 
-  claim if Plan(setup, shortage: shortage) returns before
-      and Plan(changed, shortage: shortage) returns after {
-    after.dark_length() <= before.dark_length()
-  }
+  spec before = Plan(setup, shortage: shortage)
+  spec after = Plan(changed, shortage: shortage)
+  claim after.dark_length() <= before.dark_length()
 
   freer_never_hurts(setup, changed, shortage)
 }
@@ -223,10 +218,8 @@ pub proof fn more_places_never_hurt(setup: Setup, more: Places, shortage: Shorta
   require setup.hall.places.size > 0, every place in setup.hall.places { more.has(place) }
 
   claim setup.at_places(more).hall.places == more
-  claim if Plan(setup, shortage: shortage) returns before
-      and Plan(setup.at_places(more), shortage: shortage) returns after {
-    after.is_no_worse_than(before)
-  }
+  claim Plan(setup.at_places(more), shortage: shortage)
+    .is_no_worse_than(Plan(setup, shortage: shortage))
 
   freer_never_hurts(setup, setup.at_places(more), shortage)
 }
@@ -238,10 +231,7 @@ pub proof fn a_higher_limit_never_hurts(setup: Setup, raised: Setup, shortage: S
   require raised.company
     == Company { ..setup.company, lamps_per_stand: raised.company.lamps_per_stand }
 
-  claim if Plan(setup, shortage: shortage) returns before
-      and Plan(raised, shortage: shortage) returns after {
-    after.is_no_worse_than(before)
-  }
+  claim Plan(raised, shortage: shortage).is_no_worse_than(Plan(setup, shortage: shortage))
 
   freer_never_hurts(setup, raised, shortage)
 }
@@ -250,10 +240,7 @@ proof fn freer_never_hurts(setup: Setup, other: Setup, shortage: Shortage) {
   require setup.is_lit_like(other), setup.is_no_freer_than(other)
   require other.lamps_allowed() >= setup.lamps_allowed()
 
-  claim if Plan(setup, shortage: shortage) returns before
-      and Plan(other, shortage: shortage) returns after {
-    after.is_no_worse_than(before)
-  }
+  claim Plan(other, shortage: shortage).is_no_worse_than(Plan(setup, shortage: shortage))
 
   search.needs_no_more_lamps(setup, other)
   freer_leaves_no_more_dark(setup, other, least_dark_outfit(setup, shortage), shortage)
@@ -332,14 +319,13 @@ pub proof fn the_lamps_needed_are_enough(
 ) {
   require setup.differs_only_in_limits(changed)
 
-  claim if Plan(setup, shortage: shortage) returns said
-      and Plan(changed, shortage: then) returns after {
-    after.needed == said.needed
-      and after.is_covered()
-        == (said.needed is some(count)
-          and count <= changed.company.lamps
-          and count * changed.company.watts <= changed.hall.amps * 230)
-  }
+  spec said = Plan(setup, shortage: shortage).needed
+  spec after = Plan(changed, shortage: then)
+  claim after.needed == said
+  claim after.is_covered()
+    == (said is some(count)
+      and count <= changed.company.lamps
+      and count * changed.company.watts <= changed.hall.amps * 230)
 
   search.lamps_needed_ignores_limits(setup, changed)
 }
@@ -347,11 +333,9 @@ pub proof fn the_lamps_needed_are_enough(
 // "Your lamps would cover it on N stands" is true, and no fewer would do. If it isn't said, no
 // number of stands would.
 pub proof fn the_stands_needed_are_enough(setup: Setup, owned: StandCount, shortage: Shortage) {
-  claim if Plan(setup, shortage: shortage) returns before
-      and search.stands_needed(setup) returns said
-      and Plan(setup.on_stands(owned), shortage: shortage) returns after {
-    before.is_covered() or after.is_covered() == (said is some(fewest) and fewest <= owned)
-  }
+  require not Plan(setup, shortage: shortage).is_covered()
+  claim Plan(setup.on_stands(owned), shortage: shortage).is_covered()
+    == (search.stands_needed(setup) is some(fewest) and fewest <= owned)
 
   can_cover_ignores_stands_owned(setup, owned)
 }
@@ -367,9 +351,7 @@ proof fn can_cover_ignores_stands_owned(setup: Setup, owned: StandCount) {
 
 // Whether the plan would cover the stage, without working it all out.
 pub fn has_enough_lamps(setup: Setup) -> Bool {
-  claim every shortage: Shortage {
-    if Plan(setup, shortage: shortage) returns plan { result == plan.is_covered() }
-  }
+  claim every shortage: Shortage { result == Plan(setup, shortage: shortage).is_covered() }
 
   search.lamps_needed(setup, most: setup.lamps_allowed()) is not none
 }
@@ -661,9 +643,8 @@ pub fn Plan.lamps_left_out(self) -> Int {
 // Whether it's only the hall's places that keep the stage from being covered.
 pub fn Plan.is_held_back_by_places(self) -> Bool {
   claim every shortage: Shortage {
-    if Plan(@setup.at_places([]), shortage: shortage) returns cleared {
-      result == (not @is_covered() and @setup.has_places() and cleared.is_covered())
-    }
+    cleared = Plan(@setup.at_places([]), shortage: shortage)
+    result == (not @is_covered() and @setup.has_places() and cleared.is_covered())
   }
 
   not @is_covered() and @setup.has_places() and has_enough_lamps(@setup.at_places([]))

@@ -16,9 +16,7 @@ pub fn Remedy.applied_to(self, setup: Setup) -> Setup {
 }
 
 pub fn remedies(setup: Setup) -> List<Remedy> {
-  claim every remedy in result {
-    if Plan(remedy.applied_to(setup)) returns plan { plan.is_covered() }
-  }
+  claim every remedy in result { Plan(remedy.applied_to(setup)).is_covered() }
 
   claim every remedy in result { remedy.applied_to(setup).hall.amps == setup.hall.amps }
 
