@@ -108,8 +108,8 @@ Chromium. Stet needs Node 22.15 or later.
   or the stage isn't covered, the switch stays on, no solo lamp goes up, and a line by the switch
   says why. That line names each limit that's in the way.
 - The sheet lists it last, as "Solo". The pictures, the graph, every lux figure, Aim, Load and "4
-  lamps on 3 stands" include it. From above, "Solo +" is over its stand's numbers. The side view's
-  caption calls it the solo lamp, if no other points more nearly at the actor.
+  lamps on 3 stands" include it. From above, "Solo +" is over its stand's numbers. The side
+  view's caption calls it the solo lamp, if no other points more nearly at the actor.
 - It's no part of covering the stage. The headline, the tabs and the offered changes are as with the
   switch off, and it isn't a lamp to spare.
 
@@ -132,11 +132,13 @@ This is a model, and it hasn't been compared with a light meter.
 ## The rules that it keeps
 
 These are proved for every input, with places or without, in site/src/rules. Each says where its
-proof stops. That the search for a covering plan at places always ends without a fault is only
-tested.
+proof stops.
 
+- **The search for a covering plan always ends without a fault,** with places or without. So does
+  the search for the least dark if none covers, and those for the lamps and the stands that covering
+  takes. That doesn't cover the browser running out of memory or stack, or say how long it takes.
 - **A plan never uses more lamps or stands than the company owns, or more power than the circuit
-  allows.**
+  allows.** This and the next five rules hold with the solo lamp too.
 - **No stand carries more lamps than the limit, and in a hall with places every stand is at one of
   them.**
 - **Each lamp is at the height and distance that were entered,** and points at face height on the
@@ -151,13 +153,18 @@ tested.
 - **Every dark stretch is marked, and nothing else is.** A centimeter is in a dark stretch exactly
   when its reading is less than a face needs. The stretches are in order, and none is split in two.
   No reading is under the least light that the page reports.
+- **The solo lamp goes up just when the stage is covered, another lamp is owned, and the circuit and
+  the stand nearest the center can carry it.** It's on that stand, or the left of two, and is aimed
+  at the center. **It's added last, and no other lamp or stand moves or turns.** That the page adds
+  it just when the switch is on, and the line that says why there's none, are only tested.
 - **The stage is covered just when the lamps that it's said to take are allowed,** whichever choice
   is set, and it's never covered with fewer. The number said doesn't depend on the lamps owned,
   their watts or the circuit. So borrowing up to that many, on a circuit that carries them, covers it.
-- **A covered plan has no lamp to spare on its stands,** and its lamps only share a stand if no plan
-  on more stands covers. That's among the arrangements that the page finds, and a cleverer rig might
-  need fewer. In a hall without places, equal shares are kept wherever they cover and the stands
-  carry them. That the search misses nothing else within its limit is only tested.
+- **Leaving the solo lamp aside, a covered plan has no lamp to spare on its stands,** and its lamps
+  only share a stand if no plan on more stands covers. That's among the arrangements that the page
+  finds, and a cleverer rig might need fewer. In a hall without places, equal shares are kept
+  wherever they cover and the stands carry them. That the search misses nothing else within its
+  limit is only tested.
 - If no plan covers, no other number of the lamps allowed or of the company's stands would leave
   less dark under the chosen way. A lamp is only left out if putting it up would leave more dark, or
   can't be done in that way. The count of lamps that are said to be left out is only tested.
@@ -185,12 +192,16 @@ tested.
 - A place is added just when it's new and the hall has fewer than six, and changed just when it's
   listed and wouldn't repeat another. Either keeps the other places, as does removing one. No setting
   moves a place, and a new hall has none. Reading a typed place is only tested.
+- Setting a hall's "Solo lamp" changes nothing else, in that hall or any other, and a new hall has
+  it off.
 - Renaming a hall changes no hall with another name or other measurements. That the dialog asks for
   the hall that it was opened for is only tested.
 
-These two are checked on every call. The code tests its own answer, and it's proved that nothing gets
-past that check.
+These three are checked on every call. The code tests its own answer, and it's proved that nothing
+gets past that check.
 
+- **The solo lamp never gives a face less light,** and so leaves the stage covered. The prover can't
+  follow the formula for the light, so that this check never fails is only tested.
 - **A beam that never meets the floor gets no oval,** whether it points up or meets the wall first.
   A lamp only gets one if some point of the floor is inside a beam of the angle that was entered.
   The ovals' shapes are only tested, and so is that a beam which does meet the floor gets one. It
@@ -202,10 +213,11 @@ past that check.
 
 Everything that's drawn or written on the page is only tested, as are the tilts and turns, the
 shadows, dragging and saving. The tests compare figures and drawings with answers worked out by
-hand, and the light, the ovals, the choices of places and, in halls without places, the middle and
-the choice of lamps and stands with separate, plain models on generated halls. On generated halls
-they also read back each figure of the rigging sheet, the graph's curve, and where each dark mark is
-drawn, and they rig the hall from its sheet alone to see that it's dark just where it's marked.
+hand, and the light, the ovals, the choices of places, the solo lamp and, in halls without places,
+the middle and the choice of lamps and stands with separate, plain models on generated halls. On
+generated halls they also read back each figure of the rigging sheet, the graph's curve, and where
+each dark mark is drawn, and they rig the hall from its sheet alone to see that it's dark just where
+it's marked.
 
     stet prove --thorough
     stet test --thorough --scripts
@@ -214,6 +226,7 @@ drawn, and they rig the hall from its sheet alone to see that it's dark just whe
 
 - site/src/rules has the arithmetic, with no state or views. Start at plan.stet. In a hall with
   places, placed.stet searches, with dealing.stet to share the lamps out and aiming.stet to aim them.
+  solo.stet places the solo lamp, which `Plan.with_solo` adds to a finished plan.
 - site/src/state.stet has what the page knows, and words.stet has how it's put to the reader.
 - site/src/views has a file for each picture and panel.
 - site/src/read_back.tests compares a whole page with its plan.

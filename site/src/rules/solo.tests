@@ -43,6 +43,14 @@ test "it doesn't go on another stand if the nearest is full" {
   expect Plan(full).is_covered() and solo_in(full) is none
 }
 
+test "it may be the 24th lamp, but not the 25th" {
+  // Each patch is 1.03 m wide.
+  company = Company { lamps: 24, stands: 24, watts: 100, beam_angle: 11 }
+  (width, covering) = each((2320, 23), (2400, 24))
+  plan = Plan(Setup { company, hall: Hall { ..yeoville, stage_width: width } }).with_solo()
+  expect plan.is_covered() and plan.covering_lamps().size == covering and plan.lamps.size == 24
+}
+
 test "there's never a second one" {
   plan = Plan(Setup { company: Company { lamps: 7 }, hall: yeoville }).with_solo()
   expect plan.lamps.size == 5 and plan.with_solo().lamps == plan.lamps
