@@ -72,7 +72,15 @@ fn hopeful_rows(setup: Setup, plane: Plane, count: LampCount) -> List<List<Place
   }
 
   rows = rows_for(setup, count)
-  best_first(plane, rows.filter(row => light.is_enough(setup.company, plane.ceiling(row, count))))
+  hopeful = rows.filter(row => light.is_enough(setup.company, plane.ceiling(row, count)))
+
+  // Without this step, the proof needs a long search.
+  prove every row in hopeful {
+    light.is_enough(setup.company, plane.ceiling(row, count))
+      and any listed in rows { identical(row, listed) }
+  }
+
+  best_first(plane, hopeful)
 }
 
 fn cover_from_any(
