@@ -124,8 +124,8 @@ Chromium. Stet needs Node 22.15 or later.
 
 The search grows with lamps times stands. A slider step takes 15 to 90 ms with 4 lamps, and up to
 about 3.5 s if 24 lamps on 24 stands can't cover the stage. With six places it takes about 55 ms
-with 4 lamps, and 0.2 s at worst. With 24 it takes under a second in most halls, and 5 to 7 s at
-worst, when they're very faint, 20 m away and allowed 24 to a stand.
+with 4 lamps, and 0.2 s at worst. With 24 it takes under a second in most halls. If they're faint
+and allowed 24 to a stand, it can take 5 to 12 s.
 
 This is a model, and it hasn't been compared with a light meter.
 
@@ -134,82 +134,95 @@ This is a model, and it hasn't been compared with a light meter.
 These are proved for every input, with places or without, in site/src/rules. Each says where its
 proof stops.
 
-- **The search for a covering plan always ends without a fault,** with places or without. So does
-  the search for the least dark if none covers, and those for the lamps and the stands that covering
-  takes. That doesn't cover the browser running out of memory or stack, or say how long it takes.
-- **A plan never uses more lamps or stands than the company owns, or more power than the circuit
-  allows.** This and the next five rules hold with the solo lamp too.
-- **No stand carries more lamps than the limit, and in a hall with places every stand is at one of
-  them.**
+### Every plan, with the solo lamp or without
+
+- **It never uses more lamps or stands than the company owns, or more power than the entered circuit
+  limit allows.**
+- **No stand carries more lamps than the limit, and no two stands are under 1.00 m apart.** In a hall
+  with places, every stand is at one of them.
 - **Each lamp is at the height and distance that were entered,** and points at face height on the
   actors' line. Lamps with one stand number are in one place, and no number is skipped. Where
   across the stage the lamps aim, and where they stand in a hall without places, are only tested.
-- **The plan that's judged is the one on the sheet.** Each stand and each aim is at a whole
-  centimeter from the stage's left end, and **no two stands are under 1.00 m apart.** That the sheet
-  prints those figures is only tested.
-- **Coverage is judged at face height.** A plan has a reading in the middle of each centimeter from
-  one end of the stage to the other, taken from its own lamps, on the actors' line and at the height
-  of the faces. The formula for the light, and when the stage's front hides a lamp, are only tested.
-- **Every dark stretch is marked, and nothing else is.** A centimeter is in a dark stretch exactly
-  when its reading is less than a face needs. The stretches are in order, and none is split in two.
-  No reading is under the least light that the page reports.
-- **The solo lamp goes up just when the stage is covered, another lamp is owned, and the circuit and
-  the stand nearest the center can carry it.** It's on that stand, or the left of two, and is aimed
-  at the center. **It's added last, and no other lamp or stand moves or turns.** That the page adds
-  it just when the switch is on, and the line that says why there's none, are only tested.
-- **The stage is covered just when the lamps that it's said to take are allowed,** whichever choice
-  is set, and it's never covered with fewer. The number said doesn't depend on the lamps owned,
-  their watts or the circuit. So borrowing up to that many, on a circuit that carries them, covers it.
-- **Leaving the solo lamp aside, a covered plan has no lamp to spare on its stands,** and its lamps
-  only share a stand if no plan on more stands covers. That's among the arrangements that the page
-  finds, and a cleverer rig might need fewer. In a hall without places, equal shares are kept
-  wherever they cover and the stands carry them. That the search misses nothing else within its
-  limit is only tested.
-- If no plan covers, no other number of the lamps allowed or of the company's stands would leave
-  less dark under the chosen way. A lamp is only left out if putting it up would leave more dark, or
-  can't be done in that way. The count of lamps that are said to be left out is only tested.
+- **Each stand and each aim is at a whole centimeter,** so the sheet can give the very plan that was
+  judged. A plan leaves no room for error: an aim that's 1 cm out can open a gap.
+- **Coverage is judged at face height,** from the plan's own lamps, in the middle of each centimeter
+  of the actors' line. The formula for the light, and when the stage's front hides a lamp, are only
+  tested.
+- **Every dark stretch is marked, and nothing else is.** A centimeter is marked just when it gets
+  less light than a face needs. The stretches are in order, and none is split in two. No centimeter
+  gets less than the least light that the page reports.
+
+### The solo lamp's place in a plan
+
+- **It goes up just when the stage is covered, another lamp is owned, and the circuit and the stand
+  nearest the center can carry it.** It's on that stand, or the left of two, and is aimed at the
+  center. That the page follows the switch is only tested.
+- **It's added last, and no other lamp or stand moves or turns.**
+
+### Choosing a plan, and the advice
+
+These leave the solo lamp aside. **They're proved only among the rigs that the page finds, and how
+well it looks is only tested.** So "covered" can be trusted, but "it takes 5 lamps" doesn't mean
+that 4 can't do it. Orlando says just that, and yet 4 lamps cover it from the places 0 and 12.
+REVIEWS.md has more such cases.
+
+- **The search always ends without a fault,** whether it's for a covering plan, the least dark, or
+  the lamps or stands that covering takes. It may be slow, and the browser could still run out of
+  memory or stack.
+- **"Covering it takes N lamps" is enough.** The page covers the stage just when N lamps are owned
+  and the circuit carries them, under either choice. N doesn't depend on the lamps owned, their
+  watts or the circuit.
+- **A covered plan has the fewest lamps for its number of stands.** Lamps only share a stand if no
+  plan on more stands covers. Without places, the search for each number of lamps and stands takes
+  equal shares if they can be rigged and cover.
+- **If no plan covers, it uses the number of lamps and stands that leaves the least dark** under the
+  chosen way. A lamp should only be left out if that lights more. What's proved is that the page
+  found nothing as good with it, and with places it can miss a much better rig (REVIEWS.md, bugs 2
+  and 3).
 - **Being allowed another lamp never leaves more of the stage dark,** whether it's borrowed or the
   circuit is stronger.
+- **Another stand, a higher "Lamps per stand", or another place in a hall that has some, never leaves
+  more dark,** and never raises the lamps that covering is said to take.
 - **Brighter lamps, or faces that need less light, never turn a covered stage dark,** and never raise
-  the number of lamps that covering it is said to take.
-- **Owning another stand never leaves more of the stage dark,** and never raises the number of lamps
-  that covering it is said to take.
-- **Adding a place to a hall that has some, or raising the lamps per stand, never leaves more of the
-  stage dark,** and never raises the number of lamps that covering it is said to take.
-- The places are held to blame just when the stage isn't covered and would be with them cleared. The
-  sentence is only tested, as are the stands and lamps in "even 8 lamps wouldn’t cover it".
-- A stage that isn't covered would be covered on the number of stands that's worked out for it, and
-  not on fewer. If there's no such number, no number of stands would do.
+  the lamps that covering is said to take. But a stage that's already partly dark can get darker.
+- "Your lamps would cover it on N stands" gives the fewest on which the page covers it. If there's no
+  such number, owning more stands wouldn't get it covered.
+- The places are blamed just when the stage isn't covered, and would be with them cleared.
 - Each change that's offered does cover the stage. It sets just the distance, the stands' height or
   the beam angle, to the amount offered. Finding those changes is only tested.
-- Undoing one hall's change touches the measurements of no hall with another id, leaves the same hall
-  open, and does nothing if that hall is gone. The ids are random. That the old amount comes back is
-  only tested.
-- The shorter search that marks a hall's tab always agrees with the hall's plan.
-- Each setting reads and sets the measurement that it's named for, and changes no other. Setting one
-  never touches another hall's own measurements, and nor does adding or removing a hall. Which label
-  a field has, and turning typed text into a number, are only tested.
+- A hall's tab and its plan always agree on whether it's covered.
+
+The numbers in "Leaving out 1 lamp" and "On 2 stands, even 8 lamps wouldn’t cover it" are only tested.
+
+### Changing the halls
+
+- Each setting changes just the measurement that it's named for, and never another hall's own.
+  Adding or removing a hall leaves the others as they were.
 - A place is added just when it's new and the hall has fewer than six, and changed just when it's
-  listed and wouldn't repeat another. Either keeps the other places, as does removing one. No setting
-  moves a place, and a new hall has none. Reading a typed place is only tested.
-- Setting a hall's "Solo lamp" changes nothing else, in that hall or any other, and a new hall has
-  it off.
-- Renaming a hall changes no hall with another name or other measurements. That the dialog asks for
-  the hall that it was opened for is only tested.
+  listed and wouldn't repeat another. Adding, changing or removing one keeps the rest. No setting
+  moves a place, and a new hall has none.
+- Switching a hall's "Solo lamp" changes no other setting or hall, and a new hall has it off.
+- Undoing an offered distance or height leaves the other halls' own measurements alone, keeps the
+  same hall open, and does nothing if its hall is gone. That it's given the right hall, and that
+  the old amount comes back, are only tested.
+- Renaming a hall changes no other, unless the two are alike in name and all else. That the dialog
+  renames the hall that it was opened for is only tested.
 
-These three are checked on every call. The code tests its own answer, and it's proved that nothing
-gets past that check.
+Which label a field has, and getting a number from typed text or a slider, are only tested.
 
-- **The solo lamp never gives a face less light,** and so leaves the stage covered. The prover can't
-  follow the formula for the light, so that this check never fails is only tested.
+### Checked on every call
+
+For these three, the code tests its own answer, and it's proved that nothing gets past that check.
+
+- **The solo lamp never gives a face less light,** and so leaves the stage covered. That this check
+  never fails is only tested.
 - **A beam that never meets the floor gets no oval,** whether it points up or meets the wall first.
-  A lamp only gets one if some point of the floor is inside a beam of the angle that was entered.
   The ovals' shapes are only tested, and so is that a beam which does meet the floor gets one. It
-  may not if it only grazes the floor, by under a thousandth of its angle, or runs almost along
-  the stage and lands far to one side.
-- **Lighting the middle leaves no gap inside.** Under that choice, lamps only go up if it's then
-  dark just at the ends of the stage, or all over. That a middle is found, and how wide it is, are
-  only tested. A stretch that's off center may be longer.
+  may not if it only grazes the floor, or runs almost along the stage and lands far to one side.
+- **"Light the middle" leaves no gap inside:** any dark runs to an end of the stage. That it lights
+  anything, how much, and whether that takes in the center, are only tested.
+
+### Only tested
 
 Everything that's drawn or written on the page is only tested, as are the tilts and turns, the
 shadows, dragging and saving. The tests compare figures and drawings with answers worked out by
