@@ -78,3 +78,71 @@ The claims and README.md allow each of these.
 6. **Is 12 s a step too slow for the largest rig?** Each slider step took that long with 24 lamps of
    100 W, 90° and 2994 lm, 24 stands, 24 to a stand, 63 A, a 24 m stage, stands 2.6 m high and 0.5 m
    away, actors 1.5 m back, and the places −1, 14, 17, 20, 25 and 29. README.md gave 5 to 7 s at worst.
+
+## 2027-01-09, a second look, at d57a5f6
+
+The code is as it was for the review above. The numbers carry on from that one's.
+
+**What I tried.** I put 18,729 generated halls through the built page in Chromium, nearly half of them
+drawn with measurements at their limits, and with up to 8 lamps and 4 places. I checked the sheet's
+tilts and turns, the tabs' marks and a sample of the offered changes. In dark halls without places,
+a separate scan of every spacing found no cover that the page had missed, and no middle more than
+4 cm wider. There was no panic or broken picture. With a mouse and with touch, I then tried numbers
+left half entered, double clicks, drags, A4 printouts and a tour of 50 halls, where a slider step
+took at most 0.3 s. The bugs are all in the form and the tabs.
+
+Each case below was seen on the built page, and starts from the samples as a first visitor sees them.
+Touch was Chromium's emulation at 390 × 800, not a real phone.
+
+### Bugs, worst first
+
+5. **With touch, a number that was typed earlier overwrites the slider's, so Print gives another plan
+   than the one shown.**
+   - Input: open Orlando, and press "Change measurements". Type 3 in "Distance to the stage", without
+     Enter. Drag that field's slider to 4.0 m, and the page says "4 lamps cover the stage". Tap Print.
+   - Right: the field follows the slider to 4.0, as it does if Enter was pressed. The sheet is for the
+     covered plan at 4.00 m, since that was the last thing entered.
+   - Seen: the field still says 3 beside the plan for 4.00 m. The tap then saves 3.00 m, and the sheet
+     that goes to print has that distance, at which 0.76 m stays dark. There's no notice. "Hide
+     measurements" loses the 4.0 m in the same way.
+
+6. **A circuit limit can be refused with no message in sight, and the plan then overloads it.**
+   - Input: in Yeoville, type 7.5 in "Circuit limit", and click Orlando's tab without pressing Enter.
+     Go back to Yeoville. Or, with touch, type 7,5 there and tap "Hide measurements".
+   - Right: the student sees "“7.5” wasn’t used", as after Enter. A 7 there counts when it's left in
+     the same way, and gives 3 lamps and 1,500 W.
+   - Seen: no message shows, either then or back in Yeoville. With touch it's inside the closed form.
+     The limit stays at 16 A, and the page says "4 lamps cover the stage". That's 2,000 W, where
+     7.5 A carries 1,725 W. "6A" is lost in the same way.
+
+7. **From five halls on, a mouse can't reach them all, and nothing shows that more are there.**
+   - Input: in a window of 1366 × 768, add "Alexandra hall" and "Diepkloof library". Try to open
+     Yeoville by clicking tabs, dragging them or turning the wheel.
+   - Right: every saved hall can be found and opened. The company plays in a new one each week.
+   - Seen: the row starts cleanly at Orlando, with no scroll bar, arrow or fade, so Yeoville looks
+     deleted. None of the three brings it back. The arrow keys and a sideways scroll do reach hidden
+     halls, but the page doesn't say so.
+   - A reload shows Yeoville again, but doesn't help going right: with "Hillbrow theater" added too,
+     clicking from Yeoville gets no further than Diepkloof. At 1920 wide it began with the eighth hall.
+
+8. **A double click on a place's × removes the next place too, with no Undo.**
+   - Input: Orlando, with the places 6, 0 and 12. Double-click the × of place 1.
+   - Right: 6 goes, and 0 and 12 stay, which cover the stage. Or else the second can be got back.
+   - Seen: only 12 is left, "4.82 m of the stage stays dark", and there's no notice. A double tap does
+     the same. On a phone it also removes two halls with "Remove this hall", but each has its Undo.
+
+9. **The first click on Print can do nothing.**
+   - Input: in Yeoville at 1366 × 768, type 14 in "Stage width", and click Print without Enter.
+   - Right: it prints the plan for 14 m, as it does for 8 m.
+   - Seen: the width is saved, and nothing prints.
+
+### For the owner to decide
+
+7. **Should "Light the middle" give up the center for a few centimeters?** README.md allows it. Take
+   Orlando with Lamps owned 1, the place 6 and that choice: it lights 4.84–7.16 m, with 797 lux at the
+   center. Add the place −2, and it lights 1.81–4.20 m, which is just 7 cm more, and the center is
+   too dim at 79 lux. In 8 of 2,789 generated dark halls with places, it missed a center that my
+   model could light.
+8. **Should a nudge of the lamp's ring round both typed measurements?** Type a distance of 4.25 and a
+   height of 3.34, and press the ring in the side view, with the mouse slipping 1 px up. They're saved
+   as 4.30 and 3.40, with no Undo, though the distance wasn't dragged at all.
