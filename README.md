@@ -10,14 +10,6 @@ the result from the audience, from above and from the side, and graphs the light
 It has no server. It's written in Stet, whose pages are experimental, and it has only been tried in
 Chromium. Stet needs Node 22.15 or later.
 
-## Open questions
-
-1. **Should the covering plan keep a lamp back for the solo?** It doesn't, since the switch may move
-   no other lamp, and no plan may use more lamps than are owned or the circuit carries. So Yeoville,
-   as a first visitor sees it, gets no solo lamp: it uses all 4, though 3 on one stand would cover it.
-2. **If the stand nearest the center is full, should the solo lamp go on another?** It doesn't, even
-   if one with room is just as near on the right. "Lamps per stand" is kept, and none goes up.
-
 ## Using it
 
 - Type or slide the measurements. The lamps and the cast are the same in every hall, and the rest
@@ -107,6 +99,10 @@ Chromium. Stet needs Node 22.15 or later.
 - **It keeps to the lamps owned, the circuit and "Lamps per stand".** If it would break one of those,
   or the stage isn't covered, the switch stays on, no solo lamp goes up, and a line by the switch
   says why. That line names each limit that's in the way.
+- **The covering plan keeps no lamp back for the solo.** So Yeoville, as a first visitor sees it,
+  gets none: it uses all 4, though 3 on one stand would cover it.
+- **If the stand nearest the center is full, the solo lamp goes on no other,** even if one with room
+  is just as near on the right.
 - The sheet lists it last, as "Solo". The pictures, the graph, every lux figure, Aim, Load and "4
   lamps on 3 stands" include it. From above, "Solo +" is over its stand's numbers. The side
   view's caption calls it the solo lamp, if no other points more nearly at the actor.
