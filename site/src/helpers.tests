@@ -3,6 +3,7 @@ import json
 import test_tabs { BrowserTab, css, open_blank_tab, open_tab }
 import ./rules/light { Beam, Lamp, Reading }
 import ./rules/plan { Shortage }
+import ./rules/setting { Setting }
 import ./rules/setup { Company, Hall, Place, Setup }
 import ./rules/tour { Tour }
 
@@ -57,6 +58,50 @@ pub fn open_hall(entered: Setup, shortage: Shortage) -> BrowserTab {
   tab.store(:local, "tour", saved)
   tab.visit("/")
   tab
+}
+
+pub fn open_phone() -> BrowserTab {
+  tab = open_blank_tab()
+  tab.add_touch_screen()
+  tab.resize(390, 800)
+  tab.visit("/")
+  tab
+}
+
+// One of the sample halls on a phone, with the form open.
+pub fn open_form_on_phone(name: Str) -> BrowserTab {
+  tab = open_phone()
+  choose(tab, name)
+  tab.tap("Change measurements")
+  tab
+}
+
+// Puts a finger on a slider, this part of the way along, and slides it by each step in turn.
+pub fn touch(tab: BrowserTab, slider: Str, along: F64, steps: [(F64, F64)]) {
+  box = tab.bounding_box(slider)
+  var x = 8.0 + (box.width - 16.0) * along, y = box.height / 2.0
+  tab.finger_down(slider, x, y)
+  for (right, down) in steps {
+    (x, y) = (x + right, y + down)
+    tab.finger_move(slider, x, y)
+  }
+
+  tab.finger_up()
+}
+
+fn part_along(setting: Setting, amount: Int) -> F64 {
+  F64(amount - setting.least) / F64(setting.most - setting.least)
+}
+
+// How far along its slider a setting's knob is.
+pub fn knob(tab: BrowserTab, setting: Setting) -> F64 {
+  part_along(setting, tab.value("{setting.label} slider").to_int() else panic("it has a number"))
+}
+
+pub fn drag_knob(tab: BrowserTab, setting: Setting, to: Int) {
+  slider = "{setting.label} slider"
+  (from, track) = (knob(tab, setting), tab.bounding_box(slider).width - 16.0)
+  touch(tab, slider, from, [((part_along(setting, to) - from) * track, 0.0)])
 }
 
 pub fn choose(tab: BrowserTab, name: Str) { tab.click(css(".hall .name", text: name)) }
