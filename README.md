@@ -15,6 +15,8 @@ Chromium. Stet needs Node 22.15 or later.
 - Type or slide the measurements. The lamps and the cast are the same in every hall, and the rest
   belongs to the hall whose tab is open. It's all saved in the browser, and every window shows the
   same hall. The first three halls are made up.
+- A touch that scrolls changes no measurement, and doesn't move the actor. A finger sets a slider
+  once it has gone sideways.
 - If stands may only go in the aisles or along the walls, list up to six "Places for stands". A place
   is a whole centimeter on the sheet's tape, from −5.00 m to 29.00 m, where minus is left of the
   stage's left end. A repeat, a seventh, one out of range or one that isn't a number is refused with

@@ -78,12 +78,17 @@ pub fn open_form_on_phone(name: Str) -> BrowserTab {
 
 // Puts a finger on a slider, this part of the way along, and slides it by each step in turn.
 pub fn touch(tab: BrowserTab, slider: Str, along: F64, steps: [(F64, F64)]) {
-  box = tab.bounding_box(slider)
-  var x = 8.0 + (box.width - 16.0) * along, y = box.height / 2.0
+  size = tab.bounding_box(slider)
+  var x = 8.0 + (size.width - 16.0) * along, y = size.height / 2.0
   tab.finger_down(slider, x, y)
+
+  // The slider moves when the form scrolls, so the steps are measured from the form's frame.
+  frame = css(".controls")
+  (box, corner) = (tab.bounding_box(slider), tab.bounding_box(frame))
+  (x, y) = (x + box.x - corner.x, y + box.y - corner.y)
   for (right, down) in steps {
     (x, y) = (x + right, y + down)
-    tab.finger_move(slider, x, y)
+    tab.finger_move(frame, x, y)
   }
 
   tab.finger_up()

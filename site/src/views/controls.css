@@ -21,7 +21,7 @@ h2 {
 .solo label { display: flex; align-items: center; justify-content: space-between; font-size: 0.86rem; font-weight: 400 }
 .solo p { margin: 0; font-size: 0.8rem; color: var(--gap) }
 
-[type="range"] { grid-column: 1 / -1; width: 100%; min-height: 0; height: 1.3rem; margin: 0 }
+.slider { grid-column: 1 / -1; width: 100%; min-height: 0; height: 1.3rem; margin: 0 }
 
 @media screen and (max-width: 800px) {
   .controls {
@@ -38,7 +38,7 @@ h2 {
   .groups { margin-top: 0.8rem; padding-right: 0.4rem }
   .controls:not(.open) .groups { display: none }
   .entry input { height: 2rem; width: 5rem }
-  [type="range"] { height: 2rem }
+  .slider { height: 2rem }
 }
 
 @media print { .controls { display: none } }

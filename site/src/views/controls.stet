@@ -4,6 +4,7 @@ import ../rules/setting { Setting }
 import ../state
 import ../words
 import ./places { PlaceList }
+import ./slider { Slider }
 
 pub view Controls() {
   // On a phone the form is a drawer, so that the pictures can be seen while a slider moves.
@@ -91,15 +92,15 @@ view Field(setting: Setting, amount: Int) {
       />
       <span class="unit">{setting.unit}</span>
     </span>
-    <input
-      type="range"
+    <Slider
+      class="slider"
       aria-label="{setting.label} slider"
       aria-valuetext="{setting.write(amount)} {setting.unit}"
       min={setting.least}
       max={setting.most}
       step={setting.step}
-      value={amount}
-      on.input={state.set(setting, value)}
+      amount={amount}
+      on.slide={state.set(setting, value)}
     />
     if @refused is some(typed) {
       <p role="alert">{complaint(setting, typed)}</p>

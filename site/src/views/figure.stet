@@ -1,5 +1,6 @@
 // The frame round each picture, and the parts that several of them use.
 import ./drawing { Dot }
+import ./finger { Finger }
 
 pub view Figure(title: Str, note: Str, children: view(), ...figure) {
   <figure ...>
@@ -8,9 +9,22 @@ pub view Figure(title: Str, note: Str, children: view(), ...figure) {
   </figure>
 }
 
-// A picture in which pressing or dragging sends the x under the pointer.
+// A picture in which pressing or dragging sends the x under the pointer, but scrolling doesn't.
 pub view Scrubbed(label: Str, height: F64, on.scrub: F64, children: view()) {
   var pointer: Int? = none
+  var finger = Finger.lifted
+
+  fn follow(event: PointerEvent) {
+    if @pointer != event.id { return }
+    @finger.follow(event)
+    if not @finger.may_be_scrolling() { on.scrub(drawing.pointer_dot(event).x) }
+  }
+
+  fn release(event: PointerEvent) {
+    is_tap = @pointer == event.id and @finger is :landed(_, _)
+    if is_tap { on.scrub(drawing.pointer_dot(event).x) }
+    @pointer = none
+  }
 
   <svg
     class="picture scrubbed"
@@ -19,11 +33,11 @@ pub view Scrubbed(label: Str, height: F64, on.scrub: F64, children: view()) {
     aria-label={label}
     on.pointerdown={
       if event.button != 0 { return }
-      @pointer = event.id
-      on.scrub(drawing.pointer_dot(event).x)
+      (@pointer, @finger) = (event.id, Finger.pressed(event))
+      follow(event)
     }
-    on.pointermove={if @pointer == event.id { on.scrub(drawing.pointer_dot(event).x) }}
-    on.pointerup={@pointer = none}
+    on.pointermove={follow(event)}
+    on.pointerup={release(event)}
     on.pointercancel={@pointer = none}
   >
     children()

@@ -6,7 +6,7 @@
 .face-dot { fill: var(--face); stroke: var(--panel); stroke-width: 2 }
 
 .actor { margin-top: 0.4rem; gap: 0.1rem; font-size: inherit; font-weight: 400; color: var(--face) }
-.actor input { width: 100% }
+.slider { width: 100% }
 
 .gaps { display: flex; flex-wrap: wrap; gap: 0.3rem; margin: 0.4rem 0 0; padding: 0; list-style: none }
 .gaps li { margin: 0; padding: 0.1rem 0.5rem; border-radius: 1rem; background: #ff8fb122; color: var(--gap) }

@@ -6,6 +6,7 @@ import ../state
 import ../words
 import ./drawing { Dot }
 import ./figure { Figure, Key, Scrubbed }
+import ./slider { Slider }
 
 const height = 250.0
 const left = 55.0
@@ -68,14 +69,14 @@ pub view Graph(plan: Plan, actor_spot: Int) {
       </div>
       <label class="actor">
         <span>{words.actor_light(plan, actor_spot)}</span>
-        <input
-          type="range"
+        <Slider
+          class="slider"
           aria-label="Where the actor stands"
           aria-valuetext={words.actor_light(plan, actor_spot)}
           min="0"
           max={plan.readings.size - 1}
-          value={actor_spot}
-          on.input={state.move_actor(value)}
+          amount={actor_spot}
+          on.slide={state.move_actor(value)}
         />
       </label>
       if not plan.is_covered() {

@@ -1,3 +1,4 @@
+import random
 import test_tabs { css }
 import ../helpers {
   drag_knob, enter, knob, open_form_on_phone, open_phone, saved_tour, touch, verdict,
@@ -10,7 +11,7 @@ test "a swipe up from the circuit limit's track scrolls the form, and a drag sid
   tab = open_form_on_phone("Melville church")
   enter(tab, "Lamps owned", "6")
   enter(tab, "Stage width", "11")
-  tab.focus("Circuit limit")
+  tab.hover("Circuit limit slider")
   before = tab.bounding_box("Circuit limit").y
   touch(tab, "Circuit limit slider", 0.75, [(0.0, -150.0)])
   expect tab.bounding_box("Circuit limit").y < before - 100.0
@@ -25,26 +26,19 @@ test "a swipe up from the circuit limit's track scrolls the form, and a drag sid
 }
 
 // A finger may wobble to the side before it goes up or down, and then drift toward the middle.
-data Swipe {
-  percent_along: Int where 0 <= it <= 100,
-  wobble: Int where -12 <= it <= 12,
-  drift: Int where 0 <= it <= 120,
-  is_down: Bool,
-}
-
-test "a touch that scrolls changes no setting, from any slider's track or knob" (
-  setting: Setting,
-  swipe: Swipe,
-) {
+test "a touch that scrolls changes no setting, from any slider's track or knob" {
   set_time_limit(5m)
+  setting = each(Setting.all)
   tab = open_form_on_phone("Melville church")
   slider = "{setting.label} slider"
   before = (saved_tour(tab), tab.value(setting.label), tab.value(slider))
-  for along in [F64(swipe.percent_along) / 100.0, knob(tab, setting)] {
-    tab.focus(slider)
-    down = if swipe.is_down and tab.bounding_box(slider).y < 620.0 { 75.0 } else { -75.0 }
-    drift = F64(if along < 0.5 { swipe.drift } else { -swipe.drift })
-    touch(tab, slider, along, [(F64(swipe.wobble), 0.0), (0.0, down), (drift, down)])
+  var rng = random.new(Int(setting))
+  for along in [knob(tab, setting), 0.75, rng.float()] {
+    tab.hover(slider)
+    wobble = F64(rng.below(25) - 12)
+    down = if rng.below(2) == 0 and tab.bounding_box(slider).y < 620.0 { 75.0 } else { -75.0 }
+    drift = rng.float() * if along < 0.5 { 120.0 } else { -120.0 }
+    touch(tab, slider, along, [(wobble, 0.0), (0.0, down), (drift, down)])
     expect (saved_tour(tab), tab.value(setting.label), tab.value(slider)) == before
   }
 }
@@ -62,4 +56,23 @@ test "nor does it move the actor, from its slider or a picture" {
   tab.finger_move(target, 200.0, 10.0)
   tab.finger_up()
   expect tab.value("Where the actor stands") != "450"
+}
+
+test "a short slide counts when the finger lifts, and keys still work after a swipe" {
+  tab = open_form_on_phone("Melville church")
+  touch(tab, "Lamps owned slider", 4.6 / 24.0, [(6.0, 0.0)])
+  expect saved_tour(tab).company.lamps == 5
+  touch(tab, "Lamps owned slider", 0.75, [(0.0, -100.0)])
+  tab.press_in("Lamps owned slider", "right")
+  expect saved_tour(tab).company.lamps == 6
+}
+
+test "a tap on a picture moves the actor, and so does a mouse's press on its slider" {
+  tab = open_phone()
+  tab.finger_down(css("#graph svg"), 177.5, 100.0)
+  tab.finger_up()
+  expect tab.value("Where the actor stands") == "225"
+  tab.point_at("Where the actor stands", 1.0, 8.0)
+  tab.pointer_down()
+  expect tab.value("Where the actor stands") == "0"
 }
