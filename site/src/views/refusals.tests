@@ -1,5 +1,8 @@
-import test_tabs { BrowserTab, css, open_tab, wait }
-import ../helpers { choose, open_form_on_phone, open_yeoville_at, saved_tour, verdict }
+import test_tabs { BrowserTab, css, open_tab, role, wait }
+import ../helpers {
+  add_places, choose, enter, open_form_on_phone, open_yeoville_at, saved_tour, verdict,
+}
+import ../rules/setting { Setting }
 
 with test_tabs
 
@@ -43,4 +46,81 @@ test "a listed place gets a notice too, and a number that's every hall's names n
   choose(tab, "Yeoville school")
   expect notices(tab).has("“99” wasn’t used for Brightness. It’s still 5,000 lm.")
   expect tab.value("Place 1") == "3.00" and tab.value("Brightness") == "5000"
+}
+
+test "every setting's notice gives its field, its hall if it has one, and what still counts" {
+  set_time_limit(5m)
+  tab = open_tab("/")
+  in_hall = " in Yeoville school"
+  fields: List<(Str, Str, Str)> = [
+    ("Stage width", in_hall, "9.00 m"),
+    ("Stand height", in_hall, "3.30 m"),
+    ("Distance to the stage", in_hall, "4.00 m"),
+    ("Circuit limit", in_hall, "16 A"),
+    ("Stage height", in_hall, "0.50 m"),
+    ("Front edge to actors", in_hall, "1.20 m"),
+    ("Actors to back wall", in_hall, "2.50 m"),
+    ("Lamps owned", "", "4"),
+    ("Stands owned", "", "4"),
+    ("Lamps per stand", "", "4"),
+    ("Beam angle", "", "30°"),
+    ("Brightness", "", "5,000 lm"),
+    ("Power per lamp", "", "500 W"),
+    ("Face height", "", "1.50 m"),
+    ("Light a face needs", "", "150 lux"),
+  ]
+
+  expect fields.size == Setting.all.size
+  for (label, hall, kept) in fields {
+    tab.type(label, "-1")
+    choose(tab, "Melville church")
+    expect notices(tab) == ["“-1” wasn’t used for {label}{hall}. It’s still {kept}."]
+    tab.click("Dismiss")
+    choose(tab, "Yeoville school")
+  }
+}
+
+type Leaving =
+  | open_another
+  | add_a_hall
+  | remove_the_hall
+  | hide_the_form
+  | scroll_away
+  | remove_a_place
+  | go_to_next_field
+
+fn leave(tab: BrowserTab, way: Leaving) {
+  match way {
+    :open_another => choose(tab, "Orlando community center")
+    :add_a_hall => {
+      tab.click("Add a hall")
+      enter(tab, "Name", "Alex library")
+    }
+    :remove_the_hall => tab.click("Remove this hall")
+    :hide_the_form => tab.click("Hide measurements")
+    :scroll_away => {
+      tab.scroll_by(css(".groups"), 0.0, 2000.0)
+      tab.click(css(".answer h2"))
+    }
+    :remove_a_place => tab.click("Remove place 2")
+    :go_to_next_field => tab.press("tab")
+  }
+}
+
+// Whether the form quotes it, in the part that's scrolled into sight.
+fn is_quoted_in_form(tab: BrowserTab, typed: Str) -> Bool {
+  if not tab.texts(role(:alert)).any(text => text.contains(typed)) { return false }
+  (message, form) = (tab.bounding_box(role(:alert)), tab.bounding_box(css(".groups")))
+  form.y <= message.y and message.y + message.height <= form.y + form.height + 1.0
+}
+
+test "however a refused number's field is left, the refusal is in sight" {
+  set_time_limit(5m)
+  (field, way) = (each("Circuit limit", "Place 1"), each(Leaving.all))
+  tab = open_form_on_phone("Yeoville school")
+  add_places(tab, ["3", "6"])
+  tab.type(field, "77.5")
+  leave(tab, way)
+  expect notices(tab).any(text => text.contains("“77.5” wasn’t used for {field} in Yeoville"))
+    or (way is :remove_a_place | :go_to_next_field and is_quoted_in_form(tab, "“77.5”"))
 }
