@@ -17,6 +17,10 @@ Chromium. Stet needs Node 22.15 or later.
   same hall. The first three halls are made up.
 - A touch that scrolls changes no measurement, and doesn't move the actor. A finger sets a slider
   once it has gone sideways.
+- A number that's refused is explained in the form. If its field or that message goes out of sight,
+  as when another hall is opened or the form is hidden or scrolled, a notice stays for 15 seconds.
+  It gives the field, its hall if it has one, what was typed and the number that still counts. A
+  "New place" that was typed and never added gets one too.
 - If stands may only go in the aisles or along the walls, list up to six "Places for stands". A place
   is a whole centimeter on the sheet's tape, from −5.00 m to 29.00 m, where minus is left of the
   stage's left end. A repeat, a seventh, one out of range or one that isn't a number is refused with

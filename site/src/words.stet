@@ -4,6 +4,7 @@ import ./rules/placed
 import ./rules/plan { Plan }
 import ./rules/scene { Scene }
 import ./rules/search
+import ./rules/setting { Setting }
 import ./rules/setup { Setup }
 import ./rules/solo
 import ./rules/space
@@ -21,6 +22,12 @@ pub fn place(setup: Setup, x: F64) -> Text { tape(space.on_tape(setup, x)) }
 
 pub fn between(least: F64, most: F64) -> Text {
   if length(least) == length(most) { length(least) } else { "{decimal(least)}–{length(most)}" }
+}
+
+pub fn amount(setting: Setting, value: Int) -> Text {
+  if setting.is_length() { return tape(value) }
+  space_before = if setting.unit is "" | "°" { "" } else { " " }
+  "{value.with_commas()}{space_before}{setting.unit}"
 }
 
 // This rounds down, so that a face that's just too dim never seems to have enough.

@@ -73,6 +73,11 @@ pub fn Setting.set(self, edit setup: Setup, wanted: Int) {
   claim @get(setup) == wanted.clamp(@least, @most)
   claim every other: Setting { other == self or other.get(setup) == other.get(old setup) }
   claim setup.hall.places == old setup.hall.places
+  claim if @belongs_to_hall() {
+    setup.company == old setup.company
+  } else {
+    setup.hall == old setup.hall
+  }
 
   // A Setup can hold whatever a slider reaches.
   claim never panics
@@ -95,6 +100,12 @@ pub fn Setting.set(self, edit setup: Setup, wanted: Int) {
     :face_height => setup.company.face_height = value
     :lux_needed => setup.company.lux_needed = value
   }
+}
+
+// The others are the same in every hall.
+pub fn Setting.belongs_to_hall(self) -> Bool {
+  self is :stage_width | :stand_height | :distance | :amps | :stage_height | :actors_depth
+    | :wall_gap
 }
 
 pub fn Setting.is_length(self) -> Bool { @unit == "m" }

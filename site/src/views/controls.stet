@@ -4,6 +4,7 @@ import ../rules/setting { Setting }
 import ../state
 import ../words
 import ./places { PlaceList }
+import ./refusals
 import ./slider { Slider }
 
 pub view Controls() {
@@ -15,7 +16,8 @@ pub view Controls() {
       <Icon name={if @is_open { icons.chevron_down } else { icons.sliders_horizontal }}/>
       if @is_open { "Hide measurements" } else { "Change measurements" }
     </button>
-    <div class="groups" key={state.tour.current}>
+    // The form starts over for each hall, also one that moves up into a removed one's position.
+    <div class="groups" key={(state.tour.current, state.tour.venues.size)}>
       <Group title="This hall" settings={[:stage_width, :stand_height, :distance, :amps]}/>
       <SoloSwitch/>
       <section aria-label="Places for stands">
@@ -64,18 +66,23 @@ view Group(title: Str, settings: List<Setting>) {
 view Field(setting: Setting, amount: Int) {
   var refused: Text? = none
 
-  task forget_refusal {
+  fn forget_refusal() {
+    if @refused.take() is not none { refusals.forget(setting.name) }
+  }
+
+  task follow_amount {
     restart on amount
 
-    @refused = none
+    forget_refusal()
   }
 
   fn enter(typed: Str) {
     if setting.read(typed) is some(number) {
-      @refused = none
+      forget_refusal()
       state.set(setting, number)
     } else {
       @refused = typed.trim()
+      refusals.watch(setting.name, "#refused-{setting.name}", notice(setting, typed))
     }
   }
 
@@ -103,9 +110,15 @@ view Field(setting: Setting, amount: Int) {
       on.slide={state.set(setting, value)}
     />
     if @refused is some(typed) {
-      <p role="alert">{complaint(setting, typed)}</p>
+      <p id="refused-{setting.name}" role="alert">{complaint(setting, typed)}</p>
     }
   </div>
+}
+
+fn notice(setting: Setting, typed: Str) -> Text {
+  hall = if setting.belongs_to_hall() { " in {state.tour.venue().name}" } else { "" }
+  kept = words.amount(setting, setting.get(state.setup))
+  refusals.notice(typed, "{setting.label}{hall}", kept)
 }
 
 fn complaint(setting: Setting, typed: Str) -> Text {

@@ -5,6 +5,7 @@ import ../rules/setup { Place, leftmost_place, most_places, rightmost_place }
 import ../rules/space
 import ../state
 import ../words
+import ./refusals
 
 pub view PlaceList(listed: List<Place>) {
   var typed = ""
@@ -19,20 +20,32 @@ pub view PlaceList(listed: List<Place>) {
   fn add() {
     state.add_place(places.read(@typed)) catch refusal {
       @complaint = explain(refusal, @typed)
+      refusals.watch("new-place", "#refused-place", notice(@typed, "New place", none))
       return
     }
 
+    refusals.forget("new-place")
     @typed = ""
   }
 
-  fn change(place: Place, text: Str) {
+  // Leaving this field doesn't add its place.
+  fn leave_new_place() {
+    if @typed.is_blank() { return }
+    refusals.watch("new-place", "#new-place.filled", notice(@typed, "New place", none))
+  }
+
+  fn change(number: Int, place: Place, text: Str) {
     @complaint = none
+    refusals.forget("place-{number}")
     state.change_place(place, places.read(text)) catch refusal {
       @complaint = explain(refusal, text)
+      kept = if listed.has(place) { some(words.tape(place)) } else { none }
+      refusals.watch("place-{number}", "#refused-place", notice(text, "Place {number}", kept))
     }
   }
 
-  fn remove(place: Place) {
+  fn remove(number: Int, place: Place) {
+    refusals.forget("place-{number}")
     state.remove_place(place)
     Window.focus("add-place")
   }
@@ -45,17 +58,25 @@ pub view PlaceList(listed: List<Place>) {
     <Row
       number={index + 1}
       place={place}
-      on.enter={change(value.place, value.text)}
-      on.remove={remove(place)}
+      on.enter={change(index + 1, value.place, value.text)}
+      on.remove={remove(index + 1, place)}
     />
   }
   <form class="place" on.submit={add()}>
     <label for="new-place">"New place"</label>
-    <input id="new-place" autocomplete="off" maxlength="12" value={edit @typed}/>
+    <input
+      id="new-place"
+      autocomplete="off"
+      maxlength="12"
+      class.filled={not @typed.is_blank()}
+      value={edit @typed}
+      on.input={refusals.forget("new-place")}
+      on.change={leave_new_place()}
+    />
     <span class="unit">"m"</span>
     <button id="add-place" class="icon" aria-label="Add place"><Icon name={icons.plus}/></button>
   </form>
-  if @complaint is some(text) { <p role="alert">{text}</p> }
+  if @complaint is some(text) { <p id="refused-place" role="alert">{text}</p> }
 }
 
 // What's being typed over a place. Another tab may move a different one into its row meanwhile.
@@ -81,6 +102,10 @@ view Row(number: Int, place: Place, on.enter: Draft, on.remove) {
       <Icon name={icons.x}/>
     </button>
   </div>
+}
+
+fn notice(typed: Str, label: Str, kept: Str?) -> Text {
+  refusals.notice(typed, "{label} in {state.tour.venue().name}", kept)
 }
 
 fn explain(refusal: Refusal, typed: Str) -> Text {

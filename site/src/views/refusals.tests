@@ -102,7 +102,7 @@ fn leave(tab: BrowserTab, way: Leaving) {
       tab.scroll_by(css(".groups"), 0.0, 2000.0)
       tab.click(css(".answer h2"))
     }
-    :remove_a_place => tab.click("Remove place 2")
+    :remove_a_place => tab.press_in("Remove place 2", "enter")
     :go_to_next_field => tab.press("tab")
   }
 }
@@ -123,4 +123,28 @@ test "however a refused number's field is left, the refusal is in sight" {
   leave(tab, way)
   expect notices(tab).any(text => text.contains("“77.5” wasn’t used for {field} in Yeoville"))
     or (way is :remove_a_place | :go_to_next_field and is_quoted_in_form(tab, "“77.5”"))
+}
+
+test "a refusal that stays in sight gets no notice, and nor does one that has been put right" {
+  tab = open_yeoville_at(["3"])
+  (field, wrong) = each(("Circuit limit", "7.5"), ("Place 1", "40"), ("New place", "40"))
+  enter(tab, field, wrong)
+  expect is_quoted_in_form(tab, wrong) and notices(tab).is_empty()
+  enter(tab, field, "7")
+  choose(tab, "Melville church")
+  expect notices(tab).is_empty()
+}
+
+test "a new place that was typed and never added gets a notice" {
+  tab = open_tab("/")
+  tab.type("New place", "7")
+  choose(tab, "Melville church")
+  expect notices(tab) == ["“7” wasn’t used for New place in Yeoville school."]
+}
+
+test "a place that's removed isn't said to count still" {
+  tab = open_yeoville_at(["3"])
+  tab.type("Place 1", "40")
+  tab.click("Remove place 1")
+  expect notices(tab).is_empty() and saved_tour(tab).venue().hall.places.is_empty()
 }
