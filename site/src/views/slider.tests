@@ -76,3 +76,17 @@ test "a tap on a picture moves the actor, and so does a mouse's press on its sli
   tab.pointer_down()
   expect tab.value("Where the actor stands") == "0"
 }
+
+test "a slider replaces what was typed in its field, for good" {
+  tab = open_form_on_phone("Orlando community center")
+  tab.type("Distance to the stage", "3")
+  drag_knob(tab, :distance, 400)
+  expect tab.value("Distance to the stage") == "4.0"
+  ending = each("Hide measurements", "Print", "reload")
+  if ending == "reload" { tab.reload() } else { tab.focus(ending) }
+  if ending == "Hide measurements" { tab.tap(ending) }
+  expect saved_tour(tab).setup().hall.distance == 400
+  expect verdict(tab)
+    == ["4 lamps cover the stage", "Every face on the actors’ line gets at least 222 lux."]
+  expect tab.has_text(css(".sheet"), "Set the stands 4.00 m from the stage")
+}
