@@ -1,5 +1,5 @@
 import random
-import test_tabs { css }
+import test_tabs { css, role }
 import ../helpers {
   drag_knob, enter, knob, open_form_on_phone, open_phone, saved_tour, touch, verdict,
 }
@@ -89,4 +89,44 @@ test "a slider replaces what was typed in its field, for good" {
   expect verdict(tab)
     == ["4 lamps cover the stage", "Every face on the actors’ line gets at least 222 lux."]
   expect tab.has_text(css(".sheet"), "Set the stands 4.00 m from the stage")
+}
+
+test "whichever came last counts, of any typing and any slide" {
+  set_time_limit(5m)
+  setting = each(Setting.all)
+  tab = open_form_on_phone("Melville church")
+  start = setting.get(saved_tour(tab).setup())
+  for typed in [setting.write(setting.least), "lots"] {
+    tab.type(setting.label, typed)
+    touch(tab, "{setting.label} slider", knob(tab, setting), [(20.0, 0.0)])
+    slid = setting.get(saved_tour(tab).setup())
+    expect slid > start and tab.value(setting.label) == setting.write(slid)
+    tab.press("tab")
+    expect setting.get(saved_tour(tab).setup()) == slid and tab.count(role(:alert)) == 0
+  }
+
+  // This is what the field held when it got the focus, so the browser sees no change in it.
+  first = tab.value(setting.label)
+  tab.focus(setting.label)
+  touch(tab, "{setting.label} slider", knob(tab, setting), [(-20.0, 0.0)])
+  expect tab.value(setting.label) != first
+  tab.type(setting.label, first)
+  tab.press("tab")
+  expect setting.write(setting.get(saved_tour(tab).setup())) == first
+}
+
+test "dragging the lamp replaces what was typed too, but scrolling doesn't" {
+  tab = open_form_on_phone("Yeoville school")
+  tab.type("Distance to the stage", "3")
+  touch(tab, "Distance to the stage slider", 0.75, [(0.0, -30.0)])
+  expect tab.value("Distance to the stage") == "3"
+
+  tab.scroll_by(css(".answer h2"), 0.0, tab.bounding_box("Move the lamps").y - 200.0)
+  tab.finger_down("Move the lamps", 15.0, 15.0)
+  tab.finger_move("Move the lamps", -15.0, 15.0)
+  tab.finger_up()
+  dragged = saved_tour(tab).setup().hall.distance
+  expect dragged > 400 and tab.value("Distance to the stage") == Setting.distance.write(dragged)
+  tab.tap("Hide measurements")
+  expect saved_tour(tab).setup().hall.distance == dragged
 }
