@@ -16,7 +16,7 @@ Chromium. Stet needs Node 22.15 or later.
   belongs to the hall whose tab is open. It's all saved in the browser, and every window shows the
   same hall. The first three halls are made up.
 - A touch that scrolls changes no measurement, and doesn't move the actor. A finger sets a slider
-  once it has gone sideways.
+  once it has gone sideways. Moving a slider replaces whatever is typed in its field.
 - A number that's refused is explained in the form. If its field or that message goes out of sight,
   as when another hall is opened or the form is hidden or scrolled, a notice stays for 15 seconds.
   It gives the field, its hall if it has one, what was typed and the number that still counts. A

@@ -64,21 +64,27 @@ view Group(title: Str, settings: List<Setting>) {
 // A typed number counts once it's entered, so that "25" is never taken for "2" on the way. One
 // that's refused is put back, so the field always shows what the plan uses.
 view Field(setting: Setting, amount: Int) {
+  // What has been typed, and not yet entered.
+  var draft: Text? = none
   var refused: Text? = none
 
-  fn forget_refusal() {
+  // A newer number replaces all that was typed. A finger on the slider leaves the focus in the
+  // field, which would otherwise keep its text and enter it later.
+  fn forget_typing() {
+    @draft = none
     if @refused.take() is not none { refusals.forget(setting.name) }
   }
 
   task follow_amount {
     restart on amount
 
-    forget_refusal()
+    forget_typing()
   }
 
-  fn enter(typed: Str) {
+  fn enter() {
+    typed = @draft.take() else return
     if setting.read(typed) is some(number) {
-      forget_refusal()
+      forget_typing()
       state.set(setting, number)
     } else {
       @refused = typed.trim()
@@ -94,8 +100,10 @@ view Field(setting: Setting, amount: Int) {
         inputmode={if setting.is_length() { "decimal" } else { "numeric" }}
         autocomplete="off"
         maxlength="12"
-        value={setting.write(amount)}
-        on.change={enter(value)}
+        value={@draft else setting.write(amount)}
+        on.input={@draft = value}
+        on.change={enter()}
+        on.blur={enter()}
       />
       <span class="unit">{setting.unit}</span>
     </span>
