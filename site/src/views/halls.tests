@@ -1,5 +1,5 @@
 import json
-import test_tabs { BrowserTab, css, open_blank_tab, open_tab, role }
+import test_tabs { BoundingBox, BrowserTab, css, open_blank_tab, open_tab, role }
 import ../helpers { choose, enter, saved_tour, verdict }
 import ../rules/setup { Hall }
 import ../rules/tour { Venue }
@@ -256,10 +256,15 @@ test "the calculator still works when the browser can't save" {
   expect verdict(tab)[0] == "1 lamp covers the stage"
 }
 
-fn shows_open_hall(tab: BrowserTab) -> Bool {
-  row = tab.bounding_box(css(".hall-tabs"))
-  label = tab.bounding_box(css("[aria-selected='true'] .hall"))
+fn is_inside(row: BoundingBox, label: BoundingBox) -> Bool {
   row.x - 1.0 <= label.x and label.x + label.width <= row.x + row.width + 1.0
+}
+
+fn shows_open_hall(tab: BrowserTab) -> Bool {
+  is_inside(
+    tab.bounding_box(css(".hall-tabs")),
+    tab.bounding_box(css("[aria-selected='true'] .hall")),
+  )
 }
 
 test "a phone shows which hall is open after a reload" {
@@ -299,4 +304,45 @@ test "changing a measurement doesn't scroll the page back to the tabs" {
   before = tab.bounding_box(css(".hall-tabs")).y
   tab.press("up")
   expect before < 0.0 and tab.bounding_box(css(".hall-tabs")).y < 0.0
+}
+
+const earlier = "Show earlier halls"
+const later = "Show later halls"
+
+// The positions of the halls whose whole names are in sight.
+fn halls_in_sight(tab: BrowserTab) -> List<Int> {
+  (row, labels) = (tab.bounding_box(css(".hall-tabs")), tab.bounding_boxes(css(".hall")))
+  List.filled_by(labels.size, index => Int(index)).filter(index => is_inside(row, labels[index]))
+}
+
+// A test's click would scroll to a hidden tab, as a person's can't.
+fn open_by_clicks(tab: BrowserTab, index: Int) {
+  for _ in 0..50 {
+    seen = halls_in_sight(tab)
+    if seen.has(index) { break }
+    tab.click(if index < seen[0] { earlier } else { later })
+  }
+
+  expect halls_in_sight(tab).has(index)
+  tab.click(css("#hall-{index}"))
+  expect saved_tour(tab).current == index and shows_open_hall(tab)
+}
+
+test "with six halls on a laptop, clicks alone open the first and the last" {
+  set_time_limit(5m)
+  tab = open_tab("/")
+  tab.resize(1366, 768)
+  expect not tab.is_visible(earlier) and not tab.is_visible(later)
+  for name in ["Alexandra hall", "Diepkloof library", "Hillbrow theater"] {
+    tab.click("Add a hall")
+    enter(tab, "Name", name)
+    expect shows_open_hall(tab)
+  }
+
+  for _ in 0..2 {
+    expect halls_in_sight(tab).size < 6 and tab.is_visible(earlier)
+    open_by_clicks(tab, 0)
+    open_by_clicks(tab, 5)
+    tab.reload()
+  }
 }
