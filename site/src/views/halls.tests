@@ -346,3 +346,27 @@ test "with six halls on a laptop, clicks alone open the first and the last" {
     tab.reload()
   }
 }
+
+test "every hall comes into sight by taps, and the arrows count those that aren't" {
+  set_time_limit(5m)
+  (count, width) = each((50, 1366), (50, 390), (7, 700), (3, 320))
+  halls = List.filled_by(count, week => "Hall {week}{" wide".repeat(week * 5 % 7)}")
+  tab = open_small_halls(halls)
+  tab.resize(width, 768)
+  for arrow in [later, earlier] {
+    var seen = Set<Int>()
+    for _ in 0..count {
+      now = halls_in_sight(tab)
+      for index in now { seen.add(index) }
+      expect tab.texts(css(".more")) == ["{now[0]}", "{count - now[0] - now.size}"]
+      if tab.attribute(arrow, "aria-disabled") == "true" { break }
+      tab.tap(arrow)
+    }
+
+    expect seen.size == count
+  }
+
+  for index in [count / 2 - 1, count - 1, 0] { open_by_clicks(tab, index) }
+  expect tab.bounding_box(css(".answer h2")).y < 200.0
+    and not tab.overflows_horizontally(css("html"))
+}
