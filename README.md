@@ -15,6 +15,8 @@ Chromium. Stet needs Node 22.15 or later.
 - Type or slide the measurements. The lamps and the cast are the same in every hall, and the rest
   belongs to the hall whose tab is open. It's all saved in the browser, and every window shows the
   same hall. The first three halls are made up.
+- When the halls' tabs don't all fit, an arrow at each end of the row counts the halls beyond it,
+  and brings the next ones into sight. The open hall's name is shown when it's opened or added.
 - A touch that scrolls changes no measurement, and doesn't move the actor. A finger sets a slider
   once it has gone sideways. Moving a slider replaces whatever is typed in its field.
 - A number that's refused is explained in the form. If its field or that message goes out of sight,
@@ -250,5 +252,6 @@ The page uses Stet's look, icons, tabs, dialog, toasts, tooltips and data table.
 extra/zoomable, since a drag in a picture moves the actor or the lamp, and each picture already fits
 the whole hall. It leaves out extra/undo, since only removing a hall and taking an offered change
 lose much, and their toasts have Undo. The places are a few rows of the form, and not
-extra/data_table or the combobox's chips, since each is a number to edit in place. The form on a
+extra/data_table or the combobox's chips, since each is a number to edit in place. Hidden halls are
+reached by arrows and not a menu, since a menu of 50 would have to be scrolled too. The form on a
 phone isn't a dialog's sheet, since that's modal and the pictures have to scroll behind it.

@@ -96,6 +96,8 @@ figure footer { margin-top: auto; padding: 0.5rem 0.85rem 0.7rem }
 
 @media screen and (max-width: 800px) {
   .page { padding: 0 0.9rem 5rem }
+  .masthead { gap: 0.1rem 0 }
+  .masthead h1 { min-width: 0 }
   .desk { display: block }
   .toasts { --toasts-inset: auto 1rem 4.5rem auto }
   .page:has(.controls.open) { padding-bottom: 50dvh }
