@@ -1,5 +1,5 @@
 import test_tabs { BrowserTab, css, open_blank_tab, open_tab, role }
-import ../helpers { add_places, choose, enter, open_yeoville_at, saved_tour, verdict }
+import ../helpers { add_places, choose, enter, lines, open_yeoville_at, saved_tour, verdict }
 import ../read_back { expect_dark_as_rigged }
 
 with test_tabs
@@ -203,4 +203,39 @@ test "more stands are named if the places take them, and the places are blamed l
   tab = open_yeoville_at(["−2.5", "11.5"])
   enter(tab, "Stands owned", "1")
   expect verdict(tab)[1].ends_with(". Your lamps would cover it on 2 stands. {anywhere}")
+}
+
+fn open_sample(name: Str, typed: [(Str, Str)], places: [Str]) -> BrowserTab {
+  tab = open_tab("/")
+  choose(tab, name)
+  for (label, text) in typed { enter(tab, label, text) }
+  add_places(tab, places)
+  tab
+}
+
+test "one lamp that only just covers the stage counts" {
+  tab = open_sample("Melville church", [("Stage width", "2.1"), ("Lamps owned", "1")], ["1.05"])
+  enter(tab, "Brightness", "2300")
+  expect verdict(tab)
+    == ["1 lamp covers the stage", "Every face on the actors’ line gets at least 150 lux."]
+  expect column(tab, 3) == ["1.05 m"] and column(tab, 6) == ["straight ahead"]
+  enter(tab, "Brightness", "2200")
+  expect verdict(tab)[0] == "0.08 m of the stage stays dark" and lines(tab).size == 1
+}
+
+test "so do two that give a face just the light that it needs" {
+  typed: List<(Str, Str)> = [
+    ("Stage width", "5"), ("Lamps owned", "2"), ("Light a face needs", "262"),
+  ]
+  tab = open_sample("Orlando community center", typed, ["2.5"])
+  expect verdict(tab)
+    == ["2 lamps cover the stage", "Every face on the actors’ line gets at least 262 lux."]
+  expect_covered(tab)
+}
+
+test "so do three from the stage's two ends" {
+  typed: List<(Str, Str)> = [("Stage width", "7.2"), ("Lamps owned", "3"), ("Brightness", "3700")]
+  tab = open_sample("Yeoville school", typed, ["0", "7.2"])
+  expect verdict(tab)[0] == "3 lamps cover the stage"
+  expect_covered(tab)
 }
