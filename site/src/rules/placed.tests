@@ -198,3 +198,59 @@ test "two lamps nearly always cover where a full scan does, and always with a qu
 
   expect missed <= 10
 }
+
+// The same hall, where a face needs all the light that these lamps give the dimmest one. They're
+// made as bright as they can be, so that a whole lux is a small step.
+fn just_covered_by(setup: Setup, lamps: [Lamp]) -> Setup? {
+  var tight = setup
+  tight.company.lumens =
+    (1200.0 * F64(setup.company.lumens) / least_lux(setup, lamps)).to_int_clamped(100, 30_000)
+  needed = least_lux(tight, lamps).floor().to_int_clamped()
+  if not 10 <= needed <= 1500 { return none }
+  tight.company.lux_needed = needed
+  tight
+}
+
+fn least_lux(setup: Setup, lamps: [Lamp]) -> F64 {
+  beam = light.Beam.of(setup.company)
+  var least = F64.infinity()
+  for spot in 0..setup.hall.stage_width {
+    least = min(least, search.reading_at(setup, beam, lamps, spot).lux)
+  }
+
+  least
+}
+
+test "a covered plan's own least light, as the need, keeps the stage covered" (
+  aisled: Aisled,
+  has_places: Bool,
+) {
+  set_time_limit(5m)
+  var setup = if has_places { aisled.setup() } else { aisled.likely.setup() }
+  (setup.company.lumens, setup.company.lux_needed) = (10_000, 10)
+
+  // The plan may change, and then it's held to the new one's light.
+  for _ in 0..3 {
+    layout = search.covering_layout(setup) else return
+    setup = just_covered_by(setup, layout.lamps) else return
+    expect plan.has_enough_lamps(setup)
+  }
+}
+
+test "equal shares from any deal count, however narrowly they cover" (aisled: Aisled) {
+  set_time_limit(5m)
+  var setup = aisled.setup()
+
+  // With these, few lamps often cover, and the center is a place where equal shares do best.
+  setup.company.beam_angle *= 2
+  setup.hall.stage_width -= setup.hall.stage_width % 2
+  for places in [setup.hall.places, [setup.hall.stage_width / 2]] {
+    for count in 1..=setup.company.lamps {
+      hall = setup.at_places(places)
+      for guess in guesses(hall, count, :spread) {
+        tight = just_covered_by(hall, guess.deal.hang(hall, guess.aims)) else continue
+        expect covering_lamps(tight, count) is not none
+      }
+    }
+  }
+}
