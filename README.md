@@ -10,6 +10,14 @@ the result from the audience, from above and from the side, and graphs the light
 It has no server. It's written in Stet, whose pages are experimental, and it has only been tried in
 Chromium. Stet needs Node 22.15 or later.
 
+## Open question
+
+**Should a rig count as covering if only "Light the middle" comes across it?** It doesn't. That choice
+aims the lamps for the very brightness and need that were entered, and now and then those aims
+happen to light the ends too. Counting them would let brighter lamps, or a plan's own least light as
+the need, turn a covered stage dark, and the two choices would disagree. It happens in about 1 of 75
+generated halls with places when they're set a lux short of covered, and 1 of 170 at 2% short.
+
 ## Using it
 
 - Type or slide the measurements. The lamps and the cast are the same in every hall, and the rest
@@ -86,6 +94,8 @@ Chromium. Stet needs Node 22.15 or later.
 - For each deal it tries equal shares, and a walk from each end of the stage, in which each lamp in
   turn is aimed as far along as still lights the first dark spot. Up to 5 lamps also try crossing to
   the far side. It keeps the aims that light the dimmest face best.
+- **Each of those rigs counts if it covers, however narrowly.** With Solo lamp off, a covered plan's
+  own least light can be typed as the need, and the stage stays covered.
 - **That's the limit, so a cleverer rig may cover where the page finds none.** Against a scan of two
   lamps' places and of 41 aims for each, it covers at least 9 halls in 10 with 2% more light, and
   all 100 that are tested with a quarter more. In about 1 of 1,000 generated covered plans, a lamp
@@ -173,6 +183,9 @@ REVIEWS.md has more such cases.
 - **The search always ends without a fault,** whether it's for a covering plan, the least dark, or
   the lamps or stands that covering takes. It may be slow, and the browser could still run out of
   memory or stack.
+- **With places, a deal is only given up if none of the rigs that are tried for it covers.** When to
+  stop trying, and which choices of places are too far off to try, are only tested. So is that a
+  plan's own least light keeps it covered.
 - **"Covering it takes N lamps" is enough.** The page covers the stage just when N lamps are owned
   and the circuit carries them, under either choice. N doesn't depend on the lamps owned, their
   watts or the circuit.

@@ -10,14 +10,8 @@ pub type Spot = Int where 0 <= it <= 2400
 
 // The plane that holds the row of lamps and the faces, which are `reach` apart. It knows nothing of
 // the lamps' brightness. A face on a beam's axis gets `strength` over the cube of the throw, and
-// `edge` is the tangent of `half_angle`.
-pub data Plane {
-  width: Spot where it >= 100,
-  reach: F64,
-  half_angle: F64,
-  edge: F64,
-  strength: F64,
-}
+// `edge` is the tangent of the beam's half angle.
+pub data Plane { width: Spot where it >= 100, reach: F64, beam: Beam, edge: F64, strength: F64 }
 
 pub fn Plane.of(setup: Setup) -> Plane {
   beam = Beam.of(setup.company)
@@ -25,7 +19,7 @@ pub fn Plane.of(setup: Setup) -> Plane {
   Plane {
     width: setup.hall.stage_width,
     reach: space.reach(setup) * 100.0,
-    half_angle: beam.half_angle,
+    beam,
     edge: beam.half_angle.tan(),
     strength: if light.are_faces_hidden(setup) { 0.0 } else { beam.peak * run * 10_000.0 },
   }
@@ -74,7 +68,7 @@ const ln_2 = 2.0.ln()
 
 // How much of that a ray inside the beam gets, if it's `angle` to the right.
 fn Plane.fade(self, lamp: Aimed, angle: F64) -> F64 {
-  off_axis = (angle - lamp.angle) / @half_angle
+  off_axis = (angle - lamp.angle) / @beam.half_angle
   (-ln_2 * off_axis * off_axis).exp()
 }
 
@@ -170,7 +164,7 @@ pub fn Plane.walk_right(self, places: [F64], level: F64, margin: Spot) -> List<A
     }
 
     spare = at_best / lacking
-    turn = if spare >= 2.0 { @edge } else { (@half_angle * spare.log2().sqrt()).tan() }
+    turn = if spare >= 2.0 { @edge } else { (@beam.half_angle * spare.log2().sqrt()).tan() }
     for place in places[lamps.size..taken] {
       aim = min(max(@turned(place, x, turn).floor(), F64(spot)), F64(end))
       lamps.push(@point(place, aim))
@@ -272,7 +266,7 @@ pub fn Plane.mean_throw(self, places: [Place]) -> F64 {
 // A beam has only so much light to spread along the line, and more of it is lost on a longer throw.
 // The throws are only sampled, so it's given some slack.
 pub fn Plane.ceiling(self, places: [Place], count: Int) -> F64 {
-  along_line = mean_fade * 2.0 * @half_angle * @strength / (@reach * @mean_throw(places))
+  along_line = mean_fade * 2.0 * @beam.half_angle * @strength / (@reach * @mean_throw(places))
   var level = 1.05 * along_line / F64(@width)
   for x in [0.5, F64(@width) / 2.0, F64(@width) - 0.5] {
     level = min(level, 1.05 * @on_axis(F64(nearest(places, x)), x))

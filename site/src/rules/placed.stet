@@ -2,7 +2,7 @@
 // stands never depends on the hall's other places, so adding one can only add to it.
 import ./aiming { Aimed, Lit, Plane, Spot }
 import ./dealing
-import ./light { Lamp }
+import ./light { Beam, Lamp }
 import ./plan { Shortage }
 import ./rig { Deal }
 import ./search
@@ -90,6 +90,7 @@ fn cover_from_any(
   count: LampCount,
 ) -> List<Lamp>? {
   require rows.all(row => 1 <= row.size <= count)
+  proved require identical(plane.beam, Beam.of(setup.company))
   claim if result is some(lamps) {
     any row in rows {
       cover_from(setup, plane, row, count) is some(found) and identical(found, lamps)
@@ -110,11 +111,9 @@ fn cover_from_any(
   none
 }
 
-// Each halves the doubt about the best level, which ends at a 4,096th of the ceiling.
-const halvings = 12
-
 fn cover_from(setup: Setup, plane: Plane, row: [Place], count: LampCount) -> List<Lamp>? {
   require 1 <= row.size <= count
+  proved require identical(plane.beam, Beam.of(setup.company))
   claim if result is some(lamps)
       and dealing.is_row(setup.hall.places, row)
       and row.size <= setup.company.stands {
@@ -122,90 +121,106 @@ fn cover_from(setup: Setup, plane: Plane, row: [Place], count: LampCount) -> Lis
   }
 
   spec top = plane.ceiling(row, count)
+  claim deals(setup, row, count) returns _
   claim if result is some(lamps) {
     any deal in deals(setup, row, count) {
-      may_cover(setup, plane, deal, top) returns _
-        and may_cover(setup, plane, deal, top)
-        and brightest(setup, plane, deal, 0.0, top, halvings) is some(found)
-        and identical(found, lamps)
+      cover_by(setup, plane, deal, top) is some(found) and identical(found, lamps)
     }
   }
 
   claim if result is none {
     every deal in deals(setup, row, count) {
-      (may_cover(setup, plane, deal, top) returns _ and not may_cover(setup, plane, deal, top))
-        or (brightest(setup, plane, deal, 0.0, top, halvings) returns _
-          and brightest(setup, plane, deal, 0.0, top, halvings) is none)
+      cover_by(setup, plane, deal, top) returns _ and cover_by(setup, plane, deal, top) is none
     }
   }
 
   ceiling = plane.ceiling(row, count)
   for deal in deals(setup, row, count) {
-    if not may_cover(setup, plane, deal, ceiling) { continue }
-    if brightest(setup, plane, deal, 0.0, ceiling, halvings) is some(lamps) { return lamps }
+    if cover_by(setup, plane, deal, ceiling) is some(lamps) { return lamps }
   }
 
   none
 }
 
-// These are parts of the ceiling.
-const rungs = [0.7, 0.6, 0.5, 0.4, 0.3, 0.2, 0.1, 0.03, 0.001]
-
-// A deal that can't even reach a level that's too low is hopeless. Most fail at the first try.
-fn may_cover(setup: Setup, plane: Plane, deal: Deal, ceiling: F64) -> Bool {
+fn cover_by(setup: Setup, plane: Plane, deal: Deal, ceiling: F64) -> List<Lamp>? {
   require deal.loads.size == deal.row.size
-  claim result == every rung in rungs {
-    light.is_enough(setup.company, rung * ceiling)
-      or aims_to_cover(plane, deal, rung * ceiling) is not none
-  }
-
-  for rung in rungs {
-    if light.is_enough(setup.company, rung * ceiling) { continue }
-    if aims_to_cover(plane, deal, rung * ceiling) is none { return false }
-  }
-
-  true
-}
-
-// Finds the aims that cover the stage at the highest level between `low` and `high`. The levels
-// that it tries don't depend on the lamps' brightness, which only says when to give up. So brighter
-// lamps never lose a plan.
-fn brightest(
-  setup: Setup,
-  plane: Plane,
-  deal: Deal,
-  low: F64,
-  high: F64,
-  steps: Size,
-) -> List<Lamp>? {
-  require deal.loads.size == deal.row.size
-  decreases steps
+  proved require identical(plane.beam, Beam.of(setup.company))
   claim if result is some(lamps) and deal.suits(setup) {
     lamps.size == deal.loads.sum()
       and rig.can_be_rigged(setup, lamps)
       and search.covers(setup, lamps)
   }
 
-  if steps == 0 or not light.is_enough(setup.company, high) { return none }
-  level = (low + high) / 2.0
-  aims = aims_to_cover(plane, deal, level)
-    else return brightest(setup, plane, deal, low, level, steps - 1)
-  brightest(setup, plane, deal, level, high, steps - 1) else if_covering(setup, deal, aims, level)
+  // No rig that's tried is passed over if it covers, however narrowly.
+  claim rigs_to_try(setup, plane, deal, ceiling) returns _
+  claim (result is none) == every aimed in rigs_to_try(setup, plane, deal, ceiling) {
+    not search.covers(setup, deal.hang(setup, aims_of(aimed)))
+  }
+
+  for aimed in rigs_to_try(setup, plane, deal, ceiling) {
+    lamps = deal.hang(setup, aims_of(aimed))
+    weakest = plane.next_dark(aimed, level_needed(setup), 0, plane.width)
+    if search.lights_all(setup, plane.beam, lamps, weakest) { return lamps }
+  }
+
+  none
 }
 
-fn if_covering(setup: Setup, deal: Deal, aims: [Int], level: F64) -> List<Lamp>? {
-  if not light.is_enough(setup.company, level) { return none }
-  lamps = deal.hang(setup, aims)
-  if search.lights_all(setup, lamps) { lamps } else { none }
-}
+fn level_needed(setup: Setup) -> F64 { F64(setup.company.lux_needed) / F64(setup.company.lumens) }
 
-fn aims_to_cover(plane: Plane, deal: Deal, level: F64) -> List<Int>? {
-  claim if result is some(aims) { aims.size == deal.places().size }
+// Each halves the doubt about the best level, which ends at a 4,096th of the ceiling.
+const halvings = 12
+
+// A deal that can't reach this part of the ceiling has too few beams to go round.
+const faintest = 0.001
+
+// The aims to try for a deal, with the brightest first. They don't depend on the lamps' brightness,
+// which only says when to give up. So brighter lamps never lose a plan.
+fn rigs_to_try(setup: Setup, plane: Plane, deal: Deal, ceiling: F64) -> List<List<Aimed>> {
+  require deal.loads.size == deal.row.size
+  claim every aimed in result { aimed.size == deal.places().size }
 
   places = deal.places()
   equal = plane.equal_shares(places)
-  if plane.next_dark(equal, level, 0, plane.width) == plane.width { return aims_of(equal) }
-  aims_of(try walk(plane, places, level, 0))
+  faint = aim_for(plane, places, equal, faintest * ceiling)
+  if faint is none and not light.is_enough(setup.company, faintest * ceiling) { return [equal] }
+  var rigs = climb(setup, plane, places, equal, 0.0, ceiling, halvings)
+  if faint is some(aimed) { rigs.push(aimed) }
+  rigs + [equal]
+}
+
+// A rig can give more than the level that it was aimed for, since aims are whole centimeters and
+// beams overlap. So the search goes on until even this many times that level would be too little.
+const overshoot = 1.1
+
+// Closes in by halves on the highest level between `low` and `high` that the lamps can reach, and
+// returns each rig that it finds on the way, with the last one first.
+fn climb(
+  setup: Setup,
+  plane: Plane,
+  places: [F64],
+  equal: [Aimed],
+  low: F64,
+  high: F64,
+  steps: Size,
+) -> List<List<Aimed>> {
+  require equal.size == places.size
+  decreases steps
+  claim every aimed in result { aimed.size == places.size }
+
+  if steps == 0 or not light.is_enough(setup.company, overshoot * high) { return [] }
+  level = (low + high) / 2.0
+  aimed = aim_for(plane, places, equal, level)
+    else return climb(setup, plane, places, equal, low, level, steps - 1)
+  climb(setup, plane, places, equal, level, high, steps - 1) + [aimed]
+}
+
+fn aim_for(plane: Plane, places: [F64], equal: [Aimed], level: F64) -> List<Aimed>? {
+  require equal.size == places.size
+  claim if result is some(aimed) { aimed.size == places.size }
+
+  if plane.next_dark(equal, level, 0, plane.width) == plane.width { return equal }
+  walk(plane, places, level, 0)
 }
 
 // Lamps light the part of the stage on their own side if they can. A beam that crosses to the far
@@ -240,8 +255,7 @@ pub fn guesses(setup: Setup, count: LampCount, shortage: Shortage) -> List<Guess
   claim never panics except ["deep recursion"]
 
   plane = Plane.of(setup)
-  level = F64(setup.company.lux_needed) / F64(setup.company.lumens)
-  guesses_for(plane, all_deals(setup, plane, count), level, shortage)
+  guesses_for(plane, all_deals(setup, plane, count), level_needed(setup), shortage)
 }
 
 fn guesses_for(plane: Plane, dealt: [Deal], level: F64, shortage: Shortage) -> List<Guess> {

@@ -48,6 +48,7 @@ proof fn still_covers_from(
   count: LampCount,
 ) {
   require setup.is_no_brighter_than(other), setup.is_no_freer_than(other), 1 <= row.size <= count
+  require identical(plane.beam, Beam.of(setup.company))
   claim if cover_from(other, plane, row, count) returns none {
     cover_from(setup, plane, row, count) is none
   }
@@ -55,15 +56,11 @@ proof fn still_covers_from(
   ceiling = plane.ceiling(row, count)
   keeps_its_deals(setup, other, row, count)
   prove every deal in deals(setup, row, count) {
-    (if may_cover(other, plane, deal, ceiling) returns false {
-      if may_cover(setup, plane, deal, ceiling) returns true { false }
-    })
-      and (if brightest(other, plane, deal, 0.0, ceiling, halvings) returns none {
-        brightest(setup, plane, deal, 0.0, ceiling, halvings) is none
-      })
+    if cover_by(other, plane, deal, ceiling) returns none {
+      cover_by(setup, plane, deal, ceiling) is none
+    }
   } by {
-    still_may_cover(setup, other, plane, deal, ceiling)
-    still_finds_aims(setup, other, plane, deal, 0.0, ceiling, halvings)
+    still_covers_by(setup, other, plane, deal, ceiling)
   }
 }
 
@@ -74,53 +71,63 @@ proof fn keeps_its_deals(setup: Setup, other: Setup, row: [Place], count: LampCo
   }
 }
 
-proof fn still_may_cover(setup: Setup, other: Setup, plane: Plane, deal: Deal, ceiling: F64) {
+proof fn still_covers_by(setup: Setup, other: Setup, plane: Plane, deal: Deal, ceiling: F64) {
   require setup.is_no_brighter_than(other), deal.loads.size == deal.row.size
-  claim if may_cover(other, plane, deal, ceiling) returns false {
-    if may_cover(setup, plane, deal, ceiling) returns true { false }
+  require identical(plane.beam, Beam.of(setup.company))
+  claim if cover_by(other, plane, deal, ceiling) returns none {
+    cover_by(setup, plane, deal, ceiling) is none
   }
 
-  prove every level: F64 {
-    if light.is_enough(setup.company, level) { light.is_enough(other.company, level) }
+  keeps_its_rigs(setup, other, plane, deal, ceiling)
+  prove every aimed in rigs_to_try(setup, plane, deal, ceiling) {
+    if search.covers(setup, deal.hang(setup, aims_of(aimed))) {
+      search.covers(other, deal.hang(other, aims_of(aimed)))
+    }
   } by {
-    light.level_stays_enough(setup, other, level)
+    same_lamps(setup, other, deal, aims_of(aimed))
+    search.stays_covered(setup, other, deal.hang(setup, aims_of(aimed)))
   }
 }
 
-proof fn still_finds_aims(
+proof fn keeps_its_rigs(setup: Setup, other: Setup, plane: Plane, deal: Deal, ceiling: F64) {
+  require setup.is_no_brighter_than(other), deal.loads.size == deal.row.size
+  claim if rigs_to_try(setup, plane, deal, ceiling) returns fewer
+      and rigs_to_try(other, plane, deal, ceiling) returns more {
+    every aimed in fewer {
+      any kept in more { identical(kept, aimed) }
+    }
+  }
+
+  places = deal.places()
+  light.level_stays_enough(setup, other, faintest * ceiling)
+  climbs_as_far(setup, other, plane, places, plane.equal_shares(places), 0.0, ceiling, halvings)
+}
+
+proof fn climbs_as_far(
   setup: Setup,
   other: Setup,
   plane: Plane,
-  deal: Deal,
+  places: [F64],
+  equal: [Aimed],
   low: F64,
   high: F64,
   steps: Size,
 ) {
-  require setup.is_no_brighter_than(other), deal.loads.size == deal.row.size
+  require setup.is_no_brighter_than(other), equal.size == places.size
   decreases steps
-  claim if brightest(other, plane, deal, low, high, steps) returns none {
-    brightest(setup, plane, deal, low, high, steps) is none
+  claim if climb(setup, plane, places, equal, low, high, steps) returns fewer
+      and climb(other, plane, places, equal, low, high, steps) returns more {
+    every aimed in fewer {
+      any kept in more { identical(kept, aimed) }
+    }
   }
 
   if steps > 0 {
     level = (low + high) / 2.0
-    light.level_stays_enough(setup, other, high)
-    still_finds_aims(setup, other, plane, deal, low, level, steps - 1)
-    still_finds_aims(setup, other, plane, deal, level, high, steps - 1)
-    if aims_to_cover(plane, deal, level) is some(aims) {
-      still_accepts(setup, other, deal, aims, level)
-    }
+    light.level_stays_enough(setup, other, overshoot * high)
+    climbs_as_far(setup, other, plane, places, equal, low, level, steps - 1)
+    climbs_as_far(setup, other, plane, places, equal, level, high, steps - 1)
   }
-}
-
-proof fn still_accepts(setup: Setup, other: Setup, deal: Deal, aims: [Int], level: F64) {
-  require setup.is_no_brighter_than(other)
-  claim if if_covering(setup, deal, aims, level) is not none {
-    if_covering(other, deal, aims, level) is not none
-  }
-
-  light.level_stays_enough(setup, other, level)
-  search.stays_covered(setup, other, deal.hang(setup, aims))
 }
 
 pub proof fn same_lamps(setup: Setup, other: Setup, deal: Deal, aims: [Int]) {

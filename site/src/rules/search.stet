@@ -52,11 +52,14 @@ fn are_lit(setup: Setup, beam: Beam, lamps: [Lamp], first: Size, last: Size) -> 
   are_lit(setup, beam, lamps, first, middle) and are_lit(setup, beam, lamps, middle + 1, last)
 }
 
-// The same as `covers`, but quicker to say no.
-pub fn lights_all(setup: Setup, lamps: [Lamp]) -> Bool {
+// The same as `covers`, but quicker to say no, above all if the spot `weakest` is dark.
+pub fn lights_all(setup: Setup, beam: Beam, lamps: [Lamp], weakest: Size) -> Bool {
+  proved require identical(beam, Beam.of(setup.company))
   claim result == covers(setup, lamps)
 
-  are_lit(setup, Beam.of(setup.company), lamps, 0, setup.hall.stage_width - 1)
+  width = setup.hall.stage_width
+  (weakest >= width or reading_at(setup, beam, lamps, weakest).is_lit(setup.company))
+    and are_lit(setup, beam, lamps, 0, width - 1)
     and covers(setup, lamps)
 }
 
