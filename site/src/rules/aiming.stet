@@ -170,12 +170,31 @@ pub fn Plane.walk_right(self, places: [F64], level: F64, margin: Spot) -> List<A
       lamps.push(@point(place, aim))
     }
 
-    if taken == places.size and not @is_lit(lamps, level, end - 1) { return none }
+    if not @may_light(lamps, places[taken..], level, end - 1) { return none }
     spot = @next_dark(lamps, level, spot, end)
   }
 
   for place in places[lamps.size..] { lamps.push(@point(place, F64(end))) }
   lamps
+}
+
+// Whether a walk that has aimed these lamps could still light the spot, with more at the places
+// `ahead`. It's only a quick way to give up, so it supposes that no beam of those fades.
+fn Plane.may_light(self, lamps: [Aimed], ahead: [F64], level: F64, spot: Int) -> Bool {
+  if ahead.is_empty() { return @is_lit(lamps, level, spot) }
+  x = middle_of(spot)
+  var unlit = 0.0, at_best = 0.0
+  for lamp in lamps {
+    unlit = max(unlit, middle_of(lamp.last + 1))
+    if lamp.last >= spot { at_best += @on_axis(lamp.place, x) }
+  }
+
+  for place in ahead {
+    unlit = @turned(place, @turned(place, unlit, @edge), @edge) + 1.0 + edge_slack
+    if unlit > x { at_best += @on_axis(place, x) }
+  }
+
+  at_best >= level
 }
 
 // The same from the other end, so the last of the places comes first.

@@ -86,3 +86,26 @@ test "no rig lights the whole stage to more than the ceiling" (setup: Setup, pic
     expect List.filled_by(plane.width, spot => plane.level_at(lamps, spot)).any(at => at <= ceiling)
   }
 }
+
+test "a walk isn't given up while lamps that are turned in any way could still light the spot" (
+  setup: Setup,
+  picks: Few,
+) {
+  plane = Plane.of(setup)
+  lamps = pointed(plane, picks)
+  for taken in 1..lamps.size {
+    // Each of the lamps ahead begins no further right than the first spot that no beam has reached.
+    var unlit: Int = lamps[..taken].map(lamp => lamp.last + 1).max() else 0
+    var rigged: List<Aimed> = copy lamps[..taken]
+    for lamp in lamps[taken..] {
+      furthest = plane.turned(lamp.place, middle_of(unlit), plane.edge).floor()
+      rigged.push(plane.point(lamp.place, min(furthest, lamp.aim)))
+      unlit = max(unlit, rigged[rigged.size - 1].last + 1)
+    }
+
+    ahead = lamps[taken..].map(lamp => lamp.place)
+    for spot in [plane.width / 2, plane.width - 1] {
+      expect plane.may_light(lamps[..taken], ahead, plane.level_at(rigged, spot) * 0.9999, spot)
+    }
+  }
+}
