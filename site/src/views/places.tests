@@ -239,3 +239,18 @@ test "so do three from the stage's two ends" {
   expect verdict(tab)[0] == "3 lamps cover the stage"
   expect_covered(tab)
 }
+
+test "four lamps on one stand cover a wide stage, with the outer two aimed at its very ends" {
+  typed: List<(Str, Str)> = [
+    ("Stage width", "8"), ("Stand height", "2.9"), ("Distance to the stage", "3"),
+    ("Front edge to actors", "1"), ("Beam angle", "45"),
+  ]
+
+  tab = open_sample("Yeoville school", typed, ["4"])
+  for lumens in ["3500", "4000", "4300"] {
+    enter(tab, "Brightness", lumens)
+    expect verdict(tab)[0] == "4 lamps cover the stage"
+    expect column(tab, 3) == ["4.00 m", "4.00 m", "4.00 m", "4.00 m"]
+    expect_covered(tab)
+  }
+}
