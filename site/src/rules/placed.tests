@@ -254,3 +254,49 @@ test "equal shares from any deal count, however narrowly they cover" (aisled: Ai
     }
   }
 }
+
+// The most light that four lamps at one place can give the dimmest face, with the outer two aimed
+// at the stage's ends and the others in steps of a fortieth of it.
+fn plain_best_from_the_ends(setup: Setup) -> F64 {
+  width = setup.hall.stage_width
+  at = space.stand_top(setup, F64(2 * setup.hall.places[0] - width) / 200.0)
+  light_from = List.filled_by(41, step => {
+    lamp = Lamp(0, at, space.face_at(setup, F64(2 * (step * width / 40) - width) / 200.0))
+    List.filled_by(width, spot => {
+      plain_reading(setup, [lamp], F64(2 * spot + 1 - width) / 200.0)?.lux else 0.0
+    })
+  })
+
+  var best = 0.0
+  for left in 0..=40 {
+    for right in left..=40 {
+      var dimmest = F64.infinity()
+      for spot in 0..width {
+        dimmest = min(dimmest, [0, left, right, 40].sum(step => light_from[step][spot]))
+        if dimmest <= best { break }
+      }
+
+      best = max(best, dimmest)
+    }
+  }
+
+  best
+}
+
+test "with 2% more light, four lamps cover where a scan with the outer two at the ends does" {
+  set_time_limit(5m)
+  var rng = random.new(1), halls = 0
+  while halls < 100 {
+    width = 500 + rng.below(700)
+    var setup = Setup {
+      company: Company { beam_angle: 25 + rng.below(45), lumens: 20_000 },
+      hall: Hall { stage_width: width, distance: 100 + rng.below(400) },
+    }.at_places([width / 4 + rng.below(width / 2)])
+
+    best = plain_best_from_the_ends(setup).to_int_clamped()
+    if not 100 <= best <= 1500 { continue }
+    halls += 1
+    setup.company.lux_needed = best * 98 / 100
+    expect plan.has_enough_lamps(setup)
+  }
+}
