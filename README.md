@@ -94,6 +94,10 @@ generated halls with places when they're set a lux short of covered, and 1 of 17
 - For each deal it tries equal shares, and a walk from each end of the stage, in which each lamp in
   turn is aimed as far along as still lights the first dark spot. Up to 5 lamps also try crossing to
   the far side. It keeps the aims that light the dimmest face best.
+- If none of those covers, it walks again with **the outer lamp aimed at the stage's very end.** The
+  last lamp turns as far toward the other end as it can, up to that end. Only one lamp is held at an
+  end, and the aims between come from the walk and aren't all tried. Against a scan of four lamps on
+  one stand, with the outer two at the ends, it covers all 100 tested halls with 2% more light.
 - **Each of those rigs counts if it covers, however narrowly.** With Solo lamp off, a covered plan's
   own least light can be typed as the need, and the stage stays covered.
 - **That's the limit, so a cleverer rig may cover where the page finds none.** Against a scan of two

@@ -142,15 +142,31 @@ fn Plane.fades_at(self, lamps: [Aimed], level: F64, lit: Spot, dark: Spot) -> Sp
   }
 }
 
+// How a walk aims its first lamp. If the stage's end takes two lamps to light, one that points
+// straight at it lets the next turn further away.
+pub type Start = turned | at_end
+
 // Tries to light the stage to the level, but for a margin at each end, with a lamp at each of the
 // places in turn. Each is turned as far right as still lights the first dark spot, and where one is
 // too faint, several do that together.
-pub fn Plane.walk_right(self, places: [F64], level: F64, margin: Spot) -> List<Aimed>? {
+pub fn Plane.walk_right(
+  self,
+  places: [F64],
+  level: F64,
+  margin: Spot,
+  start: Start = :turned,
+) -> List<Aimed>? {
   require margin <= @width
   claim if result is some(lamps) { lamps.size == places.size }
 
   end = @width - margin
   var lamps = List<Aimed>(), spot = margin
+  if start == :at_end {
+    lamps.push(@point(try places.first(), F64(margin)))
+    if not @may_light(lamps, places[1..], level, end - 1) { return none }
+    spot = @next_dark(lamps, level, spot, end)
+  }
+
   while spot < end {
     // The spot is dark, so it takes at least one more lamp.
     decreases places.size - lamps.size
@@ -198,11 +214,18 @@ fn Plane.may_light(self, lamps: [Aimed], ahead: [F64], level: F64, spot: Int) ->
 }
 
 // The same from the other end, so the last of the places comes first.
-pub fn Plane.walk_left(self, places: [F64], level: F64, margin: Spot) -> List<Aimed>? {
+pub fn Plane.walk_left(
+  self,
+  places: [F64],
+  level: F64,
+  margin: Spot,
+  start: Start = :turned,
+) -> List<Aimed>? {
   require margin <= @width
 
   width = F64(@width)
-  mirrored = try @walk_right(places.reversed().map(place => width - place), level, margin)
+  mirrored =
+    try @walk_right(places.reversed().map(place => width - place), level, margin, start: start)
   mirrored.map(lamp => @point(width - lamp.place, width - lamp.aim))
 }
 

@@ -1,6 +1,6 @@
 // Looks for arrangements in a hall whose stands may only go at its places. What's tried on some
 // stands never depends on the hall's other places, so adding one can only add to it.
-import ./aiming { Aimed, Lit, Plane, Spot }
+import ./aiming { Aimed, Lit, Plane, Spot, Start }
 import ./dealing
 import ./light { Beam, Lamp }
 import ./plan { Shortage }
@@ -174,19 +174,20 @@ const halvings = 12
 // A deal that can't reach this part of the ceiling has too few beams to go round.
 const faintest = 0.001
 
-// The aims to try for a deal, with the brightest first. They don't depend on the lamps' brightness,
-// which only says when to give up. So brighter lamps never lose a plan.
+// The aims to try for a deal. The brightest come first, but those that start at an end of the stage
+// come after all the others. They don't depend on the lamps' brightness, which only says when to
+// give up. So brighter lamps never lose a plan.
 fn rigs_to_try(setup: Setup, plane: Plane, deal: Deal, ceiling: F64) -> List<List<Aimed>> {
   require deal.loads.size == deal.row.size
   claim every aimed in result { aimed.size == deal.places().size }
 
   places = deal.places()
   equal = plane.equal_shares(places)
-  faint = aim_for(plane, places, equal, faintest * ceiling)
+  faint = aim_for(plane, places, equal, :turned, faintest * ceiling)
   if faint is none and not light.is_enough(setup.company, faintest * ceiling) { return [equal] }
-  var rigs = climb(setup, plane, places, equal, 0.0, ceiling, halvings)
+  var rigs = climb(setup, plane, places, equal, :turned, 0.0, ceiling, halvings)
   if faint is some(aimed) { rigs.push(aimed) }
-  rigs + [equal]
+  rigs + [equal] + climb(setup, plane, places, equal, :at_end, 0.0, ceiling, halvings)
 }
 
 // A rig can give more than the level that it was aimed for, since aims are whole centimeters and
@@ -200,6 +201,7 @@ fn climb(
   plane: Plane,
   places: [F64],
   equal: [Aimed],
+  start: Start,
   low: F64,
   high: F64,
   steps: Size,
@@ -210,29 +212,39 @@ fn climb(
 
   if steps == 0 or not light.is_enough(setup.company, overshoot * high) { return [] }
   level = (low + high) / 2.0
-  aimed = aim_for(plane, places, equal, level)
-    else return climb(setup, plane, places, equal, low, level, steps - 1)
-  climb(setup, plane, places, equal, level, high, steps - 1) + [aimed]
+  aimed = aim_for(plane, places, equal, start, level)
+    else return climb(setup, plane, places, equal, start, low, level, steps - 1)
+  climb(setup, plane, places, equal, start, level, high, steps - 1) + [aimed]
 }
 
-fn aim_for(plane: Plane, places: [F64], equal: [Aimed], level: F64) -> List<Aimed>? {
+fn aim_for(plane: Plane, places: [F64], equal: [Aimed], start: Start, level: F64) -> List<Aimed>? {
   require equal.size == places.size
   claim if result is some(aimed) { aimed.size == places.size }
 
-  if plane.next_dark(equal, level, 0, plane.width) == plane.width { return equal }
-  walk(plane, places, level, 0)
+  if start == :turned and plane.next_dark(equal, level, 0, plane.width) == plane.width {
+    return equal
+  }
+
+  walk(plane, places, level, 0, start)
 }
 
 // Lamps light the part of the stage on their own side if they can. A beam that crosses to the far
 // side is fainter but takes in more, so a few lamps try that too.
-fn walk(plane: Plane, places: [F64], level: F64, margin: Spot) -> List<Aimed>? {
-  if walk_either_way(plane, places, level, margin) is some(lamps) { return lamps }
+fn walk(plane: Plane, places: [F64], level: F64, margin: Spot, start: Start) -> List<Aimed>? {
+  if walk_either_way(plane, places, level, margin, start) is some(lamps) { return lamps }
   if places.size > dealing.few_lamps or places.first() == places.last() { return none }
-  walk_either_way(plane, places.reversed(), level, margin)
+  walk_either_way(plane, places.reversed(), level, margin, start)
 }
 
-fn walk_either_way(plane: Plane, places: [F64], level: F64, margin: Spot) -> List<Aimed>? {
-  plane.walk_right(places, level, margin) else plane.walk_left(places, level, margin)
+fn walk_either_way(
+  plane: Plane,
+  places: [F64],
+  level: F64,
+  margin: Spot,
+  start: Start,
+) -> List<Aimed>? {
+  plane.walk_right(places, level, margin, start: start)
+    else plane.walk_left(places, level, margin, start: start)
 }
 
 // The lamps go stand by stand, and each stand's from left to right.
@@ -347,7 +359,7 @@ fn narrow_margin(
 
   if enough - too_small <= 1 { return none }
   margin = (too_small + enough) / 2
-  lamps = walk(plane, places, level, margin)
+  lamps = walk(plane, places, level, margin, :turned)
     else return narrow_margin(plane, places, level, margin, enough)
   if narrow_margin(plane, places, level, too_small, margin) is some(wider) { return wider }
 
