@@ -237,6 +237,37 @@ test "a covered plan's own least light, as the need, keeps the stage covered" (
   }
 }
 
+test "so does that of wide beams that overlap, which give far more than they're aimed for" {
+  set_time_limit(5m)
+  (company, hall) = each(
+    (
+      Company { lamps: 3, lamps_per_stand: 6, beam_angle: 76, lumens: 21_739, lux_needed: 1201 },
+      Hall {
+        stage_width: 441,
+        stand_height: 301,
+        distance: 257,
+        actors_depth: 20,
+        places: [277, 244, -136],
+      },
+    ),
+    (
+      Company { stands: 3, lamps_per_stand: 5, beam_angle: 97, lumens: 30_000, lux_needed: 345 },
+      Hall {
+        stage_width: 988,
+        stand_height: 500,
+        distance: 307,
+        actors_depth: 142,
+        places: [473, 1040],
+      },
+    ),
+  )
+
+  var setup = Setup { company, hall }
+  covered = Plan(setup)
+  setup.company.lux_needed = covered.lux_range().0.floor().to_int_clamped()
+  expect covered.is_covered() and plan.has_enough_lamps(setup)
+}
+
 test "equal shares from any deal count, however narrowly they cover" (aisled: Aisled) {
   set_time_limit(5m)
   var setup = aisled.setup()
