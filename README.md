@@ -15,8 +15,9 @@ Chromium. Stet needs Node 22.15 or later.
 **Should a rig count as covering if only "Light the middle" comes across it?** It doesn't. That choice
 aims the lamps for the very brightness and need that were entered, and now and then those aims
 happen to light the ends too. Counting them would let brighter lamps, or a plan's own least light as
-the need, turn a covered stage dark, and the two choices would disagree. It happens in about 1 of 75
-generated halls with places when they're set a lux short of covered, and 1 of 170 at 2% short.
+the need, turn a covered stage dark, and the two choices would disagree. With places and up to six
+lamps, it happens in about 1 of 80 generated halls that are a lux short of covered, and 1 of 180
+that are 2% short. It's commoner with more lamps.
 
 ## Using it
 
@@ -99,7 +100,9 @@ generated halls with places when they're set a lux short of covered, and 1 of 17
   end, and the aims between come from the walk and aren't all tried. Against a scan of four lamps on
   one stand, with the outer two at the ends, it covers all 100 tested halls with 2% more light.
 - **Each of those rigs counts if it covers, however narrowly.** With Solo lamp off, a covered plan's
-  own least light can be typed as the need, and the stage stays covered.
+  own least light can be typed as the need, and the stage stays covered. That held in all of
+  136,000 generated halls, but it isn't proved: to stay quick, the search gives up on a deal once it
+  falls a tenth short, or about a quarter if a beam takes in the whole stage.
 - **That's the limit, so a cleverer rig may cover where the page finds none.** Against a scan of two
   lamps' places and of 41 aims for each, it covers at least 9 halls in 10 with 2% more light, and
   all 100 that are tested with a quarter more. In about 1 of 1,000 generated covered plans, a lamp
@@ -141,9 +144,9 @@ generated halls with places when they're set a lux short of covered, and 1 of 17
 - An oval stops at the back wall, so a beam that meets the wall before the floor has none.
 
 The search grows with lamps times stands. A slider step takes 15 to 90 ms with 4 lamps, and up to
-about 3.5 s if 24 lamps on 24 stands can't cover the stage. With six places it takes about 55 ms
-with 4 lamps, and 0.2 s at worst. With 24 it takes under a second in most halls. If they're faint
-and allowed 24 to a stand, it can take 5 to 12 s.
+about 3.5 s if 24 lamps on 24 stands can't cover the stage. With six places it takes about 35 ms
+with 4 lamps, and 0.15 s in the slowest of 60 halls. With 24 it takes about a second in most halls.
+If they're faint and allowed 24 to a stand, it can take up to 19 s.
 
 This is a model, and it hasn't been compared with a light meter.
 
@@ -198,8 +201,7 @@ REVIEWS.md has more such cases.
   equal shares if they can be rigged and cover.
 - **If no plan covers, it uses the number of lamps and stands that leaves the least dark** under the
   chosen way. A lamp should only be left out if that lights more. What's proved is that the page
-  found nothing as good with it, and with places it can miss a much better rig (REVIEWS.md, bugs 2
-  and 3).
+  found nothing as good with it, and with places it can miss a much better rig (REVIEWS.md, bug 3).
 - **Being allowed another lamp never leaves more of the stage dark,** whether it's borrowed or the
   circuit is stronger.
 - **Another stand, a higher "Lamps per stand", or another place in a hall that has some, never leaves
@@ -246,7 +248,7 @@ For these three, the code tests its own answer, and it's proved that nothing get
 ### Only tested
 
 Everything that's drawn or written on the page is only tested, as are the tilts and turns, the
-shadows, dragging and saving. The tests compare figures and drawings with answers worked out by
+shadows, dragging, touch, the notices and saving. The tests compare figures and drawings with answers worked out by
 hand, and the light, the ovals, the choices of places, the solo lamp and, in halls without places,
 the middle and the choice of lamps and stands with separate, plain models on generated halls. On
 generated halls they also read back each figure of the rigging sheet, the graph's curve, and where
@@ -262,7 +264,8 @@ it's marked.
   places, placed.stet searches, with dealing.stet to share the lamps out and aiming.stet to aim them.
   solo.stet places the solo lamp, which `Plan.with_solo` adds to a finished plan.
 - site/src/state.stet has what the page knows, and words.stet has how it's put to the reader.
-- site/src/views has a file for each picture and panel.
+- site/src/views has a file for each picture and panel. finger.stet tells a slide from a scroll, and
+  refusals.stet shows a notice for a refusal that's out of sight.
 - site/src/read_back.tests compares a whole page with its plan.
 
 The page uses Stet's look, icons, tabs, dialog, toasts, tooltips and data table. It leaves out

@@ -1,5 +1,7 @@
 # Reviews
 
+Bugs 1, 2, 5, 6 and 7 below have since been fixed.
+
 ## 2027-01-09, at ec2b0b2
 
 **What I tried.** I checked 24,000 generated halls, with places and without, against a separate model

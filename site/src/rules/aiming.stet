@@ -55,6 +55,11 @@ fn Plane.turned(self, place: F64, x: F64, tangent: F64) -> F64 {
   place + @reach * (slope + tangent) / (1.0 - slope * tangent)
 }
 
+// Where a beam's right edge lands, if its left edge is at x.
+fn Plane.far_edge(self, place: F64, x: F64) -> F64 {
+  @turned(place, @turned(place, x, @edge), @edge)
+}
+
 fn middle_of(spot: Int) -> F64 { F64(spot) + 0.5 }
 
 // The level at x from a lamp that points straight at it.
@@ -206,7 +211,7 @@ fn Plane.may_light(self, lamps: [Aimed], ahead: [F64], level: F64, spot: Int) ->
   }
 
   for place in ahead {
-    unlit = @turned(place, @turned(place, unlit, @edge), @edge) + 1.0 + edge_slack
+    unlit = @far_edge(place, unlit) + 1.0 + edge_slack
     if unlit > x { at_best += @on_axis(place, x) }
   }
 
@@ -227,6 +232,13 @@ pub fn Plane.walk_left(
   mirrored =
     try @walk_right(places.reversed().map(place => width - place), level, margin, start: start)
   mirrored.map(lamp => @point(width - lamp.place, width - lamp.aim))
+}
+
+// A walk's rig can give this many times the level that it was aimed for, by trial on many halls.
+// Aims are whole centimeters, and a lamp adds to the light of those that were aimed before it,
+// above all if its beam takes in the whole stage.
+pub fn Plane.overshoot(self, places: [F64]) -> F64 {
+  if places.any(place => @far_edge(place, 0.0) >= F64(@width)) { 1.35 } else { 1.1 }
 }
 
 // Gives each lamp an equal share of the stage. Lamps at one place divide their shares' angle
@@ -315,6 +327,18 @@ pub fn Plane.ceiling(self, places: [Place], count: Int) -> F64 {
   }
 
   level * F64(count)
+}
+
+// With a lamp at each of these places, one end of the stage gets no more than this level.
+pub fn Plane.most_at_ends(self, places: [F64]) -> F64 {
+  var left = 0.0, right = 0.0
+  for place in places {
+    left += @on_axis(place, middle_of(0))
+    right += @on_axis(place, middle_of(@width - 1))
+  }
+
+  // The sums that judge a plan round differently.
+  1.0001 * min(left, right)
 }
 
 pub fn nearest(places: [Place], x: F64) -> Place {

@@ -83,6 +83,8 @@ test "no rig lights the whole stage to more than the ceiling" (setup: Setup, pic
   }
 
   for lamps in rigs {
+    most = plane.most_at_ends(lamps.map(lamp => lamp.place))
+    expect min(plane.level_at(lamps, 0), plane.level_at(lamps, plane.width - 1)) <= most
     expect List.filled_by(plane.width, spot => plane.level_at(lamps, spot)).any(at => at <= ceiling)
   }
 }

@@ -182,6 +182,7 @@ fn rigs_to_try(setup: Setup, plane: Plane, deal: Deal, ceiling: F64) -> List<Lis
   claim every aimed in result { aimed.size == deal.places().size }
 
   places = deal.places()
+  if not light.is_enough(setup.company, plane.most_at_ends(places)) { return [] }
   equal = plane.equal_shares(places)
   faint = aim_for(plane, places, equal, :turned, faintest * ceiling)
   if faint is none and not light.is_enough(setup.company, faintest * ceiling) { return [equal] }
@@ -190,12 +191,9 @@ fn rigs_to_try(setup: Setup, plane: Plane, deal: Deal, ceiling: F64) -> List<Lis
   rigs + [equal] + climb(setup, plane, places, equal, :at_end, 0.0, ceiling, halvings)
 }
 
-// A rig can give more than the level that it was aimed for, since aims are whole centimeters and
-// beams overlap. So the search goes on until even this many times that level would be too little.
-const overshoot = 1.1
-
 // Closes in by halves on the highest level between `low` and `high` that the lamps can reach, and
-// returns each rig that it finds on the way, with the last one first.
+// returns each rig that it finds on the way, with the last one first. It gives up once even a rig
+// that overshoots would be too dim.
 fn climb(
   setup: Setup,
   plane: Plane,
@@ -210,7 +208,7 @@ fn climb(
   decreases steps
   claim every aimed in result { aimed.size == places.size }
 
-  if steps == 0 or not light.is_enough(setup.company, overshoot * high) { return [] }
+  if steps == 0 or not light.is_enough(setup.company, plane.overshoot(places) * high) { return [] }
   level = (low + high) / 2.0
   aimed = aim_for(plane, places, equal, start, level)
     else return climb(setup, plane, places, equal, start, low, level, steps - 1)

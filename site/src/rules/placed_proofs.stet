@@ -99,6 +99,7 @@ proof fn keeps_its_rigs(setup: Setup, other: Setup, plane: Plane, deal: Deal, ce
   }
 
   places = deal.places()
+  light.level_stays_enough(setup, other, plane.most_at_ends(places))
   light.level_stays_enough(setup, other, faintest * ceiling)
   equal = plane.equal_shares(places)
   climbs_as_far(setup, other, plane, places, equal, :turned, 0.0, ceiling, halvings)
@@ -127,7 +128,7 @@ proof fn climbs_as_far(
 
   if steps > 0 {
     level = (low + high) / 2.0
-    light.level_stays_enough(setup, other, overshoot * high)
+    light.level_stays_enough(setup, other, plane.overshoot(places) * high)
     climbs_as_far(setup, other, plane, places, equal, start, low, level, steps - 1)
     climbs_as_far(setup, other, plane, places, equal, start, level, high, steps - 1)
   }
