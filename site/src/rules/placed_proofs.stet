@@ -84,7 +84,6 @@ proof fn still_covers_by(setup: Setup, other: Setup, plane: Plane, deal: Deal, c
       search.covers(other, deal.hang(other, aims_of(aimed)))
     }
   } by {
-    same_lamps(setup, other, deal, aims_of(aimed))
     search.stays_covered(setup, other, deal.hang(setup, aims_of(aimed)))
   }
 }
