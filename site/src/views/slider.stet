@@ -26,6 +26,8 @@ pub view Slider(amount: Int, on.slide: Int, ...input) {
       @finger = :lifted
     }
     on.touchend={@finger = :lifted}
+    on.touchcancel={@finger = :lifted}
+    on.keydown={@finger = :lifted}
     ...
   />
 }

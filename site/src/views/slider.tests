@@ -65,6 +65,10 @@ test "a short slide counts when the finger lifts, and keys still work after a sw
   touch(tab, "Lamps owned slider", 0.75, [(0.0, -100.0)])
   tab.press_in("Lamps owned slider", "right")
   expect saved_tour(tab).company.lamps == 6
+  tab.finger_down("Lamps owned slider", 300.0, 16.0)
+  tab.cancel_touch()
+  tab.press_in("Lamps owned slider", "right")
+  expect saved_tour(tab).company.lamps == 7
 }
 
 test "a tap on a picture moves the actor, and so does a mouse's press on its slider" {
