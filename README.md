@@ -28,10 +28,10 @@ that are 2% short. It's commoner with more lamps.
   and brings the next ones into sight. The open hall's name is shown when it's opened or added.
 - A touch that scrolls changes no measurement, and doesn't move the actor. A finger sets a slider
   once it has gone sideways. Moving a slider replaces whatever is typed in its field.
-- A number that's refused is explained in the form. If its field or that message goes out of sight,
-  as when another hall is opened or the form is hidden or scrolled, a notice stays for 15 seconds.
-  It gives the field, its hall if it has one, what was typed and the number that still counts. A
-  "New place" that was typed and never added gets one too.
+- A number that's refused is explained in the form, until it's put right. If its field or that
+  message goes out of sight, as when another hall is opened or the form is hidden or scrolled, a
+  notice stays for 15 seconds. It gives the field, its hall if it has one, what was typed and the
+  number that still counts. A "New place" that was typed and never added gets one too.
 - If stands may only go in the aisles or along the walls, list up to six "Places for stands". A place
   is a whole centimeter on the sheet's tape, from −5.00 m to 29.00 m, where minus is left of the
   stage's left end. A repeat, a seventh, one out of range or one that isn't a number is refused with

@@ -81,10 +81,15 @@ view Field(setting: Setting, amount: Int) {
     forget_typing()
   }
 
+  // A refusal goes now and not on leaving, when that would move the form from under a click.
+  fn retype(text: Str) {
+    forget_typing()
+    @draft = text
+  }
+
   fn enter() {
     typed = @draft.take() else return
     if setting.read(typed) is some(number) {
-      forget_typing()
       state.set(setting, number)
     } else {
       @refused = typed.trim()
@@ -101,7 +106,7 @@ view Field(setting: Setting, amount: Int) {
         autocomplete="off"
         maxlength="12"
         value={@draft else setting.write(amount)}
-        on.input={@draft = value}
+        on.input={retype(value)}
         on.change={enter()}
         on.blur={enter()}
       />

@@ -148,3 +148,12 @@ test "a place that's removed isn't said to count still" {
   tab.click("Remove place 1")
   expect notices(tab).is_empty() and saved_tour(tab).venue().hall.places.is_empty()
 }
+
+test "putting a refused number right doesn't move a button from under the next click" {
+  tab = open_tab("/")
+  tab.type("New place", "3")
+  enter(tab, "Circuit limit", "7.5")
+  tab.type("Circuit limit", "7")
+  tab.click("Add place")
+  expect saved_tour(tab).venue().hall.amps == 7 and saved_tour(tab).venue().hall.places == [300]
+}
