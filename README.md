@@ -12,12 +12,12 @@ Chromium. Stet needs Node 22.15 or later.
 
 ## Open question
 
-**Should a rig count as covering if only "Light the middle" comes across it?** It doesn't. That choice
-aims the lamps for the very brightness and need that were entered, and now and then those aims
-happen to light the ends too. Counting them would let brighter lamps, or a plan's own least light as
-the need, turn a covered stage dark, and the two choices would disagree. With places and up to six
-lamps, it happens in about 1 of 80 generated halls that are a lux short of covered, and 1 of 180
-that are 2% short. It's commoner with more lamps.
+**Should a rig count as covering if only "Light the middle" comes across it?** It doesn't. That
+choice aims the lamps for the very brightness and need that were entered, and now and then those
+aims happen to light the ends too. Counting them would let brighter lamps, or a plan's own least
+light as the need, turn a covered stage dark, and the two choices would disagree. With places and up
+to six lamps, it happens in about 1 of 80 generated halls that are a lux short of covered, and 1 of
+180 that are 2% short. It's commoner with more lamps.
 
 ## Using it
 
@@ -191,8 +191,8 @@ REVIEWS.md has more such cases.
   the lamps or stands that covering takes. It may be slow, and the browser could still run out of
   memory or stack.
 - **With places, a deal is only given up if none of the rigs that are tried for it covers.** When to
-  stop trying, and which choices of places are too far off to try, are only tested. So is that a
-  plan's own least light keeps it covered.
+  stop trying, and which places and deals are too faint to try at all, are only tested. So is that a
+  plan's own least light keeps it covered. The rigs of "Light the middle" aren't among those tried.
 - **"Covering it takes N lamps" is enough.** The page covers the stage just when N lamps are owned
   and the circuit carries them, under either choice. N doesn't depend on the lamps owned, their
   watts or the circuit.
@@ -248,12 +248,12 @@ For these three, the code tests its own answer, and it's proved that nothing get
 ### Only tested
 
 Everything that's drawn or written on the page is only tested, as are the tilts and turns, the
-shadows, dragging, touch, the notices and saving. The tests compare figures and drawings with answers worked out by
-hand, and the light, the ovals, the choices of places, the solo lamp and, in halls without places,
-the middle and the choice of lamps and stands with separate, plain models on generated halls. On
-generated halls they also read back each figure of the rigging sheet, the graph's curve, and where
-each dark mark is drawn, and they rig the hall from its sheet alone to see that it's dark just where
-it's marked.
+shadows, dragging, touch, the notices and saving. The tests compare figures and drawings with
+answers worked out by hand, and the light, the ovals, the choices of places, the solo lamp and, in
+halls without places, the middle and the choice of lamps and stands with separate, plain models on
+generated halls. On generated halls they also read back each figure of the rigging sheet, the
+graph's curve, and where each dark mark is drawn, and they rig the hall from its sheet alone to see
+that it's dark just where it's marked.
 
     stet prove --thorough
     stet test --thorough --scripts
