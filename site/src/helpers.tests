@@ -7,6 +7,20 @@ import ./rules/setting { Setting }
 import ./rules/setup { Company, Hall, Place, Setup }
 import ./rules/tour { Tour }
 
+// The lamps are 4 m in front of the faces and 3 m above them, so the throw is 5 m and the tilt is
+// 37°. On this stage of 8 m, a 30° beam makes a patch 2.68 m wide, with 524 lux in its middle and
+// 236 at its edges.
+pub const steep_hall = Hall {
+  distance: 300,
+  actors_depth: 100,
+  stand_height: 500,
+  stage_height: 50,
+}
+
+// Two of the sample halls.
+pub const yeoville = Hall { stage_width: 900, stand_height: 330, distance: 400, actors_depth: 120 }
+pub const orlando = Hall { stage_width: 1200, stand_height: 400, distance: 250, stage_height: 80 }
+
 // A hall of the size that the company plays in, with about enough lamps.
 pub data Likely {
   width: Int where 200 <= it <= 700,
@@ -138,8 +152,7 @@ pub fn open_yeoville_at(places: [Str]) -> BrowserTab {
   tab
 }
 
-// The lamps are 4 m in front of the faces and 3 m above them, so the throw is 5 m and the tilt is
-// 37°. A 30° beam then makes a patch 2.68 m wide, on a stage of 8 m.
+// Types the measurements of `steep_hall` over Yeoville's.
 pub fn open_steep_hall() -> BrowserTab {
   tab = open_tab("/")
   enter(tab, "Stage width", "8")

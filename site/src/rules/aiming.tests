@@ -1,13 +1,10 @@
+import ../helpers { steep_hall }
 import ./light { Lamp }
 import ./search
 import ./setup { Company, Hall, Place }
 import ./stretch
 
-// The throw is 5 m, so a 30° beam makes a patch 2.68 m wide, with 524 lux in its middle and 236 at
-// its edges.
-const steep = Setup {
-  hall: Hall { distance: 300, actors_depth: 100, stand_height: 500, stage_height: 50 },
-}
+const steep = Setup { hall: steep_hall }
 
 fn level_of(lux: Int) -> F64 { F64(lux) / 5000.0 }
 

@@ -1,9 +1,7 @@
+import ../helpers { steep_hall }
 import ./setup { Hall }
 
-// The lamp is 4 m in front of the faces and 3 m above them, so its throw is 5 m.
-const steep = Setup {
-  hall: Hall { distance: 300, actors_depth: 100, stand_height: 500, stage_height: 50 },
-}
+const steep = Setup { hall: steep_hall }
 
 fn straight_lamp(setup: Setup) -> Lamp {
   Lamp(0, space.stand_top(setup, 0.0), space.face_at(setup, 0.0))

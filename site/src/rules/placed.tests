@@ -1,12 +1,9 @@
 import random
-import ../helpers { Aisled, plain_reading }
+import ../helpers { Aisled, orlando, plain_reading, yeoville }
 import ./plan { Plan }
 import ./setup { Company, Hall, Places }
 import ./space
 import ./stretch { Stretch }
-
-const yeoville = Hall { stage_width: 900, stand_height: 330, distance: 400, actors_depth: 120 }
-const orlando = Hall { stage_width: 1200, stand_height: 400, distance: 250, stage_height: 80 }
 
 fn plan_at(
   hall: Hall,

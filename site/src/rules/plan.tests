@@ -1,11 +1,8 @@
-import ../helpers { Likely, plain_reading }
+import ../helpers { Likely, plain_reading, steep_hall, yeoville }
 import ./setup { Company, Hall }
 
-// The throw is 5 m, so a 30° beam makes a patch 2.68 m wide, with 524 lux in its middle.
-const hall = Hall { distance: 300, actors_depth: 100, stand_height: 500, stage_height: 50 }
-
 fn plan_for(company: Company, width: Int = 800, shortage: Shortage = :spread) -> Plan {
-  Plan(Setup { company, hall: Hall { ..hall, stage_width: width } }, shortage: shortage)
+  Plan(Setup { company, hall: Hall { ..steep_hall, stage_width: width } }, shortage: shortage)
 }
 
 fn ends(stretches: [Stretch]) -> List<(Int, Int)> {
@@ -248,9 +245,8 @@ test "the plain model agrees on leaving a lamp in its box" {
 }
 
 test "the plain model agrees around the brightness at which only a few spacings cover" {
-  school = Hall { stage_width: 900, stand_height: 330, distance: 400, actors_depth: 120 }
   company = Company { lumens: each(1700, 1800, 1900, 2000, 2100, 2200) }
-  expect_plain_choice(Setup { company, hall: school }, each(Shortage.spread, Shortage.huddle))
+  expect_plain_choice(Setup { company, hall: yeoville }, each(Shortage.spread, Shortage.huddle))
 }
 
 fn expect_no_gap_inside(setup: Setup) {
@@ -287,7 +283,7 @@ test "bright lamps light a middle as wide as their beams side by side" (
   (stands, expected) =
     each((lamps, F64(lamps) * 1000.0 * half.tan()), (1, 1000.0 * (F64(lamps) * half).tan()))
   company = Company { lamps, stands, beam_angle, lumens: 30_000, lux_needed: 10 }
-  setup = Setup { company, hall: Hall { ..hall, stage_width: 1500 } }
+  setup = Setup { company, hall: Hall { ..steep_hall, stage_width: 1500 } }
   if stands > 1 and 1000.0 * half.tan() < 99.0 {
     // These patches would only meet if their stands were under a meter apart.
     expect middle_trial(setup, lamps) is none

@@ -1,29 +1,28 @@
+import ../helpers { steep_hall, yeoville }
 import ./setup { Company, Hall }
-
-const hall = Hall { distance: 300, actors_depth: 100, stand_height: 500, stage_height: 50 }
 
 test "each remedy is the smallest round change that closes the gaps" {
   // On one stand, two lamps fan out over 60°. That takes in 8 m at a throw of 6.93 m, or 5.24 m to
   // the stage. At the throw of 5 m a wider fan is too dim at its ends, and a stand each needs
   // patches of 4 m, or an angle of 43.6°. A stand that's tall enough leaves the faces too dim.
-  setup = Setup { company: Company { lamps: 2, lux_needed: 90 }, hall }
+  setup = Setup { company: Company { lamps: 2, lux_needed: 90 }, hall: steep_hall }
   expect remedies(setup)
     == [Remedy { setting: :distance, amount: 550 }, Remedy { setting: :beam_angle, amount: 45 }]
 }
 
 test "a change is offered even if only a few spacings then cover" {
-  school = Hall { stage_width: 900, stand_height: 330, distance: 400, actors_depth: 120 }
-  setup = Setup { company: Company { lumens: 2000, beam_angle: 32 }, hall: school }
+  setup = Setup { company: Company { lumens: 2000, beam_angle: 32 }, hall: yeoville }
   expect not Plan(setup).is_covered()
   expect remedies(setup).has(Remedy { setting: :beam_angle, amount: 30 })
 }
 
 test "a change that would leave the faces too dim isn't offered" {
-  expect remedies(Setup { company: Company { lamps: 2, lux_needed: 300 }, hall }).is_empty()
+  expect remedies(Setup { company: Company { lamps: 2, lux_needed: 300 }, hall: steep_hall })
+    .is_empty()
 }
 
 test "nothing helps without a lamp" {
-  expect remedies(Setup { company: Company { lamps: 0 }, hall }).is_empty()
+  expect remedies(Setup { company: Company { lamps: 0 }, hall: steep_hall }).is_empty()
 }
 
 type FewLamps = Int where 0 <= it <= 6

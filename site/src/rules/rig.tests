@@ -1,12 +1,7 @@
-import ./setup { Company, Hall }
+import ../helpers { steep_hall }
+import ./setup { StandCount }
 
-// The faces are 5 m from the row of stands.
-fn with_stands(stands: Int) -> Setup {
-  Setup {
-    company: Company { stands },
-    hall: Hall { distance: 300, actors_depth: 100, stand_height: 500, stage_height: 50 },
-  }
-}
+fn with_stands(stands: StandCount) -> Setup { Setup { hall: steep_hall }.on_stands(stands) }
 
 test "with a stand each, lamps are evenly spaced and point straight ahead" {
   lamps = arrange(with_stands(6), 4, 800)

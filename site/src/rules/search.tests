@@ -1,3 +1,4 @@
+import ../helpers { steep_hall }
 import ./setup { Hall }
 
 test "passing runs of spots at once agrees with reading each one" (setup: Setup, count: LampCount) {
@@ -19,10 +20,7 @@ test "passing runs of spots at once agrees with reading each one" (setup: Setup,
 test "a gap of one centimeter between two beams is found" {
   // The throw is 5 m, so the patches are 2.679 m wide. The lamps are 2.69 m apart, and the middle
   // of an odd number of spots is on the center line.
-  setup = Setup {
-    hall: Hall { stage_width: 501, distance: 300, actors_depth: 100, stand_height: 500 },
-  }
-
+  setup = Setup { hall: Hall { ..steep_hall, stage_width: 501 } }
   lamps = rig.arrange(setup, 2, 538)
   beam = Beam.of(setup.company)
   expect are_lit(setup, beam, lamps, 0, 249) and are_lit(setup, beam, lamps, 251, 500)

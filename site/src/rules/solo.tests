@@ -1,8 +1,6 @@
-import ../helpers { Aisled, plain_reading }
+import ../helpers { Aisled, plain_reading, yeoville }
 import ./plan { Plan, Shortage }
 import ./setup { Company, Hall }
-
-const yeoville = Hall { stage_width: 900, stand_height: 330, distance: 400, actors_depth: 120 }
 
 // The solo lamp's stand, place and aim, as the sheet gives them.
 fn solo_in(setup: Setup) -> (Int, Int, Int)? {
