@@ -1,7 +1,7 @@
 import json
 import test_tabs { css, open_tab, role }
 import ./helpers {
-  Aisled, Likely, choose, enter, open_hall, open_steep_hall, open_yeoville, verdict,
+  Aisled, Likely, choose, column, enter, figure, open_hall, open_sample, open_steep_hall, verdict,
 }
 import ./read_back { expect_shown, expect_stands_apart, listed_dark }
 import ./rules/plan { Plan, Shortage }
@@ -51,9 +51,9 @@ test "too few lamps can close ranks" {
   expect not tab.is_visible("Light the middle")
   enter(tab, "Light a face needs", "230")
   enter(tab, "Lamps owned", "2")
-  expect tab.texts(css(".amount"))[1] == "4.00 m"
+  expect figure(tab, :spacing) == "4.00 m"
   tab.click("Light the middle")
-  expect tab.texts(css(".amount"))[1] == "2.68 m"
+  expect figure(tab, :spacing) == "2.68 m"
 }
 
 test "a slider and its number move together" {
@@ -213,20 +213,20 @@ test "stands that are unevenly spaced give a range" {
   tab = open_steep_hall()
   enter(tab, "Lamps owned", "5")
   enter(tab, "Stage width", "12.5")
-  expect tab.texts(css(".amount"))[1] == "2.50–3.75 m" and tab.is_visible("5 lamps on 4 stands")
+  expect figure(tab, :spacing) == "2.50–3.75 m" and tab.is_visible("5 lamps on 4 stands")
 }
 
 test "stands stay in the van if that lets the lamps allowed cover the stage" {
   tab = open_tab("/")
   expect verdict(tab)
     == ["4 lamps cover the stage", "Every face on the actors’ line gets at least 335 lux."]
-  expect tab.texts(css(".amount"))[1] == "2.25 m" and tab.is_visible("4 lamps on 4 stands")
+  expect figure(tab, :spacing) == "2.25 m" and tab.is_visible("4 lamps on 4 stands")
 
   (label, amount) = each(("Lamps owned", "3"), ("Circuit limit", "7"))
   enter(tab, label, amount)
   expect verdict(tab)[0] == "3 lamps cover the stage" and tab.is_visible("3 lamps on 1 stand")
-  expect tab.texts(css(".sheet tbody td:nth-child(3)")) == ["4.50 m", "4.50 m", "4.50 m"]
-  expect tab.texts(css("#overhead .tag")) == ["1–3"] and tab.texts(css(".amount"))[3] == "1,500 W"
+  expect column(tab, :stand_at) == ["4.50 m", "4.50 m", "4.50 m"]
+  expect tab.texts(css("#overhead .tag")) == ["1–3"] and figure(tab, :load) == "1,500 W"
   expect tab.texts(css(".hall.short .name")) == ["Orlando community center"]
 }
 
@@ -238,8 +238,7 @@ test "too few lamps go on the stands that leave the least dark" {
 }
 
 test "a wide hall is judged on every number of stands" {
-  tab = open_tab("/")
-  tab.click(css(".hall .name", text: "Orlando community center"))
+  tab = open_sample("Orlando community center")
   expect verdict(tab)
     == ["1.42 m of the stage stays dark", "Covering it takes 5 lamps, but you own only 4."]
   tab.click("Light the middle")
@@ -312,7 +311,7 @@ test "faint lamps light the middle without their stands colliding" {
 }
 
 test "brighter lamps don't lose a spacing that covers" {
-  tab = open_yeoville([
+  tab = open_sample("Yeoville school", typed: [
     ("Stage width", "8.2"), ("Stand height", "4.3"), ("Distance to the stage", "4.3"),
     ("Front edge to actors", "1.5"), ("Beam angle", "49"), ("Lamps owned", "2"),
     ("Stands owned", "3"), ("Light a face needs", "90"),
@@ -325,19 +324,21 @@ test "brighter lamps don't lose a spacing that covers" {
 }
 
 test "a spacing just over equal shares saves a lamp" {
-  tab = open_yeoville([("Stage width", "12"), ("Beam angle", "35"), ("Brightness", "3500")])
+  tab = open_sample("Yeoville school", typed: [
+    ("Stage width", "12"), ("Beam angle", "35"), ("Brightness", "3500"),
+  ])
   expect verdict(tab)[0] == "4 lamps cover the stage" and tab.is_visible("4 lamps on 4 stands")
 }
 
 test "the middle is lit at the spacing that reaches furthest" {
-  tab = open_yeoville([("Stage width", "12"), ("Brightness", "2500")])
+  tab = open_sample("Yeoville school", typed: [("Stage width", "12"), ("Brightness", "2500")])
   tab.click("Light the middle")
   [left, right] = listed_dark(tab) else panic("just the two ends are dark")
   expect left.0 == 0.0 and right.1 == 1200.0 and right.0 - left.1 >= 1040.0
 }
 
 test "a company that's short of stands is told so, and not that its lamps are at fault" {
-  tab = open_yeoville([
+  tab = open_sample("Yeoville school", typed: [
     ("Stage width", "13.5"), ("Stand height", "3"), ("Distance to the stage", "2"),
     ("Front edge to actors", "1.5"), ("Beam angle", "60"), ("Brightness", "4500"),
     ("Stands owned", "1"),
@@ -350,7 +351,7 @@ test "a company that's short of stands is told so, and not that its lamps are at
 }
 
 test "if it's short of stands, the fewest that would do are given, but not used" {
-  tab = open_yeoville([("Brightness", "2500"), ("Stands owned", "1")])
+  tab = open_sample("Yeoville school", typed: [("Brightness", "2500"), ("Stands owned", "1")])
   expect verdict(tab)[1].ends_with(". Your lamps would cover it on 2 stands.")
   expect tab.is_visible("4 lamps on 1 stand")
   enter(tab, "Brightness", "100")
@@ -359,24 +360,23 @@ test "if it's short of stands, the fewest that would do are given, but not used"
 
 test "the sample halls' stands are at equal shares" {
   tab = open_tab("/")
-  places = css(".sheet tbody td:nth-child(3)")
-  expect tab.texts(places) == ["1.13 m", "3.38 m", "5.63 m", "7.88 m"]
+  expect column(tab, :stand_at) == ["1.13 m", "3.38 m", "5.63 m", "7.88 m"]
   choose(tab, "Melville church")
-  expect tab.texts(places) == ["1.08 m", "3.25 m", "5.42 m"]
+  expect column(tab, :stand_at) == ["1.08 m", "3.25 m", "5.42 m"]
 }
 
 test "with two lamps per stand, Orlando's four go on two stands" {
-  tab = open_yeoville([("Lamps per stand", "2")])
+  tab = open_sample("Yeoville school", typed: [("Lamps per stand", "2")])
   choose(tab, "Orlando community center")
   expect verdict(tab)
     == ["1.72 m of the stage stays dark", "Covering it takes 5 lamps, but you own only 4."]
-  expect tab.texts(css(".sheet tbody td:nth-child(3)")) == ["3.00 m", "3.00 m", "9.00 m", "9.00 m"]
+  expect column(tab, :stand_at) == ["3.00 m", "3.00 m", "9.00 m", "9.00 m"]
   tab.set_printing(true)
   expect tab.is_visible("Hang no more than 2 lamps on a stand.")
 }
 
 test "one stand takes only the lamps that it carries, and the rest aren't said to be left out" {
-  tab = open_yeoville([("Lamps per stand", "2"), ("Stands owned", "1")])
+  tab = open_sample("Yeoville school", typed: [("Lamps per stand", "2"), ("Stands owned", "1")])
   expect tab.is_visible("2 lamps on 1 stand")
   expect verdict(tab)[1]
     == "On 1 stand, even 2 lamps wouldn’t cover it from here. Your lamps would cover it on 2 stands."
@@ -392,6 +392,10 @@ test "the lamps that wouldn't do are those that the stands carry, up to 24" {
     ("5", "5", "On 5 stands, even 24 lamps"),
   )
 
-  tab = open_yeoville([("Brightness", "100"), ("Stands owned", stands), ("Lamps per stand", limit)])
+  tab = open_sample("Yeoville school", typed: [
+    ("Brightness", "100"),
+    ("Stands owned", stands),
+    ("Lamps per stand", limit),
+  ])
   expect verdict(tab)[1] == "{said} wouldn’t cover it from here."
 }

@@ -5,7 +5,7 @@ import ./rules/light { Beam, Lamp, Reading }
 import ./rules/plan { Shortage }
 import ./rules/setting { Setting }
 import ./rules/setup { Company, Hall, Place, Setup }
-import ./rules/tour { Tour }
+import ./rules/tour { Tour, Venue }
 
 // The lamps are 4 m in front of the faces and 3 m above them, so the throw is 5 m and the tilt is
 // 37°. On this stage of 8 m, a 30° beam makes a patch 2.68 m wide, with 524 lux in its middle and
@@ -60,18 +60,20 @@ pub fn Aisled.setup(self) -> Setup {
   @likely.setup().at_places(Set.of([@first] + @others).map(place => Place(place)))
 }
 
-pub fn open_hall(entered: Setup, shortage: Shortage) -> BrowserTab {
+// Opens the page in a browser that has this text saved as its tour.
+pub fn open_saved(text: Str) -> BrowserTab {
   tab = open_blank_tab()
-  saved = json.fill(
-    `{"company": ?, "venues": [{"name": "Any", "hall": ?, "shortage": ?}], "current": 0}`,
-    entered.company,
-    entered.hall,
-    shortage,
-  )
-
-  tab.store(:local, "tour", saved)
+  tab.store(:local, "tour", text)
   tab.visit("/")
   tab
+}
+
+pub fn open_tour(company: Company, venues: List<Venue>, current: Int = 0) -> BrowserTab {
+  open_saved(json.fill(`{"company": ?, "venues": ?, "current": ?}`, company, venues, current))
+}
+
+pub fn open_hall(entered: Setup, shortage: Shortage) -> BrowserTab {
+  open_tour(entered.company, [Venue { name: "Any", hall: entered.hall, shortage }])
 }
 
 pub fn open_phone() -> BrowserTab {
@@ -139,27 +141,23 @@ pub fn add_places(tab: BrowserTab, typed: [Str]) {
   }
 }
 
-// The first of the sample halls, with these fields changed.
-pub fn open_yeoville(typed: [(Str, Str)]) -> BrowserTab {
+// A first visitor opens one of the sample halls, changes these fields, and then adds these places.
+pub fn open_sample(name: Str, typed: [(Str, Str)] = [], places: [Str] = []) -> BrowserTab {
   tab = open_tab("/")
+  choose(tab, name)
   for (label, text) in typed { enter(tab, label, text) }
-  tab
-}
-
-pub fn open_yeoville_at(places: [Str]) -> BrowserTab {
-  tab = open_tab("/")
   add_places(tab, places)
   tab
 }
 
 // Types the measurements of `steep_hall` over Yeoville's.
 pub fn open_steep_hall() -> BrowserTab {
-  tab = open_tab("/")
-  enter(tab, "Stage width", "8")
-  enter(tab, "Stand height", "5")
-  enter(tab, "Distance to the stage", "3")
-  enter(tab, "Front edge to actors", "1")
-  tab
+  open_sample("Yeoville school", typed: [
+    ("Stage width", "8"),
+    ("Stand height", "5"),
+    ("Distance to the stage", "3"),
+    ("Front edge to actors", "1"),
+  ])
 }
 
 // Two lamps reach further from one stand, but the ends of their fan are dim. The edge of a patch
@@ -172,6 +170,24 @@ pub fn open_steep_hall_with_two_lamps() -> BrowserTab {
 }
 
 pub fn verdict(tab: BrowserTab) -> List<Text> { tab.texts(css(".answer h2, .answer p")) }
+
+// The four figures under the verdict, from left to right.
+pub type Figure = patch | spacing | aim | load
+
+pub fn figure(tab: BrowserTab, which: Figure) -> Text { tab.texts(css(".amount"))[Int(which)] }
+pub fn note(tab: BrowserTab, which: Figure) -> Text { tab.texts(css(".verdict .note"))[Int(which)] }
+
+pub fn caption(tab: BrowserTab, picture: Str) -> Text {
+  [text] = tab.texts(css("{picture} figcaption span")) else panic("a picture has one caption")
+  text
+}
+
+// The columns of the rigging sheet, from left to right.
+pub type Column = lamp | stand | stand_at | aim_at | tilt | turn | in_beam
+
+pub fn column(tab: BrowserTab, which: Column) -> List<Text> {
+  tab.texts(css(".sheet tbody td:nth-child({Int(which) + 1})"))
+}
 
 // The rows of the rigging sheet.
 pub fn lines(tab: BrowserTab) -> List<Text> {

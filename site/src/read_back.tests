@@ -1,7 +1,7 @@
 // Reads a page back, and compares it with its plan. It takes the lamps' places and the readings
 // from the plan, and works out the rest without the code that writes or draws them.
 import test_tabs { BrowserTab, css }
-import ./helpers { bounds, dots, number, plain_reading, verdict }
+import ./helpers { Column, bounds, column, dots, figure, number, plain_reading, verdict }
 import ./rules/light { Lamp }
 import ./rules/plan { Plan }
 import ./rules/scene { Scene }
@@ -58,7 +58,7 @@ fn expect_verdict(tab: BrowserTab, plan: Plan) {
   }
 
   watts = plan.lamps.size * plan.setup.company.watts
-  expect tab.texts(css(".amount"))[3] == "{watts.with_commas()} W"
+  expect figure(tab, :load) == "{watts.with_commas()} W"
 }
 
 fn expect_sheet(tab: BrowserTab, plan: Plan) {
@@ -79,7 +79,7 @@ fn expect_sheet(tab: BrowserTab, plan: Plan) {
     == "Hang no more than {limit} {if limit == 1 { "lamp" } else { "lamps" }} on a stand."
 
   if plan.lamps.is_empty() { return }
-  stands = tab.texts(css(".sheet tbody td:nth-child(2)"))
+  stands = column(tab, :stand)
   expect stands.all(stand => stands.count(other => other == stand) <= limit)
   cells = tab.texts(css(".sheet tbody td"))
   expect cells.size == 7 * plan.lamps.size
@@ -125,8 +125,8 @@ fn expect_sheet(tab: BrowserTab, plan: Plan) {
   }
 }
 
-fn sheet_column(tab: BrowserTab, column: Int) -> List<F64> {
-  tab.texts(css(".sheet tbody td:nth-child({column})")).map(figure => centimeters(figure).round())
+fn lengths_in(tab: BrowserTab, which: Column) -> List<F64> {
+  column(tab, which).map(length => centimeters(length).round())
 }
 
 pub fn listed_dark(tab: BrowserTab) -> List<(F64, F64)> {
@@ -137,8 +137,8 @@ pub fn listed_dark(tab: BrowserTab) -> List<(F64, F64)> {
 }
 
 pub fn expect_stands_apart(tab: BrowserTab) {
-  (stands, places) = (tab.texts(css(".sheet tbody td:nth-child(2)")), sheet_column(tab, 3))
-  names = tab.texts(css(".sheet tbody td:nth-child(1)"))
+  (stands, places) = (column(tab, :stand), lengths_in(tab, :stand_at))
+  names = column(tab, :lamp)
   for row in 1..stands.size {
     if names[row] == "Solo" {
       expect stands[..row].find(stands[row]) is some(other) and places[other] == places[row]
@@ -152,7 +152,7 @@ pub fn expect_stands_apart(tab: BrowserTab) {
 // Puts up lamps by the sheet's figures alone, and expects the dark stretches that the page lists.
 pub fn expect_dark_as_rigged(tab: BrowserTab, setup: Setup) {
   center = F64(setup.hall.stage_width) / 2.0
-  (places, aims) = (sheet_column(tab, 3), sheet_column(tab, 4))
+  (places, aims) = (lengths_in(tab, :stand_at), lengths_in(tab, :aim_at))
   lamps = List.filled_by(places.size, row => {
     (place, aim) = ((places[row] - center) / 100.0, (aims[row] - center) / 100.0)
     Lamp(row, space.stand_top(setup, place), space.face_at(setup, aim))
@@ -236,7 +236,7 @@ fn expect_front(tab: BrowserTab, plan: Plan) {
 fn expect_places(tab: BrowserTab, plan: Plan, left: F64, row: F64, scale: F64) {
   places = plan.setup.hall.places
   expect tab.count(css("#overhead .place")) == places.size
-  on_sheet = if plan.lamps.is_empty() { [] } else { sheet_column(tab, 3) }
+  on_sheet = if plan.lamps.is_empty() { [] } else { lengths_in(tab, :stand_at) }
   for index, place in places {
     mark = "#overhead .place:nth-child({index + 1} of .place)"
     x = number(tab, mark, "cx")

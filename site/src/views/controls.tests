@@ -1,20 +1,12 @@
 import test_tabs { BrowserTab, css, open_blank_tab, open_tab }
 import ../helpers {
-  choose, enter, lines, number, open_yeoville, open_yeoville_at, saved_tour, verdict,
+  caption, choose, column, enter, figure, lines, note, number, open_sample, open_saved, saved_tour,
+  verdict,
 }
 
 with test_tabs
 
-fn open_sample(name: Str) -> BrowserTab {
-  tab = open_tab("/")
-  choose(tab, name)
-  tab
-}
-
 fn why_no_solo(tab: BrowserTab) -> Text { tab.texts(css(".solo p")).join("") }
-fn aim_note(tab: BrowserTab) -> Text { tab.texts(css(".verdict .note"))[2] }
-fn side_caption(tab: BrowserTab) -> Text { tab.texts(css("#side figcaption span"))[0] }
-fn load(tab: BrowserTab) -> Text { tab.texts(css(".amount"))[3] }
 
 test "Melville's solo lamp is last on the sheet, and counts in all but the headline" {
   tab = open_sample("Melville church")
@@ -25,7 +17,7 @@ test "Melville's solo lamp is last on the sheet, and counts in all but the headl
     == ["3 lamps cover the stage", "Every face on the actors’ line gets at least 314 lux."]
   expect lines(tab)
     == before + ["Solo | 2 | 3.25 m | 3.25 m | 45° down | straight ahead | 2.11–4.39 m"]
-  expect load(tab) == "2,000 W" and tab.is_visible("4 lamps on 3 stands")
+  expect figure(tab, :load) == "2,000 W" and tab.is_visible("4 lamps on 3 stands")
   expect tab.is_visible("4 ovals on the floor") and tab.is_visible("314 lux to 1,285 lux")
   expect why_no_solo(tab) == ""
   tab.set_printing(true)
@@ -40,41 +32,41 @@ test "the center is rounded up to a whole centimeter" {
 }
 
 test "the solo lamp is turned to the center from the left of two stands" {
-  tab = open_yeoville([("Stage width", "5")])
+  tab = open_sample("Yeoville school", typed: [("Stage width", "5")])
   expect tab.is_visible("At 2.50 m a face gets 600 lux: well lit.")
   tab.click("Solo lamp")
   expect verdict(tab)[0] == "2 lamps cover the stage"
-  expect tab.texts(css(".sheet tbody td:nth-child(3)")) == ["1.25 m", "3.75 m", "1.25 m"]
+  expect column(tab, :stand_at) == ["1.25 m", "3.75 m", "1.25 m"]
   expect lines(tab)[2] == "Solo | 1 | 1.25 m | 2.50 m | 14° down | 14° right | 1.07–4.12 m"
   expect tab.is_visible("At 2.50 m a face gets 1,110 lux: well lit.")
-  expect aim_note(tab) == "turned as on the sheet, at the faces"
+  expect note(tab, :aim) == "turned as on the sheet, at the faces"
 }
 
 test "the solo lamp joins a fan at a place, and turns none of it" {
   // The page rounds 492.97 and 985.94 lux down.
-  tab = open_yeoville_at(["3"])
+  tab = open_sample("Yeoville school", places: ["3"])
   expect tab.is_visible("At 4.50 m a face gets 492 lux: well lit.")
   tab.click("Solo lamp")
   expect verdict(tab)[0] == "3 lamps cover the stage"
-  expect tab.texts(css(".sheet tbody td:nth-child(4)")) == ["1.64 m", "4.51 m", "8.51 m", "4.50 m"]
+  expect column(tab, :aim_at) == ["1.64 m", "4.51 m", "8.51 m", "4.50 m"]
   expect lines(tab)[3].starts_with("Solo | 1 | 3.00 m | 4.50 m | 14° down | 16° right |")
   expect tab.is_visible("At 4.50 m a face gets 985 lux: well lit.")
 }
 
 test "the least light that's promised includes the solo lamp's" {
   // Twice 373.44 lux is rounded down.
-  tab = open_yeoville([("Stage width", "2")])
+  tab = open_sample("Yeoville school", typed: [("Stage width", "2")])
   expect verdict(tab)[1].ends_with("at least 373 lux.")
   tab.click("Solo lamp")
   expect verdict(tab)
     == ["1 lamp covers the stage", "Every face on the actors’ line gets at least 746 lux."]
-  expect tab.is_visible("2 lamps on 1 stand") and aim_note(tab) == "straight ahead, at the faces"
+  expect tab.is_visible("2 lamps on 1 stand") and note(tab, :aim) == "straight ahead, at the faces"
 }
 
 test "a fan is still a fan with the solo lamp" {
-  tab = open_yeoville([("Stands owned", "1")])
+  tab = open_sample("Yeoville school", typed: [("Stands owned", "1")])
   tab.click("Solo lamp")
-  expect tab.is_visible("4 lamps on 1 stand") and aim_note(tab) == "fanned out, at the faces"
+  expect tab.is_visible("4 lamps on 1 stand") and note(tab, :aim) == "fanned out, at the faces"
 }
 
 test "the pictures mark the solo lamp's stand, and a caption names it" {
@@ -82,16 +74,16 @@ test "the pictures mark the solo lamp's stand, and a caption names it" {
   tab.click("Solo lamp")
   expect tab.texts(css("#overhead .tag")) == ["1", "2", "3"]
   expect number(tab, ".solo-tag", "x") == number(tab, ".tag:nth-child(2 of .tag)", "x")
-  expect side_caption(tab) == "The solo lamp’s shadow ends on the floor"
+  expect caption(tab, "#side") == "The solo lamp’s shadow ends on the floor"
   tab.type("Where the actor stands", "540")
-  expect side_caption(tab) == "Lamp 3’s shadow ends on the floor"
+  expect caption(tab, "#side") == "Lamp 3’s shadow ends on the floor"
 
   choose(tab, "Yeoville school")
   enter(tab, "Stage width", "5")
   tab.click("Solo lamp")
   expect tab.texts(css("#overhead .tag")) == ["1", "2"]
   expect number(tab, ".solo-tag", "x") == number(tab, ".tag:nth-child(1 of .tag)", "x")
-  expect side_caption(tab).starts_with("The solo lamp’s shadow reaches ")
+  expect caption(tab, "#side").starts_with("The solo lamp’s shadow reaches ")
 }
 
 test "the switch stays on in a dark hall, and its lamp goes up once that's covered" {
@@ -122,7 +114,7 @@ test "no solo lamp goes up past a limit, and the line names each one that's in t
     ),
   )
 
-  tab = open_yeoville([
+  tab = open_sample("Yeoville school", typed: [
     ("Lamps owned", owned),
     ("Circuit limit", amps),
     ("Lamps per stand", per_stand),
@@ -151,7 +143,7 @@ test "the switch is saved with its hall, comes back with Undo, and is off in a n
   expect not tab.is_checked("Solo lamp") and lines(tab).size == 3
   choose(tab, "Melville church")
   tab.click("Solo lamp")
-  expect lines(tab).all(line => line.starts_with("Lamp")) and load(tab) == "1,500 W"
+  expect lines(tab).all(line => line.starts_with("Lamp")) and figure(tab, :load) == "1,500 W"
 }
 
 test "two tabs keep each other's switch and measurements" {
@@ -163,10 +155,7 @@ test "two tabs keep each other's switch and measurements" {
 }
 
 test "a tour from before there was a solo lamp opens as it was, with the switch off" {
-  tab = open_blank_tab()
-  tab.store(
-    :local,
-    "tour",
+  tab = open_saved(
     `{"company": {"lamps": 4, "stands": 4, "lamps_per_stand": 4, "beam_angle": 30, "lumens": 5000,`
       + ` "watts": 500, "face_height": 150, "lux_needed": 150}, "current": 0, "venues": [`
       + `{"name": "Aisle", "hall": {"stage_width": 900, "stand_height": 330, "distance": 400,`
@@ -174,12 +163,11 @@ test "a tour from before there was a solo lamp opens as it was, with the switch 
       + ` "shortage": "spread", "id": null},`
       + `{"name": "Wide", "hall": {"stage_width": 1200, "stand_height": 400, "distance": 250,`
       + ` "amps": 16, "stage_height": 80, "actors_depth": 150, "wall_gap": 300, "places": []},`
-      + ` "shortage": "huddle", "id": "a"}]}`,
+      + ` "shortage": "huddle", "id": "a"}]}`
   )
 
-  tab.visit("/")
   expect tab.value("Place 1") == "3.00" and not tab.is_checked("Solo lamp")
-  expect tab.texts(css(".sheet tbody td:nth-child(4)")) == ["1.64 m", "4.51 m", "8.51 m"]
+  expect column(tab, :aim_at) == ["1.64 m", "4.51 m", "8.51 m"]
   choose(tab, "Wide")
   expect tab.value("Stage width") == "12.0" and verdict(tab)[0] == "0.66 m of the stage stays dark"
   expect saved_tour(tab).venues.map(venue => venue.wants_solo) == [false, false]

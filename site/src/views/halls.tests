@@ -1,7 +1,6 @@
-import json
 import test_tabs { BoundingBox, BrowserTab, css, open_blank_tab, open_tab, role }
-import ../helpers { choose, enter, saved_tour, verdict }
-import ../rules/setup { Hall }
+import ../helpers { choose, enter, open_sample, open_saved, open_tour, saved_tour, verdict }
+import ../rules/setup { Company, Hall, Setup }
 import ../rules/tour { Venue }
 
 with test_tabs
@@ -12,12 +11,8 @@ fn names(tab: BrowserTab) -> List<Text> { tab.texts(css(".hall .name")) }
 
 // With no lamps and tiny stages, these are quick to draw.
 fn open_small_halls(halls: [Text], current: Int = 0) -> BrowserTab {
-  tab = open_blank_tab()
   venues = halls.map(name => Venue { name, hall: Hall { stage_width: 100 } })
-  saved = json.fill(`{"company": {"lamps": 0}, "venues": ?, "current": ?}`, venues, current)
-  tab.store(:local, "tour", saved)
-  tab.visit("/")
-  tab
+  open_tour(Company { lamps: 0 }, venues, current: current)
 }
 
 test "the lamps travel, but each hall keeps its own measurements" {
@@ -77,8 +72,7 @@ test "a renaming that's canceled is forgotten" {
 }
 
 test "a removed hall comes back with Undo, and the last one can't be removed" {
-  tab = open_tab("/")
-  choose(tab, "Orlando community center")
+  tab = open_sample("Orlando community center")
   tab.click("Remove this hall")
   expect names(tab) == ["Yeoville school", "Melville church"]
   tab.click("Undo")
@@ -154,8 +148,7 @@ test "whatever a second tab does meanwhile, renaming a hall changes no other" (s
 }
 
 test "an offered beam angle says that it's for every hall, and Undo puts it back" {
-  tab = open_tab("/")
-  choose(tab, "Orlando community center")
+  tab = open_sample("Orlando community center")
   tab.click("35° beams")
   expect verdict(tab)[0] == "4 lamps cover the stage"
   expect tab.has_text(css(".toasts"), "The beams are now 35° in every hall.")
@@ -164,8 +157,7 @@ test "an offered beam angle says that it's for every hall, and Undo puts it back
 }
 
 test "Undo puts an offered distance back in its own hall, after another has been opened" {
-  tab = open_tab("/")
-  choose(tab, "Orlando community center")
+  tab = open_sample("Orlando community center")
   tab.click("stands 3.5 m away")
   expect tab.has_text(css(".toasts"), "The stands are now 3.5 m away in Orlando community center.")
   choose(tab, "Yeoville school")
@@ -197,15 +189,8 @@ test "an offered beam angle can be undone after its hall has gone, since it's ev
 
 // These can't be told apart by name or measurements. Each is offered "stands 2.0 m away".
 fn open_three_alike() -> BrowserTab {
-  tab = open_blank_tab()
-  alike = `{"name": "Alike", "hall": {"stage_width": 200, "distance": 150}}`
-  tab.store(
-    :local,
-    "tour",
-    `{"company": {"lamps": 1}, "current": 1, "venues": [` + [alike, alike, alike].join(",") + "]}",
-  )
-  tab.visit("/")
-  tab
+  alike = Venue { name: "Alike", hall: Hall { stage_width: 200, distance: 150 } }
+  open_tour(Company { lamps: 1 }, [alike, alike, alike], current: 1)
 }
 
 test "whatever is done meanwhile, Undo puts back one measurement in one hall" {
@@ -235,18 +220,25 @@ test "whatever is done meanwhile, Undo puts back one measurement in one hall" {
 }
 
 test "saved data that can't be right gives way to the samples" {
-  tab = open_blank_tab()
-  tab.store(
-    :local,
-    "tour",
+  tab = open_saved(
     each(
       "not JSON",
       `{"company":{},"venues":[],"current":0}`,
       `{"company":{"watts":0},"venues":[{"name":"Odd","hall":{}}],"current":0}`,
-    ),
+    )
   )
-  tab.visit("/")
+
   expect names(tab) == samples and verdict(tab)[0] == "4 lamps cover the stage"
+}
+
+test "a saved tour that leaves measurements out opens with the usual ones" {
+  tab = open_saved(
+    `{"company": {"lamps": 1}, "current": 0, "venues": [{"name": "Bare", "hall": {"distance": 150}}]}`
+  )
+
+  enter(tab, "Stage width", "2")
+  expect saved_tour(tab).setup()
+    == Setup { company: Company { lamps: 1 }, hall: Hall { stage_width: 200, distance: 150 } }
 }
 
 test "the calculator still works when the browser can't save" {

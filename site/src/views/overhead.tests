@@ -1,5 +1,5 @@
 import test_tabs { css }
-import ../helpers { add_places, bounds, enter, number, open_steep_hall, open_yeoville_at }
+import ../helpers { add_places, bounds, caption, enter, number, open_sample, open_steep_hall }
 
 with test_tabs
 
@@ -40,7 +40,7 @@ test "ovals that end at the stage's front aren't said to reach the wall" {
   enter(tab, "Stage height", "1.2")
   enter(tab, "Stand height", "1")
   enter(tab, "Beam angle", "100")
-  expect tab.texts(css("#overhead figcaption span")) == ["4 ovals on the floor"]
+  expect caption(tab, "#overhead") == "4 ovals on the floor"
 }
 
 test "the shadow is drawn on the wall behind the actor" {
@@ -88,7 +88,7 @@ test "lamps on one stand are drawn turned toward their marks" {
 }
 
 test "every place is marked, and those without a stand are named" {
-  tab = open_yeoville_at(["5.2", "4.5"])
+  tab = open_sample("Yeoville school", places: ["5.2", "4.5"])
   expect tab.count(css("#overhead .place")) == 2 and tab.count(css("#overhead .unused")) == 1
   expect tab.is_visible("Unused: 5.20 m") and tab.is_visible("Place with a stand")
   enter(tab, "Lamps owned", "0")
@@ -97,7 +97,7 @@ test "every place is marked, and those without a stand are named" {
 
 test "a stand far to one side is in the picture with the whole stage" {
   // The 14 m from the stand to the stage's right end take up 500 units.
-  tab = open_yeoville_at(["−5"])
+  tab = open_sample("Yeoville school", places: ["−5"])
   expect number(tab, "#overhead .place", "cx").is_near(50.0, 1e-6)
   expect bounds(tab, "#overhead [data-lamp='1'] .axis")[0] == 50
   expect number(tab, "#overhead .stage", "x").is_near(50.0 + 2500.0 / 14.0, 1e-6)

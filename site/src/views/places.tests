@@ -1,5 +1,8 @@
 import test_tabs { BrowserTab, css, open_blank_tab, open_tab, role }
-import ../helpers { add_places, choose, enter, lines, open_yeoville_at, saved_tour, verdict }
+import ../helpers {
+  add_places, choose, column, enter, figure, lines, note, open_sample, open_saved, saved_tour,
+  verdict,
+}
 import ../read_back { expect_dark_as_rigged }
 
 with test_tabs
@@ -66,19 +69,17 @@ test "places are saved with their hall, stay put, and aren't copied to a new one
 }
 
 test "the samples and a tour from before there were places have none, and four lamps per stand" {
-  tab = open_blank_tab()
-  if each(true, false) {
-    tab.store(
-      :local,
-      "tour",
+  tab = if each(true, false) {
+    open_saved(
       `{"company": {"lamps": 4, "stands": 4, "beam_angle": 30, "lumens": 5000, "watts": 500,`
         + ` "face_height": 150, "lux_needed": 150}, "current": 0, "venues": [{"name": "Old",`
         + ` "hall": {"stage_width": 900, "stand_height": 330, "distance": 400, "amps": 16,`
-        + ` "stage_height": 50, "actors_depth": 120, "wall_gap": 250}, "shortage": "spread"}]}`,
+        + ` "stage_height": 50, "actors_depth": 120, "wall_gap": 250}, "shortage": "spread"}]}`
     )
+  } else {
+    open_tab("/")
   }
 
-  tab.visit("/")
   expect shown(tab).is_empty() and tab.value("Lamps per stand") == "4"
   expect verdict(tab)[0] == "4 lamps cover the stage"
   enter(tab, "Brightness", "100")
@@ -123,22 +124,18 @@ test "a place that's still being typed doesn't go to the next hall" {
 
 const anywhere = "Your lamps would cover it if the stands could go anywhere."
 
-fn column(tab: BrowserTab, number: Int) -> List<Text> {
-  tab.texts(css(".sheet tbody td:nth-child({number})"))
-}
-
 fn expect_covered(tab: BrowserTab) {
   expect verdict(tab)[0].ends_with("cover the stage") and tab.count(css(".gaps li")) == 0
   expect_dark_as_rigged(tab, saved_tour(tab).setup())
 }
 
 test "stands at the side walls and in the aisle are turned, and the sheet explains the minus" {
-  tab = open_yeoville_at(["−1", "4.5", "10"])
+  tab = open_sample("Yeoville school", places: ["−1", "4.5", "10"])
   expect_covered(tab)
   expect verdict(tab)[0] == "3 lamps cover the stage"
-  expect column(tab, 3) == ["−1.00 m", "4.50 m", "10.00 m"]
-  expect column(tab, 6)[0].ends_with("° right") and column(tab, 6)[2].ends_with("° left")
-  expect tab.texts(css(".verdict .note"))[2] == "turned as on the sheet, at the faces"
+  expect column(tab, :stand_at) == ["−1.00 m", "4.50 m", "10.00 m"]
+  expect column(tab, :turn)[0].ends_with("° right") and column(tab, :turn)[2].ends_with("° left")
+  expect note(tab, :aim) == "turned as on the sheet, at the faces"
   tab.set_printing(true)
   expect tab.is_visible(
     "Set the stands 4.00 m from the stage, with the lamps 3.30 m high. Aim at someone who stands "
@@ -148,9 +145,9 @@ test "stands at the side walls and in the aisle are turned, and the sheet explai
 }
 
 test "the side walls alone cover Yeoville, but not with one lamp per stand" {
-  tab = open_yeoville_at(["−1", "10"])
+  tab = open_sample("Yeoville school", places: ["−1", "10"])
   expect_covered(tab)
-  expect tab.texts(css(".verdict .note"))[1].ends_with(" on 2 stands")
+  expect note(tab, :spacing).ends_with(" on 2 stands")
   enter(tab, "Lamps per stand", "1")
   tab.click(each("Spread evenly", "Light the middle"))
   expect verdict(tab)[1] == "On 2 stands, even 2 lamps wouldn’t cover it from here. {anywhere}"
@@ -158,19 +155,18 @@ test "the side walls alone cover Yeoville, but not with one lamp per stand" {
 }
 
 test "an offered change keeps to the places and the limit" {
-  tab = open_yeoville_at(["2", "7"])
+  tab = open_sample("Yeoville school", places: ["2", "7"])
   enter(tab, "Lamps per stand", "1")
   enter(tab, "Brightness", "8000")
   offered = tab.texts(css(".remedies button"))
   expect offered.size == 2
   tab.click(offered[each(0, 1)])
   expect_covered(tab)
-  expect column(tab, 3) == ["2.00 m", "7.00 m"] and tab.value("Lamps per stand") == "1"
+  expect column(tab, :stand_at) == ["2.00 m", "7.00 m"] and tab.value("Lamps per stand") == "1"
 }
 
 test "the side walls cover Orlando, where equal shares don't" {
-  tab = open_tab("/")
-  choose(tab, "Orlando community center")
+  tab = open_sample("Orlando community center")
   add_places(tab, ["−1", "13"])
   expect_covered(tab)
   expect verdict(tab)[0] == "4 lamps cover the stage" and tab.count(css(".hall.short")) == 0
@@ -180,9 +176,9 @@ test "the side walls cover Orlando, where equal shares don't" {
 }
 
 test "one place off center covers Yeoville, but not from far to one side" {
-  tab = open_yeoville_at(["3"])
+  tab = open_sample("Yeoville school", places: ["3"])
   expect_covered(tab)
-  expect tab.is_visible("3 lamps on 1 stand") and tab.texts(css(".amount"))[1] == "At 3.00 m"
+  expect tab.is_visible("3 lamps on 1 stand") and figure(tab, :spacing) == "At 3.00 m"
   enter(tab, "Place 1", "−5")
   tab.click(each("Spread evenly", "Light the middle"))
   said = verdict(tab)[1]
@@ -192,33 +188,29 @@ test "one place off center covers Yeoville, but not from far to one side" {
 }
 
 test "two places that are under a meter apart take one stand" {
-  tab = open_yeoville_at(["4.5", "5.2"])
+  tab = open_sample("Yeoville school", places: ["4.5", "5.2"])
   expect_covered(tab)
-  expect tab.is_visible("3 lamps on 1 stand") and tab.texts(css(".amount"))[1] == "Centered"
+  expect tab.is_visible("3 lamps on 1 stand") and figure(tab, :spacing) == "Centered"
   enter(tab, "Brightness", "100")
   expect verdict(tab)[1] == "On 1 stand, even 4 lamps wouldn’t cover it from here."
 }
 
 test "more stands are named if the places take them, and the places are blamed last" {
-  tab = open_yeoville_at(["−2.5", "11.5"])
+  tab = open_sample("Yeoville school", places: ["−2.5", "11.5"])
   enter(tab, "Stands owned", "1")
   expect verdict(tab)[1].ends_with(". Your lamps would cover it on 2 stands. {anywhere}")
 }
 
-fn open_sample(name: Str, typed: [(Str, Str)], places: [Str]) -> BrowserTab {
-  tab = open_tab("/")
-  choose(tab, name)
-  for (label, text) in typed { enter(tab, label, text) }
-  add_places(tab, places)
-  tab
-}
-
 test "one lamp that only just covers the stage counts" {
-  tab = open_sample("Melville church", [("Stage width", "2.1"), ("Lamps owned", "1")], ["1.05"])
+  tab = open_sample(
+    "Melville church",
+    typed: [("Stage width", "2.1"), ("Lamps owned", "1")],
+    places: ["1.05"],
+  )
   enter(tab, "Brightness", "2300")
   expect verdict(tab)
     == ["1 lamp covers the stage", "Every face on the actors’ line gets at least 150 lux."]
-  expect column(tab, 3) == ["1.05 m"] and column(tab, 6) == ["straight ahead"]
+  expect column(tab, :stand_at) == ["1.05 m"] and column(tab, :turn) == ["straight ahead"]
   enter(tab, "Brightness", "2200")
   expect verdict(tab)[0] == "0.08 m of the stage stays dark" and lines(tab).size == 1
 }
@@ -227,7 +219,7 @@ test "so do two that give a face just the light that it needs" {
   typed: List<(Str, Str)> = [
     ("Stage width", "5"), ("Lamps owned", "2"), ("Light a face needs", "262"),
   ]
-  tab = open_sample("Orlando community center", typed, ["2.5"])
+  tab = open_sample("Orlando community center", typed: typed, places: ["2.5"])
   expect verdict(tab)
     == ["2 lamps cover the stage", "Every face on the actors’ line gets at least 262 lux."]
   expect_covered(tab)
@@ -235,7 +227,7 @@ test "so do two that give a face just the light that it needs" {
 
 test "so do three from the stage's two ends" {
   typed: List<(Str, Str)> = [("Stage width", "7.2"), ("Lamps owned", "3"), ("Brightness", "3700")]
-  tab = open_sample("Yeoville school", typed, ["0", "7.2"])
+  tab = open_sample("Yeoville school", typed: typed, places: ["0", "7.2"])
   expect verdict(tab)[0] == "3 lamps cover the stage"
   expect_covered(tab)
 }
@@ -246,11 +238,11 @@ test "four lamps on one stand cover a wide stage, with the outer two aimed at it
     ("Front edge to actors", "1"), ("Beam angle", "45"),
   ]
 
-  tab = open_sample("Yeoville school", typed, ["4"])
+  tab = open_sample("Yeoville school", typed: typed, places: ["4"])
   for lumens in ["3500", "4000", "4300"] {
     enter(tab, "Brightness", lumens)
     expect verdict(tab)[0] == "4 lamps cover the stage"
-    expect column(tab, 3) == ["4.00 m", "4.00 m", "4.00 m", "4.00 m"]
+    expect column(tab, :stand_at) == ["4.00 m", "4.00 m", "4.00 m", "4.00 m"]
     expect_covered(tab)
   }
 }

@@ -1,6 +1,6 @@
 import test_tabs { BrowserTab, css, open_tab, role, wait }
 import ../helpers {
-  add_places, choose, enter, open_form_on_phone, open_yeoville_at, saved_tour, verdict,
+  add_places, choose, enter, open_form_on_phone, open_sample, saved_tour, verdict,
 }
 import ../rules/setting { Setting }
 
@@ -38,7 +38,7 @@ test "one that's taken gets none" {
 }
 
 test "a listed place gets a notice too, and a number that's every hall's names none" {
-  tab = open_yeoville_at(["3"])
+  tab = open_sample("Yeoville school", places: ["3"])
   tab.type("Place 1", "40")
   choose(tab, "Orlando community center")
   expect notices(tab) == ["“40” wasn’t used for Place 1 in Yeoville school. It’s still 3.00 m."]
@@ -126,7 +126,7 @@ test "however a refused number's field is left, the refusal is in sight" {
 }
 
 test "a refusal that stays in sight gets no notice, and nor does one that has been put right" {
-  tab = open_yeoville_at(["3"])
+  tab = open_sample("Yeoville school", places: ["3"])
   (field, wrong) = each(("Circuit limit", "7.5"), ("Place 1", "40"), ("New place", "40"))
   enter(tab, field, wrong)
   expect is_quoted_in_form(tab, wrong) and notices(tab).is_empty()
@@ -143,7 +143,7 @@ test "a new place that was typed and never added gets a notice" {
 }
 
 test "a place that's removed isn't said to count still" {
-  tab = open_yeoville_at(["3"])
+  tab = open_sample("Yeoville school", places: ["3"])
   tab.type("Place 1", "40")
   tab.click("Remove place 1")
   expect notices(tab).is_empty() and saved_tour(tab).venue().hall.places.is_empty()

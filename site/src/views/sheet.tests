@@ -1,6 +1,6 @@
 import test_tabs { css, open_tab }
 import ../helpers {
-  choose, enter, lines, open_steep_hall, open_steep_hall_with_two_lamps, saved_tour, verdict,
+  enter, lines, open_sample, open_steep_hall, open_steep_hall_with_two_lamps, saved_tour, verdict,
 }
 import ../read_back { expect_dark_as_rigged }
 
@@ -50,16 +50,14 @@ test "the printout has the plan and its dark stretches, but not the form" {
 
 test "a covered stage has no gap when it's rigged to the sheet's figures" {
   // Equal shares are 2.325 m, and the patches 2.329 m, but whole centimeters leave seams.
-  tab = open_tab("/")
-  choose(tab, "Orlando community center")
+  tab = open_sample("Orlando community center")
   enter(tab, "Stage width", "9.3")
   expect verdict(tab)[0] == "4 lamps cover the stage" and tab.count(css(".gaps li")) == 0
   expect_dark_as_rigged(tab, saved_tour(tab).setup())
 }
 
 test "the sheet gives an offered beam angle with what else the plan rests on, on screen and on paper" {
-  tab = open_tab("/")
-  choose(tab, "Orlando community center")
+  tab = open_sample("Orlando community center")
   tab.click("35° beams")
   basis =
     "This plan is for a stage 12.00 m wide, faces 1.50 m above it, and lamps of 35° and 5,000 lm."
