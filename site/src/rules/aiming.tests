@@ -1,7 +1,7 @@
 import ../helpers { steep_hall }
 import ./light { Lamp }
 import ./search
-import ./setup { Company, Hall, Place }
+import ./setup { Place }
 import ./stretch
 
 const steep = Setup { hall: steep_hall }

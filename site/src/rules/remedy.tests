@@ -1,5 +1,5 @@
 import ../helpers { steep_hall, yeoville }
-import ./setup { Company, Hall }
+import ./setup { Company }
 
 test "each remedy is the smallest round change that closes the gaps" {
   // On one stand, two lamps fan out over 60°. That takes in 8 m at a throw of 6.93 m, or 5.24 m to

@@ -17,10 +17,6 @@ h2 {
 .unit { width: 1.2rem; font-size: 0.78rem; color: var(--muted-foreground) }
 .field p { grid-column: 1 / -1; margin: 0 0 0.4rem; font-size: 0.8rem; color: var(--gap) }
 
-.solo { margin-top: -0.6rem }
-.solo label { display: flex; align-items: center; justify-content: space-between; font-size: 0.86rem; font-weight: 400 }
-.solo p { margin: 0; font-size: 0.8rem; color: var(--gap) }
-
 .slider { grid-column: 1 / -1; width: 100%; min-height: 0; height: 1.3rem; margin: 0 }
 
 @media screen and (max-width: 800px) {

@@ -6,6 +6,7 @@ import ../words
 import ./places { PlaceList }
 import ./refusals
 import ./slider { Slider }
+import ./solo_switch { SoloSwitch }
 
 pub view Controls() {
   // On a phone the form is a drawer, so that the pictures can be seen while a slider moves.
@@ -32,24 +33,6 @@ pub view Controls() {
       <Group title="Our cast" settings={[:face_height, :lux_needed]}/>
     </div>
   </aside>
-}
-
-view SoloSwitch() {
-  <div class="solo">
-    <label>
-      "Solo lamp"
-      <input
-        type="checkbox"
-        role="switch"
-        aria-describedby="why-no-solo"
-        checked={state.wants_solo}
-        on.change={state.set_solo(checked)}
-      />
-    </label>
-    <p id="why-no-solo" aria-live="polite">
-      if state.wants_solo and not state.plan.has_solo { {words.why_no_solo(state.plan)} }
-    </p>
-  </div>
 }
 
 view Group(title: Str, settings: List<Setting>) {

@@ -1,4 +1,4 @@
-import test_tabs { BoundingBox, BrowserTab, css, open_blank_tab, open_tab, role }
+import test_tabs { BoundingBox, BrowserTab, css, open_tab, role }
 import ../helpers { choose, enter, open_sample, open_saved, open_tour, saved_tour, verdict }
 import ../rules/setup { Company, Hall, Setup }
 import ../rules/tour { Venue }

@@ -1,4 +1,4 @@
-import test_tabs { BrowserTab, css, open_blank_tab, open_tab, role }
+import test_tabs { BrowserTab, css, open_tab, role }
 import ../helpers {
   add_places, choose, column, enter, figure, lines, note, open_sample, open_saved, saved_tour,
   verdict,

@@ -1,6 +1,7 @@
 import test_tabs { css, open_tab }
 import ../helpers {
-  enter, lines, open_sample, open_steep_hall, open_steep_hall_with_two_lamps, saved_tour, verdict,
+  choose, column, enter, lines, open_sample, open_steep_hall, open_steep_hall_with_two_lamps,
+  saved_tour, verdict,
 }
 import ../read_back { expect_dark_as_rigged }
 
@@ -64,4 +65,21 @@ test "the sheet gives an offered beam angle with what else the plan rests on, on
   expect tab.is_visible(basis) and tab.is_visible("Undo")
   tab.set_printing(true)
   expect tab.is_visible(basis) and not tab.is_visible("Undo")
+}
+
+test "the sample halls' stands are at equal shares" {
+  tab = open_tab("/")
+  expect column(tab, :stand_at) == ["1.13 m", "3.38 m", "5.63 m", "7.88 m"]
+  choose(tab, "Melville church")
+  expect column(tab, :stand_at) == ["1.08 m", "3.25 m", "5.42 m"]
+}
+
+test "with two lamps per stand, Orlando's four go on two stands" {
+  tab = open_sample("Yeoville school", typed: [("Lamps per stand", "2")])
+  choose(tab, "Orlando community center")
+  expect verdict(tab)
+    == ["1.72 m of the stage stays dark", "Covering it takes 5 lamps, but you own only 4."]
+  expect column(tab, :stand_at) == ["3.00 m", "3.00 m", "9.00 m", "9.00 m"]
+  tab.set_printing(true)
+  expect tab.is_visible("Hang no more than 2 lamps on a stand.")
 }
