@@ -127,6 +127,11 @@ pub fn drag_knob(tab: BrowserTab, setting: Setting, to: Int) {
 
 pub fn choose(tab: BrowserTab, name: Str) { tab.click(css(".hall .name", text: name)) }
 
+pub fn add_hall(tab: BrowserTab, name: Str) {
+  tab.click("Add a hall")
+  enter(tab, "Name", name)
+}
+
 pub fn saved_tour(tab: BrowserTab) -> Tour { json.decode<Tour>(tab.stored(:local, "tour") else "") }
 
 pub fn enter(tab: BrowserTab, label: Str, text: Str) {
@@ -170,6 +175,10 @@ pub fn open_steep_hall_with_two_lamps() -> BrowserTab {
 }
 
 pub fn verdict(tab: BrowserTab) -> List<Text> { tab.texts(css(".answer h2, .answer p")) }
+
+pub fn notices(tab: BrowserTab) -> List<Text> {
+  tab.texts(css(".toast")).map(text => text.replace(" ×", ""))
+}
 
 // The four figures under the verdict, from left to right.
 pub type Figure = patch | spacing | aim | load

@@ -1,5 +1,5 @@
 import test_tabs { css, open_tab, role }
-import ../helpers { enter, open_steep_hall, saved_tour, verdict }
+import ../helpers { enter, open_sample, open_steep_hall, saved_tour, verdict }
 import ../rules/setup { Company, Hall }
 
 with test_tabs
@@ -59,6 +59,12 @@ test "a number that can't be used is explained, and changes nothing" {
   expect tab.texts(role(:alert)) == ["Enter a length from 1.0 to 24.0."]
   tab.type("Stage width slider", "700")
   expect tab.count(role(:alert)) == 0
+}
+
+test "a count that isn't a whole number is refused, and its field is put back" {
+  tab = open_sample("Yeoville school", typed: [("Lamps owned", "2.5")])
+  expect tab.texts(role(:alert)) == ["“2.5” wasn’t used. Enter a whole number from 0 to 24."]
+  expect tab.value("Lamps owned") == "4"
 }
 
 test "the page fits a phone, where the form is a drawer" {

@@ -1,5 +1,8 @@
 import test_tabs { css }
-import ../helpers { dots, enter, number, open_steep_hall, open_steep_hall_with_two_lamps }
+import ../helpers {
+  choose, dots, enter, number, open_sample, open_steep_hall, open_steep_hall_with_two_lamps,
+  verdict,
+}
 
 with test_tabs
 
@@ -37,6 +40,13 @@ test "each dark stretch is listed and striped" {
   expect tab.texts(css(".gaps li")) == ["0.00–8.00 m, too dim"]
 }
 
+test "a dark stretch that's only partly in a beam gives both causes" {
+  tab = open_sample("Yeoville school", typed: [("Lamps owned", "1"), ("Brightness", "2500")])
+  expect verdict(tab)[0] == "6.50 m of the stage stays dark"
+  expect tab.texts(css(".gaps li"))
+    == ["0.00–3.25 m, no beam or too dim", "5.75–9.00 m, no beam or too dim"]
+}
+
 test "the actor follows a drag, and stays put once it's over" {
   tab = open_steep_hall()
   tab.point_at(css("#graph svg"), 177.5, 100.0)
@@ -54,4 +64,15 @@ test "the actor steps in when the stage gets narrower" {
   tab.type("Where the actor stands", "790")
   enter(tab, "Stage width", "2")
   expect tab.is_visible("At 1.99 m a face gets 334 lux: well lit.")
+}
+
+test "the actor goes back to the middle whenever another hall is opened" {
+  tab = open_sample("Yeoville school")
+  tab.type("Where the actor stands", "20")
+  choose(tab, "Orlando community center")
+  expect tab.is_visible("At 6.00 m a face gets 903 lux: well lit.")
+  tab.type("Where the actor stands", "20")
+  expect tab.is_visible("At 0.20 m a face gets 105 lux: too dim.")
+  choose(tab, "Yeoville school")
+  expect tab.is_visible("At 4.50 m a face gets 671 lux: well lit.")
 }

@@ -1,5 +1,7 @@
 import test_tabs { BoundingBox, BrowserTab, css, open_tab, role }
-import ../helpers { choose, enter, open_sample, open_saved, open_tour, saved_tour, verdict }
+import ../helpers {
+  add_hall, choose, column, enter, figure, open_sample, open_saved, open_tour, saved_tour, verdict,
+}
 import ../rules/setup { Company, Hall, Setup }
 import ../rules/tour { Venue }
 
@@ -58,6 +60,38 @@ test "a new hall needs a name, and starts as a copy" {
   enter(tab, "Stage width", "4")
   choose(tab, "Yeoville school")
   expect tab.value("Stage width") == "9.0"
+}
+
+test "a new hall is planned from its measurements, as in README.md's example" {
+  tab = open_tab("/")
+  add_hall(tab, "Alex library")
+  enter(tab, "Stage width", "7")
+  enter(tab, "Stand height", "3")
+  enter(tab, "Distance to the stage", "5")
+  expect verdict(tab)
+    == ["3 lamps cover the stage", "Every face on the actors’ line gets at least 276 lux."]
+  expect figure(tab, :patch) == "3.37 m" and figure(tab, :spacing) == "2.33 m"
+  expect figure(tab, :load) == "1,500 W"
+  expect column(tab, :stand_at) == ["1.17 m", "3.50 m", "5.83 m"]
+  expect column(tab, :tilt) == List.filled(3, Text("9° down"))
+  expect column(tab, :turn) == List.filled(3, Text("straight ahead"))
+}
+
+fn expect_choice(tab: BrowserTab, pressed: Str, dark: Str) {
+  expect tab.texts(css(".segmented [aria-pressed='true']")) == [pressed]
+  expect verdict(tab)[0] == "{dark} of the stage stays dark"
+}
+
+test "each hall saves its own choice for too few lamps, and a new one spreads them evenly" {
+  tab = open_sample("Orlando community center")
+  tab.click("Light the middle")
+  expect_choice(tab, "Light the middle", "0.66 m")
+  add_hall(tab, "Alex library")
+  expect_choice(tab, "Spread evenly", "1.42 m")
+  tab.reload()
+  expect_choice(tab, "Spread evenly", "1.42 m")
+  choose(tab, "Orlando community center")
+  expect_choice(tab, "Light the middle", "0.66 m")
 }
 
 test "a renaming that's canceled is forgotten" {
@@ -165,6 +199,18 @@ test "Undo puts an offered distance back in its own hall, after another has been
   expect tab.value("Distance to the stage") == "4.0"
   choose(tab, "Orlando community center")
   expect tab.value("Distance to the stage") == "2.5"
+}
+
+test "an offered height covers the stage and names its hall, and Undo puts it back" {
+  tab = open_sample("Orlando community center")
+  tab.click("stands 6.5 m high")
+  expect tab.has_text(css(".toasts"), "The stands are now 6.5 m high in Orlando community center.")
+  expect verdict(tab)
+    == ["4 lamps cover the stage", "Every face on the actors’ line gets at least 160 lux."]
+  expect column(tab, :stand_at) == ["1.50 m", "4.50 m", "7.50 m", "10.50 m"]
+  expect column(tab, :tilt) == List.filled(4, Text("46° down"))
+  tab.click("Undo")
+  expect tab.value("Stand height") == "4.0" and verdict(tab)[0] == "1.42 m of the stage stays dark"
 }
 
 test "Undo finds an offered change's hall after that was removed and put back" {
@@ -326,8 +372,7 @@ test "with six halls on a laptop, clicks alone open the first and the last" {
   tab.resize(1366, 768)
   expect not tab.is_visible(earlier) and not tab.is_visible(later)
   for name in ["Alexandra hall", "Diepkloof library", "Hillbrow theater"] {
-    tab.click("Add a hall")
-    enter(tab, "Name", name)
+    add_hall(tab, name)
     expect shows_open_hall(tab)
   }
 

@@ -1,5 +1,7 @@
 import test_tabs { css }
-import ../helpers { add_places, bounds, caption, enter, number, open_sample, open_steep_hall }
+import ../helpers {
+  add_places, bounds, caption, column, enter, number, open_sample, open_steep_hall, verdict,
+}
 
 with test_tabs
 
@@ -31,6 +33,15 @@ test "beams that never meet the floor get no ovals" {
   enter(tab, "Stand height", "0.6")
   expect tab.count(css("#overhead .cone")) == 4 and tab.count(css("#overhead .oval")) == 0
   expect tab.is_visible("No ovals: the light never meets the floor")
+}
+
+test "of three lamps that point up, only the two that are turned aside get ovals" {
+  tab = open_sample("Yeoville school", typed: [("Stands owned", "1"), ("Stand height", "0.8")])
+  expect verdict(tab)[0] == "3 lamps cover the stage"
+  expect caption(tab, "#overhead") == "1 beam never meets the floor"
+  expect column(tab, :tilt) == ["12° up", "13° up", "12° up"]
+  expect column(tab, :turn) == ["28° left", "straight ahead", "28° right"]
+  expect [1, 2, 3].map(lamp => tab.count(css("#overhead [data-lamp='{lamp}'] .oval"))) == [1, 0, 1]
 }
 
 test "ovals that end at the stage's front aren't said to reach the wall" {

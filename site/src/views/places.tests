@@ -1,7 +1,7 @@
 import test_tabs { BrowserTab, css, open_tab, role }
 import ../helpers {
-  add_places, choose, column, enter, figure, lines, note, open_sample, open_saved, saved_tour,
-  verdict,
+  add_hall, add_places, choose, column, enter, figure, lines, note, open_sample, open_saved,
+  saved_tour, verdict,
 }
 import ../read_back { expect_dark_as_rigged }
 
@@ -62,8 +62,7 @@ test "places are saved with their hall, stay put, and aren't copied to a new one
   expect shown(tab).is_empty()
   tab.click("Undo")
   expect shown(tab) == ["−1.00", "10.00"]
-  tab.click("Add a hall")
-  enter(tab, "Name", "Alex library")
+  add_hall(tab, "Alex library")
   expect shown(tab).is_empty() and tab.value("Stage width") == "8.0"
   expect saved_tour(tab).venues.map(venue => Int(venue.hall.places.size)) == [2, 0, 0, 0]
 }

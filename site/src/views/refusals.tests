@@ -1,14 +1,11 @@
 import test_tabs { BrowserTab, css, open_tab, role, wait }
 import ../helpers {
-  add_places, choose, enter, open_form_on_phone, open_sample, saved_tour, verdict,
+  add_hall, add_places, choose, enter, notices, open_form_on_phone, open_sample, saved_tour,
+  verdict,
 }
 import ../rules/setting { Setting }
 
 with test_tabs
-
-fn notices(tab: BrowserTab) -> List<Text> {
-  tab.texts(css(".toast")).map(text => text.replace(" ×", ""))
-}
 
 const kept_16_amps = "“7.5” wasn’t used for Circuit limit in Yeoville school. It’s still 16 A."
 
@@ -35,6 +32,14 @@ test "one that's taken gets none" {
   tab.tap("Hide measurements")
   expect notices(tab).is_empty() and verdict(tab)[0] == "3 lamps cover the stage"
   expect tab.is_visible("1,500 W")
+}
+
+test "a field that's left blank as another hall opens gets a notice that calls it a blank" {
+  tab = open_tab("/")
+  tab.type("Stage width", " ")
+  choose(tab, "Orlando community center")
+  expect notices(tab)
+    == ["A blank wasn’t used for Stage width in Yeoville school. It’s still 9.00 m."]
 }
 
 test "a listed place gets a notice too, and a number that's every hall's names none" {
@@ -92,10 +97,7 @@ type Leaving =
 fn leave(tab: BrowserTab, way: Leaving) {
   match way {
     :open_another => choose(tab, "Orlando community center")
-    :add_a_hall => {
-      tab.click("Add a hall")
-      enter(tab, "Name", "Alex library")
-    }
+    :add_a_hall => add_hall(tab, "Alex library")
     :remove_the_hall => tab.click("Remove this hall")
     :hide_the_form => tab.click("Hide measurements")
     :scroll_away => {

@@ -1,7 +1,7 @@
 import test_tabs { BrowserTab, css, open_tab }
 import ../helpers {
-  caption, choose, column, enter, figure, lines, note, number, open_sample, open_saved, saved_tour,
-  verdict,
+  add_hall, caption, choose, column, enter, figure, lines, note, number, open_sample, open_saved,
+  saved_tour, verdict,
 }
 
 with test_tabs
@@ -138,8 +138,7 @@ test "the switch is saved with its hall, comes back with Undo, and is off in a n
   expect not tab.is_checked("Solo lamp")
   tab.click("Undo")
   expect tab.is_checked("Solo lamp") and lines(tab).size == 4
-  tab.click("Add a hall")
-  enter(tab, "Name", "Alex library")
+  add_hall(tab, "Alex library")
   expect not tab.is_checked("Solo lamp") and lines(tab).size == 3
   choose(tab, "Melville church")
   tab.click("Solo lamp")

@@ -1,5 +1,7 @@
 import test_tabs { css, open_tab }
-import ../helpers { column, enter, figure, open_hall, open_sample, open_steep_hall, verdict }
+import ../helpers {
+  caption, choose, column, enter, figure, note, open_hall, open_sample, open_steep_hall, verdict,
+}
 import ../read_back { expect_stands_apart, listed_dark }
 import ../rules/setup { Company, Hall, Setup }
 
@@ -29,6 +31,19 @@ test "the verdict names each limit that's in the way" {
     "Covering it takes 3 lamps, but you own none and the 5 A circuit carries only 2.",
   ]
   expect tab.texts(css(".amount")) == ["2.68 m", "None", "None", "0 W"]
+}
+
+test "with no lamps there's nothing to aim, to choose or to offer" {
+  tab = open_sample("Orlando community center")
+  expect tab.is_visible("Spread evenly") and tab.is_visible("Light the middle")
+  expect tab.count(css(".remedies")) == 1
+  choose(tab, "Yeoville school")
+  enter(tab, "Lamps owned", "0")
+  expect verdict(tab) == ["The whole stage is dark", "Covering it takes 3 lamps, but you own none."]
+  expect note(tab, :spacing) == "0 lamps on 0 stands" and note(tab, :aim) == "no lamp to aim"
+  expect caption(tab, "#overhead") == "No lamps" and caption(tab, "#side") == "No lamps"
+  expect not tab.is_visible("Spread evenly") and not tab.is_visible("Light the middle")
+  expect tab.count(css(".remedies")) == 0
 }
 
 test "the verdict says when no number of lamps would help" {
