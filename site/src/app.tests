@@ -1,20 +1,11 @@
 // These try the page as a whole. Each panel and picture has its own tests in views/.
 import test_tabs { css, open_tab }
-import ./helpers { Aisled, Likely, enter, open_hall, open_steep_hall, verdict }
+import ./helpers { Aisled, Likely, hall_names, open_hall, verdict }
 import ./read_back { expect_shown }
 import ./rules/plan { Plan, Shortage }
 import ./rules/setup { Company, Hall, Setup }
 
 with test_tabs
-
-test "each remedy that's offered covers the stage" {
-  tab = open_steep_hall()
-  enter(tab, "Lamps owned", "2")
-  enter(tab, "Light a face needs", "90")
-  expect tab.texts(css(".remedies button")) == ["stands 5.5 m away", "45° beams"]
-  tab.click(each("stands 5.5 m away", "45° beams"))
-  expect verdict(tab)[0] == "2 lamps cover the stage" and tab.count(css(".remedies")) == 0
-}
 
 test "any measurements give four pictures, and a sheet within the limits" (
   entered: Setup,
@@ -22,7 +13,7 @@ test "any measurements give four pictures, and a sheet within the limits" (
 ) {
   set_time_limit(10m)
   tab = open_hall(entered, shortage)
-  expect tab.texts(css(".hall .name")) == ["Any"] and tab.count(css(".picture")) == 4
+  expect hall_names(tab) == ["Any"] and tab.count(css(".picture")) == 4
   expect tab.count(css("path[d*='NaN'], path[d*='nan'], path[d*='inf'], path[d*='Inf']")) == 0
 
   lamps = tab.count(css("#overhead .lantern"))

@@ -139,6 +139,27 @@ pub fn enter(tab: BrowserTab, label: Str, text: Str) {
   tab.press("enter")
 }
 
+pub fn hall_names(tab: BrowserTab) -> List<Text> { tab.texts(css(".hall .name")) }
+
+// What can be done to the halls while a dialog or an Undo is waiting.
+pub type Step = open_first | open_last | add | remove | rename | measure
+
+// A hall that's added or renamed here gets a name that no other has.
+pub fn take_steps(tab: BrowserTab, steps: [Step]) {
+  for index, step in steps {
+    match step {
+      :open_first => tab.click(css("#hall-0"))
+      :open_last => tab.click(css("#hall-{hall_names(tab).size - 1}"))
+      :add | :rename => {
+        tab.click(if step == :add { "Add a hall" } else { "Rename this hall" })
+        enter(tab, "Name", "Hall {index}")
+      }
+      :remove => if hall_names(tab).size > 1 { tab.click("Remove this hall") }
+      :measure => enter(tab, "Stage width", "1.1")
+    }
+  }
+}
+
 pub fn add_places(tab: BrowserTab, typed: [Str]) {
   for text in typed {
     tab.type("New place", text)

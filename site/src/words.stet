@@ -2,6 +2,7 @@
 import ./rules/light
 import ./rules/placed
 import ./rules/plan { Plan }
+import ./rules/remedy { Remedy }
 import ./rules/scene { Scene }
 import ./rules/search
 import ./rules/setting { Setting }
@@ -111,6 +112,24 @@ fn limits(setup: Setup, needed: Int) -> List<Text> {
 
 fn only(count: Int) -> Text {
   if count == 0 { "none" } else { "only {count}" }
+}
+
+pub fn offer(remedy: Remedy) -> Text {
+  written = remedy.setting().write(remedy.amount)
+  match remedy.adjustable {
+    :distance => "stands {written} m away"
+    :stand_height => "stands {written} m high"
+    :beam_angle => "{written}° beams"
+  }
+}
+
+pub fn offer_taken(remedy: Remedy, hall: Str) -> Text {
+  written = remedy.setting().write(remedy.amount)
+  match remedy.adjustable {
+    :distance => "The stands are now {written} m away in {hall}."
+    :stand_height => "The stands are now {written} m high in {hall}."
+    :beam_angle => "The beams are now {written}° in every hall."
+  }
 }
 
 // Why a plan has no solo lamp, for a hall that wants one.

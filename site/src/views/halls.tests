@@ -1,6 +1,7 @@
 import test_tabs { BoundingBox, BrowserTab, css, open_tab, role }
 import ../helpers {
-  add_hall, choose, column, enter, figure, open_sample, open_saved, open_tour, saved_tour, verdict,
+  Step, add_hall, choose, column, enter, figure, hall_names, open_sample, open_saved, open_tour,
+  saved_tour, take_steps, verdict,
 }
 import ../rules/setup { Company, Hall, Setup }
 import ../rules/tour { Venue }
@@ -8,8 +9,6 @@ import ../rules/tour { Venue }
 with test_tabs
 
 const samples: List<Text> = ["Yeoville school", "Orlando community center", "Melville church"]
-
-fn names(tab: BrowserTab) -> List<Text> { tab.texts(css(".hall .name")) }
 
 // With no lamps and tiny stages, these are quick to draw.
 fn open_small_halls(halls: [Text], current: Int = 0) -> BrowserTab {
@@ -54,9 +53,9 @@ test "a new hall needs a name, and starts as a copy" {
   tab = open_tab("/")
   tab.click("Add a hall")
   enter(tab, "Name", "   ")
-  expect tab.is_disabled("Save") and names(tab) == samples
+  expect tab.is_disabled("Save") and hall_names(tab) == samples
   enter(tab, "Name", " Alex library ")
-  expect names(tab) == samples + ["Alex library"] and tab.value("Stage width") == "9.0"
+  expect hall_names(tab) == samples + ["Alex library"] and tab.value("Stage width") == "9.0"
   enter(tab, "Stage width", "4")
   choose(tab, "Yeoville school")
   expect tab.value("Stage width") == "9.0"
@@ -102,18 +101,18 @@ test "a renaming that's canceled is forgotten" {
   tab.click("Rename this hall")
   expect tab.value("Name") == "Yeoville school"
   enter(tab, "Name", "Our school")
-  expect names(tab) == ["Our school", "Orlando community center", "Melville church"]
+  expect hall_names(tab) == ["Our school", "Orlando community center", "Melville church"]
 }
 
 test "a removed hall comes back with Undo, and the last one can't be removed" {
   tab = open_sample("Orlando community center")
   tab.click("Remove this hall")
-  expect names(tab) == ["Yeoville school", "Melville church"]
+  expect hall_names(tab) == ["Yeoville school", "Melville church"]
   tab.click("Undo")
-  expect names(tab) == samples and tab.value("Stage width") == "12.0"
+  expect hall_names(tab) == samples and tab.value("Stage width") == "12.0"
   tab.click("Remove this hall")
   tab.click("Remove this hall")
-  expect names(tab) == ["Yeoville school"] and tab.is_disabled("Remove this hall")
+  expect hall_names(tab) == ["Yeoville school"] and tab.is_disabled("Remove this hall")
 }
 
 test "two tabs that take turns keep each other's changes" {
@@ -131,7 +130,7 @@ test "a new name goes to the hall that it was typed for, after Undo has opened a
   tab.type("Name", "Orlando East")
   tab.click("Undo")
   tab.click("Save")
-  expect names(tab) == ["Yeoville school", "Orlando East", "Melville church"]
+  expect hall_names(tab) == ["Yeoville school", "Orlando East", "Melville church"]
 }
 
 test "a new name goes to the hall that it was typed for, after a second tab has opened another" {
@@ -140,27 +139,10 @@ test "a new name goes to the hall that it was typed for, after a second tab has 
   first.type("Name", "Our school")
   choose(second, "Melville church")
   first.click("Save")
-  expect names(first) == ["Our school", "Orlando community center", "Melville church"]
+  expect hall_names(first) == ["Our school", "Orlando community center", "Melville church"]
 }
 
-type Step = open_first | open_last | add | remove | rename | measure
 type Steps = List<Step> where it.size <= 4
-
-// A hall that's added or renamed here gets a name that no other has.
-fn take_steps(tab: BrowserTab, steps: [Step]) {
-  for index, step in steps {
-    match step {
-      :open_first => tab.click(css("#hall-0"))
-      :open_last => tab.click(css("#hall-{names(tab).size - 1}"))
-      :add | :rename => {
-        tab.click(if step == :add { "Add a hall" } else { "Rename this hall" })
-        enter(tab, "Name", "Hall {index}")
-      }
-      :remove => if names(tab).size > 1 { tab.click("Remove this hall") }
-      :measure => enter(tab, "Stage width", "1.1")
-    }
-  }
-}
 
 test "whatever a second tab does meanwhile, renaming a hall changes no other" (steps: Steps) {
   set_time_limit(5m)
@@ -181,90 +163,6 @@ test "whatever a second tab does meanwhile, renaming a hall changes no other" (s
   expect saved_tour(first).venues == expected
 }
 
-test "an offered beam angle says that it's for every hall, and Undo puts it back" {
-  tab = open_sample("Orlando community center")
-  tab.click("35° beams")
-  expect verdict(tab)[0] == "4 lamps cover the stage"
-  expect tab.has_text(css(".toasts"), "The beams are now 35° in every hall.")
-  tab.click("Undo")
-  expect tab.value("Beam angle") == "30"
-}
-
-test "Undo puts an offered distance back in its own hall, after another has been opened" {
-  tab = open_sample("Orlando community center")
-  tab.click("stands 3.5 m away")
-  expect tab.has_text(css(".toasts"), "The stands are now 3.5 m away in Orlando community center.")
-  choose(tab, "Yeoville school")
-  tab.click("Undo")
-  expect tab.value("Distance to the stage") == "4.0"
-  choose(tab, "Orlando community center")
-  expect tab.value("Distance to the stage") == "2.5"
-}
-
-test "an offered height covers the stage and names its hall, and Undo puts it back" {
-  tab = open_sample("Orlando community center")
-  tab.click("stands 6.5 m high")
-  expect tab.has_text(css(".toasts"), "The stands are now 6.5 m high in Orlando community center.")
-  expect verdict(tab)
-    == ["4 lamps cover the stage", "Every face on the actors’ line gets at least 160 lux."]
-  expect column(tab, :stand_at) == ["1.50 m", "4.50 m", "7.50 m", "10.50 m"]
-  expect column(tab, :tilt) == List.filled(4, Text("46° down"))
-  tab.click("Undo")
-  expect tab.value("Stand height") == "4.0" and verdict(tab)[0] == "1.42 m of the stage stays dark"
-}
-
-test "Undo finds an offered change's hall after that was removed and put back" {
-  tab = open_three_alike()
-  tab.click("stands 2.0 m away")
-  tab.click("Remove this hall")
-  tab.press("f8")
-  tab.press("enter")
-  tab.click("Undo")
-  expect saved_tour(tab).venues.map(venue => Int(venue.hall.distance)) == [150, 150, 150]
-}
-
-test "an offered beam angle can be undone after its hall has gone, since it's every hall's" {
-  (tab, other) = (open_tab("/"), open_tab("/"))
-  choose(tab, "Orlando community center")
-  tab.click("35° beams")
-  other.click("Remove this hall")
-  before = saved_tour(tab).venues
-  tab.click("Undo")
-  expect tab.value("Beam angle") == "30" and saved_tour(tab).venues == before
-}
-
-// These can't be told apart by name or measurements. Each is offered "stands 2.0 m away".
-fn open_three_alike() -> BrowserTab {
-  alike = Venue { name: "Alike", hall: Hall { stage_width: 200, distance: 150 } }
-  open_tour(Company { lamps: 1 }, [alike, alike, alike], current: 1)
-}
-
-test "whatever is done meanwhile, Undo puts back one measurement in one hall" {
-  set_time_limit(10m)
-  (tab, other) = (open_three_alike(), open_tab("/"))
-  tab.click("stands 2.0 m away")
-
-  // This follows the hall along the row of tabs.
-  var place: Int? = 1
-  for step in [each(Step.all), each(Step.all)] {
-    before = saved_tour(tab)
-    take_steps(other, [step])
-    if names(tab).size < before.venues.size and place is some(at) and at >= before.current {
-      place = if at == before.current { none } else { at - 1 }
-    }
-  }
-
-  before = saved_tour(tab)
-  var expected = before.venues
-  if place is some(at) { expected[at].hall.distance = 150 }
-  tab.click("Undo")
-  after = saved_tour(tab)
-  expect after.venues == expected
-    and after.company == before.company
-    and after.current == before.current
-  expect tab.has_text(css(".toasts"), "nothing was undone") == (place is none)
-}
-
 test "saved data that can't be right gives way to the samples" {
   tab = open_saved(
     each(
@@ -274,7 +172,7 @@ test "saved data that can't be right gives way to the samples" {
     )
   )
 
-  expect names(tab) == samples and verdict(tab)[0] == "4 lamps cover the stage"
+  expect hall_names(tab) == samples and verdict(tab)[0] == "4 lamps cover the stage"
 }
 
 test "a saved tour that leaves measurements out opens with the usual ones" {
@@ -329,7 +227,7 @@ test "the open hall's tab is in sight, however that hall came to be open" {
   }
 
   tab.click("Remove this hall")
-  choose(tab, names(tab)[0])
+  choose(tab, hall_names(tab)[0])
   tab.press("f8")
   tab.press("enter")
   expect tab.texts(css("[aria-selected='true'] .name")) == ["Hall 0"] and shows_open_hall(tab)

@@ -1,7 +1,7 @@
 import test_tabs { BrowserTab, css, open_tab, role }
 import ../helpers {
-  add_hall, add_places, choose, column, enter, figure, lines, note, open_sample, open_saved,
-  saved_tour, verdict,
+  add_hall, add_places, choose, column, enter, figure, hall_names, lines, note, open_sample,
+  open_saved, saved_tour, verdict,
 }
 import ../read_back { expect_dark_as_rigged }
 
@@ -84,7 +84,7 @@ test "the samples and a tour from before there were places have none, and four l
   enter(tab, "Brightness", "100")
   expect verdict(tab)[1] == "On 4 stands, even 16 lamps wouldn’t cover it from here."
   expect saved_tour(tab).venues.all(venue => venue.hall.places.is_empty())
-  expect tab.texts(css(".hall .name"))[0] == saved_tour(tab).venue().name
+  expect hall_names(tab)[0] == saved_tour(tab).venue().name
 }
 
 test "two tabs that edit the places at once keep each other's changes" {

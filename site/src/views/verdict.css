@@ -4,8 +4,6 @@ h2 { margin: 0; font: 400 clamp(1.6rem, 3vw, 2.2rem) / 1.15 var(--font-heading);
 .short h2 { color: var(--gap) }
 p { margin: 0.2rem 0 0; color: var(--muted-foreground) }
 .ways-out { display: grid; justify-items: end; gap: 0.35rem; margin-block: -0.4rem }
-.remedies { display: flex; flex-wrap: wrap; align-items: center; gap: 0.35rem }
-.remedies span { font-size: 0.8rem; color: var(--muted-foreground) }
 
 dl { display: grid; grid-template-columns: repeat(4, 1fr); gap: 0.8rem 1rem; margin: 0 }
 dl > div { padding-left: 0.75rem; border-left: 2px solid var(--rule) }

@@ -1,12 +1,10 @@
 // The answer in words, and the figures to rig by.
-import widgets/toasts
 import ../rules/light
 import ../rules/plan { Plan, Shortage }
-import ../rules/remedy { Remedy, remedies }
-import ../rules/setup { Setup }
 import ../rules/space
 import ../state
 import ../words
+import ./remedies { Remedies }
 
 pub view Verdict(plan: Plan) {
   <section class="verdict" class.short={not plan.is_covered()} aria-label="The plan">
@@ -47,50 +45,6 @@ view ShortageChoice() {
       </button>
     }
   </div>
-}
-
-view Remedies(setup: Setup) {
-  live found = remedies(setup)
-
-  if not @found.is_empty() {
-    <div class="remedies" role="group" aria-labelledby="remedies">
-      <span id="remedies">"Or cover it with"</span>
-      for remedy in @found {
-        <button class="small" on.click={apply(remedy)}>{describe(remedy)}</button>
-      }
-    </div>
-  }
-}
-
-action apply(remedy: Remedy) {
-  overlap if running
-
-  hall = state.tour.venue().name
-  undo = state.set_with_undo(remedy.setting, remedy.amount)
-  if not await toasts.show_with_button(notice(remedy, hall), "Undo") { return }
-  if not state.undo(undo) {
-    toasts.show("{hall} has been removed, so nothing was undone.", kind: :warning)
-  }
-}
-
-fn notice(remedy: Remedy, hall: Str) -> Text {
-  amount = remedy.setting.write(remedy.amount)
-  match remedy.setting {
-    :distance => "The stands are now {amount} m away in {hall}."
-    :stand_height => "The stands are now {amount} m high in {hall}."
-    :beam_angle => "The beams are now {amount}° in every hall."
-    else => "{remedy.setting.label} is now {amount} {remedy.setting.unit}."
-  }
-}
-
-fn describe(remedy: Remedy) -> Text {
-  amount = remedy.setting.write(remedy.amount)
-  match remedy.setting {
-    :distance => "stands {amount} m away"
-    :stand_height => "stands {amount} m high"
-    :beam_angle => "{amount}° beams"
-    else => "{remedy.setting.label} {amount} {remedy.setting.unit}"
-  }
 }
 
 view Stat(name: Str, amount: Str, note: Str) {
