@@ -5,7 +5,6 @@ import widgets/toasts
 import widgets/tooltips
 import ./rules/rig
 import ./rules/setup
-import ./rules/space
 import ./state
 import ./views/controls { Controls }
 import ./views/figure { Stripes }
@@ -59,7 +58,7 @@ view Assumptions() {
         "Brightness is the lumens that come out of one lamp, which can be far fewer than its bulb makes. Gels and dirt cost more again."
       </li>
       <li>
-        "The stands are in one row, at least {words.length(space.meters(rig.least_gap))} apart, and none carries more than your limit of lamps per stand. For each number of your stands, the page finds the fewest lamps that cover the stage. It takes the plan on the most stands, since its light is more even, or if none covers, the lamps and stands that leave the least dark. Lamps that share a stand fan out."
+        "The stands are in one row, at least {words.tape(rig.least_gap)} apart, and none carries more than your limit of lamps per stand. For each number of your stands, the page finds the fewest lamps that cover the stage. It takes the plan on the most stands, since its light is more even, or if none covers, the lamps and stands that leave the least dark. Lamps that share a stand fan out."
       </li>
       <li>
         "If a hall has places for stands, the stands go only there. The page tries each choice of places, but not every way to deal and aim the lamps, so a cleverer rig might just cover where it finds none."

@@ -16,6 +16,7 @@ pub fn length(meters: F64) -> Text { "{decimal(meters)} m" }
 // Adding zero turns a negative zero into a plain one.
 pub fn decimal(meters: F64) -> Text { (meters.round_to(2) + 0.0).to_fixed(2).replace("-", "−") }
 
+// A length that's kept in whole centimeters.
 pub fn tape(centimeters: Int) -> Text { length(space.meters(centimeters)) }
 
 // A place across the stage is given as a tape measure would, from the audience's left.
@@ -58,7 +59,7 @@ pub fn headline(plan: Plan) -> Text {
   }
 
   if plan.dark_length() == plan.setup.hall.stage_width { return "The whole stage is dark" }
-  "{length(space.meters(plan.dark_length()))} of the stage stays dark"
+  "{tape(plan.dark_length())} of the stage stays dark"
 }
 
 pub fn reason(plan: Plan) -> Text {
@@ -112,6 +113,60 @@ fn limits(setup: Setup, needed: Int) -> List<Text> {
 
 fn only(count: Int) -> Text {
   if count == 0 { "none" } else { "only {count}" }
+}
+
+// These give the four figures under the verdict, and the note under each.
+pub fn patch(plan: Plan) -> Text {
+  if light.are_faces_hidden(plan.setup) { return "None" }
+  length(light.patch_width(plan.setup, plan.beam()))
+}
+
+pub const patch_note = "across, from one lamp straight on"
+
+pub fn spacing(plan: Plan) -> Text {
+  xs = plan.stands()
+  if xs.is_empty() { return "None" }
+  if xs is [x] {
+    // A stage's center may fall between two centimeters.
+    off_center = 2 * space.on_tape(plan.setup, x) - plan.setup.hall.stage_width
+    return if off_center.abs() <= 1 { "Centered" } else { "At {place(plan.setup, x)}" }
+  }
+
+  var least = F64.infinity(), most = 0.0
+  for index in 1..xs.size {
+    gap = xs[index] - xs[index - 1]
+    (least, most) = (min(least, gap), max(most, gap))
+  }
+
+  between(least, most)
+}
+
+pub fn spacing_note(plan: Plan) -> Text {
+  "{lamps(plan.lamps.size)} on {stands(plan.stands().size)}"
+}
+
+// A lamp that's turned to the side has further to throw, and so tilts less than the steepest.
+pub fn aim(plan: Plan) -> Text {
+  steepest = plan.lamps.max_by(lamp => lamp.tilt().abs().ordered_bits()) else return "None"
+  most = tilt(steepest.tilt())
+  if plan.lamps.all(lamp => tilt(lamp.tilt()) == most) { most } else { "≤ {most}" }
+}
+
+pub fn aim_note(plan: Plan) -> Text {
+  if plan.lamps.is_empty() { return "no lamp to aim" }
+  is_shared = plan.stands().size < plan.covering_lamps().size
+  if is_shared and not plan.setup.has_places() { return "fanned out, at the faces" }
+  if plan.lamps.all(lamp => pan(lamp.pan()) == pan(0.0)) {
+    "straight ahead, at the faces"
+  } else {
+    "turned as on the sheet, at the faces"
+  }
+}
+
+pub fn load(plan: Plan) -> Text { "{plan.watts().with_commas()} W" }
+
+pub fn load_note(plan: Plan) -> Text {
+  "of {plan.setup.circuit_watts().with_commas()} W that the circuit carries"
 }
 
 pub fn offer(remedy: Remedy) -> Text {
@@ -174,7 +229,7 @@ pub fn dark_stretch(plan: Plan, dark: Stretch) -> Text {
 
 pub fn actor_light(plan: Plan, spot: Int) -> Text {
   reading = plan.readings[spot]
-  start = "At {length(space.meters(spot))} a face"
+  start = "At {tape(spot)} a face"
   if not reading.is_in_beam() { return "{start} is outside every beam." }
   judgment = if reading.is_lit(plan.setup.company) { "well lit" } else { "too dim" }
   "{start} gets {lux(reading.lux)}: {judgment}."

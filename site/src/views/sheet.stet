@@ -51,9 +51,9 @@ pub view Sheet(plan: Plan) {
 
 fn instructions(plan: Plan) -> Text {
   hall = plan.setup.hall
-  "Set the stands {words.length(space.meters(hall.distance))} from the stage, with the lamps "
-    + "{words.length(space.meters(hall.stand_height))} high. Aim at someone who stands "
-    + "{words.length(space.meters(hall.actors_depth))} behind the front edge. "
+  "Set the stands {words.tape(hall.distance)} from the stage, with the lamps "
+    + "{words.tape(hall.stand_height)} high. Aim at someone who stands "
+    + "{words.tape(hall.actors_depth)} behind the front edge. "
     + "Measure across from the stage’s left end, as the audience sees it."
     + if has_minus(plan) { " A minus means left of that end." } else { "" }
 }
@@ -64,8 +64,8 @@ fn has_minus(plan: Plan) -> Bool {
 
 fn basis(plan: Plan) -> Text {
   (hall, company) = (plan.setup.hall, plan.setup.company)
-  "This plan is for a stage {words.length(space.meters(hall.stage_width))} wide, faces "
-    + "{words.length(space.meters(company.face_height))} above it, and lamps of "
+  "This plan is for a stage {words.tape(hall.stage_width)} wide, faces "
+    + "{words.tape(company.face_height)} above it, and lamps of "
     + "{company.beam_angle}° and {company.lumens.with_commas()} lm."
 }
 

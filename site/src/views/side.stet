@@ -150,7 +150,7 @@ view Actor(setup: Setup, frame: Frame) {
 
   <path class="face-line" d="M{frame.dot(0.0, 0.0).x} {@face.y}H{@wall_x}"/>
   <text class="face-height" x={@wall_x + 12.0} y={@face.y} dy="0.35em">
-    {words.length(space.meters(setup.company.face_height))}
+    {words.tape(setup.company.face_height)}
   </text>
   <g class="actor" transform="translate({@feet.x} {@feet.y}) scale({@feet.y - @face.y})">
     <path d="M-.025 -.93q-.055 .1 -.04 .22l.008 .2 .02 .24 .012 .225 -.075 .03v.015h.135l.012 -.27 .026 -.27 -.015 -.13q.04 -.17 -.03 -.26z"/>
@@ -173,6 +173,6 @@ view Stand(setup: Setup, frame: Frame) {
     y={(@top.y + @floor) / 2.0}
     text-anchor="end"
   >
-    {words.length(space.meters(setup.hall.stand_height))}
+    {words.tape(setup.hall.stand_height)}
   </text>
 }
