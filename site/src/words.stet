@@ -1,12 +1,13 @@
 // How measurements and verdicts are put to the reader.
 import ./rules/light
 import ./rules/placed
+import ./rules/places { Refusal }
 import ./rules/plan { Plan }
 import ./rules/remedy { Remedy }
 import ./rules/scene { Scene }
 import ./rules/search
 import ./rules/setting { Setting }
-import ./rules/setup { Setup }
+import ./rules/setup { Setup, leftmost_place, most_places, rightmost_place }
 import ./rules/solo
 import ./rules/space
 import ./rules/stretch { Stretch }
@@ -254,4 +255,32 @@ pub fn shadow(setup: Setup, scene: Scene) -> Text {
   name = if throw.is_solo { "The solo lamp" } else { "Lamp {throw.number}" }
   height = throw.shadow.wall_height(setup) else return "{name}’s shadow ends on the floor"
   "{name}’s shadow reaches {length(height)} up the wall"
+}
+
+// What the form says of a number that it refused.
+pub fn complaint(typed: Str, why: Str) -> Text { "{not_used(quoted(typed))}. {why}" }
+
+// What a notice says of it, once that's out of sight. `kept` is the number that still counts.
+pub fn lost_number(typed: Str, field: Str, kept: Str?) -> Text {
+  what = if typed.is_blank() { "A blank" } else { quoted(typed) }
+  "{not_used(what)} for {field}.{kept.map(number => " It’s still {number}.") else ""}"
+}
+
+fn not_used(what: Str) -> Text { "{what} wasn’t used" }
+fn quoted(typed: Str) -> Text { "“{typed.trim()}”" }
+
+pub fn setting_range(setting: Setting) -> Text {
+  kind = if setting.is_length() { "a length" } else { "a whole number" }
+  "Enter {kind} from {setting.write(setting.least)} to {setting.write(setting.most)}."
+}
+
+pub fn place_refusal(refusal: Refusal) -> Text {
+  range = "from {tape(leftmost_place)} to {tape(rightmost_place)}"
+  match refusal {
+    :not_a_number => "Enter a number of meters, {range}."
+    :out_of_range => "Places run {range}."
+    :repeat => "That place is already listed."
+    :too_many => "A hall can have only {most_places} places."
+    :gone => "That place was changed or removed in another tab."
+  }
 }

@@ -13,7 +13,6 @@ h2 {
 .field { display: grid; grid-template-columns: 1fr auto; align-items: center; margin-top: 0.2rem }
 .field label { font-size: 0.86rem; font-weight: 400 }
 .entry { display: flex; align-items: center; gap: 0.35rem }
-.entry input { width: 4.2rem; min-height: 0; height: 1.65rem; padding: 0 0.45rem; text-align: right }
 .unit { width: 1.2rem; font-size: 0.78rem; color: var(--muted-foreground) }
 .field p { grid-column: 1 / -1; margin: 0 0 0.4rem; font-size: 0.8rem; color: var(--gap) }
 
@@ -33,7 +32,6 @@ h2 {
   .drawer { display: flex; flex: none; width: 100% }
   .groups { margin-top: 0.8rem; padding-right: 0.4rem }
   .controls:not(.open) .groups { display: none }
-  .entry input { height: 2rem; width: 5rem }
   .slider { height: 2rem }
 }
 

@@ -2,9 +2,8 @@
 import icons { Icon }
 import ../rules/setting { Setting }
 import ../state
-import ../words
+import ./number_input { Draft, NumberInput, Subject }
 import ./places { PlaceList }
-import ./refusals
 import ./slider { Slider }
 import ./solo_switch { SoloSwitch }
 
@@ -44,54 +43,19 @@ view Group(title: Str, settings: List<Setting>) {
   </section>
 }
 
-// A typed number counts once it's entered, so that "25" is never taken for "2" on the way. One
-// that's refused is put back, so the field always shows what the plan uses.
 view Field(setting: Setting, amount: Int) {
-  // What has been typed, and not yet entered.
-  var draft: Text? = none
-  var refused: Text? = none
-
-  // A newer number replaces all that was typed. A finger on the slider leaves the focus in the
-  // field, which would otherwise keep its text and enter it later.
-  fn forget_typing() {
-    @draft = none
-    if @refused.take() is not none { refusals.forget(setting.name) }
-  }
-
-  task follow_amount {
-    restart on amount
-
-    forget_typing()
-  }
-
-  // A refusal goes now and not on leaving, when that would move the form from under a click.
-  fn retype(text: Str) {
-    forget_typing()
-    @draft = text
-  }
-
-  fn enter() {
-    typed = @draft.take() else return
-    if setting.read(typed) is some(number) {
-      state.set(setting, number)
-    } else {
-      @refused = typed.trim()
-      refusals.watch(setting.name, "#refused-{setting.name}", notice(setting, typed))
-    }
-  }
+  var draft: Draft? = none
+  var complaint: Text? = none
+  live subject = Subject.setting(setting, amount)
 
   <div class="field">
-    <label for={setting.name}>{setting.label}</label>
+    <label for={@subject.id()}>{@subject.label()}</label>
     <span class="entry">
-      <input
-        id={setting.name}
-        inputmode={if setting.is_length() { "decimal" } else { "numeric" }}
-        autocomplete="off"
-        maxlength="12"
-        value={@draft else setting.write(amount)}
-        on.input={retype(value)}
-        on.change={enter()}
-        on.blur={enter()}
+      <NumberInput
+        id={@subject.id()}
+        subject={@subject}
+        draft={edit @draft}
+        complaint={edit @complaint}
       />
       <span class="unit">{setting.unit}</span>
     </span>
@@ -105,20 +69,6 @@ view Field(setting: Setting, amount: Int) {
       amount={amount}
       on.slide={state.set(setting, value)}
     />
-    if @refused is some(typed) {
-      <p id="refused-{setting.name}" role="alert">{complaint(setting, typed)}</p>
-    }
+    if @complaint is some(text) { <p id={@subject.complaint_id()} role="alert">{text}</p> }
   </div>
-}
-
-fn notice(setting: Setting, typed: Str) -> Text {
-  hall = if setting.belongs_to_hall() { " in {state.tour.venue().name}" } else { "" }
-  kept = words.amount(setting, setting.get(state.setup))
-  refusals.notice(typed, "{setting.label}{hall}", kept)
-}
-
-fn complaint(setting: Setting, typed: Str) -> Text {
-  kind = if setting.is_length() { "a length" } else { "a whole number" }
-  request = "Enter {kind} from {setting.write(setting.least)} to {setting.write(setting.most)}."
-  if typed.is_empty() { request } else { "“{typed}” wasn’t used. {request}" }
 }

@@ -3,11 +3,7 @@ p { margin: 0.2rem 0 0.3rem; font-size: 0.8rem; color: var(--muted-foreground) }
 
 .place { display: grid; grid-template-columns: 1fr auto auto auto; align-items: center; gap: 0.35rem; margin: 0.3rem 0 0 }
 label { font-size: 0.86rem; font-weight: 400 }
-input { width: 4.2rem; min-height: 0; height: 1.65rem; padding: 0 0.45rem; text-align: right }
 button { width: 1.65rem; min-width: 0; height: 1.65rem; min-height: 0; padding: 0 }
 .unit { font-size: 0.78rem; color: var(--muted-foreground) }
 
-@media screen and (max-width: 800px) {
-  input { width: 5rem; height: 2rem }
-  button { width: 2rem; height: 2rem }
-}
+@media screen and (max-width: 800px) { button { width: 2rem; height: 2rem } }

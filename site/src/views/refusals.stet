@@ -27,10 +27,3 @@ fn is_in_sight(selector: Str) -> Bool {
   (top, bottom) = (max(form.y, 0.0), min(form.y + form.height, F64(Window.size().1)))
   box.height > 0.0 and top - 1.0 <= box.y and box.y + box.height <= bottom + 1.0
 }
-
-// `field` includes the hall, if it belongs to one.
-pub fn notice(typed: Str, field: Str, kept: Str?) -> Text {
-  quoted = if typed.is_blank() { "A blank" } else { "“{typed.trim()}”" }
-  ending = kept.map(amount => " It’s still {amount}.") else ""
-  "{quoted} wasn’t used for {field}.{ending}"
-}
