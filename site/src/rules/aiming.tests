@@ -1,6 +1,6 @@
 import ../helpers { steep_hall }
+import ./coverage
 import ./light { Lamp }
-import ./search
 import ./setup { Place }
 import ./stretch
 
@@ -16,7 +16,7 @@ fn judged(setup: Setup, aimed: [Aimed]) -> List<F64> {
   })
 
   beam = Beam.of(setup.company)
-  List.filled_by(setup.hall.stage_width, spot => search.reading_at(setup, beam, lamps, spot).lux)
+  List.filled_by(setup.hall.stage_width, spot => coverage.reading_at(setup, beam, lamps, spot).lux)
 }
 
 fn aims(lamps: List<Aimed>?) -> List<Int>? {

@@ -1,6 +1,8 @@
-// Looks for arrangements in a hall whose stands may only go at its places. What's tried on some
-// stands never depends on the hall's other places, so adding one can only add to it.
+// The search in a hall with places. It tries rows of those places, deals of the lamps to each row,
+// and aims for each deal. What's tried on some stands never depends on the hall's other places, so
+// adding one can only add to it.
 import ./aiming { Aimed, Lit, Plane, Spot, Start }
+import ./coverage
 import ./dealing
 import ./light { Beam, Lamp }
 import ./plan { Shortage }
@@ -52,7 +54,7 @@ fn best_first(plane: Plane, rows: [List<Place>]) -> List<List<Place>> {
 pub fn covering_lamps(setup: Setup, count: LampCount) -> List<Lamp>? {
   require count > 0
   claim if result is some(lamps) {
-    lamps.size == count and rig.can_be_rigged(setup, lamps) and search.covers(setup, lamps)
+    lamps.size == count and rig.can_be_rigged(setup, lamps) and coverage.covers(setup, lamps)
   }
 
   plane = Plane.of(setup)
@@ -117,7 +119,7 @@ fn cover_from(setup: Setup, plane: Plane, row: [Place], count: LampCount) -> Lis
   claim if result is some(lamps)
       and dealing.is_row(setup.hall.places, row)
       and row.size <= setup.company.stands {
-    lamps.size == count and rig.can_be_rigged(setup, lamps) and search.covers(setup, lamps)
+    lamps.size == count and rig.can_be_rigged(setup, lamps) and coverage.covers(setup, lamps)
   }
 
   spec top = plane.ceiling(row, count)
@@ -148,19 +150,19 @@ fn cover_by(setup: Setup, plane: Plane, deal: Deal, ceiling: F64) -> List<Lamp>?
   claim if result is some(lamps) and deal.suits(setup) {
     lamps.size == deal.loads.sum()
       and rig.can_be_rigged(setup, lamps)
-      and search.covers(setup, lamps)
+      and coverage.covers(setup, lamps)
   }
 
   // No rig that's tried is passed over if it covers, however narrowly.
   claim rigs_to_try(setup, plane, deal, ceiling) returns _
   claim (result is none) == every aimed in rigs_to_try(setup, plane, deal, ceiling) {
-    not search.covers(setup, deal.hang(setup, aims_of(aimed)))
+    not coverage.covers(setup, deal.hang(setup, aims_of(aimed)))
   }
 
   for aimed in rigs_to_try(setup, plane, deal, ceiling) {
     lamps = deal.hang(setup, aims_of(aimed))
     weakest = plane.next_dark(aimed, level_needed(setup), 0, plane.width)
-    if search.lights_all(setup, plane.beam, lamps, weakest) { return lamps }
+    if coverage.lights_all(setup, plane.beam, lamps, weakest) { return lamps }
   }
 
   none

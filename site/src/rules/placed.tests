@@ -1,5 +1,6 @@
 import random
 import ../helpers { Aisled, orlando, plain_reading, yeoville }
+import ./coverage
 import ./plan { Plan }
 import ./setup { Company, Hall, Places }
 import ./space
@@ -124,7 +125,7 @@ test "a guess's readings bear it out, so none is dropped unless the stage is cov
     lamps = guess.deal.hang(setup, guess.aims)
     beam = light.Beam.of(setup.company)
     dark = stretch.stretches_where(List.filled_by(setup.hall.stage_width, spot => {
-      not search.reading_at(setup, beam, lamps, spot).is_lit(setup.company)
+      not coverage.reading_at(setup, beam, lamps, spot).is_lit(setup.company)
     }))
 
     expect guess.dark == dark.sum(gap => gap.length())
@@ -212,7 +213,7 @@ fn least_lux(setup: Setup, lamps: [Lamp]) -> F64 {
   beam = light.Beam.of(setup.company)
   var least = F64.infinity()
   for spot in 0..setup.hall.stage_width {
-    least = min(least, search.reading_at(setup, beam, lamps, spot).lux)
+    least = min(least, coverage.reading_at(setup, beam, lamps, spot).lux)
   }
 
   least

@@ -2,6 +2,8 @@
 // higher limit per stand.
 part of placed
 
+import ./coverage
+
 pub proof fn still_covers(setup: Setup, other: Setup, count: LampCount) {
   require setup.is_no_brighter_than(other), setup.is_no_freer_than(other), count > 0
   claim if covering_lamps(other, count) returns none { covering_lamps(setup, count) is none }
@@ -80,11 +82,11 @@ proof fn still_covers_by(setup: Setup, other: Setup, plane: Plane, deal: Deal, c
 
   keeps_its_rigs(setup, other, plane, deal, ceiling)
   prove every aimed in rigs_to_try(setup, plane, deal, ceiling) {
-    if search.covers(setup, deal.hang(setup, aims_of(aimed))) {
-      search.covers(other, deal.hang(other, aims_of(aimed)))
+    if coverage.covers(setup, deal.hang(setup, aims_of(aimed))) {
+      coverage.covers(other, deal.hang(other, aims_of(aimed)))
     }
   } by {
-    search.stays_covered(setup, other, deal.hang(setup, aims_of(aimed)))
+    coverage.stays_covered(setup, other, deal.hang(setup, aims_of(aimed)))
   }
 }
 

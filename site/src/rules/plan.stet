@@ -1,5 +1,6 @@
 // The plan for one hall: which lamps to put up, and what light the faces then get.
 import json { Json }
+import ./coverage
 import ./light { Beam, Lamp, Reading }
 import ./placed { Guess }
 import ./rig
@@ -7,6 +8,7 @@ import ./search
 import ./setup { Company, LampCount, Place, Places, Setup, StandCount }
 import ./solo
 import ./space
+import ./spaced
 import ./stretch { Stretch, stretches_where }
 
 // What to do when there are too few lamps to cover the stage.
@@ -292,8 +294,8 @@ proof fn middle_ignores_limits(setup: Setup, other: Setup, count: LampCount) {
   require setup.is_lit_like(other)
   claim identical(middle_trial(setup, count), middle_trial(other, count))
 
-  search.rigs_ignore_limits(setup, other, count)
-  if search.middle_span(setup, count) is some(span) {
+  spaced.rigs_ignore_limits(setup, other, count)
+  if spaced.middle_span(setup, count) is some(span) {
     trials_ignore_limits(setup, other, count, span)
   }
 }
@@ -304,9 +306,9 @@ proof fn trials_ignore_limits(setup: Setup, other: Setup, count: LampCount, span
   spec lamps = rig.arrange(setup, count, span)
   claim identical(try_span(setup, count, span), try_span(other, count, span))
   claim identical(try_gapless(setup, count, span), try_gapless(other, count, span))
-  claim search.covers(setup, lamps) == search.covers(other, lamps)
+  claim coverage.covers(setup, lamps) == coverage.covers(other, lamps)
 
-  search.same_rig(setup, other, count, span)
+  rig.same_rig(setup, other, count, span)
 }
 
 // "Covering it takes N lamps" stays true when lamps are borrowed or the circuit is changed. The
@@ -359,7 +361,7 @@ pub fn has_enough_lamps(setup: Setup) -> Bool {
 fn choose_lamps(setup: Setup, shortage: Shortage, needed: LampCount?) -> List<Lamp> {
   proved require search.lamps_needed(setup) returns _ and needed == search.lamps_needed(setup)
   claim result.size <= setup.lamps_allowed() and rig.can_be_rigged(setup, result)
-  claim search.covers(setup, result) == (needed is some(count) and count <= setup.lamps_allowed())
+  claim coverage.covers(setup, result) == (needed is some(count) and count <= setup.lamps_allowed())
   claim if search.covering_layout(setup) is some(layout) { identical(result, layout.lamps) }
 
   spec outfit = least_dark_outfit(setup, shortage)
@@ -386,7 +388,7 @@ fn short_lamps(setup: Setup, shortage: Shortage) -> List<Lamp> {
     is_only_at_ends(dark_in(setup, readings_of(setup, result)), setup.hall.stage_width)
   }
 
-  claim if search.covers(setup, result) {
+  claim if coverage.covers(setup, result) {
     result.size > 0 and search.can_cover(setup, outfit.count, outfit.stands)
   }
 
@@ -414,7 +416,7 @@ fn short_trial(setup: Setup, count: LampCount, shortage: Shortage) -> Trial? {
   }
 
   // If this happens to cover the stage, the search for covering lamps knows that too.
-  claim if result is some(trial) and search.covers(setup, trial.lamps) {
+  claim if result is some(trial) and coverage.covers(setup, trial.lamps) {
     search.covering_lamps(setup, count) is not none
   }
 
@@ -493,7 +495,7 @@ fn try_guess(setup: Setup, guess: Guess, shortage: Shortage) -> Trial? {
   claim if result is some(trial) {
     identical(trial.readings, readings_of(setup, trial.lamps))
       and count_dark(setup, trial.readings) >= guess.dark
-      and not search.covers(setup, trial.lamps)
+      and not coverage.covers(setup, trial.lamps)
   }
 
   claim if result is some(trial) and guess.deal.suits(setup) {
@@ -516,11 +518,11 @@ fn try_guess(setup: Setup, guess: Guess, shortage: Shortage) -> Trial? {
 
 // The search passes runs of spots without reading them, so the readings have the last word.
 fn middle_trial(setup: Setup, count: LampCount) -> Trial? {
-  trial = try try_gapless(setup, count, try search.middle_span(setup, count))
+  trial = try try_gapless(setup, count, try spaced.middle_span(setup, count))
 
   // If a middle lit the ends too, the search for a covering span would have found it. That's only
   // tested, so it's checked here, and the plan can't disagree with the lamps that it says it takes.
-  if search.covers(setup, trial.lamps) { none } else { trial }
+  if coverage.covers(setup, trial.lamps) { none } else { trial }
 }
 
 fn try_gapless(setup: Setup, count: LampCount, span: Int) -> Trial? {
@@ -617,7 +619,7 @@ fn left_dark(setup: Setup, outfit: Outfit, shortage: Shortage) -> Int {
 
 fn readings_of(setup: Setup, lamps: [Lamp]) -> List<Reading> {
   beam = Beam.of(setup.company)
-  List.filled_by(setup.hall.stage_width, spot => search.reading_at(setup, beam, lamps, spot))
+  List.filled_by(setup.hall.stage_width, spot => coverage.reading_at(setup, beam, lamps, spot))
 }
 
 fn dark_in(setup: Setup, readings: [Reading]) -> List<Stretch> {
@@ -705,7 +707,7 @@ pub fn Plan.lit_by(self, lamp: Lamp) -> Stretch? {
   beam = @beam()
   flags = List.filled_by(
     @readings.size,
-    spot => search.reading_at(@setup, beam, [lamp], spot).is_in_beam(),
+    spot => coverage.reading_at(@setup, beam, [lamp], spot).is_in_beam(),
   )
   stretches_where(flags).first()
 }

@@ -1,4 +1,5 @@
 import ../helpers { Likely, plain_reading, steep_hall, yeoville }
+import ./coverage
 import ./setup { Company, Hall }
 
 fn plan_for(company: Company, width: Int = 800, shortage: Shortage = :spread) -> Plan {
@@ -75,7 +76,7 @@ test "a stretch inside the beams is still dark if it's too dim" {
 test "lamps move apart when that lifts the ends and saves a lamp" {
   plan = plan_for(Company { lux_needed: 380 })
   expect plan.lamps.size == 4 and plan.is_covered()
-  expect not search.covers(plan.setup, rig.arrange(plan.setup, 4, 800))
+  expect not coverage.covers(plan.setup, rig.arrange(plan.setup, 4, 800))
 }
 
 test "stands may be just a meter apart, but no closer" {
@@ -119,7 +120,7 @@ fn plain_lit(setup: Setup, count: LampCount, span: Int) -> List<Bool> {
   (beam, lamps) = (Beam.of(setup.company), rig.arrange(setup, count, span))
   List.filled_by(
     setup.hall.stage_width,
-    spot => search.reading_at(setup, beam, lamps, spot).is_lit(setup.company),
+    spot => coverage.reading_at(setup, beam, lamps, spot).is_lit(setup.company),
   )
 }
 
@@ -141,7 +142,7 @@ fn plain_spans(setup: Setup, count: LampCount) -> List<Int> {
 fn plain_lights(setup: Setup, count: LampCount, span: Int, margin: Int) -> Bool {
   (beam, lamps) = (Beam.of(setup.company), rig.arrange(setup, count, span))
   for spot in margin..setup.hall.stage_width - margin {
-    if not search.reading_at(setup, beam, lamps, spot).is_lit(setup.company) { return false }
+    if not coverage.reading_at(setup, beam, lamps, spot).is_lit(setup.company) { return false }
   }
 
   plain_has_room(setup, count, span)

@@ -1,7 +1,7 @@
 // Where a given number of lamps stand, and where they point.
 import ./dealing
 import ./light { Lamp, Sweep }
-import ./setup { LampCount, Place, Setup }
+import ./setup { Hall, LampCount, Place, Setup }
 import ./space
 
 part rig_proofs

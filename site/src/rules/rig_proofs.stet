@@ -46,3 +46,18 @@ proof fn counts_by_stand(lamps: [Lamp], stands: [Int]) {
     lamps.count(lamp => lamp.stand == stand) == stands.count(other => other == stand)
   }
 }
+
+// Where the lamps go depends on nothing but the lengths and the number of stands.
+pub spec fn have_same_lengths(setup: Setup, other: Setup) -> Bool {
+  other.hall == Hall { ..setup.hall, amps: other.hall.amps, places: other.hall.places }
+    and other.company.face_height == setup.company.face_height
+    and other.company.stands == setup.company.stands
+}
+
+pub proof fn same_rig(setup: Setup, other: Setup, count: LampCount, span: Int) {
+  require have_same_lengths(setup, other)
+
+  spec lamps = arrange(setup, count, span)
+  claim identical(lamps, arrange(other, count, span))
+  claim has_room(setup, lamps) == has_room(other, lamps)
+}
