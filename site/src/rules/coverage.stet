@@ -2,11 +2,25 @@
 import ./light { Beam, Lamp, Reading }
 import ./setup { Setup }
 import ./space
+import ./stretch { Stretch, stretches_where }
 
 part coverage_proofs
 
 pub fn reading_at(setup: Setup, beam: Beam, lamps: [Lamp], spot: Int) -> Reading {
   light.measure(setup, beam, lamps, space.face_at(setup, space.spot_x(setup, spot)))
+}
+
+pub fn readings_of(setup: Setup, lamps: [Lamp]) -> List<Reading> {
+  beam = Beam.of(setup.company)
+  List.filled_by(setup.hall.stage_width, spot => reading_at(setup, beam, lamps, spot))
+}
+
+pub fn dark_in(setup: Setup, readings: [Reading]) -> List<Stretch> {
+  stretches_where(readings.map(reading => not reading.is_lit(setup.company)))
+}
+
+pub fn count_dark(setup: Setup, readings: [Reading]) -> Int {
+  readings.count(reading => not reading.is_lit(setup.company))
 }
 
 // Whether every face is lit.

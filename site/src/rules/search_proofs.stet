@@ -38,3 +38,11 @@ pub proof fn lamps_needed_ignores_limits(setup: Setup, other: Setup) {
   needs_no_more_lamps(setup, other)
   needs_no_more_lamps(other, setup)
 }
+
+pub proof fn can_cover_ignores_stands_owned(setup: Setup, owned: StandCount) {
+  claim every count: LampCount {
+    every stands: StandCount {
+      can_cover(setup.on_stands(owned), count, stands) == can_cover(setup, count, stands)
+    }
+  }
+}
