@@ -249,9 +249,9 @@ pub fn bounds(tab: BrowserTab, selector: Str) -> List<Int> {
 // This works in the plane that holds the lamps and the faces, and shares no geometry with the code.
 // It gives none for a face that's so near a beam's edge that rounding decides.
 pub fn plain_reading(setup: Setup, lamps: [Lamp], x: F64) -> Reading? {
-  (place, company) = (setup.hall, setup.company)
-  run = F64(place.distance + place.actors_depth) / 100.0
-  rise = F64(place.stage_height + company.face_height - place.stand_height) / 100.0
+  (hall, company) = (setup.hall, setup.company)
+  run = F64(hall.distance + hall.actors_depth) / 100.0
+  rise = F64(hall.stage_height + company.face_height - hall.stand_height) / 100.0
   half = F64(company.beam_angle) / 2.0
   peak = Beam.of(company).peak * F64(company.lumens)
   var total = Reading {}

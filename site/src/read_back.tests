@@ -137,24 +137,24 @@ pub fn listed_dark(tab: BrowserTab) -> List<(F64, F64)> {
 }
 
 pub fn expect_stands_apart(tab: BrowserTab) {
-  (stands, places) = (column(tab, :stand), lengths_in(tab, :stand_at))
+  (stands, positions) = (column(tab, :stand), lengths_in(tab, :stand_at))
   names = column(tab, :lamp)
   for row in 1..stands.size {
     if names[row] == "Solo" {
-      expect stands[..row].find(stands[row]) is some(other) and places[other] == places[row]
+      expect stands[..row].find(stands[row]) is some(other) and positions[other] == positions[row]
       continue
     }
 
-    expect stands[row] == stands[row - 1] or places[row] - places[row - 1] >= 100.0
+    expect stands[row] == stands[row - 1] or positions[row] - positions[row - 1] >= 100.0
   }
 }
 
 // Puts up lamps by the sheet's figures alone, and expects the dark stretches that the page lists.
 pub fn expect_dark_as_rigged(tab: BrowserTab, setup: Setup) {
   center = F64(setup.hall.stage_width) / 2.0
-  (places, aims) = (lengths_in(tab, :stand_at), lengths_in(tab, :aim_at))
-  lamps = List.filled_by(places.size, row => {
-    (place, aim) = ((places[row] - center) / 100.0, (aims[row] - center) / 100.0)
+  (positions, aims) = (lengths_in(tab, :stand_at), lengths_in(tab, :aim_at))
+  lamps = List.filled_by(positions.size, row => {
+    (place, aim) = ((positions[row] - center) / 100.0, (aims[row] - center) / 100.0)
     Lamp(row, space.stand_top(setup, place), space.face_at(setup, aim))
   })
 

@@ -125,7 +125,7 @@ pub fn patch(plan: Plan) -> Text {
 pub const patch_note = "across, from one lamp straight on"
 
 pub fn spacing(plan: Plan) -> Text {
-  xs = plan.stands()
+  xs = plan.stand_xs()
   if xs.is_empty() { return "None" }
   if xs is [x] {
     // A stage's center may fall between two centimeters.
@@ -143,7 +143,7 @@ pub fn spacing(plan: Plan) -> Text {
 }
 
 pub fn spacing_note(plan: Plan) -> Text {
-  "{lamps(plan.lamps.size)} on {stands(plan.stands().size)}"
+  "{lamps(plan.lamps.size)} on {stands(plan.stand_xs().size)}"
 }
 
 // A lamp that's turned to the side has further to throw, and so tilts less than the steepest.
@@ -155,7 +155,7 @@ pub fn aim(plan: Plan) -> Text {
 
 pub fn aim_note(plan: Plan) -> Text {
   if plan.lamps.is_empty() { return "no lamp to aim" }
-  is_shared = plan.stands().size < plan.covering_lamps().size
+  is_shared = plan.stand_xs().size < plan.covering_lamps().size
   if is_shared and not plan.setup.has_places() { return "fanned out, at the faces" }
   if plan.lamps.all(lamp => pan(lamp.pan()) == pan(0.0)) {
     "straight ahead, at the faces"

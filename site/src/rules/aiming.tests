@@ -11,7 +11,7 @@ fn level_of(lux: Int) -> F64 { F64(lux) / 5000.0 }
 // The lux on each spot, by the sums that judge a plan.
 fn judged(setup: Setup, aimed: [Aimed]) -> List<F64> {
   lamps = aimed.map(lamp => {
-    at = space.stand_top(setup, space.tape_x(setup, lamp.place.to_int_clamped()))
+    at = space.stand_top(setup, space.tape_x(setup, lamp.position.to_int_clamped()))
     Lamp(0, at, space.face_at(setup, space.tape_x(setup, lamp.aim.to_int_clamped())))
   })
 
@@ -71,16 +71,16 @@ test "the quick sums agree with those that judge a plan" (setup: Setup, picks: F
 test "no rig lights the whole stage to more than the ceiling" (setup: Setup, picks: Few) {
   plane = Plane.of(setup)
   row = picks.map(pick => pick.0).sorted()
-  (places, ceiling) = (row.map(place => F64(place)), plane.ceiling(row, row.size))
-  var rigs: List<List<Aimed>> = [pointed(plane, picks), plane.equal_shares(places)]
+  (positions, ceiling) = (row.map(place => F64(place)), plane.ceiling(row, row.size))
+  var rigs: List<List<Aimed>> = [pointed(plane, picks), plane.equal_shares(positions)]
   for part in 1..=20 {
-    if ceiling > 0.0 and plane.walk_right(places, ceiling * F64(part) / 19.0, 0) is some(lamps) {
+    if ceiling > 0.0 and plane.walk_right(positions, ceiling * F64(part) / 19.0, 0) is some(lamps) {
       rigs.push(lamps)
     }
   }
 
   for lamps in rigs {
-    most = plane.most_at_ends(lamps.map(lamp => lamp.place))
+    most = plane.most_at_ends(lamps.map(lamp => lamp.position))
     expect min(plane.level_at(lamps, 0), plane.level_at(lamps, plane.width - 1)) <= most
     expect List.filled_by(plane.width, spot => plane.level_at(lamps, spot)).any(at => at <= ceiling)
   }
@@ -97,12 +97,12 @@ test "a walk isn't given up while lamps that are turned in any way could still l
     var unlit: Int = lamps[..taken].map(lamp => lamp.last + 1).max() else 0
     var rigged: List<Aimed> = copy lamps[..taken]
     for lamp in lamps[taken..] {
-      furthest = plane.turned(lamp.place, middle_of(unlit), plane.edge).floor()
-      rigged.push(plane.point(lamp.place, min(furthest, lamp.aim)))
+      furthest = plane.turned(lamp.position, middle_of(unlit), plane.edge).floor()
+      rigged.push(plane.point(lamp.position, min(furthest, lamp.aim)))
       unlit = max(unlit, rigged[rigged.size - 1].last + 1)
     }
 
-    ahead = lamps[taken..].map(lamp => lamp.place)
+    ahead = lamps[taken..].map(lamp => lamp.position)
     for spot in [plane.width / 2, plane.width - 1] {
       expect plane.may_light(lamps[..taken], ahead, plane.level_at(rigged, spot) * 0.9999, spot)
     }

@@ -1,7 +1,10 @@
-// Which of a hall's places get a stand, and how many lamps each stand gets.
+// Which of a hall's places get a stand, and how many lamps each stand gets. A *row* is the places
+// that get one, from left to right.
 import ./aiming { nearest }
+import ./light { Lamp }
 import ./rig { least_gap }
-import ./setup { LampCount, Place, most_places }
+import ./setup { LampCount, Place, Setup, most_places }
+import ./space
 
 // Up to this many lamps, there are few enough ways to deal them that all can be tried.
 pub const few_lamps = 5
@@ -120,4 +123,62 @@ fn in_proportion(shares: [Size], count: LampCount, most: Int) -> List<LampCount>
   }
 
   split
+}
+
+// A place for each stand, from left to right, and the number of lamps on each.
+pub data Deal { row: List<Place>, loads: List<LampCount> }
+
+pub fn Deal.is_sound(self, count: LampCount, most: Int) -> Bool {
+  @loads.size == @row.size and @loads.sum() == count and @loads.all(load => 1 <= load <= most)
+}
+
+// Whether it keeps to the hall's places, the stands owned and their limit, and leaves no stand
+// bare.
+pub spec fn Deal.suits(self, setup: Setup) -> Bool {
+  is_row(setup.hall.places, @row)
+    and @loads.size == @row.size <= setup.company.stands
+    and @loads.all(load => 1 <= load <= setup.company.lamps_per_stand)
+}
+
+// The stand that each lamp is on.
+fn Deal.stand_numbers(self) -> List<Int> {
+  spec is_used = @loads.all(load => load >= 1)
+  claim every stand in result { 0 <= stand < @loads.size }
+  claim if is_used {
+    result.size == @loads.sum() and result.first() is none | some(0)
+  }
+
+  claim if is_used {
+    every index in 1..result.size { 0 <= result[index] - result[index - 1] <= 1 }
+  }
+
+  claim if is_used {
+    every stand, load in @loads { result.count(other => other == stand) == load }
+  }
+
+  var stands = List<Int>()
+  for stand, load in @loads {
+    for _ in 0..load { stands.push(stand) }
+  }
+
+  stands
+}
+
+// Where each lamp is on the tape. Lamps that share a stand repeat its place.
+pub fn Deal.positions(self) -> List<F64> { @stand_numbers().map(stand => F64(@row[stand])) }
+
+// Puts the lamps up, with an aim on the tape for each.
+pub fn Deal.hang(self, setup: Setup, aims: [Int]) -> List<Lamp> {
+  claim if @suits(setup) {
+    result.size == @loads.sum() and rig.can_be_rigged(setup, result)
+  }
+
+  stands = @stand_numbers()
+  lamps = List.filled_by(stands.size, index => {
+    at = space.stand_top(setup, space.tape_x(setup, @row[stands[index]]))
+    Lamp(stands[index], at, space.face_at(setup, space.tape_x(setup, aims[index])))
+  })
+
+  proof rig.counts_by_stand(lamps, stands)
+  lamps
 }

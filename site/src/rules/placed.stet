@@ -3,10 +3,10 @@
 // adding one can only add to it.
 import ./aiming { Aimed, Lit, Plane, Spot, Start }
 import ./coverage
-import ./dealing
+import ./dealing { Deal }
 import ./light { Beam, Lamp }
 import ./plan { Shortage }
-import ./rig { Deal }
+import ./rig
 import ./search
 import ./setup { LampCount, Place, Setup, StandCount }
 
@@ -181,16 +181,16 @@ const faintest = 0.001
 // give up. So brighter lamps never lose a plan.
 fn rigs_to_try(setup: Setup, plane: Plane, deal: Deal, ceiling: F64) -> List<List<Aimed>> {
   require deal.loads.size == deal.row.size
-  claim every aimed in result { aimed.size == deal.places().size }
+  claim every aimed in result { aimed.size == deal.positions().size }
 
-  places = deal.places()
-  if not light.is_enough(setup.company, plane.most_at_ends(places)) { return [] }
-  equal = plane.equal_shares(places)
-  faint = aim_for(plane, places, equal, :turned, faintest * ceiling)
+  positions = deal.positions()
+  if not light.is_enough(setup.company, plane.most_at_ends(positions)) { return [] }
+  equal = plane.equal_shares(positions)
+  faint = aim_for(plane, positions, equal, :turned, faintest * ceiling)
   if faint is none and not light.is_enough(setup.company, faintest * ceiling) { return [equal] }
-  var rigs = climb(setup, plane, places, equal, :turned, 0.0, ceiling, halvings)
+  var rigs = climb(setup, plane, positions, equal, :turned, 0.0, ceiling, halvings)
   if faint is some(aimed) { rigs.push(aimed) }
-  rigs + [equal] + climb(setup, plane, places, equal, :at_end, 0.0, ceiling, halvings)
+  rigs + [equal] + climb(setup, plane, positions, equal, :at_end, 0.0, ceiling, halvings)
 }
 
 // Closes in by halves on the highest level between `low` and `high` that the lamps can reach, and
@@ -199,58 +199,67 @@ fn rigs_to_try(setup: Setup, plane: Plane, deal: Deal, ceiling: F64) -> List<Lis
 fn climb(
   setup: Setup,
   plane: Plane,
-  places: [F64],
+  positions: [F64],
   equal: [Aimed],
   start: Start,
   low: F64,
   high: F64,
   steps: Size,
 ) -> List<List<Aimed>> {
-  require equal.size == places.size
+  require equal.size == positions.size
   decreases steps
-  claim every aimed in result { aimed.size == places.size }
+  claim every aimed in result { aimed.size == positions.size }
 
-  if steps == 0 or not light.is_enough(setup.company, plane.overshoot(places) * high) { return [] }
+  if steps == 0 or not light.is_enough(setup.company, plane.overshoot(positions) * high) {
+    return []
+  }
+
   level = (low + high) / 2.0
-  aimed = aim_for(plane, places, equal, start, level)
-    else return climb(setup, plane, places, equal, start, low, level, steps - 1)
-  climb(setup, plane, places, equal, start, level, high, steps - 1) + [aimed]
+  aimed = aim_for(plane, positions, equal, start, level)
+    else return climb(setup, plane, positions, equal, start, low, level, steps - 1)
+  climb(setup, plane, positions, equal, start, level, high, steps - 1) + [aimed]
 }
 
-fn aim_for(plane: Plane, places: [F64], equal: [Aimed], start: Start, level: F64) -> List<Aimed>? {
-  require equal.size == places.size
-  claim if result is some(aimed) { aimed.size == places.size }
+fn aim_for(
+  plane: Plane,
+  positions: [F64],
+  equal: [Aimed],
+  start: Start,
+  level: F64,
+) -> List<Aimed>? {
+  require equal.size == positions.size
+  claim if result is some(aimed) { aimed.size == positions.size }
 
   if start == :turned and plane.next_dark(equal, level, 0, plane.width) == plane.width {
     return equal
   }
 
-  walk(plane, places, level, 0, start)
+  walk(plane, positions, level, 0, start)
 }
 
 // Lamps light the part of the stage on their own side if they can. A beam that crosses to the far
 // side is fainter but takes in more, so a few lamps try that too.
-fn walk(plane: Plane, places: [F64], level: F64, margin: Spot, start: Start) -> List<Aimed>? {
-  if walk_either_way(plane, places, level, margin, start) is some(lamps) { return lamps }
-  if places.size > dealing.few_lamps or places.first() == places.last() { return none }
-  walk_either_way(plane, places.reversed(), level, margin, start)
+fn walk(plane: Plane, positions: [F64], level: F64, margin: Spot, start: Start) -> List<Aimed>? {
+  if walk_either_way(plane, positions, level, margin, start) is some(lamps) { return lamps }
+  if positions.size > dealing.few_lamps or positions.first() == positions.last() { return none }
+  walk_either_way(plane, positions.reversed(), level, margin, start)
 }
 
 fn walk_either_way(
   plane: Plane,
-  places: [F64],
+  positions: [F64],
   level: F64,
   margin: Spot,
   start: Start,
 ) -> List<Aimed>? {
-  plane.walk_right(places, level, margin, start: start)
-    else plane.walk_left(places, level, margin, start: start)
+  plane.walk_right(positions, level, margin, start: start)
+    else plane.walk_left(positions, level, margin, start: start)
 }
 
 // The lamps go stand by stand, and each stand's from left to right.
 fn aims_of(lamps: [Aimed]) -> List<Int> {
   lamps
-    .map(lamp => (lamp.place.to_int_clamped(), lamp.aim.to_int_clamped()))
+    .map(lamp => (lamp.position.to_int_clamped(), lamp.aim.to_int_clamped()))
     .sorted()
     .map(pair => pair.1)
 }
@@ -310,8 +319,8 @@ data Aiming { lamps: List<Aimed>, lit: Lit }
 
 fn guess_for(plane: Plane, deal: Deal, level: F64, shortage: Shortage) -> Guess? {
   Aiming { lamps, lit } = match shortage {
-    :spread => measured(plane, plane.equal_shares(deal.places()), level)
-    :huddle => try huddle(plane, deal.places(), level)
+    :spread => measured(plane, plane.equal_shares(deal.positions()), level)
+    :huddle => try huddle(plane, deal.positions(), level)
   }
 
   Guess { deal, aims: aims_of(lamps), dark: plane.width - lit.count }
@@ -324,21 +333,21 @@ fn measured(plane: Plane, take lamps: List<Aimed>, level: F64) -> Aiming {
 
 // Lights the widest stretch around the center. From places that are off to one side, equal shares
 // may light a longer one, which then reaches further on that side.
-fn huddle(plane: Plane, places: [F64], level: F64) -> Aiming? {
+fn huddle(plane: Plane, positions: [F64], level: F64) -> Aiming? {
   center = plane.width / 2
-  spread = measured(plane, plane.equal_shares(places), level)
-  if narrow_margin(plane, places, level, 0, (plane.width + 1) / 2) is some(middle) {
+  spread = measured(plane, plane.equal_shares(positions), level)
+  if narrow_margin(plane, positions, level, 0, (plane.width + 1) / 2) is some(middle) {
     is_longer = middle.lit.count < spread.lit.count < plane.width
     has_center = spread.lit.is_one_stretch() and spread.lit.from <= center < spread.lit.to
     return if is_longer and has_center { spread } else { middle }
   }
 
   // Lamps that can't light the center point as near to it as they can and still light someone.
-  first = try places.first()
+  first = try positions.first()
   ahead = min(max(first, 0.0), F64(plane.width))
   for part in [0.0, 0.25, 0.5, 0.75, 1.0] {
     aim = (F64(center) + (ahead - F64(center)) * part).round()
-    together = measured(plane, places.map(place => plane.point(place, aim)), level)
+    together = measured(plane, positions.map(position => plane.point(position, aim)), level)
     if together.lit.is_one_stretch() { return together }
   }
 
@@ -348,20 +357,20 @@ fn huddle(plane: Plane, places: [F64], level: F64) -> Aiming? {
 // Lights the middle with a margin that's over `too_small` and under `enough`.
 fn narrow_margin(
   plane: Plane,
-  places: [F64],
+  positions: [F64],
   level: F64,
   too_small: Spot,
   enough: Spot,
 ) -> Aiming? {
   require enough <= plane.width
   decreases max(enough - too_small, 0)
-  claim if result is some(middle) { middle.lamps.size == places.size }
+  claim if result is some(middle) { middle.lamps.size == positions.size }
 
   if enough - too_small <= 1 { return none }
   margin = (too_small + enough) / 2
-  lamps = walk(plane, places, level, margin, :turned)
-    else return narrow_margin(plane, places, level, margin, enough)
-  if narrow_margin(plane, places, level, too_small, margin) is some(wider) { return wider }
+  lamps = walk(plane, positions, level, margin, :turned)
+    else return narrow_margin(plane, positions, level, margin, enough)
+  if narrow_margin(plane, positions, level, too_small, margin) is some(wider) { return wider }
 
   // Whether the stage is covered is for `covering_lamps` to say.
   middle = measured(plane, lamps, level)

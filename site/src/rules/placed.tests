@@ -16,20 +16,20 @@ fn plan_at(
 }
 
 // The place of each lamp, on the tape.
-fn lamp_places(plan: Plan) -> List<Int> {
+fn lamp_positions(plan: Plan) -> List<Int> {
   plan.lamps.map(lamp => space.on_tape(plan.setup, lamp.at.x))
 }
 
 test "it takes the most stands, and of those the places that are nearest to the whole stage" {
-  expect lamp_places(plan_at(yeoville, [-100, 450, 1000])) == [-100, 450, 1000]
-  expect lamp_places(plan_at(yeoville, [2900, -500, 900, 450, 0, -100])) == [0, 450, 900]
-  expect lamp_places(plan_at(yeoville, [700, -100, 450, 1000])) == [-100, 450, 700]
+  expect lamp_positions(plan_at(yeoville, [-100, 450, 1000])) == [-100, 450, 1000]
+  expect lamp_positions(plan_at(yeoville, [2900, -500, 900, 450, 0, -100])) == [0, 450, 900]
+  expect lamp_positions(plan_at(yeoville, [700, -100, 450, 1000])) == [-100, 450, 700]
 }
 
 test "lamps are dealt unevenly if that's what covers" {
   // The near place has to light the left 8 m alone.
   plan = plan_at(Hall { ..yeoville, stage_width: 1100 }, [400, 1300])
-  expect plan.is_covered() and lamp_places(plan) == [400, 400, 400, 1300]
+  expect plan.is_covered() and lamp_positions(plan) == [400, 400, 400, 1300]
 }
 
 test "beams cross if only the far side is narrow enough for them" {
@@ -88,10 +88,11 @@ test "every stand is at a place, apart from the next, and within the limit" (
   set_time_limit(5m)
   setup = aisled.setup()
   plan = Plan(setup, shortage: shortage)
-  places = lamp_places(plan)
-  expect places.size >= 1 and places.all(place => setup.hall.places.any(listed => listed == place))
-  expect places.all(a => places.all(b => a == b or (a - b).abs() >= 100))
-  expect places.all(a => places.count(b => a == b) <= setup.company.lamps_per_stand)
+  positions = lamp_positions(plan)
+  expect positions.size >= 1
+    and positions.all(place => setup.hall.places.any(listed => listed == place))
+  expect positions.all(a => positions.all(b => a == b or (a - b).abs() >= 100))
+  expect positions.all(a => positions.count(b => a == b) <= setup.company.lamps_per_stand)
   expect plan.lamps.all(lamp => 0 <= space.on_tape(setup, lamp.aim.x) <= setup.hall.stage_width)
 }
 

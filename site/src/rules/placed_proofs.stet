@@ -99,29 +99,29 @@ proof fn keeps_its_rigs(setup: Setup, other: Setup, plane: Plane, deal: Deal, ce
     }
   }
 
-  places = deal.places()
-  light.level_stays_enough(setup, other, plane.most_at_ends(places))
+  positions = deal.positions()
+  light.level_stays_enough(setup, other, plane.most_at_ends(positions))
   light.level_stays_enough(setup, other, faintest * ceiling)
-  equal = plane.equal_shares(places)
-  climbs_as_far(setup, other, plane, places, equal, :turned, 0.0, ceiling, halvings)
-  climbs_as_far(setup, other, plane, places, equal, :at_end, 0.0, ceiling, halvings)
+  equal = plane.equal_shares(positions)
+  climbs_as_far(setup, other, plane, positions, equal, :turned, 0.0, ceiling, halvings)
+  climbs_as_far(setup, other, plane, positions, equal, :at_end, 0.0, ceiling, halvings)
 }
 
 proof fn climbs_as_far(
   setup: Setup,
   other: Setup,
   plane: Plane,
-  places: [F64],
+  positions: [F64],
   equal: [Aimed],
   start: Start,
   low: F64,
   high: F64,
   steps: Size,
 ) {
-  require setup.is_no_brighter_than(other), equal.size == places.size
+  require setup.is_no_brighter_than(other), equal.size == positions.size
   decreases steps
-  claim if climb(setup, plane, places, equal, start, low, high, steps) returns fewer
-      and climb(other, plane, places, equal, start, low, high, steps) returns more {
+  claim if climb(setup, plane, positions, equal, start, low, high, steps) returns fewer
+      and climb(other, plane, positions, equal, start, low, high, steps) returns more {
     every aimed in fewer {
       any kept in more { identical(kept, aimed) }
     }
@@ -129,9 +129,9 @@ proof fn climbs_as_far(
 
   if steps > 0 {
     level = (low + high) / 2.0
-    light.level_stays_enough(setup, other, plane.overshoot(places) * high)
-    climbs_as_far(setup, other, plane, places, equal, start, low, level, steps - 1)
-    climbs_as_far(setup, other, plane, places, equal, start, level, high, steps - 1)
+    light.level_stays_enough(setup, other, plane.overshoot(positions) * high)
+    climbs_as_far(setup, other, plane, positions, equal, start, low, level, steps - 1)
+    climbs_as_far(setup, other, plane, positions, equal, start, level, high, steps - 1)
   }
 }
 

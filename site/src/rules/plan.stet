@@ -236,9 +236,9 @@ pub fn Plan.lux_range(self) -> (F64, F64) {
   (least, most)
 }
 
-// The x of each stand, from left to right.
-pub fn Plan.stands(self) -> List<F64> {
-  // These few places hold every lamp, and none of them is empty.
+// The x of each stand, in meters from the center line and from left to right.
+pub fn Plan.stand_xs(self) -> List<F64> {
+  // These few stands hold every lamp, and none of them is empty.
   claim result.size <= @setup.company.stands
   claim every lamp in @lamps {
     lamp.stand < result.size and identical(result[lamp.stand], lamp.at.x)
@@ -248,12 +248,12 @@ pub fn Plan.stands(self) -> List<F64> {
     any lamp in @lamps { lamp.stand == stand }
   }
 
-  var places = List<F64>()
+  var xs = List<F64>()
   for lamp in @lamps {
-    if lamp.stand == places.size { places.push(lamp.at.x) }
+    if lamp.stand == xs.size { xs.push(lamp.at.x) }
   }
 
-  places
+  xs
 }
 
 pub fn Plan.has_stand_at(self, place: Place) -> Bool {

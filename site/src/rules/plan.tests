@@ -18,7 +18,7 @@ test "three patches of 2.68 m cover 8 m, but not 8.1 m" {
 test "with too few lamps, the gaps are marked" {
   // The lamps are 2 m and 6 m from the left edge, and give 236 lux out to 1.34 m on each side.
   plan = plan_for(Company { lamps: 2, lux_needed: 230 })
-  expect plan.needed == 3 and plan.stands() == [-2.0, 2.0]
+  expect plan.needed == 3 and plan.stand_xs() == [-2.0, 2.0]
   expect ends(plan.dark) == [(0, 66), (334, 466), (734, 800)]
   expect plan.dark_length() == 264
 }
@@ -33,11 +33,11 @@ test "too few lamps share a stand if that leaves less dark" {
   // The stage takes up 77.3°, so the beams run from 4.3° to 34.3° on each side, or from 0.38 m to
   // 3.41 m. The last of that is just under 150 lux.
   spread = plan_for(Company { lamps: 2 })
-  expect spread.stands() == [0.0] and ends(spread.dark) == [(0, 61), (362, 438), (739, 800)]
+  expect spread.stand_xs() == [0.0] and ends(spread.dark) == [(0, 61), (362, 438), (739, 800)]
 
   // With no gap between them, they reach 5 m × tan 30°, which is 2.89 m.
   huddled = plan_for(Company { lamps: 2 }, shortage: :huddle)
-  expect huddled.stands() == [0.0] and ends(huddled.dark) == [(0, 111), (689, 800)]
+  expect huddled.stand_xs() == [0.0] and ends(huddled.dark) == [(0, 111), (689, 800)]
 }
 
 test "a lamp stays in its box if the stage is only covered without it" {
@@ -50,7 +50,7 @@ test "a lamp stays in its box if the stage is only covered without it" {
 
 test "no lamp goes up just to fill a stand" {
   plan = plan_for(Company { lamps: 8, stands: 8, watts: 100 })
-  expect plan.lamps.size == 3 and plan.stands().size == 3
+  expect plan.lamps.size == 3 and plan.stand_xs().size == 3
 }
 
 test "huddling changes nothing when there are enough lamps" {
@@ -81,20 +81,20 @@ test "lamps move apart when that lifts the ends and saves a lamp" {
 
 test "stands may be just a meter apart, but no closer" {
   // At a throw of 5 m a 12° beam makes a patch 1.05 m wide, and an 11° beam one of 0.96 m.
-  expect plan_for(Company { beam_angle: 12 }, width: 200).stands() == [-0.5, 0.5]
+  expect plan_for(Company { beam_angle: 12 }, width: 200).stand_xs() == [-0.5, 0.5]
   fanned = plan_for(Company { lamps: 2, beam_angle: 11 }, width: 180)
-  expect fanned.is_covered() and fanned.lamps.size == 2 and fanned.stands() == [0.0]
+  expect fanned.is_covered() and fanned.lamps.size == 2 and fanned.stand_xs() == [0.0]
 }
 
 test "lamps that are spread evenly share stands rather than crowd them" {
   faint = Company { lumens: 100, lux_needed: 1500 }
-  expect [400, 396, 200, 150].map(width => plan_for(faint, width: width).stands().size)
+  expect [400, 396, 200, 150].map(width => plan_for(faint, width: width).stand_xs().size)
     == [4, 3, 2, 1]
 }
 
 test "patches that can't meet from stands a meter apart light the middle from one" {
   plan = plan_for(Company { lamps: 2, beam_angle: 8, lumens: 200 }, shortage: :huddle)
-  expect plan.stands() == [0.0] and plan.dark.size == 2
+  expect plan.stand_xs() == [0.0] and plan.dark.size == 2
 }
 
 test "no number of lamps helps if they're far too faint" {
@@ -200,7 +200,7 @@ fn expect_plain_choice(setup: Setup, shortage: Shortage) {
   allowed = setup.lamps_allowed()
   covering = plain_covering(setup, allowed)
   if covering.min_by(((count, stands)) => (-stands, count)) is some(best) {
-    expect plan.is_covered() and (Int(plan.lamps.size), Int(plan.stands().size)) == best
+    expect plan.is_covered() and (Int(plan.lamps.size), Int(plan.stand_xs().size)) == best
     expect plan.needed == covering.map(((count, _)) => count).min()
     return
   }
@@ -213,7 +213,7 @@ fn expect_plain_choice(setup: Setup, shortage: Shortage) {
     }
   }
 
-  expect (plan.dark_length(), Int(plan.lamps.size), Int(plan.stands().size))
+  expect (plan.dark_length(), Int(plan.lamps.size), Int(plan.stand_xs().size))
     == tries.min_by(((dark, count, stands)) => (dark, -count, -stands))
   expect (plan.needed else 25) > allowed
 }
@@ -286,7 +286,7 @@ test "no spacing lights a wider stretch around the center without a gap" (likely
 
 test "equal shares are kept where they cover, though other spacings would too" {
   plan = plan_for(Company {}, width: 700)
-  expect plan.stands().map(x => space.on_tape(plan.setup, x)) == [117, 350, 583]
+  expect plan.stand_xs().map(x => space.on_tape(plan.setup, x)) == [117, 350, 583]
   expect plain_lights(plan.setup, 3, 750, 0)
 }
 
@@ -305,17 +305,17 @@ test "owning the lamps said to be needed covers, but not one fewer" (
 
 test "the readings match a plain model" (setup: Setup, shortage: Shortage) {
   plan = Plan(setup, shortage: shortage)
-  place = setup.hall
-  slope = F64(place.stage_height + setup.company.face_height - place.stand_height)
-    / F64(place.distance + place.actors_depth)
-  over_edge = F64(place.stand_height) + slope * F64(place.distance) - F64(place.stage_height)
+  hall = setup.hall
+  slope = F64(hall.stage_height + setup.company.face_height - hall.stand_height)
+    / F64(hall.distance + hall.actors_depth)
+  over_edge = F64(hall.stand_height) + slope * F64(hall.distance) - F64(hall.stage_height)
   if over_edge < -1e-9 {
     expect plan.lux_range() == (0.0, 0.0)
     return
   }
 
-  for spot in 0..place.stage_width by 7 {
-    x = F64(2 * spot + 1 - place.stage_width) / 200.0
+  for spot in 0..hall.stage_width by 7 {
+    x = F64(2 * spot + 1 - hall.stage_width) / 200.0
     plain = plain_reading(setup, plan.lamps, x) else continue
     expect plan.readings[spot].lux.is_near(plain.lux, 1e-6 * plain.lux + 1e-9)
     expect plan.readings[spot].spill.is_near(plain.spill, 1e-6 * plain.spill + 1e-9)

@@ -1,7 +1,7 @@
-// Where a given number of lamps stand, and where they point.
-import ./dealing
+// What's asked of every rig, and where a given number of lamps stand and point in a hall without
+// places.
 import ./light { Lamp, Sweep }
-import ./setup { Hall, LampCount, Place, Setup }
+import ./setup { Hall, LampCount, Setup }
 import ./space
 
 part rig_proofs
@@ -105,19 +105,19 @@ pub fn arrange(setup: Setup, count: LampCount, span: Int) -> List<Lamp> {
   claim are_set_as_entered(setup, result) and share_their_stands(result) and skip_no_stand(result)
   claim are_at_whole_centimeters(setup, result)
 
-  stands = deal(count, min(count, setup.company.stands))
+  stands = assign_stands(count, min(count, setup.company.stands))
   share = space.meters(span) / F64(count)
   List.filled_by(count, index => {
     stand = stands[index]
     first = stands.count(other => other < stand)
     sharing = stands.count(other => other == stand)
     from_center = F64(2 * first + sharing - count) * F64(span) / F64(2 * count)
-    place = F64(setup.hall.stage_width) / 2.0 + from_center
+    position = F64(setup.hall.stage_width) / 2.0 + from_center
     offset = fan_offset(space.reach(setup), F64(sharing) * share, index - first, sharing)
     Lamp(
       stand,
-      space.stand_top(setup, rounded_x(setup, place)),
-      space.face_at(setup, rounded_x(setup, place + offset * 100.0)),
+      space.stand_top(setup, rounded_x(setup, position)),
+      space.face_at(setup, rounded_x(setup, position + offset * 100.0)),
     )
   })
 }
@@ -149,7 +149,7 @@ fn rounded_x(setup: Setup, centimeters: F64) -> F64 {
 }
 
 // Says which stand each lamp goes on, from left to right and as evenly as can be.
-fn deal(lamps: LampCount, stands: LampCount) -> List<Int> {
+fn assign_stands(lamps: LampCount, stands: LampCount) -> List<Int> {
   List.filled_by(lamps, lamp => (2 * lamp + 1) * stands / (2 * lamps))
 }
 
@@ -158,60 +158,4 @@ fn deal(lamps: LampCount, stands: LampCount) -> List<Int> {
 fn fan_offset(reach: F64, width: F64, index: Int, count: Int) -> F64 {
   half_sweep = (width / 2.0).atan2(reach)
   reach * (half_sweep * F64(2 * index + 1 - count) / F64(count)).tan()
-}
-
-// A place for each stand, from left to right, and the number of lamps on each.
-pub data Deal { row: List<Place>, loads: List<LampCount> }
-
-pub fn Deal.is_sound(self, count: LampCount, most: Int) -> Bool {
-  @loads.size == @row.size and @loads.sum() == count and @loads.all(load => 1 <= load <= most)
-}
-
-// The stand that each lamp is on.
-fn Deal.stands(self) -> List<Int> {
-  spec is_used = @loads.all(load => load >= 1)
-  claim every stand in result { 0 <= stand < @loads.size }
-  claim if is_used {
-    result.size == @loads.sum() and result.first() is none | some(0)
-  }
-
-  claim if is_used {
-    every index in 1..result.size { 0 <= result[index] - result[index - 1] <= 1 }
-  }
-
-  claim if is_used {
-    every stand, load in @loads { result.count(other => other == stand) == load }
-  }
-
-  var stands = List<Int>()
-  for stand, load in @loads {
-    for _ in 0..load { stands.push(stand) }
-  }
-
-  stands
-}
-
-// The place that each lamp is at.
-pub fn Deal.places(self) -> List<F64> { @stands().map(stand => F64(@row[stand])) }
-
-// Whether it keeps to the hall's places, the stands owned and their limit, and leaves no stand
-// bare.
-pub spec fn Deal.suits(self, setup: Setup) -> Bool {
-  dealing.is_row(setup.hall.places, @row)
-    and @loads.size == @row.size <= setup.company.stands
-    and @loads.all(load => 1 <= load <= setup.company.lamps_per_stand)
-}
-
-// Puts the lamps up, with an aim on the tape for each.
-pub fn Deal.hang(self, setup: Setup, aims: [Int]) -> List<Lamp> {
-  claim if @suits(setup) { result.size == @loads.sum() and can_be_rigged(setup, result) }
-
-  stands = @stands()
-  lamps = List.filled_by(stands.size, index => {
-    at = space.stand_top(setup, space.tape_x(setup, @row[stands[index]]))
-    Lamp(stands[index], at, space.face_at(setup, space.tape_x(setup, aims[index])))
-  })
-
-  proof counts_by_stand(lamps, stands)
-  lamps
 }

@@ -6,41 +6,41 @@ pub proof fn even_shares_are_safe(setup: Setup, count: LampCount, span: Int) {
   claim overload_no_stand(setup, arrange(setup, count, span))
 
   stands = min(count, setup.company.stands)
-  counts_by_stand(arrange(setup, count, span), deal(count, stands))
+  counts_by_stand(arrange(setup, count, span), assign_stands(count, stands))
   prove every stand: Int {
-    deal(count, stands).count(other => other == stand) <= setup.company.lamps_per_stand
+    assign_stands(count, stands).count(other => other == stand) <= setup.company.lamps_per_stand
   } by {
-    deals_evenly(count, stands, setup.company.lamps_per_stand, stand)
+    assigns_evenly(count, stands, setup.company.lamps_per_stand, stand)
   }
 }
 
-proof fn deals_evenly(lamps: LampCount, stands: LampCount, most: LampCount, stand: Int) {
+proof fn assigns_evenly(lamps: LampCount, stands: LampCount, most: LampCount, stand: Int) {
   require lamps <= stands * most, most >= 1
-  claim deal(lamps, stands).count(other => other == stand) <= most
+  claim assign_stands(lamps, stands).count(other => other == stand) <= most
 
-  dealt = deal(lamps, stands)
+  assigned = assign_stands(lamps, stands)
 
-  few_if_close(dealt, stand, most)
+  few_if_close(assigned, stand, most)
 }
 
-proof fn few_if_close(dealt: [Int], stand: Int, most: Size) {
+proof fn few_if_close(assigned: [Int], stand: Int, most: Size) {
   require most >= 1
-  require every last in 0..dealt.size {
-    every first in 0..last { dealt[first] != dealt[last] or last - first < most }
+  require every last in 0..assigned.size {
+    every first in 0..last { assigned[first] != assigned[last] or last - first < most }
   }
 
-  decreases dealt.size
-  claim dealt.count(other => other == stand) <= most
+  decreases assigned.size
+  claim assigned.count(other => other == stand) <= most
 
-  if dealt.size <= most { return }
-  if dealt[0] == stand {
-    prove dealt[most..].count(other => other == stand) == 0
+  if assigned.size <= most { return }
+  if assigned[0] == stand {
+    prove assigned[most..].count(other => other == stand) == 0
   } else {
-    few_if_close(dealt[1..], stand, most)
+    few_if_close(assigned[1..], stand, most)
   }
 }
 
-proof fn counts_by_stand(lamps: [Lamp], stands: [Int]) {
+pub proof fn counts_by_stand(lamps: [Lamp], stands: [Int]) {
   require lamps.size == stands.size, every index, lamp in lamps { lamp.stand == stands[index] }
   claim every stand: Int {
     lamps.count(lamp => lamp.stand == stand) == stands.count(other => other == stand)

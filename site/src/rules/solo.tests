@@ -62,11 +62,11 @@ fn plain_solo(plan: Plan) -> (Int, Int)? {
     return none
   }
 
-  places = plan.lamps.map(lamp => space.on_tape(plan.setup, lamp.at.x))
+  positions = plan.lamps.map(lamp => space.on_tape(plan.setup, lamp.at.x))
   middle = hall.stage_width - hall.stage_width / 2
   for step in 0..3000 {
     for place in [middle - step, middle + step] {
-      load = places.count(other => other == place)
+      load = positions.count(other => other == place)
       if load == company.lamps_per_stand { return none }
       if load > 0 { return (place, middle) }
     }
@@ -78,7 +78,9 @@ fn plain_solo(plan: Plan) -> (Int, Int)? {
 fn expect_plain_solo(setup: Setup, shortage: Shortage) {
   off = Plan(setup, shortage: shortage)
   on = off.with_solo()
-  expect on.covering_lamps() == off.lamps and on.stands() == off.stands() and on.dark == off.dark
+  expect on.covering_lamps() == off.lamps
+    and on.stand_xs() == off.stand_xs()
+    and on.dark == off.dark
   expect on.lamps[off.lamps.size..].map(
     lamp => (space.on_tape(setup, lamp.at.x), space.on_tape(setup, lamp.aim.x))
   ) == [plain_solo(off)].filter_map(lamp => lamp)

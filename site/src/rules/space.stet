@@ -1,4 +1,4 @@
-// Places in a hall, in meters. As the audience sees it, x runs to the right from the center line,
+// Points in a hall, in meters. As the audience sees it, x runs to the right from the center line,
 // y runs back from the stage's front edge, and z runs up from the hall floor.
 import vectors { Vec3, vec3 }
 import ./setup { Setup }

@@ -150,13 +150,13 @@ view Places(plan: Plan, frame: Frame) {
 }
 
 view Stands(plan: Plan, frame: Frame) {
-  live places = plan.stands()
+  live xs = plan.stand_xs()
   live row = frame.dot(0.0, space.stand_top(plan.setup, 0.0).y).y
 
   for index, lamp in plan.lamps key index {
     <Lantern at={seen(frame, lamp.at)} degrees={lamp.pan().to_degrees() - 90.0}/>
   }
-  for stand, x in @places key stand {
+  for stand, x in @xs key stand {
     <text class="bright tag" x={frame.dot(x, 0.0).x} y={@row - 10.0} text-anchor="middle">
       {words.lamp_numbers(plan, stand)}
     </text>
@@ -173,8 +173,8 @@ view Stands(plan: Plan, frame: Frame) {
       "Solo +"
     </text>
   }
-  for index in 1..@places.size {
-    (left, right) = (@places[index - 1], @places[index])
+  for index in 1..@xs.size {
+    (left, right) = (@xs[index - 1], @xs[index])
 
     // A label that's wider than its gap would run into the next.
     has_room = (right - left) * frame.scale >= 62.0
