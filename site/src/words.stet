@@ -40,8 +40,8 @@ pub fn lamps(count: Int) -> Text { count.with_noun("lamp", "lamps") }
 pub fn stands(count: Int) -> Text { count.with_noun("stand", "stands") }
 
 pub fn lamp_numbers(plan: Plan, stand: Int) -> Text {
-  first = plan.covering_lamps().count(lamp => lamp.stand < stand) + 1
-  last = plan.covering_lamps().count(lamp => lamp.stand <= stand)
+  first = plan.lamps_without_solo().count(lamp => lamp.stand < stand) + 1
+  last = plan.lamps_without_solo().count(lamp => lamp.stand <= stand)
   if first == last { "{first}" } else { "{first}–{last}" }
 }
 
@@ -56,7 +56,7 @@ fn angle(radians: F64, positive: Str, negative: Str, zero: Str) -> Text {
 
 pub fn headline(plan: Plan) -> Text {
   if plan.is_covered() {
-    return "{plan.covering_lamps().size.with_noun("lamp covers", "lamps cover")} the stage"
+    return "{plan.lamps_without_solo().size.with_noun("lamp covers", "lamps cover")} the stage"
   }
 
   if plan.dark_length() == plan.setup.hall.stage_width { return "The whole stage is dark" }
@@ -155,7 +155,7 @@ pub fn aim(plan: Plan) -> Text {
 
 pub fn aim_note(plan: Plan) -> Text {
   if plan.lamps.is_empty() { return "no lamp to aim" }
-  is_shared = plan.stand_xs().size < plan.covering_lamps().size
+  is_shared = plan.stand_xs().size < plan.lamps_without_solo().size
   if is_shared and not plan.setup.has_places() { return "fanned out, at the faces" }
   if plan.lamps.all(lamp => pan(lamp.pan()) == pan(0.0)) {
     "straight ahead, at the faces"

@@ -169,7 +169,7 @@ pub fn Plane.walk_right(
   var lamps = List<Aimed>(), spot = margin
   if start == :at_end {
     lamps.push(@point(try positions.first(), F64(margin)))
-    if not @may_light(lamps, positions[1..], level, end - 1) { return none }
+    if not @may_still_light(lamps, positions[1..], level, end - 1) { return none }
     spot = @next_dark(lamps, level, spot, end)
   }
 
@@ -192,7 +192,7 @@ pub fn Plane.walk_right(
       lamps.push(@point(position, aim))
     }
 
-    if not @may_light(lamps, positions[taken..], level, end - 1) { return none }
+    if not @may_still_light(lamps, positions[taken..], level, end - 1) { return none }
     spot = @next_dark(lamps, level, spot, end)
   }
 
@@ -202,7 +202,7 @@ pub fn Plane.walk_right(
 
 // Whether a walk that has aimed these lamps could still light the spot, with more at the positions
 // `ahead`. It's only a quick way to give up, so it supposes that no beam of those fades.
-fn Plane.may_light(self, lamps: [Aimed], ahead: [F64], level: F64, spot: Int) -> Bool {
+fn Plane.may_still_light(self, lamps: [Aimed], ahead: [F64], level: F64, spot: Int) -> Bool {
   if ahead.is_empty() { return @is_lit(lamps, level, spot) }
   x = middle_of(spot)
   var unlit = 0.0, at_best = 0.0

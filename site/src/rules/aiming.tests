@@ -104,7 +104,12 @@ test "a walk isn't given up while lamps that are turned in any way could still l
 
     ahead = lamps[taken..].map(lamp => lamp.position)
     for spot in [plane.width / 2, plane.width - 1] {
-      expect plane.may_light(lamps[..taken], ahead, plane.level_at(rigged, spot) * 0.9999, spot)
+      expect plane.may_still_light(
+        lamps[..taken],
+        ahead,
+        plane.level_at(rigged, spot) * 0.9999,
+        spot,
+      )
     }
   }
 }

@@ -51,7 +51,7 @@ fn best_first(plane: Plane, rows: [List<Place>]) -> List<List<Place>> {
 }
 
 // Finds how `count` lamps cover the whole stage.
-pub fn covering_lamps(setup: Setup, count: LampCount) -> List<Lamp>? {
+pub fn find_cover(setup: Setup, count: LampCount) -> List<Lamp>? {
   require count > 0
   claim if result is some(lamps) {
     lamps.size == count and rig.can_be_rigged(setup, lamps) and coverage.covers(setup, lamps)
@@ -336,7 +336,7 @@ fn measured(plane: Plane, take lamps: List<Aimed>, level: F64) -> Aiming {
 fn huddle(plane: Plane, positions: [F64], level: F64) -> Aiming? {
   center = plane.width / 2
   spread = measured(plane, plane.equal_shares(positions), level)
-  if narrow_margin(plane, positions, level, 0, (plane.width + 1) / 2) is some(middle) {
+  if aims_for_least_margin(plane, positions, level, 0, (plane.width + 1) / 2) is some(middle) {
     is_longer = middle.lit.count < spread.lit.count < plane.width
     has_center = spread.lit.is_one_stretch() and spread.lit.from <= center < spread.lit.to
     return if is_longer and has_center { spread } else { middle }
@@ -355,7 +355,7 @@ fn huddle(plane: Plane, positions: [F64], level: F64) -> Aiming? {
 }
 
 // Lights the middle with a margin that's over `too_small` and under `enough`.
-fn narrow_margin(
+fn aims_for_least_margin(
   plane: Plane,
   positions: [F64],
   level: F64,
@@ -369,10 +369,12 @@ fn narrow_margin(
   if enough - too_small <= 1 { return none }
   margin = (too_small + enough) / 2
   lamps = walk(plane, positions, level, margin, :turned)
-    else return narrow_margin(plane, positions, level, margin, enough)
-  if narrow_margin(plane, positions, level, too_small, margin) is some(wider) { return wider }
+    else return aims_for_least_margin(plane, positions, level, margin, enough)
+  if aims_for_least_margin(plane, positions, level, too_small, margin) is some(wider) {
+    return wider
+  }
 
-  // Whether the stage is covered is for `covering_lamps` to say.
+  // Whether the stage is covered is for `find_cover` to say.
   middle = measured(plane, lamps, level)
   if middle.lit.has_gap() or middle.lit.count == plane.width { none } else { middle }
 }

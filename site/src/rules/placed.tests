@@ -130,7 +130,7 @@ test "a guess's readings bear it out, so none is dropped unless the stage is cov
     }))
 
     expect guess.dark == dark.sum(gap => gap.length())
-    expect guess.dark > 0 or covering_lamps(setup, setup.company.lamps) is not none
+    expect guess.dark > 0 or find_cover(setup, setup.company.lamps) is not none
     if shortage == :huddle {
       expect dark.all(gap => gap.from == 0 or gap.to == setup.hall.stage_width)
     }
@@ -279,7 +279,7 @@ test "equal shares from any deal count, however narrowly they cover" (aisled: Ai
       hall = setup.at_places(places)
       for guess in guesses(hall, count, :spread) {
         tight = just_covered_by(hall, guess.deal.hang(hall, guess.aims)) else continue
-        expect covering_lamps(tight, count) is not none
+        expect find_cover(tight, count) is not none
       }
     }
   }

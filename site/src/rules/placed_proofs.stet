@@ -4,9 +4,9 @@ part of placed
 
 import ./coverage
 
-pub proof fn still_covers(setup: Setup, other: Setup, count: LampCount) {
+pub proof fn still_finds_cover(setup: Setup, other: Setup, count: LampCount) {
   require setup.is_no_brighter_than(other), setup.is_no_freer_than(other), count > 0
-  claim if covering_lamps(other, count) returns none { covering_lamps(setup, count) is none }
+  claim if find_cover(other, count) returns none { find_cover(setup, count) is none }
 
   plane = Plane.of(setup)
   same_plane(setup, other)

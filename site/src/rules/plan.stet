@@ -182,7 +182,7 @@ pub fn Plan.with_solo(self) -> Plan {
 }
 
 // All but the solo lamp.
-pub fn Plan.covering_lamps(self) -> [Lamp] {
+pub fn Plan.lamps_without_solo(self) -> [Lamp] {
   if @has_solo { @lamps[..@lamps.size - 1] } else { @lamps }
 }
 

@@ -19,7 +19,7 @@ pub fn covering_lamps(setup: Setup, count: LampCount) -> List<Lamp>? {
   }
 
   if not rig.can_carry(setup, count) { return none }
-  if count > 0 and setup.has_places() { return placed.covering_lamps(setup, count) }
+  if count > 0 and setup.has_places() { return placed.find_cover(setup, count) }
   span = try spaced.covering_span(setup, count)
   proof rig.even_shares_are_safe(setup, count, span)
   rig.arrange(setup, count, span)

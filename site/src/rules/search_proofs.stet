@@ -22,7 +22,7 @@ proof fn still_covers(setup: Setup, other: Setup, count: LampCount) {
   claim if covering_lamps(other, count) returns none { covering_lamps(setup, count) is none }
 
   if count > 0 and setup.has_places() {
-    placed.still_covers(setup, other, count)
+    placed.still_finds_cover(setup, other, count)
   } else {
     spaced.still_has_span(setup, other, count)
   }

@@ -46,7 +46,7 @@ test "it may be the 24th lamp, but not the 25th" {
   company = Company { lamps: 24, stands: 24, watts: 100, beam_angle: 11 }
   (width, covering) = each((2320, 23), (2400, 24))
   plan = Plan(Setup { company, hall: Hall { ..yeoville, stage_width: width } }).with_solo()
-  expect plan.is_covered() and plan.covering_lamps().size == covering and plan.lamps.size == 24
+  expect plan.is_covered() and plan.lamps_without_solo().size == covering and plan.lamps.size == 24
 }
 
 test "there's never a second one" {
@@ -78,7 +78,7 @@ fn plain_solo(plan: Plan) -> (Int, Int)? {
 fn expect_plain_solo(setup: Setup, shortage: Shortage) {
   off = Plan(setup, shortage: shortage)
   on = off.with_solo()
-  expect on.covering_lamps() == off.lamps
+  expect on.lamps_without_solo() == off.lamps
     and on.stand_xs() == off.stand_xs()
     and on.dark == off.dark
   expect on.lamps[off.lamps.size..].map(

@@ -22,7 +22,7 @@ fn lights(setup: Setup, beam: Beam, count: LampCount, margin: Size, span: Int) -
 }
 
 // This is only false if `lights` is, at every span from `narrow` to `wide`.
-fn may_light(
+fn some_span_may_light(
   setup: Setup,
   beam: Beam,
   count: LampCount,
@@ -77,7 +77,10 @@ fn find_spacing(
     return if lights(setup, beam, count, margin, least * count) { least } else { none }
   }
 
-  if not may_light(setup, beam, count, margin, least * count, most * count) { return none }
+  if not some_span_may_light(setup, beam, count, margin, least * count, most * count) {
+    return none
+  }
+
   middle = (least + most) / 2
   if wanted <= middle {
     find_spacing(setup, beam, count, margin, wanted, least, middle)
@@ -96,11 +99,11 @@ fn widest_spacing(setup: Setup, count: LampCount) -> Spacing {
 // Finds the span that lights a wide stretch in the middle without a gap. It narrows down the dark
 // margin by halves.
 pub fn middle_span(setup: Setup, count: LampCount) -> Int? {
-  narrow_margin(setup, Beam.of(setup.company), count, 0, setup.hall.stage_width / 2)
+  span_for_least_margin(setup, Beam.of(setup.company), count, 0, setup.hall.stage_width / 2)
 }
 
 // Looks for a margin that's over `too_small` and under `enough`.
-fn narrow_margin(
+fn span_for_least_margin(
   setup: Setup,
   beam: Beam,
   count: LampCount,
@@ -114,8 +117,8 @@ fn narrow_margin(
   margin = (too_small + enough) / 2
   widest = widest_spacing(setup, count)
   spacing = find_spacing(setup, beam, count, margin, widest, 0, widest)
-    else return narrow_margin(setup, beam, count, margin, enough)
-  narrow_margin(setup, beam, count, too_small, margin) else (spacing * count)
+    else return span_for_least_margin(setup, beam, count, margin, enough)
+  span_for_least_margin(setup, beam, count, too_small, margin) else (spacing * count)
 }
 
 // Finds a span at which `count` lamps cover the whole stage. Equal shares come first.

@@ -45,8 +45,8 @@ proof fn still_may_light(
   wide: Int,
 ) {
   require setup.is_no_brighter_than(other)
-  claim if may_light(setup, beam, count, 0, narrow, wide) {
-    may_light(other, beam, count, 0, narrow, wide)
+  claim if some_span_may_light(setup, beam, count, 0, narrow, wide) {
+    some_span_may_light(other, beam, count, 0, narrow, wide)
   }
 
   sweeps = rig.sweeps(setup, count, narrow, wide)
@@ -92,8 +92,8 @@ proof fn halving_ignores_limits(
   require setup.is_lit_like(other), too_small < enough <= setup.hall.stage_width / 2
   decreases enough - too_small
   claim identical(
-    narrow_margin(setup, beam, count, too_small, enough),
-    narrow_margin(other, beam, count, too_small, enough),
+    span_for_least_margin(setup, beam, count, too_small, enough),
+    span_for_least_margin(other, beam, count, too_small, enough),
   )
 
   if enough - too_small > 1 {
@@ -140,8 +140,8 @@ proof fn sweeping_ignores_limits(
   wide: Int,
 ) {
   require setup.is_lit_like(other)
-  claim may_light(setup, beam, count, margin, narrow, wide)
-    == may_light(other, beam, count, margin, narrow, wide)
+  claim some_span_may_light(setup, beam, count, margin, narrow, wide)
+    == some_span_may_light(other, beam, count, margin, narrow, wide)
 
   rig.same_rig(setup, other, count, wide)
   same_weak_spots(setup, other, beam, count, margin, narrow, wide)
