@@ -37,7 +37,7 @@ pub proof fn run_is_still_lit(
   }
 }
 
-pub proof fn runs_ignore_limits(
+pub proof fn same_runs_are_lit(
   setup: Setup,
   other: Setup,
   beam: Beam,
@@ -50,7 +50,7 @@ pub proof fn runs_ignore_limits(
   claim are_lit(setup, beam, lamps, first, last) == are_lit(other, beam, lamps, first, last)
 
   if first < last {
-    runs_ignore_limits(setup, other, beam, lamps, first, (first + last) / 2)
-    runs_ignore_limits(setup, other, beam, lamps, (first + last) / 2 + 1, last)
+    same_runs_are_lit(setup, other, beam, lamps, first, (first + last) / 2)
+    same_runs_are_lit(setup, other, beam, lamps, (first + last) / 2 + 1, last)
   }
 }

@@ -16,7 +16,7 @@ pub proof fn more_stands_leave_no_more_dark(setup: Setup, more: StandCount, shor
   })
 }
 
-pub proof fn freer_leaves_no_more_dark(
+pub proof fn freer_stands_leave_no_more_dark(
   setup: Setup,
   other: Setup,
   outfit: Outfit,
@@ -48,32 +48,30 @@ proof fn freer_trial_is_no_darker(
     prove every guess: Guess {
       identical(try_guess(setup, guess, shortage), try_guess(other, guess, shortage))
     } by {
-      guesses_ignore_limits(setup, other, guess, shortage)
+      same_guess_trial(setup, other, guess, shortage)
     }
   } else {
-    middle_ignores_limits(setup, other, count)
-    trials_ignore_limits(setup, other, count, setup.hall.stage_width)
+    same_middle_trial(setup, other, count)
+    same_span_trial(setup, other, count, setup.hall.stage_width)
   }
 }
 
-proof fn guesses_ignore_limits(setup: Setup, other: Setup, guess: Guess, shortage: Shortage) {
+proof fn same_guess_trial(setup: Setup, other: Setup, guess: Guess, shortage: Shortage) {
   require setup.is_lit_like(other)
   claim identical(try_guess(setup, guess, shortage), try_guess(other, guess, shortage))
 
   placed.same_lamps(setup, other, guess.deal, guess.aims)
 }
 
-proof fn middle_ignores_limits(setup: Setup, other: Setup, count: LampCount) {
+proof fn same_middle_trial(setup: Setup, other: Setup, count: LampCount) {
   require setup.is_lit_like(other)
   claim identical(middle_trial(setup, count), middle_trial(other, count))
 
-  spaced.rigs_ignore_limits(setup, other, count)
-  if spaced.middle_span(setup, count) is some(span) {
-    trials_ignore_limits(setup, other, count, span)
-  }
+  spaced.same_middle_span(setup, other, count)
+  if spaced.middle_span(setup, count) is some(span) { same_span_trial(setup, other, count, span) }
 }
 
-proof fn trials_ignore_limits(setup: Setup, other: Setup, count: LampCount, span: Int) {
+proof fn same_span_trial(setup: Setup, other: Setup, count: LampCount, span: Int) {
   require setup.is_lit_like(other)
 
   spec lamps = rig.arrange(setup, count, span)

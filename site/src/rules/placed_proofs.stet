@@ -1,5 +1,5 @@
-// Shows that the search at places never finds less when there's more light, another place or a
-// higher limit per stand.
+// Shows that the search at places never finds less when there's more light, another place or room
+// for more lamps on a stand.
 part of placed
 
 import ./coverage

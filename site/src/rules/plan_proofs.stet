@@ -9,7 +9,7 @@ pub proof fn the_lamps_needed_are_enough(
   shortage: Shortage,
   then: Shortage,
 ) {
-  require setup.differs_only_in_limits(changed)
+  require setup.differs_only_in_lamps_allowed(changed)
 
   spec said = Plan(setup, shortage: shortage).needed
   spec after = Plan(changed, shortage: then)
@@ -19,7 +19,7 @@ pub proof fn the_lamps_needed_are_enough(
       and count <= changed.company.lamps
       and count * changed.company.watts <= changed.hall.amps * 230)
 
-  search.lamps_needed_ignores_limits(setup, changed)
+  search.lamps_needed_ignores_lamps_allowed(setup, changed)
 }
 
 // "Your lamps would cover it on N stands" is true, and no fewer would do. If it isn't said, no
@@ -35,7 +35,7 @@ pub proof fn the_stands_needed_are_enough(setup: Setup, owned: StandCount, short
 // Brighter lamps, or faces that need less light, never turn a covered stage dark, or raise the
 // lamps that covering takes.
 pub proof fn more_light_never_hurts(setup: Setup, changed: Setup, shortage: Shortage) {
-  require setup.is_outshone_by(changed)
+  require setup.differs_only_by_more_light(changed)
 
   spec before = Plan(setup, shortage: shortage)
   spec after = Plan(changed, shortage: shortage)
@@ -66,13 +66,14 @@ pub proof fn more_stands_never_hurt(setup: Setup, more: StandCount, shortage: Sh
 // Being allowed more lamps never leaves more of the stage dark, whether that's from owning more,
 // from lamps that draw less or from a stronger circuit.
 pub proof fn more_lamps_never_hurt(setup: Setup, changed: Setup, shortage: Shortage) {
-  require setup.differs_only_in_limits(changed), changed.lamps_allowed() >= setup.lamps_allowed()
+  require setup.differs_only_in_lamps_allowed(changed),
+    changed.lamps_allowed() >= setup.lamps_allowed()
 
   spec before = Plan(setup, shortage: shortage)
   spec after = Plan(changed, shortage: shortage)
   claim after.dark_length() <= before.dark_length()
 
-  freer_never_hurts(setup, changed, shortage)
+  freer_stands_never_hurt(setup, changed, shortage)
 }
 
 // Adding a place to a hall that has some never leaves more of the stage dark, or raises the lamps
@@ -84,11 +85,12 @@ pub proof fn more_places_never_hurt(setup: Setup, more: Places, shortage: Shorta
   claim Plan(setup.at_places(more), shortage: shortage)
     .is_no_worse_than(Plan(setup, shortage: shortage))
 
-  freer_never_hurts(setup, setup.at_places(more), shortage)
+  freer_stands_never_hurt(setup, setup.at_places(more), shortage)
 }
 
-// Nor does raising the lamps per stand, with places or without.
-pub proof fn a_higher_limit_never_hurts(setup: Setup, raised: Setup, shortage: Shortage) {
+// Raising the lamps per stand never leaves more of the stage dark, or raises the lamps that
+// covering takes, with places or without.
+pub proof fn more_lamps_per_stand_never_hurt(setup: Setup, raised: Setup, shortage: Shortage) {
   require raised.company.lamps_per_stand >= setup.company.lamps_per_stand
   require raised.hall == setup.hall
   require raised.company
@@ -96,15 +98,21 @@ pub proof fn a_higher_limit_never_hurts(setup: Setup, raised: Setup, shortage: S
 
   claim Plan(raised, shortage: shortage).is_no_worse_than(Plan(setup, shortage: shortage))
 
-  freer_never_hurts(setup, raised, shortage)
+  freer_stands_never_hurt(setup, raised, shortage)
 }
 
-proof fn freer_never_hurts(setup: Setup, other: Setup, shortage: Shortage) {
+// The three promises above are all cases of this.
+proof fn freer_stands_never_hurt(setup: Setup, other: Setup, shortage: Shortage) {
   require setup.is_lit_like(other), setup.is_no_freer_than(other)
   require other.lamps_allowed() >= setup.lamps_allowed()
 
   claim Plan(other, shortage: shortage).is_no_worse_than(Plan(setup, shortage: shortage))
 
   search.needs_no_more_lamps(setup, other)
-  least_dark.freer_leaves_no_more_dark(setup, other, least_dark_outfit(setup, shortage), shortage)
+  least_dark.freer_stands_leave_no_more_dark(
+    setup,
+    other,
+    least_dark_outfit(setup, shortage),
+    shortage,
+  )
 }

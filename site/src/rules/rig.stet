@@ -1,7 +1,7 @@
 // What's asked of every rig, and where a given number of lamps stand and point in a hall without
 // places.
 import ./light { Lamp, Sweep }
-import ./setup { Hall, LampCount, Setup }
+import ./setup { LampCount, Setup }
 import ./space
 
 part rig_proofs
@@ -101,7 +101,6 @@ pub fn can_carry(setup: Setup, count: LampCount) -> Bool {
 pub fn arrange(setup: Setup, count: LampCount, span: Int) -> List<Lamp> {
   claim result.size == count
   claim every lamp in result { 0 <= lamp.stand < setup.company.stands }
-  claim every lamp in result { lamp.aim.z == space.face_level(setup) }
   claim are_set_as_entered(setup, result) and share_their_stands(result) and skip_no_stand(result)
   claim are_at_whole_centimeters(setup, result)
 

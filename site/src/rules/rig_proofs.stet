@@ -1,4 +1,5 @@
-// Shows that lamps which are shared evenly overload no stand.
+// Shows that lamps which are shared evenly overload no stand, and that where they go depends only
+// on the lengths and the number of stands.
 part of rig
 
 pub proof fn even_shares_are_safe(setup: Setup, count: LampCount, span: Int) {
@@ -47,15 +48,8 @@ pub proof fn counts_by_stand(lamps: [Lamp], stands: [Int]) {
   }
 }
 
-// Where the lamps go depends on nothing but the lengths and the number of stands.
-pub spec fn have_same_lengths(setup: Setup, other: Setup) -> Bool {
-  other.hall == Hall { ..setup.hall, amps: other.hall.amps, places: other.hall.places }
-    and other.company.face_height == setup.company.face_height
-    and other.company.stands == setup.company.stands
-}
-
 pub proof fn same_rig(setup: Setup, other: Setup, count: LampCount, span: Int) {
-  require have_same_lengths(setup, other)
+  require setup.is_laid_out_like(other)
 
   spec lamps = arrange(setup, count, span)
   claim identical(lamps, arrange(other, count, span))

@@ -1,5 +1,5 @@
 // Shows that covering never takes more lamps when there's more light, another place or room for
-// more lamps on a stand.
+// more lamps on a stand, and that what's owned doesn't change whether some lamps would cover.
 part of search
 
 pub proof fn needs_no_more_lamps(setup: Setup, other: Setup) {
@@ -29,8 +29,8 @@ proof fn still_covers(setup: Setup, other: Setup, count: LampCount) {
 }
 
 // The number of lamps that covering takes doesn't depend on how many may be used.
-pub proof fn lamps_needed_ignores_limits(setup: Setup, other: Setup) {
-  require setup.differs_only_in_limits(other)
+pub proof fn lamps_needed_ignores_lamps_allowed(setup: Setup, other: Setup) {
+  require setup.differs_only_in_lamps_allowed(other)
   claim if lamps_needed(setup) returns one and lamps_needed(other) returns another {
     one == another
   }

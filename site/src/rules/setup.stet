@@ -1,6 +1,8 @@
 // What the student measures and enters. Lengths are whole centimeters.
 import json { Json }
 
+part comparisons
+
 // South African mains.
 pub const volts = 230
 pub const most_lamps = 24
@@ -64,45 +66,6 @@ pub fn Setup.at_places(self, take places: Places) -> Setup {
 }
 
 pub fn Setup.has_places(self) -> Bool { not @hall.places.is_empty() }
-
-// Whether the two differ in nothing but what limits the lamps: how many the company owns, the power
-// that each draws, and the circuit.
-pub spec fn Setup.differs_only_in_limits(self, other: Setup) -> Bool {
-  other.hall == Hall { ..@hall, amps: other.hall.amps }
-    and other.company
-      == Company { ..@company, lamps: other.company.lamps, watts: other.company.watts }
-}
-
-// Whether `other` is the same, but for lamps that are at least as bright, and faces that need at
-// most as much.
-pub spec fn Setup.is_outshone_by(self, other: Setup) -> Bool {
-  (lumens, lux_needed) = (other.company.lumens, other.company.lux_needed)
-  other == Setup { ..self, company: Company { ..@company, lumens, lux_needed } }
-    and lumens >= @company.lumens
-    and lux_needed <= @company.lux_needed
-}
-
-// Whether lamps that are put up alike give each face at least as much of its need in `other`.
-pub spec fn Setup.is_no_brighter_than(self, other: Setup) -> Bool {
-  other.hall == Hall { ..@hall, amps: other.hall.amps, places: other.hall.places }
-    and other.company.stands == @company.stands
-    and other.company.face_height == @company.face_height
-    and other.company.beam_angle == @company.beam_angle
-    and other.company.lumens >= @company.lumens
-    and other.company.lux_needed <= @company.lux_needed
-}
-
-pub spec fn Setup.is_lit_like(self, other: Setup) -> Bool {
-  @is_no_brighter_than(other) and other.is_no_brighter_than(self)
-}
-
-// Whether a stand may carry as much in `other`, and go at all the same places. A hall with places
-// isn't compared with one without.
-pub spec fn Setup.is_no_freer_than(self, other: Setup) -> Bool {
-  other.company.lamps_per_stand >= @company.lamps_per_stand
-    and other.has_places() == @has_places()
-    and every place in @hall.places { other.hall.places.has(place) }
-}
 
 // The most that the circuit can carry.
 pub fn Setup.circuit_watts(self) -> Int { @hall.amps * volts }

@@ -71,17 +71,17 @@ proof fn still_lights(setup: Setup, other: Setup, beam: Beam, count: LampCount, 
 }
 
 // The middle that's found is the same, and so is where the lamps go for a span.
-pub proof fn rigs_ignore_limits(setup: Setup, other: Setup, count: LampCount) {
+pub proof fn same_middle_span(setup: Setup, other: Setup, count: LampCount) {
   require setup.is_lit_like(other)
   claim identical(middle_span(setup, count), middle_span(other, count))
   claim every span: Int {
     identical(rig.arrange(setup, count, span), rig.arrange(other, count, span))
   }
 
-  halving_ignores_limits(setup, other, Beam.of(setup.company), count, 0, setup.hall.stage_width / 2)
+  same_least_margin(setup, other, Beam.of(setup.company), count, 0, setup.hall.stage_width / 2)
 }
 
-proof fn halving_ignores_limits(
+proof fn same_least_margin(
   setup: Setup,
   other: Setup,
   beam: Beam,
@@ -99,13 +99,13 @@ proof fn halving_ignores_limits(
   if enough - too_small > 1 {
     margin = (too_small + enough) / 2
     widest = widest_spacing(setup, count)
-    spacing_ignores_limits(setup, other, beam, count, margin, widest, 0, widest)
-    halving_ignores_limits(setup, other, beam, count, too_small, margin)
-    halving_ignores_limits(setup, other, beam, count, margin, enough)
+    same_spacing(setup, other, beam, count, margin, widest, 0, widest)
+    same_least_margin(setup, other, beam, count, too_small, margin)
+    same_least_margin(setup, other, beam, count, margin, enough)
   }
 }
 
-proof fn spacing_ignores_limits(
+proof fn same_spacing(
   setup: Setup,
   other: Setup,
   beam: Beam,
@@ -121,16 +121,16 @@ proof fn spacing_ignores_limits(
     == find_spacing(other, beam, count, margin, wanted, least, most)
 
   if least == most {
-    lights_ignores_limits(setup, other, beam, count, margin, least * count)
+    same_span_lights(setup, other, beam, count, margin, least * count)
   } else {
     middle = (least + most) / 2
-    sweeping_ignores_limits(setup, other, beam, count, margin, least * count, most * count)
-    spacing_ignores_limits(setup, other, beam, count, margin, wanted, least, middle)
-    spacing_ignores_limits(setup, other, beam, count, margin, wanted, middle + 1, most)
+    same_spans_may_light(setup, other, beam, count, margin, least * count, most * count)
+    same_spacing(setup, other, beam, count, margin, wanted, least, middle)
+    same_spacing(setup, other, beam, count, margin, wanted, middle + 1, most)
   }
 }
 
-proof fn sweeping_ignores_limits(
+proof fn same_spans_may_light(
   setup: Setup,
   other: Setup,
   beam: Beam,
@@ -147,7 +147,7 @@ proof fn sweeping_ignores_limits(
   same_weak_spots(setup, other, beam, count, margin, narrow, wide)
 }
 
-proof fn lights_ignores_limits(
+proof fn same_span_lights(
   setup: Setup,
   other: Setup,
   beam: Beam,
@@ -159,7 +159,7 @@ proof fn lights_ignores_limits(
   claim lights(setup, beam, count, margin, span) == lights(other, beam, count, margin, span)
 
   last = setup.hall.stage_width - 1 - margin
-  coverage.runs_ignore_limits(setup, other, beam, rig.arrange(setup, count, span), margin, last)
+  coverage.same_runs_are_lit(setup, other, beam, rig.arrange(setup, count, span), margin, last)
 }
 
 proof fn same_weak_spots(
@@ -171,7 +171,7 @@ proof fn same_weak_spots(
   narrow: Int,
   wide: Int,
 ) {
-  require rig.have_same_lengths(setup, other)
+  require setup.is_laid_out_like(other)
 
   spec sweeps = rig.sweeps(setup, count, narrow, wide)
   claim identical(sweeps, rig.sweeps(other, count, narrow, wide))
