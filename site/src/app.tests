@@ -34,14 +34,20 @@ test "a likely hall's figures and marks are those of its plan" (
   expect_shown(open_hall(entered, shortage), Plan(entered, shortage: shortage))
 }
 
-test "so are those of a likely hall with places" (aisled: Aisled, shortage: Shortage) {
+test "with places, a likely hall's figures and marks are those of its plan" (
+  aisled: Aisled,
+  shortage: Shortage,
+) {
   set_time_limit(10m)
   var entered = aisled.setup()
   entered.hall.stage_width += 100
   expect_shown(open_hall(entered, shortage), Plan(entered, shortage: shortage))
 }
 
-test "so are those of a likely hall with the solo lamp on" (aisled: Aisled, has_places: Bool) {
+test "with the solo lamp on, a likely hall's figures and marks are those of its plan" (
+  aisled: Aisled,
+  has_places: Bool,
+) {
   set_time_limit(10m)
   var entered = if has_places { aisled.setup() } else { aisled.likely.setup() }
 
@@ -58,7 +64,7 @@ test "so are those of a likely hall with the solo lamp on" (aisled: Aisled, has_
   expect tab.has_text(css(".solo"), "No solo lamp goes up. ") != plan.has_solo
 }
 
-test "so are those of low lamps, narrow gaps and hidden faces" {
+test "the figures and marks are the plan's with low lamps, narrow gaps and hidden faces" {
   entered = each(
     Setup { company: Company { stands: 2 }, hall: Hall { stage_width: 1501, stand_height: 60 } },
     Setup {
@@ -72,7 +78,7 @@ test "so are those of low lamps, narrow gaps and hidden faces" {
   expect_shown(open_hall(entered, shortage), Plan(entered, shortage: shortage))
 }
 
-test "so are those of one stand on a stage whose center isn't at a whole centimeter" {
+test "the figures and marks are the plan's with one stand at a center between two centimeters" {
   company = Company { lamps: 1, stands: 1, beam_angle: 20, lumens: 635 }
   entered = Setup { company, hall: Hall { stage_width: 553, stand_height: 250, distance: 100 } }
   expect_shown(open_hall(entered, :huddle), Plan(entered, shortage: :huddle))

@@ -48,7 +48,7 @@ test "many lamps are dealt evenly, nearly so, and by the share of the stage that
   expect loads([-100, 500], 12, 1200) == [[6, 6], [5, 7], [2, 10]]
 }
 
-test "each way uses every lamp and stand, and the first loads no stand more than it must" (
+test "each deal uses every lamp and stand, and the first loads no stand more than it must" (
   places: List<Place>,
   count: LampCount,
 ) {

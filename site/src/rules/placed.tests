@@ -20,7 +20,7 @@ fn lamp_positions(plan: Plan) -> List<Int> {
   plan.lamps.map(lamp => space.on_tape(plan.setup, lamp.at.x))
 }
 
-test "it takes the most stands, and of those the places that are nearest to the whole stage" {
+test "a plan takes the most stands, and of those the places that are nearest to the whole stage" {
   expect lamp_positions(plan_at(yeoville, [-100, 450, 1000])) == [-100, 450, 1000]
   expect lamp_positions(plan_at(yeoville, [2900, -500, 900, 450, 0, -100])) == [0, 450, 900]
   expect lamp_positions(plan_at(yeoville, [700, -100, 450, 1000])) == [-100, 450, 700]
@@ -102,7 +102,7 @@ fn expect_no_worse(before: Setup, after: Setup, shortage: Shortage) {
   expect (better.needed else 25) <= (worse.needed else 25)
 }
 
-test "another place or a higher limit never hurts" (aisled: Aisled, shortage: Shortage) {
+test "another place, or more lamps per stand, never hurts" (aisled: Aisled, shortage: Shortage) {
   set_time_limit(5m)
   setup = aisled.setup()
   if setup.hall.places.size > 1 {
@@ -236,7 +236,7 @@ test "a covered plan's own least light, as the need, keeps the stage covered" (
   }
 }
 
-test "so does that of wide beams that overlap, which give far more than they're aimed for" {
+test "a plan's own least light keeps it covered when wide beams give more than they're aimed for" {
   set_time_limit(5m)
   (company, hall) = each(
     (

@@ -10,14 +10,14 @@ fn solo_in(setup: Setup) -> (Int, Int, Int)? {
   (lamp.stand + 1, space.on_tape(setup, lamp.at.x), space.on_tape(setup, lamp.aim.x))
 }
 
-test "it takes the left of two stands that are equally near the center, once that's rounded up" {
+test "the solo lamp takes the left of two stands that are equally near the rounded center" {
   expect solo_in(Setup { hall: Hall { ..yeoville, stage_width: 500 } }) == (1, 125, 250)
   expect solo_in(Setup { hall: Hall { ..yeoville, stage_width: 501 } }) == (2, 376, 251)
   expect solo_in(Setup { hall: Hall { ..yeoville, stage_width: 499, places: [374, 126] } })
     == (1, 126, 250)
 }
 
-test "it may be the last lamp owned, and fill the circuit and its stand" {
+test "the solo lamp may be the last lamp owned, and fill the circuit and its stand" {
   // Yeoville takes 4 lamps, and 5 of 460 W are just 10 A.
   company = Company { lamps: 5, watts: 460, lamps_per_stand: 2 }
   hall = Hall { ..yeoville, amps: 10 }
@@ -33,7 +33,7 @@ test "it may be the last lamp owned, and fill the circuit and its stand" {
   expect solo_in(Setup { company: short, hall }) is none
 }
 
-test "it doesn't go on another stand if the nearest is full" {
+test "the solo lamp doesn't go on another stand if the nearest is full" {
   // Three lamps are at 4 m, and one at 13 m.
   hall = Hall { ..yeoville, stage_width: 1100, places: [400, 1300] }
   expect solo_in(Setup { company: Company { lamps: 5 }, hall }) == (1, 400, 550)
@@ -41,7 +41,7 @@ test "it doesn't go on another stand if the nearest is full" {
   expect Plan(full).is_covered() and solo_in(full) is none
 }
 
-test "it may be the 24th lamp, but not the 25th" {
+test "the solo lamp may be the 24th lamp, but not the 25th" {
   // Each patch is 1.03 m wide.
   company = Company { lamps: 24, stands: 24, watts: 100, beam_angle: 11 }
   (width, covering) = each((2320, 23), (2400, 24))
@@ -49,7 +49,7 @@ test "it may be the 24th lamp, but not the 25th" {
   expect plan.is_covered() and plan.lamps_without_solo().size == covering and plan.lamps.size == 24
 }
 
-test "there's never a second one" {
+test "a plan never gets a second solo lamp" {
   plan = Plan(Setup { company: Company { lamps: 7 }, hall: yeoville }).with_solo()
   expect plan.lamps.size == 5 and plan.with_solo().lamps == plan.lamps
 }
@@ -96,7 +96,7 @@ fn expect_plain_solo(setup: Setup, shortage: Shortage) {
   }
 }
 
-test "it hangs where a plain model puts it, moves nothing and dims no face" (
+test "in a likely hall the solo lamp hangs as in a plain model, moves nothing and dims no face" (
   aisled: Aisled,
   shortage: Shortage,
 ) {
@@ -112,7 +112,10 @@ test "it hangs where a plain model puts it, moves nothing and dims no face" (
   }
 }
 
-test "it does so with any measurements" (setup: Setup, shortage: Shortage) {
+test "in any hall the solo lamp hangs as in a plain model, moves nothing and dims no face" (
+  setup: Setup,
+  shortage: Shortage,
+) {
   set_time_limit(5m)
   expect_plain_solo(setup, shortage)
 }

@@ -75,7 +75,7 @@ test "dark stretches are marked on the actors' line" {
   expect number(tab, "#overhead .gap + .gap", "width").is_near(2.66 * 48.46, 0.1)
 }
 
-test "a press moves the actor to that place" {
+test "a press on the view from above moves the actor there" {
   tab = open_steep_hall()
   tab.point_at(css("#overhead svg"), 300.0 - 2.0 * 48.46, 200.0)
   tab.pointer_down()
@@ -115,7 +115,7 @@ test "a stand far to one side is in the picture with the whole stage" {
   expect number(tab, "#overhead .stage", "width").is_near(4500.0 / 14.0, 1e-6)
 }
 
-test "a press moves the actor to that place when the stage is off center" {
+test "a press on the view from above moves the actor there when the stage is off center" {
   tab = open_steep_hall()
   add_places(tab, ["20"])
 

@@ -200,7 +200,7 @@ test "more stands are named if the places take them, and the places are blamed l
   expect verdict(tab)[1].ends_with(". Your lamps would cover it on 2 stands. {anywhere}")
 }
 
-test "one lamp that only just covers the stage counts" {
+test "one lamp at a place counts when it only just covers the stage" {
   tab = open_sample(
     "Melville church",
     typed: [("Stage width", "2.1"), ("Lamps owned", "1")],
@@ -214,7 +214,7 @@ test "one lamp that only just covers the stage counts" {
   expect verdict(tab)[0] == "0.08 m of the stage stays dark" and lines(tab).size == 1
 }
 
-test "so do two that give a face just the light that it needs" {
+test "two lamps at a place cover the stage if they give a face just the light that it needs" {
   typed: List<(Str, Str)> = [
     ("Stage width", "5"), ("Lamps owned", "2"), ("Light a face needs", "262"),
   ]
@@ -224,7 +224,7 @@ test "so do two that give a face just the light that it needs" {
   expect_covered(tab)
 }
 
-test "so do three from the stage's two ends" {
+test "three lamps at the stage's two ends count when they only just cover it" {
   typed: List<(Str, Str)> = [("Stage width", "7.2"), ("Lamps owned", "3"), ("Brightness", "3700")]
   tab = open_sample("Yeoville school", typed: typed, places: ["0", "7.2"])
   expect verdict(tab)[0] == "3 lamps cover the stage"

@@ -19,14 +19,14 @@ test "a circuit limit that's refused as another hall opens gets a notice for ten
   expect notices(tab) == [kept_16_amps]
 }
 
-test "so does one that's refused as a phone's form is hidden" {
+test "a circuit limit that's refused as a phone's form is hidden gets a notice" {
   tab = open_form_on_phone("Yeoville school")
   tab.type("Circuit limit", "7,5")
   tab.tap("Hide measurements")
   expect notices(tab) == [kept_16_amps.replace("7.5", "7,5")]
 }
 
-test "one that's taken gets none" {
+test "a circuit limit that's accepted as a phone's form is hidden gets no notice" {
   tab = open_form_on_phone("Yeoville school")
   tab.type("Circuit limit", "7")
   tab.tap("Hide measurements")
@@ -42,7 +42,7 @@ test "a field that's left blank as another hall opens gets a notice that calls i
     == ["A blank wasn’t used for Stage width in Yeoville school. It’s still 9.00 m."]
 }
 
-test "a listed place gets a notice too, and a number that's every hall's names none" {
+test "a refused place's notice names its hall, and that of a setting for every hall names none" {
   tab = open_sample("Yeoville school", places: ["3"])
   tab.type("Place 1", "40")
   choose(tab, "Orlando community center")

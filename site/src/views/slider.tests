@@ -43,7 +43,7 @@ test "a touch that scrolls changes no setting, from any slider's track or knob" 
   }
 }
 
-test "nor does it move the actor, from its slider or a picture" {
+test "a touch that scrolls doesn't move the actor, from its slider or a picture" {
   tab = open_phone()
   target =
     each("Where the actor stands", css("#front svg"), css("#overhead svg"), css("#graph svg"))
@@ -119,7 +119,7 @@ test "whichever came last counts, of any typing and any slide" {
   expect setting.write(setting.get(saved_tour(tab).setup())) == first
 }
 
-test "dragging the lamp replaces what was typed too, but scrolling doesn't" {
+test "dragging the lamp replaces a typed distance, but scrolling doesn't" {
   tab = open_form_on_phone("Yeoville school")
   tab.type("Distance to the stage", "3")
   touch(tab, "Distance to the stage slider", 0.75, [(0.0, -30.0)])

@@ -24,7 +24,7 @@ test "Melville's solo lamp is last on the sheet, and counts in all but the headl
   expect tab.is_visible(css(".sheet td", text: "Solo")) and not tab.is_visible("Solo lamp")
 }
 
-test "the center is rounded up to a whole centimeter" {
+test "the center that the solo lamp aims at is rounded up to a whole centimeter" {
   tab = open_sample("Melville church")
   enter(tab, "Stage width", "6.51")
   tab.click("Solo lamp")
@@ -86,7 +86,7 @@ test "the pictures mark the solo lamp's stand, and a caption names it" {
   expect caption(tab, "#side").starts_with("The solo lamp’s shadow reaches ")
 }
 
-test "the switch stays on in a dark hall, and its lamp goes up once that's covered" {
+test "the solo switch stays on in a dark hall, and its lamp goes up once that's covered" {
   tab = open_sample("Orlando community center")
   rest = css(".verdict, .sheet, .hall")
   before = tab.texts(rest)
@@ -125,7 +125,7 @@ test "no solo lamp goes up past a limit, and the line names each one that's in t
   expect why_no_solo(tab) == "No solo lamp goes up. {why}"
 }
 
-test "the switch is saved with its hall, comes back with Undo, and is off in a new hall" {
+test "the solo switch is saved with its hall, comes back with Undo, and is off in a new hall" {
   tab = open_sample("Melville church")
   tab.click("Solo lamp")
   tab.reload()
@@ -145,7 +145,7 @@ test "the switch is saved with its hall, comes back with Undo, and is off in a n
   expect lines(tab).all(line => line.starts_with("Lamp")) and figure(tab, :load) == "1,500 W"
 }
 
-test "two tabs keep each other's switch and measurements" {
+test "two tabs keep each other's solo switch and measurements" {
   (first, second) = (open_tab("/"), open_tab("/"))
   first.type("Stage width", "5")
   second.click("Solo lamp")

@@ -107,7 +107,7 @@ test "a wide hall is judged on every number of stands" {
   expect verdict(tab)[0] == "5 lamps cover the stage" and tab.is_visible("5 lamps on 3 stands")
 }
 
-test "if it's all dark on any number of stands, they all go up" {
+test "every stand goes up if the stage is all dark on any number of them" {
   tab = open_tab("/")
   enter(tab, "Brightness", "100")
   tab.click(each("Spread evenly", "Light the middle"))
@@ -209,7 +209,7 @@ test "a company that's short of stands is told so, and not that its lamps are at
   expect verdict(tab)[0] == "4 lamps cover the stage"
 }
 
-test "if it's short of stands, the fewest that would do are given, but not used" {
+test "a company that's short of stands is told the fewest that would do, but they aren't used" {
   tab = open_sample("Yeoville school", typed: [("Brightness", "2500"), ("Stands owned", "1")])
   expect verdict(tab)[1].ends_with(". Your lamps would cover it on 2 stands.")
   expect tab.is_visible("4 lamps on 1 stand")
