@@ -20,8 +20,8 @@ pub fn decimal(meters: F64) -> Text { (meters.round_to(2) + 0.0).to_fixed(2).rep
 // A length that's kept in whole centimeters.
 pub fn tape(centimeters: Int) -> Text { length(space.meters(centimeters)) }
 
-// A place across the stage is given as a tape measure would, from the audience's left.
-pub fn place(setup: Setup, x: F64) -> Text { tape(space.on_tape(setup, x)) }
+// A position across the stage is given as a tape measure would, from the audience's left.
+pub fn position(setup: Setup, x: F64) -> Text { tape(space.on_tape(setup, x)) }
 
 pub fn between(least: F64, most: F64) -> Text {
   if length(least) == length(most) { length(least) } else { "{decimal(least)}–{length(most)}" }
@@ -130,7 +130,7 @@ pub fn spacing(plan: Plan) -> Text {
   if xs is [x] {
     // A stage's center may fall between two centimeters.
     off_center = 2 * space.on_tape(plan.setup, x) - plan.setup.hall.stage_width
-    return if off_center.abs() <= 1 { "Centered" } else { "At {place(plan.setup, x)}" }
+    return if off_center.abs() <= 1 { "Centered" } else { "At {position(plan.setup, x)}" }
   }
 
   var least = F64.infinity(), most = 0.0

@@ -7,7 +7,6 @@ import ./dealing { Deal }
 import ./light { Beam, Lamp }
 import ./plan { Shortage }
 import ./rig
-import ./search
 import ./setup { LampCount, Place, Setup, StandCount }
 
 part placed_proofs

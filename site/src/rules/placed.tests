@@ -2,6 +2,7 @@ import random
 import ../helpers { Aisled, orlando, plain_reading, yeoville }
 import ./coverage
 import ./plan { Plan }
+import ./search
 import ./setup { Company, Hall, Places }
 import ./space
 import ./stretch { Stretch }

@@ -15,8 +15,8 @@ fn rows(plan: Plan) -> List<Row> {
     Row {
       lamp: if plan.is_solo(index) { "Solo" } else { "Lamp {index + 1}" },
       stand: "{lamp.stand + 1}",
-      place: words.place(plan.setup, lamp.at.x),
-      aim: words.place(plan.setup, lamp.aim.x),
+      place: words.position(plan.setup, lamp.at.x),
+      aim: words.position(plan.setup, lamp.aim.x),
       tilt: words.tilt(lamp.tilt()),
       pan: words.pan(lamp.pan()),
       patch: plan.lit_by(lamp).map(stretch => words.stretch(stretch)) else "none",

@@ -1,5 +1,4 @@
 // The answer in words, and the figures to rig by.
-import ../rules/light
 import ../rules/plan { Plan, Shortage }
 import ../state
 import ../words
